@@ -1,0 +1,24 @@
+// Slow and obvious versions, one bit at a time, for the tests to compare with.
+import ./prbs { Pattern, Prbs }
+
+// The exponents of each sequence's polynomial, from ITU-T O.150 and common use.
+table polynomial(prbs: Prbs) -> (Int, Int) {
+  :prbs7  => (7, 6)
+  :prbs9  => (9, 5)
+  :prbs11 => (11, 9)
+  :prbs15 => (15, 14)
+  :prbs23 => (23, 18)
+  :prbs31 => (31, 28)
+}
+
+// `count` bits of the pattern, from position `start`.
+pub fn pattern_bits(pattern: Pattern, start: Size, count: Size) -> List<Bool> {
+  (degree, tap) = polynomial(pattern.prbs)
+  var bits = List.filled(degree, true)
+  while bits.size < start + count { bits.push(bits[bits.size - degree] != bits[bits.size - tap]) }
+  bits[start..start + count].map(bit => bit != pattern.is_inverted)
+}
+
+pub fn bits_of(words: [u64]) -> List<Bool> {
+  List.filled_by(64 * words.size, i => ((words[i / 64] >> (63 - i % 64)) & 1) == 1)
+}

@@ -1,0 +1,153 @@
+// The pseudorandom binary sequences that links are tested with.
+//
+// Bits are kept 64 to a word, with the earliest in the highest place.
+
+// Each bit of a sequence is the exclusive-or of the bits that came `degree` and `tap` places before
+// it. Squaring a polynomial over GF(2) doubles its exponents, so the same holds if both distances
+// are multiplied by a power of two. `scale` is the largest that keeps them within one word.
+pub table Prbs | degree: Int | tap: Int | scale: Int {
+  prbs7        | 7           | 6        | 8
+  prbs9        | 9           | 5        | 4
+  prbs11       | 11          | 9        | 4
+  prbs15       | 15          | 14       | 4
+  prbs23       | 23          | 18       | 2
+  prbs31       | 31          | 28       | 2
+}
+
+// The number of bits after which the sequence repeats.
+pub fn Prbs.period(self) -> Int { (1 << @degree) - 1 }
+
+// Moves 64 bits of the sequence on by one bit.
+fn Prbs.next_bit(self, word: u64) -> u64 {
+  (word <<% 1) | (((word >> (@degree - 1)) ^ (word >> (@tap - 1))) & 1)
+}
+
+// Returns the 64 bits that follow these. No scaled tap is under 16, so it makes 16 at a time.
+fn Prbs.next_word(self, word: u64) -> u64 {
+  far = @degree * @scale - 16
+  near = @tap * @scale - 16
+  var next = word
+  for _ in 0..4 {
+    next = (next <<% 16) | (((next >> far) ^ (next >> near)) & 0xffff)
+  }
+
+  next
+}
+
+// What the transmitter sends.
+pub data Pattern { prbs: Prbs, is_inverted: Bool = false }
+
+fn Pattern.inversion(self) -> u64 {
+  if @is_inverted { u64.max_value() } else { 0 }
+}
+
+// A place in a pattern. `word` is the 64 bits that start there, before any inversion.
+pub type Phase { pub readonly pattern: Pattern, word: u64 }
+
+// Position 0, which is the start of the sequence's longest run of ones.
+pub fn Pattern.origin(self) -> Phase {
+  var word = u64(@prbs.period())
+  for _ in @prbs.degree..64 { word = @prbs.next_bit(word) }
+  Phase { pattern: self, word }
+}
+
+// Fills `words` with the pattern from here on.
+pub simd fn Phase.fill(self, edit words: [u64]) {
+  prbs = @pattern.prbs
+  inversion = @pattern.inversion()
+  var word = @word
+  for i in 0..min(prbs.degree, words.size) {
+    words[i] = word ^ inversion
+    word = prbs.next_word(word)
+  }
+
+  // From here the rule is applied to whole words, and then to rows of eight words.
+  var at = prbs.degree
+  while at < words.size {
+    if at >= 8 * prbs.degree and at + 8 <= words.size {
+      far = at - 8 * prbs.degree
+      near = at - 8 * prbs.tap
+      var row = [u64(0); 8]
+      for k in 0..8 { row[k] = words[far + k] ^ words[near + k] ^ inversion }
+      for k in 0..8 { words[at + k] = row[k] }
+      at += 8
+    } else {
+      words[at] = words[at - prbs.degree] ^ words[at - prbs.tap] ^ inversion
+      at += 1
+    }
+  }
+}
+
+// Returns the place where the pattern has these 64 bits, or none if it never does.
+pub fn Pattern.phase_of(self, bits: u64) -> Phase? {
+  word = bits ^ @inversion()
+  breaks = (word ^ (word >> @prbs.tap) ^ (word >> @prbs.degree)) <<% @prbs.degree
+
+  // A dead line obeys the rule too, but it's no part of the sequence.
+  if breaks != 0 or word == 0 { return none }
+  Phase { pattern: self, word }
+}
+
+// Polynomials over GF(2) are bit masks, reduced by the sequence's own. Then x^n stands for moving
+// n bits on, which takes about log n steps to work out.
+fn Prbs.multiply(self, a: u64, b: u64) -> u64 {
+  modulus = (u64(1) << @degree) | (u64(1) << (@degree - @tap)) | 1
+  var product: u64 = 0
+  for j in reverse 0..@degree {
+    product = product << 1
+    if (product >> @degree) != 0 { product ^= modulus }
+    if ((b >> j) & 1) == 1 { product ^= a }
+  }
+
+  product
+}
+
+fn Prbs.power_of_x(self, exponent: Size) -> u64 {
+  var power: u64 = 1
+  for j in reverse 0..u64(exponent).bit_width() {
+    power = @multiply(power, power)
+    if ((exponent >> j) & 1) == 1 { power = @multiply(power, 2) }
+  }
+
+  power
+}
+
+fn Prbs.jump(self, word: u64, power: u64) -> u64 {
+  var sum: u64 = 0, moved = word
+  for j in 0..@degree {
+    if ((power >> j) & 1) == 1 { sum ^= moved }
+    moved = @next_bit(moved)
+  }
+
+  sum
+}
+
+// The place that's `bits` later in the pattern, or earlier if that's negative.
+pub fn Phase.moved_by(self, bits: Int) -> Phase {
+  prbs = @pattern.prbs
+  Phase { ..self, word: prbs.jump(@word, prbs.power_of_x(bits.floor_mod(prbs.period()))) }
+}
+
+// How many bits this is after the origin. It's a discrete logarithm, found by baby steps from here
+// and giant steps from the origin, which takes a few milliseconds for the longest sequence.
+pub fn Phase.position(self) -> Int {
+  prbs = @pattern.prbs
+  stride = prbs.period().isqrt() + 1
+  var steps_to = Map<u64, Int>(), word = @word
+  for steps in 0..stride {
+    steps_to[word] = steps
+    word = prbs.next_bit(word)
+  }
+
+  power = prbs.power_of_x(stride)
+  var landmark = @pattern.origin().word
+  for strides in 0..=stride {
+    if steps_to.get(landmark) is some(steps) {
+      return (strides * stride - steps).floor_mod(prbs.period())
+    }
+
+    landmark = prbs.jump(landmark, power)
+  }
+
+  panic("every phase is somewhere in the sequence")
+}
