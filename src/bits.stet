@@ -4,17 +4,58 @@
 // Which bit of each byte went over the link first.
 pub type BitOrder = msb_first | lsb_first
 
+// Turns eight bytes, read as a little-endian number, into a word, or a word back into them.
+inline fn reorder(word: u64, order: BitOrder) -> u64 {
+  if order is :msb_first { word.swap_bytes() } else { word.reverse_bits() }
+}
+
 pub fn to_bytes(words: [u64], order: BitOrder) -> List<u8> {
   var bytes = List.filled(8 * words.size, u8(0))
-  for i, word in words {
-    bytes.store_le64(
-      8 * i,
-      if order is :msb_first { word.swap_bytes() } else { word.reverse_bits() },
-    )
-  }
-
+  for i, word in words { bytes.store_le64(8 * i, reorder(word, order)) }
   bytes
 }
 
-expect to_bytes([0x8003_0000_0000_0001], :msb_first) == [0x80, 0x03, 0, 0, 0, 0, 0, 0x01]
-expect to_bytes([0x8003_0000_0000_0001], :lsb_first) == [0x01, 0xc0, 0, 0, 0, 0, 0, 0x80]
+// The word that starts `shift` bits into some bytes, given the eight from the first and the eight
+// from the second.
+inline fn splice(first: u64, second: u64, shift: Int, order: BitOrder) -> u64 {
+  require 0 <= shift < 8
+
+  (reorder(first, order) <<% shift) | (reorder(second, order) >> (8 - shift))
+}
+
+// Loads rows of eight words for as long as the bytes last, and returns how many words that was.
+inline fn load_rows(bytes: [u8], shift: Int, order: BitOrder, edit words: [u64]) -> Size {
+  require 0 <= shift < 8
+
+  var at: Size = 0
+  while at + 8 <= words.size and 8 * at + 65 <= bytes.size {
+    var first = [u64(0); 8], second = [u64(0); 8]
+    for k in 0..8 { first[k] = bytes.load_le64(8 * at + 8 * k) }
+    for k in 0..8 { second[k] = bytes.load_le64(8 * at + 1 + 8 * k) }
+    for k in 0..8 { words[at + k] = splice(first[k], second[k], shift, order) }
+    at += 8
+  }
+
+  at
+}
+
+fn padded_le64(bytes: [u8], at: Size) -> u64 {
+  var value: u64 = 0
+  for i in at..min(at + 8, bytes.size) { value |= u64(bytes[i]) << (8 * (i - at)) }
+  value
+}
+
+// Fills `words` with the bits that start `shift` bits into `bytes`, and with zeros after the last.
+pub simd fn load(bytes: [u8], shift: Int, order: BitOrder, edit words: [u64]) {
+  require 0 <= shift < 8
+
+  // Each order gets a loop of its own, with no test inside it.
+  loaded = match order {
+    :msb_first => load_rows(bytes, shift, :msb_first, edit words)
+    :lsb_first => load_rows(bytes, shift, :lsb_first, edit words)
+  }
+
+  for i in loaded..words.size {
+    words[i] = splice(padded_le64(bytes, 8 * i), padded_le64(bytes, 8 * i + 1), shift, order)
+  }
+}

@@ -1,4 +1,5 @@
 // Slow and obvious versions, one bit at a time, for the tests to compare with.
+import ./bits { BitOrder }
 import ./prbs { Pattern, Prbs }
 
 // The exponents of each sequence's polynomial, from ITU-T O.150 and common use.
@@ -21,4 +22,12 @@ pub fn pattern_bits(pattern: Pattern, start: Size, count: Size) -> List<Bool> {
 
 pub fn bits_of(words: [u64]) -> List<Bool> {
   List.filled_by(64 * words.size, i => ((words[i / 64] >> (63 - i % 64)) & 1) == 1)
+}
+
+fn place_in_byte(index: Size, order: BitOrder) -> Int {
+  if order is :msb_first { 7 - index % 8 } else { index % 8 }
+}
+
+pub fn unpack(bytes: [u8], order: BitOrder) -> List<Bool> {
+  List.filled_by(8 * bytes.size, i => ((bytes[i / 8] >> place_in_byte(i, order)) & 1) == 1)
 }
