@@ -1,5 +1,6 @@
 // Slow and obvious versions, one bit at a time, for the tests to compare with.
 import ./bits { BitOrder }
+import ./compare { Errors }
 import ./prbs { Pattern, Prbs }
 
 // The exponents of each sequence's polynomial, from ITU-T O.150 and common use.
@@ -30,4 +31,14 @@ fn place_in_byte(index: Size, order: BitOrder) -> Int {
 
 pub fn unpack(bytes: [u8], order: BitOrder) -> List<Bool> {
   List.filled_by(8 * bytes.size, i => ((bytes[i / 8] >> place_in_byte(i, order)) & 1) == 1)
+}
+
+pub fn errors(received: [Bool], sent: [Bool]) -> Errors {
+  var found = Errors {}
+  for i, bit in received {
+    if bit and not sent[i] { found.zero_to_one += 1 }
+    if not bit and sent[i] { found.one_to_zero += 1 }
+  }
+
+  found
 }

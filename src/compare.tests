@@ -1,0 +1,21 @@
+import random
+import ./plain
+
+expect count_errors([0b0111], [0b1100], 64) == Errors { zero_to_one: 2, one_to_zero: 1 }
+expect count_errors([0b0111], [0b1100], 63) == Errors { zero_to_one: 1, one_to_zero: 1 }
+
+test "the counts equal a bit-by-bit comparison, wherever it stops" (seed: u32) {
+  var rng = random.new(seed)
+  received = List.filled_by(40, _ => rng.next())
+  sent = List.filled_by(40, _ => rng.next())
+  size = rng.between(0, 64 * 40)
+  expect count_errors(received, sent, size)
+    == plain.errors(plain.bits_of(received)[..size], plain.bits_of(sent))
+}
+
+test "every bit can be wrong" {
+  size = each(0, 1, 63, 64, 65, 1024, 64 * 300)
+  (zeros, ones) = (List.filled(300, u64(0)), List.filled(300, u64.max_value()))
+  expect count_errors(ones, zeros, size) == Errors { zero_to_one: size }
+  expect count_errors(zeros, ones, size) == Errors { one_to_zero: size }
+}
