@@ -1,5 +1,6 @@
 // Slow and obvious versions, one bit at a time, for the tests to compare with.
 import ./bits { BitOrder }
+import ./bursts { Cluster }
 import ./compare { Errors }
 import ./prbs { Pattern, Prbs }
 
@@ -41,4 +42,15 @@ pub fn errors(received: [Bool], sent: [Bool]) -> Errors {
   }
 
   found
+}
+
+// Groups the positions of wrong bits wherever fewer than `gap` bits lie between two of them.
+pub fn clusters(positions: [Int], gap: Int) -> List<Cluster> {
+  var groups = List<List<Int>>()
+  for i, at in positions {
+    if i == 0 or at - positions[i - 1] - 1 >= gap { groups.push([]) }
+    groups[groups.size - 1].push(at)
+  }
+
+  groups.map(group => Cluster { first: group[0], last: group[group.size - 1], errors: group.size })
 }

@@ -1,0 +1,73 @@
+// Tells bursts from scattered noise, by how close together the wrong bits are.
+import ./compare
+
+pub type Gap = Int where it >= 1, "has to be at least 1"
+pub type MinErrors = Int where it >= 2, "has to be at least 2"
+
+// A cluster of wrong bits ends at `gap` bits in a row with no error. It's a burst if it has at
+// least `min_errors`, and otherwise its errors are scattered.
+pub data Rule { gap: Gap = 16, min_errors: MinErrors = 4 }
+
+// `first` and `last` are the positions in the capture of its first and last wrong bits.
+pub data Cluster { first: Size, last: Size, errors: Size }
+
+pub fn Cluster.length(self) -> Int { @last - @first + 1 }
+
+pub type Bursts {
+  rule: Rule,
+  max_listed: Size,
+  open: Cluster? = none,
+  pub readonly listed: List<Cluster> = [],  // The earliest ones.
+  pub readonly count: Size = 0,
+  pub readonly longest: Size = 0,
+  pub readonly errors_in_bursts: Size = 0,
+  pub readonly scattered_errors: Size = 0,
+}
+
+pub fn Bursts.new(rule: Rule, max_listed: Size) -> Bursts { Bursts { rule, max_listed } }
+
+// Ends the open cluster. Call this at the end of the capture, before reading the totals.
+pub fn Bursts.close(edit self) {
+  cluster = @open.take() else return
+  if cluster.errors < @rule.min_errors {
+    @scattered_errors += cluster.errors
+    return
+  }
+
+  @count += 1
+  @errors_in_bursts += cluster.errors
+  @longest = max(@longest, cluster.length())
+  if @listed.size < @max_listed { @listed.push(cluster) }
+}
+
+inline fn Bursts.add_error(edit self, at: Size) {
+  if edit @open is some(cluster) and at - cluster.last <= @rule.gap {
+    cluster.last = at
+    cluster.errors += 1
+    return
+  }
+
+  @close()
+  @open = Cluster { first: at, last: at, errors: 1 }
+}
+
+inline fn Bursts.add_word(edit self, wrong: u64, start: Size) {
+  var left = wrong
+  while left != 0 {
+    offset = left.leading_zeros()
+    @add_error(start + offset)
+    left ^= u64(1) << (63 - offset)
+  }
+}
+
+// Notes the errors in the first `size` bits, which begin at position `start` of the capture.
+pub simd fn Bursts.scan(edit self, received: [u64], sent: [u64], size: Size, start: Size) {
+  require size <= 64 * received.size, received.size == sent.size
+
+  whole_words = size / 64
+  for i in 0..whole_words { @add_word(received[i] ^ sent[i], start + 64 * i) }
+  if size % 64 > 0 {
+    wrong = (received[whole_words] ^ sent[whole_words]) & compare.first_bits(size % 64)
+    @add_word(wrong, start + 64 * whole_words)
+  }
+}
