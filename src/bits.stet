@@ -59,3 +59,16 @@ pub simd fn load(bytes: [u8], shift: Int, order: BitOrder, edit words: [u64]) {
     words[i] = splice(padded_le64(bytes, 8 * i), padded_le64(bytes, 8 * i + 1), shift, order)
   }
 }
+
+// The 64 bits that start at bit `at`.
+pub inline fn word_at(words: [u64], at: Size) -> u64 {
+  require at / 64 + 1 < words.size
+
+  (words[at / 64] <<% (at % 64)) | (words[at / 64 + 1] >> 1 >> (63 - at % 64))
+}
+
+pub inline fn is_set(words: [u64], at: Size) -> Bool {
+  require at / 64 < words.size
+
+  ((words[at / 64] >> (63 - at % 64)) & 1) == 1
+}

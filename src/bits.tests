@@ -14,3 +14,10 @@ test "loading gives each bit in turn, and then zeros" (size: u8, shift: Shift, o
   padded = plain.unpack(bytes, order) + List.filled(2000, false)
   expect plain.bits_of(words) == padded[shift..shift + 64 * words.size]
 }
+
+test "a word or a bit can be read from anywhere" (words: [u64; 3]) {
+  for at in 0..128 {
+    expect plain.bits_of([word_at(words, at)]) == plain.bits_of(words)[at..at + 64]
+    expect is_set(words, at) == plain.bits_of(words)[at]
+  }
+}

@@ -38,3 +38,19 @@ pub simd fn count_errors(received: [u64], sent: [u64], size: Size) -> Errors {
 
   Errors { zero_to_one, one_to_zero }
 }
+
+// The number of wrong bits in the block that starts at word `at`.
+pub inline fn block_errors(received: [u64], sent: [u64], at: Size) -> Int {
+  require at + block_words <= received.size, at + block_words <= sent.size
+
+  var errors = 0
+  for k in 0..block_words { errors += (received[at + k] ^ sent[at + k]).count_ones() }
+  errors
+}
+
+// Adds up to more than zero over bits of which under a quarter are wrong. That's midway between a
+// clean link and one that doesn't carry the pattern, so the sum peaks where one gives way to the
+// other.
+pub inline fn fit_score(is_wrong: Bool) -> Int {
+  if is_wrong { -3 } else { 1 }
+}

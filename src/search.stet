@@ -1,0 +1,54 @@
+// Finds the pattern in bits whose alignment isn't known.
+import ./bits
+import ./compare { block_words }
+import ./prbs { Pattern, Phase }
+
+// Any two phases of a pattern differ in at least 243 bits of a block, and so do a phase and a dead
+// line. PRBS31 sets that figure. Under half of it, a block can only match one of them.
+const max_lock_errors = 120
+
+// How far a lock reaches back from the word that gave it away.
+pub const look_back_words = 64
+
+// The pattern is at `phase` from bit `start` on.
+pub data Lock { start: Size, phase: Phase }
+
+// Looks for a word that's wholly a piece of the pattern, at the start of a block that bears it out.
+pub fn find_lock(received: [u64], pattern: Pattern) -> Lock? {
+  claim if result is some(lock) { lock.start < 64 * received.size }
+
+  var block = [u64(0); block_words]
+  for seed in 0..received.size - block_words + 1 {
+    phase = pattern.phase_of(received[seed]) else continue
+    phase.fill(edit block)
+    if compare.block_errors(received[seed..], block, 0) > max_lock_errors { continue }
+
+    first = max(seed - look_back_words, 0)
+    var sent = List.filled(seed + 1 - first, u64(0))
+    phase.moved_by(64 * (first - seed)).fill(edit sent)
+    start = 64 * first + pattern_start(received[first..seed + 1], sent)
+    return Lock { start, phase: phase.moved_by(start - 64 * seed) }
+  }
+
+  none
+}
+
+// Noise or a burst may have spoiled the first blocks, so this goes back to the earliest word that
+// matches exactly, and from there to where the bits stop fitting.
+fn pattern_start(received: [u64], sent: [u64]) -> Size {
+  require received.size == sent.size
+  claim result < 64 * received.size
+
+  var anchor = 0
+  while received[anchor] != sent[anchor] { anchor += 1 }  // The last word is the seed, and matches.
+
+  var start = 64 * anchor, score = 0, best_score = 0
+  for at in reverse 0..64 * anchor {
+    invariant 0 <= start <= 64 * anchor
+
+    score += compare.fit_score(bits.is_set(received, at) != bits.is_set(sent, at))
+    if score > best_score { (start, best_score) = (at, score) }
+  }
+
+  start
+}
