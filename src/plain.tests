@@ -54,3 +54,13 @@ pub fn clusters(positions: [Int], gap: Int) -> List<Cluster> {
 
   groups.map(group => Cluster { first: group[0], last: group[group.size - 1], errors: group.size })
 }
+
+// The bits that don't fill a last byte are left out.
+pub fn pack(bits: [Bool], order: BitOrder) -> List<u8> {
+  var bytes = List.filled(bits.size / 8, u8(0))
+  for i in 0..8 * bytes.size {
+    if bits[i] { bytes[i / 8] |= u8(1) << place_in_byte(i, order) }
+  }
+
+  bytes
+}

@@ -1,0 +1,119 @@
+// Follows the pattern through a capture, a window of bits at a time, and accounts for each bit.
+import ./bits { BitOrder }
+import ./bursts { Bursts }
+import ./compare { block_words }
+import ./prbs { Pattern, Phase }
+import ./search
+import ./tally { Tally }
+
+// No decision looks further ahead than this, and none is made with less in view unless the capture
+// ends there. So the results don't depend on how the input is cut into pieces.
+const min_window_bits = 8192
+
+// The window doubles while nothing happens, until its two buffers fill a first-level cache.
+const max_window_bits = 131_072
+
+pub const min_feed_bytes = min_window_bits / 8 + 1
+
+pub data Setup {
+  pattern: Pattern,
+  order: BitOrder = :msb_first,
+  skip: Size = 0,  // Bits at the start that are left unaligned without a look.
+  burst_rule: bursts.Rule = bursts.Rule {},
+  max_listed: Size = 20,
+}
+
+// The pattern was at `phase` at position `at` of the capture.
+pub data Found { at: Size, phase: Phase }
+
+pub type Tracker {
+  pub readonly setup: Setup,
+  pub readonly tally: Tally,
+  pub readonly bursts: Bursts,
+  pub readonly first_lock: Found? = none,
+  phase: Phase? = none,  // What the next bit should be, if that's known.
+  window_bits: Size = min_window_bits,
+  received: List<u64>,
+  sent: List<u64>,
+}
+
+// Two spare words let 64 bits be read from anywhere in a window.
+inline fn words_for(size: Size) -> Size { size / 64 + 2 }
+
+pub fn Tracker.new(setup: Setup) -> Tracker {
+  Tracker {
+    setup,
+    tally: Tally.new(),
+    bursts: Bursts.new(setup.burst_rule, setup.max_listed),
+    received: List.filled(words_for(max_window_bits), u64(0)),
+    sent: List.filled(words_for(max_window_bits), u64(0)),
+  }
+}
+
+// Takes the next bytes of the capture, and returns how many it's done with. Pass the rest again,
+// with more after them. It needs `min_feed_bytes` to make progress, unless `is_last`.
+pub fn Tracker.feed(edit self, bytes: [u8], is_last: Bool) -> Size {
+  require bytes.size > 0 or @tally.received % 8 == 0
+
+  origin = @tally.received / 8 * 8
+  loop {
+    at = @tally.received - origin
+    left = 8 * bytes.size - at
+    if left == 0 or (left < min_window_bits and not is_last) {
+      if is_last { @bursts.close() }
+      return at / 8
+    }
+
+    size = min(left, @window_bits)
+    bits.load(bytes[at / 8..], at % 8, @setup.order, edit @received[..words_for(size)])
+    @window_bits = min(2 * @window_bits, max_window_bits)
+    @step(size, is_last and size == left)
+  }
+}
+
+// Accounts for some of the `size` bits that are loaded. `is_end` says that no more follow them.
+fn Tracker.step(edit self, size: Size, is_end: Bool) {
+  if @tally.received < @setup.skip {
+    @tally.add_unaligned(min(size, @setup.skip - @tally.received))
+  } else if @phase is some(phase) {
+    @follow(phase, size)
+  } else {
+    @hunt(size, is_end)
+  }
+}
+
+fn Tracker.hunt(edit self, size: Size, is_end: Bool) {
+  lock = search.find_lock(@received[..size / 64], @setup.pattern) else {
+    // A later lock may still reach back into the end of this window.
+    kept_words = block_words + search.look_back_words
+    @tally.add_unaligned(if is_end { size } else { 64 * (size / 64 - kept_words) })
+    return
+  }
+
+  // At the start of a capture, a few bits that don't fit are likelier errors than a late pattern.
+  is_prompt = @tally.received == @setup.skip and lock.start < 64
+  start = if is_prompt { 0 } else { lock.start }
+  phase = lock.phase.moved_by(start - lock.start)
+  @tally.add_unaligned(start)
+  @phase = phase
+  @first_lock = Found { at: @tally.received, phase }
+}
+
+fn Tracker.follow(edit self, phase: Phase, size: Size) {
+  phase.fill(edit @sent[..words_for(size)])
+  @count(size)
+  @resume_at(size)
+}
+
+// Compares the first `size` bits of the window with the pattern.
+fn Tracker.count(edit self, size: Size) {
+  errors = compare.count_errors(@received, @sent, size)
+  if errors.total() > 0 { @bursts.scan(@received, @sent, size, @tally.received) }
+  @tally.add_compared(size, errors)
+}
+
+// Expects the next bit of the capture to be bit `at` of the window's pattern.
+fn Tracker.resume_at(edit self, at: Size) {
+  @phase = @setup.pattern.phase_of(bits.word_at(@sent, at))
+    else panic("the generator only makes words of the pattern")
+}
