@@ -1,0 +1,122 @@
+// Works out why errors have soared: a burst, a slip to a nearby alignment, or a loss of alignment.
+//
+// It goes through the words in order, and keeps the lead that each nearby alignment has built up
+// over the current one, in errors saved. That's the cumulative sum test for a change.
+import ./bits
+import ./compare { block_words }
+
+pub const max_slip_bits = 16
+
+// A word with this many errors doesn't fit. More don't count against an alignment, so none can gain
+// a lead by chance in a burst, where they're all wrong about half the time.
+const misfit_errors = 16
+
+// The lead that shows a slip, which takes at least two words that fit.
+const slip_lead = 32
+
+// Trouble that lasts longer than this is a loss of alignment, and no longer a burst.
+const max_burst_words = 64
+
+pub type SlipSize = Int where 1 <= it <= max_slip_bits
+pub type Slip = added(SlipSize) | dropped(SlipSize)
+
+pub fn Slip.added_bits(self) -> Size {
+  if self is :added(count) { count } else { 0 }
+}
+
+pub fn Slip.dropped_bits(self) -> Size {
+  if self is :dropped(count) { count } else { 0 }
+}
+
+// What comes after the bits that keep the current alignment.
+pub type Outcome = steady | slip(Slip) | lost
+
+pub data Finding { aligned_bits: Size, outcome: Outcome }
+
+inline fn cost(received: u64, sent: u64) -> Int {
+  min((received ^ sent).count_ones(), misfit_errors)
+}
+
+inline fn shifted(word: u64, next: u64, count: Int) -> u64 {
+  require 1 <= count <= max_slip_bits
+
+  (word <<% count) | (next >> (64 - count))
+}
+
+// Looks at the first `size` bits. It reads at most 82 words, and takes fewer than that for the end
+// of the capture.
+pub simd fn diagnose(received: [u64], sent: [u64], size: Size) -> Finding {
+  require size >= 1, size / 64 + 2 <= received.size, received.size == sent.size
+
+  // Item k is the lead of a slip of k + 1 bits.
+  var added = [0; max_slip_bits], dropped = [0; max_slip_bits]
+  var settled = 0  // The latest word that fit, with no other alignment in the running.
+  for i in 0..(size - max_slip_bits) / 64 {
+    (got, next_got, wanted, next_wanted) = (received[i], received[i + 1], sent[i], sent[i + 1])
+    current = cost(got, wanted)
+    var best = 0
+    for k in 0..max_slip_bits {
+      added[k] = max(added[k] + current - cost(shifted(got, next_got, k + 1), wanted), 0)
+      dropped[k] = max(dropped[k] + current - cost(got, shifted(wanted, next_wanted, k + 1)), 0)
+      best = max(best, max(added[k], dropped[k]))
+    }
+
+    if best >= slip_lead {
+      slip = leader(added, dropped, best)
+      at = slip_position(received, sent, 64 * settled, 64 * (i + 1), slip)
+      return Finding { aligned_bits: at, outcome: :slip(slip) }
+    }
+
+    if best == 0 and current < misfit_errors {
+      // A slip may hide in this word's last bits, so it's left for the next look.
+      if i >= block_words { return Finding { aligned_bits: 64 * i, outcome: :steady } }
+      settled = i
+    } else if i - settled > max_burst_words {
+      at = loss_position(received, sent, 64 * settled, 64 * i)
+      return Finding { aligned_bits: at, outcome: :lost }
+    }
+  }
+
+  Finding { aligned_bits: size, outcome: :steady }
+}
+
+// The smallest slip that has this lead.
+fn leader(added: [Int; max_slip_bits], dropped: [Int; max_slip_bits], lead: Int) -> Slip {
+  for k in 0..max_slip_bits {
+    if dropped[k] == lead { return :dropped(k + 1) }
+    if added[k] == lead { return :added(k + 1) }
+  }
+
+  panic("the best lead is one of the leads")
+}
+
+// The earliest place after `from` that leaves the fewest errors if the slip happened there.
+fn slip_position(received: [u64], sent: [u64], from: Size, to: Size, slip: Slip) -> Size {
+  (added, dropped) = (slip.added_bits(), slip.dropped_bits())
+  best_cut(from, to, at => {
+    is_wrong_before = bits.is_set(received, at) != bits.is_set(sent, at)
+    is_wrong_after = bits.is_set(received, at + added) != bits.is_set(sent, at + dropped)
+    Int(is_wrong_after) - Int(is_wrong_before)
+  })
+}
+
+// The place after `from` where the bits stop fitting.
+fn loss_position(received: [u64], sent: [u64], from: Size, to: Size) -> Size {
+  best_cut(from, to, at => compare.fit_score(bits.is_set(received, at) != bits.is_set(sent, at)))
+}
+
+// The earliest cut that gives the bits before it the highest total gain. It keeps at least one bit,
+// so that the tracker always moves on.
+inline fn best_cut(from: Size, to: Size, gain: fn(Size) -> Int) -> Size {
+  require from < to
+
+  var cut = from + 1, total = 0, best_total = 0
+  for at in from + 1..to {
+    invariant from < cut <= at
+
+    total += gain(at)
+    if total > best_total { (cut, best_total) = (at + 1, total) }
+  }
+
+  cut
+}

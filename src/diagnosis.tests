@@ -1,0 +1,46 @@
+import random
+import ./prbs { Pattern }
+
+const size = 8192
+
+fn words_from(pattern: Pattern, position: Int) -> List<u64> {
+  var words = List.filled(size / 64 + 2, u64(0))
+  pattern.origin().moved_by(position).fill(edit words)
+  words
+}
+
+// The first `at` bits of `before`, and the rest of `after`.
+fn joined(before: [u64], after: [u64], at: Size) -> List<u64> {
+  mask = compare.first_bits(at % 64)
+  before[..at / 64] + [(before[at / 64] & mask) | (after[at / 64] & ~mask)] + after[at / 64 + 1..]
+}
+
+test "a clean block is steady" (pattern: Pattern, position: u32) {
+  sent = words_from(pattern, position)
+  expect diagnose(sent, sent, size) == Finding { aligned_bits: 1024, outcome: :steady }
+  expect diagnose(sent, sent, 700) == Finding { aligned_bits: 700, outcome: :steady }
+}
+
+test "a slip is placed where it leaves no errors" (pattern: Pattern, position: u32, slip: Slip) {
+  var rng = random.new(position)
+  at = rng.between(1, 1023)
+  sent = words_from(pattern, position)
+  after = words_from(pattern, Int(position) + slip.dropped_bits() - slip.added_bits())
+  received = joined(sent, after, at)
+
+  finding = diagnose(received, sent, size)
+  expect finding.outcome == :slip(slip)
+  expect finding.aligned_bits <= at
+  for bit in finding.aligned_bits + slip.added_bits()..at {
+    expect bits.is_set(received, bit) == bits.is_set(after, bit)
+  }
+}
+
+test "trouble is a burst for 64 words, and a loss after that" (pattern: Pattern, position: u32) {
+  sent = words_from(pattern, position)
+  inverted = sent.map(word => ~word)
+  expect diagnose(joined(joined(sent, inverted, 640), sent, 640 + 4096), sent, size)
+    == Finding { aligned_bits: 640 + 4096, outcome: :steady }
+  expect diagnose(joined(joined(sent, inverted, 640), sent, 640 + 4160), sent, size)
+    == Finding { aligned_bits: 640, outcome: :lost }
+}
