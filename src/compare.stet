@@ -54,3 +54,16 @@ pub inline fn block_errors(received: [u64], sent: [u64], at: Size) -> Int {
 pub inline fn fit_score(is_wrong: Bool) -> Int {
   if is_wrong { -3 } else { 1 }
 }
+
+// Counts the whole blocks at the start that have fewer than `limit` errors each.
+pub simd fn count_calm_blocks(received: [u64], sent: [u64], limit: Int) -> Size {
+  require received.size <= sent.size
+  claim result <= received.size / block_words
+
+  blocks = received.size / block_words
+  for block in 0..blocks {
+    if block_errors(received, sent, block * block_words) >= limit { return block }
+  }
+
+  blocks
+}

@@ -19,3 +19,10 @@ test "every bit can be wrong" {
   expect count_errors(ones, zeros, size) == Errors { zero_to_one: size }
   expect count_errors(zeros, ones, size) == Errors { one_to_zero: size }
 }
+
+test "calm blocks end at the first that reaches the limit" {
+  var received = List.filled(70, u64(0))
+  (received[0], received[32], received[47]) = (0b111, 0b11, 0b11)
+  sent = List.filled(70, u64(0))
+  expect [3, 4, 5].map(limit => count_calm_blocks(received, sent, limit)) == [0, 2, 4]
+}

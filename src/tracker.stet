@@ -1,7 +1,9 @@
 // Follows the pattern through a capture, a window of bits at a time, and accounts for each bit.
 import ./bits { BitOrder }
 import ./bursts { Bursts }
-import ./compare { block_words }
+import ./compare { block_bits, block_words }
+import ./diagnosis
+import ./history { Found, History }
 import ./prbs { Pattern, Phase }
 import ./search
 import ./tally { Tally }
@@ -13,6 +15,9 @@ const min_window_bits = 8192
 // The window doubles while nothing happens, until its two buffers fill a first-level cache.
 const max_window_bits = 131_072
 
+// A block with this many errors gets a closer look. A slip causes at least 243 in the next block.
+const soaring_errors = 32
+
 pub const min_feed_bytes = min_window_bits / 8 + 1
 
 pub data Setup {
@@ -23,14 +28,11 @@ pub data Setup {
   max_listed: Size = 20,
 }
 
-// The pattern was at `phase` at position `at` of the capture.
-pub data Found { at: Size, phase: Phase }
-
 pub type Tracker {
   pub readonly setup: Setup,
   pub readonly tally: Tally,
   pub readonly bursts: Bursts,
-  pub readonly first_lock: Found? = none,
+  pub readonly history: History,
   phase: Phase? = none,  // What the next bit should be, if that's known.
   window_bits: Size = min_window_bits,
   received: List<u64>,
@@ -45,6 +47,7 @@ pub fn Tracker.new(setup: Setup) -> Tracker {
     setup,
     tally: Tally.new(),
     bursts: Bursts.new(setup.burst_rule, setup.max_listed),
+    history: History.new(setup.max_listed),
     received: List.filled(words_for(max_window_bits), u64(0)),
     sent: List.filled(words_for(max_window_bits), u64(0)),
   }
@@ -96,13 +99,37 @@ fn Tracker.hunt(edit self, size: Size, is_end: Bool) {
   phase = lock.phase.moved_by(start - lock.start)
   @tally.add_unaligned(start)
   @phase = phase
-  @first_lock = Found { at: @tally.received, phase }
+  @history.add_lock(Found { at: @tally.received, phase })
+  @window_bits = min_window_bits
 }
 
 fn Tracker.follow(edit self, phase: Phase, size: Size) {
   phase.fill(edit @sent[..words_for(size)])
-  @count(size)
-  @resume_at(size)
+  calm_blocks = compare.count_calm_blocks(@received[..size / 64], @sent, soaring_errors)
+  if calm_blocks >= 2 {
+    // A slip late in a block only shows in the next one, so the last calm block has to wait.
+    calm_bits = (calm_blocks - 1) * block_bits
+    @count(calm_bits)
+    @resume_at(calm_bits)
+    if calm_blocks < size / block_bits { @window_bits = min_window_bits }
+    return
+  }
+
+  finding = diagnosis.diagnose(@received, @sent, size)
+  @window_bits = min_window_bits
+  @count(finding.aligned_bits)
+  match finding.outcome {
+    :steady => @resume_at(finding.aligned_bits)
+    :slip(slip) => {
+      @history.add_slip(@tally.received, slip)
+      @tally.add_unaligned(slip.added_bits())
+      @resume_at(finding.aligned_bits + slip.dropped_bits())
+    }
+    :lost => {
+      @history.add_loss(@tally.received)
+      @phase = none
+    }
+  }
 }
 
 // Compares the first `size` bits of the window with the pattern.

@@ -1,5 +1,7 @@
 import random
 import ./compare { Errors }
+import ./diagnosis { Slip }
+import ./history { Event }
 import ./plain
 
 const prbs31 = Pattern { prbs: :prbs31 }
@@ -22,7 +24,9 @@ fn noise(edit rng: random.Rng, size: Size) -> List<Bool> {
   List.filled_by(size, _ => rng.chance(0.5))
 }
 
-fn Tracker.start(self) -> (Int, Int)? { @first_lock.map(lock => (lock.at, lock.phase.position())) }
+fn Tracker.start(self) -> (Int, Int)? {
+  @history.first_lock.map(lock => (lock.at, lock.phase.position()))
+}
 
 test "scattered errors are counted as a bit-by-bit comparison would" (
   pattern: Pattern,
@@ -36,9 +40,9 @@ test "scattered errors are counted as a bit-by-bit comparison would" (
   received = sent.map(bit => bit != rng.chance(rate))
 
   tracker = track(received, Setup { pattern, order }, rng.between(1, 3000))
-  expect tracker.first_lock == Found { at: 0, phase: pattern.origin().moved_by(start) }
+  expect tracker.history.first_lock == Found { at: 0, phase: pattern.origin().moved_by(start) }
   expect tracker.tally.wrong == plain.errors(received, sent)
-  expect tracker.tally.unaligned == 0
+  expect tracker.tally.unaligned == 0 and tracker.history.listed == []
   expect tracker.bursts.scattered_errors + tracker.bursts.errors_in_bursts
     == tracker.tally.wrong.total()
 }
@@ -70,6 +74,89 @@ test "skipped bits are unaligned, even if they're right" {
 test "a capture without the pattern is all unaligned" (size: u16) {
   var rng = random.new(size)
   tracker = track(noise(edit rng, size), Setup { pattern: prbs31 }, 700)
-  expect tracker.first_lock is none
+  expect tracker.history.first_lock is none
   expect (tracker.tally.correct, tracker.tally.wrong) == (0, Errors {})
+}
+
+// What a link does to the pattern, from position `at` of the capture.
+fn with_slip(sent: [Bool], at: Size, slip: Slip, edit rng: random.Rng) -> List<Bool> {
+  sent[..at] + noise(edit rng, slip.added_bits()) + sent[at + slip.dropped_bits()..]
+}
+
+// These start in PRBS31's sparsest stretch, where nearby alignments are hardest to tell apart.
+test "a slip causes no errors, wherever it falls" (pattern: Pattern, slip: Slip, seed: u32) {
+  var rng = random.new(seed)
+  at = rng.between(1024, 10_000)
+  sent = plain.pattern_bits(pattern, 0, at + rng.between(600, 10_000))
+  tracker = track(with_slip(sent, at, slip, edit rng), Setup { pattern }, rng.between(1, 3000))
+  expect tracker.history.listed is [:slipped(found_at, found)]
+    and found == slip
+    and at - 64 <= found_at <= at
+  expect (tracker.tally.wrong.total(), tracker.tally.unaligned) == (0, slip.added_bits())
+}
+
+test "a bit that's added and soon dropped again makes two slips" {
+  var rng = random.new(1)
+  sent = plain.pattern_bits(prbs31, 100_000, 8000)
+  at = 2000 + 37 * each(0..30)
+  received = with_slip(with_slip(sent, at, :added(1), edit rng), at + 256, :dropped(1), edit rng)
+  tracker = track(received, Setup { pattern: prbs31 })
+  expect tracker.history.listed is [:slipped(_, :added(1)), :slipped(_, :dropped(1))]
+  expect tracker.tally.wrong.total() == 0
+}
+
+type Damage = garbled | inverted | stuck_low | stuck_high
+
+fn damaged(
+  sent: [Bool],
+  from: Size,
+  size: Size,
+  damage: Damage,
+  edit rng: random.Rng,
+) -> List<Bool> {
+  middle = sent[from..from + size].map(bit => match damage {
+    :garbled => rng.chance(0.5)
+    :inverted => not bit
+    :stuck_low => false
+    :stuck_high => true
+  })
+
+  sent[..from] + middle + sent[from + size..]
+}
+
+test "a burst is counted as errors, and isn't a slip" (
+  pattern: Pattern,
+  damage: Damage,
+  seed: u32,
+) {
+  var rng = random.new(seed)
+  sent = plain.pattern_bits(pattern, 0, 8 * rng.between(1000, 2000))
+  size = rng.between(1, 4000)
+  received = damaged(sent, rng.between(1024, sent.size - size), size, damage, edit rng)
+  tracker = track(received, Setup { pattern }, rng.between(1, 3000))
+  expect tracker.history.listed == [] and tracker.tally.unaligned == 0
+  expect tracker.tally.wrong == plain.errors(received, sent)
+}
+
+test "a long dropout is unaligned, and the pattern is found again" (damage: Damage, seed: u32) {
+  var rng = random.new(seed)
+  (from, size) = (rng.between(1024, 5000), rng.between(4500, 20_000))
+  sent = plain.pattern_bits(Pattern { prbs: :prbs23 }, 10_000, from + size + 2000)
+  received = damaged(sent, from, size, damage, edit rng)
+  tracker = track(received, Setup { pattern: Pattern { prbs: :prbs23 } }, rng.between(1, 3000))
+  expect tracker.history.listed is [:lost(lost_at), :found_again(found)]
+    and from <= lost_at < from + 128
+    and from + size - 128 < found.at <= from + size
+    and found.phase.position() == 10_000 + found.at
+    and tracker.tally.unaligned == found.at - lost_at
+}
+
+test "a jump that's too far for a slip is a loss of alignment" {
+  sent = plain.pattern_bits(prbs31, 100_000, 16_000)
+  tracker = track(sent[..3000] + sent[3017..], Setup { pattern: prbs31 })
+  expect tracker.history.listed is [:lost(at), :found_again(found)]
+    and 3000 <= at < 3032
+    and found.at == at
+    and found.phase.position() == 100_017 + at
+  expect tracker.tally.unaligned == 0
 }
