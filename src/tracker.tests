@@ -160,3 +160,95 @@ test "a jump that's too far for a slip is a loss of alignment" {
     and found.phase.position() == 100_017 + at
   expect tracker.tally.unaligned == 0
 }
+
+// A link on which anything happens, at any distance from the last thing.
+fn troubled_capture(pattern: Pattern, edit rng: random.Rng) -> List<Bool> {
+  sent = plain.pattern_bits(pattern, 300, 70_000)
+  var received = List<Bool>(), at = 0
+  for _ in 0..rng.between(1, 10) {
+    size = rng.between(1, [20, 400, 6000][rng.below(3)])
+    match rng.below(8) {
+      0 => received.append(noise(edit rng, rng.between(1, 20)))
+      1 => at += rng.between(1, 20)
+      2 => {
+        received.append(damaged(sent[at..at + size], 0, size, Damage.all[rng.below(4)], edit rng))
+        at += size
+      }
+      else => {}
+    }
+
+    run = rng.between(1, [100, 3000, 6000][rng.below(3)])
+    if at + run + 6020 > sent.size { break }
+    rate = [0.0, 0.0, 0.001, 0.03, 0.2][rng.below(5)]
+    received.append(sent[at..at + run].map(bit => bit != rng.chance(rate)))
+    at += run
+  }
+
+  received.truncate(received.size / 8 * 8)
+  received
+}
+
+// For each bit of a capture, what the reported events say was sent, or none if it was unaligned.
+fn replay(history: History, pattern: Pattern, size: Size) -> List<Bool?> {
+  var sent = List<Bool?>(), position: Int? = none
+  first = history.first_lock else return List.filled(size, none)
+  for event in [Event.found_again(first)] + history.listed + [Event.lost(size)] {
+    at = match event {
+      :found_again(found) => found.at
+      :slipped(at, _) | :lost(at) => at
+    }
+
+    count = at - sent.size
+    if position is some(from) {
+      for bit in plain.pattern_bits(pattern, from, count) { sent.push(bit) }
+    } else {
+      sent.grow_by(count, none)
+    }
+
+    match event {
+      :found_again(found) => position = found.phase.position()
+      :lost(_) => position = none
+      :slipped(_, slip) => {
+        sent.grow_by(slip.added_bits(), none)
+        position = (position else panic("only an aligned link slips")) + count + slip.dropped_bits()
+      }
+    }
+  }
+
+  sent
+}
+
+test "whatever happens, the counts are a bit-by-bit comparison at the reported alignments" (
+  pattern: Pattern,
+  order: BitOrder,
+  seed: u32,
+) {
+  var rng = random.new(seed)
+  received = troubled_capture(pattern, edit rng)
+  tracker = track(received, Setup { pattern, order, max_listed: 100_000 }, rng.between(1, 3000))
+  sent = replay(tracker.history, pattern, received.size)
+
+  var correct = 0, wrong = Errors {}, unaligned = 0, wrong_at = List<Int>()
+  for at, bit in received {
+    match sent[at] {
+      none => unaligned += 1
+      some(wanted) if wanted == bit => correct += 1
+      some(_) => {
+        if bit { wrong.zero_to_one += 1 } else { wrong.one_to_zero += 1 }
+        wrong_at.push(at)
+      }
+    }
+  }
+
+  tally = tracker.tally
+  expect (tally.correct, tally.wrong, tally.unaligned) == (correct, wrong, unaligned)
+  expect tracker.bursts.listed == plain.clusters(wrong_at, 16).filter(group => group.errors >= 4)
+}
+
+test "the results don't depend on how the input is cut up" (pattern: Pattern, seed: u32) {
+  var rng = random.new(seed)
+  received = troubled_capture(pattern, edit rng)
+  setup = Setup { pattern, max_listed: 100_000 }
+  (whole, pieces) = (track(received, setup), track(received, setup, rng.between(1, 100)))
+  expect (whole.tally, whole.history, whole.bursts) == (pieces.tally, pieces.history, pieces.bursts)
+}
