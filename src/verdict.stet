@@ -1,0 +1,62 @@
+// Decides whether the link passes.
+import ./compare { block_bits }
+import ./statistics { Goal }
+
+pub table Grade | label: Str     | exit_code: u8 {
+  passed        | "PASS"         | 0
+  failed        | "FAIL"         | 1
+  inconclusive  | "INCONCLUSIVE" | 3
+}
+
+pub table Verdict | grade: Grade  | reason: Str {
+  meets_target    | :passed       | "the error rate is below the target"
+  no_pattern      | :failed       | "the pattern wasn't found"
+  lost_alignment  | :failed       | "the link lost alignment"
+  slipped         | :failed       | "the link added or dropped bits"
+  too_many_errors | :failed       | "the error rate is above the target"
+  late_start      | :inconclusive | "the pattern starts late (--skip excuses the bits before it)"
+  too_short       | :inconclusive | "the capture is too short for this target and confidence"
+}
+
+pub data Evidence {
+  compared: Size,
+  errors: Size = 0,
+  unaligned: Size = 0,
+  excused: Size = 0,  // How many unaligned bits the user asked to skip.
+  slips: Size = 0,
+  losses: Size = 0,
+}
+
+pub fn Evidence.is_long_enough(self, goal: Goal) -> Bool {
+  goal.bits_needed(@errors) is some(needed) and @compared >= needed
+}
+
+pub fn judge(evidence: Evidence, goal: Goal) -> Verdict {
+  // A capture that's too short never passes, even with no errors.
+  claim if result.grade == :passed {
+    goal.bits_needed(evidence.errors) is some(needed) and evidence.compared >= needed
+  }
+
+  // Nor does a link that slipped, dropped out or never carried the pattern.
+  claim if result.grade == :passed {
+    evidence.compared > 0
+      and evidence.slips == 0
+      and evidence.losses == 0
+      and evidence.unaligned <= evidence.excused
+  }
+
+  // A sound link isn't failed, and passes once the capture is long enough.
+  claim if evidence.errors + evidence.slips + evidence.losses == 0
+      and evidence.unaligned <= evidence.excused {
+    result.grade == if evidence.is_long_enough(goal) { Grade.passed } else { Grade.inconclusive }
+  }
+
+  unexcused = evidence.unaligned - evidence.excused
+  if evidence.compared == 0 and unexcused >= block_bits { return :no_pattern }
+  if evidence.losses > 0 { return :lost_alignment }
+  if evidence.slips > 0 { return :slipped }
+  if goal.is_refuted_by(evidence.errors, evidence.compared) { return :too_many_errors }
+  if not evidence.is_long_enough(goal) { return :too_short }
+  if unexcused > 0 { return :late_start }
+  :meets_target
+}
