@@ -1,7 +1,12 @@
 import cli
 import io
 import ./bits { BitOrder }
+import ./bursts
 import ./prbs { Pattern, Prbs }
+import ./report
+import ./statistics { Confidence, Goal, Rate }
+import ./tracker { Setup, Tracker }
+import ./verdict
 
 const trouble_exit_code: u8 = 2
 
@@ -14,7 +19,17 @@ data Options {
 }
 
 type Command =
-  | generate(Generate)  // write the pattern to standard output
+  | check(capture: cli.FileOrDash, Check)  // count a capture's errors (- is standard input)
+  | generate(Generate)                     // write the pattern to standard output
+
+data Check {
+  target: Rate = 1e-12,  // the error rate that the link has to stay below
+  confidence: Confidence = 0.95,  // how sure a pass has to be
+  skip: Size = 0,  // leave this many bits at the start unaligned, and excuse them
+  burst_gap: bursts.Gap = 16,  // this many good bits in a row end a burst
+  burst_errors: bursts.MinErrors = 4,  // the fewest errors that make a burst
+  list: Size = 20,  // how many bursts to list, and how many changes of alignment
+}
 
 data Generate {
   bytes: Size,      // how many bytes to write
@@ -22,24 +37,55 @@ data Generate {
 }
 
 Options is cli.Cli { pattern as "-p --pattern", command as "COMMAND" }
+
+Check is cli.Cli {
+  target as "-t --target RATE",
+  confidence as "-c --confidence LEVEL",
+  skip as "--skip BITS",
+  burst_gap as "--burst-gap BITS"
+}
+
 Generate is cli.Cli { bytes as "--bytes N", start as "--start BIT" }
 
-fn generate(pattern: Pattern, order: BitOrder, options: Generate) {
-  var words = List.filled(8192, u64(0)), phase = pattern.origin().moved_by(options.start)
-  var left = options.bytes
-  while left > 0 {
-    phase.fill(edit words)
-    size = min(left, 8 * words.size)
-    io.write_stdout(bits.to_bytes(words, order)[..size])
-    phase = phase.moved_by(8 * size)
-    left -= size
+fn track(take reader: io.Reader, setup: Setup) -> Tracker {
+  var tracked = Tracker.new(setup)
+  loop {
+    is_last = reader.fill(tracker.min_feed_bytes) < tracker.min_feed_bytes
+    reader.skip(tracked.feed(reader.buffered(), is_last))
+    if is_last { return tracked }
   }
+}
+
+fn check(capture: Path?, pattern: Pattern, order: BitOrder, options: Check) -> u8 {
+  burst_rule = bursts.Rule { gap: options.burst_gap, min_errors: options.burst_errors }
+  setup = Setup { pattern, order, skip: options.skip, burst_rule, max_listed: options.list }
+  goal = Goal { target: options.target, confidence: options.confidence }
+
+  tracked = track(io.reader_or_stdin(capture), setup)
+  outcome = verdict.judge(tracked.evidence(), goal)
+  io.write_stdout(report.write(tracked, goal, outcome))
+  outcome.grade.exit_code
+}
+
+fn generate(pattern: Pattern, order: BitOrder, options: Generate) {
+  io.with_stdout(add => {
+    var words = List.filled(8192, u64(0)), phase = pattern.origin().moved_by(options.start)
+    var left = options.bytes
+    while left > 0 {
+      phase.fill(edit words)
+      size = min(left, 8 * words.size)
+      add(bits.to_bytes(words, order)[..size])
+      phase = phase.moved_by(8 * size)
+      left -= size
+    }
+  })
 }
 
 fn run(options: Options) -> u8 {
   pattern = Pattern { prbs: options.pattern, is_inverted: options.invert }
   order: BitOrder = if options.lsb_first { :lsb_first } else { :msb_first }
   match options.command {
+    :check(capture, wanted) => check(capture.path(), pattern, order, wanted)
     :generate(wanted) => {
       generate(pattern, order, wanted)
       0

@@ -7,6 +7,7 @@ import ./history { Found, History }
 import ./prbs { Pattern, Phase }
 import ./search
 import ./tally { Tally }
+import ./verdict { Evidence }
 
 // No decision looks further ahead than this, and none is made with less in view unless the capture
 // ends there. So the results don't depend on how the input is cut into pieces.
@@ -143,4 +144,15 @@ fn Tracker.count(edit self, size: Size) {
 fn Tracker.resume_at(edit self, at: Size) {
   @phase = @setup.pattern.phase_of(bits.word_at(@sent, at))
     else panic("the generator only makes words of the pattern")
+}
+
+pub fn Tracker.evidence(self) -> Evidence {
+  Evidence {
+    compared: @tally.compared(),
+    errors: @tally.wrong.total(),
+    unaligned: @tally.unaligned,
+    excused: @setup.skip,
+    slips: @history.slips,
+    losses: @history.losses,
+  }
 }

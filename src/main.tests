@@ -1,0 +1,126 @@
+// These tests run the real main on a simulated machine.
+import server/scenarios { CommandResult, run_command, write_file }
+import ./plain
+
+fn with_tool(scene: fn()) { scenarios.run(main, autostart: false, scene) }
+
+fn clean(size: Size) -> List<Bool> { plain.pattern_bits(Pattern { prbs: :prbs31 }, 0, size) }
+
+fn run_check(options: Str, received: [Bool]) -> CommandResult {
+  run_command("check - {options}", input: plain.pack(received, :msb_first))
+}
+
+// It has a stray error, a burst, an added bit, two dropped bits and a dropout.
+fn troubled() -> List<Bool> {
+  var sent = plain.pattern_bits(Pattern { prbs: :prbs15 }, 1234, 24_001)
+  for at in [500, 3000, 3002, 3003, 3010, 3020] { sent[at] = not sent[at] }
+  for at in 12_000..17_000 { sent[at] = not sent[at] }
+  sent[..6000] + [not sent[6000]] + sent[6000..9000] + sent[9002..]
+}
+
+test "the report on a troubled link" with scenarios {
+  with_tool(() => {
+    write_file("capture", plain.pack(troubled(), :msb_first))
+    expect run_command("check capture -p prbs15 -t 1e-3") == CommandResult {
+      exit_code: 1,
+      stdout: """
+        Pattern       prbs15, found at bit 0 (pattern position 1,234)
+        Received bits 24,000
+          correct     18,993
+          wrong            6
+            0 -> 1         3
+            1 -> 0         3
+          unaligned    5,001
+        Scattered     1 error
+        Bursts        1 (5 errors, longest 21 bits)
+                      bits 3,000 to 3,020: 5 errors
+        Slips         2 (1 bit added, 2 dropped)
+        Losses        1
+        Alignment     bit 5,999: 1 bit added
+                      bit 9,001: 2 bits dropped
+                      bit 11,999: lost
+                      bit 16,999: found again (pattern position 18,234)
+        Error rate    3.16e-4 measured, at most 6.24e-4 with 95% confidence
+        Target        1e-3 with 95% confidence
+        Length        long enough: with 6 errors, the target takes 11,843 aligned bits
+        Verdict       FAIL: the link lost alignment
+
+        """,
+    }
+  })
+}
+
+// 1e-3 takes 2,996 bits at 95% and 4,606 at 99%.
+test "a clean capture passes only once it's long enough" with scenarios {
+  with_tool(() => {
+    passed = run_check("-t 1e-3", clean(3000))
+    expect passed.exit_code == 0 and passed.stdout.contains("long enough")
+    expect passed.stdout.ends_with("PASS: the error rate is below the target\n")
+
+    for result in [
+      run_check("-t 1e-3", clean(2992)),
+      run_check("-t 1e-3 -c 0.99", clean(4600)),
+      run_check("-t 1e-3 --skip 5", clean(3000)),
+      run_check("-t 1e-300", clean(3000)),
+      run_check("-t 0.5", clean(1016)),
+      run_check("", []),
+    ] {
+      expect result.exit_code == 3
+      expect result.stdout.contains("INCONCLUSIVE: the capture is too short")
+    }
+  })
+}
+
+test "a late start has to be excused" with scenarios {
+  with_tool(() => {
+    received = List.filled(2000, false) + clean(8000)
+    late = run_check("-t 1e-3", received)
+    expect late.exit_code == 3 and late.stdout.contains("the pattern starts late")
+    expect late.stdout.contains("found at bit 1,997 (pattern position 2,147,483,644)")
+    expect run_check("-t 1e-3 --skip 2000", received).exit_code == 0
+  })
+}
+
+test "a dead, noisy, slipping or dropping link fails, however long the capture" with scenarios {
+  with_tool(() => {
+    sent = clean(40_000)
+    for (received, reason) in [
+      (List.filled(40_000, false), "the pattern wasn't found"),
+      (
+        List.filled_by(40_000, i => sent[i] != (i % 300 == 0)),
+        "the error rate is above the target",
+      ),
+      (sent[..20_000] + sent[20_001..], "the link added or dropped bits"),
+      (sent[..30_000] + List.filled(10_000, true), "the link lost alignment"),
+    ] {
+      result = run_check("-t 1e-3", received)
+      expect result.exit_code == 1 and result.stdout.ends_with("FAIL: {reason}\n")
+    }
+  })
+}
+
+test "the options for polarity, bit order, bursts and lists take effect" with scenarios {
+  with_tool(() => {
+    sent = plain.pattern_bits(Pattern { prbs: :prbs9, is_inverted: true }, 0, 4000)
+    write_file("capture", plain.pack(sent, :lsb_first))
+    expect run_command("check capture -p prbs9 --invert --lsb-first -t 1e-3").exit_code == 0
+
+    text = run_check("-p prbs15 --burst-gap 3 --burst-errors 3 --list 1", troubled()).stdout
+    expect text.contains("Scattered     3 errors\n")
+    expect text.contains("bits 3,000 to 3,003: 3 errors\n")
+    expect text.contains("1 bit added\n              (3 events not listed)\n")
+  })
+}
+
+test "a bad option or a missing file gives no verdict" with scenarios {
+  with_tool(() => {
+    expect run_command("check x")
+      == CommandResult { exit_code: 2, stderr: "bert: \"x\": no such file or folder\n" }
+    for options in [
+      "-t 0", "-t 2", "-t nan", "-c 1", "-c 95", "--burst-gap 0", "--skip -1", "-p prbs8",
+    ] {
+      result = run_check(options, clean(3000))
+      expect result.exit_code == 2 and result.stdout == ""
+    }
+  })
+}
