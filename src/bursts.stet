@@ -65,7 +65,15 @@ pub simd fn Bursts.scan(edit self, received: [u64], sent: [u64], size: Size, sta
   require size <= 64 * received.size, received.size == sent.size
 
   whole_words = size / 64
-  for i in 0..whole_words { @add_word(received[i] ^ sent[i], start + 64 * i) }
+  for first in 0..whole_words by compare.block_words {
+    end = min(first + compare.block_words, whole_words)
+    if end - first == compare.block_words and compare.block_errors(received, sent, first) == 0 {
+      continue
+    }
+
+    for i in first..end { @add_word(received[i] ^ sent[i], start + 64 * i) }
+  }
+
   if size % 64 > 0 {
     wrong = (received[whole_words] ^ sent[whole_words]) & compare.first_bits(size % 64)
     @add_word(wrong, start + 64 * whole_words)
