@@ -10,33 +10,95 @@ pub inline fn Errors.total(self) -> Int { @zero_to_one + @one_to_zero }
 
 // A word whose first `count` bits are set.
 pub inline fn first_bits(count: Int) -> u64 {
-  require 0 <= count < 64
+  require 0 <= count <= 64
 
-  ~(u64.max_value() >> count)
+  if count == 64 { u64.max_value() } else { ~(u64.max_value() >> count) }
+}
+
+spec fn is_one(word: u64, at: Int) -> Bool { 0 <= at < 64 and ((word >> (63 - at)) & 1) == 1 }
+
+// Going one bit at a time, how many of the first `size` are 0 in `from` and 1 in `to`.
+pub spec fn rises(from: [u64], to: [u64], size: Int) -> Int {
+  claim result >= 0
+
+  if size <= 0 or size > 64 * from.size or size > 64 * to.size { return 0 }
+  (word, at) = ((size - 1) / 64, (size - 1) % 64)
+  rises(from, to, size - 1) + Int(not is_one(from[word], at) and is_one(to[word], at))
+}
+
+// No bit is wrong in both directions.
+proof fn errors_fit(a: [u64], b: [u64], size: Int) {
+  require size >= 0
+  claim rises(a, b, size) + rises(b, a, size) <= size
+
+  if size > 0 { errors_fit(a, b, size - 1) }
+}
+
+proof fn one_more_bit(from: u64, to: u64, count: Int) {
+  require 0 <= count < 64
+  claim (~from & to & first_bits(count + 1)).count_ones()
+    == (~from & to & first_bits(count)).count_ones()
+      + Int(not is_one(from, count) and is_one(to, count)) by bits
+}
+
+// A population count does the work of `count` single comparisons.
+proof fn rises_in_word(from: [u64], to: [u64], word: Int, count: Int) {
+  require 0 <= word < from.size, from.size == to.size, 0 <= count <= 64
+  claim rises(from, to, 64 * word + count)
+    == rises(from, to, 64 * word) + (~from[word] & to[word] & first_bits(count)).count_ones()
+
+  if count > 0 {
+    rises_in_word(from, to, word, count - 1)
+    one_more_bit(from[word], to[word], count - 1)
+  }
 }
 
 // Counts the errors in the first `size` bits.
 pub simd fn count_errors(received: [u64], sent: [u64], size: Size) -> Errors {
   require size <= 64 * received.size, received.size == sent.size
+  claim result.zero_to_one == rises(sent, received, size)
+  claim result.one_to_zero == rises(received, sent, size)
   claim result.zero_to_one + result.one_to_zero <= size
 
   whole_words = size / 64
   var zero_to_one = 0, one_to_zero = 0
   for i in 0..whole_words {
-    invariant 0 <= zero_to_one and 0 <= one_to_zero and zero_to_one + one_to_zero <= 64 * i
+    invariant 0 <= zero_to_one <= 64 * i and 0 <= one_to_zero <= 64 * i
+    invariant zero_to_one == rises(sent, received, 64 * i)
+    invariant one_to_zero == rises(received, sent, 64 * i)
 
-    wrong = received[i] ^ sent[i]
-    zero_to_one += (wrong & received[i]).count_ones()
-    one_to_zero += (wrong & sent[i]).count_ones()
+    errors = word_errors(received, sent, i, 64)
+    zero_to_one += errors.zero_to_one
+    one_to_zero += errors.one_to_zero
   }
 
   if size % 64 > 0 {
-    wrong = (received[whole_words] ^ sent[whole_words]) & first_bits(size % 64)
-    zero_to_one += (wrong & received[whole_words]).count_ones()
-    one_to_zero += (wrong & sent[whole_words]).count_ones()
+    errors = word_errors(received, sent, whole_words, size % 64)
+    zero_to_one += errors.zero_to_one
+    one_to_zero += errors.one_to_zero
   }
 
+  proof errors_fit(sent, received, size)
   Errors { zero_to_one, one_to_zero }
+}
+
+// The errors in the first `count` bits of word `at`.
+inline fn word_errors(received: [u64], sent: [u64], at: Size, count: Int) -> Errors {
+  require at < received.size, received.size == sent.size, 0 <= count <= 64
+  claim rises(sent, received, 64 * at + count)
+    == rises(sent, received, 64 * at) + result.zero_to_one
+  claim rises(received, sent, 64 * at + count)
+    == rises(received, sent, 64 * at) + result.one_to_zero
+
+  proof rises_in_word(sent, received, at, count)
+  proof rises_in_word(received, sent, at, count)
+  wrong = (received[at] ^ sent[at]) & first_bits(count)
+  prove (wrong & received[at]) == (~sent[at] & received[at] & first_bits(count)) by bits
+  prove (wrong & sent[at]) == (~received[at] & sent[at] & first_bits(count)) by bits
+  Errors {
+    zero_to_one: (wrong & received[at]).count_ones(),
+    one_to_zero: (wrong & sent[at]).count_ones(),
+  }
 }
 
 // The number of wrong bits in the block that starts at word `at`.
