@@ -47,6 +47,8 @@ inline fn shifted(word: u64, next: u64, count: Int) -> u64 {
 // of the capture.
 pub simd fn diagnose(received: [u64], sent: [u64], size: Size) -> Finding {
   require size >= 1, size / 64 + 2 <= received.size, received.size == sent.size
+  claim 1 <= result.aligned_bits <= size
+  claim if result.outcome is :slip(slip) { result.aligned_bits + slip.added_bits() <= size }
 
   // Item k is the lead of a slip of k + 1 bits.
   var added = [0; max_slip_bits], dropped = [0; max_slip_bits]
@@ -109,6 +111,7 @@ fn loss_position(received: [u64], sent: [u64], from: Size, to: Size) -> Size {
 // so that the tracker always moves on.
 inline fn best_cut(from: Size, to: Size, gain: fn(Size) -> Int) -> Size {
   require from < to
+  claim from < result <= to
 
   var cut = from + 1, total = 0, best_total = 0
   for at in from + 1..to {

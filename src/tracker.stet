@@ -59,8 +59,16 @@ pub fn Tracker.new(setup: Setup) -> Tracker {
 pub fn Tracker.feed(edit self, bytes: [u8], is_last: Bool) -> Size {
   require bytes.size > 0 or @tally.received % 8 == 0
 
+  // The tally keeps in step with the bytes, and ends up with exactly their bits.
+  claim result <= bytes.size and @tally.received / 8 == old @tally.received / 8 + result
+  claim if is_last {
+    @tally.received == 8 * (old @tally.received / 8 + bytes.size)
+  }
+
   origin = @tally.received / 8 * 8
   loop {
+    invariant origin <= @tally.received <= origin + 8 * bytes.size
+
     at = @tally.received - origin
     left = 8 * bytes.size - at
     if left == 0 or (left < min_window_bits and not is_last) {
@@ -77,6 +85,8 @@ pub fn Tracker.feed(edit self, bytes: [u8], is_last: Bool) -> Size {
 
 // Accounts for some of the `size` bits that are loaded. `is_end` says that no more follow them.
 fn Tracker.step(edit self, size: Size, is_end: Bool) {
+  claim old @tally.received <= @tally.received <= old @tally.received + size
+
   if @tally.received < @setup.skip {
     @tally.add_unaligned(min(size, @setup.skip - @tally.received))
   } else if @phase is some(phase) {
