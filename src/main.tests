@@ -62,7 +62,7 @@ test "a clean capture passes only once it's long enough" with scenarios {
       run_check("-t 1e-3 -c 0.99", clean(4600)),
       run_check("-t 1e-3 --skip 5", clean(3000)),
       run_check("-t 1e-300", clean(3000)),
-      run_check("-t 0.5", clean(1016)),
+      run_check("-t 0.5", clean(184)),
       run_check("", []),
     ] {
       expect result.exit_code == 3

@@ -7,21 +7,26 @@ import ./prbs { Pattern, Phase }
 // line. PRBS31 sets that figure. Under half of it, a block can only match one of them.
 const max_lock_errors = 120
 
+// This many words without any error will do too, so that short stretches between slips are found.
+const exact_lock_words = 3
+
 // How far a lock reaches back from the word that gave it away.
 pub const look_back_words = 64
 
 // The pattern is at `phase` from bit `start` on.
 pub data Lock { start: Size, phase: Phase }
 
-// Looks for a word that's wholly a piece of the pattern, at the start of a block that bears it out.
-pub fn find_lock(received: [u64], pattern: Pattern) -> Lock? {
+// Looks for a word that's wholly a piece of the pattern, and that the words after it bear out. One
+// that's less than a block from the end is left for later, unless `is_end` says that no more
+// follow.
+pub fn find_lock(received: [u64], pattern: Pattern, is_end: Bool = false) -> Lock? {
   claim if result is some(lock) { lock.start < 64 * received.size }
 
   var block = [u64(0); block_words]
-  for seed in 0..received.size - block_words + 1 {
+  for seed in 0..received.size + 1 - (if is_end { exact_lock_words } else { block_words }) {
     phase = pattern.phase_of(received[seed]) else continue
     phase.fill(edit block)
-    if compare.block_errors(received[seed..], block, 0) > max_lock_errors { continue }
+    if not bears_out(received[seed..], block) { continue }
 
     first = max(seed - look_back_words, 0)
     var sent = List.filled(seed + 1 - first, u64(0))
@@ -31,6 +36,11 @@ pub fn find_lock(received: [u64], pattern: Pattern) -> Lock? {
   }
 
   none
+}
+
+fn bears_out(received: [u64], block: [u64]) -> Bool {
+  if received[..exact_lock_words] == block[..exact_lock_words] { return true }
+  received.size >= block_words and compare.block_errors(received, block, 0) <= max_lock_errors
 }
 
 // Noise or a burst may have spoiled the first blocks, so this goes back to the earliest word that

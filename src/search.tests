@@ -13,6 +13,12 @@ test "a clean block is enough to find any position" (pattern: Pattern, position:
   expect find_lock(words_from(pattern, position, 15), pattern) is none
 }
 
+test "three clean words will do at the end of a capture" (pattern: Pattern, position: u32) {
+  expect find_lock(words_from(pattern, position, 3), pattern, is_end: true)
+    == Lock { start: 0, phase: pattern.origin().moved_by(position) }
+  expect find_lock(words_from(pattern, position, 2), pattern, is_end: true) is none
+}
+
 test "a lock reaches back over early errors and a burst" (pattern: Pattern, position: u32) {
   var words = words_from(pattern, position, 40)
   words[0] ^= 0x0000_0100_0010_0001

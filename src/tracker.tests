@@ -86,7 +86,7 @@ fn with_slip(sent: [Bool], at: Size, slip: Slip, edit rng: random.Rng) -> List<B
 // These start in PRBS31's sparsest stretch, where nearby alignments are hardest to tell apart.
 test "a slip causes no errors, wherever it falls" (pattern: Pattern, slip: Slip, seed: u32) {
   var rng = random.new(seed)
-  at = rng.between(1024, 10_000)
+  at = rng.between(192, [1024, 10_000][rng.below(2)])
   sent = plain.pattern_bits(pattern, 0, at + rng.between(600, 10_000))
   tracker = track(with_slip(sent, at, slip, edit rng), Setup { pattern }, rng.between(1, 3000))
   expect tracker.history.listed is [:slipped(found_at, found)]
@@ -103,6 +103,27 @@ test "a bit that's added and soon dropped again makes two slips" {
   tracker = track(received, Setup { pattern: prbs31 })
   expect tracker.history.listed is [:slipped(_, :added(1)), :slipped(_, :dropped(1))]
   expect tracker.tally.wrong.total() == 0
+}
+
+test "a link that slips every 300 bits is followed from its first bit" (pattern: Pattern) {
+  var received = List<Bool>()
+  for at, bit in plain.pattern_bits(pattern, 100_000, 12_040) {
+    if at % 301 != 300 { received.push(bit) }
+  }
+
+  tracker = track(received, Setup { pattern })
+  expect (tracker.history.slips, tracker.history.bits_dropped) == (39, 39)
+  expect tracker.tally.correct == 12_000
+}
+
+test "a slip is found amid noise" (pattern: Pattern, slip: Slip, seed: u32) {
+  var rng = random.new(seed)
+  at = rng.between(3000, 5000)
+  clean = with_slip(plain.pattern_bits(pattern, 0, 8000), at, slip, edit rng)
+  tracker = track(clean.map(bit => bit != rng.chance(0.02)), Setup { pattern })
+  expect tracker.history.listed is [:slipped(found_at, found)]
+    and found == slip
+    and (found_at - at).abs() <= 128
 }
 
 type Damage = garbled | inverted | stuck_low | stuck_high
@@ -132,7 +153,7 @@ test "a burst is counted as errors, and isn't a slip" (
   var rng = random.new(seed)
   sent = plain.pattern_bits(pattern, 0, 8 * rng.between(1000, 2000))
   size = rng.between(1, 4000)
-  received = damaged(sent, rng.between(1024, sent.size - size), size, damage, edit rng)
+  received = damaged(sent, rng.between(192, sent.size - size), size, damage, edit rng)
   tracker = track(received, Setup { pattern }, rng.between(1, 3000))
   expect tracker.history.listed == [] and tracker.tally.unaligned == 0
   expect tracker.tally.wrong == plain.errors(received, sent)
