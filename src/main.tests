@@ -85,7 +85,10 @@ test "a dead, noisy, slipping or dropping link fails, however long the capture" 
   with_tool(() => {
     sent = clean(40_000)
     for (received, reason) in [
-      (List.filled(40_000, false), "the pattern wasn't found"),
+      (
+        List.filled(40_000, false),
+        "the pattern wasn't found (see --pattern, --invert, --lsb-first)",
+      ),
       (
         List.filled_by(40_000, i => sent[i] != (i % 300 == 0)),
         "the error rate is above the target",

@@ -10,7 +10,7 @@ pub table Grade | label: Str     | exit_code: u8 {
 
 pub table Verdict | grade: Grade  | reason: Str {
   meets_target    | :passed       | "the error rate is below the target"
-  no_pattern      | :failed       | "the pattern wasn't found"
+  no_pattern      | :failed       | "the pattern wasn't found (see --pattern, --invert, --lsb-first)"
   lost_alignment  | :failed       | "the link lost alignment"
   slipped         | :failed       | "the link added or dropped bits"
   too_many_errors | :failed       | "the error rate is above the target"
@@ -51,6 +51,7 @@ pub fn judge(evidence: Evidence, goal: Goal) -> Verdict {
     result.grade == if evidence.is_long_enough(goal) { Grade.passed } else { Grade.inconclusive }
   }
 
+  // In less than a block, a little noise is enough to hide the pattern.
   unexcused = evidence.unaligned - evidence.excused
   if evidence.compared == 0 and unexcused >= block_bits { return :no_pattern }
   if evidence.losses > 0 { return :lost_alignment }
