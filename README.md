@@ -1,5 +1,100 @@
 # bert
 
-A link bit error tester. So far it writes the test patterns:
+A link bit error tester. Send a test pattern over a link, record what arrives, and `bert` finds the
+pattern in the recording and counts the wrong bits. It tells scattered noise from bursts, slips
+(added or dropped bits) and lost alignment, and says whether the capture is long enough to show that
+the link meets a target error rate.
 
-    bert generate --pattern prbs7 --bytes 1000 > pattern.bin
+## Try it
+
+Build it with `stet release -o out/bert`, and put `out` on your PATH. Then check a perfect link:
+
+    bert generate --bytes 400000 > capture.bin
+    bert check capture.bin --target 1e-6
+
+This one goes dead for 64 bits, and later drops a bit:
+
+    { bert generate --bytes 500000
+      head -c 8 /dev/zero
+      bert generate --start 4000064 --bytes 250000
+      bert generate --start 6000065 --bytes 250000
+    } | bert check - --target 1e-5
+
+```text
+Pattern       prbs31, found at bit 0 (pattern position 0)
+Received bits 8,000,064
+  correct     8,000,036
+  wrong              28
+    0 -> 1            0
+    1 -> 0           28
+  unaligned           0
+Scattered     0 errors
+Bursts        1 (28 errors, longest 60 bits)
+              bits 4,000,003 to 4,000,062: 28 errors
+Slips         1 (0 bits added, 1 dropped)
+Losses        0
+Alignment     bit 6,000,064: 1 bit dropped
+Error rate    3.5e-6 measured, at most 4.8e-6 with 95% confidence
+Target        1e-5 with 95% confidence
+Length        long enough: with 28 errors, the target takes 3,838,891 aligned bits
+Verdict       FAIL: the link added or dropped bits
+```
+
+A capture is raw bytes, every bit of which counts, in a file or on standard input (`-`). The exit
+code is 0 for a pass, 1 for a fail, 3 if it's inconclusive, and 2 for a bad option or file.
+
+| Option | Default | |
+|-|-|-|
+| `-p`, `--pattern` | `prbs31` | `prbs7`, `prbs9`, `prbs11`, `prbs15`, `prbs23` or `prbs31` |
+| `--invert` | | The pattern was sent inverted, as ITU-T O.150 has it for PRBS 15, 23 and 31 |
+| `--lsb-first` | | The lowest bit of each byte came first, and not the highest |
+| `-t`, `--target` | `1e-12` | The error rate that the link has to stay below |
+| `-c`, `--confidence` | `0.95` | How sure the verdict has to be |
+| `--skip` | 0 | Bits at the start to leave unaligned, and not hold against the link |
+| `--burst-gap` | 16 | This many good bits in a row end a burst |
+| `--burst-errors` | 4 | The fewest errors that make a burst. Fewer are scattered |
+| `--list` | 20 | How many bursts, and changes of alignment, to list. All are counted |
+
+## Reading the report
+
+Bits are numbered from 0. Pattern position 0 is the start of the sequence's longest run of ones.
+
+- **A slip** is 1 to 16 bits added or dropped. Added bits are unaligned, and the rest are compared
+  at the new alignment.
+- **A loss** is more than about 4,096 bits that fit no nearby alignment, or a jump too far for a
+  slip. Bits are unaligned until the pattern is found again.
+- **PASS** needs enough aligned bits for the errors that were seen, no slip or loss, and no
+  unaligned bit beyond `--skip`. With no errors, 95% confidence takes about 3 / target bits.
+- **FAIL** means a slip, a loss, no pattern, or a rate that's above the target with that confidence.
+- **INCONCLUSIVE** means that the capture is too short to tell, or the pattern starts late.
+
+The confidence assumes that errors are independent. Each wrong bit of a burst counts as one error,
+but a link that has bursts is less predictable than the figure suggests.
+
+## Speed
+
+On one core with AVX-512, a cached file is checked at over 4 GB/s if it's nearly clean, 2 GB/s at an
+error rate of 1e-3, and 0.13 GB/s at 5e-2. With only AVX2, bits are counted a word at a time, and a
+clean file goes at 3 GB/s. Memory doesn't grow with the capture: the 375 GB that a target of 1e-12
+takes were piped through in 102 s and 2.4 MB.
+
+## What's proved and what's tested
+
+Proved, for every call that returns:
+- Given the received bits and the expected ones, the vector code's count in each direction equals a
+  bit-by-bit comparison. Unpacking the bytes, generating the pattern and lining the two up are only
+  tested.
+- Correct, wrong and unaligned add up to the bits received, and that total ends as exactly the bits
+  that the tracker was fed. Reading the file and printing the totals are only tested.
+- The verdict is never a pass with fewer aligned bits than are needed, with a slip or loss on
+  record, or with more unaligned bits than were skipped. With none of those and no errors, it's a
+  pass. Working out how many bits are needed, and noticing slips and losses, are only tested.
+
+Tested:
+- On generated links with noise, bursts, slips and dropouts, the counts and bursts match a
+  bit-by-bit replay of the reported alignments, however the input is cut into pieces.
+- Planted slips, bursts and dropouts are reported as what they are, and where they are.
+- The bits needed match 60-digit reference values, and are enough by the exact binomial odds.
+- The built program counts a capture of 8,000,000,000 bits exactly.
+
+Indexes and sums that aren't proved safe are checked at run time.
