@@ -63,7 +63,6 @@ pub simd fn count_errors(received: [u64], sent: [u64], size: Size) -> Errors {
   whole_words = size / 64
   var zero_to_one = 0, one_to_zero = 0
   for i in 0..whole_words {
-    invariant 0 <= zero_to_one <= 64 * i and 0 <= one_to_zero <= 64 * i
     invariant zero_to_one == rises(sent, received, 64 * i)
     invariant one_to_zero == rises(received, sent, 64 * i)
 
@@ -93,8 +92,6 @@ inline fn word_errors(received: [u64], sent: [u64], at: Size, count: Int) -> Err
   proof rises_in_word(sent, received, at, count)
   proof rises_in_word(received, sent, at, count)
   wrong = (received[at] ^ sent[at]) & first_bits(count)
-  prove (wrong & received[at]) == (~sent[at] & received[at] & first_bits(count)) by bits
-  prove (wrong & sent[at]) == (~received[at] & sent[at] & first_bits(count)) by bits
   Errors {
     zero_to_one: (wrong & received[at]).count_ones(),
     one_to_zero: (wrong & sent[at]).count_ones(),

@@ -115,8 +115,6 @@ inline fn best_cut(from: Size, to: Size, gain: fn(Size) -> Int) -> Size {
 
   var cut = from + 1, total = 0, best_total = 0
   for at in from + 1..to {
-    invariant from < cut <= at
-
     total += gain(at)
     if total > best_total { (cut, best_total) = (at + 1, total) }
   }

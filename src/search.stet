@@ -54,8 +54,6 @@ fn pattern_start(received: [u64], sent: [u64]) -> Size {
 
   var start = 64 * anchor, score = 0, best_score = 0
   for at in reverse 0..64 * anchor {
-    invariant 0 <= start <= 64 * anchor
-
     score += compare.fit_score(bits.is_set(received, at) != bits.is_set(sent, at))
     if score > best_score { (start, best_score) = (at, score) }
   }

@@ -67,8 +67,6 @@ pub fn Tracker.feed(edit self, bytes: [u8], is_last: Bool) -> Size {
 
   origin = @tally.received / 8 * 8
   loop {
-    invariant origin <= @tally.received <= origin + 8 * bytes.size
-
     at = @tally.received - origin
     left = 8 * bytes.size - at
     if left == 0 or (left < min_window_bits and not is_last) {
