@@ -73,7 +73,7 @@ but a link that has bursts is less predictable than the figure suggests.
 
 ## Speed
 
-On one core with AVX-512, a cached file is checked at over 4 GB/s if it's nearly clean, 2 GB/s at an
+On one core with AVX-512, a cached file is checked at about 4 GB/s if it's nearly clean, 2 GB/s at an
 error rate of 1e-3, and 0.13 GB/s at 5e-2. With only AVX2, bits are counted a word at a time, and a
 clean file goes at 3 GB/s. Memory doesn't grow with the capture: the 375 GB that a target of 1e-12
 takes were piped through in 102 s and 2.4 MB.
