@@ -102,6 +102,107 @@ test "a dead, noisy, slipping or dropping link fails, however long the capture" 
   })
 }
 
+// What `bert generate` writes.
+fn generated(start: Size, size: Size, order: BitOrder = :msb_first) -> List<u8> {
+  var words = List.filled(size / 8 + 1, u64(0))
+  Pattern { prbs: :prbs31 }.origin().moved_by(start).fill(edit words)
+  copy bits.to_bytes(words, order)[..size]
+}
+
+// In each dead line, some 64 bits are close to what PRBS31 has there.
+test "a link that dies is lost at that bit, with no errors" with scenarios {
+  (start, order, filler, size) = each(
+    (710_470_922, BitOrder.msb_first, u8(0), 1000),
+    (2_090_554_744, BitOrder.lsb_first, u8(0), 1000),
+    (1_291_922_681, BitOrder.lsb_first, u8(0), 760),
+    (710_470_922, BitOrder.msb_first, u8(0x55), 1000),
+  )
+
+  with_tool(() => {
+    input = generated(start, 24, order) + List.filled(size, filler)
+    flag = if order is :lsb_first { " --lsb-first" } else { "" }
+    expect run_command("check - -t 0.1{flag}", input: input) == CommandResult {
+      exit_code: 1,
+      stdout: """
+        Pattern       prbs31, found at bit 0 (pattern position {start.with_commas()})
+        Received bits {(192 + 8 * size).with_commas()}
+          correct       192
+          wrong           0
+            0 -> 1        0
+            1 -> 0        0
+          unaligned   {(8 * size).with_commas()}
+        Scattered     0 errors
+        Bursts        0
+        Slips         0
+        Losses        1
+        Alignment     bit 192: lost
+        Error rate    0 measured, at most 1.57e-2 with 95% confidence
+        Target        1e-1 with 95% confidence
+        Length        long enough: with 0 errors, the target takes 30 aligned bits
+        Verdict       FAIL: the link lost alignment
+
+        """,
+    }
+  })
+}
+
+test "a link that dies and comes back is unaligned in between" with scenarios {
+  with_tool(() => {
+    input = generated(710_470_922, 24) + List.filled(1000, u8(0)) + generated(117_704_176, 24)
+    expect run_command("check - -t 0.1", input: input) == CommandResult {
+      exit_code: 1,
+      stdout: """
+        Pattern       prbs31, found at bit 0 (pattern position 710,470,922)
+        Received bits 8,384
+          correct       384
+          wrong           0
+            0 -> 1        0
+            1 -> 0        0
+          unaligned   8,000
+        Scattered     0 errors
+        Bursts        0
+        Slips         0
+        Losses        1
+        Alignment     bit 192: lost
+                      bit 8,192: found again (pattern position 117,704,176)
+        Error rate    0 measured, at most 7.81e-3 with 95% confidence
+        Target        1e-1 with 95% confidence
+        Length        long enough: with 0 errors, the target takes 30 aligned bits
+        Verdict       FAIL: the link lost alignment
+
+        """,
+    }
+  })
+}
+
+test "a link that dies just before the capture ends has a burst" with scenarios {
+  with_tool(() => {
+    input = generated(710_470_922, 24) + List.filled(100, u8(0))
+    expect run_command("check - -t 0.1", input: input) == CommandResult {
+      exit_code: 1,
+      stdout: """
+        Pattern       prbs31, found at bit 0 (pattern position 710,470,922)
+        Received bits 992
+          correct     599
+          wrong       393
+            0 -> 1      0
+            1 -> 0    393
+          unaligned     0
+        Scattered     0 errors
+        Bursts        1 (393 errors, longest 799 bits)
+                      bits 192 to 990: 393 errors
+        Slips         0
+        Losses        0
+        Error rate    3.97e-1 measured, at most 4.31e-1 with 95% confidence
+        Target        1e-1 with 95% confidence
+        Length        too short: with 393 errors, the target takes 4,273 aligned bits
+        Verdict       FAIL: the error rate is above the target
+
+        """,
+    }
+  })
+}
+
 test "the options for polarity, bit order, bursts and lists take effect" with scenarios {
   with_tool(() => {
     sent = plain.pattern_bits(Pattern { prbs: :prbs9, is_inverted: true }, 0, 4000)
