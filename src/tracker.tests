@@ -3,6 +3,7 @@ import ./compare { Errors }
 import ./diagnosis { Slip }
 import ./history { Event }
 import ./plain
+import ./prbs { Prbs }
 
 const prbs31 = Pattern { prbs: :prbs31 }
 
@@ -180,6 +181,146 @@ test "a jump that's too far for a slip is a loss of alignment" {
     and found.at == at
     and found.phase.position() == 100_017 + at
   expect tracker.tally.unaligned == 0
+}
+
+fn bits_from(phase: Phase, size: Size) -> List<Bool> {
+  var words = List.filled(size / 64 + 1, u64(0))
+  phase.fill(edit words)
+  copy plain.bits_of(words)[..size]
+}
+
+// Where a pattern has the fewest ones, and so looks most like a dead line.
+table sparsest_position(prbs: Prbs) -> Int {
+  :prbs23 => 6_723_400
+  :prbs31 => 262_200
+  else    => 0
+}
+
+// Usually a place up to `reach` bits before the sparsest stretch, and otherwise any place at all.
+fn drawn_phase(pattern: Pattern, reach: Size, edit rng: random.Rng) -> Phase {
+  if rng.chance(0.25) {
+    return pattern.origin().moved_by(rng.below(pattern.prbs.period()))
+  }
+
+  pattern.origin().moved_by(sparsest_position(pattern.prbs) - rng.below(reach))
+}
+
+// The capture is `before` up to bit `from`, and `after` from bit `to` on. That has to be one loss,
+// with each edge where the bits stop fitting, and with no errors but those inside the edges.
+fn expect_one_loss(
+  tracker: Tracker,
+  received: [Bool],
+  before: Phase,
+  from: Size,
+  to: Size,
+  after: Phase,
+) {
+  (early, late) = (bits_from(before, received.size), bits_from(after, received.size))
+  lost_at = from + plain.fitting_length(received[from..], early[from..])
+  end = max(to, lost_at)
+  found_at =
+    end - plain.fitting_length(received[lost_at..end].reversed(), late[lost_at..end].reversed())
+
+  expect tracker.history.listed
+    == [:lost(lost_at), :found_again(Found { at: found_at, phase: after.moved_by(found_at) })]
+  expect tracker.tally.unaligned == found_at - lost_at
+  expect tracker.tally.wrong
+    == plain.errors(received[..lost_at] + received[found_at..], early[..lost_at] + late[found_at..])
+}
+
+test "a dropout is one loss and adds no errors, whatever it resembles" (
+  is_inverted: Bool,
+  order: BitOrder,
+  damage: Damage,
+  seed: u32,
+) {
+  var rng = random.new(seed)
+  pattern = Pattern { prbs: each(Prbs.all), is_inverted }
+  from = rng.between(192, 3000)
+  to = from + rng.between(if pattern.prbs is :prbs31 { 6000 } else { 5000 }, 9000)
+  phase = drawn_phase(pattern, to, edit rng)
+  sent = bits_from(phase, (to + 2000).round_up(8))
+  var received = damaged(sent, from, to - from, damage, edit rng)
+
+  // A few dozen bits here and there are nearly right.
+  for place in from + 500..to - 2000 by 1000 {
+    if rng.chance(0.5) { continue }
+    start = place + rng.below(500)
+    for at in start..start + rng.between(24, 72) { received[at] = sent[at] != (at % 32 == 0) }
+  }
+
+  tracker = track(received, Setup { pattern, order }, rng.between(1, 3000))
+  expect_one_loss(tracker, received, phase, from, to, phase)
+}
+
+// Two phases differ by a third one, so they're alike wherever that one is sparse.
+fn phase_unlike(phase: Phase, difference: Phase) -> Phase? {
+  var word = [u64(0)], flips = [u64(0)]
+  phase.fill(edit word)
+  difference.fill(edit flips)
+  phase.pattern.phase_of(word[0] ^ flips[0])
+}
+
+test "a jump is one loss and adds no errors, however alike the two phases are" (
+  is_inverted: Bool,
+  order: BitOrder,
+  seed: u32,
+) {
+  var rng = random.new(seed)
+  pattern = Pattern { prbs: each(Prbs.all), is_inverted }
+  from = rng.between(192, 3000)
+  to = from + [0, 32, 64][rng.below(3)]  // Words may be added at the jump.
+  before = drawn_phase(pattern, 8000, edit rng)
+  difference = drawn_phase(Pattern { prbs: pattern.prbs }, from + 5000, edit rng)
+  after = phase_unlike(before, difference) else return
+  for slip in -16..=16 {
+    if before.moved_by(slip) == after { return }
+  }
+
+  received = bits_from(before, from) + noise(edit rng, to - from) + bits_from(after, 10_000)[to..]
+  tracker = track(received, Setup { pattern, order }, rng.between(1, 3000))
+  expect_one_loss(tracker, received, before, from, to, after)
+}
+
+// The edges of this one can be taken for the pattern for longer than any others.
+test "6,000 dead bits are a loss, wherever they meet PRBS31's sparsest stretch" {
+  start = sparsest_position(:prbs31) - 7000 + 101 * each(0..85)
+  sent = bits_from(prbs31.origin().moved_by(start - 1000), each(7000, 9000))
+  received = sent[..1000] + List.filled(6000, false) + sent[7000..]
+  expect track(received, Setup { pattern: prbs31 }).history.losses == 1
+}
+
+test "bursts never add up to a loss, even amid noise" (
+  pattern: Pattern,
+  damage: Damage,
+  seed: u32,
+) {
+  var rng = random.new(seed)
+  sent = bits_from(drawn_phase(pattern, 16_000, edit rng), 20_000)
+  (rate, gap) = [(0.0, 256), (0.05, 1024), (0.15, 3000)][rng.below(3)]
+  var received = List.filled_by(sent.size, at => sent[at] != (at >= 192 and rng.chance(rate)))
+  var from = rng.between(192, 3000)
+  while from + 3500 <= sent.size {
+    size = [3500, rng.between(1, 3500)][rng.below(2)]
+    received = damaged(received, from, size, damage, edit rng)
+    from += size + gap
+  }
+
+  tracker = track(received, Setup { pattern }, rng.between(1, 3000))
+  expect tracker.history.listed == [] and tracker.tally.unaligned == 0
+  expect tracker.tally.wrong == plain.errors(received, sent)
+}
+
+test "trouble in a capture's last 4,096 bits is a burst" (
+  pattern: Pattern,
+  damage: Damage,
+  seed: u32,
+) {
+  var rng = random.new(seed)
+  sent = bits_from(drawn_phase(pattern, 8000, edit rng), 8 * rng.between(600, 1500))
+  received = damaged(sent, sent.size - 4096, 4096, damage, edit rng)
+  tracker = track(received, Setup { pattern }, rng.between(1, 3000))
+  expect tracker.history.listed == [] and tracker.tally.wrong == plain.errors(received, sent)
 }
 
 // A link on which anything happens, at any distance from the last thing.
