@@ -4,6 +4,7 @@
 // over the current one, in errors saved. That's the cumulative sum test for a change.
 import ./bits
 import ./compare { block_words }
+import ./trouble { Agreement, Trouble }
 
 pub const max_slip_bits = 16
 
@@ -14,8 +15,15 @@ const misfit_errors = 16
 // The lead that shows a slip, which takes at least two words that fit.
 const slip_lead = 32
 
-// Trouble that lasts longer than this is a loss of alignment, and no longer a burst.
-const max_burst_words = 64
+// Chance can give that lead, but not the agreement of this many clean words.
+const slip_words = 2
+
+// The most that a diagnosis looks at.
+pub const view_bits = 8192
+
+// Trouble that starts in this many words is decided within the view. That takes 65 words more, and
+// up to 26 if they end in a sparse stretch.
+const decided_words = 32
 
 pub type SlipSize = Int where 1 <= it <= max_slip_bits
 pub type Slip = added(SlipSize) | dropped(SlipSize)
@@ -43,8 +51,7 @@ inline fn shifted(word: u64, next: u64, count: Int) -> u64 {
   (word <<% count) | (next >> (64 - count))
 }
 
-// Looks at the first `size` bits. It reads at most 82 words, and takes fewer than that for the end
-// of the capture.
+// Looks at the first `size` bits, and takes fewer than `view_bits` for the end of the capture.
 pub simd fn diagnose(received: [u64], sent: [u64], size: Size) -> Finding {
   require size >= 1, size / 64 + 2 <= received.size, received.size == sent.size
   claim 1 <= result.aligned_bits <= size
@@ -53,7 +60,12 @@ pub simd fn diagnose(received: [u64], sent: [u64], size: Size) -> Finding {
   // Item k is the lead of a slip of k + 1 bits.
   var added = [0; max_slip_bits], dropped = [0; max_slip_bits]
   var settled = 0  // The latest word that fit, with no other alignment in the running.
-  for i in 0..(size - max_slip_bits) / 64 {
+  var trouble = Trouble.new()
+  var clear = 0  // The latest word that's known to carry the pattern.
+
+  // A lead can come by chance in the midst of a loss, so a slip waits until that's ruled out.
+  var first_slip: Finding? = none
+  for i in 0..(min(size, view_bits) - max_slip_bits) / 64 {
     (got, next_got, wanted, next_wanted) = (received[i], received[i + 1], sent[i], sent[i + 1])
     current = cost(got, wanted)
     var best = 0
@@ -66,20 +78,33 @@ pub simd fn diagnose(received: [u64], sent: [u64], size: Size) -> Finding {
     if best >= slip_lead {
       slip = leader(added, dropped, best)
       at = slip_position(received, sent, 64 * settled, 64 * (i + 1), slip)
-      return Finding { aligned_bits: at, outcome: :slip(slip) }
+      finding = first_slip else Finding { aligned_bits: at, outcome: :slip(slip) }
+      if follows_slip(received, sent, at, 64 * (i + 1), slip) { return finding }
+      first_slip = finding
     }
 
-    if best == 0 and current < misfit_errors {
-      // A slip may hide in this word's last bits, so it's left for the next look.
-      if i >= block_words { return Finding { aligned_bits: 64 * i, outcome: :steady } }
-      settled = i
-    } else if i - settled > max_burst_words {
-      at = loss_position(received, sent, 64 * settled, 64 * i)
-      return Finding { aligned_bits: at, outcome: :lost }
+    if best == 0 and current < misfit_errors { settled = i }
+    match trouble.add_word((got ^ wanted).count_ones()) {
+      :clear => {
+        if first_slip is some(finding) { return finding }
+
+        // A slip may hide in this word's last bits, so it's left for the next look.
+        if best == 0 and i >= block_words {
+          return Finding { aligned_bits: 64 * i, outcome: :steady }
+        }
+
+        clear = i
+      }
+      :unsure => {}
+      :lost => {
+        at = loss_position(received, sent, 64 * clear, 64 * i)
+        return Finding { aligned_bits: at, outcome: :lost }
+      }
     }
   }
 
-  Finding { aligned_bits: size, outcome: :steady }
+  aligned_bits = if size < view_bits { size } else { 64 * decided_words }
+  first_slip else Finding { aligned_bits, outcome: :steady }
 }
 
 // The smallest slip that has this lead.
@@ -100,6 +125,18 @@ fn slip_position(received: [u64], sent: [u64], from: Size, to: Size, slip: Slip)
     is_wrong_after = bits.is_set(received, at + added) != bits.is_set(sent, at + dropped)
     Int(is_wrong_after) - Int(is_wrong_before)
   })
+}
+
+// Whether some of these bits agree with the slip's alignment by more than chance.
+fn follows_slip(received: [u64], sent: [u64], from: Size, to: Size, slip: Slip) -> Bool {
+  var agreement = Agreement.new()
+  for at in from..to - 63 by 64 {
+    got = bits.word_at(received, at + slip.added_bits())
+    agreement.add_word((got ^ bits.word_at(sent, at + slip.dropped_bits())).count_ones())
+    if agreement.is_worth(slip_words) { return true }
+  }
+
+  false
 }
 
 // The place after `from` where the bits stop fitting.

@@ -40,7 +40,7 @@ test "trouble is a burst for 64 words, and a loss after that" (pattern: Pattern,
   sent = words_from(pattern, position)
   inverted = sent.map(word => ~word)
   expect diagnose(joined(joined(sent, inverted, 640), sent, 640 + 4096), sent, size)
-    == Finding { aligned_bits: 640 + 4096, outcome: :steady }
+    == Finding { aligned_bits: 640 + 4096 + 128, outcome: :steady }  // Up to the third clean word.
   expect diagnose(joined(joined(sent, inverted, 640), sent, 640 + 4160), sent, size)
     == Finding { aligned_bits: 640, outcome: :lost }
 }

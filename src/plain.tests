@@ -44,11 +44,14 @@ pub fn errors(received: [Bool], sent: [Bool]) -> Errors {
   found
 }
 
-// How many bits there are before they stop fitting: the fewest that give the highest score, at 1 for
-// a right bit and -3 for a wrong one.
+// How many bits there are before they stop fitting: the fewest that give the highest score, at 1
+// for a right bit and -3 for a wrong one.
 pub fn fitting_length(received: [Bool], sent: [Bool]) -> Size {
   var scores: List<Int> = [0]
-  for i, bit in received { scores.push(scores[i] + (if bit == sent[i] { 1 } else { -3 })) }
+  for i, bit in received {
+    scores.push(scores[i] + (if bit == sent[i] { 1 } else { -3 }))
+  }
+
   scores.find(scores.max() else 0) else 0
 }
 

@@ -11,7 +11,7 @@ import ./verdict { Evidence }
 
 // No decision looks further ahead than this, and none is made with less in view unless the capture
 // ends there. So the results don't depend on how the input is cut into pieces.
-const min_window_bits = 8192
+const min_window_bits = diagnosis.view_bits
 
 // The window doubles while nothing happens, until its two buffers fill a first-level cache.
 const max_window_bits = 131_072

@@ -1,0 +1,72 @@
+// Measures how long trouble lasts, without taking chance agreement for the pattern's return.
+//
+// The errors of a dead line or of a jump are themselves a stretch of the pattern, so there are few
+// of them wherever that's sparse. PRBS31 is the worst, and the figures for chance here are the most
+// that it gives anywhere in its period.
+import ./compare
+
+// Trouble that lasts longer than this is a loss of alignment, and no longer a burst.
+const max_burst_words = 64
+
+// Three clean words end trouble, and any 256 clean bits have those. A few dozen bits don't.
+const recovery_words = 3
+
+// The loose score that shows the pattern on a link too noisy for the strict one. Chance gives 224.
+const sure_loose_score = 512
+
+inline fn word_fit(errors: Int) -> Int {
+  (64 - errors) * compare.fit_score(false) + errors * compare.fit_score(true)
+}
+
+// How well the latest words agree with an alignment. A right bit adds 1 to each score, and neither
+// goes below 0.
+pub type Agreement {
+  strict: Int = 0,  // It grows while under an eighth of the bits are wrong. Chance gives 82.
+  loose: Int = 0,   // It grows while under a quarter are.
+}
+
+pub fn Agreement.new() -> Agreement { Agreement {} }
+
+pub inline fn Agreement.add_word(edit self, errors: Int) {
+  @strict = max(@strict + 64 - 8 * errors, 0)
+  @loose = max(@loose + word_fit(errors), 0)
+}
+
+// Whether that's as good a sign of the pattern as this many clean words.
+pub inline fn Agreement.is_worth(self, clean_words: Int) -> Bool {
+  @strict >= 64 * clean_words or @loose >= sure_loose_score
+}
+
+// Whether the link is known to carry the pattern up to the latest word, or known to have lost it.
+pub type Standing = clear | unsure | lost
+
+// The words since the link was last clear. Trouble runs from the peak of their fit score to its
+// lowest point, so words in its midst that happen to fit neither end it nor shorten it.
+pub type Trouble {
+  agreement: Agreement = Agreement {},
+  words_since_peak: Size = 0,
+  below_peak: Int = 0,
+  most_below_peak: Int = 0,
+}
+
+pub fn Trouble.new() -> Trouble { Trouble {} }
+
+pub inline fn Trouble.add_word(edit self, errors: Int) -> Standing {
+  @agreement.add_word(errors)
+  if @agreement.is_worth(recovery_words) {
+    // The next word is clear too if it's nearly clean, but no more credit than that is kept.
+    self = Trouble { agreement: Agreement { strict: 64 * recovery_words } }
+    return :clear
+  }
+
+  @words_since_peak += 1
+  @below_peak -= word_fit(errors)
+  if @below_peak <= 0 {
+    self = Trouble { agreement: @agreement }
+  } else if @below_peak > @most_below_peak {
+    @most_below_peak = @below_peak
+    if @words_since_peak > max_burst_words { return :lost }
+  }
+
+  :unsure
+}
