@@ -173,6 +173,18 @@ test "a long dropout is unaligned, and the pattern is found again" (damage: Dama
     and tracker.tally.unaligned == found.at - lost_at
 }
 
+// The second word begins a block with few enough errors to lock on to.
+test "one right word late in a dropout isn't where the pattern is found again" {
+  sent = plain.pattern_bits(prbs31, 100_000, 12_000)
+  var received = List.filled_by(sent.size, at => sent[at] != (1024 <= at < 9200))
+  word = each(7168, 9024)
+  for at in word..word + 64 { received[at] = sent[at] }
+
+  tracker = track(received, Setup { pattern: prbs31 })
+  expect tracker.history.listed is [:lost(1024), :found_again(found)] and found.at == 9200
+  expect tracker.tally.wrong.total() == 0
+}
+
 test "a jump that's too far for a slip is a loss of alignment" {
   sent = plain.pattern_bits(prbs31, 100_000, 16_000)
   tracker = track(sent[..3000] + sent[3017..], Setup { pattern: prbs31 })
