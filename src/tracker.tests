@@ -254,11 +254,13 @@ test "a dropout is one loss and adds no errors, whatever it resembles" (
   sent = bits_from(phase, (to + 2000).round_up(8))
   var received = damaged(sent, from, to - from, damage, edit rng)
 
-  // A few dozen bits here and there are nearly right.
-  for place in from + 500..to - 2000 by 1000 {
+  // A few dozen bits here and there are right, or nearly so.
+  for back in 0..to - from - 1000 by 1000 {
     if rng.chance(0.5) { continue }
-    start = place + rng.below(500)
-    for at in start..start + rng.between(24, 72) { received[at] = sent[at] != (at % 32 == 0) }
+    (start, is_exact) = (to - back - rng.between(96, 600), rng.chance(0.5))
+    for at in start..start + rng.between(24, 96) {
+      received[at] = sent[at] != (not is_exact and at % 32 == 0)
+    }
   }
 
   tracker = track(received, Setup { pattern, order }, rng.between(1, 3000))
