@@ -19,38 +19,51 @@ pub data Lock { start: Size, phase: Phase }
 // Looks for a word that's wholly a piece of the pattern, and that the words after it bear out. One
 // that's less than a block from the end is left for later, unless `is_end` says that no more
 // follow.
-pub fn find_lock(received: [u64], pattern: Pattern, is_end: Bool = false) -> Lock? {
+pub fn find_lock(
+  received: [u64],
+  pattern: Pattern,
+  is_end: Bool = false,
+  after_loss: Bool = false,
+) -> Lock? {
   claim if result is some(lock) { lock.start < 64 * received.size }
 
   var block = [u64(0); block_words]
   for seed in 0..received.size + 1 - (if is_end { exact_lock_words } else { block_words }) {
     phase = pattern.phase_of(received[seed]) else continue
     phase.fill(edit block)
-    if not bears_out(received[seed..], block) { continue }
+    end = seed + (words_bearing_out(received[seed..], block) else continue)
 
     first = max(seed - look_back_words, 0)
-    var sent = List.filled(seed + 1 - first, u64(0))
+    var sent = List.filled(end - first, u64(0))
     phase.moved_by(64 * (first - seed)).fill(edit sent)
-    start = 64 * first + pattern_start(received[first..seed + 1], sent)
+    start = 64 * first + pattern_start(received[first..end], sent, after_loss)
     return Lock { start, phase: phase.moved_by(start - 64 * seed) }
   }
 
   none
 }
 
-fn bears_out(received: [u64], block: [u64]) -> Bool {
-  if received[..exact_lock_words] == block[..exact_lock_words] { return true }
-  received.size >= block_words and compare.block_errors(received, block, 0) <= max_lock_errors
+// How many words it takes to show that these are the block, or none if they don't.
+fn words_bearing_out(received: [u64], block: [u64]) -> Size? {
+  if received[..exact_lock_words] == block[..exact_lock_words] { return exact_lock_words }
+  if received.size < block_words { return none }
+  if compare.block_errors(received, block, 0) <= max_lock_errors { block_words } else { none }
 }
 
-// Noise or a burst may have spoiled the first blocks, so this goes back to the earliest word that
-// matches exactly, and from there to where the bits stop fitting.
-fn pattern_start(received: [u64], sent: [u64]) -> Size {
-  require received.size == sent.size
+// Goes back to where the bits stop fitting. Noise or a burst may have spoiled a capture's first
+// blocks, so the first lock goes from the earliest word that matches exactly. After a loss, such a
+// word may lie in the midst of the trouble, even if it's the seed, so a lock goes from the last
+// word.
+fn pattern_start(received: [u64], sent: [u64], after_loss: Bool) -> Size {
+  require received.size == sent.size, received.size > 0
   claim result < 64 * received.size
 
   var anchor = 0
-  while received[anchor] != sent[anchor] { anchor += 1 }  // The last word is the seed, and matches.
+  if after_loss {
+    anchor = received.size - 1
+  } else {
+    while received[anchor] != sent[anchor] { anchor += 1 }  // The seed matches, if no other does.
+  }
 
   var start = 64 * anchor, score = 0, best_score = 0
   for at in reverse 0..64 * anchor {

@@ -95,7 +95,8 @@ fn Tracker.step(edit self, size: Size, is_end: Bool) {
 }
 
 fn Tracker.hunt(edit self, size: Size, is_end: Bool) {
-  lock = search.find_lock(@received[..size / 64], @setup.pattern, is_end) else {
+  after_loss = @history.losses > 0
+  lock = search.find_lock(@received[..size / 64], @setup.pattern, is_end, after_loss) else {
     // A later lock may still reach back into the end of this window.
     kept_words = block_words + search.look_back_words
     @tally.add_unaligned(if is_end { size } else { 64 * (size / 64 - kept_words) })
