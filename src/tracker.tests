@@ -304,6 +304,13 @@ test "6,000 dead bits are a loss, wherever they meet PRBS31's sparsest stretch" 
   expect track(received, Setup { pattern: prbs31 }).history.losses == 1
 }
 
+test "a few dozen right bits beside a sparse edge don't make 6,000 dead bits a burst" {
+  sent = bits_from(prbs31.origin().moved_by(257_871 - 1263), 9256)
+  received =
+    List.filled_by(sent.size, at => sent[at] and (at < 1263 or 5379 <= at < 5475 or at >= 7263))
+  expect track(received, Setup { pattern: prbs31 }).history.losses == 1
+}
+
 test "bursts never add up to a loss, even amid noise" (
   pattern: Pattern,
   damage: Damage,
