@@ -311,6 +311,19 @@ test "a few dozen right bits beside a sparse edge don't make 6,000 dead bits a b
   expect track(received, Setup { pattern: prbs31 }).history.losses == 1
 }
 
+test "6,000 dead bits are a loss, however far chance carries both edges" (seed: u32) {
+  var rng = random.new(seed)
+  from = 8 * rng.between(24, 250)
+  start = sparsest_position(:prbs31) - rng.between(4200, 4500)
+  sent = bits_from(prbs31.origin().moved_by(start - from), from + each(6000, 8000))
+  var received = sent[..from] + List.filled(6000, false) + sent[from + 6000..]
+  for right in [from + rng.below(200), from + rng.between(3900, 4300)] {
+    for at in right..right + 96 { received[at] = sent[at] }
+  }
+
+  expect track(received, Setup { pattern: prbs31 }).history.losses == 1
+}
+
 test "bursts never add up to a loss, even amid noise" (
   pattern: Pattern,
   damage: Damage,
