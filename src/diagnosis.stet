@@ -21,8 +21,7 @@ const slip_words = 2
 // The most that a diagnosis looks at.
 pub const view_bits = 8192
 
-// Trouble that starts in this many words is decided within the view. That takes 65 words more, and
-// up to 26 if they end in a sparse stretch.
+// Trouble that starts in this many words is decided within the view, since that takes at most 87.
 const decided_words = 32
 
 pub type SlipSize = Int where 1 <= it <= max_slip_bits

@@ -8,6 +8,10 @@ import ./compare
 // Trouble that lasts longer than this is a loss of alignment, and no longer a burst.
 const max_burst_words = 64
 
+// So is trouble that isn't known to be over after this many words. Chance can hide the last 26
+// words of a dropout, and more if a few dozen bits beside them are right.
+const max_unsure_words = 86
+
 // Three clean words end trouble, and any 256 clean bits have those. A few dozen bits don't.
 const recovery_words = 3
 
@@ -68,5 +72,5 @@ pub inline fn Trouble.add_word(edit self, errors: Int) -> Standing {
     if @words_since_peak > max_burst_words { return :lost }
   }
 
-  :unsure
+  if @words_since_peak > max_unsure_words { :lost } else { :unsure }
 }
