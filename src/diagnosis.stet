@@ -15,9 +15,6 @@ const misfit_errors = 16
 // The lead that shows a slip, which takes at least two words that fit.
 const slip_lead = 32
 
-// Chance can give that lead, but not the agreement of this many clean words.
-const slip_words = 2
-
 // The most that a diagnosis looks at.
 pub const view_bits = 8192
 
@@ -132,7 +129,7 @@ fn follows_slip(received: [u64], sent: [u64], from: Size, to: Size, slip: Slip) 
   for at in from..to - 63 by 64 {
     got = bits.word_at(received, at + slip.added_bits())
     agreement.add_word((got ^ bits.word_at(sent, at + slip.dropped_bits())).count_ones())
-    if agreement.is_worth(slip_words) { return true }
+    if agreement.is_beyond_chance() { return true }
   }
 
   false

@@ -127,6 +127,18 @@ test "a slip is found amid noise" (pattern: Pattern, slip: Slip, seed: u32) {
     and (found_at - at).abs() <= 128
 }
 
+test "a noisy link that keeps slipping is followed, and isn't lost" (pattern: Pattern, seed: u32) {
+  var rng = random.new(seed)
+  (rate, spacing) = each((0.05, 500), (0.1, 800), (0.15, 1400))
+  sent = plain.pattern_bits(pattern, 5000, 12 * (spacing + 16))
+  received = List.filled_by(12 * spacing, at => {
+    sent[at + at / spacing * 16] != (at >= 192 and rng.chance(rate))
+  })
+
+  history = track(received, Setup { pattern }).history
+  expect (history.slips, history.losses) == (11, 0)
+}
+
 type Damage = garbled | inverted | stuck_low | stuck_high
 
 fn damaged(

@@ -12,11 +12,9 @@ const max_burst_words = 64
 // words of a dropout, and more if a few dozen bits beside them are right.
 const max_unsure_words = 86
 
-// Three clean words end trouble, and any 256 clean bits have those. A few dozen bits don't.
-const recovery_words = 3
-
-// The loose score that shows the pattern on a link too noisy for the strict one. Chance gives 224.
-const sure_loose_score = 512
+// Agreement that chance doesn't reach. It gives a strict score of 82, and a loose one of 224.
+const strict_bar = 96
+const loose_bar = 256
 
 inline fn word_fit(errors: Int) -> Int {
   (64 - errors) * compare.fit_score(false) + errors * compare.fit_score(true)
@@ -25,7 +23,7 @@ inline fn word_fit(errors: Int) -> Int {
 // How well the latest words agree with an alignment. A right bit adds 1 to each score, and neither
 // goes below 0.
 pub type Agreement {
-  strict: Int = 0,  // It grows while under an eighth of the bits are wrong. Chance gives 82.
+  strict: Int = 0,  // It grows while under an eighth of the bits are wrong.
   loose: Int = 0,   // It grows while under a quarter are.
 }
 
@@ -36,9 +34,14 @@ pub inline fn Agreement.add_word(edit self, errors: Int) {
   @loose = max(@loose + word_fit(errors), 0)
 }
 
-// Whether that's as good a sign of the pattern as this many clean words.
-pub inline fn Agreement.is_worth(self, clean_words: Int) -> Bool {
-  @strict >= 64 * clean_words or @loose >= sure_loose_score
+pub inline fn Agreement.is_beyond_chance(self) -> Bool {
+  @strict >= strict_bar or @loose >= loose_bar
+}
+
+// Twice the bar leaves room for a few dozen right bits on top of chance. Three clean words reach
+// it, and any 256 clean bits have those.
+inline fn Agreement.ends_trouble(self) -> Bool {
+  @strict >= 2 * strict_bar or @loose >= 2 * loose_bar
 }
 
 // Whether the link is known to carry the pattern up to the latest word, or known to have lost it.
@@ -57,9 +60,9 @@ pub fn Trouble.new() -> Trouble { Trouble {} }
 
 pub inline fn Trouble.add_word(edit self, errors: Int) -> Standing {
   @agreement.add_word(errors)
-  if @agreement.is_worth(recovery_words) {
+  if @agreement.ends_trouble() {
     // The next word is clear too if it's nearly clean, but no more credit than that is kept.
-    self = Trouble { agreement: Agreement { strict: 64 * recovery_words } }
+    self = Trouble { agreement: Agreement { strict: 2 * strict_bar } }
     return :clear
   }
 
