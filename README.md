@@ -61,8 +61,10 @@ Bits are numbered from 0. Pattern position 0 is the start of the sequence's long
 
 - **A slip** is 1 to 16 bits added or dropped. Added bits are unaligned, and the rest are compared
   at the new alignment.
-- **A loss** is more than about 4,096 bits that fit no nearby alignment, or a jump too far for a
-  slip. Bits are unaligned until the pattern is found again.
+- **A loss** is more than about 4,096 bits that don't carry the pattern at its alignment: a stuck
+  line, noise, or a jump too far for a slip. It's reported where the trouble began, and bits are
+  unaligned from there until the pattern is found again. A few dozen bits in its midst that resemble
+  the pattern don't end it. Trouble of up to 3,500 bits that ends at the same alignment is a burst.
 - **PASS** needs enough aligned bits for the errors that were seen, no slip or loss, and no
   unaligned bit beyond `--skip`. With no errors, 95% confidence takes about 3 / target bits.
 - **FAIL** means a slip, a loss, no pattern, or a rate that's above the target with that confidence.
@@ -70,6 +72,27 @@ Bits are numbered from 0. Pattern position 0 is the start of the sequence's long
 
 The confidence assumes that errors are independent. Each wrong bit of a burst counts as one error,
 but a link that has bursts is less predictable than the figure suggests.
+
+### The edges of a loss
+
+A capture can't show whether bits agree with the pattern by chance. So each edge of a loss is put
+where the bits stop fitting, and a stretch fits if under a quarter of it is wrong. That's usually
+within a few bits of the truth. What lies between the true edge and the reported one is compared,
+and its wrong bits are counted as errors.
+
+It costs most where the pattern is sparse, since a dead line looks like it there. PRBS31 has many
+such stretches, and the worst is around position 262,000. A jump can meet the same cost at any
+position, since its errors are themselves a stretch of the pattern. For a stuck line or a jump:
+
+| Pattern | Lost late by up to | Found again early by up to |
+|-|-|-|
+| `prbs31` | 847 bits, with 211 errors | 1,646 bits, with 411 errors |
+| `prbs23` | 353 bits, with 88 errors | 561 bits, with 140 errors |
+| `prbs15` | 97 bits, with 24 errors | 179 bits, with 44 errors |
+| The others | 49 bits, with 12 errors | 73 bits, with 18 errors |
+
+The edges shorten the trouble too. So in PRBS31's sparse stretches, a dropout of up to about 5,600
+bits can be counted as a burst, and the link can then pass. One of 6,000 bits is always a loss.
 
 ## Speed
 
@@ -94,6 +117,8 @@ Tested:
 - On generated links with noise, bursts, slips and dropouts, the counts and bursts match a
   bit-by-bit replay of the reported alignments, however the input is cut into pieces.
 - Planted slips, bursts and dropouts are reported as what they are, and where they are.
+- Dropouts and jumps, also in each pattern's sparsest stretch and with right bits in their midst,
+  are one loss, with the edges that a bit-by-bit score gives and no errors from between them.
 - The bits needed match 60-digit reference values, and are enough by the exact binomial odds.
 - The built program counts a capture of 8,000,000,000 bits exactly.
 
