@@ -2,14 +2,19 @@ import random
 import ./compare { Errors }
 import ./diagnosis { Slip }
 import ./history { Event }
+import ./links
+import ./model
 import ./plain
 import ./prbs { Prbs }
 
 const prbs31 = Pattern { prbs: :prbs31 }
 
-// Feeds the tracker as a reader would, with at most `piece` new bytes at a time.
 fn track(received: [Bool], setup: Setup, piece: Size = 1 << 20) -> Tracker {
-  bytes = plain.pack(received, setup.order)
+  track_bytes(plain.pack(received, setup.order), setup, piece)
+}
+
+// Feeds the tracker as a reader would, with at most `piece` new bytes at a time.
+fn track_bytes(bytes: [u8], setup: Setup, piece: Size) -> Tracker {
   var tracker = Tracker.new(setup), done = 0, arrived = 0
   while arrived < bytes.size {
     arrived = min(arrived + piece, bytes.size)
@@ -459,4 +464,19 @@ test "the results don't depend on how the input is cut up" (pattern: Pattern, se
   setup = Setup { pattern, max_listed: 100_000 }
   (whole, pieces) = (track(received, setup), track(received, setup, rng.between(1, 100)))
   expect (whole.tally, whole.history, whole.bursts) == (pieces.tally, pieces.history, pieces.bursts)
+}
+
+test "a troubled capture gets the plain model's account" (pattern: Pattern, seed: u32) {
+  var rng = random.new(seed)
+  setup = Setup { pattern, max_listed: 100_000 }
+  bytes = plain.pack(troubled_capture(pattern, edit rng), setup.order)
+  model.expect_account(track_bytes(bytes, setup, rng.between(1, 10_000)), bytes)
+}
+
+test "so does a long one with calm stretches" (pattern: Pattern, seed: u32) {
+  var rng = random.new(seed)
+  setup = links.drawn_setup(pattern, edit rng)
+  bytes = links.drawn_capture(setup, 60_000, edit rng)
+  piece = rng.between(1, [5000, 100_000][rng.below(2)])
+  model.expect_account(track_bytes(bytes, setup, piece), bytes)
 }

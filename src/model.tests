@@ -1,0 +1,102 @@
+// The tracker at its plainest: a block at a time, with the whole capture in hand. However fast the
+// real one goes, it has to give this account.
+import ./bits
+import ./bursts { Cluster }
+import ./compare { block_bits, block_words }
+import ./diagnosis { Finding, view_bits }
+import ./history { Found, History }
+import ./plain
+import ./prbs { Phase }
+import ./search
+import ./tally { Tally }
+import ./tracker { Setup, Tracker }
+
+type Model {
+  setup: Setup,
+  tally: Tally,
+  history: History,
+  phase: Phase? = none,
+  wrong_at: List<Int> = [],
+}
+
+fn Model.hunt(edit self, received: [u64], size: Size, is_end: Bool) {
+  after_loss = @history.losses > 0
+  lock = search.find_lock(received[..size / 64], @setup.pattern, is_end, after_loss) else {
+    @tally.add_unaligned(
+      if is_end { size } else { size - block_bits - 64 * search.look_back_words }
+    )
+    return
+  }
+
+  start = if @tally.received == @setup.skip and lock.start < 64 { 0 } else { lock.start }
+  phase = lock.phase.moved_by(start - lock.start)
+  @tally.add_unaligned(start)
+  @history.add_lock(Found { at: @tally.received, phase })
+  @phase = phase
+}
+
+fn Model.follow(edit self, received: [u64], size: Size, phase: Phase) {
+  var sent = List.filled(received.size, u64(0))
+  phase.fill(edit sent)
+  is_calm = size >= 2 * block_bits
+    and [0, block_words].all(at => compare.block_errors(received, sent, at) < 32)
+  finding = if is_calm {
+    Finding { aligned_bits: block_bits, outcome: :steady }
+  } else {
+    diagnosis.diagnose(received, sent, size)
+  }
+
+  aligned = finding.aligned_bits
+  for word in 0..aligned.ceil_div(64) {
+    if received[word] == sent[word] { continue }
+    for at in 64 * word..min(64 * word + 64, aligned) {
+      if bits.is_set(received, at) != bits.is_set(sent, at) { @wrong_at.push(@tally.received + at) }
+    }
+  }
+
+  @tally.add_compared(aligned, compare.count_errors(received, sent, aligned))
+  match finding.outcome {
+    :steady => @phase = phase.moved_by(aligned)
+    :slip(slip) => {
+      @history.add_slip(@tally.received, slip)
+      @tally.add_unaligned(slip.added_bits())
+      @phase = phase.moved_by(aligned + slip.dropped_bits())
+    }
+    :lost => {
+      @history.add_loss(@tally.received)
+      @phase = none
+    }
+  }
+}
+
+fn run(bytes: [u8], setup: Setup) -> Model {
+  var model = Model { setup, tally: Tally.new(), history: History.new(setup.max_listed) }
+  var received = List.filled(view_bits / 64 + 2, u64(0))
+  model.tally.add_unaligned(min(setup.skip, 8 * bytes.size))
+  while model.tally.received < 8 * bytes.size {
+    at = model.tally.received
+    size = min(8 * bytes.size - at, view_bits)
+    bits.load(bytes[at / 8..], at % 8, setup.order, edit received)
+    match model.phase {
+      some(phase) => model.follow(received, size, phase)
+      none => model.hunt(received, size, at + size == 8 * bytes.size)
+    }
+  }
+
+  model
+}
+
+// Expects a tracker that has been through these bytes to agree with the model in everything.
+pub fn expect_account(tracked: Tracker, bytes: [u8]) {
+  model = run(bytes, tracked.setup)
+  expect (tracked.tally, tracked.history) == (model.tally, model.history)
+
+  rule = tracked.setup.burst_rule
+  wanted: List<Cluster> =
+    plain.clusters(model.wrong_at, rule.gap).filter(group => group.errors >= rule.min_errors)
+  found = tracked.bursts
+  expect found.listed == wanted.first_items(tracked.setup.max_listed)
+  expect (found.count, found.errors_in_bursts) == (wanted.size, wanted.sum(burst => burst.errors))
+  expect found.longest == (wanted.map(burst => burst.length()).max() else 0)
+  expect found.scattered_errors == model.wrong_at.size - found.errors_in_bursts
+}
