@@ -40,23 +40,46 @@ pub fn Bursts.close(edit self) {
   if @listed.size < @max_listed { @listed.push(cluster) }
 }
 
-inline fn Bursts.add_error(edit self, at: Size) {
-  if edit @open is some(cluster) and at - cluster.last <= @rule.gap {
-    cluster.last = at
-    cluster.errors += 1
+// Whether an error at this position would join the open cluster.
+pub inline fn Bursts.reaches(self, at: Size) -> Bool {
+  @open is some(cluster) and at - cluster.last <= @rule.gap
+}
+
+inline fn Bursts.add_cluster(edit self, next: Cluster) {
+  if @reaches(next.first) and edit @open is some(cluster) {
+    cluster.last = next.last
+    cluster.errors += next.errors
     return
   }
 
   @close()
-  @open = Cluster { first: at, last: at, errors: 1 }
+  @open = next
 }
 
-inline fn Bursts.add_word(edit self, wrong: u64, start: Size) {
+// Stretches each wrong bit over the `gap - 1` bits after it, so that a cluster is a run of ones.
+inline fn joined_up(wrong: u64, gap: Gap) -> u64 {
+  var joined = wrong, length = 1
+  while length < min(gap, 64) {
+    step = min(length, gap - length)
+    joined |= joined >> step
+    length += step
+  }
+
+  joined
+}
+
+// Notes the wrong bits of the word that begins at position `start`, a cluster at a time.
+pub inline fn Bursts.add_word(edit self, wrong: u64, start: Size) {
+  if wrong == 0 { return }
+
+  joined = joined_up(wrong, @rule.gap)
   var left = wrong
   while left != 0 {
-    offset = left.leading_zeros()
-    @add_error(start + offset)
-    left ^= u64(1) << (63 - offset)
+    first = left.leading_zeros()
+    members = left & compare.first_bits((~(joined | compare.first_bits(first))).leading_zeros())
+    last = 63 - members.trailing_zeros()
+    @add_cluster(Cluster { first: start + first, last: start + last, errors: members.count_ones() })
+    left ^= members
   }
 }
 
