@@ -5,8 +5,12 @@
 pub type BitOrder = msb_first | lsb_first
 
 // Turns eight bytes, read as a little-endian number, into a word, or a word back into them.
-inline fn reorder(word: u64, order: BitOrder) -> u64 {
+pub inline fn reorder(word: u64, order: BitOrder) -> u64 {
   if order is :msb_first { word.swap_bytes() } else { word.reverse_bits() }
+}
+
+pub simd fn reorder_all(edit words: [u64], order: BitOrder) {
+  for edit word in words { word = reorder(word, order) }
 }
 
 pub fn to_bytes(words: [u64], order: BitOrder) -> List<u8> {

@@ -14,7 +14,7 @@ pub data Cluster { first: Size, last: Size, errors: Size }
 pub fn Cluster.length(self) -> Int { @last - @first + 1 }
 
 pub type Bursts {
-  rule: Rule,
+  pub readonly rule: Rule,
   max_listed: Size,
   open: Cluster? = none,
   pub readonly listed: List<Cluster> = [],  // The earliest ones.
@@ -68,20 +68,37 @@ inline fn joined_up(wrong: u64, gap: Gap) -> u64 {
   joined
 }
 
-// Notes the wrong bits of the word that begins at position `start`, a cluster at a time.
-pub inline fn Bursts.add_word(edit self, wrong: u64, start: Size) {
+// Notes the first run of `joined`, and returns where it ends. The word begins at position `start`.
+inline fn Bursts.add_run(edit self, wrong: u64, joined: u64, start: Size) -> Int {
+  require wrong != 0
+
+  first = wrong.leading_zeros()
+  end = (~(joined | compare.first_bits(first))).leading_zeros()
+  members = wrong & compare.first_bits(end)
+  last = 63 - members.trailing_zeros()
+  @add_cluster(Cluster { first: start + first, last: start + last, errors: members.count_ones() })
+  end
+}
+
+// Notes the first cluster of a word's wrong bits, and returns how many bits that settles.
+pub inline fn Bursts.add_first_cluster(edit self, wrong: u64, start: Size) -> Int {
+  if wrong == 0 {
+    64
+  } else {
+    min(@add_run(wrong, joined_up(wrong, @rule.gap), start) + 1, 64)
+  }
+}
+
+inline fn Bursts.add_word(edit self, wrong: u64, start: Size) {
   if wrong == 0 { return }
 
   joined = joined_up(wrong, @rule.gap)
   var left = wrong
-  while left != 0 {
-    first = left.leading_zeros()
-    members = left & compare.first_bits((~(joined | compare.first_bits(first))).leading_zeros())
-    last = 63 - members.trailing_zeros()
-    @add_cluster(Cluster { first: start + first, last: start + last, errors: members.count_ones() })
-    left ^= members
-  }
+  while left != 0 { left &= ~compare.first_bits(@add_run(left, joined, start)) }
 }
+
+// Counts errors that are known to be in no burst.
+pub fn Bursts.add_scattered(edit self, errors: Size) { @scattered_errors += errors }
 
 // Notes the errors in the first `size` bits, which begin at position `start` of the capture.
 pub simd fn Bursts.scan(edit self, received: [u64], sent: [u64], size: Size, start: Size) {

@@ -3,10 +3,20 @@
 pub const block_words = 16
 pub const block_bits = 64 * block_words
 
+// A block with this many errors gets a closer look. A slip causes at least 243 in the next block.
+pub const soaring_errors = 32
+
 // Wrong bits, by what was sent and what arrived.
 pub data Errors { zero_to_one: Size = 0, one_to_zero: Size = 0 }
 
 pub inline fn Errors.total(self) -> Int { @zero_to_one + @one_to_zero }
+
+pub inline fn Errors.plus(self, more: Errors) -> Errors {
+  Errors {
+    zero_to_one: @zero_to_one + more.zero_to_one,
+    one_to_zero: @one_to_zero + more.one_to_zero,
+  }
+}
 
 // A word whose first `count` bits are set.
 pub inline fn first_bits(count: Int) -> u64 {

@@ -37,7 +37,7 @@ fn Prbs.next_word(self, word: u64) -> u64 {
 // What the transmitter sends.
 pub data Pattern { prbs: Prbs, is_inverted: Bool = false }
 
-fn Pattern.inversion(self) -> u64 {
+pub fn Pattern.inversion(self) -> u64 {
   if @is_inverted { u64.max_value() } else { 0 }
 }
 

@@ -1,11 +1,12 @@
 // Follows the pattern through a capture, a window of bits at a time, and accounts for each bit.
 import ./bits { BitOrder }
 import ./bursts { Bursts }
-import ./compare { block_bits, block_words }
+import ./compare { block_bits, block_words, soaring_errors }
 import ./diagnosis
 import ./history { Found, History }
 import ./prbs { Pattern, Phase }
 import ./search
+import ./sweep { Sweeper, Swept }
 import ./tally { Tally }
 import ./verdict { Evidence }
 
@@ -13,11 +14,8 @@ import ./verdict { Evidence }
 // ends there. So the results don't depend on how the input is cut into pieces.
 const min_window_bits = diagnosis.view_bits
 
-// The window doubles while nothing happens, until its two buffers fill a first-level cache.
-const max_window_bits = 131_072
-
-// A block with this many errors gets a closer look. A slip causes at least 243 in the next block.
-const soaring_errors = 32
+// The window doubles for as long as the pattern isn't found.
+const max_window_bits = 65_536
 
 pub const min_feed_bytes = min_window_bits / 8 + 1
 
@@ -35,9 +33,12 @@ pub type Tracker {
   pub readonly bursts: Bursts,
   pub readonly history: History,
   phase: Phase? = none,  // What the next bit should be, if that's known.
+  // How many more bits are known to keep that alignment. A block begins there.
+  calm_bits: Size = 0,
   window_bits: Size = min_window_bits,
   received: List<u64>,
   sent: List<u64>,
+  sweeper: Sweeper,
 }
 
 // Two spare words let 64 bits be read from anywhere in a window.
@@ -50,7 +51,8 @@ pub fn Tracker.new(setup: Setup) -> Tracker {
     bursts: Bursts.new(setup.burst_rule, setup.max_listed),
     history: History.new(setup.max_listed),
     received: List.filled(words_for(max_window_bits), u64(0)),
-    sent: List.filled(words_for(max_window_bits), u64(0)),
+    sent: List.filled(words_for(min_window_bits), u64(0)),
+    sweeper: Sweeper.new(setup.pattern, setup.order),
   }
 }
 
@@ -67,6 +69,10 @@ pub fn Tracker.feed(edit self, bytes: [u8], is_last: Bool) -> Size {
 
   origin = @tally.received / 8 * 8
   loop {
+    if @calm_bits > block_bits and @tally.received % 8 == 0 {
+      @sweep(bytes[(@tally.received - origin) / 8..])
+    }
+
     at = @tally.received - origin
     left = 8 * bytes.size - at
     if left == 0 or (left < min_window_bits and not is_last) {
@@ -76,7 +82,6 @@ pub fn Tracker.feed(edit self, bytes: [u8], is_last: Bool) -> Size {
 
     size = min(left, @window_bits)
     bits.load(bytes[at / 8..], at % 8, @setup.order, edit @received[..words_for(size)])
-    @window_bits = min(2 * @window_bits, max_window_bits)
     @step(size, is_last and size == left)
   }
 }
@@ -100,6 +105,7 @@ fn Tracker.hunt(edit self, size: Size, is_end: Bool) {
     // A later lock may still reach back into the end of this window.
     kept_words = block_words + search.look_back_words
     @tally.add_unaligned(if is_end { size } else { 64 * (size / 64 - kept_words) })
+    @window_bits = min(2 * @window_bits, max_window_bits)
     return
   }
 
@@ -114,19 +120,20 @@ fn Tracker.hunt(edit self, size: Size, is_end: Bool) {
 }
 
 fn Tracker.follow(edit self, phase: Phase, size: Size) {
-  phase.fill(edit @sent[..words_for(size)])
+  phase.fill(edit @sent)
+  if @calm_bits > 0 { return @count_calm(min(@calm_bits, size)) }
+
   calm_blocks = compare.count_calm_blocks(@received[..size / 64], @sent, soaring_errors)
   if calm_blocks >= 2 {
     // A slip late in a block only shows in the next one, so the last calm block has to wait.
-    calm_bits = (calm_blocks - 1) * block_bits
-    @count(calm_bits)
-    @resume_at(calm_bits)
-    if calm_blocks < size / block_bits { @window_bits = min_window_bits }
-    return
+    @calm_bits = (calm_blocks - 1) * block_bits
+
+    // With no trouble in view, a sweep takes over from the next whole byte.
+    is_all_calm = calm_blocks == min_window_bits / block_bits
+    return @count_calm(if is_all_calm { (-@tally.received).floor_mod(8) } else { @calm_bits })
   }
 
-  finding = diagnosis.diagnose(@received, @sent, size)
-  @window_bits = min_window_bits
+  finding = diagnosis.diagnose(@received[..@sent.size], @sent, size)
   @count(finding.aligned_bits)
   match finding.outcome {
     :steady => @resume_at(finding.aligned_bits)
@@ -142,10 +149,32 @@ fn Tracker.follow(edit self, phase: Phase, size: Size) {
   }
 }
 
+fn Tracker.count_calm(edit self, size: Size) {
+  @count(size)
+  @resume_at(size)
+  @calm_bits -= size
+}
+
+fn Tracker.sweep(edit self, bytes: [u8]) {
+  claim old @tally.received <= @tally.received <= old @tally.received + 8 * bytes.size
+
+  phase = @phase else panic("only aligned bits are calm")
+  @add_swept(@sweeper.sweep(bytes, phase, @tally.received, edit @bursts))
+}
+
+// The blocks keep their places through a sweep, and the one that it ends in is calm.
+fn Tracker.add_swept(edit self, swept: Swept) {
+  @tally.add_compared(8 * swept.size, swept.errors)
+  @phase = swept.next
+  left = @calm_bits - 8 * swept.size
+  @calm_bits = if left >= 0 { left } else { left.floor_mod(block_bits) }
+}
+
 // Compares the first `size` bits of the window with the pattern.
 fn Tracker.count(edit self, size: Size) {
-  errors = compare.count_errors(@received, @sent, size)
-  if errors.total() > 0 { @bursts.scan(@received, @sent, size, @tally.received) }
+  received = @received[..@sent.size]
+  errors = compare.count_errors(received, @sent, size)
+  if errors.total() > 0 { @bursts.scan(received, @sent, size, @tally.received) }
   @tally.add_compared(size, errors)
 }
 

@@ -1,0 +1,178 @@
+// Finds the bursts in a calm stretch without visiting its scattered errors.
+//
+// A burst begins with a chain of errors that are close together. Words in which one could begin are
+// picked out by their counts of errors, and then tested for a chain side by side. Only clusters
+// that have one are measured. Each stage is a loop of its own, which keeps its branches
+// predictable.
+import hint
+import masks
+import cpu/simd512
+import ./bits { BitOrder }
+import ./bursts { Bursts, Rule }
+import ./compare { first_bits }
+import ./sweep { Count, group_words, window_groups }
+
+// How many words are tested for a chain at once.
+const lanes = 32
+
+// Received bytes, the words that were sent in their place, and the errors in each of those. The
+// first `size` words are to be sieved, and begin at position `start` of the capture. There's at
+// least one more, which keeps their alignment.
+pub data Window {
+  bytes: [u8],
+  sent: [u64],
+  counts: [Count],
+  order: BitOrder,
+  size: Size,
+  start: Size,
+}
+
+inline fn Window.wrong(self, word: Int) -> u64 { @bytes.load_le64(8 * word) ^ @sent[word] }
+
+// The wrong bits among the 64 from bit `at`, up to the end of the words that are sieved.
+inline fn Window.wrong_from(self, at: Size) -> u64 {
+  pair = [bits.reorder(@wrong(at / 64), @order), bits.reorder(@wrong(at / 64 + 1), @order)]
+  bits.word_at(pair, at % 64) & first_bits(min(64 * @size - at, 64))
+}
+
+pub type Sieve {
+  picked: List<u16>,
+  firsts: List<u64>,   // The wrong bits of each picked word, and later those that begin a chain.
+  seconds: List<u64>,  // The wrong bits of the word after it.
+}
+
+pub fn Sieve.new() -> Sieve {
+  size = window_groups * group_words + lanes
+  Sieve {
+    picked: List.filled(size, 0),
+    firsts: List.filled(size, 0),
+    seconds: List.filled(size, 0),
+  }
+}
+
+// Notes the window's `errors`, each as part of a burst or as scattered.
+pub simd fn Sieve.sift(edit self, window: Window, errors: Size, edit bursts: Bursts) {
+  simd512.enable()
+
+  // As many of a burst's first errors as are sure to end by the word after they begin.
+  chain_length = min(bursts.rule.min_errors, 64 / bursts.rule.gap + 1)
+  size = pick(window.counts[..window.size + 1], u8(chain_length), edit @picked)
+  gather(window, @picked[..size], edit @firsts[..size], edit @seconds[..size])
+  padded = size.round_up(lanes)
+  @firsts[size..padded].fill(0)
+  keep_chains(
+    edit @firsts[..padded],
+    @seconds[..padded],
+    window.order,
+    bursts.rule.gap,
+    chain_length,
+  )
+
+  var at: Size = 0, noted = 0
+  if bursts.reaches(window.start) { noted += follow(window, edit at, edit bursts) }
+  for from in 0..size by lanes {
+    row = @firsts[from..from + lanes]
+    var flags = u64(masks.bitmask_x32(k => row[k] != 0))
+    while flags != 0 {
+      lane = flags.trailing_zeros()
+      flags = masks.clear_first_set_bit(flags)
+      word_start = 64 * Int(@picked[from + lane])
+      loop {
+        chains = row[lane] & ~first_bits((at - word_start).clamp(0, 64))
+        if chains == 0 { break }
+        at = word_start + chains.leading_zeros()
+        noted += follow(window, edit at, edit bursts)
+      }
+    }
+  }
+
+  bursts.add_scattered(errors - noted)
+}
+
+// Notes the cluster at bit `at` and moves past it. Returns how many errors that took in.
+inline fn follow(window: Window, edit at: Size, edit bursts: Bursts) -> Int {
+  var errors = 0
+  loop {
+    wrong = window.wrong_from(at)
+    taken = bursts.add_first_cluster(wrong, window.start + at)
+    errors += (wrong & first_bits(taken)).count_ones()
+    at += taken
+    if at >= 64 * window.size or not bursts.reaches(window.start + at) { return errors }
+  }
+}
+
+// Lists the words that have `least` errors along with the next, and returns how many there are.
+inline fn pick(counts: [Count], least: u8, edit picked: [u16]) -> Size {
+  groups = (counts.size - 1) / group_words
+  var flags = [u64(0); window_groups], any_flags: u64 = 0
+  for group in 0..groups {
+    near = counts[group * group_words..(group + 1) * group_words + 1]
+    flags[group] = masks.bitmask_x64(k => near[k] + near[k + 1] >= least)
+    any_flags |= flags[group]
+  }
+
+  if any_flags == 0 { return 0 }
+
+  var size: Size = 0
+  for group in 0..groups {
+    // They're written eight at a time, and any extra ones are written over, to save branches.
+    var left = flags[group], to = size
+    size += left.count_ones()
+    loop {
+      edit eight = picked[to..to + 8]
+      for k in 0..8 {
+        eight[k] = u16(group * group_words + left.trailing_zeros())
+        left = masks.clear_first_set_bit(left)
+      }
+
+      to += 8
+      if to >= size { break }
+    }
+  }
+
+  size
+}
+
+fn gather(window: Window, picked: [u16], edit firsts: [u64], edit seconds: [u64]) {
+  require firsts.size == picked.size, seconds.size == picked.size
+  require window.size < window.sent.size, 8 * window.size + 8 <= window.bytes.size
+
+  hint.no_inline()
+  for i, word in picked {
+    if word >= window.size { panic("only the window's words are picked") }
+    (firsts[i], seconds[i]) = (window.wrong(word), window.wrong(Int(word) + 1))
+  }
+}
+
+// Leaves in `firsts` the errors that begin a chain of this length.
+inline fn keep_chains(edit firsts: [u64], seconds: [u64], order: BitOrder, gap: Int, length: Int) {
+  require firsts.size == seconds.size, firsts.size % lanes == 0
+
+  for from in 0..firsts.size by lanes {
+    var first = [u64(0); lanes], second = [u64(0); lanes]
+    if order is :msb_first {
+      for k in 0..lanes { first[k] = bits.reorder(firsts[from + k], :msb_first) }
+      for k in 0..lanes { second[k] = bits.reorder(seconds[from + k], :msb_first) }
+    } else {
+      for k in 0..lanes { first[k] = bits.reorder(firsts[from + k], :lsb_first) }
+      for k in 0..lanes { second[k] = bits.reorder(seconds[from + k], :lsb_first) }
+    }
+
+    // Each round keeps the errors that have a kept one within the gap after them.
+    var high = copy first, low = copy second
+    for _ in 1..length {
+      var reach = 1
+      while reach < gap {
+        step = min(reach, gap - reach)
+        for k in 0..lanes { high[k] |= (high[k] <<% step) | (low[k] >> (64 - step)) }
+        for k in 0..lanes { low[k] |= low[k] <<% step }
+        reach += step
+      }
+
+      for k in 0..lanes { high[k] = first[k] & ((high[k] <<% 1) | (low[k] >> 63)) }
+      for k in 0..lanes { low[k] = second[k] & (low[k] <<% 1) }
+    }
+
+    for k in 0..lanes { firsts[from + k] = high[k] }
+  }
+}

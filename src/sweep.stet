@@ -1,0 +1,244 @@
+// The fast lane: counts the errors in a calm stretch straight from the capture's bytes.
+//
+// Words here are eight bytes as they lie in the capture. The pattern is generated in that same
+// layout, so no received bit has to be moved.
+import hint
+import cpu/simd512
+import ./bits { BitOrder }
+import ./bursts { Bursts }
+import ./compare { Errors, block_words, soaring_errors }
+import ./prbs { Pattern, Phase }
+import ./sieve { Sieve }
+
+// A row is one vector, and a group has as many words as a vector has bytes.
+const row_words = 8
+pub const row_bytes = 8 * row_words
+pub const group_words = 64
+pub const group_bytes = 8 * group_words
+
+// A window's received and sent bytes fit in a first-level cache together.
+pub const window_groups = 32
+
+// The pattern is generated from this many rows, at most.
+const max_degree = 31
+
+// Counts of errors start this far into their list, after zeros that stand for the words before.
+const counts_from = group_words
+
+// The errors in a word.
+pub type Count = u8 where it <= 64
+
+// A stretch of `size` bytes, in which no 1,024 bits have soaring errors. Nor do any that end in the
+// `group_bytes` after it. So the tracker keeps its alignment there, wherever its blocks begin.
+pub data Swept { size: Size, errors: Errors, next: Phase }
+
+pub type Sweeper {
+  pattern: Pattern,
+  order: BitOrder,
+  sent: List<u64>,
+  counts: List<Count>,
+  sieve: Sieve,
+}
+
+pub fn Sweeper.new(pattern: Pattern, order: BitOrder) -> Sweeper {
+  window_words = (window_groups + 1) * group_words
+  Sweeper {
+    pattern,
+    order,
+    sent: List.filled(window_words + max_degree * row_words, u64(0)),
+    counts: List.filled(counts_from + window_words, 0),
+    sieve: Sieve.new(),
+  }
+}
+
+// Compares `bytes` with the pattern from `phase` on, for as long as they're calm. They begin at bit
+// `start` of the capture.
+pub fn Sweeper.sweep(
+  edit self,
+  bytes: [u8],
+  phase: Phase,
+  start: Size,
+  edit bursts: Bursts,
+) -> Swept {
+  claim result.size <= bytes.size
+
+  lead_words = @pattern.prbs.degree * row_words
+  if @phase() != phase {
+    phase.fill(edit @sent[..lead_words])
+    bits.reorder_all(edit @sent[..lead_words], @order)
+  }
+
+  var at: Size = 0, errors = Errors {}
+  while bytes.size - at >= 2 * group_bytes {
+    at += @pass_clean_groups(bytes[at..])
+    groups = min((bytes.size - at) / group_bytes - 1, window_groups)
+    window = bytes[at..at + (groups + 1) * group_bytes]
+    (size, found) = @sweep_window(window, start + 8 * at, edit bursts)
+    at += size
+    errors = errors.plus(found)
+    if size < groups * group_bytes { break }
+  }
+
+  Swept { size: at, errors, next: @phase() else panic("the generator only makes the pattern") }
+}
+
+// Between windows, `sent` starts with the pattern's next `degree` rows.
+fn Sweeper.phase(self) -> Phase? { @pattern.phase_of(bits.reorder(@sent[0], @order)) }
+
+// Returns how many bytes at the start have no error at all, short of the last few groups of them.
+fn Sweeper.pass_clean_groups(edit self, bytes: [u8]) -> Size {
+  lead_words = @pattern.prbs.degree * row_words
+  clean = clean_bytes(bytes, @sent[..lead_words], @pattern)
+  size = max(clean - max(8 * lead_words, 2 * group_bytes), 0).round_down(group_bytes)
+  if size > 0 {
+    for i in 0..lead_words { @sent[i] = bytes.load_le64(size + 8 * i) }
+  }
+
+  size
+}
+
+// Once the `lead` has arrived intact, bytes are the pattern for as long as they obey its rule.
+simd fn clean_bytes(bytes: [u8], lead: [u64], pattern: Pattern) -> Size {
+  simd512.enable()
+  lead_bytes = 8 * lead.size
+  if bytes.size < lead_bytes { return 0 }
+
+  var wrong: u64 = 0
+  for i, word in lead { wrong |= word ^ bytes.load_le64(8 * i) }
+  if wrong != 0 { return 0 }
+
+  (tap_bytes, inversion) = (pattern.prbs.tap * row_bytes, pattern.inversion())
+  var at = lead_bytes
+  while at + group_bytes <= bytes.size {
+    here = bytes[at..at + group_bytes]
+    far = bytes[at - lead_bytes..at - lead_bytes + group_bytes]
+    near = bytes[at - tap_bytes..at - tap_bytes + group_bytes]
+    var breaks: u64 = 0
+    for i in 0..group_words {
+      breaks |= here.load_le64(8 * i) ^ far.load_le64(8 * i) ^ near.load_le64(8 * i) ^ inversion
+    }
+
+    if breaks != 0 { break }
+    at += group_bytes
+  }
+
+  at
+}
+
+// Counts the calm groups at the start but the last of them, and returns their size and errors.
+fn Sweeper.sweep_window(
+  edit self,
+  bytes: [u8],
+  start: Size,
+  edit bursts: Bursts,
+) -> (Size, Errors) {
+  (words, usual) = (bytes.size / 8, bytes.size / 8 - group_words)
+  var errors = @compare(bytes, 0, usual)
+  _ = @compare(bytes, usual, words)
+  counted = max(calm_groups(@counts[..counts_from + words]) - 1, 0) * group_words
+  if counted < usual { errors = @compare(bytes, 0, counted) }
+
+  if errors.total() > 0 {
+    window = sieve.Window {
+      bytes,
+      sent: @sent,
+      counts: @counts[counts_from..],
+      order: @order,
+      size: counted,
+      start,
+    }
+
+    @sieve.sift(window, errors.total(), edit bursts)
+  }
+
+  @sent.copy_items(counted, 0, @pattern.prbs.degree * row_words)
+  (8 * counted, errors)
+}
+
+fn Sweeper.compare(edit self, bytes: [u8], from: Size, to: Size) -> Errors {
+  compare_rows(
+    bytes[8 * from..8 * to],
+    @pattern,
+    edit @sent[from..],
+    edit @counts[counts_from + from..counts_from + to],
+  )
+}
+
+// Compares each row with the one in `sent`, while it generates the row that's `degree` further on.
+simd fn compare_rows(
+  bytes: [u8],
+  pattern: Pattern,
+  edit sent: [u64],
+  edit counts: [Count],
+) -> Errors {
+  require bytes.size == 8 * counts.size, counts.size + max_degree * row_words <= sent.size
+
+  simd512.enable()
+  (degree, tap, inversion) = (pattern.prbs.degree, pattern.prbs.tap, pattern.inversion())
+  (near, ahead) = ((degree - tap) * row_words, degree * row_words)
+  var totals = [0; row_words], rises = [0; row_words]
+  for group in 0..counts.size / group_words {
+    invariant every k in 0..row_words {
+      0 <= totals[k] <= 512 * group and 0 <= rises[k] <= 512 * group
+    }
+
+    for row in 0..group_words / row_words {
+      invariant every k in 0..row_words {
+        0 <= totals[k] <= 512 * group + 64 * row and 0 <= rises[k] <= 512 * group + 64 * row
+      }
+
+      at = group * group_words + row * row_words
+      var got = [u64(0); row_words], wrong = [u64(0); row_words], next = [u64(0); row_words]
+      for k in 0..row_words { got[k] = bytes.load_le64(8 * at + 8 * k) }
+      for k in 0..row_words { wrong[k] = got[k] ^ sent[at + k] }
+      for k in 0..row_words { next[k] = sent[at + k] ^ sent[at + near + k] ^ inversion }
+      for k in 0..row_words { sent[at + ahead + k] = next[k] }
+      for k in 0..row_words { counts[at + k] = u8(wrong[k].count_ones()) }
+      for k in 0..row_words { totals[k] += wrong[k].count_ones() }
+      for k in 0..row_words { rises[k] += (wrong[k] & got[k]).count_ones() }
+    }
+  }
+
+  Errors { zero_to_one: rises.sum(), one_to_zero: totals.sum() - rises.sum() }
+}
+
+// How many groups there are before the first in which 1,024 bits with soaring errors might end.
+simd fn calm_groups(counts: [Count]) -> Size {
+  simd512.enable()
+  groups = (counts.size - counts_from) / group_words
+  for group in 0..groups {
+    at = counts_from + group * group_words
+    near = counts[at - block_words..at + group_words]
+
+    // A block lies within three rows, and those seldom have too many even together.
+    var columns = [u8(0); group_words], sums = [u64(0); row_words], suspects: u8 = 0
+    for k in 0..group_words { columns[k] = near[k] + near[k + 8] + near[k + 16] }
+    for k in 0..row_words { sums[k] = byte_sum(columns.load_le64(8 * k)) }
+    for k in 0..row_words {
+      suspects |= if sums[k] >= soaring_errors { u8(1) << k } else { 0 }
+    }
+
+    if suspects != 0 and not is_calm(near) { return group }
+  }
+
+  groups
+}
+
+// The multiplication adds four 16-bit numbers up in its top 16 bits.
+inline fn byte_sum(word: u64) -> u64 {
+  pairs = (word & 0x00ff_00ff_00ff_00ff) + ((word >> 8) & 0x00ff_00ff_00ff_00ff)
+  (pairs *% 0x0001_0001_0001_0001) >> 48
+}
+
+// A block lies within 17 words.
+fn is_calm(counts: [Count]) -> Bool {
+  hint.no_inline()
+  var errors = 0
+  for i, count in counts {
+    errors += count
+    if errors >= soaring_errors { return false }
+    if i >= block_words { errors -= counts[i - block_words] }
+  }
+
+  true
+}
