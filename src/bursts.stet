@@ -97,6 +97,17 @@ inline fn Bursts.add_word(edit self, wrong: u64, start: Size) {
   while left != 0 { left &= ~compare.first_bits(@add_run(left, joined, start)) }
 }
 
+// Takes in the bursts that come next. No cluster may span the two.
+pub fn Bursts.append(edit self, later: Bursts) {
+  @close()
+  @open = later.open
+  @listed.extend(later.listed.first_items(@max_listed - @listed.size))
+  @count += later.count
+  @longest = max(@longest, later.longest)
+  @errors_in_bursts += later.errors_in_bursts
+  @scattered_errors += later.scattered_errors
+}
+
 // Counts errors that are known to be in no burst.
 pub fn Bursts.add_scattered(edit self, errors: Size) { @scattered_errors += errors }
 

@@ -2,10 +2,11 @@ import cli
 import io
 import ./bits { BitOrder }
 import ./bursts
+import ./capture
 import ./prbs { Pattern, Prbs }
 import ./report
 import ./statistics { Confidence, Goal, Rate }
-import ./tracker { Setup, Tracker }
+import ./tracker { Setup }
 import ./verdict
 
 const trouble_exit_code: u8 = 2
@@ -47,21 +48,12 @@ Check is cli.Cli {
 
 Generate is cli.Cli { bytes as "--bytes N", start as "--start BIT" }
 
-fn track(take reader: io.Reader, setup: Setup) -> Tracker {
-  var tracked = Tracker.new(setup)
-  loop {
-    is_last = reader.fill(tracker.min_feed_bytes) < tracker.min_feed_bytes
-    reader.skip(tracked.feed(reader.buffered(), is_last))
-    if is_last { return tracked }
-  }
-}
-
-fn check(capture: Path?, pattern: Pattern, order: BitOrder, options: Check) -> u8 {
+fn check(path: Path?, pattern: Pattern, order: BitOrder, options: Check) -> u8 {
   burst_rule = bursts.Rule { gap: options.burst_gap, min_errors: options.burst_errors }
   setup = Setup { pattern, order, skip: options.skip, burst_rule, max_listed: options.list }
   goal = Goal { target: options.target, confidence: options.confidence }
 
-  tracked = track(io.reader_or_stdin(capture), setup)
+  tracked = capture.track(path, setup)
   outcome = verdict.judge(tracked.evidence(), goal)
   io.write_stdout(report.write(tracked, goal, outcome))
   outcome.grade.exit_code
@@ -85,7 +77,7 @@ fn run(options: Options) -> u8 {
   pattern = Pattern { prbs: options.pattern, is_inverted: options.invert }
   order: BitOrder = if options.lsb_first { :lsb_first } else { :msb_first }
   match options.command {
-    :check(capture, wanted) => check(capture.path(), pattern, order, wanted)
+    :check(file, wanted) => check(file.path(), pattern, order, wanted)
     :generate(wanted) => {
       generate(pattern, order, wanted)
       0

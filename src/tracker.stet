@@ -5,6 +5,7 @@ import ./compare { block_bits, block_words, soaring_errors }
 import ./diagnosis
 import ./history { Found, History }
 import ./prbs { Pattern, Phase }
+import ./scout { Stretch }
 import ./search
 import ./sweep { Sweeper, Swept }
 import ./tally { Tally }
@@ -58,42 +59,57 @@ pub fn Tracker.new(setup: Setup) -> Tracker {
 
 // Takes the next bytes of the capture, and returns how many it's done with. Pass the rest again,
 // with more after them. It needs `min_feed_bytes` to make progress, unless `is_last`.
-pub fn Tracker.feed(edit self, bytes: [u8], is_last: Bool) -> Size {
+//
+// It returns early once it reaches byte `stop`, and it lands right on that if the link is calm.
+pub fn Tracker.feed(edit self, bytes: [u8], is_last: Bool, stop: Size? = none) -> Size {
   require bytes.size > 0 or @tally.received % 8 == 0
 
   // The tally keeps in step with the bytes, and ends up with exactly their bits.
   claim result <= bytes.size and @tally.received / 8 == old @tally.received / 8 + result
-  claim if is_last {
+  claim if is_last and stop is none {
     @tally.received == 8 * (old @tally.received / 8 + bytes.size)
   }
 
   origin = @tally.received / 8 * 8
+  end = min(stop else bytes.size, bytes.size)
   loop {
-    if @calm_bits > block_bits and @tally.received % 8 == 0 {
-      @sweep(bytes[(@tally.received - origin) / 8..])
+    if @calm_bits > block_bits and @tally.received % 8 == 0 and @tally.received - origin < 8 * end {
+      @sweep(bytes[(@tally.received - origin) / 8..min(end + sweep.group_bytes, bytes.size)])
     }
 
     at = @tally.received - origin
     left = 8 * bytes.size - at
-    if left == 0 or (left < min_window_bits and not is_last) {
-      if is_last { @bursts.close() }
+    if at >= 8 * end or (left < min_window_bits and not is_last) {
+      if is_last and left == 0 { @bursts.close() }
       return at / 8
     }
 
     size = min(left, @window_bits)
     bits.load(bytes[at / 8..], at % 8, @setup.order, edit @received[..words_for(size)])
-    @step(size, is_last and size == left)
+    @step(size, min(size, 8 * end - at), is_last and size == left)
   }
 }
 
-// Accounts for some of the `size` bits that are loaded. `is_end` says that no more follow them.
-fn Tracker.step(edit self, size: Size, is_end: Bool) {
+// Takes a scout's word for the bits that come next, if they're what it saw. If not, they'll have to
+// be fed.
+pub fn Tracker.pass_over(edit self, stretch: Stretch) {
+  if @tally.received != stretch.start or @phase != stretch.phase { return }
+  if @bursts.reaches(stretch.start + 64) { return }
+
+  @bursts.append(stretch.bursts)
+  @add_swept(stretch.swept)
+}
+
+// Accounts for some of the `size` bits that are loaded, and for at most `wanted` if they're calm.
+// `is_end` says that no more follow them.
+fn Tracker.step(edit self, size: Size, wanted: Size, is_end: Bool) {
+  require wanted <= size
   claim old @tally.received <= @tally.received <= old @tally.received + size
 
   if @tally.received < @setup.skip {
     @tally.add_unaligned(min(size, @setup.skip - @tally.received))
   } else if @phase is some(phase) {
-    @follow(phase, size)
+    @follow(phase, size, wanted)
   } else {
     @hunt(size, is_end)
   }
@@ -119,9 +135,9 @@ fn Tracker.hunt(edit self, size: Size, is_end: Bool) {
   @window_bits = min_window_bits
 }
 
-fn Tracker.follow(edit self, phase: Phase, size: Size) {
+fn Tracker.follow(edit self, phase: Phase, size: Size, wanted: Size) {
   phase.fill(edit @sent)
-  if @calm_bits > 0 { return @count_calm(min(@calm_bits, size)) }
+  if @calm_bits > 0 { return @count_calm(min(@calm_bits, wanted)) }
 
   calm_blocks = compare.count_calm_blocks(@received[..size / 64], @sent, soaring_errors)
   if calm_blocks >= 2 {
@@ -130,7 +146,8 @@ fn Tracker.follow(edit self, phase: Phase, size: Size) {
 
     // With no trouble in view, a sweep takes over from the next whole byte.
     is_all_calm = calm_blocks == min_window_bits / block_bits
-    return @count_calm(if is_all_calm { (-@tally.received).floor_mod(8) } else { @calm_bits })
+    counted = if is_all_calm { (-@tally.received).floor_mod(8) } else { @calm_bits }
+    return @count_calm(min(counted, wanted))
   }
 
   finding = diagnosis.diagnose(@received[..@sent.size], @sent, size)

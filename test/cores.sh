@@ -1,0 +1,37 @@
+#!/bin/sh
+# A file that's large enough to be shared among the cores gets the same report as a pipe does.
+set -eu
+
+pattern() { "$PROGRAM" generate "$@"; }
+
+# Each round has a burst, a dropped bit or word, and a dropout. It's 2,800,008 bytes long.
+at=0
+for k in $(seq 1 24); do
+  pattern --start $at --bytes 900000
+  pattern --start $((at + 7200000)) --bytes 8 --invert
+  pattern --start $((at + 7200064)) --bytes 900000
+  at=$((at + 14400064 + 1 + k % 2 * 31))
+  pattern --start $at --bytes 900000
+  head -c 50000 /dev/zero
+  pattern --start $((at + 7600000)) --bytes 50000
+  at=$((at + 8000000))
+done > capture
+
+# Prints the report, and expects the link to fail.
+check() {
+  code=0
+  "$PROGRAM" check "$@" --list 1000 || code=$?
+  [ "$code" = 1 ] || { echo "expected exit code 1, but got $code"; exit 1; }
+}
+
+cat capture | check - > report
+for line in 'Received bits 537,601,536' 'Slips         12 (0 bits added, 12 dropped)' \
+  'Losses        36'; do
+  grep -qxF -- "$line" report || { echo "expected the line '$line' in:"; cat report; exit 1; }
+done
+
+check capture | cmp - report
+check - < capture | cmp - report
+for cores in 1 2 7; do
+  (export STET_CORES=$cores; check capture) | cmp - report
+done
