@@ -117,11 +117,34 @@ pub inline fn block_errors(received: [u64], sent: [u64], at: Size) -> Int {
   errors
 }
 
-// Adds up to more than zero over bits of which under a quarter are wrong. That's midway between a
-// clean link and one that doesn't carry the pattern, so the sum peaks where one gives way to the
-// other.
-pub inline fn fit_score(is_wrong: Bool) -> Int {
-  if is_wrong { -3 } else { 1 }
+// It's above zero for bits of which under a quarter are wrong. That's midway between a clean link
+// and one that doesn't carry the pattern, so it peaks where one gives way to the other.
+pub inline fn fit_score(size: Int, errors: Int) -> Int { size - 4 * errors }
+
+// How many bits there are before they stop fitting: the fewest that give the highest fit score.
+// `wrong` gives the wrong bits of each word in turn.
+pub inline fn fitting_length(words: Size, wrong: fn(Size) -> u64) -> Size {
+  claim result <= 64 * words
+
+  var length: Size = 0, score = 0, best_score = 0
+  for i in 0..words {
+    var left = wrong(i)
+    errors = left.count_ones()
+
+    // The score peaks just before an error, or at the end of the word.
+    if score + fit_score(64 - errors, 0) > best_score {
+      for earlier in 0..=errors {
+        at = left.leading_zeros()
+        peak = score + fit_score(at, earlier)
+        if peak > best_score { (length, best_score) = (64 * i + at, peak) }
+        left &= ~first_bits(min(at + 1, 64))
+      }
+    }
+
+    score += fit_score(64, errors)
+  }
+
+  length
 }
 
 // Counts the whole blocks at the start that have fewer than `limit` errors each.

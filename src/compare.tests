@@ -26,3 +26,15 @@ test "calm blocks end at the first that reaches the limit" {
   sent = List.filled(70, u64(0))
   expect [3, 4, 5].map(limit => count_calm_blocks(received, sent, limit)) == [0, 2, 4]
 }
+
+test "bits stop fitting where a bit-by-bit score says" (seed: u32) {
+  var rng = random.new(seed)
+  wrong = List.filled_by(rng.below(12), _ => {
+    var word = u64.max_value()
+    for _ in 0..[0, 1, 2, 2, 2, 3, 9][rng.below(7)] { word &= rng.next() }
+    word
+  })
+
+  expect fitting_length(wrong.size, i => wrong[i])
+    == plain.fitting_length(plain.bits_of(wrong), List.filled(64 * wrong.size, false))
+}

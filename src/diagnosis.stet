@@ -93,7 +93,7 @@ pub simd fn diagnose(received: [u64], sent: [u64], size: Size) -> Finding {
       }
       :unsure => {}
       :lost => {
-        at = loss_position(received, sent, 64 * clear, 64 * i)
+        at = loss_position(received, sent, clear, i)
         return Finding { aligned_bits: at, outcome: :lost }
       }
     }
@@ -135,9 +135,17 @@ fn follows_slip(received: [u64], sent: [u64], from: Size, to: Size, slip: Slip) 
   false
 }
 
-// The place after `from` where the bits stop fitting.
+// The place where the words from `from` to `to` stop fitting. Their first bit is taken to be right,
+// so that the tracker always moves on.
 fn loss_position(received: [u64], sent: [u64], from: Size, to: Size) -> Size {
-  best_cut(from, to, at => compare.fit_score(bits.is_set(received, at) != bits.is_set(sent, at)))
+  require from < to
+  claim 1 <= result <= 64 * to
+
+  length = compare.fitting_length(to - from, i => {
+    (received[from + i] ^ sent[from + i]) & ~compare.first_bits(Int(i == 0))
+  })
+
+  64 * from + max(length, 1)
 }
 
 // The earliest cut that gives the bits before it the highest total gain. It keeps at least one bit,

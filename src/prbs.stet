@@ -78,20 +78,37 @@ pub simd fn Phase.fill(self, edit words: [u64]) {
   }
 }
 
-// Returns the place where the pattern has these 64 bits, or none if it never does.
-pub fn Pattern.phase_of(self, bits: u64) -> Phase? {
+// Whether the pattern has these 64 bits anywhere.
+inline fn Pattern.has(self, bits: u64) -> Bool {
   word = bits ^ @inversion()
   breaks = (word ^ (word >> @prbs.tap) ^ (word >> @prbs.degree)) <<% @prbs.degree
 
   // A dead line obeys the rule too, but it's no part of the sequence.
-  if breaks != 0 or word == 0 { return none }
-  Phase { pattern: self, word }
+  (breaks == 0) & (word != 0)
+}
+
+// Returns the place where the pattern has these 64 bits, or none if it never does.
+pub fn Pattern.phase_of(self, bits: u64) -> Phase? {
+  if @has(bits) { Phase { pattern: self, word: bits ^ @inversion() } } else { none }
+}
+
+// The index of the first of these words that the pattern has.
+pub simd fn Pattern.find_word(self, words: [u64]) -> Size? {
+  claim if result is some(index) { index < words.size }
+
+  for i, word in words {
+    if @has(word) { return i }
+  }
+
+  none
 }
 
 // Polynomials over GF(2) are bit masks, reduced by the sequence's own. Then x^n stands for moving
 // n bits on, which takes about log n steps to work out.
+fn Prbs.modulus(self) -> u64 { (u64(1) << @degree) | (u64(1) << (@degree - @tap)) | 1 }
+
 fn Prbs.multiply(self, a: u64, b: u64) -> u64 {
-  modulus = (u64(1) << @degree) | (u64(1) << (@degree - @tap)) | 1
+  modulus = @modulus()
   var product: u64 = 0
   for j in reverse 0..@degree {
     product = product << 1
@@ -102,11 +119,14 @@ fn Prbs.multiply(self, a: u64, b: u64) -> u64 {
   product
 }
 
-fn Prbs.power_of_x(self, exponent: Size) -> u64 {
+fn Prbs.power_of_x(self, bits: Int) -> u64 {
+  // Going back by powers of 1 / x takes far fewer steps than going round the period.
+  base = if bits < 0 { @modulus() >> 1 } else { 2 }
+  exponent = (bits % @period()).abs()
   var power: u64 = 1
   for j in reverse 0..u64(exponent).bit_width() {
     power = @multiply(power, power)
-    if ((exponent >> j) & 1) == 1 { power = @multiply(power, 2) }
+    if ((exponent >> j) & 1) == 1 { power = @multiply(power, base) }
   }
 
   power
@@ -125,7 +145,7 @@ fn Prbs.jump(self, word: u64, power: u64) -> u64 {
 // The place that's `bits` later in the pattern, or earlier if that's negative.
 pub fn Phase.moved_by(self, bits: Int) -> Phase {
   prbs = @pattern.prbs
-  Phase { ..self, word: prbs.jump(@word, prbs.power_of_x(bits.floor_mod(prbs.period()))) }
+  Phase { ..self, word: prbs.jump(@word, prbs.power_of_x(bits)) }
 }
 
 // How many bits this is after the origin. It's a discrete logarithm, found by baby steps from here

@@ -43,3 +43,14 @@ test "a dead line isn't part of any pattern" (pattern: Pattern) {
   expect pattern.phase_of(0) is none
   expect pattern.phase_of(u64.max_value()) is none
 }
+
+test "the first word of the pattern is found among dead and damaged ones" (
+  pattern: Pattern,
+  at: u8,
+) {
+  good = words_from(pattern.origin().moved_by(at), 300)
+  var words = List.filled_by(300, i => [0, u64.max_value(), good[i] ^ (u64(1) << (i % 64))][i % 3])
+  expect pattern.find_word(words) is none
+  (words[at], words[299]) = (good[at], good[299])
+  expect pattern.find_word(words) == Int(at)
+}

@@ -1,5 +1,4 @@
 // Finds the pattern in bits whose alignment isn't known.
-import ./bits
 import ./compare { block_words }
 import ./prbs { Pattern, Phase }
 
@@ -27,9 +26,12 @@ pub fn find_lock(
 ) -> Lock? {
   claim if result is some(lock) { lock.start < 64 * received.size }
 
-  var block = [u64(0); block_words]
-  for seed in 0..received.size + 1 - (if is_end { exact_lock_words } else { block_words }) {
-    phase = pattern.phase_of(received[seed]) else continue
+  seeds = received.size + 1 - (if is_end { exact_lock_words } else { block_words })
+  var block = [u64(0); block_words], from: Size = 0
+  while from < seeds {
+    seed = from + (try pattern.find_word(received[from..seeds]))
+    from = seed + 1
+    phase = pattern.phase_of(received[seed]) else panic("the seed is a word of the pattern")
     phase.fill(edit block)
     end = seed + (words_bearing_out(received[seed..], block) else continue)
 
@@ -65,11 +67,7 @@ fn pattern_start(received: [u64], sent: [u64], after_loss: Bool) -> Size {
     while received[anchor] != sent[anchor] { anchor += 1 }  // The seed matches, if no other does.
   }
 
-  var start = 64 * anchor, score = 0, best_score = 0
-  for at in reverse 0..64 * anchor {
-    score += compare.fit_score(bits.is_set(received, at) != bits.is_set(sent, at))
-    if score > best_score { (start, best_score) = (at, score) }
-  }
-
-  start
+  64 * anchor - compare.fitting_length(anchor, back => {
+    (received[anchor - 1 - back] ^ sent[anchor - 1 - back]).reverse_bits()
+  })
 }

@@ -16,9 +16,7 @@ const max_unsure_words = 86
 const strict_bar = 96
 const loose_bar = 256
 
-inline fn word_fit(errors: Int) -> Int {
-  (64 - errors) * compare.fit_score(false) + errors * compare.fit_score(true)
-}
+inline fn word_fit(errors: Int) -> Int { compare.fit_score(64, errors) }
 
 // How well the latest words agree with an alignment. A right bit adds 1 to each score, and neither
 // goes below 0.
