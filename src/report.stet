@@ -101,18 +101,20 @@ fn add_unlisted(edit out: Text, count: Int) {
 
 fn add_confidence(edit out: Text, evidence: Evidence, goal: Goal) {
   confidence = "{numbers.percent(goal.confidence)} confidence"
+  most_errors = goal.upper_limit(evidence.errors)
   if evidence.compared > 0 {
     compared = F64(evidence.compared)
     measured = numbers.rounded_rate(F64(evidence.errors) / compared)
 
     // The Poisson limit can pass 1 when there are very few bits, but a rate can't.
-    limit = numbers.rounded_rate(min(goal.upper_limit(evidence.errors) / compared, 1.0))
+    limit = numbers.rounded_rate(min(most_errors / compared, 1.0))
     add_row(edit out, "Error rate", "{measured} measured, at most {limit} with {confidence}")
   }
 
   add_row(edit out, "Target", "{numbers.exact_rate(goal.target)} with {confidence}")
-  length = if evidence.is_long_enough(goal) { "long enough" } else { "too short" }
-  needed = goal.bits_needed(evidence.errors).map(bits => bits.with_commas()) else "over 9e18"
+  bits_needed = goal.bits_for_limit(most_errors)
+  length = if evidence.has_compared(bits_needed) { "long enough" } else { "too short" }
+  needed = bits_needed.map(bits => bits.with_commas()) else "over 9e18"
   errors = counted(evidence.errors, "error")
   add_row(edit out, "Length", "{length}: with {errors}, the target takes {needed} aligned bits")
 }

@@ -22,9 +22,10 @@ fn Goal.odds(self) -> F64 {
   F64(digits) / F64(10.pow(-exponent) - digits)
 }
 
-// The odds that a Poisson count with this mean is above `count`. The terms are summed outward from
-// `count` and relative to its own, so no factorial or power of e is needed, however large it is.
-fn odds_of_more_than(count: Size, mean: F64) -> F64 {
+// The chances that a Poisson count with this mean is at most `count`, and that it's more. The terms
+// are summed outward from `count` and relative to its own, so no factorial or power of e is needed,
+// however large it is.
+fn tails(count: Size, mean: F64) -> (F64, F64) {
   var at_most = 1.0, term = 1.0, k = count
   while k > 0 and term > at_most * negligible {
     term *= F64(k) / mean
@@ -40,18 +41,25 @@ fn odds_of_more_than(count: Size, mean: F64) -> F64 {
     more += term
   }
 
-  more / at_most
+  (at_most, more)
 }
 
-// The least mean at which a count above `count` has these odds, by bisection. The search starts
-// wide enough for any confidence that an F64 can hold.
+// The least mean at which a count above `count` has these odds. The search starts wide enough for
+// any confidence that an F64 can hold. Even after rounding, the odds never fall as the mean rises,
+// so the answer doesn't depend on which means are tried.
 fn mean_with_odds(count: Size, odds: F64) -> F64 {
   spread = 10.0 * F64(count).sqrt() + 50.0
-  var low = max(F64(count) - spread, 0.0), high = F64(count) + spread
+  var low = max(F64(count) - spread, 0.0), high = F64(count) + spread, mean = F64(count) + 1.0
   loop {
+    (at_most, more) = tails(count, mean)
+    if more / at_most < odds { low = mean } else { high = mean }
     middle = (low + high) / 2.0
     if not (low < middle < high) { return high }
-    if odds_of_more_than(count, middle) < odds { low = middle } else { high = middle }
+
+    // This is Newton's method on the logarithm of the odds. A sum can have a million terms.
+    var guess = mean - (more / at_most / odds).ln() / (1.0 / at_most + 1.0 / more)
+    if guess == mean { guess = mean.nextafter(middle) }
+    mean = if low < guess < high { guess } else { middle }
   }
 }
 
@@ -62,9 +70,10 @@ pub fn Goal.upper_limit(self, errors: Size) -> F64 {
 
 // How many bits must be compared, with only this many errors, to meet the goal. It's none if that's
 // more than can be counted.
-pub fn Goal.bits_needed(self, errors: Size) -> Int? {
-  (@upper_limit(errors) / @target).ceil().to_int(low: 1)
-}
+pub fn Goal.bits_needed(self, errors: Size) -> Int? { @bits_for_limit(@upper_limit(errors)) }
+
+// The same, for a caller that has the errors' upper limit already.
+pub fn Goal.bits_for_limit(self, limit: F64) -> Int? { (limit / @target).ceil().to_int(low: 1) }
 
 // Whether these errors show, with the same confidence, that the rate is above the target.
 pub fn Goal.is_refuted_by(self, errors: Size, compared: Size) -> Bool {

@@ -61,3 +61,23 @@ test "a link at the target rate gets through no more often than the confidence a
   expect binomial_chance(errors, size, goal.target) <= 1.0 - goal.confidence
   expect not goal.is_refuted_by(errors, size)
 }
+
+fn mean_by_bisection(count: Size, odds: F64) -> F64 {
+  spread = 10.0 * F64(count).sqrt() + 50.0
+  var low = max(F64(count) - spread, 0.0), high = F64(count) + spread
+  loop {
+    middle = (low + high) / 2.0
+    if not (low < middle < high) { return high }
+    (at_most, more) = tails(count, middle)
+    if more / at_most < odds { low = middle } else { high = middle }
+  }
+}
+
+test "the mean is the very one that bisection gives" (seed: u32) {
+  var rng = random.new(seed)
+  count = rng.below([2, 200, 20_000, 2_000_000][rng.below(4)])
+  odds = [1.0, 19.0, 1e16, 10.0.pow(16.0 * rng.float())][rng.below(4)]
+  for wanted in [odds, 1.0 / odds] {
+    expect mean_with_odds(count, wanted) == mean_by_bisection(count, wanted)
+  }
+}

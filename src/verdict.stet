@@ -27,8 +27,12 @@ pub data Evidence {
   losses: Size = 0,
 }
 
+pub fn Evidence.has_compared(self, bits: Int?) -> Bool {
+  bits is some(needed) and @compared >= needed
+}
+
 pub fn Evidence.is_long_enough(self, goal: Goal) -> Bool {
-  goal.bits_needed(@errors) is some(needed) and @compared >= needed
+  @has_compared(goal.bits_needed(@errors))
 }
 
 pub fn judge(evidence: Evidence, goal: Goal) -> Verdict {
