@@ -22,15 +22,16 @@ fn Prbs.next_bit(self, word: u64) -> u64 {
   (word <<% 1) | (((word >> (@degree - 1)) ^ (word >> (@tap - 1))) & 1)
 }
 
-// Returns the 64 bits that follow these. No scaled tap is under 16, so it makes 16 at a time.
-fn Prbs.next_word(self, word: u64) -> u64 {
-  far = @degree * @scale - 16
-  near = @tap * @scale - 16
-  var next = word
-  for _ in 0..4 {
-    next = (next <<% 16) | (((next >> far) ^ (next >> near)) & 0xffff)
-  }
+// Moves it on by 16 bits at once, which it can since no scaled tap is under 16.
+inline fn Prbs.next_16_bits(self, word: u64) -> u64 {
+  (far, near) = (@degree * @scale - 16, @tap * @scale - 16)
+  (word <<% 16) | (((word >> far) ^ (word >> near)) & 0xffff)
+}
 
+// Returns the 64 bits that follow these.
+fn Prbs.next_word(self, word: u64) -> u64 {
+  var next = word
+  for _ in 0..4 { next = @next_16_bits(next) }
   next
 }
 
@@ -148,26 +149,51 @@ pub fn Phase.moved_by(self, bits: Int) -> Phase {
   Phase { ..self, word: prbs.jump(@word, prbs.power_of_x(bits)) }
 }
 
-// How many bits this is after the origin. It's a discrete logarithm, found by baby steps from here
-// and giant steps from the origin, which takes a few milliseconds for the longest sequence.
-pub fn Phase.position(self) -> Int {
-  prbs = @pattern.prbs
-  stride = prbs.period().isqrt() + 1
-  var steps_to = Map<u64, Int>(), word = @word
-  for steps in 0..stride {
-    steps_to[word] = steps
-    word = prbs.next_bit(word)
-  }
+// Goes on from `word` to each place where seven ones begin, until `visit` gives an answer. It's
+// passed the `degree` bits that identify the place, and how far on that is.
+inline fn Prbs.walk_marks<T>(self, word: u64, visit: fn(u32, Int) -> T?) -> T {
+  var here = word, distance = 0
+  loop {
+    twos = here & (here <<% 1)
+    fours = twos & (twos <<% 2)
+    var marks = (fours & (fours <<% 3)) >> 32
+    while marks != 0 {
+      at = marks.leading_zeros() - 32
+      if visit(u32((here <<% at) >> (64 - @degree)), distance + at) is some(answer) {
+        return answer
+      }
 
-  power = prbs.power_of_x(stride)
-  var landmark = @pattern.origin().word
-  for strides in 0..=stride {
-    if steps_to.get(landmark) is some(steps) {
-      return (strides * stride - steps).floor_mod(prbs.period())
+      marks ^= u64(1) << (31 - at)
     }
 
-    landmark = prbs.jump(landmark, power)
+    here = @next_16_bits(@next_16_bits(here))
+    distance += 32
+  }
+}
+
+// The positions of some marks that are spread evenly over the sequence.
+fn Prbs.landmarks(self) -> Map<u32, u32> {
+  count = @period().isqrt() / 32 + 1
+  stride = @period() / count
+  power = @power_of_x(stride)
+  var positions = Map<u32, u32>(), word = Pattern { prbs: self }.origin().word
+  for i in 0..count {
+    (mark, distance) = @walk_marks(word, (mark, distance) => some((mark, distance)))
+    positions[mark] = u32((i * stride + distance) % @period())
+    word = @jump(word, power)
   }
 
-  panic("every phase is somewhere in the sequence")
+  positions
+}
+
+const landmarks: List<Map<u32, u32>> = Prbs.all.map(prbs => prbs.landmarks())
+
+// How many bits this is after the origin. It's a discrete logarithm, found by going on to the next
+// landmark, which is about a million bits in the longest sequence.
+pub fn Phase.position(self) -> Int {
+  prbs = @pattern.prbs
+  positions = landmarks[Int(prbs)]
+  prbs.walk_marks(@word, (mark, distance) => {
+    positions.get(mark).map(position => (Int(position) - distance).floor_mod(prbs.period()))
+  })
 }

@@ -1,3 +1,4 @@
+import random
 import ./plain
 
 fn words_from(phase: Phase, count: Size) -> List<u64> {
@@ -29,6 +30,12 @@ test "a phase knows its position" {
   pattern = Pattern { prbs: each(Prbs.all) }
   period = pattern.prbs.period()
   position = each(0, 1, 100, period / 3, period - 1)
+  expect pattern.origin().moved_by(position).position() == position
+}
+
+test "so does any other" (pattern: Pattern, seed: u32) {
+  var rng = random.new(seed)
+  position = rng.below(pattern.prbs.period())
   expect pattern.origin().moved_by(position).position() == position
 }
 
