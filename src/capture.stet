@@ -7,6 +7,10 @@ import ./tracker { Setup, Tracker }
 // A segment is one core's job, and a piece is one read. A piece stays in a second-level cache.
 data Cuts { segment_bytes: Size = 8 << 20, piece_bytes: Size = 128 << 10 }
 
+// As much as the runtime makes a pipe hold, and an aligned place to read it to.
+const pipe_bytes = 256 << 10
+const fresh_at = tracker.min_feed_bytes.round_up(4096)
+
 // Reads standard input if there's no path.
 pub fn track(path: Path?, setup: Setup, cuts: Cuts = Cuts {}) -> Tracker {
   reader = io.reader_or_stdin(path)
@@ -15,7 +19,29 @@ pub fn track(path: Path?, setup: Setup, cuts: Cuts = Cuts {}) -> Tracker {
     if opened is some(file) { return track_file(file, size, setup, cuts) }
   }
 
+  if path is none and reader.size() is none { return track_pipe(reader.name, setup) }
   track_in_order(reader, setup)
+}
+
+// A Reader takes 64 KB at a time. Emptying the pipe in one read leaves its writer room to go on
+// while the bytes are checked.
+fn track_pipe(name: Str, setup: Setup) -> Tracker {
+  // The bytes that a feed leaves are kept just before the place where the next are read.
+  var tracked = Tracker.new(setup), buffer = List.filled(fresh_at + pipe_bytes, u8(0)), kept = 0
+  loop {
+    size = match Stdin.read_into(edit buffer[fresh_at..]) {
+      :ok(size) => size
+      :closed => 0
+      :failed(reason) => fail io.Error { path: name, reason }
+      :canceled => fail io.Error { path: name, reason: :canceled }
+      :timed_out => fail io.Error { path: name, reason: :busy }
+      :malformed => fail io.Error { path: name, reason: :other }
+    }
+
+    kept += size - tracked.feed(buffer[fresh_at - kept..fresh_at + size], size == 0)
+    if size == 0 { return tracked }
+    buffer.copy_items(fresh_at + size - kept, fresh_at - kept, kept)
+  }
 }
 
 fn track_in_order(take reader: io.Reader, setup: Setup) -> Tracker {

@@ -34,7 +34,7 @@ pub fn Scout.new(setup: Setup, at: Size) -> Scout {
 }
 
 // It needs this many bytes to make progress.
-pub const min_feed_bytes = 2 * group_bytes
+pub const min_feed_bytes = sweep.min_bytes
 
 // Takes the capture's bytes from `at` on, and moves `at` to within `min_feed_bytes` of their end.
 pub fn Scout.feed(edit self, bytes: [u8]) {

@@ -16,6 +16,9 @@ pub const row_bytes = 8 * row_words
 pub const group_words = 64
 pub const group_bytes = 8 * group_words
 
+// A sweep goes on until it meets trouble, or fewer bytes than this are left.
+pub const min_bytes = 2 * group_bytes
+
 // A window's received and sent bytes fit in a first-level cache together.
 pub const window_groups = 32
 
@@ -69,7 +72,7 @@ pub fn Sweeper.sweep(
   }
 
   var at: Size = 0, errors = Errors {}
-  while bytes.size - at >= 2 * group_bytes {
+  while bytes.size - at >= min_bytes {
     at += @pass_clean_groups(bytes[at..])
     groups = min((bytes.size - at) / group_bytes - 1, window_groups)
     window = bytes[at..at + (groups + 1) * group_bytes]
@@ -89,7 +92,7 @@ fn Sweeper.phase(self) -> Phase? { @pattern.phase_of(bits.reorder(@sent[0], @ord
 fn Sweeper.pass_clean_groups(edit self, bytes: [u8]) -> Size {
   lead_words = @pattern.prbs.degree * row_words
   clean = clean_bytes(bytes, @sent[..lead_words], @pattern)
-  size = max(clean - max(8 * lead_words, 2 * group_bytes), 0).round_down(group_bytes)
+  size = max(clean - max(8 * lead_words, min_bytes), 0).round_down(group_bytes)
   if size > 0 {
     for i in 0..lead_words { @sent[i] = bytes.load_le64(size + 8 * i) }
   }

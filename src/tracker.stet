@@ -36,6 +36,7 @@ pub type Tracker {
   phase: Phase? = none,  // What the next bit should be, if that's known.
   // How many more bits are known to keep that alignment. A block begins there.
   calm_bits: Size = 0,
+  is_sweeping: Bool = false,
   window_bits: Size = min_window_bits,
   received: List<u64>,
   sent: List<u64>,
@@ -73,7 +74,7 @@ pub fn Tracker.feed(edit self, bytes: [u8], is_last: Bool, stop: Size? = none) -
   origin = @tally.received / 8 * 8
   end = min(stop else bytes.size, bytes.size)
   loop {
-    if @calm_bits > block_bits and @tally.received % 8 == 0 and @tally.received - origin < 8 * end {
+    if @is_sweeping and @tally.received % 8 == 0 and @tally.received - origin < 8 * end {
       @sweep(bytes[(@tally.received - origin) / 8..min(end + sweep.group_bytes, bytes.size)])
     }
 
@@ -106,6 +107,7 @@ fn Tracker.step(edit self, size: Size, wanted: Size, is_end: Bool) {
   require wanted <= size
   claim old @tally.received <= @tally.received <= old @tally.received + size
 
+  @is_sweeping = false
   if @tally.received < @setup.skip {
     @tally.add_unaligned(min(size, @setup.skip - @tally.received))
   } else if @phase is some(phase) {
@@ -145,8 +147,8 @@ fn Tracker.follow(edit self, phase: Phase, size: Size, wanted: Size) {
     @calm_bits = (calm_blocks - 1) * block_bits
 
     // With no trouble in view, a sweep takes over from the next whole byte.
-    is_all_calm = calm_blocks == min_window_bits / block_bits
-    counted = if is_all_calm { (-@tally.received).floor_mod(8) } else { @calm_bits }
+    @is_sweeping = calm_blocks == min_window_bits / block_bits
+    counted = if @is_sweeping { (-@tally.received).floor_mod(8) } else { @calm_bits }
     return @count_calm(min(counted, wanted))
   }
 
@@ -176,7 +178,11 @@ fn Tracker.sweep(edit self, bytes: [u8]) {
   claim old @tally.received <= @tally.received <= old @tally.received + 8 * bytes.size
 
   phase = @phase else panic("only aligned bits are calm")
-  @add_swept(@sweeper.sweep(bytes, phase, @tally.received, edit @bursts))
+  swept = @sweeper.sweep(bytes, phase, @tally.received, edit @bursts)
+  @add_swept(swept)
+
+  // If it only ran out of bytes, it goes on with the next ones.
+  @is_sweeping = bytes.size - swept.size < sweep.min_bytes
 }
 
 // The blocks keep their places through a sweep, and the one that it ends in is calm.
