@@ -89,7 +89,7 @@ pub inline fn Bursts.add_first_cluster(edit self, wrong: u64, start: Size) -> In
   }
 }
 
-inline fn Bursts.add_word(edit self, wrong: u64, start: Size) {
+pub inline fn Bursts.add_word(edit self, wrong: u64, start: Size) {
   if wrong == 0 { return }
 
   joined = joined_up(wrong, @rule.gap)

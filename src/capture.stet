@@ -5,7 +5,10 @@ import ./scout { Scout, Stretch }
 import ./tracker { Setup, Tracker }
 
 // A segment is one core's job, and a piece is one read. A piece stays in a second-level cache.
-data Cuts { segment_bytes: Size = 8 << 20, piece_bytes: Size = 128 << 10 }
+data Cuts { segment_bytes: Size = 16 << 20, piece_bytes: Size = 256 << 10 }
+
+// The most that's read at once between stretches, which are seldom far apart.
+const gap_bytes = 64 << 10
 
 // As much as the runtime makes a pipe hold, and an aligned place to read it to.
 const pipe_bytes = 256 << 10
@@ -63,7 +66,11 @@ fn track_file(file: io.File, size: Size, setup: Setup, cuts: Cuts) -> Tracker {
       Segment { from: replace(edit from, to), to }
     },
     :in_order,
-    Follower { tracker: Tracker.new(setup), buffer: List.filled(cuts.piece_bytes, 0), size },
+    Follower {
+      tracker: Tracker.new(setup),
+      buffer: List.filled(min(cuts.piece_bytes, gap_bytes), 0),
+      size,
+    },
     (take segment) => (scout_segment(file, segment, setup, cuts), segment.to),
     (edit follower, take scouted) => {
       for stretch in scouted.0 {

@@ -57,6 +57,16 @@ pub simd fn Sieve.sift(edit self, window: Window, errors: Size, edit bursts: Bur
   // As many of a burst's first errors as are sure to end by the word after they begin.
   chain_length = min(bursts.rule.min_errors, 64 / bursts.rule.gap + 1)
   size = pick(window.counts[..window.size + 1], u8(chain_length), edit @picked)
+  if chain_length == 1 {
+    // The gap is over a word long, so no error can be passed over.
+    for word in @picked[..size] {
+      wrong = bits.reorder(window.wrong(word), window.order)
+      bursts.add_word(wrong, window.start + 64 * Int(word))
+    }
+
+    return
+  }
+
   gather(window, @picked[..size], edit @firsts[..size], edit @seconds[..size])
   padded = size.round_up(lanes)
   @firsts[size..padded].fill(0)
