@@ -63,20 +63,20 @@ pub simd fn Phase.fill(self, edit words: [u64]) {
   }
 
   // From here the rule is applied to whole words, and then to rows of eight words.
-  var at = prbs.degree
-  while at < words.size {
-    if at >= 8 * prbs.degree and at + 8 <= words.size {
-      far = at - 8 * prbs.degree
-      near = at - 8 * prbs.tap
-      var row = [u64(0); 8]
-      for k in 0..8 { row[k] = words[far + k] ^ words[near + k] ^ inversion }
-      for k in 0..8 { words[at + k] = row[k] }
-      at += 8
-    } else {
-      words[at] = words[at - prbs.degree] ^ words[at - prbs.tap] ^ inversion
-      at += 1
+  (far, near) = (prbs.degree, prbs.tap)
+  var at = max(min(8 * far, words.size), far)
+  for i in far..at { words[i] = words[i - far] ^ words[i - near] ^ inversion }
+  while at + 8 <= words.size {
+    var row = [u64(0); 8]
+    for k in 0..8 {
+      row[k] = words[at - 8 * far + k] ^ words[at - 8 * near + k] ^ inversion
     }
+
+    for k in 0..8 { words[at + k] = row[k] }
+    at += 8
   }
+
+  for i in at..words.size { words[i] = words[i - far] ^ words[i - near] ^ inversion }
 }
 
 // Whether the pattern has these 64 bits anywhere.

@@ -18,6 +18,9 @@ const min_window_bits = diagnosis.view_bits
 // The window doubles for as long as the pattern isn't found.
 const max_window_bits = 65_536
 
+// Sweeps that keep meeting trouble cost more than they save, so they begin at least this far apart.
+const sweep_spacing_bits = 65_536
+
 pub const min_feed_bytes = min_window_bits / 8 + 1
 
 pub data Setup {
@@ -37,6 +40,7 @@ pub type Tracker {
   // How many more bits are known to keep that alignment. A block begins there.
   calm_bits: Size = 0,
   is_sweeping: Bool = false,
+  next_sweep_at: Int = 0,
   window_bits: Size = min_window_bits,
   received: List<u64>,
   sent: List<u64>,
@@ -147,7 +151,7 @@ fn Tracker.follow(edit self, phase: Phase, size: Size, wanted: Size) {
     @calm_bits = (calm_blocks - 1) * block_bits
 
     // With no trouble in view, a sweep takes over from the next whole byte.
-    @is_sweeping = calm_blocks == min_window_bits / block_bits
+    @is_sweeping = calm_blocks == min_window_bits / block_bits and @tally.received >= @next_sweep_at
     counted = if @is_sweeping { (-@tally.received).floor_mod(8) } else { @calm_bits }
     return @count_calm(min(counted, wanted))
   }
@@ -178,11 +182,13 @@ fn Tracker.sweep(edit self, bytes: [u8]) {
   claim old @tally.received <= @tally.received <= old @tally.received + 8 * bytes.size
 
   phase = @phase else panic("only aligned bits are calm")
-  swept = @sweeper.sweep(bytes, phase, @tally.received, edit @bursts)
+  start = @tally.received
+  swept = @sweeper.sweep(bytes, phase, start, edit @bursts)
   @add_swept(swept)
 
   // If it only ran out of bytes, it goes on with the next ones.
   @is_sweeping = bytes.size - swept.size < sweep.min_bytes
+  if not @is_sweeping { @next_sweep_at = start + sweep_spacing_bits }
 }
 
 // The blocks keep their places through a sweep, and the one that it ends in is calm.
