@@ -63,6 +63,13 @@ proof fn rises_in_word(from: [u64], to: [u64], word: Int, count: Int) {
   }
 }
 
+// The same, for a whole word by itself.
+pub proof fn rises_by_count(from: u64, to: u64) {
+  claim rises([from], [to], 64) == (~from & to).count_ones()
+
+  rises_in_word([from], [to], 0, 64)
+}
+
 // Counts the errors in the first `size` bits.
 pub simd fn count_errors(received: [u64], sent: [u64], size: Size) -> Errors {
   require size <= 64 * received.size, received.size == sent.size

@@ -90,6 +90,8 @@ fn Sweeper.phase(self) -> Phase? { @pattern.phase_of(bits.reorder(@sent[0], @ord
 
 // Returns how many bytes at the start have no error at all, short of the last few groups of them.
 fn Sweeper.pass_clean_groups(edit self, bytes: [u8]) -> Size {
+  claim result <= max(bytes.size - min_bytes, 0)
+
   lead_words = @pattern.prbs.degree * row_words
   clean = clean_bytes(bytes, @sent[..lead_words], @pattern)
   size = max(clean - max(8 * lead_words, min_bytes), 0).round_down(group_bytes)
@@ -135,6 +137,8 @@ fn Sweeper.sweep_window(
   start: Size,
   edit bursts: Bursts,
 ) -> (Size, Errors) {
+  claim result.0 <= bytes.size
+
   (words, usual) = (bytes.size / 8, bytes.size / 8 - group_words)
   var errors = @compare(bytes, 0, usual)
   _ = @compare(bytes, usual, words)
@@ -167,6 +171,52 @@ fn Sweeper.compare(edit self, bytes: [u8], from: Size, to: Size) -> Errors {
   )
 }
 
+// Going one bit at a time, the errors in as many of these bytes as there are words in `sent`.
+spec fn errors_by_bit(bytes: [u8], sent: [u64]) -> (Int, Int) {
+  if sent.size == 0 or bytes.size < 8 * sent.size { return (0, 0) }
+  last = sent.size - 1
+  (wanted, got) = (sent[last], bytes.load_le64(8 * last))
+  (zero_to_one, one_to_zero) = errors_by_bit(bytes, sent[..last])
+  (
+    zero_to_one + compare.rises([wanted], [got], 64),
+    one_to_zero + compare.rises([got], [wanted], 64),
+  )
+}
+
+proof fn wrong_either_way(wanted: u64, got: u64) {
+  claim ((got ^ wanted) & got) == (~wanted & got) by bits
+  claim (got ^ wanted).count_ones()
+    == (~wanted & got).count_ones() + (~got & wanted).count_ones() by bits
+}
+
+// What population counts give for the words from `from` to `to`: the errors from 0 to 1, and all.
+spec fn errors_by_word(bytes: [u8], sent: [u64], from: Int, to: Int) -> (Int, Int) {
+  if not (0 <= from < to <= sent.size and 8 * to <= bytes.size) { return (0, 0) }
+  got = bytes.load_le64(8 * (to - 1))
+  wrong = got ^ sent[to - 1]
+  (rises, total) = errors_by_word(bytes, sent, from, to - 1)
+  (rises + (wrong & got).count_ones(), total + wrong.count_ones())
+}
+
+// They're what going a bit at a time would add.
+proof fn more_words(bytes: [u8], sent: [u64], from: Int, to: Int) {
+  require 0 <= from <= to <= sent.size, 8 * to <= bytes.size
+
+  spec before = errors_by_bit(bytes, sent[..from])
+  spec after = errors_by_bit(bytes, sent[..to])
+  claim errors_by_word(bytes, sent, from, to)
+    == (after.0 - before.0, after.0 + after.1 - before.0 - before.1)
+
+  if to > from {
+    more_words(bytes, sent, from, to - 1)
+    (wanted, got) = (sent[to - 1], bytes.load_le64(8 * (to - 1)))
+    compare.rises_by_count(wanted, got)
+    compare.rises_by_count(got, wanted)
+    wrong_either_way(wanted, got)
+    prove sent[..to][..to - 1] == sent[..to - 1]
+  }
+}
+
 // Compares each row with the one in `sent`, while it generates the row that's `degree` further on.
 simd fn compare_rows(
   bytes: [u8],
@@ -175,6 +225,8 @@ simd fn compare_rows(
   edit counts: [Count],
 ) -> Errors {
   require bytes.size == 8 * counts.size, counts.size + max_degree * row_words <= sent.size
+  require counts.size % group_words == 0
+  claim (result.zero_to_one, result.one_to_zero) == errors_by_bit(bytes, sent[..counts.size])
 
   simd512.enable()
   (degree, tap, inversion) = (pattern.prbs.degree, pattern.prbs.tap, pattern.inversion())
@@ -185,28 +237,70 @@ simd fn compare_rows(
       0 <= totals[k] <= 512 * group and 0 <= rises[k] <= 512 * group
     }
 
+    invariant rises.sum() == errors_by_bit(bytes, sent[..group * group_words]).0
+    invariant totals.sum() == rises.sum() + errors_by_bit(bytes, sent[..group * group_words]).1
+
     for row in 0..group_words / row_words {
       invariant every k in 0..row_words {
         0 <= totals[k] <= 512 * group + 64 * row and 0 <= rises[k] <= 512 * group + 64 * row
       }
 
+      invariant rises.sum() == errors_by_bit(bytes, sent[..group * group_words + row * row_words]).0
+      invariant totals.sum()
+        == rises.sum() + errors_by_bit(bytes, sent[..group * group_words + row * row_words]).1
+
       at = group * group_words + row * row_words
-      var got = [u64(0); row_words], wrong = [u64(0); row_words], next = [u64(0); row_words]
-      for k in 0..row_words { got[k] = bytes.load_le64(8 * at + 8 * k) }
-      for k in 0..row_words { wrong[k] = got[k] ^ sent[at + k] }
-      for k in 0..row_words { next[k] = sent[at + k] ^ sent[at + near + k] ^ inversion }
-      for k in 0..row_words { sent[at + ahead + k] = next[k] }
-      for k in 0..row_words { counts[at + k] = u8(wrong[k].count_ones()) }
-      for k in 0..row_words { totals[k] += wrong[k].count_ones() }
-      for k in 0..row_words { rises[k] += (wrong[k] & got[k]).count_ones() }
+      spec done = sent[..at + row_words]
+      count_row(bytes, sent, at, edit counts, edit totals, edit rises)
+      proof more_words(bytes, sent, at, at + row_words)
+      generate_row(edit sent, at, near, ahead, inversion)
+      prove sent[..at + row_words] == done
     }
   }
 
   Errors { zero_to_one: rises.sum(), one_to_zero: totals.sum() - rises.sum() }
 }
 
+// Adds each word's errors to its own lane of `totals`, and those from 0 to 1 to `rises`.
+inline fn count_row(
+  bytes: [u8],
+  sent: [u64],
+  at: Size,
+  edit counts: [Count],
+  edit totals: [Int; row_words],
+  edit rises: [Int; row_words],
+) {
+  require at + row_words <= counts.size <= sent.size, bytes.size == 8 * counts.size
+  claim (rises.sum() - old rises.sum(), totals.sum() - old totals.sum())
+      == errors_by_word(bytes, sent, at, at + row_words) by {
+    unfold errors_by_word(bytes, sent, at, at + row_words) 9
+  }
+
+  claim every k in 0..row_words {
+    0 <= totals[k] - old totals[k] <= 64 and 0 <= rises[k] - old rises[k] <= 64
+  }
+
+  var got = [u64(0); row_words], wrong = [u64(0); row_words]
+  for k in 0..row_words { got[k] = bytes.load_le64(8 * at + 8 * k) }
+  for k in 0..row_words { wrong[k] = got[k] ^ sent[at + k] }
+  for k in 0..row_words { counts[at + k] = u8(wrong[k].count_ones()) }
+  for k in 0..row_words { totals[k] += wrong[k].count_ones() }
+  for k in 0..row_words { rises[k] += (wrong[k] & got[k]).count_ones() }
+}
+
+inline fn generate_row(edit sent: [u64], at: Size, near: Size, ahead: Size, inversion: u64) {
+  require near <= ahead, row_words <= ahead, at + ahead + row_words <= sent.size
+  claim sent[..at + row_words] == old sent[..at + row_words]
+
+  var next = [u64(0); row_words]
+  for k in 0..row_words { next[k] = sent[at + k] ^ sent[at + near + k] ^ inversion }
+  for k in 0..row_words { sent[at + ahead + k] = next[k] }
+}
+
 // How many groups there are before the first in which 1,024 bits with soaring errors might end.
 simd fn calm_groups(counts: [Count]) -> Size {
+  claim result <= counts.size / group_words
+
   simd512.enable()
   groups = (counts.size - counts_from) / group_words
   for group in 0..groups {
