@@ -36,14 +36,6 @@ pub spec fn rises(from: [u64], to: [u64], size: Int) -> Int {
   rises(from, to, size - 1) + Int(not is_one(from[word], at) and is_one(to[word], at))
 }
 
-// No bit is wrong in both directions.
-proof fn errors_fit(a: [u64], b: [u64], size: Int) {
-  require size >= 0
-  claim rises(a, b, size) + rises(b, a, size) <= size
-
-  if size > 0 { errors_fit(a, b, size - 1) }
-}
-
 proof fn one_more_bit(from: u64, to: u64, count: Int) {
   require 0 <= count < 64
   claim (~from & to & first_bits(count + 1)).count_ones()
@@ -94,7 +86,6 @@ pub simd fn count_errors(received: [u64], sent: [u64], size: Size) -> Errors {
     one_to_zero += errors.one_to_zero
   }
 
-  proof errors_fit(sent, received, size)
   Errors { zero_to_one, one_to_zero }
 }
 

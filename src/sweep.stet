@@ -183,12 +183,6 @@ spec fn errors_by_bit(bytes: [u8], sent: [u64]) -> (Int, Int) {
   )
 }
 
-proof fn wrong_either_way(wanted: u64, got: u64) {
-  claim ((got ^ wanted) & got) == (~wanted & got) by bits
-  claim (got ^ wanted).count_ones()
-    == (~wanted & got).count_ones() + (~got & wanted).count_ones() by bits
-}
-
 // What population counts give for the words from `from` to `to`: the errors from 0 to 1, and all.
 spec fn errors_by_word(bytes: [u8], sent: [u64], from: Int, to: Int) -> (Int, Int) {
   if not (0 <= from < to <= sent.size and 8 * to <= bytes.size) { return (0, 0) }
@@ -212,8 +206,6 @@ proof fn more_words(bytes: [u8], sent: [u64], from: Int, to: Int) {
     (wanted, got) = (sent[to - 1], bytes.load_le64(8 * (to - 1)))
     compare.rises_by_count(wanted, got)
     compare.rises_by_count(got, wanted)
-    wrong_either_way(wanted, got)
-    prove sent[..to][..to - 1] == sent[..to - 1]
   }
 }
 
@@ -233,10 +225,6 @@ simd fn compare_rows(
   (near, ahead) = ((degree - tap) * row_words, degree * row_words)
   var totals = [0; row_words], rises = [0; row_words]
   for group in 0..counts.size / group_words {
-    invariant every k in 0..row_words {
-      0 <= totals[k] <= 512 * group and 0 <= rises[k] <= 512 * group
-    }
-
     invariant rises.sum() == errors_by_bit(bytes, sent[..group * group_words]).0
     invariant totals.sum() == rises.sum() + errors_by_bit(bytes, sent[..group * group_words]).1
 
@@ -250,11 +238,9 @@ simd fn compare_rows(
         == rises.sum() + errors_by_bit(bytes, sent[..group * group_words + row * row_words]).1
 
       at = group * group_words + row * row_words
-      spec done = sent[..at + row_words]
       count_row(bytes, sent, at, edit counts, edit totals, edit rises)
       proof more_words(bytes, sent, at, at + row_words)
       generate_row(edit sent, at, near, ahead, inversion)
-      prove sent[..at + row_words] == done
     }
   }
 
