@@ -1,10 +1,10 @@
 import random
-import system { FakeDisk }
+import system { FakeDisk, FakeStdin }
 import ./links
 import ./model
 import ./prbs { Pattern }
 
-with Fs, Disk, FileInfo, FileControl = FakeDisk.new()
+with Fs, Disk, FileInfo, FileControl = FakeDisk.new(), Stdin = FakeStdin.new([])
 
 test "a file gets the plain model's account, however it's shared out" (
   pattern: Pattern,
@@ -20,6 +20,24 @@ test "a file gets the plain model's account, however it's shared out" (
   }
 
   model.expect_account(track("capture", setup, cuts), bytes)
+}
+
+test "so does a pipe, however it trickles" (pattern: Pattern, seed: u32) {
+  var rng = random.new(seed), at = 0
+  setup = links.drawn_setup(pattern, edit rng)
+  bytes = links.drawn_capture(setup, 30_000, edit rng)
+  while at < bytes.size {
+    end = min(at + rng.between(1, [10, 1100, 20_000][rng.below(3)]), bytes.size)
+    Stdin.after(Duration.from_ms(end), bytes[at..end])
+    at = end
+  }
+
+  model.expect_account(track(none, setup), bytes)
+}
+
+test "a pipe that can't be read gives no account" {
+  Stdin.read_into.answer_next(each(:failed(:other), :canceled, :timed_out, :malformed))
+  expect track(none, Setup { pattern: Pattern { prbs: :prbs31 } }) fails io.Error { .. }
 }
 
 test "a file that shrinks or can't be read gives no account" {

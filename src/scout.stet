@@ -4,11 +4,11 @@
 // a stretch if it gets there with that same alignment.
 import ./bits
 import ./bursts { Bursts }
+import ./compare { Errors }
 import ./diagnosis
 import ./prbs { Phase }
 import ./sweep { Sweeper, Swept, group_bytes, row_bytes }
 import ./tracker { Setup }
-import ./compare
 
 // Trouble is seldom still being diagnosed this far after its last error.
 const settling_bytes = diagnosis.view_bits / 8
@@ -36,7 +36,7 @@ pub fn Scout.new(setup: Setup, at: Size) -> Scout {
 // It needs this many bytes to make progress.
 pub const min_feed_bytes = sweep.min_bytes
 
-// Takes the capture's bytes from `at` on, and moves `at` to within `min_feed_bytes` of their end.
+// Takes the capture's bytes from `at` on, and leaves fewer than `min_feed_bytes` of them.
 pub fn Scout.feed(edit self, bytes: [u8]) {
   origin = @at
   while bytes.size - (@at - origin) >= min_feed_bytes {
@@ -54,7 +54,7 @@ fn Scout.search(edit self, bytes: [u8]) {
         @state = :settling
         @at += settling_bytes
       } else {
-        swept = Swept { size: 0, errors: compare.Errors {}, next: phase }
+        swept = Swept { size: 0, errors: Errors {}, next: phase }
         found = Bursts.new(@setup.burst_rule, @setup.max_listed)
         @state = :sweeping(Stretch { start: 8 * @at, phase, swept, bursts: found })
       }

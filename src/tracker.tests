@@ -480,3 +480,17 @@ test "so does a long one with calm stretches" (pattern: Pattern, seed: u32) {
   piece = rng.between(1, [5000, 100_000][rng.below(2)])
   model.expect_account(track_bytes(bytes, setup, piece), bytes)
 }
+
+// Where blocks begin only changes a report in borderline cases, which drawn captures seldom reach.
+test "blocks keep their places through sweeps and stops" (seed: u32) {
+  var rng = random.new(seed)
+  setup = Setup { pattern: prbs31, skip: rng.below(3000) }
+  bytes = plain.pack(bits_from(prbs31.origin(), 200_000), setup.order)
+  var tracker = Tracker.new(setup), done = 0
+  for _ in 0..4 {
+    stop = rng.between(400, 5000)
+    expect tracker.feed(bytes[done..], false, stop) == stop
+    done += stop
+    expect (tracker.tally.received + tracker.calm_bits - setup.skip) % block_bits == 0
+  }
+}
