@@ -14,7 +14,8 @@
    doesn't pass, and nor does one whose pattern starts late, unless I excuse those bits by `--skip`.
 5. An added or dropped bit is reported as a slip and not as a flood of errors, and noise or a burst
    isn't reported as a slip.
-6. The same bits get the same report, whether they come from a file or trickle through a pipe.
+6. The same bits get the same report, whether they come from a file or trickle through a pipe, and
+   however many cores check them.
 7. A link that stops carrying the pattern for 6,000 bits or more never passes, wherever in the
    pattern that happens.
 8. Apart from chance agreement at its edges, a dropout or a jump adds nothing to my error counts.

@@ -96,19 +96,32 @@ bits can be counted as a burst, and the link can then pass. One of 6,000 bits is
 
 ## Speed
 
-On one core with AVX-512, a cached file is checked at about 4 GB/s if it's nearly clean, 2 GB/s at an
-error rate of 1e-3, and 0.13 GB/s at 5e-2. With only AVX2, bits are counted a word at a time, and a
-clean file goes at 3 GB/s. Memory doesn't grow with the capture: the 375 GB that a target of 1e-12
-takes were piped through in 102 s and 2.4 MB.
+A file of over 16 MB is checked on all cores, or on as many as `STET_CORES` says. These are for
+3 GB of PRBS31 on four cores with AVX-512. The marginal links also have a burst, a slip, a dropped
+word or a dropout about once a megabyte.
+
+| Error rate | Cached file | Cached file, only AVX2 | Piped from `cat` |
+|-|-|-|-|
+| 1e-9 | 47 GB/s | 36 GB/s | 4 GB/s |
+| 1e-4 or 1e-3 | 42 GB/s | 14 GB/s | 4 GB/s |
+| 1e-2 | 35 GB/s | 13 GB/s | 4 GB/s |
+
+A pipe or a clean file goes about as fast as the system can deliver it. One core checks a file at 10
+to 15 GB/s. Noisier links are much slower, and gain little from more cores: 0.6 GB/s at 2e-2, and
+0.2 GB/s at 5e-2.
+
+Memory doesn't grow with the capture. These files take about 4 MB, and one with trouble every 12 KB
+takes 9 MB. The 375 GB that a target of 1e-12 needs were piped through in 2.5 MB.
 
 ## What's proved and what's tested
 
 Proved, for every call that returns:
 - Given the received bits and the expected ones, the vector code's count in each direction equals a
-  bit-by-bit comparison. Unpacking the bytes, generating the pattern and lining the two up are only
-  tested.
-- Correct, wrong and unaligned add up to the bits received, and that total ends as exactly the bits
-  that the tracker was fed. Reading the file and printing the totals are only tested.
+  bit-by-bit comparison. Unpacking the bytes, generating the pattern, lining the two up and adding
+  up the pieces are only tested. So is the shortcut that passes over stretches with no error at all.
+- Correct, wrong and unaligned add up to the bits received. For a pipe or a file of up to 16 MB,
+  that total ends as exactly the bits that the tracker was fed. Reading the capture, sharing a
+  larger file among the cores and printing the totals are only tested.
 - The verdict is never a pass with fewer aligned bits than are needed, with a slip or loss on
   record, or with more unaligned bits than were skipped. With none of those and no errors, it's a
   pass. Working out how many bits are needed, and noticing slips and losses, are only tested.
@@ -116,6 +129,8 @@ Proved, for every call that returns:
 Tested:
 - On generated links with noise, bursts, slips and dropouts, the counts and bursts match a
   bit-by-bit replay of the reported alignments, however the input is cut into pieces.
+- A file, however it's shared out, and a pipe, however it trickles, get the same counts, bursts and
+  events as a plain model that goes a block at a time.
 - Planted slips, bursts and dropouts are reported as what they are, and where they are.
 - Dropouts and jumps, also in each pattern's sparsest stretch and with right bits in their midst,
   are one loss, with the edges that a bit-by-bit score gives and no errors from between them.
