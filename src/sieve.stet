@@ -4,7 +4,6 @@
 // picked out by their counts of errors, and then tested for a chain side by side. Only clusters
 // that have one are measured. Each stage is a loop of its own, which keeps its branches
 // predictable.
-import hint
 import masks
 import cpu/simd512
 import ./bits { BitOrder }
@@ -147,7 +146,6 @@ fn gather(window: Window, picked: [u16], edit firsts: [u64], edit seconds: [u64]
   require firsts.size == picked.size, seconds.size == picked.size
   require window.size < window.sent.size, 8 * window.size + 8 <= window.bytes.size
 
-  hint.no_inline()
   for i, word in picked {
     if word >= window.size { panic("only the window's words are picked") }
     (firsts[i], seconds[i]) = (window.wrong(word), window.wrong(Int(word) + 1))

@@ -2,7 +2,6 @@
 //
 // Words here are eight bytes as they lie in the capture. The pattern is generated in that same
 // layout, so no received bit has to be moved.
-import hint
 import cpu/simd512
 import ./bits { BitOrder }
 import ./bursts { Bursts }
@@ -315,7 +314,6 @@ inline fn byte_sum(word: u64) -> u64 {
 
 // A block lies within 17 words.
 fn is_calm(counts: [Count]) -> Bool {
-  hint.no_inline()
   var errors = 0
   for i, count in counts {
     errors += count
