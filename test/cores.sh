@@ -35,3 +35,7 @@ check - < capture | cmp - report
 for cores in 1 2 7; do
   (export STET_CORES=$cores; check capture) | cmp - report
 done
+
+# If a script has read a header from standard input, the capture is only what's left.
+tail -c +1002 capture | check - > report
+{ dd bs=1001 count=1 of=header 2> /dev/null; check -; } < capture | cmp - report
