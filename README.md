@@ -106,9 +106,12 @@ word or a dropout about once a megabyte.
 | 1e-4 or 1e-3 | 42 GB/s | 14 GB/s | 4 GB/s |
 | 1e-2 | 35 GB/s | 13 GB/s | 4 GB/s |
 
-A pipe or a clean file goes about as fast as the system can deliver it. One core checks a file at 10
-to 15 GB/s. Noisier links are much slower, and gain little from more cores: 0.6 GB/s at 2e-2, and
-0.2 GB/s at 5e-2.
+One core checks a file at 10 to 15 GB/s. Noisier links are much slower, and gain little from more
+cores: 0.6 GB/s at 2e-2, and 0.2 GB/s at 5e-2.
+
+A pipe or a clean file goes about as fast as the system can deliver it, so the figures depend on the
+machine. On a second one, four cores that only read the file reach 35 GB/s. There it's checked at
+30 GB/s if it's clean, 21 at 1e-4 or 1e-3, and 16 at 1e-2, and a pipe goes at 3.3 GB/s.
 
 Memory doesn't grow with the capture. These files take about 4 MB, and one with trouble every 12 KB
 takes 9 MB. The 375 GB that a target of 1e-12 needs were piped through in 2.5 MB.
