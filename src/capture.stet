@@ -1,6 +1,7 @@
 // Reads a capture into a tracker. A large file is scouted on all cores.
 import cores
 import io
+import system
 import ./scout { Scout, Stretch }
 import ./tracker { Setup, Tracker }
 
@@ -16,22 +17,41 @@ const fresh_at = tracker.min_feed_bytes.round_up(4096)
 
 // Reads standard input if there's no path.
 pub fn track(path: Path?, setup: Setup, cuts: Cuts = Cuts {}) -> Tracker {
+  // Whatever its size, a file that doesn't change meanwhile ends with exactly its bits counted.
+  claim never uses files except [files.read]
+  claim every contents: List<u8> {
+    if succeeds and path is some(named) and io.holds(named.display(), contents) {
+      result.tally.received == 8 * contents.size
+    }
+  }
+
   reader = io.reader_or_stdin(path)
   if reader.size() is some(size) and size > cuts.segment_bytes {
     opened = if path is some(named) { some(io.open(named)) } else { io.open_stdin() }
-    if opened is some(file) { return track_file(file, size, setup, cuts) }
+    if opened is some(file) { return track_file(file, file.size(), setup, cuts) }
   }
 
   if path is none and reader.size() is none { return track_pipe(reader.name, setup) }
   track_in_order(reader, setup)
 }
 
+// How many bytes have come from standard input.
+spec fn piped() -> Int {
+  Stdin.read_into.calls.sum(call => if call.result is some(:ok(size)) { size } else { 0 })
+}
+
 // A Reader takes 64 KB at a time. Emptying the pipe in one read leaves its writer room to go on
 // while the bytes are checked.
 fn track_pipe(name: Str, setup: Setup) -> Tracker {
+  claim if succeeds {
+    last Stdin.read_into returned :closed and result.tally.received == 8 * piped()
+  }
+
   // The bytes that a feed leaves are kept just before the place where the next are read.
   var tracked = Tracker.new(setup), buffer = List.filled(fresh_at + pipe_bytes, u8(0)), kept = 0
   loop {
+    invariant tracked.tally.received / 8 + kept == piped() and tracked.tally.received <= 8 * piped()
+
     size = match Stdin.read_into(edit buffer[fresh_at..]) {
       :ok(size) => size
       :closed => 0
@@ -48,8 +68,20 @@ fn track_pipe(name: Str, setup: Setup) -> Tracker {
 }
 
 fn track_in_order(take reader: io.Reader, setup: Setup) -> Tracker {
+  proved require reader.position() == 0 and reader.end == system.no_limit
+  claim every contents: List<u8> {
+    if succeeds and io.holds(reader.name, contents) { result.tally.received == 8 * contents.size }
+  }
+
+  spec name = reader.name
   var tracked = Tracker.new(setup)
   loop {
+    invariant reader.name == name and reader.end == system.no_limit
+    invariant tracked.tally.received / 8 == reader.position()
+    invariant every contents: List<u8> {
+      if io.holds(name, contents) { reader.position() <= contents.size }
+    }
+
     is_last = reader.fill(tracker.min_feed_bytes) < tracker.min_feed_bytes
     reader.skip(tracked.feed(reader.buffered(), is_last))
     if is_last { return tracked }
@@ -58,6 +90,8 @@ fn track_in_order(take reader: io.Reader, setup: Setup) -> Tracker {
 
 // The tracker reads only what lies between the scouts' stretches.
 fn track_file(file: io.File, size: Size, setup: Setup, cuts: Cuts) -> Tracker {
+  claim if succeeds { result.tally.received == 8 * size }
+
   (follower, _) = cores.fold_stream(
     0,
     (edit from) => {
@@ -71,15 +105,8 @@ fn track_file(file: io.File, size: Size, setup: Setup, cuts: Cuts) -> Tracker {
       buffer: List.filled(min(cuts.piece_bytes, gap_bytes), 0),
       size,
     },
-    (take segment) => (scout_segment(file, segment, setup, cuts), segment.to),
-    (edit follower, take scouted) => {
-      for stretch in scouted.0 {
-        follower.read_up_to(file, stretch.start / 8)
-        follower.tracker.pass_over(stretch)
-      }
-
-      follower.read_up_to(file, scouted.1)
-    },
+    (take segment) => scout_segment(file, segment, setup, cuts),
+    (edit follower, take scouted) => follower.follow(file, scouted),
   )
 
   take follower.tracker
@@ -87,21 +114,45 @@ fn track_file(file: io.File, size: Size, setup: Setup, cuts: Cuts) -> Tracker {
 
 data Segment { from: Size, to: Size }
 
-fn scout_segment(file: io.File, segment: Segment, setup: Setup, cuts: Cuts) -> List<Stretch> {
+// What a scout found in a segment that ends at byte `to`.
+type Scouted { stretches: List<Stretch>, to: Size }
+  claim every stretch in @stretches { stretch.end() <= 8 * @to }
+
+fn scout_segment(file: io.File, segment: Segment, setup: Setup, cuts: Cuts) -> Scouted {
+  claim if succeeds { result.to == segment.to }
+
   var explorer = Scout.new(setup, segment.from), buffer = List.filled(cuts.piece_bytes, u8(0))
   while segment.to - explorer.at >= scout.min_feed_bytes {
+    invariant explorer.is_within(segment.to)
+
     edit piece = buffer[..min(segment.to - explorer.at, buffer.size)]
     read_all(file, explorer.at, edit piece)
     explorer.feed(piece)
   }
 
-  explorer.finish()
+  Scouted { stretches: explorer.finish(), to: segment.to }
 }
 
 type Follower { tracker: Tracker, buffer: List<u8>, size: Size }
+  claim @tracker.tally.received <= 8 * @size
+
+// Takes the tracker through a segment, by way of its scout's stretches.
+fn Follower.follow(edit self, file: io.File, scouted: Scouted) {
+  require scouted.to <= @size
+  claim @size == old @size and if succeeds { @tracker.tally.received >= 8 * scouted.to }
+
+  for stretch in scouted.stretches {
+    @read_up_to(file, stretch.start / 8)
+    @tracker.pass_over(stretch)
+  }
+
+  @read_up_to(file, scouted.to)
+}
 
 // Feeds the tracker until it's at byte `stop` of the file, or past it.
 fn Follower.read_up_to(edit self, file: io.File, stop: Size) {
+  claim @size == old @size and if succeeds { @tracker.tally.received >= 8 * stop }
+
   while @tracker.tally.received < 8 * stop {
     from = @tracker.tally.received / 8
     to = min(min(stop + tracker.min_feed_bytes, @size), from + @buffer.size)

@@ -22,7 +22,18 @@ test "a file gets the plain model's account, however it's shared out" (
   model.expect_account(track("capture", setup, cuts), bytes)
 }
 
-test "so does a pipe, however it trickles" (pattern: Pattern, seed: u32) {
+test "a file's last bits are counted, wherever its last segment ends" {
+  var rng = random.new(1)
+  setup = Setup { pattern: Pattern { prbs: :prbs31 }, skip: each(0, 3) }
+  size = 40_000 + each(-1, 0, 1, 511, 512, 1023, 1024, 1025, 1026, 12_000)
+  bytes = links.clean_capture(setup, size, edit rng)
+  Fs.files["capture"] = bytes
+  tracked = track("capture", setup, Cuts { segment_bytes: 20_000 })
+  expect tracked.tally.correct == 8 * size - setup.skip
+  model.expect_account(tracked, bytes)
+}
+
+test "a pipe gets the plain model's account, however it trickles" (pattern: Pattern, seed: u32) {
   var rng = random.new(seed), at = 0
   setup = links.drawn_setup(pattern, edit rng)
   bytes = links.drawn_capture(setup, 30_000, edit rng)

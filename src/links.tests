@@ -48,6 +48,13 @@ fn Recording.scatter(edit self, from: Size, to: Size, one_in: Int, edit rng: ran
   }
 }
 
+// The pattern from any position, with no error.
+pub fn clean_capture(setup: Setup, size: Size, edit rng: random.Rng) -> List<u8> {
+  var recording = Recording {}
+  recording.add_pattern(setup.pattern.origin().moved_by(rng.below(1 << 31)), 8 * size)
+  copy bits.to_bytes(recording.words, setup.order)[..size]
+}
+
 // A capture of at least `min_bytes`. Some of its noise is right at the limit of a calm block.
 pub fn drawn_capture(setup: Setup, min_bytes: Size, edit rng: random.Rng) -> List<u8> {
   var recording = Recording {}, phase = setup.pattern.origin().moved_by(rng.below(1 << 31))

@@ -19,6 +19,9 @@ const min_stretch_bytes = 8192
 // A calm stretch from bit `start`, where the pattern is at `phase`. Its first 64 bits are right.
 pub data Stretch { start: Size, phase: Phase, swept: Swept, bursts: Bursts }
 
+// The bit after its last.
+pub spec fn Stretch.end(self) -> Int { @start + 8 * @swept.size }
+
 type State = searching | settling | sweeping(Stretch)
 
 pub type Scout {
@@ -28,8 +31,17 @@ pub type Scout {
   state: State = :searching,
   stretches: List<Stretch> = [],
 }
+  claim if @state is :sweeping(stretch) { stretch.end() == 8 * @at }
+
+// No stretch that it has found goes beyond this byte of the capture.
+pub spec fn Scout.is_within(self, end: Int) -> Bool {
+  (every stretch in @stretches { stretch.end() <= 8 * end })
+    and if @state is :sweeping(stretch) { stretch.end() <= 8 * end }
+}
 
 pub fn Scout.new(setup: Setup, at: Size) -> Scout {
+  claim result.at == at and every end: Size { result.is_within(end) }
+
   Scout { setup, sweeper: Sweeper.new(setup.pattern, setup.order), at }
 }
 
@@ -38,8 +50,16 @@ pub const min_feed_bytes = sweep.min_bytes
 
 // Takes the capture's bytes from `at` on, and leaves fewer than `min_feed_bytes` of them.
 pub fn Scout.feed(edit self, bytes: [u8]) {
+  claim every end: Size {
+    if (old self).is_within(end) and old @at + bytes.size <= end { @is_within(end) }
+  }
+
   origin = @at
   while bytes.size - (@at - origin) >= min_feed_bytes {
+    invariant every end: Size {
+      if (old self).is_within(end) and origin + bytes.size <= end { @is_within(end) }
+    }
+
     rest = bytes[@at - origin..]
     if @state is :sweeping(_) { @sweep(rest) } else { @search(rest) }
   }
@@ -47,7 +67,13 @@ pub fn Scout.feed(edit self, bytes: [u8]) {
 
 // Looks at the first word of each row, so that a sweep's loads stay aligned.
 fn Scout.search(edit self, bytes: [u8]) {
+  proved require @state is not :sweeping(_)
+  claim @stretches == old @stretches and @at >= old @at
+  claim if @state is :sweeping(_) { @at <= old @at + bytes.size }
+
   for row in bytes.chunks(row_bytes) {
+    invariant @at + _rest.remaining().sum(left => left.size) == old @at + bytes.size
+
     if row.size < row_bytes { return }
     if @setup.pattern.phase_of(bits.reorder(row.load_le64(0), @setup.order)) is some(phase) {
       if @state is :searching {

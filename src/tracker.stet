@@ -71,6 +71,7 @@ pub fn Tracker.feed(edit self, bytes: [u8], is_last: Bool, stop: Size? = none) -
 
   // The tally keeps in step with the bytes, and ends up with exactly their bits.
   claim result <= bytes.size and @tally.received / 8 == old @tally.received / 8 + result
+  claim old @tally.received <= @tally.received <= 8 * (old @tally.received / 8 + bytes.size)
   claim if is_last and stop is none {
     @tally.received == 8 * (old @tally.received / 8 + bytes.size)
   }
@@ -98,6 +99,9 @@ pub fn Tracker.feed(edit self, bytes: [u8], is_last: Bool, stop: Size? = none) -
 // Takes a scout's word for the bits that come next, if they're what it saw. If not, they'll have to
 // be fed.
 pub fn Tracker.pass_over(edit self, stretch: Stretch) {
+  claim @tally.received == old @tally.received
+    or (old @tally.received == stretch.start and @tally.received == stretch.end())
+
   if @tally.received != stretch.start or @phase != stretch.phase { return }
   if @bursts.reaches(stretch.start + 64) { return }
 
