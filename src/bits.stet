@@ -1,5 +1,8 @@
 // Moves bits between a capture's bytes and words, which hold 64 with the earliest in the highest
 // place.
+import ./compare { first_bits }
+
+part proofs/bits
 
 // Which bit of each byte went over the link first.
 pub type BitOrder = msb_first | lsb_first

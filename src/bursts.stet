@@ -24,10 +24,20 @@ pub type Bursts {
   pub readonly scattered_errors: Size = 0,
 }
 
+// All the errors that it has noted, with those of a cluster that isn't settled yet.
+pub spec fn Bursts.errors(self) -> Int {
+  @scattered_errors + @errors_in_bursts + (@open?.errors else 0)
+}
+
+// Whether every error so far is either scattered or in a burst.
+pub spec fn Bursts.is_closed(self) -> Bool { @open is none }
+
 pub fn Bursts.new(rule: Rule, max_listed: Size) -> Bursts { Bursts { rule, max_listed } }
 
 // Ends the open cluster. Call this at the end of the capture, before reading the totals.
 pub fn Bursts.close(edit self) {
+  claim @errors() == (old self).errors() and @is_closed()
+
   cluster = @open.take() else return
   if cluster.errors < @rule.min_errors {
     @scattered_errors += cluster.errors
@@ -46,6 +56,8 @@ pub inline fn Bursts.reaches(self, at: Size) -> Bool {
 }
 
 inline fn Bursts.add_cluster(edit self, next: Cluster) {
+  claim @errors() == (old self).errors() + next.errors
+
   if @reaches(next.first) and edit @open is some(cluster) {
     cluster.last = next.last
     cluster.errors += next.errors
@@ -58,8 +70,12 @@ inline fn Bursts.add_cluster(edit self, next: Cluster) {
 
 // Stretches each wrong bit over the `gap - 1` bits after it, so that a cluster is a run of ones.
 inline fn joined_up(wrong: u64, gap: Gap) -> u64 {
+  claim (wrong & ~result) == 0
+
   var joined = wrong, length = 1
   while length < min(gap, 64) {
+    invariant (wrong & ~joined) == 0
+
     step = min(length, gap - length)
     joined |= joined >> step
     length += step
@@ -68,12 +84,25 @@ inline fn joined_up(wrong: u64, gap: Gap) -> u64 {
   joined
 }
 
+proof fn run_ends_at_zero(wrong: u64, run: u64, end: Int) {
+  require end == (~run).leading_zeros()
+  claim if (wrong & ~run) == 0 {
+    (wrong & compare.first_bits(min(end + 1, 64))) == (wrong & compare.first_bits(end))
+  } by bits
+}
+
 // Notes the first run of `joined`, and returns where it ends. The word begins at position `start`.
 inline fn Bursts.add_run(edit self, wrong: u64, joined: u64, start: Size) -> Int {
   require wrong != 0
+  claim 0 <= result <= 64
+  claim @errors() == (old self).errors() + (wrong & compare.first_bits(result)).count_ones()
+  claim if (wrong & ~joined) == 0 {
+    (wrong & compare.first_bits(min(result + 1, 64))) == (wrong & compare.first_bits(result))
+  }
 
   first = wrong.leading_zeros()
   end = (~(joined | compare.first_bits(first))).leading_zeros()
+  proof run_ends_at_zero(wrong, joined | compare.first_bits(first), end)
   members = wrong & compare.first_bits(end)
   last = 63 - members.trailing_zeros()
   @add_cluster(Cluster { first: start + first, last: start + last, errors: members.count_ones() })
@@ -82,6 +111,9 @@ inline fn Bursts.add_run(edit self, wrong: u64, joined: u64, start: Size) -> Int
 
 // Notes the first cluster of a word's wrong bits, and returns how many bits that settles.
 pub inline fn Bursts.add_first_cluster(edit self, wrong: u64, start: Size) -> Int {
+  claim 0 <= result <= 64
+  claim @errors() == (old self).errors() + (wrong & compare.first_bits(result)).count_ones()
+
   if wrong == 0 {
     64
   } else {
@@ -90,15 +122,25 @@ pub inline fn Bursts.add_first_cluster(edit self, wrong: u64, start: Size) -> In
 }
 
 pub inline fn Bursts.add_word(edit self, wrong: u64, start: Size) {
+  claim @errors() == (old self).errors() + wrong.count_ones()
+
   if wrong == 0 { return }
 
   joined = joined_up(wrong, @rule.gap)
   var left = wrong
-  while left != 0 { left &= ~compare.first_bits(@add_run(left, joined, start)) }
+  while left != 0 {
+    invariant @errors() + left.count_ones() == (old self).errors() + wrong.count_ones()
+
+    run = compare.first_bits(@add_run(left, joined, start))
+    proof compare.count_in_parts(left, run)
+    left &= ~run
+  }
 }
 
 // Takes in the bursts that come next. No cluster may span the two.
 pub fn Bursts.append(edit self, later: Bursts) {
+  claim @errors() == (old self).errors() + later.errors()
+
   @close()
   @open = later.open
   @listed.extend(later.listed.first_items(@max_listed - @listed.size))
@@ -114,18 +156,30 @@ pub fn Bursts.add_scattered(edit self, errors: Size) { @scattered_errors += erro
 // Notes the errors in the first `size` bits, which begin at position `start` of the capture.
 pub simd fn Bursts.scan(edit self, received: [u64], sent: [u64], size: Size, start: Size) {
   require size <= 64 * received.size, received.size == sent.size
+  claim @errors() == (old self).errors() + compare.differences(received, sent, size)
 
   whole_words = size / 64
   for first in 0..whole_words by compare.block_words {
+    invariant @errors()
+      == (old self).errors() + compare.differences(received, sent, 64 * min(first, whole_words))
+
     end = min(first + compare.block_words, whole_words)
     if end - first == compare.block_words and compare.block_errors(received, sent, first) == 0 {
+      prove every i in first..end { received[i] == sent[i] }
+      proof compare.no_differences(received, sent, first, end)
       continue
     }
 
-    for i in first..end { @add_word(received[i] ^ sent[i], start + 64 * i) }
+    for i in first..end {
+      invariant @errors() == (old self).errors() + compare.differences(received, sent, 64 * i)
+
+      proof compare.differences_in_word(received, sent, i, 64)
+      @add_word(received[i] ^ sent[i], start + 64 * i)
+    }
   }
 
   if size % 64 > 0 {
+    proof compare.differences_in_word(received, sent, whole_words, size % 64)
     wrong = (received[whole_words] ^ sent[whole_words]) & compare.first_bits(size % 64)
     @add_word(wrong, start + 64 * whole_words)
   }

@@ -17,6 +17,11 @@ const fresh_at = tracker.min_feed_bytes.round_up(4096)
 
 // Reads standard input if there's no path.
 pub fn track(path: Path?, setup: Setup, cuts: Cuts = Cuts {}) -> Tracker {
+  // Scattered errors and errors in bursts add up to the wrong bits.
+  claim if succeeds {
+    result.bursts.scattered_errors + result.bursts.errors_in_bursts == result.tally.wrong.total()
+  }
+
   // Whatever its size, a file that doesn't change meanwhile ends with exactly its bits counted.
   claim never uses files except [files.read]
   claim every contents: List<u8> {
@@ -43,6 +48,7 @@ spec fn piped() -> Int {
 // A Reader takes 64 KB at a time. Emptying the pipe in one read leaves its writer room to go on
 // while the bytes are checked.
 fn track_pipe(name: Str, setup: Setup) -> Tracker {
+  claim if succeeds { result.bursts.is_closed() }
   claim if succeeds {
     last Stdin.read_into returned :closed and result.tally.received == 8 * piped()
   }
@@ -69,6 +75,7 @@ fn track_pipe(name: Str, setup: Setup) -> Tracker {
 
 fn track_in_order(take reader: io.Reader, setup: Setup) -> Tracker {
   proved require reader.position() == 0 and reader.end == system.no_limit
+  claim if succeeds { result.bursts.is_closed() }
   claim every contents: List<u8> {
     if succeeds and io.holds(reader.name, contents) { result.tally.received == 8 * contents.size }
   }
@@ -90,7 +97,9 @@ fn track_in_order(take reader: io.Reader, setup: Setup) -> Tracker {
 
 // The tracker reads only what lies between the scouts' stretches.
 fn track_file(file: io.File, size: Size, setup: Setup, cuts: Cuts) -> Tracker {
-  claim if succeeds { result.tally.received == 8 * size }
+  claim if succeeds {
+    result.tally.received == 8 * size and result.bursts.is_closed()
+  }
 
   (follower, _) = cores.fold_stream(
     0,
@@ -116,7 +125,7 @@ data Segment { from: Size, to: Size }
 
 // What a scout found in a segment that ends at byte `to`.
 type Scouted { stretches: List<Stretch>, to: Size }
-  claim every stretch in @stretches { stretch.end() <= 8 * @to }
+  claim every stretch in @stretches { stretch.end() < 8 * @to }
 
 fn scout_segment(file: io.File, segment: Segment, setup: Setup, cuts: Cuts) -> Scouted {
   claim if succeeds { result.to == segment.to }
@@ -135,6 +144,7 @@ fn scout_segment(file: io.File, segment: Segment, setup: Setup, cuts: Cuts) -> S
 
 type Follower { tracker: Tracker, buffer: List<u8>, size: Size }
   claim @tracker.tally.received <= 8 * @size
+  claim @tracker.tally.received < 8 * @size or @tracker.bursts.is_closed()
 
 // Takes the tracker through a segment, by way of its scout's stretches.
 fn Follower.follow(edit self, file: io.File, scouted: Scouted) {

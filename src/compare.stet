@@ -62,6 +62,40 @@ pub proof fn rises_by_count(from: u64, to: u64) {
   rises_in_word([from], [to], 0, 64)
 }
 
+// How many of the first `size` bits differ.
+pub spec fn differences(received: [u64], sent: [u64], size: Int) -> Int {
+  rises(sent, received, size) + rises(received, sent, size)
+}
+
+pub proof fn count_in_parts(word: u64, mask: u64) {
+  claim word.count_ones() == (word & mask).count_ones() + (word & ~mask).count_ones()
+}
+
+pub proof fn differences_in_word(received: [u64], sent: [u64], word: Int, count: Int) {
+  require 0 <= word < received.size, received.size == sent.size, 0 <= count <= 64
+  claim differences(received, sent, 64 * word + count)
+    == differences(received, sent, 64 * word)
+      + ((received[word] ^ sent[word]) & first_bits(count)).count_ones()
+
+  rises_in_word(sent, received, word, count)
+  rises_in_word(received, sent, word, count)
+  (got, wanted, mask) = (received[word], sent[word], first_bits(count))
+  count_in_parts((got ^ wanted) & mask, wanted)
+  prove ((got ^ wanted) & mask & wanted) == (~got & wanted & mask) by bits
+  prove ((got ^ wanted) & mask & ~wanted) == (~wanted & got & mask) by bits
+}
+
+pub proof fn no_differences(received: [u64], sent: [u64], from: Int, to: Int) {
+  require 0 <= from <= to <= received.size, received.size == sent.size
+  require every i in from..to { received[i] == sent[i] }
+  claim differences(received, sent, 64 * to) == differences(received, sent, 64 * from)
+
+  if from < to {
+    no_differences(received, sent, from, to - 1)
+    differences_in_word(received, sent, to - 1, 64)
+  }
+}
+
 // Counts the errors in the first `size` bits.
 pub simd fn count_errors(received: [u64], sent: [u64], size: Size) -> Errors {
   require size <= 64 * received.size, received.size == sent.size
@@ -109,9 +143,20 @@ inline fn word_errors(received: [u64], sent: [u64], at: Size, count: Int) -> Err
 // The number of wrong bits in the block that starts at word `at`.
 pub inline fn block_errors(received: [u64], sent: [u64], at: Size) -> Int {
   require at + block_words <= received.size, at + block_words <= sent.size
+  claim if result == 0 {
+    every i in at..at + block_words { received[i] == sent[i] }
+  }
 
   var errors = 0
-  for k in 0..block_words { errors += (received[at + k] ^ sent[at + k]).count_ones() }
+  for k in 0..block_words {
+    invariant errors >= 0
+      and if errors == 0 {
+        every i in at..at + k { received[i] == sent[i] }
+      }
+
+    errors += (received[at + k] ^ sent[at + k]).count_ones()
+  }
+
   errors
 }
 

@@ -17,7 +17,13 @@ const settling_bytes = diagnosis.view_bits / 8
 const min_stretch_bytes = 8192
 
 // A calm stretch from bit `start`, where the pattern is at `phase`. Its first 64 bits are right.
-pub data Stretch { start: Size, phase: Phase, swept: Swept, bursts: Bursts }
+pub type Stretch {
+  pub readonly start: Size,
+  pub readonly phase: Phase,
+  pub readonly swept: Swept,
+  pub readonly bursts: Bursts,
+}
+  claim @bursts.errors() == @swept.errors.total()
 
 // The bit after its last.
 pub spec fn Stretch.end(self) -> Int { @start + 8 * @swept.size }
@@ -33,10 +39,10 @@ pub type Scout {
 }
   claim if @state is :sweeping(stretch) { stretch.end() == 8 * @at }
 
-// No stretch that it has found goes beyond this byte of the capture.
+// No stretch that it has found gets as far as this byte of the capture.
 pub spec fn Scout.is_within(self, end: Int) -> Bool {
-  (every stretch in @stretches { stretch.end() <= 8 * end })
-    and if @state is :sweeping(stretch) { stretch.end() <= 8 * end }
+  (every stretch in @stretches { stretch.end() < 8 * end })
+    and if @state is :sweeping(stretch) { stretch.end() < 8 * end }
 }
 
 pub fn Scout.new(setup: Setup, at: Size) -> Scout {
@@ -69,7 +75,7 @@ pub fn Scout.feed(edit self, bytes: [u8]) {
 fn Scout.search(edit self, bytes: [u8]) {
   proved require @state is not :sweeping(_)
   claim @stretches == old @stretches and @at >= old @at
-  claim if @state is :sweeping(_) { @at <= old @at + bytes.size }
+  claim if @state is :sweeping(_) { @at < old @at + bytes.size }
 
   for row in bytes.chunks(row_bytes) {
     invariant @at + _rest.remaining().sum(left => left.size) == old @at + bytes.size

@@ -11,6 +11,8 @@ import ./bursts { Bursts, Rule }
 import ./compare { first_bits }
 import ./sweep { Count, group_words, window_groups }
 
+part proofs/sieve
+
 // How many words are tested for a chain at once.
 const lanes = 32
 
@@ -51,6 +53,10 @@ pub fn Sieve.new() -> Sieve {
 
 // Notes the window's `errors`, each as part of a burst or as scattered.
 pub simd fn Sieve.sift(edit self, window: Window, errors: Size, edit bursts: Bursts) {
+  proved require sweep.are_counts(window.bytes, window.sent, window.counts, window.size)
+  proved require window.size % group_words == 0 and errors == window.counts[..window.size].sum()
+  claim bursts.errors() == (old bursts).errors() + errors
+
   simd512.enable()
 
   // As many of a burst's first errors as are sure to end by the word after they begin.
@@ -58,7 +64,11 @@ pub simd fn Sieve.sift(edit self, window: Window, errors: Size, edit bursts: Bur
   size = pick(window.counts[..window.size + 1], u8(chain_length), edit @picked)
   if chain_length == 1 {
     // The gap is over a word long, so no error can be passed over.
-    for word in @picked[..size] {
+    for i, word in @picked[..size] {
+      invariant bursts.errors()
+        == (old bursts).errors() + errors_in(window.counts[..window.size + 1], @picked, i)
+
+      proof bits.reorder_keeps_count(window.wrong(word), window.order)
       wrong = bits.reorder(window.wrong(word), window.order)
       bursts.add_word(wrong, window.start + 64 * Int(word))
     }
@@ -80,13 +90,19 @@ pub simd fn Sieve.sift(edit self, window: Window, errors: Size, edit bursts: Bur
   var at: Size = 0, noted = 0
   if bursts.reaches(window.start) { noted += follow(window, edit at, edit bursts) }
   for from in 0..size by lanes {
+    invariant bursts.errors() == (old bursts).errors() + noted
+
     row = @firsts[from..from + lanes]
     var flags = u64(masks.bitmask_x32(k => row[k] != 0))
     while flags != 0 {
+      invariant bursts.errors() == (old bursts).errors() + noted
+
       lane = flags.trailing_zeros()
       flags = masks.clear_first_set_bit(flags)
       word_start = 64 * Int(@picked[from + lane])
       loop {
+        invariant bursts.errors() == (old bursts).errors() + noted
+
         chains = row[lane] & ~first_bits((at - word_start).clamp(0, 64))
         if chains == 0 { break }
         at = word_start + chains.leading_zeros()
@@ -100,8 +116,12 @@ pub simd fn Sieve.sift(edit self, window: Window, errors: Size, edit bursts: Bur
 
 // Notes the cluster at bit `at` and moves past it. Returns how many errors that took in.
 inline fn follow(window: Window, edit at: Size, edit bursts: Bursts) -> Int {
+  claim bursts.errors() == (old bursts).errors() + result
+
   var errors = 0
   loop {
+    invariant bursts.errors() == (old bursts).errors() + errors
+
     wrong = window.wrong_from(at)
     taken = bursts.add_first_cluster(wrong, window.start + at)
     errors += (wrong & first_bits(taken)).count_ones()
@@ -110,27 +130,55 @@ inline fn follow(window: Window, edit at: Size, edit bursts: Bursts) -> Int {
   }
 }
 
+// The errors in the first `size` of the picked words.
+spec fn errors_in(counts: [Count], picked: [u16], size: Int) -> Int {
+  picked[..size.clamp(0, picked.size)].sum(word => Int(counts.get(word) else 0))
+}
+
 // Lists the words that have `least` errors along with the next, and returns how many there are.
 inline fn pick(counts: [Count], least: u8, edit picked: [u16]) -> Size {
+  proved require counts.size % group_words == 1
+  claim result <= picked.size and every word in picked[..result] { word < counts.size - 1 }
+  claim if least <= 1 {
+    errors_in(counts, picked, result) == counts[..counts.size - 1].sum()
+  }
+
   groups = (counts.size - 1) / group_words
   var flags = [u64(0); window_groups], any_flags: u64 = 0
   for group in 0..groups {
+    invariant every done in 0..group { flags_errors(counts, least, done, flags[done]) }
+    invariant if least <= 1 and any_flags == 0 { counts[..group * group_words].sum() == 0 }
+
     near = counts[group * group_words..(group + 1) * group_words + 1]
     flags[group] = masks.bitmask_x64(k => near[k] + near[k + 1] >= least)
     any_flags |= flags[group]
+    prove flags_errors(counts, least, group, flags[group])
+    proof passes_clean_words(counts, least, group, flags[group], 0, flags[group].trailing_zeros())
   }
 
   if any_flags == 0 { return 0 }
 
   var size: Size = 0
   for group in 0..groups {
+    invariant size <= picked.size and every i in 0..size { picked[i] < group * group_words }
+    invariant if least <= 1 {
+      errors_in(counts, picked, size) == counts[..group * group_words].sum()
+    }
+
     // They're written eight at a time, and any extra ones are written over, to save branches.
     var left = flags[group], to = size
     size += left.count_ones()
+    proof passes_clean_words(counts, least, group, left, 0, left.trailing_zeros())
     loop {
+      invariant is_listed(counts, least, group, flags[group], left, picked, to, size)
+
       edit eight = picked[to..to + 8]
       for k in 0..8 {
+        invariant is_listed(counts, least, group, flags[group], left, picked, to + k, size)
+
+        spec before = picked
         eight[k] = u16(group * group_words + left.trailing_zeros())
+        proof lists_one_more(counts, least, group, flags[group], left, before, picked, to + k, size)
         left = masks.clear_first_set_bit(left)
       }
 

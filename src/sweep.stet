@@ -62,7 +62,8 @@ pub fn Sweeper.sweep(
   start: Size,
   edit bursts: Bursts,
 ) -> Swept {
-  claim result.size <= bytes.size
+  claim result.size == 0 or result.size < bytes.size
+  claim bursts.errors() == (old bursts).errors() + result.errors.total()
 
   lead_words = @pattern.prbs.degree * row_words
   if @phase() != phase {
@@ -72,6 +73,8 @@ pub fn Sweeper.sweep(
 
   var at: Size = 0, errors = Errors {}
   while bytes.size - at >= min_bytes {
+    invariant bursts.errors() == (old bursts).errors() + errors.total()
+
     at += @pass_clean_groups(bytes[at..])
     groups = min((bytes.size - at) / group_bytes - 1, window_groups)
     window = bytes[at..at + (groups + 1) * group_bytes]
@@ -136,7 +139,9 @@ fn Sweeper.sweep_window(
   start: Size,
   edit bursts: Bursts,
 ) -> (Size, Errors) {
-  claim result.0 <= bytes.size
+  proved require bytes.size % group_bytes == 0
+  claim result.0 <= max(bytes.size - group_bytes, 0)
+  claim bursts.errors() == (old bursts).errors() + result.1.total()
 
   (words, usual) = (bytes.size / 8, bytes.size / 8 - group_words)
   var errors = @compare(bytes, 0, usual)
@@ -162,6 +167,13 @@ fn Sweeper.sweep_window(
 }
 
 fn Sweeper.compare(edit self, bytes: [u8], from: Size, to: Size) -> Errors {
+  claim @sent[..from] == old @sent[..from]
+    and @counts[..counts_from + from] == old @counts[..counts_from + from]
+  claim if from == 0 {
+    are_counts(bytes, @sent, @counts[counts_from..], to)
+      and result.total() == @counts[counts_from..][..to].sum()
+  }
+
   compare_rows(
     bytes[8 * from..8 * to],
     @pattern,
@@ -208,6 +220,21 @@ proof fn more_words(bytes: [u8], sent: [u64], from: Int, to: Int) {
   }
 }
 
+// Whether each of the first `size` words has as many errors as its count says.
+pub spec fn are_counts(bytes: [u8], sent: [u64], counts: [Count], size: Int) -> Bool {
+  0 <= size <= counts.size
+    and size <= sent.size
+    and 8 * size <= bytes.size
+    and every i in 0..size { counts[i] == (bytes.load_le64(8 * i) ^ sent[i]).count_ones() }
+}
+
+proof fn counts_add_up(bytes: [u8], sent: [u64], counts: [Count], size: Int) {
+  require are_counts(bytes, sent, counts, size)
+  claim counts[..size].sum() == errors_by_word(bytes, sent, 0, size).1
+
+  if size > 0 { counts_add_up(bytes, sent, counts, size - 1) }
+}
+
 // Compares each row with the one in `sent`, while it generates the row that's `degree` further on.
 simd fn compare_rows(
   bytes: [u8],
@@ -218,6 +245,7 @@ simd fn compare_rows(
   require bytes.size == 8 * counts.size, counts.size + max_degree * row_words <= sent.size
   require counts.size % group_words == 0
   claim (result.zero_to_one, result.one_to_zero) == errors_by_bit(bytes, sent[..counts.size])
+  claim are_counts(bytes, sent, counts, counts.size) and result.total() == counts.sum()
 
   simd512.enable()
   (degree, tap, inversion) = (pattern.prbs.degree, pattern.prbs.tap, pattern.inversion())
@@ -226,6 +254,7 @@ simd fn compare_rows(
   for group in 0..counts.size / group_words {
     invariant rises.sum() == errors_by_bit(bytes, sent[..group * group_words]).0
     invariant totals.sum() == rises.sum() + errors_by_bit(bytes, sent[..group * group_words]).1
+    invariant are_counts(bytes, sent, counts, group * group_words)
 
     for row in 0..group_words / row_words {
       invariant every k in 0..row_words {
@@ -235,6 +264,7 @@ simd fn compare_rows(
       invariant rises.sum() == errors_by_bit(bytes, sent[..group * group_words + row * row_words]).0
       invariant totals.sum()
         == rises.sum() + errors_by_bit(bytes, sent[..group * group_words + row * row_words]).1
+      invariant are_counts(bytes, sent, counts, group * group_words + row * row_words)
 
       at = group * group_words + row * row_words
       count_row(bytes, sent, at, edit counts, edit totals, edit rises)
@@ -243,6 +273,8 @@ simd fn compare_rows(
     }
   }
 
+  proof counts_add_up(bytes, sent, counts, counts.size)
+  proof more_words(bytes, sent, 0, counts.size)
   Errors { zero_to_one: rises.sum(), one_to_zero: totals.sum() - rises.sum() }
 }
 
@@ -265,6 +297,11 @@ inline fn count_row(
     0 <= totals[k] - old totals[k] <= 64 and 0 <= rises[k] - old rises[k] <= 64
   }
 
+  claim counts[..at] == old counts[..at]
+  claim every i in at..at + row_words {
+    counts[i] == (bytes.load_le64(8 * i) ^ sent[i]).count_ones()
+  }
+
   var got = [u64(0); row_words], wrong = [u64(0); row_words]
   for k in 0..row_words { got[k] = bytes.load_le64(8 * at + 8 * k) }
   for k in 0..row_words { wrong[k] = got[k] ^ sent[at + k] }
@@ -284,7 +321,7 @@ inline fn generate_row(edit sent: [u64], at: Size, near: Size, ahead: Size, inve
 
 // How many groups there are before the first in which 1,024 bits with soaring errors might end.
 simd fn calm_groups(counts: [Count]) -> Size {
-  claim result <= counts.size / group_words
+  claim result <= max(counts.size - counts_from, 0) / group_words
 
   simd512.enable()
   groups = (counts.size - counts_from) / group_words

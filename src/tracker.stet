@@ -46,6 +46,8 @@ pub type Tracker {
   sent: List<u64>,
   sweeper: Sweeper,
 }
+  // Each wrong bit is scattered or in a burst, unless it's in the cluster that's still open.
+  claim @bursts.errors() == @tally.wrong.total()
 
 // Two spare words let 64 bits be read from anywhere in a window.
 inline fn words_for(size: Size) -> Size { size / 64 + 2 }
@@ -76,6 +78,11 @@ pub fn Tracker.feed(edit self, bytes: [u8], is_last: Bool, stop: Size? = none) -
     @tally.received == 8 * (old @tally.received / 8 + bytes.size)
   }
 
+  // Its last cluster is settled then too.
+  claim if is_last and @tally.received == 8 * (old @tally.received / 8 + bytes.size) {
+    @bursts.is_closed()
+  }
+
   origin = @tally.received / 8 * 8
   end = min(stop else bytes.size, bytes.size)
   loop {
@@ -101,12 +108,15 @@ pub fn Tracker.feed(edit self, bytes: [u8], is_last: Bool, stop: Size? = none) -
 pub fn Tracker.pass_over(edit self, stretch: Stretch) {
   claim @tally.received == old @tally.received
     or (old @tally.received == stretch.start and @tally.received == stretch.end())
+  claim @bursts == old @bursts or @tally.received == stretch.end()
 
   if @tally.received != stretch.start or @phase != stretch.phase { return }
   if @bursts.reaches(stretch.start + 64) { return }
 
   @bursts.append(stretch.bursts)
-  @add_swept(stretch.swept)
+  @tally.add_compared(8 * stretch.swept.size, stretch.swept.errors)
+  @phase = stretch.swept.next
+  @calm_bits = calm_bits_after(stretch.swept, @calm_bits)
 }
 
 // Accounts for some of the `size` bits that are loaded, and for at most `wanted` if they're calm.
@@ -188,7 +198,9 @@ fn Tracker.sweep(edit self, bytes: [u8]) {
   phase = @phase else panic("only aligned bits are calm")
   start = @tally.received
   swept = @sweeper.sweep(bytes, phase, start, edit @bursts)
-  @add_swept(swept)
+  @tally.add_compared(8 * swept.size, swept.errors)
+  @phase = swept.next
+  @calm_bits = calm_bits_after(swept, @calm_bits)
 
   // If it only ran out of bytes, it goes on with the next ones.
   @is_sweeping = bytes.size - swept.size < sweep.min_bytes
@@ -196,11 +208,9 @@ fn Tracker.sweep(edit self, bytes: [u8]) {
 }
 
 // The blocks keep their places through a sweep, and the one that it ends in is calm.
-fn Tracker.add_swept(edit self, swept: Swept) {
-  @tally.add_compared(8 * swept.size, swept.errors)
-  @phase = swept.next
-  left = @calm_bits - 8 * swept.size
-  @calm_bits = if left >= 0 { left } else { left.floor_mod(block_bits) }
+fn calm_bits_after(swept: Swept, calm_bits: Size) -> Size {
+  left = calm_bits - 8 * swept.size
+  if left >= 0 { left } else { left.floor_mod(block_bits) }
 }
 
 // Compares the first `size` bits of the window with the pattern.
