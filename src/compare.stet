@@ -1,4 +1,5 @@
 // The vector loops that compare received words with the ones that were sent.
+part proofs/compare
 
 pub const block_words = 16
 pub const block_bits = 64 * block_words
@@ -25,7 +26,8 @@ pub inline fn first_bits(count: Int) -> u64 {
   if count == 64 { u64.max_value() } else { ~(u64.max_value() >> count) }
 }
 
-spec fn is_one(word: u64, at: Int) -> Bool { 0 <= at < 64 and ((word >> (63 - at)) & 1) == 1 }
+// Bit 0 is the earliest, which is in the highest place.
+pub spec fn is_one(word: u64, at: Int) -> Bool { 0 <= at < 64 and ((word >> (63 - at)) & 1) == 1 }
 
 // Going one bit at a time, how many of the first `size` are 0 in `from` and 1 in `to`.
 pub spec fn rises(from: [u64], to: [u64], size: Int) -> Int {
@@ -36,64 +38,9 @@ pub spec fn rises(from: [u64], to: [u64], size: Int) -> Int {
   rises(from, to, size - 1) + Int(not is_one(from[word], at) and is_one(to[word], at))
 }
 
-proof fn one_more_bit(from: u64, to: u64, count: Int) {
-  require 0 <= count < 64
-  claim (~from & to & first_bits(count + 1)).count_ones()
-    == (~from & to & first_bits(count)).count_ones()
-      + Int(not is_one(from, count) and is_one(to, count)) by bits
-}
-
-// A population count does the work of `count` single comparisons.
-proof fn rises_in_word(from: [u64], to: [u64], word: Int, count: Int) {
-  require 0 <= word < from.size, from.size == to.size, 0 <= count <= 64
-  claim rises(from, to, 64 * word + count)
-    == rises(from, to, 64 * word) + (~from[word] & to[word] & first_bits(count)).count_ones()
-
-  if count > 0 {
-    rises_in_word(from, to, word, count - 1)
-    one_more_bit(from[word], to[word], count - 1)
-  }
-}
-
-// The same, for a whole word by itself.
-pub proof fn rises_by_count(from: u64, to: u64) {
-  claim rises([from], [to], 64) == (~from & to).count_ones()
-
-  rises_in_word([from], [to], 0, 64)
-}
-
 // How many of the first `size` bits differ.
 pub spec fn differences(received: [u64], sent: [u64], size: Int) -> Int {
   rises(sent, received, size) + rises(received, sent, size)
-}
-
-pub proof fn count_in_parts(word: u64, mask: u64) {
-  claim word.count_ones() == (word & mask).count_ones() + (word & ~mask).count_ones()
-}
-
-pub proof fn differences_in_word(received: [u64], sent: [u64], word: Int, count: Int) {
-  require 0 <= word < received.size, received.size == sent.size, 0 <= count <= 64
-  claim differences(received, sent, 64 * word + count)
-    == differences(received, sent, 64 * word)
-      + ((received[word] ^ sent[word]) & first_bits(count)).count_ones()
-
-  rises_in_word(sent, received, word, count)
-  rises_in_word(received, sent, word, count)
-  (got, wanted, mask) = (received[word], sent[word], first_bits(count))
-  count_in_parts((got ^ wanted) & mask, wanted)
-  prove ((got ^ wanted) & mask & wanted) == (~got & wanted & mask) by bits
-  prove ((got ^ wanted) & mask & ~wanted) == (~wanted & got & mask) by bits
-}
-
-pub proof fn no_differences(received: [u64], sent: [u64], from: Int, to: Int) {
-  require 0 <= from <= to <= received.size, received.size == sent.size
-  require every i in from..to { received[i] == sent[i] }
-  claim differences(received, sent, 64 * to) == differences(received, sent, 64 * from)
-
-  if from < to {
-    no_differences(received, sent, from, to - 1)
-    differences_in_word(received, sent, to - 1, 64)
-  }
 }
 
 // Counts the errors in the first `size` bits.

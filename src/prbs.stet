@@ -1,6 +1,9 @@
 // The pseudorandom binary sequences that links are tested with.
 //
 // Bits are kept 64 to a word, with the earliest in the highest place.
+import ./compare { is_one }
+
+part proofs/prbs
 
 // Each bit of a sequence is the exclusive-or of the bits that came `degree` and `tap` places before
 // it. Squaring a polynomial over GF(2) doubles its exponents, so the same holds if both distances
@@ -17,21 +20,52 @@ pub table Prbs | degree: Int | tap: Int | scale: Int {
 // The number of bits after which the sequence repeats.
 pub fn Prbs.period(self) -> Int { (1 << @degree) - 1 }
 
+// What the claims mean by a sequence: a shift register that holds its latest 64 bits, and takes in
+// one more.
+spec fn Prbs.shifted_once(self, word: u64) -> u64 {
+  (word <<% 1) | (if is_one(word, 64 - @degree) != is_one(word, 64 - @tap) { 1 } else { 0 })
+}
+
+spec fn Prbs.shifted(self, word: u64, times: Int) -> u64 {
+  if times <= 0 { word } else { @shifted_once(@shifted(word, times - 1)) }
+}
+
+// Whether the bits of a word obey the sequence's rule among themselves.
+spec fn Prbs.is_obeyed_by(self, word: u64) -> Bool {
+  every at in @degree..64 {
+    is_one(word, at) == (is_one(word, at - @degree) != is_one(word, at - @tap))
+  }
+}
+
 // Moves 64 bits of the sequence on by one bit.
 fn Prbs.next_bit(self, word: u64) -> u64 {
+  claim result == @shifted_once(word) by { cases self }
+
   (word <<% 1) | (((word >> (@degree - 1)) ^ (word >> (@tap - 1))) & 1)
 }
 
 // Moves it on by 16 bits at once, which it can since no scaled tap is under 16.
 inline fn Prbs.next_16_bits(self, word: u64) -> u64 {
+  claim if @is_obeyed_by(word) { result == @shifted(word, 16) } by { shifts_at_once(self, word) }
+
   (far, near) = (@degree * @scale - 16, @tap * @scale - 16)
   (word <<% 16) | (((word >> far) ^ (word >> near)) & 0xffff)
 }
 
 // Returns the 64 bits that follow these.
 fn Prbs.next_word(self, word: u64) -> u64 {
+  proved require @is_obeyed_by(word)
+  claim result == @shifted(word, 64)
+
   var next = word
-  for _ in 0..4 { next = @next_16_bits(next) }
+  for quarter in 0..4 {
+    invariant next == @shifted(word, 16 * quarter)
+
+    proof shifts_add_up(self, word, 16 * quarter, 16)
+    proof stays_obeyed(self, word, 16 * quarter)
+    next = @next_16_bits(next)
+  }
+
   next
 }
 
@@ -44,20 +78,72 @@ pub fn Pattern.inversion(self) -> u64 {
 
 // A place in a pattern. `word` is the 64 bits that start there, before any inversion.
 pub type Phase { pub readonly pattern: Pattern, word: u64 }
+  claim @pattern.prbs.is_obeyed_by(@word)
+
+// The place that's this many bits later.
+pub spec fn Phase.after(self, bits: Int) -> Phase {
+  opaque
+
+  claim result.pattern == @pattern
+
+  stays_obeyed(@pattern.prbs, @word, bits)
+  Phase { pattern: @pattern, word: @pattern.prbs.shifted(@word, bits) }
+}
+
+// The 64 bits that are sent from bit `at` on.
+pub spec fn Phase.bits_from(self, at: Int) -> u64 {
+  opaque
+
+  word = @pattern.prbs.shifted(@word, at)
+  if @pattern.is_inverted { ~word } else { word }
+}
+
+// The bit that's sent this many bits later.
+pub spec fn Phase.bit(self, at: Int) -> Bool { is_one(@bits_from(at), 0) }
+
+// From any phase, each bit is what the sequence's polynomial makes of those before it.
+pub proof fn bits_obey_the_polynomial(phase: Phase, at: Int) {
+  spec prbs = phase.pattern.prbs
+
+  require at >= prbs.degree
+
+  claim phase.bit(at)
+    == ((phase.bit(at - prbs.degree) != phase.bit(at - prbs.tap)) != phase.pattern.is_inverted)
+
+  rule_for_bits(phase, prbs.degree, prbs.tap, at)
+}
+
+// Whether the first `count` of these words are the pattern from here on.
+pub spec fn Phase.begins(self, words: [u64], count: Int) -> Bool {
+  count <= words.size and every i in 0..count { words[i] == @bits_from(64 * i) }
+}
 
 // Position 0, which is the start of the sequence's longest run of ones.
 pub fn Pattern.origin(self) -> Phase {
   var word = u64(@prbs.period())
-  for _ in @prbs.degree..64 { word = @prbs.next_bit(word) }
+  for known in @prbs.degree..64 {
+    invariant ends_obeying(@prbs, word, known)
+
+    proof obeys_one_more(@prbs, word, known)
+    word = @prbs.next_bit(word)
+  }
+
   Phase { pattern: self, word }
 }
 
 // Fills `words` with the pattern from here on.
 pub simd fn Phase.fill(self, edit words: [u64]) {
+  claim @begins(words, words.size)
+
   prbs = @pattern.prbs
   inversion = @pattern.inversion()
   var word = @word
   for i in 0..min(prbs.degree, words.size) {
+    invariant word == prbs.shifted(@word, 64 * i) and @begins(words, i)
+
+    proof stays_obeyed(prbs, @word, 64 * i)
+    proof shifts_add_up(prbs, @word, 64 * i, 64)
+    prove (word ^ inversion) == @bits_from(64 * i)
     words[i] = word ^ inversion
     word = prbs.next_word(word)
   }
@@ -65,8 +151,24 @@ pub simd fn Phase.fill(self, edit words: [u64]) {
   // From here the rule is applied to whole words, and then to rows of eight words.
   (far, near) = (prbs.degree, prbs.tap)
   var at = max(min(8 * far, words.size), far)
-  for i in far..at { words[i] = words[i - far] ^ words[i - near] ^ inversion }
+  for i in far..at {
+    invariant @begins(words, min(i, words.size))
+
+    proof rule_for_words(self, i)
+    words[i] = words[i - far] ^ words[i - near] ^ inversion
+  }
+
   while at + 8 <= words.size {
+    invariant @begins(words, min(at, words.size))
+      and at >= far
+      and (at >= 8 * far or at >= words.size)
+
+    prove every i in at..at + 8 {
+      @bits_from(64 * i) == (words[i - 8 * far] ^ words[i - 8 * near] ^ inversion)
+    } by {
+      rule_for_rows(self, i)
+    }
+
     var row = [u64(0); 8]
     for k in 0..8 {
       row[k] = words[at - 8 * far + k] ^ words[at - 8 * near + k] ^ inversion
@@ -76,12 +178,20 @@ pub simd fn Phase.fill(self, edit words: [u64]) {
     at += 8
   }
 
-  for i in at..words.size { words[i] = words[i - far] ^ words[i - near] ^ inversion }
+  for i in at..words.size {
+    invariant @begins(words, min(i, words.size))
+
+    proof rule_for_words(self, i)
+    words[i] = words[i - far] ^ words[i - near] ^ inversion
+  }
 }
 
 // Whether the pattern has these 64 bits anywhere.
 inline fn Pattern.has(self, bits: u64) -> Bool {
+  claim if result { @prbs.is_obeyed_by(bits ^ @inversion()) }
+
   word = bits ^ @inversion()
+  proof has_no_breaks(@prbs, word)
   breaks = (word ^ (word >> @prbs.tap) ^ (word >> @prbs.degree)) <<% @prbs.degree
 
   // A dead line obeys the rule too, but it's no part of the sequence.
@@ -90,6 +200,8 @@ inline fn Pattern.has(self, bits: u64) -> Bool {
 
 // Returns the place where the pattern has these 64 bits, or none if it never does.
 pub fn Pattern.phase_of(self, bits: u64) -> Phase? {
+  claim if result is some(phase) { phase.pattern == self and phase.bits_from(0) == bits }
+
   if @has(bits) { Phase { pattern: self, word: bits ^ @inversion() } } else { none }
 }
 
@@ -134,8 +246,14 @@ fn Prbs.power_of_x(self, bits: Int) -> u64 {
 }
 
 fn Prbs.jump(self, word: u64, power: u64) -> u64 {
+  claim if @is_obeyed_by(word) { @is_obeyed_by(result) }
+
   var sum: u64 = 0, moved = word
   for j in 0..@degree {
+    invariant if @is_obeyed_by(word) { @is_obeyed_by(sum) and @is_obeyed_by(moved) }
+
+    proof rule_is_linear(self, sum, moved)
+    proof one_shift(self, moved)
     if ((power >> j) & 1) == 1 { sum ^= moved }
     moved = @next_bit(moved)
   }
