@@ -3,7 +3,7 @@
 // Bits are kept 64 to a word, with the earliest in the highest place.
 import ./compare { is_one }
 
-part proofs/prbs
+part proofs/prbs, proofs/jumps
 
 // Each bit of a sequence is the exclusive-or of the bits that came `degree` and `tap` places before
 // it. Squaring a polynomial over GF(2) doubles its exponents, so the same holds if both distances
@@ -23,6 +23,8 @@ pub fn Prbs.period(self) -> Int { (1 << @degree) - 1 }
 // What the claims mean by a sequence: a shift register that holds its latest 64 bits, and takes in
 // one more.
 spec fn Prbs.shifted_once(self, word: u64) -> u64 {
+  opaque
+
   (word <<% 1) | (if is_one(word, 64 - @degree) != is_one(word, 64 - @tap) { 1 } else { 0 })
 }
 
@@ -79,6 +81,8 @@ pub fn Pattern.inversion(self) -> u64 {
 // A place in a pattern. `word` is the 64 bits that start there, before any inversion.
 pub type Phase { pub readonly pattern: Pattern, word: u64 }
   claim @pattern.prbs.is_obeyed_by(@word)
+  // A dead line obeys the rule too, but no capture is ever compared with one.
+  claim @word != 0
 
 // The place that's this many bits later.
 pub spec fn Phase.after(self, bits: Int) -> Phase {
@@ -87,6 +91,7 @@ pub spec fn Phase.after(self, bits: Int) -> Phase {
   claim result.pattern == @pattern
 
   stays_obeyed(@pattern.prbs, @word, bits)
+  never_dies(@pattern.prbs, @word, bits)
   Phase { pattern: @pattern, word: @pattern.prbs.shifted(@word, bits) }
 }
 
@@ -120,14 +125,23 @@ pub spec fn Phase.begins(self, words: [u64], count: Int) -> Bool {
 
 // Position 0, which is the start of the sequence's longest run of ones.
 pub fn Pattern.origin(self) -> Phase {
+  claim result.pattern == self
+  claim every at in 0..@prbs.degree { result.bit(at) != @is_inverted } by {
+    bit_of_word(result, 0, at)
+  }
+
   var word = u64(@prbs.period())
+  prove every at in 64 - @prbs.degree..64 { is_one(word, at) } by { cases @prbs }
   for known in @prbs.degree..64 {
     invariant ends_obeying(@prbs, word, known)
+    invariant every at in 64 - known..64 - known + @prbs.degree { is_one(word, at) }
 
+    proof bits_after_shift(@prbs, word)
     proof obeys_one_more(@prbs, word, known)
     word = @prbs.next_bit(word)
   }
 
+  prove is_one(word, 0)
   Phase { pattern: self, word }
 }
 
@@ -188,7 +202,9 @@ pub simd fn Phase.fill(self, edit words: [u64]) {
 
 // Whether the pattern has these 64 bits anywhere.
 inline fn Pattern.has(self, bits: u64) -> Bool {
-  claim if result { @prbs.is_obeyed_by(bits ^ @inversion()) }
+  claim if result {
+    @prbs.is_obeyed_by(bits ^ @inversion()) and bits != @inversion()
+  }
 
   word = bits ^ @inversion()
   proof has_no_breaks(@prbs, word)
@@ -221,39 +237,57 @@ pub simd fn Pattern.find_word(self, words: [u64]) -> Size? {
 fn Prbs.modulus(self) -> u64 { (u64(1) << @degree) | (u64(1) << (@degree - @tap)) | 1 }
 
 fn Prbs.multiply(self, a: u64, b: u64) -> u64 {
+  proved require is_reduced(self, a), is_reduced(self, b)
+  claim is_reduced(self, result) and is_product(self, result, a, b)
+
   modulus = @modulus()
   var product: u64 = 0
   for j in reverse 0..@degree {
+    invariant is_reduced(self, product) and is_product(self, product, a, b >> j)
+
+    spec before = product
     product = product << 1
     if (product >> @degree) != 0 { product ^= modulus }
     if ((b >> j) & 1) == 1 { product ^= a }
+    proof multiplies_one_more(self, before, a, b, j, product)
   }
 
   product
 }
 
-fn Prbs.power_of_x(self, bits: Int) -> u64 {
+// The polynomial that moves this many bits on, or back.
+fn Prbs.power_of_x(self, exponent: Size, is_backward: Bool = false) -> u64 {
+  claim is_reduced(self, result) and moves(self, result, exponent, is_backward)
+
   // Going back by powers of 1 / x takes far fewer steps than going round the period.
-  base = if bits < 0 { @modulus() >> 1 } else { 2 }
-  exponent = (bits % @period()).abs()
+  base = if is_backward { @modulus() >> 1 } else { 2 }
   var power: u64 = 1
+  proof first_moves(self, is_backward)
   for j in reverse 0..u64(exponent).bit_width() {
+    invariant is_reduced(self, power) and moves(self, power, exponent >> j, is_backward)
+
+    spec (half, done) = (power, exponent >> (j + 1))
+    prove (exponent >> j) == 2 * done + ((exponent >> j) & 1) and done >= 0
     power = @multiply(power, power)
-    if ((exponent >> j) & 1) == 1 { power = @multiply(power, base) }
+    proof moves_add_up(self, power, half, half, done, done, is_backward)
+    if ((exponent >> j) & 1) == 1 {
+      spec square = power
+      power = @multiply(power, base)
+      proof moves_add_up(self, power, square, base, 2 * done, 1, is_backward)
+    }
   }
 
   power
 }
 
 fn Prbs.jump(self, word: u64, power: u64) -> u64 {
-  claim if @is_obeyed_by(word) { @is_obeyed_by(result) }
+  claim if is_reduced(self, power) { result == applied(self, power, word) }
 
   var sum: u64 = 0, moved = word
   for j in 0..@degree {
-    invariant if @is_obeyed_by(word) { @is_obeyed_by(sum) and @is_obeyed_by(moved) }
+    invariant (sum ^ applied(self, power >> j, moved)) == applied(self, power, word)
 
-    proof rule_is_linear(self, sum, moved)
-    proof one_shift(self, moved)
+    proof applies_lowest_term(self, power, j, moved, sum)
     if ((power >> j) & 1) == 1 { sum ^= moved }
     moved = @next_bit(moved)
   }
@@ -263,8 +297,13 @@ fn Prbs.jump(self, word: u64, power: u64) -> u64 {
 
 // The place that's `bits` later in the pattern, or earlier if that's negative.
 pub fn Phase.moved_by(self, bits: Int) -> Phase {
+  claim result.pattern == @pattern
+  claim if bits >= 0 { result == @after(bits) } else { result.after(-bits) == self }
+
   prbs = @pattern.prbs
-  Phase { ..self, word: prbs.jump(@word, prbs.power_of_x(bits)) }
+  power = prbs.power_of_x(bits.abs(), bits < 0)
+  proof lands(prbs, @word, power, bits.abs(), bits < 0)
+  Phase { ..self, word: prbs.jump(@word, power) }
 }
 
 // Goes on from `word` to each place where seven ones begin, until `visit` gives an answer. It's

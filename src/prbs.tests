@@ -26,6 +26,12 @@ test "a jump lands where the shift register would" (pattern: Pattern, start: u16
   expect phase.moved_by(-Int(start)) == pattern.origin()
 }
 
+test "a jump of whole periods comes back to where it began" (pattern: Pattern, start: u32) {
+  phase = pattern.origin().moved_by(start)
+  periods = each(-3, 1, 2, 1 << 24)
+  expect phase.moved_by(periods * pattern.prbs.period()) == phase
+}
+
 test "a phase knows its position" {
   pattern = Pattern { prbs: each(Prbs.all) }
   period = pattern.prbs.period()
