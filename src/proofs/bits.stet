@@ -45,3 +45,74 @@ proof fn reversal_keeps_count(word: u64, count: Int) {
     prove (word & tail & less_tail) == (word & less_tail) by bits
   }
 }
+
+// Whether a number's lowest `count` bytes are those from `at` on, with zeros after the last.
+spec fn has_bytes(value: u64, bytes: [u8], at: Int, count: Int) -> Bool {
+  every k in 0..8 {
+    byte_of(value, k) == if k < count { bytes.get(at + k) else 0 } else { 0 }
+  }
+}
+
+proof fn adds_one_byte(value: u64, byte: u8, at: Int) {
+  require 0 <= at < 8, byte_of(value, at) == 0
+  claim every k in 0..8 {
+    byte_of(value | (u64(byte) <<% (8 * at)), k) == if k == at { byte } else { byte_of(value, k) }
+  } by bits
+}
+
+proof fn bit_of_reordered(value: u64, order: BitOrder, at: Int) {
+  require 0 <= at < 64
+  claim is_one(reorder(value, order), at) == bit_in(byte_of(value, at / 8), order, at % 8) by {
+    cases order
+  }
+}
+
+proof fn reordered_has_bits(value: u64, bytes: [u8], order: BitOrder, from: Int) {
+  require from >= 0, has_bytes(value, bytes, from, 8)
+  claim has_bits(reorder(value, order), bytes, order, 8 * from)
+
+  prove every at in 0..64 {
+    is_one(reorder(value, order), at) == bit_at(bytes, order, 8 * from + at)
+  } by {
+    bit_of_reordered(value, order, at)
+    prove byte_of(value, at / 8) == (bytes.get(from + at / 8) else 0)
+  }
+}
+
+proof fn splice_has_bits(
+  bytes: [u8],
+  from: Int,
+  first: u64,
+  second: u64,
+  shift: Int,
+  order: BitOrder,
+) {
+  require from >= 0, 0 <= shift < 8
+  require has_bytes(first, bytes, from, 8), has_bytes(second, bytes, from + 1, 8)
+  claim has_bits(splice(first, second, shift, order), bytes, order, 8 * from + shift)
+
+  (early, late) = (reorder(first, order), reorder(second, order))
+  reordered_has_bits(first, bytes, order, from)
+  reordered_has_bits(second, bytes, order, from + 1)
+  unfold has_bits(early, bytes, order, 8 * from)
+  unfold has_bits(late, bytes, order, 8 * from + 8)
+  prove every at in 0..64 {
+    is_one((early <<% shift) | (late >> (8 - shift)), at)
+      == bit_at(bytes, order, 8 * from + shift + at)
+  } by {
+    compare.bit_of_mix(early <<% shift, late >> (8 - shift), at)
+    compare.bit_of_shift(early, shift, at)
+    compare.bit_of_shift(late, 8 - shift, at)
+  }
+}
+
+proof fn bit_across_words(first: u64, second: u64, shift: Int, at: Int) {
+  require 0 <= shift < 64, 0 <= at < 64
+  claim is_one((first <<% shift) | (second >> 1 >> (63 - shift)), at)
+    == (is_one(first, at + shift) or is_one(second, at + shift - 64))
+
+  compare.bit_of_mix(first <<% shift, second >> 1 >> (63 - shift), at)
+  compare.bit_of_shift(first, shift, at)
+  compare.bit_of_shift(second >> 1, 63 - shift, at)
+  if at + shift >= 63 { compare.bit_of_shift(second, 1, at + shift - 63) }
+}
