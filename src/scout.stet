@@ -24,6 +24,7 @@ pub type Stretch {
   pub readonly bursts: Bursts,
 }
   claim @bursts.errors() == @swept.errors.total()
+  claim @swept.next == @phase.after(8 * @swept.size)
 
 // The bit after its last.
 pub spec fn Stretch.end(self) -> Int { @start + 8 * @swept.size }
@@ -37,7 +38,10 @@ pub type Scout {
   state: State = :searching,
   stretches: List<Stretch> = [],
 }
-  claim if @state is :sweeping(stretch) { stretch.end() == 8 * @at }
+  claim if @state is :sweeping(stretch) {
+    stretch.end() == 8 * @at and stretch.phase.pattern == @setup.pattern
+  }
+  claim @sweeper.pattern == @setup.pattern and @sweeper.order == @setup.order
 
 // No stretch that it has found gets as far as this byte of the capture.
 pub spec fn Scout.is_within(self, end: Int) -> Bool {
@@ -86,6 +90,7 @@ fn Scout.search(edit self, bytes: [u8]) {
         @state = :settling
         @at += settling_bytes
       } else {
+        proof prbs.seen_from_later(phase, 0, 0)
         swept = Swept { size: 0, errors: Errors {}, next: phase }
         found = Bursts.new(@setup.burst_rule, @setup.max_listed)
         @state = :sweeping(Stretch { start: 8 * @at, phase, swept, bursts: found })
@@ -101,6 +106,7 @@ fn Scout.search(edit self, bytes: [u8]) {
 fn Scout.sweep(edit self, bytes: [u8]) {
   if edit @state is :sweeping(stretch) {
     more = @sweeper.sweep(bytes, stretch.swept.next, 8 * @at, edit stretch.bursts)
+    proof prbs.seen_from_later(stretch.phase, 8 * stretch.swept.size, 8 * more.size)
     stretch.swept = Swept {
       size: stretch.swept.size + more.size,
       errors: stretch.swept.errors.plus(more.errors),

@@ -24,7 +24,9 @@ pub fn find_lock(
   is_end: Bool = false,
   after_loss: Bool = false,
 ) -> Lock? {
-  claim if result is some(lock) { lock.start < 64 * received.size }
+  claim if result is some(lock) {
+    lock.start < 64 * received.size and lock.phase.pattern == pattern
+  }
 
   seeds = received.size + 1 - (if is_end { exact_lock_words } else { block_words })
   var block = [u64(0); block_words], from: Size = 0

@@ -5,9 +5,12 @@
 import cpu/simd512
 import ./bits { BitOrder }
 import ./bursts { Bursts }
+import ./by_bit { Counts, unpack }
 import ./compare { Errors, block_words, soaring_errors }
 import ./prbs { Pattern, Phase }
 import ./sieve { Sieve }
+
+part proofs/sweep
 
 // A row is one vector, and a group has as many words as a vector has bytes.
 const row_words = 8
@@ -35,14 +38,23 @@ pub type Count = u8 where it <= 64
 pub data Swept { size: Size, errors: Errors, next: Phase }
 
 pub type Sweeper {
-  pattern: Pattern,
-  order: BitOrder,
+  pub readonly pattern: Pattern,
+  pub readonly order: BitOrder,
   sent: List<u64>,
   counts: List<Count>,
   sieve: Sieve,
+  next: ProofOnly<Phase?> = proof_only(none),
 }
+  // Once it has swept, `sent` starts with the pattern's next `degree` rows.
+  claim match @next {
+    some(phase) => phase.pattern == @pattern and is_laid(@sent, phase, @order, lead_size(@pattern))
+    none => @sent.first() == 0
+  }
+  claim every method { @pattern == old @pattern and @order == old @order }
 
 pub fn Sweeper.new(pattern: Pattern, order: BitOrder) -> Sweeper {
+  claim result.pattern == pattern and result.order == order
+
   window_words = (window_groups + 1) * group_words
   Sweeper {
     pattern,
@@ -62,43 +74,75 @@ pub fn Sweeper.sweep(
   start: Size,
   edit bursts: Bursts,
 ) -> Swept {
+  proved require phase.pattern == @pattern
   claim result.size == 0 or result.size < bytes.size
   claim bursts.errors() == (old bursts).errors() + result.errors.total()
 
+  // Its counts are a bit-by-bit comparison of just the bytes that it takes.
+  claim Counts.of(result.errors) == by_bit.errors(unpack(bytes[..result.size], @order), phase)
+  claim result.next == phase.after(8 * result.size)
+
   lead_words = @pattern.prbs.degree * row_words
+  proof resumes(@sent, @next, @order, phase)
   if @phase() != phase {
     phase.fill(edit @sent[..lead_words])
+    spec filled = @sent[..lead_words]
     bits.reorder_all(edit @sent[..lead_words], @order)
+    prove every i in 0..lead_words { @sent[i] == laid(phase, @order, i) } by {
+      reordered_is_laid(phase, @order, i, filled[i])
+      prove bits.is_reordered(@sent[i], filled[i], @order)
+      unfold bits.is_reordered(@sent[i], filled[i], @order)
+    }
   }
 
+  @next = proof_only(phase)
+  proof prbs.seen_from_later(phase, 0, 0)
   var at: Size = 0, errors = Errors {}
   while bytes.size - at >= min_bytes {
+    invariant at == 0 or at < bytes.size
     invariant bursts.errors() == (old bursts).errors() + errors.total()
+    invariant @next == phase.after(8 * at) and @pattern == old @pattern and @order == old @order
+    invariant Counts.of(errors) == by_bit.errors(unpack(bytes[..at], @order), phase)
 
-    at += @pass_clean_groups(bytes[at..])
+    clean = @pass_clean_groups(bytes[at..])
+    proof goes_on(bytes, @order, phase, at, bytes[at..], clean)
+    at += clean
     groups = min((bytes.size - at) / group_bytes - 1, window_groups)
     window = bytes[at..at + (groups + 1) * group_bytes]
     (size, found) = @sweep_window(window, start + 8 * at, edit bursts)
+    proof goes_on(bytes, @order, phase, at, window, size)
     at += size
     errors = errors.plus(found)
     if size < groups * group_bytes { break }
   }
 
-  Swept { size: at, errors, next: @phase() else panic("the generator only makes the pattern") }
+  next = @phase() else panic("the generator only makes the pattern")
+  proof resumes(@sent, @next, @order, next)
+  Swept { size: at, errors, next }
 }
 
-// Between windows, `sent` starts with the pattern's next `degree` rows.
 fn Sweeper.phase(self) -> Phase? { @pattern.phase_of(bits.reorder(@sent[0], @order)) }
 
 // Returns how many bytes at the start have no error at all, short of the last few groups of them.
 fn Sweeper.pass_clean_groups(edit self, bytes: [u8]) -> Size {
-  claim result <= max(bytes.size - min_bytes, 0)
+  proved require @next is not none
+  spec phase = old @next else never
+  claim result <= max(bytes.size - min_bytes, 0) and @next == phase.after(8 * result)
+  claim by_bit.errors(unpack(bytes[..result], @order), phase) == Counts {}
 
   lead_words = @pattern.prbs.degree * row_words
   clean = clean_bytes(bytes, @sent[..lead_words], @pattern)
   size = max(clean - max(8 * lead_words, min_bytes), 0).round_down(group_bytes)
+  proof prbs.seen_from_later(phase, 0, 0)
   if size > 0 {
+    spec words = words_of(bytes)
+    prove every i in 0..lead_words { words[i] == @sent[..lead_words][i] }
+    proof rule_gives_pattern(words, phase, @order, clean / 8)
+    proof right_words_have_no_errors(bytes, words, size / 8)
+    proof errors_as_laid(bytes, words, phase, @order, size / 8)
     for i in 0..lead_words { @sent[i] = bytes.load_le64(size + 8 * i) }
+    proof moves_up(words, @sent, phase, @order, size / 8)
+    @next = proof_only(phase.after(8 * size))
   }
 
   size
@@ -106,22 +150,45 @@ fn Sweeper.pass_clean_groups(edit self, bytes: [u8]) -> Size {
 
 // Once the `lead` has arrived intact, bytes are the pattern for as long as they obey its rule.
 simd fn clean_bytes(bytes: [u8], lead: [u64], pattern: Pattern) -> Size {
+  proved require lead.size == lead_size(pattern)
+  claim result <= bytes.size and result % 8 == 0
+  claim if result > 0 {
+    lead.is_prefix_of(words_of(bytes)) and follows_rule(words_of(bytes), pattern, result / 8)
+  }
+
   simd512.enable()
   lead_bytes = 8 * lead.size
   if bytes.size < lead_bytes { return 0 }
 
+  spec words = words_of(bytes)
   var wrong: u64 = 0
-  for i, word in lead { wrong |= word ^ bytes.load_le64(8 * i) }
+  for i, word in lead {
+    invariant if wrong == 0 {
+      every done in 0..i { lead[done] == words[done] }
+    }
+
+    wrong |= word ^ bytes.load_le64(8 * i)
+  }
+
   if wrong != 0 { return 0 }
 
   (tap_bytes, inversion) = (pattern.prbs.tap * row_bytes, pattern.inversion())
   var at = lead_bytes
   while at + group_bytes <= bytes.size {
+    invariant lead_bytes <= at <= bytes.size
+      and at % 8 == 0
+      and follows_rule(words, pattern, at / 8)
+
     here = bytes[at..at + group_bytes]
     far = bytes[at - lead_bytes..at - lead_bytes + group_bytes]
     near = bytes[at - tap_bytes..at - tap_bytes + group_bytes]
     var breaks: u64 = 0
     for i in 0..group_words {
+      invariant if breaks == 0 { follows_rule(words, pattern, at / 8 + i) }
+
+      prove here.load_le64(8 * i) == words[at / 8 + i]
+      prove far.load_le64(8 * i) == words[at / 8 + i - lead.size]
+      prove near.load_le64(8 * i) == words[at / 8 + i - pattern.prbs.tap * row_words]
       breaks |= here.load_le64(8 * i) ^ far.load_le64(8 * i) ^ near.load_le64(8 * i) ^ inversion
     }
 
@@ -139,16 +206,25 @@ fn Sweeper.sweep_window(
   start: Size,
   edit bursts: Bursts,
 ) -> (Size, Errors) {
-  proved require bytes.size % group_bytes == 0
-  claim result.0 <= max(bytes.size - group_bytes, 0)
+  proved require bytes.size % group_bytes == 0, @next is not none
+  spec phase = old @next else never
+  claim result.0 <= max(bytes.size - group_bytes, 0) and @next == phase.after(8 * result.0)
+  claim Counts.of(result.1) == by_bit.errors(unpack(bytes[..result.0], @order), phase)
   claim bursts.errors() == (old bursts).errors() + result.1.total()
 
   (words, usual) = (bytes.size / 8, bytes.size / 8 - group_words)
   var errors = @compare(bytes, 0, usual)
+  spec early = @sent
   _ = @compare(bytes, usual, words)
+  proof same_words_same_errors(bytes, early, bytes, @sent, usual)
   counted = max(calm_groups(@counts[..counts_from + words]) - 1, 0) * group_words
   if counted < usual { errors = @compare(bytes, 0, counted) }
 
+  spec sent = @sent
+  prove follows_rule(sent, @pattern, counted + lead_size(@pattern))
+  prove Counts.of(errors) == errors_by_bit(bytes, sent, counted)
+  proof rule_gives_pattern(sent, phase, @order, counted + lead_size(@pattern))
+  proof errors_as_laid(bytes, sent, phase, @order, counted)
   if errors.total() > 0 {
     window = sieve.Window {
       bytes,
@@ -163,61 +239,35 @@ fn Sweeper.sweep_window(
   }
 
   @sent.copy_items(counted, 0, @pattern.prbs.degree * row_words)
+  proof moves_up(sent, @sent, phase, @order, counted)
+  @next = proof_only(phase.after(64 * counted))
   (8 * counted, errors)
 }
 
 fn Sweeper.compare(edit self, bytes: [u8], from: Size, to: Size) -> Errors {
-  claim @sent[..from] == old @sent[..from]
-    and @counts[..counts_from + from] == old @counts[..counts_from + from]
+  spec lead = lead_size(old @pattern)
+  claim @next == old @next and @sent.size == old @sent.size and to + lead <= @sent.size
+  claim every i in 0..from + lead { @sent[i] == (old @sent)[i] }
+  claim @counts[..counts_from + from] == old @counts[..counts_from + from]
   claim if from == 0 {
-    are_counts(bytes, @sent, @counts[counts_from..], to)
+    follows_rule(@sent, @pattern, to + lead)
+      and Counts.of(result) == errors_by_bit(bytes, @sent, to)
+      and are_counts(bytes, @sent, @counts[counts_from..], to)
       and result.total() == @counts[counts_from..][..to].sum()
   }
 
-  compare_rows(
+  errors = compare_rows(
     bytes[8 * from..8 * to],
     @pattern,
     edit @sent[from..],
     edit @counts[counts_from + from..counts_from + to],
   )
-}
 
-// Going one bit at a time, the errors in as many of these bytes as there are words in `sent`.
-spec fn errors_by_bit(bytes: [u8], sent: [u64]) -> (Int, Int) {
-  if sent.size == 0 or bytes.size < 8 * sent.size { return (0, 0) }
-  last = sent.size - 1
-  (wanted, got) = (sent[last], bytes.load_le64(8 * last))
-  (zero_to_one, one_to_zero) = errors_by_bit(bytes, sent[..last])
-  (
-    zero_to_one + compare.rises([wanted], [got], 64),
-    one_to_zero + compare.rises([got], [wanted], 64),
-  )
-}
-
-// What population counts give for the words from `from` to `to`: the errors from 0 to 1, and all.
-spec fn errors_by_word(bytes: [u8], sent: [u64], from: Int, to: Int) -> (Int, Int) {
-  if not (0 <= from < to <= sent.size and 8 * to <= bytes.size) { return (0, 0) }
-  got = bytes.load_le64(8 * (to - 1))
-  wrong = got ^ sent[to - 1]
-  (rises, total) = errors_by_word(bytes, sent, from, to - 1)
-  (rises + (wrong & got).count_ones(), total + wrong.count_ones())
-}
-
-// They're what going a bit at a time would add.
-proof fn more_words(bytes: [u8], sent: [u64], from: Int, to: Int) {
-  require 0 <= from <= to <= sent.size, 8 * to <= bytes.size
-
-  spec before = errors_by_bit(bytes, sent[..from])
-  spec after = errors_by_bit(bytes, sent[..to])
-  claim errors_by_word(bytes, sent, from, to)
-    == (after.0 - before.0, after.0 + after.1 - before.0 - before.1)
-
-  if to > from {
-    more_words(bytes, sent, from, to - 1)
-    (wanted, got) = (sent[to - 1], bytes.load_le64(8 * (to - 1)))
-    compare.rises_by_count(wanted, got)
-    compare.rises_by_count(got, wanted)
+  proof if from == 0 {
+    same_words_same_errors(bytes[..8 * to], @sent, bytes, @sent, to)
   }
+
+  errors
 }
 
 // Whether each of the first `size` words has as many errors as its count says.
@@ -226,13 +276,6 @@ pub spec fn are_counts(bytes: [u8], sent: [u64], counts: [Count], size: Int) -> 
     and size <= sent.size
     and 8 * size <= bytes.size
     and every i in 0..size { counts[i] == (bytes.load_le64(8 * i) ^ sent[i]).count_ones() }
-}
-
-proof fn counts_add_up(bytes: [u8], sent: [u64], counts: [Count], size: Int) {
-  require are_counts(bytes, sent, counts, size)
-  claim counts[..size].sum() == errors_by_word(bytes, sent, 0, size).1
-
-  if size > 0 { counts_add_up(bytes, sent, counts, size - 1) }
 }
 
 // Compares each row with the one in `sent`, while it generates the row that's `degree` further on.
@@ -244,37 +287,39 @@ simd fn compare_rows(
 ) -> Errors {
   require bytes.size == 8 * counts.size, counts.size + max_degree * row_words <= sent.size
   require counts.size % group_words == 0
-  claim (result.zero_to_one, result.one_to_zero) == errors_by_bit(bytes, sent[..counts.size])
+  claim Counts.of(result) == errors_by_bit(bytes, sent, counts.size)
   claim are_counts(bytes, sent, counts, counts.size) and result.total() == counts.sum()
+  claim is_generated(sent, old sent, pattern, counts.size)
 
   simd512.enable()
   (degree, tap, inversion) = (pattern.prbs.degree, pattern.prbs.tap, pattern.inversion())
   (near, ahead) = ((degree - tap) * row_words, degree * row_words)
   var totals = [0; row_words], rises = [0; row_words]
   for group in 0..counts.size / group_words {
-    invariant rises.sum() == errors_by_bit(bytes, sent[..group * group_words]).0
-    invariant totals.sum() == rises.sum() + errors_by_bit(bytes, sent[..group * group_words]).1
+    invariant (rises.sum(), totals.sum()) == errors_by_word(bytes, sent, 0, group * group_words)
     invariant are_counts(bytes, sent, counts, group * group_words)
+    invariant is_generated(sent, old sent, pattern, group * group_words)
 
     for row in 0..group_words / row_words {
       invariant every k in 0..row_words {
         0 <= totals[k] <= 512 * group + 64 * row and 0 <= rises[k] <= 512 * group + 64 * row
       }
 
-      invariant rises.sum() == errors_by_bit(bytes, sent[..group * group_words + row * row_words]).0
-      invariant totals.sum()
-        == rises.sum() + errors_by_bit(bytes, sent[..group * group_words + row * row_words]).1
+      invariant (rises.sum(), totals.sum())
+        == errors_by_word(bytes, sent, 0, group * group_words + row * row_words)
       invariant are_counts(bytes, sent, counts, group * group_words + row * row_words)
+      invariant is_generated(sent, old sent, pattern, group * group_words + row * row_words)
 
       at = group * group_words + row * row_words
       count_row(bytes, sent, at, edit counts, edit totals, edit rises)
-      proof more_words(bytes, sent, at, at + row_words)
+      spec before = sent
       generate_row(edit sent, at, near, ahead, inversion)
+      proof one_more_row(bytes, old sent, before, sent, pattern, at)
     }
   }
 
   proof counts_add_up(bytes, sent, counts, counts.size)
-  proof more_words(bytes, sent, 0, counts.size)
+  proof words_count_bits(bytes, sent, counts.size)
   Errors { zero_to_one: rises.sum(), one_to_zero: totals.sum() - rises.sum() }
 }
 
@@ -312,7 +357,10 @@ inline fn count_row(
 
 inline fn generate_row(edit sent: [u64], at: Size, near: Size, ahead: Size, inversion: u64) {
   require near <= ahead, row_words <= ahead, at + ahead + row_words <= sent.size
-  claim sent[..at + row_words] == old sent[..at + row_words]
+  claim sent[..at + ahead] == old sent[..at + ahead]
+  claim every i in at..at + row_words {
+    sent[i + ahead] == ((old sent)[i] ^ (old sent)[i + near] ^ inversion)
+  }
 
   var next = [u64(0); row_words]
   for k in 0..row_words { next[k] = sent[at + k] ^ sent[at + near + k] ^ inversion }

@@ -48,6 +48,8 @@ pub type Tracker {
 }
   // Each wrong bit is scattered or in a burst, unless it's in the cluster that's still open.
   claim @bursts.errors() == @tally.wrong.total()
+  claim @sweeper.pattern == @setup.pattern and @sweeper.order == @setup.order
+  claim if @phase is some(phase) { phase.pattern == @setup.pattern }
 
 // Two spare words let 64 bits be read from anywhere in a window.
 inline fn words_for(size: Size) -> Size { size / 64 + 2 }

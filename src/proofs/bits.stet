@@ -6,6 +6,17 @@ pub proof fn reorder_keeps_count(word: u64, order: BitOrder) {
   if order is :msb_first { swap_keeps_count(word, 8) } else { reversal_keeps_count(word, 64) }
 }
 
+pub proof fn reorders_back(word: u64, reordered: u64, order: BitOrder) {
+  require reordered == reorder(word, order)
+  claim reorder(reordered, order) == word by { cases order }
+}
+
+pub proof fn reorder_keeps_places(a: u64, b: u64, order: BitOrder) {
+  claim reorder(a ^ b, order) == (reorder(a, order) ^ reorder(b, order)) by { cases order }
+  claim reorder(~a & b, order) == (~reorder(a, order) & reorder(b, order)) by { cases order }
+  claim reorder(0, order) == 0 and reorder(u64.max_value(), order) == u64.max_value()
+}
+
 // The first `count` bytes of the swapped word have as many ones as the last `count` of the word.
 proof fn swap_keeps_count(word: u64, count: Int) {
   require 0 <= count <= 8
@@ -65,6 +76,14 @@ proof fn bit_of_reordered(value: u64, order: BitOrder, at: Int) {
   claim is_one(reorder(value, order), at) == bit_in(byte_of(value, at / 8), order, at % 8) by {
     cases order
   }
+}
+
+pub proof fn loaded_word_has_bits(bytes: [u8], order: BitOrder, from: Int) {
+  require 0 <= from, from + 8 <= bytes.size
+  claim has_bits(reorder(bytes.load_le64(from), order), bytes, order, 8 * from)
+
+  loaded_word_has_bytes(bytes, from)
+  reordered_has_bits(bytes.load_le64(from), bytes, order, from)
 }
 
 proof fn reordered_has_bits(value: u64, bytes: [u8], order: BitOrder, from: Int) {

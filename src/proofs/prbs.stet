@@ -234,3 +234,13 @@ pub proof fn known_by_word(phase: Phase, at: Int, other: Phase) {
   unfold other.bits_from(0)
   unfold phase.after(at)
 }
+
+pub proof fn never_all_zeros(phase: Phase) {
+  claim phase.bits_from(0) != 0
+
+  prbs = phase.pattern.prbs
+  prove is_one(phase.word, prbs.degree)
+    == (is_one(phase.word, 0) != is_one(phase.word, prbs.degree - prbs.tap))
+  prove phase.word != u64.max_value() by { cases prbs }
+  unfold phase.bits_from(0)
+}

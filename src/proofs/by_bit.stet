@@ -1,0 +1,63 @@
+part of by_bit
+
+pub proof fn errors_in_parts(early: [Bool], late: [Bool], phase: Phase) {
+  decreases late.size
+  claim errors(early + late, phase)
+    == errors(early, phase).plus(errors(late, phase.after(early.size)))
+
+  if late.size > 0 {
+    at = late.size - 1
+    errors_in_parts(early, late[..at], phase)
+    prbs.seen_from_later(phase, early.size, at)
+    prove (early + late)[..early.size + at] == early + late[..at]
+  }
+}
+
+pub proof fn unpack_a_part(bytes: [u8], order: BitOrder, from: Int, to: Int) {
+  require 0 <= from <= to <= bytes.size
+  claim unpack(bytes[from..to], order) == unpack(bytes, order)[8 * from..8 * to]
+
+  prove every at in 0..8 * (to - from) {
+    bits.bit_at(bytes[from..to], order, at) == bits.bit_at(bytes, order, 8 * from + at)
+  }
+}
+
+// The errors up to byte `to` are those up to byte `from`, and those in between.
+pub proof fn bytes_in_parts(bytes: [u8], order: BitOrder, phase: Phase, from: Int, to: Int) {
+  require 0 <= from <= to <= bytes.size
+
+  spec (early, late) = (unpack(bytes[..from], order), unpack(bytes[from..to], order))
+  claim unpack(bytes[..to], order) == early + late
+  claim errors(unpack(bytes[..to], order), phase)
+    == errors(early, phase).plus(errors(late, phase.after(8 * from)))
+
+  unpack_a_part(bytes, order, 0, from)
+  unpack_a_part(bytes, order, from, to)
+  unpack_a_part(bytes, order, 0, to)
+  prove unpack(bytes[..to], order) == early + late
+  errors_in_parts(early, late, phase)
+}
+
+// Whether the words begin with these bits.
+pub spec fn are_packed(received: [Bool], words: [u64]) -> Bool {
+  received.size <= 64 * words.size
+    and every at in 0..received.size { received[at] == is_one(words[at / 64], at % 64) }
+}
+
+// Comparing words with the generator's is comparing their bits with the pattern.
+pub proof fn errors_in_words(received: [Bool], words: [u64], sent: [u64], phase: Phase) {
+  require are_packed(received, words),
+    phase.begins(sent, sent.size),
+    received.size <= 64 * sent.size
+  decreases received.size
+  claim errors(received, phase) == Counts {
+    zero_to_one: rises(sent, words, received.size),
+    one_to_zero: rises(words, sent, received.size),
+  }
+
+  if received.size > 0 {
+    at = received.size - 1
+    errors_in_words(received[..at], words, sent, phase)
+    prbs.bit_of_word(phase, 64 * (at / 64), at % 64)
+  }
+}
