@@ -28,6 +28,18 @@ pub spec fn unpack(bytes: [u8], order: BitOrder) -> [Bool] {
   range_list(0, 8 * bytes.size).map(at => bits.bit_at(bytes, order, at))
 }
 
+// Whether a capture has these bits from position `from` on.
+pub spec fn has_at(capture: [u8], order: BitOrder, from: Int, seen: [Bool]) -> Bool {
+  opaque
+
+  claim if seen.is_empty() { result }
+
+  seen.is_empty()
+    or (0 <= from
+      and from + seen.size <= 8 * capture.size
+      and unpack(capture, order)[from..from + seen.size] == seen)
+}
+
 pub spec fn error_in(received: Bool, sent: Bool) -> Counts {
   Counts { zero_to_one: Int(received and not sent), one_to_zero: Int(sent and not received) }
 }

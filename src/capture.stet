@@ -2,6 +2,7 @@
 import cores
 import io
 import system
+import ./bits { BitOrder }
 import ./scout { Scout, Stretch }
 import ./tracker { Setup, Tracker }
 
@@ -127,12 +128,22 @@ data Segment { from: Size, to: Size }
 type Scouted { stretches: List<Stretch>, to: Size }
   claim every stretch in @stretches { stretch.end() < 8 * @to }
 
+spec fn Scouted.is_from(self, capture: [u8], order: BitOrder) -> Bool {
+  every stretch in @stretches { stretch.is_from(capture, order) }
+}
+
 fn scout_segment(file: io.File, segment: Segment, setup: Setup, cuts: Cuts) -> Scouted {
   claim if succeeds { result.to == segment.to }
+  claim every contents: List<u8> {
+    if succeeds and io.holds(file.name, contents) { result.is_from(contents, setup.order) }
+  }
 
   var explorer = Scout.new(setup, segment.from), buffer = List.filled(cuts.piece_bytes, u8(0))
   while segment.to - explorer.at >= scout.min_feed_bytes {
-    invariant explorer.is_within(segment.to)
+    invariant explorer.is_within(segment.to) and explorer.setup == setup
+    invariant every contents: List<u8> {
+      if io.holds(file.name, contents) { explorer.has_read(contents) }
+    }
 
     edit piece = buffer[..min(segment.to - explorer.at, buffer.size)]
     read_all(file, explorer.at, edit piece)
@@ -173,5 +184,11 @@ fn Follower.read_up_to(edit self, file: io.File, stop: Size) {
 
 // Like a Reader, it fails if the file has become shorter.
 fn read_all(file: io.File, at: Size, edit into: [u8]) {
+  claim every contents: List<u8> {
+    if succeeds and io.holds(file.name, contents) and into.size > 0 {
+      appears_at(contents, into, at)
+    }
+  }
+
   if file.read_at(at, edit into) < into.size { fail file.error(:busy) }
 }

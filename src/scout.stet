@@ -2,8 +2,9 @@
 //
 // A scout decides nothing. It guesses the alignment from a single word, and the tracker only takes
 // a stretch if it gets there with that same alignment.
-import ./bits
+import ./bits { BitOrder }
 import ./bursts { Bursts }
+import ./by_bit { Counts, unpack }
 import ./compare { Errors }
 import ./diagnosis
 import ./prbs { Phase }
@@ -22,17 +23,24 @@ pub type Stretch {
   pub readonly phase: Phase,
   pub readonly swept: Swept,
   pub readonly bursts: Bursts,
+  pub readonly seen: ProofOnly<List<Bool>> = proof_only([]),  // The bits that were swept.
 }
+  claim @seen.size == 8 * @swept.size and Counts.of(@swept.errors) == by_bit.errors(@seen, @phase)
   claim @bursts.errors() == @swept.errors.total()
   claim @swept.next == @phase.after(8 * @swept.size)
 
 // The bit after its last.
 pub spec fn Stretch.end(self) -> Int { @start + 8 * @swept.size }
 
+// Whether it was swept from this capture, and from the place that it says.
+pub spec fn Stretch.is_from(self, capture: [u8], order: BitOrder) -> Bool {
+  by_bit.has_at(capture, order, @start, @seen)
+}
+
 type State = searching | settling | sweeping(Stretch)
 
 pub type Scout {
-  setup: Setup,
+  pub readonly setup: Setup,
   sweeper: Sweeper,
   pub readonly at: Size,  // The next byte of the capture that it needs.
   state: State = :searching,
@@ -42,6 +50,7 @@ pub type Scout {
     stretch.end() == 8 * @at and stretch.phase.pattern == @setup.pattern
   }
   claim @sweeper.pattern == @setup.pattern and @sweeper.order == @setup.order
+  claim every method { @setup == old @setup }
 
 // No stretch that it has found gets as far as this byte of the capture.
 pub spec fn Scout.is_within(self, end: Int) -> Bool {
@@ -49,7 +58,13 @@ pub spec fn Scout.is_within(self, end: Int) -> Bool {
     and if @state is :sweeping(stretch) { stretch.end() < 8 * end }
 }
 
+pub spec fn Scout.has_read(self, capture: [u8]) -> Bool {
+  (every stretch in @stretches { stretch.is_from(capture, @setup.order) })
+    and if @state is :sweeping(stretch) { stretch.is_from(capture, @setup.order) }
+}
+
 pub fn Scout.new(setup: Setup, at: Size) -> Scout {
+  claim result.setup == setup and every capture: List<u8> { result.has_read(capture) }
   claim result.at == at and every end: Size { result.is_within(end) }
 
   Scout { setup, sweeper: Sweeper.new(setup.pattern, setup.order), at }
@@ -64,10 +79,18 @@ pub fn Scout.feed(edit self, bytes: [u8]) {
     if (old self).is_within(end) and old @at + bytes.size <= end { @is_within(end) }
   }
 
+  claim every capture: List<u8> {
+    if (old self).has_read(capture) and appears_at(capture, bytes, old @at) { @has_read(capture) }
+  }
+
   origin = @at
   while bytes.size - (@at - origin) >= min_feed_bytes {
     invariant every end: Size {
       if (old self).is_within(end) and origin + bytes.size <= end { @is_within(end) }
+    }
+
+    invariant @setup == old @setup and every capture: List<u8> {
+      if (old self).has_read(capture) and appears_at(capture, bytes, origin) { @has_read(capture) }
     }
 
     rest = bytes[@at - origin..]
@@ -79,7 +102,7 @@ pub fn Scout.feed(edit self, bytes: [u8]) {
 fn Scout.search(edit self, bytes: [u8]) {
   proved require @state is not :sweeping(_)
   claim @stretches == old @stretches and @at >= old @at
-  claim if @state is :sweeping(_) { @at < old @at + bytes.size }
+  claim if @state is :sweeping(stretch) { @at < old @at + bytes.size and stretch.seen.is_empty() }
 
   for row in bytes.chunks(row_bytes) {
     invariant @at + _rest.remaining().sum(left => left.size) == old @at + bytes.size
@@ -104,9 +127,26 @@ fn Scout.search(edit self, bytes: [u8]) {
 }
 
 fn Scout.sweep(edit self, bytes: [u8]) {
+  claim every capture: List<u8> {
+    if (old self).has_read(capture) and appears_at(capture, bytes, old @at) { @has_read(capture) }
+  }
+
   if edit @state is :sweeping(stretch) {
     more = @sweeper.sweep(bytes, stretch.swept.next, 8 * @at, edit stretch.bursts)
     proof prbs.seen_from_later(stretch.phase, 8 * stretch.swept.size, 8 * more.size)
+    spec (early, late) = (stretch.seen, unpack(bytes[..more.size], @setup.order))
+    proof by_bit.errors_in_parts(early, late, stretch.phase)
+    prove every capture: List<u8> {
+      if by_bit.has_at(capture, @setup.order, stretch.start, early)
+          and appears_at(capture, bytes, @at) {
+        by_bit.has_at(capture, @setup.order, stretch.start, early + late)
+      }
+    } by {
+      by_bit.bytes_have_bits(capture, @setup.order, @at, bytes[..more.size], 0, late.size)
+      by_bit.has_both(capture, @setup.order, stretch.start, early, late)
+    }
+
+    stretch.seen = proof_only(early + late)
     stretch.swept = Swept {
       size: stretch.swept.size + more.size,
       errors: stretch.swept.errors.plus(more.errors),
@@ -130,6 +170,12 @@ fn Scout.end_stretch(edit self) {
 }
 
 pub fn Scout.finish(take self) -> List<Stretch> {
+  claim every capture: List<u8> {
+    if @has_read(capture) {
+      every stretch in result { stretch.is_from(capture, @setup.order) }
+    }
+  }
+
   @end_stretch()
   take @stretches
 }

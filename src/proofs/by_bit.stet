@@ -38,6 +38,32 @@ pub proof fn bytes_in_parts(bytes: [u8], order: BitOrder, phase: Phase, from: In
   errors_in_parts(early, late, phase)
 }
 
+pub proof fn bytes_have_bits(
+  capture: [u8],
+  order: BitOrder,
+  at: Int,
+  bytes: [u8],
+  from: Int,
+  to: Int,
+) {
+  require appears_at(capture, bytes, at), 0 <= from <= to <= 8 * bytes.size
+  claim has_at(capture, order, 8 * at + from, unpack(bytes, order)[from..to])
+
+  prove bytes == capture[at..at + bytes.size]
+
+  unpack_a_part(capture, order, at, at + bytes.size)
+  unfold has_at(capture, order, 8 * at + from, unpack(bytes, order)[from..to])
+}
+
+pub proof fn has_both(capture: [u8], order: BitOrder, from: Int, early: [Bool], late: [Bool]) {
+  require has_at(capture, order, from, early), has_at(capture, order, from + early.size, late)
+  claim has_at(capture, order, from, early + late)
+
+  unfold has_at(capture, order, from, early)
+  unfold has_at(capture, order, from + early.size, late)
+  unfold has_at(capture, order, from, early + late)
+}
+
 // Whether the words begin with these bits.
 pub spec fn are_packed(received: [Bool], words: [u64]) -> Bool {
   received.size <= 64 * words.size
