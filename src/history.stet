@@ -7,6 +7,18 @@ pub data Found { at: Size, phase: Phase }
 
 pub type Event = slipped(at: Size, slip: Slip) | lost(at: Size) | found_again(Found)
 
+pub spec fn Event.at(self) -> Int {
+  match self {
+    :slipped(at, _) | :lost(at) => at
+    :found_again(found) => found.at
+  }
+}
+
+// The first bit after any that it added.
+pub spec fn Event.end(self) -> Int {
+  if self is :slipped(at, :added(count)) { at + count } else { @at() }
+}
+
 pub type History {
   max_listed: Size,
   pub readonly first_lock: Found? = none,
@@ -16,28 +28,59 @@ pub type History {
   pub readonly bits_added: Size = 0,
   pub readonly bits_dropped: Size = 0,
   pub readonly losses: Size = 0,
+  // The first lock and then each event, whether it's listed or not.
+  pub readonly changes: ProofOnly<List<Event>> = proof_only([]),
 }
+  // The report gives the earliest changes, and counts every slip and loss.
+  claim match @first_lock {
+    none => @changes.is_empty() and @listed.is_empty() and @unlisted == 0
+    some(found) => @changes.first() == :found_again(found)
+      and @listed == @changes[1..].first_items(@max_listed)
+      and 1 + @listed.size + @unlisted == @changes.size
+  }
+  claim @slips == @changes.count(event => event is :slipped(_, _))
+  claim @losses == @changes.count(event => event is :lost(_))
 
 pub fn History.new(max_listed: Size) -> History { History { max_listed } }
 
 pub fn History.add_lock(edit self, found: Found) {
-  if @first_lock is none { @first_lock = found } else { @list(:found_again(found)) }
+  claim @changes == old @changes + [:found_again(found)]
+
+  if @first_lock is not none { return @add(:found_again(found)) }
+  @first_lock = found
+  @changes = proof_only([:found_again(found)])
 }
 
 pub fn History.add_slip(edit self, at: Size, slip: Slip) {
-  @slips += 1
-  @bits_added += slip.added_bits()
-  @bits_dropped += slip.dropped_bits()
-  @list(:slipped(at, slip))
+  proved require @first_lock is not none
+  claim @changes == old @changes + [:slipped(at, slip)]
+
+  @add(:slipped(at, slip))
 }
 
 pub fn History.add_loss(edit self, at: Size) {
-  @losses += 1
-  @list(:lost(at))
+  proved require @first_lock is not none
+  claim @changes == old @changes + [:lost(at)]
+
+  @add(:lost(at))
 }
 
-fn History.list(edit self, event: Event) {
+fn History.add(edit self, event: Event) {
+  proved require @first_lock is not none
+  claim @changes == old @changes + [event]
+
+  match event {
+    :slipped(_, slip) => {
+      @slips += 1
+      @bits_added += slip.added_bits()
+      @bits_dropped += slip.dropped_bits()
+    }
+    :lost(_) => @losses += 1
+    :found_again(_) => {}
+  }
+
   if @listed.size < @max_listed { @listed.push(event) } else { @unlisted += 1 }
+  @changes = proof_only(@changes + [event])
 }
 
 test "events that aren't listed are still counted" {

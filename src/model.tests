@@ -86,10 +86,18 @@ fn run(bytes: [u8], setup: Setup) -> Model {
   model
 }
 
+// A History has no `==`, since it has a field that only proofs can read.
+pub fn expect_same_history(a: History, b: History) {
+  expect (a.first_lock, a.listed, a.unlisted) == (b.first_lock, b.listed, b.unlisted)
+  expect (a.slips, a.bits_added, a.bits_dropped, a.losses)
+    == (b.slips, b.bits_added, b.bits_dropped, b.losses)
+}
+
 // Expects a tracker that has been through these bytes to agree with the model in everything.
 pub fn expect_account(tracked: Tracker, bytes: [u8]) {
   model = run(bytes, tracked.setup)
-  expect (tracked.tally, tracked.history) == (model.tally, model.history)
+  expect tracked.tally == model.tally
+  expect_same_history(tracked.history, model.history)
 
   rule = tracked.setup.burst_rule
   wanted: List<Cluster> =

@@ -1,10 +1,12 @@
 // Follows the pattern through a capture, a window of bits at a time, and accounts for each bit.
 import ./bits { BitOrder }
 import ./bursts { Bursts }
+import ./by_bit { unpack }
 import ./compare { block_bits, block_words, soaring_errors }
 import ./diagnosis
 import ./history { Found, History }
 import ./prbs { Pattern, Phase }
+import ./replay { Account }
 import ./scout { Stretch }
 import ./search
 import ./sweep { Sweeper, Swept }
@@ -45,16 +47,37 @@ pub type Tracker {
   received: List<u64>,
   sent: List<u64>,
   sweeper: Sweeper,
+  // The bits that it has been given. Those after the tally's will be given again.
+  capture: ProofOnly<List<Bool>> = proof_only([]),
 }
+  // The tally is a bit-by-bit comparison of the bits so far, at the alignments in the history.
+  claim @tally.received <= @capture.size
+    and Account.of(@tally) == replay.account(@capture[..@tally.received], @history.changes)
+  claim @phase == replay.phase_at(@history.changes, @tally.received)
+  claim replay.is_settled(@history.changes, @tally.received)
+  claim @tally.received >= @setup.skip or @history.changes.is_empty()
   // Each wrong bit is scattered or in a burst, unless it's in the cluster that's still open.
   claim @bursts.errors() == @tally.wrong.total()
   claim @sweeper.pattern == @setup.pattern and @sweeper.order == @setup.order
   claim if @phase is some(phase) { phase.pattern == @setup.pattern }
+  claim every method { @setup == old @setup }
+
+// The bits that are in the tally.
+pub spec fn Tracker.seen(self) -> [Bool] { @capture[..@tally.received] }
+
+// Whether the next `size` bits are in the window.
+spec fn Tracker.has_loaded(self, size: Int) -> Bool {
+  0 <= size
+    and @tally.received + size <= @capture.size
+    and by_bit.are_packed(@capture[@tally.received..@tally.received + size], @received)
+}
 
 // Two spare words let 64 bits be read from anywhere in a window.
 inline fn words_for(size: Size) -> Size { size / 64 + 2 }
 
 pub fn Tracker.new(setup: Setup) -> Tracker {
+  claim result.setup == setup and result.tally.received == 0 and result.bursts.is_closed()
+
   Tracker {
     setup,
     tally: Tally.new(),
@@ -85,11 +108,28 @@ pub fn Tracker.feed(edit self, bytes: [u8], is_last: Bool, stop: Size? = none) -
     @bursts.is_closed()
   }
 
+  // It takes the bits in order, from the first that it hasn't had.
+  claim @seen()
+    == (old self).seen()
+      + unpack(bytes, @setup.order)[
+        old @tally.received % 8..@tally.received - old @tally.received / 8 * 8
+      ]
+
   origin = @tally.received / 8 * 8
   end = min(stop else bytes.size, bytes.size)
+  spec (first, fed) = (@tally.received, unpack(bytes, @setup.order))
+  spec capture = @seen() + fed[first % 8..]
+  prove capture[..first] == @seen()
+  @capture = proof_only(capture)
   loop {
+    invariant @capture == capture and @setup == old @setup
+    invariant first <= @tally.received <= origin + 8 * bytes.size
+
     if @is_sweeping and @tally.received % 8 == 0 and @tally.received - origin < 8 * end {
-      @sweep(bytes[(@tally.received - origin) / 8..min(end + sweep.group_bytes, bytes.size)])
+      (from, to) = ((@tally.received - origin) / 8, min(end + sweep.group_bytes, bytes.size))
+      proof by_bit.unpack_a_part(bytes, @setup.order, from, to)
+      prove capture[@tally.received..origin + 8 * to] == fed[8 * from..8 * to]
+      @sweep(bytes[from..to])
     }
 
     at = @tally.received - origin
@@ -101,6 +141,8 @@ pub fn Tracker.feed(edit self, bytes: [u8], is_last: Bool, stop: Size? = none) -
 
     size = min(left, @window_bits)
     bits.load(bytes[at / 8..], at % 8, @setup.order, edit @received[..words_for(size)])
+    proof by_bit.loaded_words_are_packed(bytes, @setup.order, at, size, @received)
+    prove capture[@tally.received..@tally.received + size] == fed[at..at + size]
     @step(size, min(size, 8 * end - at), is_last and size == left)
   }
 }
@@ -108,13 +150,21 @@ pub fn Tracker.feed(edit self, bytes: [u8], is_last: Bool, stop: Size? = none) -
 // Takes a scout's word for the bits that come next, if they're what it saw. If not, they'll have to
 // be fed.
 pub fn Tracker.pass_over(edit self, stretch: Stretch) {
-  claim @tally.received == old @tally.received
-    or (old @tally.received == stretch.start and @tally.received == stretch.end())
-  claim @bursts == old @bursts or @tally.received == stretch.end()
+  claim (@tally.received == old @tally.received
+      and @seen() == (old self).seen()
+      and @bursts == old @bursts)
+    or (old @tally.received == stretch.start
+      and @tally.received == stretch.end()
+      and @seen() == (old self).seen() + stretch.seen)
 
   if @tally.received != stretch.start or @phase != stretch.phase { return }
   if @bursts.reaches(stretch.start + 64) { return }
 
+  spec capture = @seen() + stretch.seen
+  prove capture[..stretch.start] == @seen()
+    and capture[stretch.start..stretch.end()] == stretch.seen
+  proof replay.stays_aligned(capture, @history.changes, stretch.start, stretch.end(), stretch.phase)
+  @capture = proof_only(capture)
   @bursts.append(stretch.bursts)
   @tally.add_compared(8 * stretch.swept.size, stretch.swept.errors)
   @phase = stretch.swept.next
@@ -125,11 +175,13 @@ pub fn Tracker.pass_over(edit self, stretch: Stretch) {
 // `is_end` says that no more follow them.
 fn Tracker.step(edit self, size: Size, wanted: Size, is_end: Bool) {
   require wanted <= size
+  proved require @has_loaded(size)
   claim old @tally.received <= @tally.received <= old @tally.received + size
+  claim @capture == old @capture
 
   @is_sweeping = false
   if @tally.received < @setup.skip {
-    @tally.add_unaligned(min(size, @setup.skip - @tally.received))
+    @leave_unaligned(min(size, @setup.skip - @tally.received))
   } else if @phase is some(phase) {
     @follow(phase, size, wanted)
   } else {
@@ -137,12 +189,28 @@ fn Tracker.step(edit self, size: Size, wanted: Size, is_end: Bool) {
   }
 }
 
+fn Tracker.leave_unaligned(edit self, size: Size) {
+  proved require @phase is none and @tally.received + size <= @capture.size
+  claim @tally.received == old @tally.received + size
+    and @capture == old @capture
+    and @phase is none
+
+  proof replay.stays_unaligned(@capture, @history.changes, @tally.received, @tally.received + size)
+  @tally.add_unaligned(size)
+}
+
 fn Tracker.hunt(edit self, size: Size, is_end: Bool) {
+  proved require @phase is none
+    and @setup.skip <= @tally.received
+    and @tally.received + size <= @capture.size
+  claim old @tally.received <= @tally.received <= old @tally.received + size
+  claim @capture == old @capture
+
   after_loss = @history.losses > 0
   lock = search.find_lock(@received[..size / 64], @setup.pattern, is_end, after_loss) else {
     // A later lock may still reach back into the end of this window.
     kept_words = block_words + search.look_back_words
-    @tally.add_unaligned(if is_end { size } else { 64 * (size / 64 - kept_words) })
+    @leave_unaligned(if is_end { size } else { 64 * (size / 64 - kept_words) })
     @window_bits = min(2 * @window_bits, max_window_bits)
     return
   }
@@ -151,13 +219,20 @@ fn Tracker.hunt(edit self, size: Size, is_end: Bool) {
   is_prompt = @tally.received == @setup.skip and lock.start < 64
   start = if is_prompt { 0 } else { lock.start }
   phase = lock.phase.moved_by(start - lock.start)
-  @tally.add_unaligned(start)
+  @leave_unaligned(start)
+  found = Found { at: @tally.received, phase }
+  proof replay.change_leaves_past(@seen(), @history.changes, :found_again(found))
+  proof prbs.seen_from_later(phase, 0, 0)
   @phase = phase
-  @history.add_lock(Found { at: @tally.received, phase })
+  @history.add_lock(found)
   @window_bits = min_window_bits
 }
 
 fn Tracker.follow(edit self, phase: Phase, size: Size, wanted: Size) {
+  proved require @phase == phase and @has_loaded(size) and wanted <= size
+  claim old @tally.received <= @tally.received <= old @tally.received + size
+  claim @capture == old @capture
+
   phase.fill(edit @sent)
   if @calm_bits > 0 { return @count_calm(min(@calm_bits, wanted)) }
 
@@ -173,15 +248,19 @@ fn Tracker.follow(edit self, phase: Phase, size: Size, wanted: Size) {
   }
 
   finding = diagnosis.diagnose(@received[..@sent.size], @sent, size)
-  @count(finding.aligned_bits)
+  aligned = finding.aligned_bits
+  @count(aligned)
   match finding.outcome {
-    :steady => @resume_at(finding.aligned_bits)
+    :steady => {}
     :slip(slip) => {
+      proof replay.slips(@capture, @history.changes, @tally.received, slip, phase.after(aligned))
+      proof prbs.seen_from_later(phase, aligned, slip.dropped_bits())
+      @phase = phase_within(@sent, phase, aligned + slip.dropped_bits())
       @history.add_slip(@tally.received, slip)
       @tally.add_unaligned(slip.added_bits())
-      @resume_at(finding.aligned_bits + slip.dropped_bits())
     }
     :lost => {
+      proof replay.change_leaves_past(@seen(), @history.changes, :lost(@tally.received))
       @history.add_loss(@tally.received)
       @phase = none
     }
@@ -189,17 +268,26 @@ fn Tracker.follow(edit self, phase: Phase, size: Size, wanted: Size) {
 }
 
 fn Tracker.count_calm(edit self, size: Size) {
+  proved require @can_count(size)
+  claim @tally.received == old @tally.received + size and @capture == old @capture
+
   @count(size)
-  @resume_at(size)
   @calm_bits -= size
 }
 
 fn Tracker.sweep(edit self, bytes: [u8]) {
+  proved require @tally.received + 8 * bytes.size <= @capture.size
+  proved require @capture[@tally.received..@tally.received + 8 * bytes.size]
+    == unpack(bytes, @setup.order)
   claim old @tally.received <= @tally.received <= old @tally.received + 8 * bytes.size
+  claim @capture == old @capture
 
   phase = @phase else panic("only aligned bits are calm")
   start = @tally.received
   swept = @sweeper.sweep(bytes, phase, start, edit @bursts)
+  proof by_bit.unpack_a_part(bytes, @setup.order, 0, swept.size)
+  prove @capture[start..start + 8 * swept.size] == unpack(bytes[..swept.size], @setup.order)
+  proof replay.stays_aligned(@capture, @history.changes, start, start + 8 * swept.size, phase)
   @tally.add_compared(8 * swept.size, swept.errors)
   @phase = swept.next
   @calm_bits = calm_bits_after(swept, @calm_bits)
@@ -215,18 +303,38 @@ fn calm_bits_after(swept: Swept, calm_bits: Size) -> Size {
   if left >= 0 { left } else { left.floor_mod(block_bits) }
 }
 
-// Compares the first `size` bits of the window with the pattern.
-fn Tracker.count(edit self, size: Size) {
-  received = @received[..@sent.size]
-  errors = compare.count_errors(received, @sent, size)
-  if errors.total() > 0 { @bursts.scan(received, @sent, size, @tally.received) }
-  @tally.add_compared(size, errors)
+// Whether the window has the next `size` bits, and the pattern that they're lined up with.
+spec fn Tracker.can_count(self, size: Int) -> Bool {
+  @has_loaded(size) and @phase is some(phase) and phase.begins(@sent, @sent.size)
 }
 
-// Expects the next bit of the capture to be bit `at` of the window's pattern.
-fn Tracker.resume_at(edit self, at: Size) {
-  @phase = @setup.pattern.phase_of(bits.word_at(@sent, at))
-    else panic("the generator only makes words of the pattern")
+// Compares the first `size` bits of the window with the pattern, and moves on past them.
+fn Tracker.count(edit self, size: Size) {
+  proved require @can_count(size)
+  claim @tally.received == old @tally.received + size and @phase == replay.later(old @phase, size)
+  claim @capture == old @capture and @sent == old @sent
+
+  phase = @phase else panic("only aligned bits are counted")
+  received = @received[..@sent.size]
+  errors = compare.count_errors(received, @sent, size)
+  spec (from, to) = (@tally.received, @tally.received + size)
+  proof by_bit.errors_in_words(@capture[from..to], received, @sent, phase)
+  proof replay.stays_aligned(@capture, @history.changes, from, to, phase)
+  if errors.total() > 0 { @bursts.scan(received, @sent, size, @tally.received) }
+  @tally.add_compared(size, errors)
+  @phase = phase_within(@sent, phase, size)
+}
+
+// The phase at bit `at` of the words that were generated from `phase`. It's quicker than a jump.
+fn phase_within(sent: [u64], phase: Phase, at: Size) -> Phase {
+  proved require phase.begins(sent, sent.size)
+  claim result == phase.after(at)
+
+  word = bits.word_at(sent, at)
+  found = phase.pattern.phase_of(word) else panic("the generator only makes words of the pattern")
+  proof prbs.word_within(phase, sent, at, word)
+  proof prbs.known_by_word(phase, at, found)
+  found
 }
 
 pub fn Tracker.evidence(self) -> Evidence {

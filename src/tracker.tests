@@ -463,7 +463,8 @@ test "the results don't depend on how the input is cut up" (pattern: Pattern, se
   received = troubled_capture(pattern, edit rng)
   setup = Setup { pattern, max_listed: 100_000 }
   (whole, pieces) = (track(received, setup), track(received, setup, rng.between(1, 100)))
-  expect (whole.tally, whole.history, whole.bursts) == (pieces.tally, pieces.history, pieces.bursts)
+  expect (whole.tally, whole.bursts) == (pieces.tally, pieces.bursts)
+  model.expect_same_history(whole.history, pieces.history)
 }
 
 test "a troubled capture gets the plain model's account" (pattern: Pattern, seed: u32) {

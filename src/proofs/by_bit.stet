@@ -70,6 +70,31 @@ pub spec fn are_packed(received: [Bool], words: [u64]) -> Bool {
     and every at in 0..received.size { received[at] == is_one(words[at / 64], at % 64) }
 }
 
+pub proof fn loaded_words_are_packed(
+  bytes: [u8],
+  order: BitOrder,
+  from: Int,
+  size: Int,
+  words: [u64],
+) {
+  require from >= 0, size >= 0, from + size <= 8 * bytes.size, size / 64 < words.size
+  require every i in 0..size / 64 + 1 {
+    bits.has_bits(words[i], bytes[from / 8..], order, 64 * i + from % 8)
+  }
+
+  claim are_packed(unpack(bytes, order)[from..from + size], words)
+
+  prove every at in 0..size {
+    unpack(bytes, order)[from + at] == is_one(words[at / 64], at % 64)
+  } by {
+    prove bits.has_bits(words[at / 64], bytes[from / 8..], order, 64 * (at / 64) + from % 8)
+    unfold bits.has_bits(words[at / 64], bytes[from / 8..], order, 64 * (at / 64) + from % 8)
+    prove is_one(words[at / 64], at % 64) == bits.bit_at(bytes[from / 8..], order, at + from % 8)
+    unpack_a_part(bytes, order, from / 8, bytes.size)
+    prove unpack(bytes[from / 8..], order)[at + from % 8] == unpack(bytes, order)[from + at]
+  }
+}
+
 // Comparing words with the generator's is comparing their bits with the pattern.
 pub proof fn errors_in_words(received: [Bool], words: [u64], sent: [u64], phase: Phase) {
   require are_packed(received, words),

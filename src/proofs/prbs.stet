@@ -244,3 +244,20 @@ pub proof fn never_all_zeros(phase: Phase) {
   prove phase.word != u64.max_value() by { cases prbs }
   unfold phase.bits_from(0)
 }
+
+// A word with the bits that the generator put from bit `from` on is the pattern's word there.
+pub proof fn word_within(phase: Phase, words: [u64], from: Int, word: u64) {
+  require phase.begins(words, words.size), 0 <= from, from / 64 + 1 < words.size
+  require every at in 0..64 {
+    is_one(word, at) == is_one(words[(from + at) / 64], (from + at) % 64)
+  }
+
+  claim word == phase.bits_from(from)
+
+  prove every at in 0..64 { is_one(word, at) == is_one(phase.bits_from(from), at) } by {
+    bit_of_word(phase, 64 * ((from + at) / 64), (from + at) % 64)
+    bit_of_word(phase, from, at)
+  }
+
+  compare.same_bits(word, phase.bits_from(from))
+}
