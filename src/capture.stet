@@ -23,18 +23,21 @@ pub fn track(path: Path?, setup: Setup, cuts: Cuts = Cuts {}) -> Tracker {
     result.bursts.scattered_errors + result.bursts.errors_in_bursts == result.tally.wrong.total()
   }
 
-  // Whatever its size, a file that doesn't change meanwhile ends with exactly its bits counted.
+  // Whatever its size, a file that doesn't change meanwhile has each of its bits counted once, just
+  // as a bit-by-bit comparison would at the reported alignments.
   claim never uses files except [files.read]
   claim every contents: List<u8> {
     if succeeds and path is some(named) and io.holds(named.display(), contents) {
-      result.tally.received == 8 * contents.size
+      result.accounts_for(contents)
     }
   }
+
+  claim if succeeds { result.setup == setup }
 
   reader = io.reader_or_stdin(path)
   if reader.size() is some(size) and size > cuts.segment_bytes {
     opened = if path is some(named) { some(io.open(named)) } else { io.open_stdin() }
-    if opened is some(file) { return track_file(file, file.size(), setup, cuts) }
+    if opened is some(file) { return track_file(file, setup, cuts) }
   }
 
   if path is none and reader.size() is none { return track_pipe(reader.name, setup) }
@@ -46,29 +49,74 @@ spec fn piped() -> Int {
   Stdin.read_into.calls.sum(call => if call.result is some(:ok(size)) { size } else { 0 })
 }
 
+// Whether each read of the pipe gave the next of these bytes, and only the last gave none.
+spec fn pipe_holds(contents: [u8]) -> Bool {
+  every read_pipe(_, at, into) returned size {
+    size <= into.size
+      and appears_at(contents, into[..size], at)
+      and (size > 0 or at == contents.size)
+  }
+}
+
+// Reads what the pipe has after its first `at` bytes, and returns how many that was, or 0 at its
+// end.
+fn read_pipe(name: Str, _at: ProofOnly<Int>, edit into: [u8]) -> Size {
+  claim if succeeds { result == piped() and result <= into.size }
+  claim if succeeds and result == 0 { last Stdin.read_into returned :closed }
+
+  match Stdin.read_into(edit into) {
+    :ok(size) => size
+    :closed => 0
+    :failed(reason) => fail io.Error { path: name, reason }
+    :canceled => fail io.Error { path: name, reason: :canceled }
+    :timed_out => fail io.Error { path: name, reason: :busy }
+    :malformed => fail io.Error { path: name, reason: :other }
+  }
+}
+
 // A Reader takes 64 KB at a time. Emptying the pipe in one read leaves its writer room to go on
 // while the bytes are checked.
 fn track_pipe(name: Str, setup: Setup) -> Tracker {
-  claim if succeeds { result.bursts.is_closed() }
+  claim if succeeds { result.setup == setup and result.bursts.is_closed() }
   claim if succeeds {
     last Stdin.read_into returned :closed and result.tally.received == 8 * piped()
+  }
+
+  claim before read_pipe(_, at, _) { at == piped() }
+  claim every contents: List<u8> {
+    if succeeds and pipe_holds(contents) { result.accounts_for(contents) }
   }
 
   // The bytes that a feed leaves are kept just before the place where the next are read.
   var tracked = Tracker.new(setup), buffer = List.filled(fresh_at + pipe_bytes, u8(0)), kept = 0
   loop {
     invariant tracked.tally.received / 8 + kept == piped() and tracked.tally.received <= 8 * piped()
+    invariant tracked.setup == setup
+      and 0 <= kept <= fresh_at
+      and buffer.size == fresh_at + pipe_bytes
+    invariant every contents: List<u8> {
+      if pipe_holds(contents) {
+        tracked.has_read(contents)
+          and appears_at(contents, buffer[fresh_at - kept..fresh_at], tracked.tally.received / 8)
+      }
+    }
 
-    size = match Stdin.read_into(edit buffer[fresh_at..]) {
-      :ok(size) => size
-      :closed => 0
-      :failed(reason) => fail io.Error { path: name, reason }
-      :canceled => fail io.Error { path: name, reason: :canceled }
-      :timed_out => fail io.Error { path: name, reason: :busy }
-      :malformed => fail io.Error { path: name, reason: :other }
+    size = read_pipe(name, proof_only(tracked.tally.received / 8 + kept), edit buffer[fresh_at..])
+    spec (before, fed) = (tracked, buffer[fresh_at - kept..fresh_at + size])
+    prove every contents: List<u8> {
+      if pipe_holds(contents) { appears_at(contents, fed, before.tally.received / 8) }
     }
 
     kept += size - tracked.feed(buffer[fresh_at - kept..fresh_at + size], size == 0)
+    prove every contents: List<u8> {
+      if pipe_holds(contents) {
+        tracked.has_read(contents) and (size > 0 or tracked.accounts_for(contents))
+      }
+    } by {
+      tracker.reads_on(before, tracked, fed, contents)
+      if size == 0 { tracker.has_read_it_all(tracked, contents) }
+    }
+
     if size == 0 { return tracked }
     buffer.copy_items(fresh_at + size - kept, fresh_at - kept, kept)
   }
@@ -76,32 +124,47 @@ fn track_pipe(name: Str, setup: Setup) -> Tracker {
 
 fn track_in_order(take reader: io.Reader, setup: Setup) -> Tracker {
   proved require reader.position() == 0 and reader.end == system.no_limit
-  claim if succeeds { result.bursts.is_closed() }
+  claim if succeeds { result.setup == setup and result.bursts.is_closed() }
   claim every contents: List<u8> {
-    if succeeds and io.holds(reader.name, contents) { result.tally.received == 8 * contents.size }
+    if succeeds and io.holds(reader.name, contents) { result.accounts_for(contents) }
   }
 
   spec name = reader.name
   var tracked = Tracker.new(setup)
   loop {
     invariant reader.name == name and reader.end == system.no_limit
-    invariant tracked.tally.received / 8 == reader.position()
+    invariant tracked.tally.received / 8 == reader.position() and tracked.setup == setup
     invariant every contents: List<u8> {
-      if io.holds(name, contents) { reader.position() <= contents.size }
+      if io.holds(name, contents) {
+        reader.position() <= contents.size and tracked.has_read(contents)
+      }
     }
 
     is_last = reader.fill(tracker.min_feed_bytes) < tracker.min_feed_bytes
-    reader.skip(tracked.feed(reader.buffered(), is_last))
+    spec before = tracked
+    done = tracked.feed(reader.buffered(), is_last)
+    prove every contents: List<u8> {
+      if io.holds(name, contents) {
+        tracked.has_read(contents) and (not is_last or tracked.accounts_for(contents))
+      }
+    } by {
+      tracker.reads_on(before, tracked, reader.buffered(), contents)
+      if is_last { tracker.has_read_it_all(tracked, contents) }
+    }
+
+    reader.skip(done)
     if is_last { return tracked }
   }
 }
 
 // The tracker reads only what lies between the scouts' stretches.
-fn track_file(file: io.File, size: Size, setup: Setup, cuts: Cuts) -> Tracker {
-  claim if succeeds {
-    result.tally.received == 8 * size and result.bursts.is_closed()
+fn track_file(file: io.File, setup: Setup, cuts: Cuts) -> Tracker {
+  claim if succeeds { result.setup == setup and result.bursts.is_closed() }
+  claim every contents: List<u8> {
+    if succeeds and io.holds(file.name, contents) { result.accounts_for(contents) }
   }
 
+  size = file.size()
   (follower, _) = cores.fold_stream(
     0,
     (edit from) => {
@@ -118,6 +181,17 @@ fn track_file(file: io.File, size: Size, setup: Setup, cuts: Cuts) -> Tracker {
     (take segment) => scout_segment(file, segment, setup, cuts),
     (edit follower, take scouted) => follower.follow(file, scouted),
   )
+
+  prove follower.tracker.tally.received == 8 * size
+  prove every contents: List<u8> {
+    if io.holds(file.name, contents) { follower.tracker.has_read(contents) }
+  }
+
+  prove every contents: List<u8> {
+    if io.holds(file.name, contents) { follower.tracker.accounts_for(contents) }
+  } by {
+    tracker.has_read_it_all(follower.tracker, contents)
+  }
 
   take follower.tracker
 }
@@ -161,8 +235,26 @@ type Follower { tracker: Tracker, buffer: List<u8>, size: Size }
 fn Follower.follow(edit self, file: io.File, scouted: Scouted) {
   require scouted.to <= @size
   claim @size == old @size and if succeeds { @tracker.tally.received >= 8 * scouted.to }
+  claim @tracker.setup == old @tracker.setup
+  claim every contents: List<u8> {
+    if succeeds
+        and io.holds(file.name, contents)
+        and (old self).tracker.has_read(contents)
+        and scouted.is_from(contents, @tracker.setup.order) {
+      @tracker.has_read(contents)
+    }
+  }
 
   for stretch in scouted.stretches {
+    invariant @tracker.setup == old @tracker.setup
+    invariant every contents: List<u8> {
+      if io.holds(file.name, contents)
+          and (old self).tracker.has_read(contents)
+          and scouted.is_from(contents, @tracker.setup.order) {
+        @tracker.has_read(contents)
+      }
+    }
+
     @read_up_to(file, stretch.start / 8)
     @tracker.pass_over(stretch)
   }
@@ -173,12 +265,33 @@ fn Follower.follow(edit self, file: io.File, scouted: Scouted) {
 // Feeds the tracker until it's at byte `stop` of the file, or past it.
 fn Follower.read_up_to(edit self, file: io.File, stop: Size) {
   claim @size == old @size and if succeeds { @tracker.tally.received >= 8 * stop }
+  claim @tracker.setup == old @tracker.setup
+  claim every contents: List<u8> {
+    if succeeds and io.holds(file.name, contents) and (old self).tracker.has_read(contents) {
+      @tracker.has_read(contents)
+    }
+  }
 
   while @tracker.tally.received < 8 * stop {
+    invariant @tracker.setup == old @tracker.setup
+    invariant every contents: List<u8> {
+      if io.holds(file.name, contents) and (old self).tracker.has_read(contents) {
+        @tracker.has_read(contents)
+      }
+    }
+
     from = @tracker.tally.received / 8
     to = min(min(stop + tracker.min_feed_bytes, @size), from + @buffer.size)
     read_all(file, from, edit @buffer[..to - from])
+    spec before = @tracker
     _ = @tracker.feed(@buffer[..to - from], to == @size, stop - from)
+    prove every contents: List<u8> {
+      if io.holds(file.name, contents) and before.has_read(contents) { @tracker.has_read(contents) }
+    } by {
+      if to > from {
+        tracker.reads_on(before, @tracker, @buffer[..to - from], contents)
+      }
+    }
   }
 }
 

@@ -65,6 +65,40 @@ pub type Tracker {
 // The bits that are in the tally.
 pub spec fn Tracker.seen(self) -> [Bool] { @capture[..@tally.received] }
 
+// Whether those are the first bits of this capture.
+pub spec fn Tracker.has_read(self, capture: [u8]) -> Bool {
+  by_bit.has_at(capture, @setup.order, 0, @seen())
+}
+
+// Whether the tally is a bit-by-bit comparison of this whole capture, at the reported alignments.
+pub spec fn Tracker.accounts_for(self, capture: [u8]) -> Bool {
+  @tally.received == 8 * capture.size
+    and Account.of(@tally) == replay.account(unpack(capture, @setup.order), @history.changes)
+}
+
+// A feed of the capture's next bytes goes on through the capture.
+pub proof fn reads_on(before: Tracker, after: Tracker, bytes: [u8], capture: [u8]) {
+  spec (order, at) = (before.setup.order, before.tally.received / 8)
+  spec (from, to) = (before.tally.received % 8, after.tally.received - 8 * at)
+
+  require after.setup.order == order, from <= to <= 8 * bytes.size
+  require after.seen() == before.seen() + unpack(bytes, order)[from..to]
+  require before.has_read(capture), appears_at(capture, bytes, at)
+
+  claim after.has_read(capture)
+
+  by_bit.bytes_have_bits(capture, order, at, bytes, from, to)
+  by_bit.has_both(capture, order, 0, before.seen(), unpack(bytes, order)[from..to])
+}
+
+pub proof fn has_read_it_all(tracker: Tracker, capture: [u8]) {
+  require tracker.has_read(capture), tracker.tally.received == 8 * capture.size
+  claim tracker.accounts_for(capture)
+
+  unfold by_bit.has_at(capture, tracker.setup.order, 0, tracker.seen())
+  prove tracker.seen() == unpack(capture, tracker.setup.order)
+}
+
 // Whether the next `size` bits are in the window.
 spec fn Tracker.has_loaded(self, size: Int) -> Bool {
   0 <= size
@@ -157,14 +191,23 @@ pub fn Tracker.pass_over(edit self, stretch: Stretch) {
       and @tally.received == stretch.end()
       and @seen() == (old self).seen() + stretch.seen)
 
+  claim every capture: List<u8> {
+    if (old self).has_read(capture) and stretch.is_from(capture, @setup.order) {
+      @has_read(capture)
+    }
+  } by {
+    if @tally.received != old @tally.received {
+      by_bit.has_both(capture, @setup.order, 0, (old self).seen(), stretch.seen)
+    }
+  }
+
   if @tally.received != stretch.start or @phase != stretch.phase { return }
   if @bursts.reaches(stretch.start + 64) { return }
 
-  spec capture = @seen() + stretch.seen
-  prove capture[..stretch.start] == @seen()
-    and capture[stretch.start..stretch.end()] == stretch.seen
-  proof replay.stays_aligned(capture, @history.changes, stretch.start, stretch.end(), stretch.phase)
-  @capture = proof_only(capture)
+  spec given = @seen() + stretch.seen
+  prove given[..stretch.start] == @seen() and given[stretch.start..stretch.end()] == stretch.seen
+  proof replay.stays_aligned(given, @history.changes, stretch.start, stretch.end(), stretch.phase)
+  @capture = proof_only(given)
   @bursts.append(stretch.bursts)
   @tally.add_compared(8 * stretch.swept.size, stretch.swept.errors)
   @phase = stretch.swept.next
