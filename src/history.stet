@@ -40,10 +40,13 @@ pub type History {
   }
   claim @slips == @changes.count(event => event is :slipped(_, _))
   claim @losses == @changes.count(event => event is :lost(_))
+  claim @slips + @losses > 0 or @changes.size <= 1
 
 pub fn History.new(max_listed: Size) -> History { History { max_listed } }
 
 pub fn History.add_lock(edit self, found: Found) {
+  proved require @first_lock is none or @losses > 0
+  claim @first_lock == (old @first_lock else found)
   claim @changes == old @changes + [:found_again(found)]
 
   if @first_lock is not none { return @add(:found_again(found)) }
@@ -66,8 +69,8 @@ pub fn History.add_loss(edit self, at: Size) {
 }
 
 fn History.add(edit self, event: Event) {
-  proved require @first_lock is not none
-  claim @changes == old @changes + [event]
+  proved require @first_lock is not none, event is not :found_again(_) or @losses > 0
+  claim @changes == old @changes + [event] and @first_lock == old @first_lock
 
   match event {
     :slipped(_, slip) => {

@@ -49,12 +49,44 @@ Check is cli.Cli {
 Generate is cli.Cli { bytes as "--bytes N", start as "--start BIT" }
 
 fn check(path: Path?, pattern: Pattern, order: BitOrder, options: Check) -> u8 {
+  // Exit code 0 means that the whole file after `--skip` was compared with one unbroken run of the
+  // pattern, and is long enough for every bit in it that differs.
+  spec asked = Goal { target: options.target, confidence: options.confidence }
+  claim never uses files except [files.read]
+  claim every contents: List<u8> {
+    if succeeds and result == 0 and path is some(named) and io.holds(named.display(), contents) {
+      any capture.track(_, _, _) returned tracked {
+        (tracked.setup.pattern, tracked.setup.order, tracked.setup.skip)
+            == (pattern, order, options.skip)
+          and tracked.is_one_run(contents)
+          and asked.bits_needed(tracked.tally.wrong.total()) is some(needed)
+          and 8 * contents.size - options.skip >= needed
+      }
+    }
+  }
+
+  // From a pipe too, it means that the tally is long enough, and that no slip or loss was found.
+  claim if succeeds and result == 0 {
+    any capture.track(_, _, _) returned tracked {
+      tracked.history.slips + tracked.history.losses == 0
+        and tracked.tally.unaligned <= options.skip
+        and asked.bits_needed(tracked.tally.wrong.total()) is some(needed)
+        and tracked.tally.compared() >= needed
+    }
+  }
+
   burst_rule = bursts.Rule { gap: options.burst_gap, min_errors: options.burst_errors }
   setup = Setup { pattern, order, skip: options.skip, burst_rule, max_listed: options.list }
   goal = Goal { target: options.target, confidence: options.confidence }
 
   tracked = capture.track(path, setup)
   outcome = verdict.judge(tracked.evidence(), goal)
+  prove every contents: List<u8> {
+    if outcome.grade == :passed and tracked.accounts_for(contents) { tracked.is_one_run(contents) }
+  } by {
+    tracker.untroubled_is_one_run(tracked, contents)
+  }
+
   io.write_stdout(report.write(tracked, goal, outcome))
   outcome.grade.exit_code
 }

@@ -1,7 +1,7 @@
 // Follows the pattern through a capture, a window of bits at a time, and accounts for each bit.
 import ./bits { BitOrder }
 import ./bursts { Bursts }
-import ./by_bit { unpack }
+import ./by_bit { Counts, unpack }
 import ./compare { block_bits, block_words, soaring_errors }
 import ./diagnosis
 import ./history { Found, History }
@@ -55,7 +55,11 @@ pub type Tracker {
     and Account.of(@tally) == replay.account(@capture[..@tally.received], @history.changes)
   claim @phase == replay.phase_at(@history.changes, @tally.received)
   claim replay.is_settled(@history.changes, @tally.received)
-  claim @tally.received >= @setup.skip or @history.changes.is_empty()
+  claim if @history.first_lock is some(found) {
+    @setup.skip <= found.at <= @tally.received
+      and found.phase.pattern == @setup.pattern
+      and (@phase is not none or @history.losses > 0)
+  }
   // Each wrong bit is scattered or in a burst, unless it's in the cluster that's still open.
   claim @bursts.errors() == @tally.wrong.total()
   claim @sweeper.pattern == @setup.pattern and @sweeper.order == @setup.order
@@ -74,6 +78,38 @@ pub spec fn Tracker.has_read(self, capture: [u8]) -> Bool {
 pub spec fn Tracker.accounts_for(self, capture: [u8]) -> Bool {
   @tally.received == 8 * capture.size
     and Account.of(@tally) == replay.account(unpack(capture, @setup.order), @history.changes)
+}
+
+// Whether every bit of this capture that isn't skipped was compared with one unbroken run of the
+// pattern, and the tally has all the errors that there are in it.
+pub spec fn Tracker.is_one_run(self, capture: [u8]) -> Bool {
+  received = unpack(capture, @setup.order)
+  @history.first_lock is some(found)
+    and found.phase.pattern == @setup.pattern
+    and found.at == @setup.skip
+    and @setup.skip <= received.size
+    and @tally.received - @tally.unaligned == received.size - @setup.skip
+    and Counts.of(@tally.wrong) == by_bit.errors(received[@setup.skip..], found.phase)
+}
+
+pub proof fn untroubled_is_one_run(tracker: Tracker, capture: [u8]) {
+  spec (tally, history) = (tracker.tally, tracker.history)
+
+  require tracker.accounts_for(capture), history.slips == 0, history.losses == 0
+  require tally.unaligned <= tracker.setup.skip, tally.unaligned < tally.received
+
+  claim tracker.is_one_run(capture)
+
+  received = unpack(capture, tracker.setup.order)
+  prove received[..received.size] == received
+  if history.first_lock is some(found) {
+    prove history.changes == [:found_again(found)]
+    prbs.seen_from_later(found.phase, 0, 0)
+    replay.adds_unaligned(received, history.changes, 0, found.at)
+    replay.stays_aligned(received, history.changes, found.at, received.size, found.phase)
+  } else {
+    replay.stays_unaligned(received, history.changes, 0, received.size)
+  }
 }
 
 // A feed of the capture's next bytes goes on through the capture.
