@@ -44,3 +44,32 @@ test "trouble is a burst for 64 words, and a loss after that" (pattern: Pattern,
   expect diagnose(joined(joined(sent, inverted, 640), sent, 640 + 4160), sent, size)
     == Finding { aligned_bits: 640, outcome: :lost }
 }
+
+// The pattern, but a bit late from word 5 on, with this many errors in each of those words.
+fn briefly_slipped(sent: [u64], late: [u64], errors: [Int]) -> List<u64> {
+  var received = copy sent
+  for i, count in errors {
+    received[5 + i] = late[5 + i] ^ (~compare.first_bits(64 - count) << 20)
+  }
+
+  received
+}
+
+test "a slip with too much noise to bear it out still counts, if no loss follows" {
+  pattern = Pattern { prbs: :prbs15 }
+  sent = words_from(pattern, 1000)
+  received = briefly_slipped(sent, words_from(pattern, 1001), [6, 6, 6, 6])
+
+  // The link goes back to its alignment, or the capture ends.
+  expect diagnose(received, sent, each(size, 64 * 9 + 16)).outcome == :slip(:dropped(1))
+  dead = joined(received, sent.map(word => ~word), 64 * 9)
+  expect diagnose(dead, sent, size).outcome == :lost
+}
+
+test "a burst that resembles a nearby alignment for under two words isn't a slip" {
+  pattern = Pattern { prbs: :prbs15 }
+  sent = words_from(pattern, 1000)
+  late = words_from(pattern, 1001)
+  expect diagnose(briefly_slipped(sent, late, [0, 1]), sent, size).outcome == :steady
+  expect diagnose(briefly_slipped(sent, late, [0, 0]), sent, size).outcome == :slip(:dropped(1))
+}

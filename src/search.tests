@@ -53,3 +53,16 @@ test "a dead line with glitches isn't taken for a sparse stretch of PRBS31" {
   words[0] = words_from(pattern, 7 * each(0..150), 1)[0]
   expect find_lock(words, pattern) is none
 }
+
+test "one right word gives a lock if its block has at most 120 errors" (
+  pattern: Pattern,
+  position: u32,
+) {
+  errors = each(120, 121)
+  phase = pattern.origin().moved_by(position)
+  var words = List.filled(block_words, u64(0))
+  phase.fill(edit words)
+  for i in 0..errors { words[1 + i % 15] ^= u64(1) << (7 * (i / 15)) }
+  expect find_lock(words, pattern)
+    == if errors == 120 { some(Lock { start: 0, phase }) } else { none }
+}

@@ -70,6 +70,18 @@ test "bits before the pattern starts are unaligned" {
   expect (tracker.tally.unaligned, tracker.tally.correct) == (lead_in, 4000)
 }
 
+// Each of the first 64 words of the pattern has an error, so it's found from the 65th.
+test "a lock reaches back 4,096 bits, even into the search's last window" {
+  lead_in = 64 * each(1..140)
+  sent = plain.pattern_bits(prbs31, 30_000 - lead_in, lead_in + 8192)
+  received = List.filled_by(sent.size, at => {
+    sent[at] != (at < lead_in or (at < lead_in + 4096 and at % 64 == 40))
+  })
+
+  tracker = track(received, Setup { pattern: prbs31 })
+  expect tracker.start() == (lead_in, 30_000) and tracker.tally.wrong.total() == 64
+}
+
 test "skipped bits are unaligned, even if they're right" {
   received = plain.pattern_bits(prbs31, 0, 24_000)
   skip = each(1, 13, 9000)
@@ -337,6 +349,18 @@ test "6,000 dead bits are a loss, however far chance carries both edges" (seed: 
   for right in [from + rng.below(200), from + rng.between(3900, 4300)] {
     for at in right..right + 96 { received[at] = sent[at] }
   }
+
+  expect track(received, Setup { pattern: prbs31 }).history.losses == 1
+}
+
+// With 15 errors in each word, a whole view passes with the link neither clear nor lost.
+test "6,000 bad bits are a loss, however long the noise before them has left in doubt" {
+  from = 1024 + 256 * each(0..70)
+  sent = bits_from(prbs31.origin().moved_by(1_000_000), from + 8000)
+  received = List.filled_by(sent.size, at => {
+    is_noise = 1024 <= at < from and at % 4 == 3 and at % 64 < 60
+    sent[at] != (is_noise or from <= at < from + 6000)
+  })
 
   expect track(received, Setup { pattern: prbs31 }).history.losses == 1
 }
