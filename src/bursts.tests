@@ -54,3 +54,14 @@ test "bursts agree with a plain grouping of the errors" (seed: u32) {
   expect bursts.errors_in_bursts == expected.sum(burst => burst.errors)
   expect bursts.errors_in_bursts + bursts.scattered_errors == positions.size
 }
+
+test "appending bursts gives what one scan of them all would" {
+  short: List<Int> = [10, 11, 12, 13, 500]
+  long: List<Int> = [1000, 1010, 1020, 1030, 1500, 1501, 1502, 1503]
+  (early, late) = each((short, long), (long, short))
+  moved = late.map(at => at + 2000)
+  max_listed = each(0, 2, 9)
+  var joined = bursts_of(early, max_listed: max_listed)
+  joined.append(bursts_of(moved, max_listed: max_listed))
+  expect joined == bursts_of(early + moved, max_listed: max_listed)
+}

@@ -75,6 +75,13 @@ fn check(path: Path?, pattern: Pattern, order: BitOrder, options: Check) -> u8 {
     }
   }
 
+  // Any slip or loss that's found gives exit code 1.
+  claim if succeeds and result != 1 {
+    every capture.track(_, _, _) returned tracked {
+      tracked.history.slips + tracked.history.losses == 0
+    }
+  }
+
   burst_rule = bursts.Rule { gap: options.burst_gap, min_errors: options.burst_errors }
   setup = Setup { pattern, order, skip: options.skip, burst_rule, max_listed: options.list }
   goal = Goal { target: options.target, confidence: options.confidence }

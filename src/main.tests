@@ -216,6 +216,22 @@ test "the options for polarity, bit order, bursts and lists take effect" with sc
   })
 }
 
+test "the report says what it leaves out, and gives no impossible figure" with scenarios {
+  with_tool(() => {
+    unlisted = run_check("-p prbs15 --list 0", troubled()).stdout
+    expect unlisted.contains("longest 21 bits)\n              (1 event not listed)\nSlips")
+
+    inverted = run_check("--invert -t 1e-300", clean(3000).map(bit => not bit)).stdout
+    expect inverted.starts_with("Pattern       prbs31 inverted, found at bit 0 ")
+    expect inverted.contains("the target takes over 9e18 aligned bits\n")
+
+    // Nearly every bit is wrong, so the Poisson limit is above 1.
+    sent = clean(4288)
+    flipped = List.filled_by(sent.size, at => sent[at] != (at >= 192))
+    expect run_check("-c 0.999999", flipped).stdout.contains("at most 1 with")
+  })
+}
+
 test "a bad option or a missing file gives no verdict" with scenarios {
   with_tool(() => {
     expect run_command("check x")

@@ -49,6 +49,9 @@ pub fn judge(evidence: Evidence, goal: Goal) -> Verdict {
       and evidence.unaligned <= evidence.excused
   }
 
+  // A slip or a loss is a failure, whatever the error rate and however short the capture.
+  claim if evidence.slips + evidence.losses > 0 { result.grade == :failed }
+
   // A sound link isn't failed, and passes once the capture is long enough.
   claim if evidence.errors + evidence.slips + evidence.losses == 0
       and evidence.unaligned <= evidence.excused {

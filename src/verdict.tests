@@ -14,6 +14,9 @@ test verdict_of {
   Evidence { compared: 355_361, errors: 2 }                      => :too_many_errors
   Evidence { compared: 9_000_000, slips: 1 }                     => :slipped
   Evidence { compared: 9_000_000, losses: 1 }                    => :lost_alignment
+  Evidence { compared: 100, errors: 50, slips: 1, losses: 1 }    => :lost_alignment
+  Evidence { compared: 100, errors: 50, slips: 1 }               => :slipped
+  Evidence { compared: 100, errors: 50, unaligned: 1 }           => :too_many_errors
   Evidence { compared: 9_000_000, unaligned: 100, excused: 99 }  => :late_start
   Evidence { compared: 9_000_000, unaligned: 100, excused: 100 } => :meets_target
 }
