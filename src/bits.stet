@@ -38,9 +38,6 @@ pub simd fn reorder_all(edit words: [u64], order: BitOrder) {
   claim every i in 0..words.size { is_reordered(words[i], (old words)[i], order) }
 
   for i in 0..words.size {
-    invariant every done in 0..i { is_reordered(words[done], (old words)[done], order) }
-    invariant words[i..] == (old words)[i..]
-
     spec before = words[i]
     words[i] = reorder(words[i], order)
     prove is_reordered(words[i], before, order)
@@ -69,9 +66,6 @@ inline fn load_rows(bytes: [u8], shift: Int, order: BitOrder, edit words: [u64])
 
   var at: Size = 0
   while at + 8 <= words.size and 8 * at + 65 <= bytes.size {
-    invariant at <= words.size
-      and every i in 0..at { has_bits(words[i], bytes, order, 64 * i + shift) }
-
     var first = [u64(0); 8], second = [u64(0); 8]
     for k in 0..8 { first[k] = bytes.load_le64(8 * at + 8 * k) }
     for k in 0..8 { second[k] = bytes.load_le64(8 * at + 1 + 8 * k) }

@@ -74,8 +74,6 @@ inline fn joined_up(wrong: u64, gap: Gap) -> u64 {
 
   var joined = wrong, length = 1
   while length < min(gap, 64) {
-    invariant (wrong & ~joined) == 0
-
     step = min(length, gap - length)
     joined |= joined >> step
     length += step
@@ -160,12 +158,12 @@ pub simd fn Bursts.scan(edit self, received: [u64], sent: [u64], size: Size, sta
 
   whole_words = size / 64
   for first in 0..whole_words by compare.block_words {
+    // It has noted each error in the blocks so far.
     invariant @errors()
       == (old self).errors() + compare.differences(received, sent, 64 * min(first, whole_words))
 
     end = min(first + compare.block_words, whole_words)
     if end - first == compare.block_words and compare.block_errors(received, sent, first) == 0 {
-      prove every i in first..end { received[i] == sent[i] }
       proof compare.no_differences(received, sent, first, end)
       continue
     }

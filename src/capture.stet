@@ -91,9 +91,6 @@ fn track_pipe(name: Str, setup: Setup) -> Tracker {
   var tracked = Tracker.new(setup), buffer = List.filled(fresh_at + pipe_bytes, u8(0)), kept = 0
   loop {
     invariant tracked.tally.received / 8 + kept == piped() and tracked.tally.received <= 8 * piped()
-    invariant tracked.setup == setup
-      and 0 <= kept <= fresh_at
-      and buffer.size == fresh_at + pipe_bytes
     invariant every contents: List<u8> {
       if pipe_holds(contents) {
         tracked.has_read(contents)
@@ -207,6 +204,7 @@ spec fn Scouted.is_from(self, capture: [u8], order: BitOrder) -> Bool {
 }
 
 fn scout_segment(file: io.File, segment: Segment, setup: Setup, cuts: Cuts) -> Scouted {
+  require cuts.piece_bytes >= scout.min_feed_bytes
   claim if succeeds { result.to == segment.to }
   claim every contents: List<u8> {
     if succeeds and io.holds(file.name, contents) { result.is_from(contents, setup.order) }
@@ -221,6 +219,7 @@ fn scout_segment(file: io.File, segment: Segment, setup: Setup, cuts: Cuts) -> S
 
     edit piece = buffer[..min(segment.to - explorer.at, buffer.size)]
     read_all(file, explorer.at, edit piece)
+
     explorer.feed(piece)
   }
 
@@ -246,7 +245,6 @@ fn Follower.follow(edit self, file: io.File, scouted: Scouted) {
   }
 
   for stretch in scouted.stretches {
-    invariant @tracker.setup == old @tracker.setup
     invariant every contents: List<u8> {
       if io.holds(file.name, contents)
           and (old self).tracker.has_read(contents)
@@ -273,13 +271,6 @@ fn Follower.read_up_to(edit self, file: io.File, stop: Size) {
   }
 
   while @tracker.tally.received < 8 * stop {
-    invariant @tracker.setup == old @tracker.setup
-    invariant every contents: List<u8> {
-      if io.holds(file.name, contents) and (old self).tracker.has_read(contents) {
-        @tracker.has_read(contents)
-      }
-    }
-
     from = @tracker.tally.received / 8
     to = min(min(stop + tracker.min_feed_bytes, @size), from + @buffer.size)
     read_all(file, from, edit @buffer[..to - from])

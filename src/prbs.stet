@@ -41,7 +41,7 @@ spec fn Prbs.is_obeyed_by(self, word: u64) -> Bool {
 
 // Moves 64 bits of the sequence on by one bit.
 fn Prbs.next_bit(self, word: u64) -> u64 {
-  claim result == @shifted_once(word) by { cases self }
+  claim result == @shifted_once(word)
 
   (word <<% 1) | (((word >> (@degree - 1)) ^ (word >> (@tap - 1))) & 1)
 }
@@ -131,13 +131,11 @@ pub fn Pattern.origin(self) -> Phase {
   }
 
   var word = u64(@prbs.period())
-  prove every at in 64 - @prbs.degree..64 { is_one(word, at) } by { cases @prbs }
   for known in @prbs.degree..64 {
     invariant ends_obeying(@prbs, word, known)
     invariant every at in 64 - known..64 - known + @prbs.degree { is_one(word, at) }
 
     proof bits_after_shift(@prbs, word)
-    proof obeys_one_more(@prbs, word, known)
     word = @prbs.next_bit(word)
   }
 
@@ -207,7 +205,6 @@ inline fn Pattern.has(self, bits: u64) -> Bool {
   }
 
   word = bits ^ @inversion()
-  proof has_no_breaks(@prbs, word)
   breaks = (word ^ (word >> @prbs.tap) ^ (word >> @prbs.degree)) <<% @prbs.degree
 
   // A dead line obeys the rule too, but it's no part of the sequence.
@@ -264,6 +261,7 @@ fn Prbs.power_of_x(self, exponent: Size, is_backward: Bool = false) -> u64 {
   var power: u64 = 1
   proof first_moves(self, is_backward)
   for j in reverse 0..u64(exponent).bit_width() {
+    // So far it moves by the exponent's highest bits.
     invariant is_reduced(self, power) and moves(self, power, exponent >> j, is_backward)
 
     spec (half, done) = (power, exponent >> (j + 1))

@@ -113,7 +113,6 @@ fn Scout.search(edit self, bytes: [u8]) {
         @state = :settling
         @at += settling_bytes
       } else {
-        proof prbs.seen_from_later(phase, 0, 0)
         swept = Swept { size: 0, errors: Errors {}, next: phase }
         found = Bursts.new(@setup.burst_rule, @setup.max_listed)
         @state = :sweeping(Stretch { start: 8 * @at, phase, swept, bursts: found })

@@ -120,8 +120,6 @@ inline fn follow(window: Window, edit at: Size, edit bursts: Bursts) -> Int {
 
   var errors = 0
   loop {
-    invariant bursts.errors() == (old bursts).errors() + errors
-
     wrong = window.wrong_from(at)
     taken = bursts.add_first_cluster(wrong, window.start + at)
     errors += (wrong & first_bits(taken)).count_ones()
@@ -152,15 +150,12 @@ inline fn pick(counts: [Count], least: u8, edit picked: [u16]) -> Size {
     near = counts[group * group_words..(group + 1) * group_words + 1]
     flags[group] = masks.bitmask_x64(k => near[k] + near[k + 1] >= least)
     any_flags |= flags[group]
-    prove flags_errors(counts, least, group, flags[group])
-    proof passes_clean_words(counts, least, group, flags[group], 0, flags[group].trailing_zeros())
   }
 
   if any_flags == 0 { return 0 }
 
   var size: Size = 0
   for group in 0..groups {
-    invariant size <= picked.size and every i in 0..size { picked[i] < group * group_words }
     invariant if least <= 1 {
       errors_in(counts, picked, size) == counts[..group * group_words].sum()
     }
@@ -170,8 +165,6 @@ inline fn pick(counts: [Count], least: u8, edit picked: [u16]) -> Size {
     size += left.count_ones()
     proof passes_clean_words(counts, least, group, left, 0, left.trailing_zeros())
     loop {
-      invariant is_listed(counts, least, group, flags[group], left, picked, to, size)
-
       edit eight = picked[to..to + 8]
       for k in 0..8 {
         invariant is_listed(counts, least, group, flags[group], left, picked, to + k, size)

@@ -91,16 +91,12 @@ pub fn Sweeper.sweep(
     prove every i in 0..lead_words { @sent[i] == laid(phase, @order, i) } by {
       reordered_is_laid(phase, @order, i, filled[i])
       prove bits.is_reordered(@sent[i], filled[i], @order)
-      unfold bits.is_reordered(@sent[i], filled[i], @order)
     }
   }
 
   @next = proof_only(phase)
-  proof prbs.seen_from_later(phase, 0, 0)
   var at: Size = 0, errors = Errors {}
   while bytes.size - at >= min_bytes {
-    invariant at == 0 or at < bytes.size
-    invariant bursts.errors() == (old bursts).errors() + errors.total()
     invariant @next == phase.after(8 * at) and @pattern == old @pattern and @order == old @order
     invariant Counts.of(errors) == by_bit.errors(unpack(bytes[..at], @order), phase)
 
@@ -133,10 +129,8 @@ fn Sweeper.pass_clean_groups(edit self, bytes: [u8]) -> Size {
   lead_words = @pattern.prbs.degree * row_words
   clean = clean_bytes(bytes, @sent[..lead_words], @pattern)
   size = max(clean - max(8 * lead_words, min_bytes), 0).round_down(group_bytes)
-  proof prbs.seen_from_later(phase, 0, 0)
   if size > 0 {
     spec words = words_of(bytes)
-    prove every i in 0..lead_words { words[i] == @sent[..lead_words][i] }
     proof rule_gives_pattern(words, phase, @order, clean / 8)
     proof right_words_have_no_errors(bytes, words, size / 8)
     proof errors_as_laid(bytes, words, phase, @order, size / 8)
@@ -221,8 +215,6 @@ fn Sweeper.sweep_window(
   if counted < usual { errors = @compare(bytes, 0, counted) }
 
   spec sent = @sent
-  prove follows_rule(sent, @pattern, counted + lead_size(@pattern))
-  prove Counts.of(errors) == errors_by_bit(bytes, sent, counted)
   proof rule_gives_pattern(sent, phase, @order, counted + lead_size(@pattern))
   proof errors_as_laid(bytes, sent, phase, @order, counted)
   if errors.total() > 0 {

@@ -101,10 +101,7 @@ pub proof fn untroubled_is_one_run(tracker: Tracker, capture: [u8]) {
   claim tracker.is_one_run(capture)
 
   received = unpack(capture, tracker.setup.order)
-  prove received[..received.size] == received
   if history.first_lock is some(found) {
-    prove history.changes == [:found_again(found)]
-    prbs.seen_from_later(found.phase, 0, 0)
     replay.adds_unaligned(received, history.changes, 0, found.at)
     replay.stays_aligned(received, history.changes, found.at, received.size, found.phase)
   } else {
@@ -122,17 +119,11 @@ pub proof fn reads_on(before: Tracker, after: Tracker, bytes: [u8], capture: [u8
   require before.has_read(capture), appears_at(capture, bytes, at)
 
   claim after.has_read(capture)
-
-  by_bit.bytes_have_bits(capture, order, at, bytes, from, to)
-  by_bit.has_both(capture, order, 0, before.seen(), unpack(bytes, order)[from..to])
 }
 
 pub proof fn has_read_it_all(tracker: Tracker, capture: [u8]) {
   require tracker.has_read(capture), tracker.tally.received == 8 * capture.size
   claim tracker.accounts_for(capture)
-
-  unfold by_bit.has_at(capture, tracker.setup.order, 0, tracker.seen())
-  prove tracker.seen() == unpack(capture, tracker.setup.order)
 }
 
 // Whether the next `size` bits are in the window.
@@ -189,16 +180,12 @@ pub fn Tracker.feed(edit self, bytes: [u8], is_last: Bool, stop: Size? = none) -
   end = min(stop else bytes.size, bytes.size)
   spec (first, fed) = (@tally.received, unpack(bytes, @setup.order))
   spec capture = @seen() + fed[first % 8..]
-  prove capture[..first] == @seen()
   @capture = proof_only(capture)
   loop {
-    invariant @capture == capture and @setup == old @setup
     invariant first <= @tally.received <= origin + 8 * bytes.size
 
     if @is_sweeping and @tally.received % 8 == 0 and @tally.received - origin < 8 * end {
       (from, to) = ((@tally.received - origin) / 8, min(end + sweep.group_bytes, bytes.size))
-      proof by_bit.unpack_a_part(bytes, @setup.order, from, to)
-      prove capture[@tally.received..origin + 8 * to] == fed[8 * from..8 * to]
       @sweep(bytes[from..to])
     }
 
@@ -212,7 +199,6 @@ pub fn Tracker.feed(edit self, bytes: [u8], is_last: Bool, stop: Size? = none) -
     size = min(left, @window_bits)
     bits.load(bytes[at / 8..], at % 8, @setup.order, edit @received[..words_for(size)])
     proof by_bit.loaded_words_are_packed(bytes, @setup.order, at, size, @received)
-    prove capture[@tally.received..@tally.received + size] == fed[at..at + size]
     @step(size, min(size, 8 * end - at), is_last and size == left)
   }
 }
@@ -231,17 +217,12 @@ pub fn Tracker.pass_over(edit self, stretch: Stretch) {
     if (old self).has_read(capture) and stretch.is_from(capture, @setup.order) {
       @has_read(capture)
     }
-  } by {
-    if @tally.received != old @tally.received {
-      by_bit.has_both(capture, @setup.order, 0, (old self).seen(), stretch.seen)
-    }
   }
 
   if @tally.received != stretch.start or @phase != stretch.phase { return }
   if @bursts.reaches(stretch.start + 64) { return }
 
   spec given = @seen() + stretch.seen
-  prove given[..stretch.start] == @seen() and given[stretch.start..stretch.end()] == stretch.seen
   proof replay.stays_aligned(given, @history.changes, stretch.start, stretch.end(), stretch.phase)
   @capture = proof_only(given)
   @bursts.append(stretch.bursts)
@@ -365,7 +346,6 @@ fn Tracker.sweep(edit self, bytes: [u8]) {
   start = @tally.received
   swept = @sweeper.sweep(bytes, phase, start, edit @bursts)
   proof by_bit.unpack_a_part(bytes, @setup.order, 0, swept.size)
-  prove @capture[start..start + 8 * swept.size] == unpack(bytes[..swept.size], @setup.order)
   proof replay.stays_aligned(@capture, @history.changes, start, start + 8 * swept.size, phase)
   @tally.add_compared(8 * swept.size, swept.errors)
   @phase = swept.next
@@ -412,7 +392,6 @@ fn phase_within(sent: [u64], phase: Phase, at: Size) -> Phase {
   word = bits.word_at(sent, at)
   found = phase.pattern.phase_of(word) else panic("the generator only makes words of the pattern")
   proof prbs.word_within(phase, sent, at, word)
-  proof prbs.known_by_word(phase, at, found)
   found
 }
 

@@ -8,12 +8,12 @@ pub proof fn reorder_keeps_count(word: u64, order: BitOrder) {
 
 pub proof fn reorders_back(word: u64, reordered: u64, order: BitOrder) {
   require reordered == reorder(word, order)
-  claim reorder(reordered, order) == word by { cases order }
+  claim reorder(reordered, order) == word
 }
 
 pub proof fn reorder_keeps_places(a: u64, b: u64, order: BitOrder) {
-  claim reorder(a ^ b, order) == (reorder(a, order) ^ reorder(b, order)) by { cases order }
-  claim reorder(~a & b, order) == (~reorder(a, order) & reorder(b, order)) by { cases order }
+  claim reorder(a ^ b, order) == (reorder(a, order) ^ reorder(b, order))
+  claim reorder(~a & b, order) == (~reorder(a, order) & reorder(b, order))
   claim reorder(0, order) == 0 and reorder(u64.max_value(), order) == u64.max_value()
 }
 
@@ -28,9 +28,7 @@ proof fn swap_keeps_count(word: u64, count: Int) {
     (head, less_head) = (first_bits(8 * count), first_bits(8 * count - 8))
     (tail, less_tail) = (~first_bits(64 - 8 * count), ~first_bits(72 - 8 * count))
     prove (word.swap_bytes() & head & ~less_head).count_ones()
-        == (word & tail & ~less_tail).count_ones() by {
-      cases count
-    }
+      == (word & tail & ~less_tail).count_ones()
 
     compare.count_in_parts(word.swap_bytes() & head, less_head)
     compare.count_in_parts(word & tail, less_tail)
@@ -73,16 +71,13 @@ proof fn adds_one_byte(value: u64, byte: u8, at: Int) {
 
 proof fn bit_of_reordered(value: u64, order: BitOrder, at: Int) {
   require 0 <= at < 64
-  claim is_one(reorder(value, order), at) == bit_in(byte_of(value, at / 8), order, at % 8) by {
-    cases order
-  }
+  claim is_one(reorder(value, order), at) == bit_in(byte_of(value, at / 8), order, at % 8)
 }
 
 pub proof fn loaded_word_has_bits(bytes: [u8], order: BitOrder, from: Int) {
   require 0 <= from, from + 8 <= bytes.size
   claim has_bits(reorder(bytes.load_le64(from), order), bytes, order, 8 * from)
 
-  loaded_word_has_bytes(bytes, from)
   reordered_has_bits(bytes.load_le64(from), bytes, order, from)
 }
 
@@ -113,8 +108,6 @@ proof fn splice_has_bits(
   (early, late) = (reorder(first, order), reorder(second, order))
   reordered_has_bits(first, bytes, order, from)
   reordered_has_bits(second, bytes, order, from + 1)
-  unfold has_bits(early, bytes, order, 8 * from)
-  unfold has_bits(late, bytes, order, 8 * from + 8)
   prove every at in 0..64 {
     is_one((early <<% shift) | (late >> (8 - shift)), at)
       == bit_at(bytes, order, 8 * from + shift + at)
@@ -131,7 +124,5 @@ proof fn bit_across_words(first: u64, second: u64, shift: Int, at: Int) {
     == (is_one(first, at + shift) or is_one(second, at + shift - 64))
 
   compare.bit_of_mix(first <<% shift, second >> 1 >> (63 - shift), at)
-  compare.bit_of_shift(first, shift, at)
-  compare.bit_of_shift(second >> 1, 63 - shift, at)
   if at + shift >= 63 { compare.bit_of_shift(second, 1, at + shift - 63) }
 }

@@ -9,17 +9,12 @@ pub proof fn errors_in_parts(early: [Bool], late: [Bool], phase: Phase) {
     at = late.size - 1
     errors_in_parts(early, late[..at], phase)
     prbs.seen_from_later(phase, early.size, at)
-    prove (early + late)[..early.size + at] == early + late[..at]
   }
 }
 
 pub proof fn unpack_a_part(bytes: [u8], order: BitOrder, from: Int, to: Int) {
   require 0 <= from <= to <= bytes.size
   claim unpack(bytes[from..to], order) == unpack(bytes, order)[8 * from..8 * to]
-
-  prove every at in 0..8 * (to - from) {
-    bits.bit_at(bytes[from..to], order, at) == bits.bit_at(bytes, order, 8 * from + at)
-  }
 }
 
 // The errors up to byte `to` are those up to byte `from`, and those in between.
@@ -31,10 +26,6 @@ pub proof fn bytes_in_parts(bytes: [u8], order: BitOrder, phase: Phase, from: In
   claim errors(unpack(bytes[..to], order), phase)
     == errors(early, phase).plus(errors(late, phase.after(8 * from)))
 
-  unpack_a_part(bytes, order, 0, from)
-  unpack_a_part(bytes, order, from, to)
-  unpack_a_part(bytes, order, 0, to)
-  prove unpack(bytes[..to], order) == early + late
   errors_in_parts(early, late, phase)
 }
 
@@ -48,20 +39,11 @@ pub proof fn bytes_have_bits(
 ) {
   require appears_at(capture, bytes, at), 0 <= from <= to <= 8 * bytes.size
   claim has_at(capture, order, 8 * at + from, unpack(bytes, order)[from..to])
-
-  prove bytes == capture[at..at + bytes.size]
-
-  unpack_a_part(capture, order, at, at + bytes.size)
-  unfold has_at(capture, order, 8 * at + from, unpack(bytes, order)[from..to])
 }
 
 pub proof fn has_both(capture: [u8], order: BitOrder, from: Int, early: [Bool], late: [Bool]) {
   require has_at(capture, order, from, early), has_at(capture, order, from + early.size, late)
   claim has_at(capture, order, from, early + late)
-
-  unfold has_at(capture, order, from, early)
-  unfold has_at(capture, order, from + early.size, late)
-  unfold has_at(capture, order, from, early + late)
 }
 
 // Whether the words begin with these bits.
@@ -83,16 +65,6 @@ pub proof fn loaded_words_are_packed(
   }
 
   claim are_packed(unpack(bytes, order)[from..from + size], words)
-
-  prove every at in 0..size {
-    unpack(bytes, order)[from + at] == is_one(words[at / 64], at % 64)
-  } by {
-    prove bits.has_bits(words[at / 64], bytes[from / 8..], order, 64 * (at / 64) + from % 8)
-    unfold bits.has_bits(words[at / 64], bytes[from / 8..], order, 64 * (at / 64) + from % 8)
-    prove is_one(words[at / 64], at % 64) == bits.bit_at(bytes[from / 8..], order, at + from % 8)
-    unpack_a_part(bytes, order, from / 8, bytes.size)
-    prove unpack(bytes[from / 8..], order)[at + from % 8] == unpack(bytes, order)[from + at]
-  }
 }
 
 // Comparing words with the generator's is comparing their bits with the pattern.

@@ -39,8 +39,6 @@ pub proof fn differences_in_word(received: [u64], sent: [u64], word: Int, count:
   rises_in_word(sent, received, word, count)
   rises_in_word(received, sent, word, count)
   (got, wanted, mask) = (received[word], sent[word], first_bits(count))
-  count_in_parts((got ^ wanted) & mask, wanted)
-  prove ((got ^ wanted) & mask & wanted) == (~got & wanted & mask) by bits
   prove ((got ^ wanted) & mask & ~wanted) == (~wanted & got & mask) by bits
 }
 

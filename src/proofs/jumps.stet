@@ -36,20 +36,13 @@ spec fn moves(prbs: Prbs, polynomial: u64, bits: Int, is_backward: Bool) -> Bool
 }
 
 proof fn shift_is_linear(prbs: Prbs, a: u64, b: u64) {
-  claim prbs.shifted_once(a ^ b) == (prbs.shifted_once(a) ^ prbs.shifted_once(b)) by { cases prbs }
-  claim prbs.shifted_once(0) == 0 by { cases prbs }
+  claim prbs.shifted_once(a ^ b) == (prbs.shifted_once(a) ^ prbs.shifted_once(b))
+  claim prbs.shifted_once(0) == 0
 }
 
 proof fn by_horner(prbs: Prbs, polynomial: u64, word: u64) {
   claim applied(prbs, polynomial, word)
     == (term(polynomial, word) ^ prbs.shifted_once(applied(prbs, polynomial >> 1, word)))
-
-  shift_is_linear(prbs, 0, 0)
-}
-
-proof fn terms_regroup(a: u64, b: u64, word: u64, rest_a: u64, rest_b: u64) {
-  claim (term(a ^ b, word) ^ (rest_a ^ rest_b))
-    == ((term(a, word) ^ rest_a) ^ (term(b, word) ^ rest_b)) by bits
 }
 
 proof fn sums_apply(prbs: Prbs, a: u64, b: u64, word: u64) {
@@ -65,7 +58,6 @@ proof fn sums_apply(prbs: Prbs, a: u64, b: u64, word: u64) {
     by_horner(prbs, a, word)
     by_horner(prbs, b, word)
     shift_is_linear(prbs, rest_a, rest_b)
-    terms_regroup(a, b, word, prbs.shifted_once(rest_a), prbs.shifted_once(rest_b))
   }
 }
 
@@ -125,12 +117,11 @@ proof fn modulus_gives_zero(prbs: Prbs, word: u64) {
   claim applied(prbs, prbs.modulus(), word) == 0
 
   (far, near) = (u64(1) <<% prbs.degree, u64(1) <<% (prbs.degree - prbs.tap))
-  prove prbs.modulus() == ((far ^ near) ^ 1) by { cases prbs }
+  prove prbs.modulus() == ((far ^ near) ^ 1)
   sums_apply(prbs, far ^ near, 1, word)
   sums_apply(prbs, far, near, word)
   one_term_shifts(prbs, prbs.degree, word)
   one_term_shifts(prbs, prbs.degree - prbs.tap, word)
-  one_term_shifts(prbs, 0, word)
   rule_for_shifts(prbs, word, prbs.degree, prbs.tap, prbs.degree)
 }
 
@@ -143,10 +134,10 @@ proof fn multiplies_one_more(prbs: Prbs, product: u64, a: u64, b: u64, j: Int, n
 
   require next == (reduced ^ term(b >> j, a))
 
-  claim is_reduced(prbs, next) by { cases prbs }
+  claim is_reduced(prbs, next)
   claim is_product(prbs, next, a, b >> j)
 
-  prove (doubled >> 1) == product and (doubled & 1) == 0 by { cases prbs }
+  prove (doubled >> 1) == product and (doubled & 1) == 0
   prove (b >> j >> 1) == (b >> (j + 1)) by bits
   prove every word: u64 {
     if prbs.is_obeyed_by(word) {
@@ -158,27 +149,22 @@ proof fn multiplies_one_more(prbs: Prbs, product: u64, a: u64, b: u64, j: Int, n
     modulus_gives_zero(prbs, word)
     prove applied(prbs, reduced, word) == prbs.shifted_once(applied(prbs, product, word))
     sums_apply(prbs, reduced, term(b >> j, a), word)
-    by_horner(prbs, b >> j, applied(prbs, a, word))
   }
 }
 
 proof fn first_moves(prbs: Prbs, is_backward: Bool) {
   spec base = if is_backward { prbs.modulus() >> 1 } else { u64(2) }
-  claim is_reduced(prbs, 1) and is_reduced(prbs, base) by { cases prbs }
+  claim is_reduced(prbs, 1) and is_reduced(prbs, base)
   claim moves(prbs, 1, 0, is_backward) and moves(prbs, base, 1, is_backward)
 
-  prove (prbs.modulus() & 1) == 1 by { cases prbs }
   prove every word: u64 { applied(prbs, 1, word) == word } by { one_term_shifts(prbs, 0, word) }
   prove every word: u64 {
     if prbs.is_obeyed_by(word) {
       is_moved(prbs, word, applied(prbs, base, word), 1, is_backward)
     }
   } by {
-    one_term_shifts(prbs, 1, word)
     modulus_gives_zero(prbs, word)
-    by_horner(prbs, prbs.modulus(), word)
     back = applied(prbs, prbs.modulus() >> 1, word)
-    prove prbs.shifted(back, 1) == prbs.shifted_once(back) by { unfold prbs.shifted(back, 1) 2 }
     prove (word ^ prbs.shifted_once(back)) == 0
     prove prbs.shifted_once(back) == word
   }
@@ -212,7 +198,6 @@ proof fn never_dies(prbs: Prbs, word: u64, times: Int) {
   require prbs.is_obeyed_by(word)
   claim (prbs.shifted(word, times) == 0) == (word == 0)
 
-  shift_is_linear(prbs, 0, 0)
   if times > 0 {
     before = prbs.shifted(word, times - 1)
     never_dies(prbs, word, times - 1)
@@ -233,5 +218,4 @@ proof fn lands(prbs: Prbs, word: u64, power: u64, bits: Int, is_backward: Bool) 
 
   applied_obeys(prbs, power, word)
   never_dies(prbs, word, bits)
-  never_dies(prbs, landed, bits)
 }

@@ -8,14 +8,10 @@ proof fn shifts_add_up(prbs: Prbs, word: u64, first: Int, more: Int) {
 }
 
 proof fn bits_after_shift(prbs: Prbs, word: u64) {
-  claim every at in 0..63 { is_one(prbs.shifted_once(word), at) == is_one(word, at + 1) } by {
-    cases prbs
-  }
+  claim every at in 0..63 { is_one(prbs.shifted_once(word), at) == is_one(word, at + 1) }
 
   claim is_one(prbs.shifted_once(word), 63)
-      == (is_one(word, 64 - prbs.degree) != is_one(word, 64 - prbs.tap)) by {
-    cases prbs
-  }
+    == (is_one(word, 64 - prbs.degree) != is_one(word, 64 - prbs.tap))
 }
 
 // Whether a word's last `count` bits obey the rule among themselves.
@@ -51,28 +47,7 @@ proof fn stays_obeyed(prbs: Prbs, word: u64, times: Int) {
 proof fn rule_is_linear(prbs: Prbs, a: u64, b: u64) {
   claim if prbs.is_obeyed_by(a) and prbs.is_obeyed_by(b) { prbs.is_obeyed_by(a ^ b) }
 
-  prove every at in 0..64 { is_one(a ^ b, at) == (is_one(a, at) != is_one(b, at)) } by {
-    compare.bit_of_mix(a, b, at)
-  }
-}
-
-proof fn has_no_breaks(prbs: Prbs, word: u64) {
-  spec (near, far) = (word >> prbs.tap, word >> prbs.degree)
-  claim if ((word ^ near ^ far) <<% prbs.degree) == 0 {
-    every at in prbs.degree..64 {
-      is_one(word, at) == (is_one(word, at - prbs.degree) != is_one(word, at - prbs.tap))
-    }
-  } by {
-    prove every at in prbs.degree..64 {
-      is_one(word, at) == (is_one(word, at - prbs.degree) != is_one(word, at - prbs.tap))
-    } by {
-      compare.bit_of_shift(word ^ near ^ far, prbs.degree, at - prbs.degree)
-      compare.bit_of_mix(word ^ near, far, at)
-      compare.bit_of_mix(word, near, at)
-      compare.bit_of_shift(word, prbs.tap, at)
-      compare.bit_of_shift(word, prbs.degree, at)
-    }
-  }
+  prove every at in 0..64 { is_one(a ^ b, at) == (is_one(a, at) != is_one(b, at)) }
 }
 
 // The bit that's this far into the sequence that begins with `word`.
@@ -106,7 +81,6 @@ proof fn rule_holds(prbs: Prbs, word: u64, far: Int, near: Int, at: Int) {
 
   if far == prbs.degree {
     stays_obeyed(prbs, word, at - far)
-    bit_after_shifts(prbs, word, at - far, far)
     bit_after_shifts(prbs, word, at - far, far - near)
   } else {
     rule_holds(prbs, word, far / 2, near / 2, at)
@@ -123,13 +97,9 @@ proof fn rule_for_shifts(prbs: Prbs, word: u64, far: Int, near: Int, from: Int) 
 
   prove every at in 0..64 { is_one(prbs.shifted(word, from), at) == is_one(a ^ b, at) } by {
     rule_holds(prbs, word, far, near, from + at)
-    bit_after_shifts(prbs, word, from, at)
     bit_after_shifts(prbs, word, from - far, at)
     bit_after_shifts(prbs, word, from - near, at)
-    compare.bit_of_mix(a, b, at)
   }
-
-  compare.same_bits(prbs.shifted(word, from), a ^ b)
 }
 
 proof fn bit_of_leap(word: u64, mixed: u64, at: Int) {
@@ -146,7 +116,7 @@ proof fn shifts_at_once(prbs: Prbs, word: u64) {
   spec next = (word <<% 16) | (mixed & 0xffff)
   claim prbs.shifted(word, 16) == next
 
-  prove is_rule(prbs, far, near) and 16 <= near and far <= 64 by { cases prbs }
+  prove is_rule(prbs, far, near) and 16 <= near and far <= 64
   prove every at in 0..64 { is_one(prbs.shifted(word, 16), at) == is_one(next, at) } by {
     bit_of_leap(word, mixed, at)
     bit_after_shifts(prbs, word, 16, at)
@@ -171,9 +141,6 @@ proof fn rule_for_bits(phase: Phase, far: Int, near: Int, at: Int) {
     == (phase.bits_from(at - far) ^ phase.bits_from(at - near) ^ phase.pattern.inversion())
 
   rule_for_shifts(phase.pattern.prbs, phase.word, far, near, at)
-  unfold phase.bits_from(at)
-  unfold phase.bits_from(at - far)
-  unfold phase.bits_from(at - near)
 }
 
 proof fn rule_for_words(phase: Phase, i: Int) {
@@ -186,7 +153,6 @@ proof fn rule_for_words(phase: Phase, i: Int) {
       ^ phase.bits_from(64 * (i - prbs.tap))
       ^ phase.pattern.inversion())
 
-  prove is_rule(prbs, 64 * prbs.degree, 64 * prbs.tap) by { cases prbs }
   rule_for_bits(phase, 64 * prbs.degree, 64 * prbs.tap, 64 * i)
 }
 
@@ -201,7 +167,6 @@ pub proof fn rule_for_rows(phase: Phase, i: Int) {
       ^ phase.bits_from(64 * (i - 8 * prbs.tap))
       ^ phase.pattern.inversion())
 
-  prove is_rule(prbs, 512 * prbs.degree, 512 * prbs.tap) by { cases prbs }
   rule_for_bits(phase, 512 * prbs.degree, 512 * prbs.tap, 64 * i)
 }
 
@@ -212,8 +177,6 @@ pub proof fn bit_of_word(phase: Phase, from: Int, at: Int) {
 
   prbs = phase.pattern.prbs
   bit_after_shifts(prbs, phase.word, from, at)
-  unfold phase.bits_from(from)
-  unfold phase.bits_from(from + at)
 }
 
 pub proof fn seen_from_later(phase: Phase, first: Int, more: Int) {
@@ -221,29 +184,9 @@ pub proof fn seen_from_later(phase: Phase, first: Int, more: Int) {
   claim phase.after(first).after(more) == phase.after(first + more)
   claim phase.after(first).bits_from(more) == phase.bits_from(first + more)
   claim phase.after(0) == phase
-
-  shifts_add_up(phase.pattern.prbs, phase.word, first, more)
 }
 
-// A word of the pattern shows where it is.
-pub proof fn known_by_word(phase: Phase, at: Int, other: Phase) {
-  require other.pattern == phase.pattern, other.bits_from(0) == phase.bits_from(at)
-  claim other == phase.after(at)
-
-  unfold phase.bits_from(at)
-  unfold other.bits_from(0)
-  unfold phase.after(at)
-}
-
-pub proof fn never_all_zeros(phase: Phase) {
-  claim phase.bits_from(0) != 0
-
-  prbs = phase.pattern.prbs
-  prove is_one(phase.word, prbs.degree)
-    == (is_one(phase.word, 0) != is_one(phase.word, prbs.degree - prbs.tap))
-  prove phase.word != u64.max_value() by { cases prbs }
-  unfold phase.bits_from(0)
-}
+pub proof fn never_all_zeros(phase: Phase) { claim phase.bits_from(0) != 0 }
 
 // A word with the bits that the generator put from bit `from` on is the pattern's word there.
 pub proof fn word_within(phase: Phase, words: [u64], from: Int, word: u64) {
@@ -256,7 +199,6 @@ pub proof fn word_within(phase: Phase, words: [u64], from: Int, word: u64) {
 
   prove every at in 0..64 { is_one(word, at) == is_one(phase.bits_from(from), at) } by {
     bit_of_word(phase, 64 * ((from + at) / 64), (from + at) % 64)
-    bit_of_word(phase, from, at)
   }
 
   compare.same_bits(word, phase.bits_from(from))

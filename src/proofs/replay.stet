@@ -10,7 +10,6 @@ pub proof fn keeps_alignment(changes: [Event], at: Int, bits: Int) {
   claim phase_at(changes, at + bits) == later(phase_at(changes, at), bits)
 
   if changes.last() is some(latest) {
-    if latest is :found_again(found) { prbs.seen_from_later(found.phase, at - found.at, bits) }
     if latest is :slipped(from, slip)
         and phase_at(changes[..changes.size - 1], from) is some(phase) {
       prbs.seen_from_later(phase, at - latest.end() + slip.dropped_bits(), bits)
@@ -25,7 +24,6 @@ pub proof fn change_leaves_past(received: [Bool], changes: [Event], event: Event
 
   if received.size > 0 {
     change_leaves_past(received[..received.size - 1], changes, event)
-    prove (changes + [event])[..changes.size] == changes
   }
 }
 
@@ -49,10 +47,6 @@ pub proof fn stays_unaligned(capture: [Bool], changes: [Event], from: Int, to: I
     == Account { ..before, unaligned: before.unaligned + to - from }
   claim phase_at(changes, to) is none
 
-  prove every at in from..to + 1 { phase_at(changes, at) is none } by {
-    keeps_alignment(changes, from, at - from)
-  }
-
   adds_unaligned(capture, changes, from, to)
 }
 
@@ -75,8 +69,6 @@ pub proof fn stays_aligned(capture: [Bool], changes: [Event], from: Int, to: Int
   if from < to {
     stays_aligned(capture, changes, from, to - 1, phase)
     prbs.seen_from_later(phase, to - 1 - from, 0)
-    prove capture[from..to][..to - 1 - from] == capture[from..to - 1]
-    prove capture[..to][..to - 1] == capture[..to - 1]
   }
 }
 
@@ -91,7 +83,6 @@ pub proof fn slips(capture: [Bool], changes: [Event], at: Size, slip: Slip, phas
     == Account { ..before, unaligned: before.unaligned + slip.added_bits() }
   claim phase_at(after, end) == phase.after(slip.dropped_bits()) and is_settled(after, end)
 
-  prove after[..changes.size] == changes
   change_leaves_past(capture[..at], changes, :slipped(at, slip))
   adds_unaligned(capture, after, at, end)
 }

@@ -53,7 +53,6 @@ proof fn rule_gives_pattern(words: [u64], phase: Phase, order: BitOrder, size: I
     (i, near) = (size - 1, pattern.prbs.tap * row_words)
     rule_gives_pattern(words, phase, order, i)
     laid_by_rule(phase, order, i)
-    prove words[i] == (words[i - lead] ^ words[i - near] ^ pattern.inversion())
   }
 }
 
@@ -65,13 +64,7 @@ proof fn laid_by_rule(phase: Phase, order: BitOrder, i: Int) {
 
   claim laid(phase, order, i) == (laid(phase, order, far) ^ laid(phase, order, near) ^ inversion)
 
-  (a, b) = (phase.bits_from(64 * far), phase.bits_from(64 * near))
   prbs.rule_for_rows(phase, i)
-  bits.reorder_keeps_places(a, b, order)
-  bits.reorder_keeps_places(a ^ b, inversion, order)
-  unfold laid(phase, order, i)
-  unfold laid(phase, order, far)
-  unfold laid(phase, order, near)
 }
 
 // The words from index `from` are the lead of the phase there.
@@ -94,14 +87,11 @@ proof fn laid_from_later(phase: Phase, order: BitOrder, from: Int, i: Int) {
 
   prbs.seen_from_later(phase, 64 * from, 64 * i)
   reordered_is_laid(phase, order, from + i, phase.after(64 * from).bits_from(64 * i))
-  reordered_is_laid(phase.after(64 * from), order, i, phase.after(64 * from).bits_from(64 * i))
 }
 
 proof fn reordered_is_laid(phase: Phase, order: BitOrder, i: Int, word: u64) {
   require word == phase.bits_from(64 * i)
   claim laid(phase, order, i) == bits.reorder(word, order)
-
-  unfold laid(phase, order, i)
 }
 
 // If a sweeper's first word is that of a phase, then it's at that phase.
@@ -117,8 +107,6 @@ proof fn resumes(sent: [u64], next: Phase?, order: BitOrder, phase: Phase) {
   if next is some(known) and phase.bits_from(0) == bits.reorder(sent[0], order) {
     unfold laid(known, order, 0)
     bits.reorders_back(known.bits_from(0), sent[0], order)
-    prbs.known_by_word(known, 0, phase)
-    prbs.seen_from_later(known, 0, 0)
   }
 }
 
@@ -135,7 +123,6 @@ proof fn goes_on(bytes: [u8], order: BitOrder, phase: Phase, at: Int, rest: [u8]
 
   prbs.seen_from_later(phase, 8 * at, 8 * size)
   by_bit.bytes_in_parts(bytes, order, phase, at, at + size)
-  prove rest[..size] == bytes[at..at + size]
 }
 
 // Going one bit at a time, the errors in the first `size` words of the bytes.
@@ -173,7 +160,6 @@ proof fn words_count_bits(bytes: [u8], sent: [u64], size: Int) {
     words_count_bits(bytes, sent, size - 1)
     (wanted, got) = (sent[size - 1], bytes.load_le64(8 * (size - 1)))
     compare.rises_by_count(wanted, got)
-    compare.rises_by_count(got, wanted)
   }
 }
 
@@ -202,7 +188,6 @@ proof fn same_words_same_errors(
 
   if size > 0 {
     same_words_same_errors(bytes, sent, other_bytes, other_sent, size - 1)
-    prove bytes.load_le64(8 * (size - 1)) == other_bytes.load_le64(8 * (size - 1))
   }
 }
 
@@ -231,9 +216,6 @@ proof fn one_more_row(
 
   words_in_parts(bytes, before, at, at + row_words)
   same_words_same_errors(bytes, before, bytes, sent, at + row_words)
-  prove every i in at + lead..at + lead + row_words {
-    sent[i] == (before[i - lead] ^ before[i - lead + near] ^ pattern.inversion())
-  }
 }
 
 proof fn counts_add_up(bytes: [u8], sent: [u64], counts: [Count], size: Int) {
@@ -259,7 +241,6 @@ proof fn rises_in_any_order(from: u64, to: u64, other_from: u64, other_to: u64, 
   claim compare.rises([other_from], [other_to], 64) == compare.rises([from], [to], 64)
 
   compare.rises_by_count(from, to)
-  compare.rises_by_count(other_from, other_to)
   bits.reorder_keeps_places(from, to, order)
   bits.reorder_keeps_count(~from & to, order)
 }
@@ -273,15 +254,10 @@ proof fn word_as_laid(bytes: [u8], phase: Phase, order: BitOrder, i: Int) {
 
   (got, wanted) = (bits.reorder(bytes.load_le64(8 * i), order), phase.bits_from(64 * i))
   bits.loaded_word_has_bits(bytes, order, 8 * i)
-  unfold bits.has_bits(got, bytes, order, 64 * i)
-  by_bit.unpack_a_part(bytes, order, 8 * i, 8 * i + 8)
-  prbs.seen_from_later(phase, 64 * i, 0)
   by_bit.errors_in_words(received, [got], [wanted], phase.after(64 * i))
-  unfold laid(phase, order, i)
   bits.reorders_back(wanted, laid(phase, order, i), order)
   rises_in_any_order(bytes.load_le64(8 * i), laid(phase, order, i), got, wanted, order)
   rises_in_any_order(laid(phase, order, i), bytes.load_le64(8 * i), wanted, got, order)
-  prove by_bit.errors(received, phase.after(64 * i)) == word_by_bit(got, wanted)
 }
 
 // Comparing bytes with words that are laid like them is comparing their bits with the pattern.
