@@ -75,6 +75,15 @@ fn check(path: Path?, pattern: Pattern, order: BitOrder, options: Check) -> u8 {
     }
   }
 
+  // A capture that's found to be flawless does pass, once it's long enough.
+  claim if succeeds and result != 0 {
+    any capture.track(_, _, _) returned tracked {
+      tracked.tally.wrong.total() + tracked.history.slips + tracked.history.losses > 0
+        or tracked.tally.unaligned > options.skip
+        or not (asked.bits_needed(0) is some(needed) and tracked.tally.compared() >= needed)
+    }
+  }
+
   // Any slip or loss that's found gives exit code 1.
   claim if succeeds and result != 1 {
     every capture.track(_, _, _) returned tracked {

@@ -13,6 +13,8 @@ import ./sweep { Sweeper, Swept }
 import ./tally { Tally }
 import ./verdict { Evidence }
 
+part proofs/tracker
+
 // No decision looks further ahead than this, and none is made with less in view unless the capture
 // ends there. So the results don't depend on how the input is cut into pieces.
 const min_window_bits = diagnosis.view_bits
@@ -90,47 +92,6 @@ pub spec fn Tracker.is_one_run(self, capture: [u8]) -> Bool {
     and @setup.skip <= received.size
     and @tally.received - @tally.unaligned == received.size - @setup.skip
     and Counts.of(@tally.wrong) == by_bit.errors(received[@setup.skip..], found.phase)
-}
-
-pub proof fn untroubled_is_one_run(tracker: Tracker, capture: [u8]) {
-  spec (tally, history) = (tracker.tally, tracker.history)
-
-  require tracker.accounts_for(capture), history.slips == 0, history.losses == 0
-  require tally.unaligned <= tracker.setup.skip, tally.unaligned < tally.received
-
-  claim tracker.is_one_run(capture)
-
-  received = unpack(capture, tracker.setup.order)
-  if history.first_lock is some(found) {
-    replay.adds_unaligned(received, history.changes, 0, found.at)
-    replay.stays_aligned(received, history.changes, found.at, received.size, found.phase)
-  } else {
-    replay.stays_unaligned(received, history.changes, 0, received.size)
-  }
-}
-
-// A feed of the capture's next bytes goes on through the capture.
-pub proof fn reads_on(before: Tracker, after: Tracker, bytes: [u8], capture: [u8]) {
-  spec (order, at) = (before.setup.order, before.tally.received / 8)
-  spec (from, to) = (before.tally.received % 8, after.tally.received - 8 * at)
-
-  require after.setup.order == order, from <= to <= 8 * bytes.size
-  require after.seen() == before.seen() + unpack(bytes, order)[from..to]
-  require before.has_read(capture), appears_at(capture, bytes, at)
-
-  claim after.has_read(capture)
-}
-
-pub proof fn has_read_it_all(tracker: Tracker, capture: [u8]) {
-  require tracker.has_read(capture), tracker.tally.received == 8 * capture.size
-  claim tracker.accounts_for(capture)
-}
-
-// Whether the next `size` bits are in the window.
-spec fn Tracker.has_loaded(self, size: Int) -> Bool {
-  0 <= size
-    and @tally.received + size <= @capture.size
-    and by_bit.are_packed(@capture[@tally.received..@tally.received + size], @received)
 }
 
 // Two spare words let 64 bits be read from anywhere in a window.
@@ -360,11 +321,6 @@ fn Tracker.sweep(edit self, bytes: [u8]) {
 fn calm_bits_after(swept: Swept, calm_bits: Size) -> Size {
   left = calm_bits - 8 * swept.size
   if left >= 0 { left } else { left.floor_mod(block_bits) }
-}
-
-// Whether the window has the next `size` bits, and the pattern that they're lined up with.
-spec fn Tracker.can_count(self, size: Int) -> Bool {
-  @has_loaded(size) and @phase is some(phase) and phase.begins(@sent, @sent.size)
 }
 
 // Compares the first `size` bits of the window with the pattern, and moves on past them.
