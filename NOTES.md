@@ -21,6 +21,7 @@
 8. Apart from chance agreement at its edges, a dropout or a jump adds nothing to my error counts.
 9. Bursts with 256 error-free bits between them never add up to a loss, and scattered noise of up
    to 5% never causes one.
+10. Scattered errors and errors in bursts add up to the wrong bits.
 
 ## Other rules that a user would notice
 - The six PRBS patterns are all that's supported. A pattern of the user's own isn't.

@@ -118,16 +118,35 @@ takes 9 MB. The 375 GB that a target of 1e-12 needs were piped through in 2.5 MB
 
 ## What's proved and what's tested
 
-Proved, for every call that returns:
-- Given the received bits and the expected ones, the vector code's count in each direction equals a
-  bit-by-bit comparison. Unpacking the bytes, generating the pattern, lining the two up and adding
-  up the pieces are only tested. So is the shortcut that passes over stretches with no error at all.
-- Correct, wrong and unaligned add up to the bits received. For a pipe or a file of up to 16 MB,
-  that total ends as exactly the bits that the tracker was fed. Reading the capture, sharing a
-  larger file among the cores and printing the totals are only tested.
-- The verdict is never a pass with fewer aligned bits than are needed, with a slip or loss on
-  record, or with more unaligned bits than were skipped. With none of those and no errors, it's a
-  pass. Working out how many bits are needed, and noticing slips and losses, are only tested.
+Proved, for every call that returns, and for a file or a pipe of any size:
+- **The counts are exact.** Each bit of the capture is counted once, and the total is exactly its
+  bits. Correct, wrong in each direction and unaligned are what you'd get by going a bit at a time,
+  and comparing with a shift register that's lined up as the first lock, the slips and the losses
+  say. That covers reading and unpacking the bytes, generating the pattern, the vector code, the
+  shortcut over stretches with no error, and sharing a file among the cores.
+- **Scattered errors and errors in bursts add up to the wrong bits.** In a calm stretch, the
+  scattered ones are usually counted as those that are left once the bursts are found. So it isn't
+  proved that an error is put in the right one of the two, or where a burst begins and ends.
+- **A pass means what it says.** Exit code 0 needs enough aligned bits for the errors, no slip or
+  loss on record, and no more unaligned bits than were skipped. For a named file it's also proved
+  that every bit after `--skip` was then compared with one unbroken run of the pattern, and that
+  each one that differs was counted. A dead line is never taken to be that pattern.
+- A slip or loss on record gives exit code 1. With none, no errors, no unaligned bit beyond `--skip`
+  and enough bits, it's 0.
+
+Where the proofs stop:
+- They don't say that the alignments are the true ones. Finding the pattern, and noticing and
+  placing slips and losses, are only tested. One that's missed still has its wrong bits counted.
+- Working out how many bits are needed, and whether the rate is above the target, are only tested.
+- So are each pattern's polynomial, the pattern positions in the report, printing the report,
+  reading the options, and what `generate` writes.
+- Each way of reading is proved. Choosing one for standard input is only tested, and so is getting
+  the same alignments and bursts from them all.
+- They assume that a file doesn't change while it's read, and that Stet's library hands over the
+  cores' results in order.
+
+src/by_bit.stet and src/replay.stet define the bit-by-bit comparison. The main claims are on
+`capture.track` and on `check` in src/main.stet, and the lemmas are in src/proofs/.
 
 Tested:
 - On generated links with noise, bursts, slips and dropouts, the counts and bursts match a
@@ -140,4 +159,5 @@ Tested:
 - The bits needed match 60-digit reference values, and are enough by the exact binomial odds.
 - The built program counts a capture of 8,000,000,000 bits exactly.
 
-Indexes and sums that aren't proved safe are checked at run time.
+Indexes and sums that aren't proved safe are checked at run time. It isn't proved that those checks
+never stop the program, or that it always ends.
