@@ -130,7 +130,7 @@ Proved, for every call that returns, and for a file or a pipe of any size:
 - **A pass means what it says.** Exit code 0 needs enough aligned bits for the errors, no slip or
   loss on record, and no more unaligned bits than were skipped. For a named file it's also proved
   that every bit after `--skip` was then compared with one unbroken run of the pattern, and that
-  each one that differs was counted. A dead line is never taken to be that pattern.
+  each one that differs was counted. The run that it's compared with is never a stuck line.
 - A slip or loss on record gives exit code 1. With none, no errors, no unaligned bit beyond `--skip`
   and enough bits, it's 0.
 
@@ -139,7 +139,7 @@ Where the proofs stop:
   placing slips and losses, are only tested. One that's missed still has its wrong bits counted.
 - Working out how many bits are needed, and whether the rate is above the target, are only tested.
 - So are each pattern's polynomial, the pattern positions in the report, printing the report,
-  reading the options, and what `generate` writes.
+  main's passing on of the options and the exit code, and what `generate` writes.
 - Each way of reading is proved. Choosing one for standard input is only tested, and so is getting
   the same alignments and bursts from them all.
 - They assume that a file doesn't change while it's read, and that Stet's library hands over the
