@@ -213,12 +213,20 @@ fn scout_segment(file: io.File, segment: Segment, setup: Setup, cuts: Cuts) -> S
   var explorer = Scout.new(setup, segment.from), buffer = List.filled(cuts.piece_bytes, u8(0))
   while segment.to - explorer.at >= scout.min_feed_bytes {
     invariant explorer.is_within(segment.to) and explorer.setup == setup
+    invariant buffer.size == cuts.piece_bytes
     invariant every contents: List<u8> {
       if io.holds(file.name, contents) { explorer.has_read(contents) }
     }
 
     edit piece = buffer[..min(segment.to - explorer.at, buffer.size)]
     read_all(file, explorer.at, edit piece)
+
+    // Without this step, the proof takes a long search.
+    prove every contents: List<u8> {
+      if io.holds(file.name, contents) {
+        explorer.has_read(contents) and appears_at(contents, piece, explorer.at)
+      }
+    }
 
     explorer.feed(piece)
   }
