@@ -203,6 +203,19 @@ test "a link that dies just before the capture ends has a burst" with scenarios 
   })
 }
 
+// For a few hundred bits, the stale ones are close to what the pattern has 3 bits further on.
+test "a recorder that repeats a stale buffer has a burst, and no slip" with scenarios {
+  with_tool(() => {
+    input = generated(1_275_798_028, 128)
+      + generated(1_275_799_052 - 4096, 256)
+      + generated(1_275_801_100, 2000)
+    result = run_command("check - -t 0.1", input: input)
+    expect result.stdout.contains("Slips         0\nLosses        0\n")
+    expect result.stdout.contains("bits 1,024 to 3,071: 1,041 errors\n")
+    expect result.exit_code == 0
+  })
+}
+
 test "the options for polarity, bit order, bursts and lists take effect" with scenarios {
   with_tool(() => {
     sent = plain.pattern_bits(Pattern { prbs: :prbs9, is_inverted: true }, 0, 4000)
