@@ -304,6 +304,14 @@ fn phase_unlike(phase: Phase, difference: Phase) -> Phase? {
   phase.pattern.phase_of(word[0] ^ flips[0])
 }
 
+fn is_within_a_slip(phase: Phase, other: Phase) -> Bool {
+  for slip in -16..=16 {
+    if phase.moved_by(slip) == other { return true }
+  }
+
+  false
+}
+
 test "a jump is one loss and adds no errors, however alike the two phases are" (
   is_inverted: Bool,
   order: BitOrder,
@@ -316,13 +324,56 @@ test "a jump is one loss and adds no errors, however alike the two phases are" (
   before = drawn_phase(pattern, 8000, edit rng)
   difference = drawn_phase(Pattern { prbs: pattern.prbs }, from + 5000, edit rng)
   after = phase_unlike(before, difference) else return
-  for slip in -16..=16 {
-    if before.moved_by(slip) == after { return }
-  }
+  if is_within_a_slip(before, after) { return }
 
   received = bits_from(before, from) + noise(edit rng, to - from) + bits_from(after, 10_000)[to..]
   tracker = track(received, Setup { pattern, order }, rng.between(1, 3000))
   expect_one_loss(tracker, received, before, from, to, after)
+}
+
+// `size` bits from some other place in the pattern, to stand for those at `phase`. Usually part of
+// them is as close as can be to the pattern at a nearby alignment.
+fn bits_from_elsewhere(phase: Phase, size: Size, edit rng: random.Rng) -> List<Bool> {
+  loop {
+    difference = drawn_phase(Pattern { prbs: phase.pattern.prbs }, size, edit rng)
+    other = phase_unlike(phase.moved_by(rng.between(-16, 16)), difference) else continue
+    if not is_within_a_slip(phase, other) { return bits_from(other, size) }
+  }
+}
+
+test "a burst from elsewhere in the pattern isn't a slip, whatever alignment it resembles" (
+  is_inverted: Bool,
+  seed: u32,
+) {
+  var rng = random.new(seed), received = List<Bool>()
+  pattern = Pattern { prbs: each(Prbs.all), is_inverted }
+  phase = drawn_phase(pattern, 8000, edit rng)
+  for _ in 0..rng.between(1, 5) {
+    gap = rng.between(256, [256, 3000][rng.below(2)])
+    received.append(bits_from(phase.moved_by(received.size), gap))
+    size = rng.between(1, [600, 3500][rng.below(2)])
+    received.append(bits_from_elsewhere(phase.moved_by(received.size), size, edit rng))
+  }
+
+  // The last burst may end the capture.
+  received.append(bits_from(phase.moved_by(received.size), [0, 1000][rng.below(2)]))
+  received.truncate(received.size.round_down(8))
+
+  tracker = track(received, Setup { pattern }, rng.between(1, 3000))
+  expect tracker.history.listed == [] and tracker.tally.unaligned == 0
+  expect tracker.tally.wrong == plain.errors(received, bits_from(phase, received.size))
+}
+
+// With 15 errors in each word before the jump, a view can end before it's known to be a loss.
+test "nor is a jump, however long the noise before it has left in doubt" (seed: u32) {
+  var rng = random.new(seed)
+  phase = drawn_phase(prbs31, 8000, edit rng)
+  from = 64 * rng.between(16, 140)
+  sent = bits_from(phase, from)
+  noisy = List.filled_by(from, at => sent[at] != (at >= 1024 and at % 4 == 3 and at % 64 < 60))
+  received = noisy + bits_from_elsewhere(phase.moved_by(from), 6400, edit rng)
+  history = track(received, Setup { pattern: prbs31 }).history
+  expect (history.slips, history.losses) == (0, 1)
 }
 
 // The edges of this one can be taken for the pattern for longer than any others.
