@@ -42,6 +42,8 @@
   first 192 bits, it's counted as errors or as a late start.
 - Amid noise, a slip can take longer to tell from chance: about 250 bits at 5% errors, and 700 at
   15%. If more slips or a dropout come sooner than that, it may be reported as a loss.
+- A burst from elsewhere in the pattern, such as a stale buffer, isn't a slip, however much it
+  resembles a nearby alignment. With about 1% noise or more on top, it's occasionally taken for one.
 - Where a slip could have happened at several bits, as in a run of ones, the earliest is reported.
 - Trouble in the last 4,096 bits of a capture is a burst, since it hasn't lasted as long as a loss.
 - With several reasons to fail, the verdict gives the first of: no pattern, a loss, a slip, errors.

@@ -154,6 +154,7 @@ Tested:
 - A file, however it's shared out, and a pipe, however it trickles, get the same counts, bursts and
   events as a plain model that goes a block at a time.
 - Planted slips, bursts and dropouts are reported as what they are, and where they are.
+- A burst or a jump from elsewhere in the pattern isn't a slip, whatever alignment it resembles.
 - Dropouts and jumps, also in each pattern's sparsest stretch and with right bits in their midst,
   are one loss, with the edges that a bit-by-bit score gives and no errors from between them.
 - The bits needed match 60-digit reference values, and are enough by the exact binomial odds.

@@ -4,6 +4,7 @@
 // over the current one, in errors saved. That's the cumulative sum test for a change.
 import ./bits
 import ./compare { block_words }
+import ./prbs { Pattern, Prbs }
 import ./trouble { Agreement, Trouble }
 
 pub const max_slip_bits = 16
@@ -41,6 +42,12 @@ inline fn cost(received: u64, sent: u64) -> Int {
   min((received ^ sent).count_ones(), misfit_errors)
 }
 
+// Two places in a sequence differ by a third, which may be sparse. So errors that are themselves a
+// piece of the sequence come from elsewhere in it, and don't fit however few they are.
+inline fn slip_cost(received: u64, sent: u64, prbs: Prbs) -> Int {
+  if Pattern { prbs }.has(received ^ sent) { misfit_errors } else { cost(received, sent) }
+}
+
 inline fn shifted(word: u64, next: u64, count: Int) -> u64 {
   require 1 <= count <= max_slip_bits
 
@@ -48,7 +55,7 @@ inline fn shifted(word: u64, next: u64, count: Int) -> u64 {
 }
 
 // Looks at the first `size` bits, and takes fewer than `view_bits` for the end of the capture.
-pub simd fn diagnose(received: [u64], sent: [u64], size: Size) -> Finding {
+pub simd fn diagnose(received: [u64], sent: [u64], size: Size, prbs: Prbs) -> Finding {
   require size >= 1, size / 64 + 2 <= received.size, received.size == sent.size
   claim 1 <= result.aligned_bits <= size
   claim if result.outcome is :slip(slip) { result.aligned_bits + slip.added_bits() <= size }
@@ -66,8 +73,10 @@ pub simd fn diagnose(received: [u64], sent: [u64], size: Size) -> Finding {
     current = cost(got, wanted)
     var best = 0
     for k in 0..max_slip_bits {
-      added[k] = max(added[k] + current - cost(shifted(got, next_got, k + 1), wanted), 0)
-      dropped[k] = max(dropped[k] + current - cost(got, shifted(wanted, next_wanted, k + 1)), 0)
+      if_added = slip_cost(shifted(got, next_got, k + 1), wanted, prbs)
+      if_dropped = slip_cost(got, shifted(wanted, next_wanted, k + 1), prbs)
+      added[k] = max(added[k] + current - if_added, 0)
+      dropped[k] = max(dropped[k] + current - if_dropped, 0)
       best = max(best, max(added[k], dropped[k]))
     }
 

@@ -17,8 +17,9 @@ fn joined(before: [u64], after: [u64], at: Size) -> List<u64> {
 
 test "a clean block is steady" (pattern: Pattern, position: u32) {
   sent = words_from(pattern, position)
-  expect diagnose(sent, sent, size) == Finding { aligned_bits: 1024, outcome: :steady }
-  expect diagnose(sent, sent, 700) == Finding { aligned_bits: 700, outcome: :steady }
+  expect diagnose(sent, sent, size, pattern.prbs)
+    == Finding { aligned_bits: 1024, outcome: :steady }
+  expect diagnose(sent, sent, 700, pattern.prbs) == Finding { aligned_bits: 700, outcome: :steady }
 }
 
 test "a slip is placed where it leaves no errors" (pattern: Pattern, position: u32, slip: Slip) {
@@ -28,7 +29,7 @@ test "a slip is placed where it leaves no errors" (pattern: Pattern, position: u
   after = words_from(pattern, Int(position) + slip.dropped_bits() - slip.added_bits())
   received = joined(sent, after, at)
 
-  finding = diagnose(received, sent, size)
+  finding = diagnose(received, sent, size, pattern.prbs)
   expect finding.outcome == :slip(slip)
   expect finding.aligned_bits <= at
   for bit in finding.aligned_bits + slip.added_bits()..at {
@@ -39,9 +40,9 @@ test "a slip is placed where it leaves no errors" (pattern: Pattern, position: u
 test "trouble is a burst for 64 words, and a loss after that" (pattern: Pattern, position: u32) {
   sent = words_from(pattern, position)
   inverted = sent.map(word => ~word)
-  expect diagnose(joined(joined(sent, inverted, 640), sent, 640 + 4096), sent, size)
+  expect diagnose(joined(joined(sent, inverted, 640), sent, 640 + 4096), sent, size, pattern.prbs)
     == Finding { aligned_bits: 640 + 4096 + 128, outcome: :steady }  // Up to the third clean word.
-  expect diagnose(joined(joined(sent, inverted, 640), sent, 640 + 4160), sent, size)
+  expect diagnose(joined(joined(sent, inverted, 640), sent, 640 + 4160), sent, size, pattern.prbs)
     == Finding { aligned_bits: 640, outcome: :lost }
 }
 
@@ -61,15 +62,17 @@ test "a slip with too much noise to bear it out still counts, if no loss follows
   received = briefly_slipped(sent, words_from(pattern, 1001), [6, 6, 6, 6])
 
   // The link goes back to its alignment, or the capture ends.
-  expect diagnose(received, sent, each(size, 64 * 9 + 16)).outcome == :slip(:dropped(1))
+  expect diagnose(received, sent, each(size, 64 * 9 + 16), pattern.prbs).outcome
+    == :slip(:dropped(1))
   dead = joined(received, sent.map(word => ~word), 64 * 9)
-  expect diagnose(dead, sent, size).outcome == :lost
+  expect diagnose(dead, sent, size, pattern.prbs).outcome == :lost
 }
 
 test "a burst that resembles a nearby alignment for under two words isn't a slip" {
   pattern = Pattern { prbs: :prbs15 }
   sent = words_from(pattern, 1000)
   late = words_from(pattern, 1001)
-  expect diagnose(briefly_slipped(sent, late, [0, 1]), sent, size).outcome == :steady
-  expect diagnose(briefly_slipped(sent, late, [0, 0]), sent, size).outcome == :slip(:dropped(1))
+  expect diagnose(briefly_slipped(sent, late, [0, 1]), sent, size, pattern.prbs).outcome == :steady
+  expect diagnose(briefly_slipped(sent, late, [0, 0]), sent, size, pattern.prbs).outcome
+    == :slip(:dropped(1))
 }

@@ -43,7 +43,7 @@ fn Model.follow(edit self, received: [u64], size: Size, phase: Phase) {
   finding = if is_calm {
     Finding { aligned_bits: block_bits, outcome: :steady }
   } else {
-    diagnosis.diagnose(received, sent, size)
+    diagnosis.diagnose(received, sent, size, phase.pattern.prbs)
   }
 
   aligned = finding.aligned_bits

@@ -199,7 +199,7 @@ pub simd fn Phase.fill(self, edit words: [u64]) {
 }
 
 // Whether the pattern has these 64 bits anywhere.
-inline fn Pattern.has(self, bits: u64) -> Bool {
+pub inline fn Pattern.has(self, bits: u64) -> Bool {
   claim if result {
     @prbs.is_obeyed_by(bits ^ @inversion()) and bits != @inversion()
   }

@@ -268,7 +268,7 @@ fn Tracker.follow(edit self, phase: Phase, size: Size, wanted: Size) {
     return @count_calm(min(counted, wanted))
   }
 
-  finding = diagnosis.diagnose(@received[..@sent.size], @sent, size)
+  finding = diagnosis.diagnose(@received[..@sent.size], @sent, size, phase.pattern.prbs)
   aligned = finding.aligned_bits
   @count(aligned)
   match finding.outcome {
