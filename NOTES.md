@@ -1,6 +1,21 @@
 # Notes
 
 ## Open questions
+- **May a link pass if its capture ends in trouble?** A line that dies, or drops a 32-bit word, in
+  the last 4,096 bits has a burst, and so has one that slips in the last 200 or so. Its wrong bits
+  are counted, and it passes if the target allows them, which is an exception to rule 4. The
+  alternative is INCONCLUSIVE for trouble that isn't seen to end, even if it's an ordinary burst.
+- **May trouble that's soon over pass as errors?** These do, despite rule 4: a slip that's undone
+  within about 130 bits, a jump that's undone within 3,500, and a slip or a late start in the first
+  64 bits. So does a dead line in PRBS31's sparse stretches, for up to 5,600 bits, or about 1,650
+  at the start. The alternative is to fail on any long burst, whatever the error rate.
+- **Is a burst that partly fits a nearby alignment a slip?** It's reported as one, and fails the
+  link, since it may be a noisy slip that was soon undone. Swapped bytes do that, and so does a
+  receiver that holds each bit for two. Calling it a burst would keep the second half of rule 5,
+  but would let some real slips pass.
+- **Should the pattern be found if every 64 bits have an error?** One inverted lane of a 64-bit bus
+  makes only 1.6% of the bits wrong. It's reported as "the pattern wasn't found", with no error
+  counts. Finding it would take a search that doesn't start from 64 clean bits.
 - **May a noisy link that keeps slipping be reported as lost?** A few hundred bits with 10% errors
   at a nearby alignment are just what a jump can give by chance in PRBS31. So a slip with no better
   evidence than that, and over 4,096 bits of trouble after it, is taken as a loss, to keep rule 8.
@@ -27,7 +42,8 @@
 - The six PRBS patterns are all that's supported. A pattern of the user's own isn't.
 - The pattern is found from 192 bits with no error, or from 64 with no error that start 1,024 with
   at most 120. Those have to start a multiple of 64 bits from where the search began. So it may be
-  found late, or not at all, if more than about 5% of the bits are wrong.
+  found late if more than about 3% of the bits are wrong, and it's never found if every 64 have an
+  error.
 - Once it's found, up to 4,096 earlier bits are compared too, as far back as they fit. The first
   time, that reaches over a burst to any 64 bits that match. After a loss, it doesn't.
 - Trouble is over after 192 to 255 clean bits, or about 350 at 5% errors and 1,300 at 15%. Bursts
@@ -38,8 +54,9 @@
 - A capture with no pattern is too short, and not a failure, if it has under 1,024 bits after
   `--skip`.
 - A slip shows once some 200 bits follow it, or more in PRBS31's sparse stretches. Closer to the
-  next slip or to the end of the capture, it's merged with that slip or counted as errors. In the
-  first 192 bits, it's counted as errors or as a late start.
+  next slip or to the end of the capture, it's merged with that slip or counted as errors. Before
+  the pattern is first found, which takes 192 bits or longer amid errors, it's counted as errors or
+  as a late start.
 - Amid noise, a slip can take longer to tell from chance: about 250 bits at 5% errors, and 700 at
   15%. If more slips or a dropout come sooner than that, it may be reported as a loss.
 - A burst from elsewhere in the pattern, such as a stale buffer, isn't a slip, however much it

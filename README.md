@@ -70,6 +70,10 @@ Bits are numbered from 0. Pattern position 0 is the start of the sequence's long
 - **FAIL** means a slip, a loss, no pattern, or a rate that's above the target with that confidence.
 - **INCONCLUSIVE** means that the capture is too short to tell, or the pattern starts late.
 
+Some slips and losses only count as errors, so the link can still pass: a slip in about the first 64
+or last 200 bits, one that's undone within about 130 bits, and a dropout or jump in the last 4,096.
+Dropping a whole number of the pattern's periods, such as 127 bytes of `prbs7`, leaves no trace.
+
 The confidence assumes that errors are independent. Each wrong bit of a burst counts as one error,
 but a link that has bursts is less predictable than the figure suggests.
 
@@ -127,7 +131,7 @@ Proved, for every call that returns, and for a file or a pipe of any size:
 - **Scattered errors and errors in bursts add up to the wrong bits.** In a calm stretch, the
   scattered ones are usually counted as those that are left once the bursts are found. So it isn't
   proved that an error is put in the right one of the two, or where a burst begins and ends.
-- **A pass means what it says.** Exit code 0 needs enough aligned bits for the errors, no slip or
+- **A pass follows from the counts.** Exit code 0 needs enough aligned bits for the errors, no slip or
   loss on record, and no more unaligned bits than were skipped. For a named file it's also proved
   that every bit after `--skip` was then compared with one unbroken run of the pattern, and that
   each one that differs was counted. The run that it's compared with is never a stuck line.
@@ -136,7 +140,8 @@ Proved, for every call that returns, and for a file or a pipe of any size:
 
 Where the proofs stop:
 - They don't say that the alignments are the true ones. Finding the pattern, and noticing and
-  placing slips and losses, are only tested. One that's missed still has its wrong bits counted.
+  placing slips and losses, are only tested. One that's missed still has its wrong bits counted,
+  but the link can then pass.
 - Working out how many bits are needed, and whether the rate is above the target, are only tested.
 - So are each pattern's polynomial, the pattern positions in the report, printing the report,
   main's passing on of the options and the exit code, and what `generate` writes.
