@@ -1,4 +1,5 @@
 // These tests run the real main on a simulated machine.
+import codec
 import server/scenarios { CommandResult, run_command, write_file }
 import ./plain
 
@@ -199,6 +200,62 @@ test "a link that dies just before the capture ends has a burst" with scenarios 
         Verdict       FAIL: the error rate is above the target
 
         """,
+    }
+  })
+}
+
+const ends_in_trouble =
+  "INCONCLUSIVE: the capture ends in trouble (the link may have died or slipped)\n"
+
+test "a link that's dead when the capture ends doesn't pass" with scenarios {
+  with_tool(() => {
+    input = generated(710_470_922, 24) + List.filled(16, u8(0))
+    expect run_command("check - -t 0.3", input: input) == CommandResult {
+      exit_code: 3,
+      stdout: """
+        Pattern       prbs31, found at bit 0 (pattern position 710,470,922)
+        Received bits 320
+          correct     259
+          wrong        61
+            0 -> 1      0
+            1 -> 0     61
+          unaligned     0
+        Scattered     0 errors
+        Bursts        1 (61 errors, longest 128 bits)
+                      bits 192 to 319: 61 errors
+        Slips         0
+        Losses        0
+        Error rate    1.91e-1 measured, at most 2.36e-1 with 95% confidence
+        Target        3e-1 with 95% confidence
+        Length        long enough: with 61 errors, the target takes 252 aligned bits
+        Verdict       {ends_in_trouble}
+        """,
+    }
+  })
+}
+
+fn from_hex(digits: Str) -> List<u8> { codec.from_hex(digits) else panic("it's hex") }
+
+test "it takes 16 wrong bits of the last 64, and every other verdict comes first" with scenarios {
+  start = generated(710_470_922, 24)
+  sixteen = start + from_hex("5c665e6c2e245337")
+  fifteen = start + from_hex("646f3a7e7c241113")
+  two_too_early = start + from_hex("1d1e035e7e26133017")
+  lsb_first = generated(2_090_554_744, 24, :lsb_first) + from_hex("2957261a1e0d117b7a")
+  late = List.filled(32, u8(0x55)) + sixteen
+  with_tool(() => {
+    for (input, options, burst, exit_code, words) in [
+      (sixteen, "-t 0.2", "192 to 255: 16", 3, "INCONCLUSIVE: the capture ends in trouble"),
+      (fifteen, "-t 0.2", "192 to 255: 15", 0, "PASS"),
+      (two_too_early, "-t 0.2", "192 to 254: 17", 0, "PASS"),
+      (lsb_first, "-t 0.2 --lsb-first", "200 to 263: 16", 3, "INCONCLUSIVE: the capture ends in"),
+      (sixteen, "-t 0.07", "192 to 255: 16", 3, "INCONCLUSIVE: the capture is too short"),
+      (late, "-t 0.2", "448 to 511: 16", 3, "INCONCLUSIVE: the pattern starts late"),
+      (sixteen, "-t 0.01", "192 to 255: 16", 1, "FAIL: the error rate is above the target"),
+    ] {
+      result = run_command("check - {options}", input: input)
+      expect result.stdout.contains("bits {burst} errors\nSlips         0\nLosses        0\n")
+      expect result.stdout.contains("Verdict       {words}") and result.exit_code == exit_code
     }
   })
 }
