@@ -11,6 +11,8 @@ pub spec fn Counts.of(errors: Errors) -> Counts {
   Counts { zero_to_one: errors.zero_to_one, one_to_zero: errors.one_to_zero }
 }
 
+pub spec fn Counts.total(self) -> Int { @zero_to_one + @one_to_zero }
+
 pub spec fn Counts.plus(self, more: Counts) -> Counts {
   Counts {
     zero_to_one: @zero_to_one + more.zero_to_one,

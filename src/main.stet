@@ -75,6 +75,11 @@ fn check(path: Path?, pattern: Pattern, order: BitOrder, options: Check) -> u8 {
     }
   }
 
+  // A capture with 16 or more of its last 64 bits wrong never passes.
+  claim if succeeds and result == 0 {
+    every capture.track(_, _, _) returned tracked { tracked.errors_in_last(64) < 16 }
+  }
+
   // A capture that's found to be flawless does pass, once it's long enough.
   claim if succeeds and result != 0 {
     any capture.track(_, _, _) returned tracked {

@@ -1,6 +1,8 @@
 // These tests run the real main on a simulated machine.
 import codec
+import random
 import server/scenarios { CommandResult, run_command, write_file }
+import ./links
 import ./plain
 
 fn with_tool(scene: fn()) { scenarios.run(main, autostart: false, scene) }
@@ -257,6 +259,41 @@ test "it takes 16 wrong bits of the last 64, and every other verdict comes first
       expect result.stdout.contains("bits {burst} errors\nSlips         0\nLosses        0\n")
       expect result.stdout.contains("Verdict       {words}") and result.exit_code == exit_code
     }
+  })
+}
+
+fn options_for(setup: Setup) -> Text {
+  var text = "-p {setup.pattern.prbs.name} --skip {setup.skip} --list {setup.max_listed}"
+  text.add(" --burst-gap {setup.burst_rule.gap} --burst-errors {setup.burst_rule.min_errors}")
+  if setup.pattern.is_inverted { text.add(" --invert") }
+  if setup.order is :lsb_first { text.add(" --lsb-first") }
+  text
+}
+
+// The target is so loose that nothing else stands in the way of a pass.
+test "only the last 64 bits decide whether a capture ends in trouble" (pattern: Pattern, seed: u32)
+    with scenarios {
+  var rng = random.new(seed)
+  setup = links.drawn_setup(pattern, edit rng)
+  size = setup.skip.ceil_div(8) + rng.between(1000, [1100, 20_000][rng.below(2)])
+  var received = plain.unpack(links.clean_capture(setup, size, edit rng), setup.order)
+  ending = received.size - 64
+  for at in ending - rng.below([2, 100, 3000][rng.below(3)])..ending {
+    if rng.chance(0.5) { received[at] = not received[at] }
+  }
+
+  var places = List.filled_by(64, i => ending + i)
+  rng.shuffle(edit places)
+  wrong = [15, 16, rng.between(0, 64)][rng.below(3)]
+  for at in places[..wrong] { received[at] = not received[at] }
+
+  input = plain.pack(received, setup.order)
+  with_tool(() => {
+    write_file("capture", input)
+    result = run_command("check capture -t 0.5 {options_for(setup)}")
+    expect result.exit_code == if wrong >= 16 { 3 } else { 0 }
+    expect result.stdout.ends_with(ends_in_trouble) == (wrong >= 16)
+    expect run_command("check - -t 0.5 {options_for(setup)}", input: input) == result
   })
 }
 

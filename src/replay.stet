@@ -49,3 +49,9 @@ pub spec fn account(received: [Bool], changes: [Event]) -> Account {
     }
   }
 }
+
+// How many of the last `count` bits are wrong.
+pub spec fn errors_in_last(count: Int, received: [Bool], changes: [Event]) -> Int {
+  earlier = received[..(received.size - count).clamp(0, received.size)]
+  account(received, changes).wrong.total() - account(earlier, changes).wrong.total()
+}

@@ -79,6 +79,7 @@ pub spec fn Tracker.has_read(self, capture: [u8]) -> Bool {
 // Whether the tally is a bit-by-bit comparison of this whole capture, at the reported alignments.
 pub spec fn Tracker.accounts_for(self, capture: [u8]) -> Bool {
   @tally.received == 8 * capture.size
+    and @seen() == unpack(capture, @setup.order)
     and Account.of(@tally) == replay.account(unpack(capture, @setup.order), @history.changes)
 }
 
@@ -92,6 +93,11 @@ pub spec fn Tracker.is_one_run(self, capture: [u8]) -> Bool {
     and @setup.skip <= received.size
     and @tally.received - @tally.unaligned == received.size - @setup.skip
     and Counts.of(@tally.wrong) == by_bit.errors(received[@setup.skip..], found.phase)
+}
+
+// How many of the last `count` bits in the tally are wrong, at the reported alignments.
+pub spec fn Tracker.errors_in_last(self, count: Int) -> Int {
+  replay.errors_in_last(count, @seen(), @history.changes)
 }
 
 // Two spare words let 64 bits be read from anywhere in a window.
