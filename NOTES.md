@@ -1,10 +1,6 @@
 # Notes
 
 ## Open questions
-- **May a link pass if its capture ends in trouble?** A line that dies, or drops a 32-bit word, in
-  the last 4,096 bits has a burst, and so has one that slips in the last 200 or so. Its wrong bits
-  are counted, and it passes if the target allows them, which is an exception to rule 4. The
-  alternative is INCONCLUSIVE for trouble that isn't seen to end, even if it's an ordinary burst.
 - **May trouble that's soon over pass as errors?** These do, despite rule 4: a slip that's undone
   within about 130 bits, a jump that's undone within 3,500, and a slip or a late start in the first
   64 bits. So does a dead line in PRBS31's sparse stretches, for up to 5,600 bits, or about 1,650
@@ -37,6 +33,8 @@
 9. Bursts with 256 error-free bits between them never add up to a loss, and scattered noise of up
    to 5% never causes one.
 10. Scattered errors and errors in bursts add up to the wrong bits.
+11. A capture with 16 or more of its last 64 bits wrong never passes. With fewer, its ending counts
+    only as errors do anywhere else.
 
 ## Other rules that a user would notice
 - The six PRBS patterns are all that's supported. A pattern of the user's own isn't.
@@ -64,6 +62,7 @@
 - Where a slip could have happened at several bits, as in a run of ones, the earliest is reported.
 - Trouble in the last 4,096 bits of a capture is a burst, since it hasn't lasted as long as a loss.
 - With several reasons to fail, the verdict gives the first of: no pattern, a loss, a slip, errors.
+  With several to be inconclusive, it gives the first of: too short, a late start, ends in trouble.
 - Rates are printed to three figures, rounded up. The bits needed are rounded up too, with a margin
   of one part in 10^14.
 - A target is above 0 and at most 0.5, and a confidence is at least 0.5 and below 1.

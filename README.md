@@ -65,13 +65,21 @@ Bits are numbered from 0. Pattern position 0 is the start of the sequence's long
   line, noise, or a jump too far for a slip. It's reported where the trouble began, and bits are
   unaligned from there until the pattern is found again. A few dozen bits in its midst that resemble
   the pattern don't end it. Trouble of up to 3,500 bits that ends at the same alignment is a burst.
-- **PASS** needs enough aligned bits for the errors that were seen, no slip or loss, and no
-  unaligned bit beyond `--skip`. With no errors, 95% confidence takes about 3 / target bits.
+- **PASS** needs enough aligned bits for the errors that were seen, no slip or loss, no unaligned
+  bit beyond `--skip`, and no trouble at the end. With no errors, 95% confidence takes about
+  3 / target bits.
 - **FAIL** means a slip, a loss, no pattern, or a rate that's above the target with that confidence.
-- **INCONCLUSIVE** means that the capture is too short to tell, or the pattern starts late.
+- **INCONCLUSIVE** means that the capture is too short to tell, the pattern starts late, or the
+  capture ends in trouble.
 
-Some slips and losses only count as errors, so the link can still pass: a slip in about the first 64
-or last 200 bits, one that's undone within about 130 bits, and a dropout or jump in the last 4,096.
+**A capture ends in trouble** if 16 or more of its last 64 bits are wrong. The link may have died or
+slipped, and the capture can't show whether it came back. So it never passes, though any other
+verdict comes first. That trouble is still a burst, and its wrong bits still count. Trouble that
+leaves under 16 of those bits wrong can still pass, such as a slip in the last few dozen bits, or a
+dead line in a sparse stretch of the pattern.
+
+Some other slips only count as errors too, so the link can still pass: a slip in about the first 64
+bits, and one that's undone within about 130.
 Dropping a whole number of the pattern's periods, such as 127 bytes of `prbs7`, leaves no trace.
 
 The confidence assumes that errors are independent. Each wrong bit of a burst counts as one error,
@@ -135,6 +143,8 @@ Proved, for every call that returns, and for a file or a pipe of any size:
   loss on record, and no more unaligned bits than were skipped. For a named file it's also proved
   that every bit after `--skip` was then compared with one unbroken run of the pattern, and that
   each one that differs was counted. The run that it's compared with is never a stuck line.
+- **A capture with 16 or more of its last 64 bits wrong never gets exit code 0.** One with fewer is
+  never said to end in trouble, and the ending changes no verdict but a pass.
 - A slip or loss on record gives exit code 1. With none, no errors, no unaligned bit beyond `--skip`
   and enough bits, it's 0.
 
@@ -162,6 +172,8 @@ Tested:
 - A burst or a jump from elsewhere in the pattern isn't a slip, whatever alignment it resembles.
 - Dropouts and jumps, also in each pattern's sparsest stretch and with right bits in their midst,
   are one loss, with the edges that a bit-by-bit score gives and no errors from between them.
+- For any pattern and options, a file and a pipe end in trouble just if 16 or more of the last 64
+  bits were flipped. Those bits are counted wherever the input is cut.
 - The bits needed match 60-digit reference values, and are enough by the exact binomial odds.
 - The built program counts a capture of 8,000,000,000 bits exactly.
 

@@ -32,7 +32,7 @@ pub fn track(path: Path?, setup: Setup, cuts: Cuts = Cuts {}) -> Tracker {
     }
   }
 
-  claim if succeeds { result.setup == setup }
+  claim if succeeds { result.setup == setup and result.is_finished() }
 
   reader = io.reader_or_stdin(path)
   if reader.size() is some(size) and size > cuts.segment_bytes {
@@ -77,7 +77,7 @@ fn read_pipe(name: Str, _at: ProofOnly<Int>, edit into: [u8]) -> Size {
 // A Reader takes 64 KB at a time. Emptying the pipe in one read leaves its writer room to go on
 // while the bytes are checked.
 fn track_pipe(name: Str, setup: Setup) -> Tracker {
-  claim if succeeds { result.setup == setup and result.bursts.is_closed() }
+  claim if succeeds { result.setup == setup and result.is_finished() }
   claim if succeeds {
     last Stdin.read_into returned :closed and result.tally.received == 8 * piped()
   }
@@ -121,7 +121,7 @@ fn track_pipe(name: Str, setup: Setup) -> Tracker {
 
 fn track_in_order(take reader: io.Reader, setup: Setup) -> Tracker {
   proved require reader.position() == 0 and reader.end == system.no_limit
-  claim if succeeds { result.setup == setup and result.bursts.is_closed() }
+  claim if succeeds { result.setup == setup and result.is_finished() }
   claim every contents: List<u8> {
     if succeeds and io.holds(reader.name, contents) { result.accounts_for(contents) }
   }
@@ -156,7 +156,7 @@ fn track_in_order(take reader: io.Reader, setup: Setup) -> Tracker {
 
 // The tracker reads only what lies between the scouts' stretches.
 fn track_file(file: io.File, setup: Setup, cuts: Cuts) -> Tracker {
-  claim if succeeds { result.setup == setup and result.bursts.is_closed() }
+  claim if succeeds { result.setup == setup and result.is_finished() }
   claim every contents: List<u8> {
     if succeeds and io.holds(file.name, contents) { result.accounts_for(contents) }
   }
@@ -236,7 +236,7 @@ fn scout_segment(file: io.File, segment: Segment, setup: Setup, cuts: Cuts) -> S
 
 type Follower { tracker: Tracker, buffer: List<u8>, size: Size }
   claim @tracker.tally.received <= 8 * @size
-  claim @tracker.tally.received < 8 * @size or @tracker.bursts.is_closed()
+  claim @tracker.tally.received < 8 * @size or @tracker.is_finished()
 
 // Takes the tracker through a segment, by way of its scout's stretches.
 fn Follower.follow(edit self, file: io.File, scouted: Scouted) {

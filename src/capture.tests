@@ -33,6 +33,24 @@ test "a file's last bits are counted, wherever its last segment ends" {
   model.expect_account(tracked, bytes)
 }
 
+// A burst may end anywhere near the capture's end, and so may a segment or a read of the pipe.
+test "the last 64 bits are counted, wherever the input is cut" (pattern: Pattern, seed: u32) {
+  var rng = random.new(seed)
+  setup = links.drawn_setup(pattern, edit rng)
+  cut = 20_000 + rng.below(1024)
+  var bytes = links.clean_capture(setup, cut + rng.below([12, 80, 1100][rng.below(3)]), edit rng)
+  burst_end = bytes.size - rng.below([9, 50][rng.below(2)])
+  for at in burst_end - rng.below(400)..burst_end { bytes[at] ^= u8(rng.below(256)) }
+  bytes[bytes.size - rng.between(1, 9)] ^= u8(rng.below(256))
+
+  Fs.files["capture"] = bytes
+  model.expect_account(track("capture", setup, Cuts { segment_bytes: cut }), bytes)
+
+  Stdin.after(1ms, bytes[..cut])
+  if cut < bytes.size { Stdin.after(2ms, bytes[cut..]) }
+  model.expect_account(track(none, setup), bytes)
+}
+
 test "a pipe gets the plain model's account, however it trickles" (pattern: Pattern, seed: u32) {
   var rng = random.new(seed), at = 0
   setup = links.drawn_setup(pattern, edit rng)

@@ -80,6 +80,11 @@ fn check(path: Path?, pattern: Pattern, order: BitOrder, options: Check) -> u8 {
     every capture.track(_, _, _) returned tracked { tracked.errors_in_last(64) < 16 }
   }
 
+  // One with fewer is never said to end in trouble.
+  claim before report.write(reported, _, given) {
+    given != :ends_in_trouble or reported.errors_in_last(64) >= 16
+  }
+
   // A capture that's found to be flawless does pass, once it's long enough.
   claim if succeeds and result != 0 {
     any capture.track(_, _, _) returned tracked {

@@ -99,6 +99,10 @@ pub fn expect_account(tracked: Tracker, bytes: [u8]) {
   expect tracked.tally == model.tally
   expect_same_history(tracked.history, model.history)
 
+  if model.history.slips + model.history.losses == 0 {
+    expect tracked.ending_errors == model.wrong_at.count(at => at >= 8 * bytes.size - 64)
+  }
+
   rule = tracked.setup.burst_rule
   wanted: List<Cluster> =
     plain.clusters(model.wrong_at, rule.gap).filter(group => group.errors >= rule.min_errors)

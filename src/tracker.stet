@@ -11,7 +11,7 @@ import ./scout { Stretch }
 import ./search
 import ./sweep { Sweeper, Swept }
 import ./tally { Tally }
-import ./verdict { Evidence }
+import ./verdict { Evidence, ending_bits }
 
 part proofs/tracker
 
@@ -40,6 +40,8 @@ pub type Tracker {
   pub readonly tally: Tally,
   pub readonly bursts: Bursts,
   pub readonly history: History,
+  // The wrong bits among the last `ending_bits`, once a capture has ended with no slip or loss.
+  pub readonly ending_errors: Size = 0,
   phase: Phase? = none,  // What the next bit should be, if that's known.
   // How many more bits are known to keep that alignment. A block begins there.
   calm_bits: Size = 0,
@@ -100,11 +102,17 @@ pub spec fn Tracker.errors_in_last(self, count: Int) -> Int {
   replay.errors_in_last(count, @seen(), @history.changes)
 }
 
+// Whether it has settled all that has to wait for the capture's end.
+pub spec fn Tracker.is_finished(self) -> Bool {
+  @bursts.is_closed()
+    and if @history.slips + @history.losses == 0 { @ending_errors == @errors_in_last(64) }
+}
+
 // Two spare words let 64 bits be read from anywhere in a window.
 inline fn words_for(size: Size) -> Size { size / 64 + 2 }
 
 pub fn Tracker.new(setup: Setup) -> Tracker {
-  claim result.setup == setup and result.tally.received == 0 and result.bursts.is_closed()
+  claim result.setup == setup and result.tally.received == 0 and result.is_finished()
 
   Tracker {
     setup,
@@ -131,9 +139,9 @@ pub fn Tracker.feed(edit self, bytes: [u8], is_last: Bool, stop: Size? = none) -
     @tally.received == 8 * (old @tally.received / 8 + bytes.size)
   }
 
-  // Its last cluster is settled then too.
+  // Its last cluster is settled then too, and the errors of its ending are counted.
   claim if is_last and @tally.received == 8 * (old @tally.received / 8 + bytes.size) {
-    @bursts.is_closed()
+    @is_finished()
   }
 
   // It takes the bits in order, from the first that it hasn't had.
@@ -145,6 +153,7 @@ pub fn Tracker.feed(edit self, bytes: [u8], is_last: Bool, stop: Size? = none) -
 
   origin = @tally.received / 8 * 8
   end = min(stop else bytes.size, bytes.size)
+  untouched = bytes[(@tally.received % 8).ceil_div(8)..]
   spec (first, fed) = (@tally.received, unpack(bytes, @setup.order))
   spec capture = @seen() + fed[first % 8..]
   @capture = proof_only(capture)
@@ -159,7 +168,7 @@ pub fn Tracker.feed(edit self, bytes: [u8], is_last: Bool, stop: Size? = none) -
     at = @tally.received - origin
     left = 8 * bytes.size - at
     if at >= 8 * end or (left < min_window_bits and not is_last) {
-      if is_last and left == 0 { @bursts.close() }
+      if is_last and left == 0 { @finish(untouched) }
       return at / 8
     }
 
@@ -170,12 +179,49 @@ pub fn Tracker.feed(edit self, bytes: [u8], is_last: Bool, stop: Size? = none) -
   }
 }
 
+// Settles the last cluster, and counts the errors of the ending. `bytes` are the capture's last.
+fn Tracker.finish(edit self, bytes: [u8]) {
+  proved require 8 * bytes.size <= @tally.received
+    and @seen()[@tally.received - 8 * bytes.size..] == unpack(bytes, @setup.order)
+  claim @is_finished() and @tally == old @tally and @capture == old @capture
+
+  @bursts.close()
+  @ending_errors = 0
+  if @history.slips + @history.losses > 0 { return }
+  proof untroubled_ending(self)
+  found = @history.first_lock else return
+
+  // A lock needs three words, and only a slip or a loss ends a step within the last one.
+  from = @tally.received - ending_bits
+  if from < found.at or 8 * bytes.size < ending_bits {
+    panic("an unbroken run's ending is compared in its last feed")
+  }
+
+  last_bytes = bytes[bytes.size - ending_bits / 8..]
+  proof by_bit.unpack_a_part(bytes, @setup.order, bytes.size - 8, bytes.size)
+  prove @seen()[from..] == unpack(last_bytes, @setup.order)
+  @ending_errors = count_ending(last_bytes, @setup.order, found.phase.moved_by(from - found.at))
+}
+
+fn count_ending(bytes: [u8], order: BitOrder, phase: Phase) -> Size {
+  proved require 8 * bytes.size == ending_bits
+  claim result == by_bit.errors(unpack(bytes, order), phase).total()
+
+  var received = [u64(0); 2], sent = [u64(0); 2]
+  bits.load(bytes, 0, order, edit received)
+  phase.fill(edit sent)
+  proof by_bit.loaded_words_are_packed(bytes, order, 0, ending_bits, received)
+  proof by_bit.errors_in_words(unpack(bytes, order), received, sent, phase)
+  compare.count_errors(received, sent, ending_bits).total()
+}
+
 // Takes a scout's word for the bits that come next, if they're what it saw. If not, they'll have to
 // be fed.
 pub fn Tracker.pass_over(edit self, stretch: Stretch) {
   claim (@tally.received == old @tally.received
       and @seen() == (old self).seen()
-      and @bursts == old @bursts)
+      and @bursts == old @bursts
+      and @is_finished() == (old self).is_finished())
     or (old @tally.received == stretch.start
       and @tally.received == stretch.end()
       and @seen() == (old self).seen() + stretch.seen)
@@ -365,5 +411,6 @@ pub fn Tracker.evidence(self) -> Evidence {
     excused: @setup.skip,
     slips: @history.slips,
     losses: @history.losses,
+    ending_errors: @ending_errors,
   }
 }

@@ -2,6 +2,10 @@
 import ./compare { block_bits }
 import ./statistics { Goal }
 
+// A capture ends in trouble if at least this many of its last `ending_bits` are wrong.
+const troubled_ending_errors = 16
+pub const ending_bits = 64
+
 pub table Grade | label: Str     | exit_code: u8 {
   passed        | "PASS"         | 0
   failed        | "FAIL"         | 1
@@ -16,6 +20,7 @@ pub table Verdict | grade: Grade  | reason: Str {
   too_many_errors | :failed       | "the error rate is above the target"
   late_start      | :inconclusive | "the pattern starts late (--skip excuses the bits before it)"
   too_short       | :inconclusive | "the capture is too short for this target and confidence"
+  ends_in_trouble | :inconclusive | "the capture ends in trouble (the link may have died or slipped)"
 }
 
 pub data Evidence {
@@ -25,7 +30,8 @@ pub data Evidence {
   excused: Size = 0,  // How many unaligned bits the user asked to skip.
   slips: Size = 0,
   losses: Size = 0,
-}
+  ending_errors: Size = 0,  // How many of the errors are in the last `ending_bits`.
+} where ending_errors <= errors
 
 pub fn Evidence.has_compared(self, bits: Int?) -> Bool {
   bits is some(needed) and @compared >= needed
@@ -49,6 +55,9 @@ pub fn judge(evidence: Evidence, goal: Goal) -> Verdict {
       and evidence.unaligned <= evidence.excused
   }
 
+  // Nor does one whose capture ends in trouble.
+  claim if result.grade == :passed { evidence.ending_errors < 16 }
+
   // A slip or a loss is a failure, whatever the error rate and however short the capture.
   claim if evidence.slips + evidence.losses > 0 { result.grade == :failed }
 
@@ -66,5 +75,14 @@ pub fn judge(evidence: Evidence, goal: Goal) -> Verdict {
   if goal.is_refuted_by(evidence.errors, evidence.compared) { return :too_many_errors }
   if not evidence.is_long_enough(goal) { return :too_short }
   if unexcused > 0 { return :late_start }
+  if evidence.ending_errors >= troubled_ending_errors { return :ends_in_trouble }
   :meets_target
+}
+
+// The ending changes no verdict but a pass, and that only with 16 or more wrong bits.
+pub proof fn ending_only_withholds_a_pass(evidence: Evidence, goal: Goal) {
+  claim if judge(Evidence { ..evidence, ending_errors: 0 }, goal) returns otherwise {
+    is_withheld = otherwise.grade == :passed and evidence.ending_errors >= 16
+    judge(evidence, goal) == if is_withheld { Verdict.ends_in_trouble } else { otherwise }
+  }
 }

@@ -3,22 +3,24 @@ fn verdict_of(evidence: Evidence) -> Verdict {
 }
 
 test verdict_of {
-  Evidence { compared: 2_995_733 }                               => :meets_target
-  Evidence { compared: 2_995_732 }                               => :too_short
-  Evidence { compared: 0 }                                       => :too_short
-  Evidence { compared: 0, unaligned: 1023 }                      => :too_short
-  Evidence { compared: 0, unaligned: 1024 }                      => :no_pattern
+  Evidence { compared: 2_995_733 }                                 => :meets_target
+  Evidence { compared: 2_995_732 }                                 => :too_short
+  Evidence { compared: 0 }                                         => :too_short
+  Evidence { compared: 0, unaligned: 1023 }                        => :too_short
+  Evidence { compared: 0, unaligned: 1024 }                        => :no_pattern
   Evidence { compared: 0, unaligned: 9_000_000, excused: 10_000_000 } => :too_short
-  Evidence { compared: 6_295_794, errors: 2 }                    => :meets_target
-  Evidence { compared: 6_295_793, errors: 2 }                    => :too_short
-  Evidence { compared: 355_361, errors: 2 }                      => :too_many_errors
-  Evidence { compared: 9_000_000, slips: 1 }                     => :slipped
-  Evidence { compared: 9_000_000, losses: 1 }                    => :lost_alignment
-  Evidence { compared: 100, errors: 50, slips: 1, losses: 1 }    => :lost_alignment
-  Evidence { compared: 100, errors: 50, slips: 1 }               => :slipped
-  Evidence { compared: 100, errors: 50, unaligned: 1 }           => :too_many_errors
-  Evidence { compared: 9_000_000, unaligned: 100, excused: 99 }  => :late_start
-  Evidence { compared: 9_000_000, unaligned: 100, excused: 100 } => :meets_target
+  Evidence { compared: 6_295_794, errors: 2 }                      => :meets_target
+  Evidence { compared: 6_295_793, errors: 2 }                      => :too_short
+  Evidence { compared: 355_361, errors: 2 }                        => :too_many_errors
+  Evidence { compared: 9_000_000, slips: 1 }                       => :slipped
+  Evidence { compared: 9_000_000, losses: 1 }                      => :lost_alignment
+  Evidence { compared: 100, errors: 50, slips: 1, losses: 1 }      => :lost_alignment
+  Evidence { compared: 100, errors: 50, slips: 1 }                 => :slipped
+  Evidence { compared: 100, errors: 50, unaligned: 1 }             => :too_many_errors
+  Evidence { compared: 9_000_000, unaligned: 100, excused: 99 }    => :late_start
+  Evidence { compared: 9_000_000, unaligned: 100, excused: 100 }   => :meets_target
+  Evidence { compared: 90_000_000, errors: 16, ending_errors: 15 } => :meets_target
+  Evidence { compared: 90_000_000, errors: 16, ending_errors: 16 } => :ends_in_trouble
 }
 
 test "a link whose measured rate reaches the target never passes" (

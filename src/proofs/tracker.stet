@@ -17,6 +17,35 @@ pub proof fn untroubled_is_one_run(tracker: Tracker, capture: [u8]) {
   }
 }
 
+// With no slip or loss, the first lock says what the last 64 bits should be.
+proof fn untroubled_ending(tracker: Tracker) {
+  spec (seen, history) = (tracker.seen(), tracker.history)
+  spec from = max(seen.size - 64, 0)
+
+  require history.slips == 0, history.losses == 0
+
+  claim match history.first_lock {
+    none => tracker.errors_in_last(64) == 0
+    some(found) => from < found.at
+      or tracker.errors_in_last(64)
+        == by_bit.errors(seen[from..], found.phase.after(from - found.at)).total()
+  }
+
+  if history.first_lock is some(found) {
+    if found.at <= from {
+      replay.stays_aligned(
+        seen,
+        history.changes,
+        from,
+        seen.size,
+        found.phase.after(from - found.at),
+      )
+    }
+  } else {
+    replay.stays_unaligned(seen, history.changes, from, seen.size)
+  }
+}
+
 // A feed of the capture's next bytes goes on through the capture.
 pub proof fn reads_on(before: Tracker, after: Tracker, bytes: [u8], capture: [u8]) {
   spec (order, at) = (before.setup.order, before.tally.received / 8)
