@@ -1,5 +1,5 @@
 import random
-import system { FakeDisk, FakeStdin }
+import system { FakeDisk, FakeStdin, OpenFile }
 import ./links
 import ./model
 import ./prbs { Pattern }
@@ -75,4 +75,53 @@ test "a file that shrinks or can't be read gives no account" {
   Fs.files["capture"] = links.drawn_capture(setup, 50_000, edit rng)
   Disk.read_at_yielding.answer_next(each(:ok(0), :failed(:denied)))
   expect track("capture", setup, Cuts { segment_bytes: 20_000 }) fails io.Error { .. }
+}
+
+// It cuts the capture down to `size` bytes, just before the first read that goes beyond byte `at`.
+type Recorder { file: io.File, at: Size, size: Size }
+
+Recorder is Disk {
+  fn read_at_yielding(self, f: OpenFile, at: Int, edit into: [u8]) -> Disk.read_at_yielding {
+    if at + into.size > @at { expect Disk.resize(@file.handle, @size) is :done }
+    Disk.read_at_yielding(f, at, edit into)
+  }
+
+  forward open, size, stat_file, read_at, close, open_like, open_to_change, open_above
+  forward save_target, draft, draft_in_turn, draft_like, create_to_replace, publish, copy_range
+  forward write_at, sync, sync_yielding, resize, reserve, truncate_and_reopen, lock, is_locked
+  forward sync_parent, unlink, keep_open, free_space, real_path
+}
+
+fn failure_of(path: Path?, setup: Setup, cuts: Cuts) -> Text {
+  _ = track(path, setup, cuts) catch e { return "{e}" }
+  "it didn't fail"
+}
+
+test "a file that's cut short is said to be, however it's read" (pattern: Pattern, seed: u32) {
+  var rng = random.new(seed)
+  setup = links.drawn_setup(pattern, edit rng)
+  bytes = links.drawn_capture(setup, 50_000, edit rng)
+  Fs.files["capture"] = bytes
+  cuts = each(Cuts {}, Cuts { segment_bytes: rng.between(10_000, 49_999) })
+  size = [0, bytes.size - 1, rng.below(bytes.size)][rng.below(3)]
+  is_redirected = each(false, true)
+  if is_redirected {
+    file = io.open("capture")
+    Stdin.stat_file.answer_next(:ok(file.stat()))
+    Stdin.open_file.answer_next(:ok(file.into_handle()))
+  }
+
+  with Disk = Recorder { file: io.open_to_write("capture"), at: rng.below(bytes.size), size } {
+    path: Path? = if is_redirected { none } else { "capture" }
+    name = if is_redirected { "standard input" } else { "capture" }
+    expect failure_of(path, setup, cuts) == "\"{name}\": it got shorter while it was being read"
+  }
+}
+
+test "a file that is busy isn't said to be shorter" {
+  Fs.files["capture"] = List.filled(50_000, u8(0))
+  Disk.read_at_yielding.answer_next(:failed(:busy))
+  cuts = each(Cuts {}, Cuts { segment_bytes: 20_000 })
+  expect failure_of("capture", Setup { pattern: Pattern { prbs: :prbs31 } }, cuts)
+    == `"capture": it's busy`
 }
