@@ -63,6 +63,10 @@
 - Trouble in the last 4,096 bits of a capture is a burst, since it hasn't lasted as long as a loss.
 - With several reasons to fail, the verdict gives the first of: no pattern, a loss, a slip, errors.
   With several to be inconclusive, it gives the first of: too short, a late start, ends in trouble.
+- A file is checked up to the size that it had at the start. That it got shorter is only noticed if
+  a read finds bytes missing, so not if it has grown past that place again.
+- Standard input that's partly read already, or open for writing too, is read as a pipe is. If
+  that file is cut short, the capture just ends there.
 - Rates are printed to three figures, rounded up. The bits needed are rounded up too, with a margin
   of one part in 10^14.
 - A target is above 0 and at most 0.5, and a confidence is at least 0.5 and below 1.

@@ -41,7 +41,8 @@ Verdict       FAIL: the link added or dropped bits
 ```
 
 A capture is raw bytes, every bit of which counts, in a file or on standard input (`-`). The exit
-code is 0 for a pass, 1 for a fail, 3 if it's inconclusive, and 2 for a bad option or file.
+code is 0 for a pass, 1 for a fail, 3 if it's inconclusive, and 2 for a bad option or file. That
+includes a file that gets shorter while it's being read, which gets no report.
 
 | Option | Default | |
 |-|-|-|
@@ -174,6 +175,7 @@ Tested:
   are one loss, with the edges that a bit-by-bit score gives and no errors from between them.
 - For any pattern and options, a file and a pipe end in trouble just if 16 or more of the last 64
   bits were flipped. Those bits are counted wherever the input is cut.
+- A file that's cut short is said to be, whatever its size and wherever it's cut.
 - The bits needed match 60-digit reference values, and are enough by the exact binomial odds.
 - The built program counts a capture of 8,000,000,000 bits exactly.
 

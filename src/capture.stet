@@ -16,6 +16,13 @@ const gap_bytes = 64 << 10
 const pipe_bytes = 256 << 10
 const fresh_at = tracker.min_feed_bytes.round_up(4096)
 
+// The file was cut short before it had all been read.
+pub data Shortened { name: Text }
+
+pub Shortened is Shown {
+  fn text(self) -> LogLine { "{@name}: it got shorter while it was being read" }
+}
+
 // Reads standard input if there's no path.
 pub fn track(path: Path?, setup: Setup, cuts: Cuts = Cuts {}) -> Tracker {
   // Scattered errors and errors in bursts add up to the wrong bits.
@@ -35,9 +42,17 @@ pub fn track(path: Path?, setup: Setup, cuts: Cuts = Cuts {}) -> Tracker {
   claim if succeeds { result.setup == setup and result.is_finished() }
 
   reader = io.reader_or_stdin(path)
-  if reader.size() is some(size) and size > cuts.segment_bytes {
+  if reader.size() is some(size) {
     opened = if path is some(named) { some(io.open(named)) } else { io.open_stdin() }
-    if opened is some(file) { return track_file(file, setup, cuts) }
+    if opened is some(file) {
+      if size > cuts.segment_bytes { return track_file(file, setup, cuts) }
+
+      // A Reader says that a file is busy if it has become shorter.
+      return track_in_order(file.reader(), setup) catch e {
+        if e.reason is :busy and file.size() < size { fail Shortened { name: file.name } }
+        fail e
+      }
+    }
   }
 
   if path is none and reader.size() is none { return track_pipe(reader.name, setup) }
@@ -294,7 +309,6 @@ fn Follower.read_up_to(edit self, file: io.File, stop: Size) {
   }
 }
 
-// Like a Reader, it fails if the file has become shorter.
 fn read_all(file: io.File, at: Size, edit into: [u8]) {
   claim every contents: List<u8> {
     if succeeds and io.holds(file.name, contents) and into.size > 0 {
@@ -302,5 +316,5 @@ fn read_all(file: io.File, at: Size, edit into: [u8]) {
     }
   }
 
-  if file.read_at(at, edit into) < into.size { fail file.error(:busy) }
+  if file.read_at(at, edit into) < into.size { fail Shortened { name: file.name } }
 }

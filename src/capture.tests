@@ -73,7 +73,9 @@ test "a file that shrinks or can't be read gives no account" {
   var rng = random.new(1)
   setup = Setup { pattern: Pattern { prbs: :prbs31 } }
   Fs.files["capture"] = links.drawn_capture(setup, 50_000, edit rng)
-  Disk.read_at_yielding.answer_next(each(:ok(0), :failed(:denied)))
+  Disk.read_at_yielding.answer_next(:ok(0))
+  expect track("capture", setup, Cuts { segment_bytes: 20_000 }) fails Shortened { .. }
+  Disk.read_at_yielding.answer_next(:failed(:denied))
   expect track("capture", setup, Cuts { segment_bytes: 20_000 }) fails io.Error { .. }
 }
 
