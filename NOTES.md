@@ -1,30 +1,27 @@
 # Notes
 
 ## Open questions
-- **May trouble that's soon over pass as errors?** These do, despite rule 4: a slip that's undone
-  within about 130 bits, a jump that's undone within 3,500, and a slip or a late start in the first
-  64 bits. So does a dead line in PRBS31's sparse stretches, for up to 5,600 bits, or about 1,650
-  at the start. The alternative is to fail on any long burst, whatever the error rate.
-- **Is a burst that partly fits a nearby alignment a slip?** It's reported as one, and fails the
-  link, since it may be a noisy slip that was soon undone. Swapped bytes do that, and so does a
-  receiver that holds each bit for two. Calling it a burst would keep the second half of rule 5,
-  but would let some real slips pass.
-- **Should the pattern be found if every 64 bits have an error?** One inverted lane of a 64-bit bus
-  makes only 1.6% of the bits wrong. It's reported as "the pattern wasn't found", with no error
-  counts. Finding it would take a search that doesn't start from 64 clean bits.
-- **May a noisy link that keeps slipping be reported as lost?** A few hundred bits with 10% errors
-  at a nearby alignment are just what a jump can give by chance in PRBS31. So a slip with no better
-  evidence than that, and over 4,096 bits of trouble after it, is taken as a loss, to keep rule 8.
-  The link fails either way.
+None.
 
 ## Rules that must always hold
 1. The error counts, in each direction, are exactly what comparing one bit at a time would give.
 2. Every bit that I captured is counted once, as correct, wrong or unaligned.
 3. A capture that's too short for the confidence that I asked for never passes, even with no errors.
-4. Any slip or loss fails the link, whatever its error rate. A link that never carried the pattern
-   doesn't pass, and nor does one whose pattern starts late, unless I excuse those bits by `--skip`.
-5. An added or dropped bit is reported as a slip and not as a flood of errors, and noise or a burst
-   isn't reported as a slip.
+4. Any slip or loss that's reported fails the link, whatever its error rate. A link that never
+   carried the pattern doesn't pass, and nor does one whose pattern starts late, unless I excuse
+   those bits by `--skip`. Trouble that's seen to be over soon counts as errors instead, and has to
+   meet the target. That's:
+   - a slip that's undone within about 130 bits, or sometimes up to about 170
+   - a dropout or a jump that's undone within 3,500 bits, or sometimes up to about 4,200
+   - a slip or a late start in the first 64 bits, or sometimes a slip in the first 192
+   - in PRBS31's sparse stretches, a dropout or a jump of up to about 5,600 bits, or a dead line of
+     about 1,650 at the start
+
+   Trouble that the capture's end cuts short counts as errors too, and rule 11 applies to it.
+5. Apart from those, an added or dropped bit is reported as a slip and not as a flood of errors,
+   though a noisy link that keeps slipping may be reported as lost. Noise or a burst isn't reported
+   as a slip, unless it partly fits a nearby alignment. Swapped bytes may, and so may bits that are
+   each held for two, or a stale buffer with noise on top. A false fail is better than a false pass.
 6. The same bits get the same report, whether they come from a file or trickle through a pipe, and
    however many cores check them.
 7. A link that stops carrying the pattern for 6,000 bits or more never passes, wherever in the
@@ -40,8 +37,8 @@
 - The six PRBS patterns are all that's supported. A pattern of the user's own isn't.
 - The pattern is found from 192 bits with no error, or from 64 with no error that start 1,024 with
   at most 120. Those have to start a multiple of 64 bits from where the search began. So it may be
-  found late if more than about 3% of the bits are wrong, and it's never found if every 64 have an
-  error.
+  found late if more than about 3% of the bits are wrong, and it needn't be found at all if every 64
+  have an error.
 - Once it's found, up to 4,096 earlier bits are compared too, as far back as they fit. The first
   time, that reaches over a burst to any 64 bits that match. After a loss, it doesn't.
 - Trouble is over after 192 to 255 clean bits, or about 350 at 5% errors and 1,300 at 15%. Bursts

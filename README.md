@@ -79,9 +79,16 @@ verdict comes first. That trouble is still a burst, and its wrong bits still cou
 leaves under 16 of those bits wrong can still pass, such as a slip in the last few dozen bits, or a
 dead line in a sparse stretch of the pattern.
 
-Some other slips only count as errors too, so the link can still pass: a slip in about the first 64
-bits, and one that's undone within about 130.
+Trouble that's seen to be over soon also counts only as errors, which have to meet the target. That
+includes a slip in about the first 64 bits, and one that's undone within about 130.
 Dropping a whole number of the pattern's periods, such as 127 bytes of `prbs7`, leaves no trace.
+
+A burst that partly fits a nearby alignment may be reported as a slip, and a noisy link that keeps
+slipping may be reported as lost. Both fail the link.
+
+The pattern needn't be found if every 64 bits have an error. One inverted lane of a 64-bit bus does
+that, though only 1.6% of the bits are wrong. The verdict is then "the pattern wasn't found", and
+its hint points to the options. If those are right, suspect a lane.
 
 The confidence assumes that errors are independent. Each wrong bit of a burst counts as one error,
 but a link that has bursts is less predictable than the figure suggests.

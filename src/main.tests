@@ -96,12 +96,31 @@ test "a dead, noisy, slipping or dropping link fails, however long the capture" 
         List.filled_by(40_000, i => sent[i] != (i % 300 == 0)),
         "the error rate is above the target",
       ),
+      (
+        List.filled_by(40_000, i => sent[i] != (i % 64 == 5)),  // One lane is inverted.
+        "the pattern wasn't found (see --pattern, --invert, --lsb-first)",
+      ),
       (sent[..20_000] + sent[20_001..], "the link added or dropped bits"),
       (sent[..30_000] + List.filled(10_000, true), "the link lost alignment"),
     ] {
       result = run_check("-t 1e-3", received)
       expect result.exit_code == 1 and result.stdout.ends_with("FAIL: {reason}\n")
     }
+  })
+}
+
+test "trouble that's soon over counts as errors, and has to meet the target" with scenarios {
+  sent = clean(40_000)
+  received = each(
+    sent[..20_000] + sent[20_001..20_121] + sent[20_120..],  // A slip is undone.
+    sent[..20_000] + sent[20_032..23_532] + sent[23_500..],  // So is a jump.
+    sent[..60] + sent[61..],
+    List.filled(60, false) + sent[60..],
+  )
+
+  with_tool(() => {
+    expect run_check("-t 0.1", received).exit_code == 0
+    expect run_check("-t 1e-6", received).stdout.ends_with("the error rate is above the target\n")
   })
 }
 
