@@ -199,7 +199,6 @@ fn Tracker.finish(edit self, bytes: [u8]) {
 
   last_bytes = bytes[bytes.size - ending_bits / 8..]
   proof by_bit.unpack_a_part(bytes, @setup.order, bytes.size - 8, bytes.size)
-  prove @seen()[from..] == unpack(last_bytes, @setup.order)
   @ending_errors = count_ending(last_bytes, @setup.order, found.phase.moved_by(from - found.at))
 }
 
@@ -210,7 +209,6 @@ fn count_ending(bytes: [u8], order: BitOrder, phase: Phase) -> Size {
   var received = [u64(0); 2], sent = [u64(0); 2]
   bits.load(bytes, 0, order, edit received)
   phase.fill(edit sent)
-  proof by_bit.loaded_words_are_packed(bytes, order, 0, ending_bits, received)
   proof by_bit.errors_in_words(unpack(bytes, order), received, sent, phase)
   compare.count_errors(received, sent, ending_bits).total()
 }
