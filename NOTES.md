@@ -32,6 +32,10 @@ None.
 10. Scattered errors and errors in bursts add up to the wrong bits.
 11. A capture with 16 or more of its last 64 bits wrong never passes. With fewer, its ending counts
     only as errors do anywhere else.
+12. With a line rate, every timed second is counted once, as error-free, errored or unavailable, just
+    as going a bit at a time would give. The runs' errors, listed or not, add up to the wrong bits.
+13. A line rate changes no count, burst, slip or loss, and never lets a capture pass that wouldn't
+    without it. A link that was unavailable, or is over a limit on its seconds, never passes.
 
 ## Other rules that a user would notice
 - The six PRBS patterns are all that's supported. A pattern of the user's own isn't.
@@ -58,7 +62,8 @@ None.
   resembles a nearby alignment. With about 1% noise or more on top, it's occasionally taken for one.
 - Where a slip could have happened at several bits, as in a run of ones, the earliest is reported.
 - Trouble in the last 4,096 bits of a capture is a burst, since it hasn't lasted as long as a loss.
-- With several reasons to fail, the verdict gives the first of: no pattern, a loss, a slip, errors.
+- With several reasons to fail, the verdict gives the first of: no pattern, a loss, a slip, errors,
+  unavailable seconds, too many severe seconds, too many errored seconds.
   With several to be inconclusive, it gives the first of: too short, a late start, ends in trouble.
 - A file is checked up to the size that it had at the start. That it got shorter is only noticed if
   a read finds bytes missing, so not if it has grown past that place again.
@@ -67,3 +72,8 @@ None.
 - Rates are printed to three figures, rounded up. The bits needed are rounded up too, with a margin
   of one part in 10^14.
 - A target is above 0 and at most 0.5, and a confidence is at least 0.5 and below 1.
+- A line rate has to be exactly whole, however it's written. `1.5e3` and `1500.0` are, and
+  `1500.0000000000000001` isn't.
+- Seconds are numbered from the capture's first bit, even if `--skip` or a late start leaves the
+  first ones untimed.
+- An error-free second ends a run and isn't listed, unless it's unavailable.
