@@ -3,6 +3,7 @@ import ./bits { BitOrder }
 import ./bursts { Cluster }
 import ./compare { Errors }
 import ./prbs { Pattern, Prbs }
+import ./seconds { Kind, Run, Seconds }
 
 // The exponents of each sequence's polynomial, from ITU-T O.150 and common use.
 table polynomial(prbs: Prbs) -> (Int, Int) {
@@ -74,4 +75,34 @@ pub fn pack(bits: [Bool], order: BitOrder) -> List<u8> {
   }
 
   bytes
+}
+
+// Expects this to be the account of these single seconds, each of which is judged on its own bits.
+pub fn expect_seconds(found: Seconds, judged: [Run], max_listed: Size) {
+  var kinds = List<Kind>(), runs = List<Run>(), is_available = true
+  for i, second in judged {
+    if i + 10 <= judged.size {
+      if judged[i..i + 10].all(next => next.kind == :severe) { is_available = false }
+      if judged[i..i + 10].all(next => next.kind != :severe) { is_available = true }
+    }
+
+    kind: Kind = if is_available { second.kind } else { :unavailable }
+    if kinds.last() == kind and runs.pop() is some(run) {
+      runs.push(Run { ..run, count: run.count + 1, errors: run.errors + second.errors })
+    } else {
+      runs.push(Run { ..second, kind })
+    }
+
+    kinds.push(kind)
+  }
+
+  expect found.error_free == kinds.count(kind => kind == :error_free)
+  expect found.errored == kinds.count(kind => kind is :errored | :severe)
+  expect found.severe == kinds.count(kind => kind == :severe)
+  expect found.unavailable == kinds.count(kind => kind == :unavailable)
+
+  runs.retain(run => run.kind != :error_free)
+  expect found.listed == runs.first_items(max_listed)
+  unlisted = runs[found.listed.size..]
+  expect (found.unlisted, found.unlisted_errors) == (unlisted.size, unlisted.sum(run => run.errors))
 }
