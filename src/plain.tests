@@ -77,6 +77,26 @@ pub fn pack(bits: [Bool], order: BitOrder) -> List<u8> {
   bytes
 }
 
+// Where timing starts, and the positions of the bits that tell against their seconds. A bit is
+// misaligned if it's unaligned, or a slip or loss is placed at it.
+pub data Timed { start: Size, wrong_at: List<Int> = [], misaligned_at: List<Int> = [] }
+
+// Each second of a capture of `size` bits, as it's judged on its own.
+pub fn Timed.judge(self, size: Size, rate: Int) -> List<Run> {
+  first = @start / rate
+  count = (size - 1) / rate - first + 1
+  var bits = List.filled(count, 0), wrong = List.filled(count, 0), upsets = List.filled(count, 0)
+  for at in @start..size { bits[at / rate - first] += 1 }
+  for at in @wrong_at { wrong[at / rate - first] += 1 }
+  for at in @misaligned_at { upsets[at / rate - first] += 1 }
+
+  List.filled_by(count, i => {
+    is_severe = 1000 * wrong[i] >= bits[i] or upsets[i] > 0
+    kind: Kind = if is_severe { :severe } else if wrong[i] > 0 { :errored } else { :error_free }
+    Run { kind, first: first + i, count: 1, errors: wrong[i] }
+  })
+}
+
 // Expects this to be the account of these single seconds, each of which is judged on its own bits.
 pub fn expect_seconds(found: Seconds, judged: [Run], max_listed: Size) {
   var kinds = List<Kind>(), runs = List<Run>(), is_available = true
