@@ -36,6 +36,15 @@ pub fn Slip.dropped_bits(self) -> Size {
 // What comes after the bits that keep the current alignment.
 pub type Outcome = steady | slip(Slip) | lost
 
+// The bit where a slip or loss is placed counts as misaligned, and so does any other that it adds.
+pub fn Outcome.misaligned_bits(self) -> Size {
+  match self {
+    :steady => 0
+    :slip(slip) => max(slip.added_bits(), 1)
+    :lost => 1
+  }
+}
+
 pub data Finding { aligned_bits: Size, outcome: Outcome }
 
 inline fn cost(received: u64, sent: u64) -> Int {

@@ -3,6 +3,7 @@ import random
 import ./bits
 import ./bursts
 import ./compare
+import ./line_rate { LineRate }
 import ./prbs { Pattern, Phase }
 import ./tracker { Setup }
 
@@ -16,7 +17,14 @@ pub fn drawn_setup(pattern: Pattern, edit rng: random.Rng) -> Setup {
     skip: if rng.chance(0.2) { rng.below(100_000) } else { 0 },
     burst_rule: if rng.chance(0.5) { bursts.Rule {} } else { odd_rule },
     max_listed: [0, 3, 100_000][rng.below(3)],
+    line_rate: if rng.chance(0.8) { drawn_rate(edit rng) } else { none },
   }
+}
+
+// From many seconds in a word to many windows in a second. Powers of two meet their seams.
+pub fn drawn_rate(edit rng: random.Rng) -> LineRate {
+  if rng.chance(0.2) { return LineRate { bits: 1 << rng.between(3, 18) } }
+  LineRate { bits: rng.between(1, [200, 3000, 20_000, 400_000][rng.below(4)]) }
 }
 
 // The bits so far. Those after the first `size` are all 0.

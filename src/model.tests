@@ -5,7 +5,7 @@ import ./bursts { Cluster }
 import ./compare { block_bits, block_words }
 import ./diagnosis { Finding, view_bits }
 import ./history { Found, History }
-import ./plain
+import ./plain { Timed }
 import ./prbs { Phase }
 import ./search
 import ./tally { Tally }
@@ -17,20 +17,27 @@ type Model {
   history: History,
   phase: Phase? = none,
   wrong_at: List<Int> = [],
+  misaligned_at: List<Int> = [],  // Slips, losses, and unaligned bits after the first lock.
+}
+
+fn Model.add_unaligned(edit self, size: Size) {
+  if @history.first_lock is not none {
+    for i in 0..size { @misaligned_at.push(@tally.received + i) }
+  }
+
+  @tally.add_unaligned(size)
 }
 
 fn Model.hunt(edit self, received: [u64], size: Size, is_end: Bool) {
   after_loss = @history.losses > 0
   lock = search.find_lock(received[..size / 64], @setup.pattern, is_end, after_loss) else {
-    @tally.add_unaligned(
-      if is_end { size } else { size - block_bits - 64 * search.look_back_words }
-    )
+    @add_unaligned(if is_end { size } else { size - block_bits - 64 * search.look_back_words })
     return
   }
 
   start = if @tally.received == @setup.skip and lock.start < 64 { 0 } else { lock.start }
   phase = lock.phase.moved_by(start - lock.start)
-  @tally.add_unaligned(start)
+  @add_unaligned(start)
   @history.add_lock(Found { at: @tally.received, phase })
   @phase = phase
 }
@@ -55,11 +62,12 @@ fn Model.follow(edit self, received: [u64], size: Size, phase: Phase) {
   }
 
   @tally.add_compared(aligned, compare.count_errors(received, sent, aligned))
+  if finding.outcome != :steady { @misaligned_at.push(@tally.received) }
   match finding.outcome {
     :steady => @phase = phase.moved_by(aligned)
     :slip(slip) => {
       @history.add_slip(@tally.received, slip)
-      @tally.add_unaligned(slip.added_bits())
+      @add_unaligned(slip.added_bits())
       @phase = phase.moved_by(aligned + slip.dropped_bits())
     }
     :lost => {
@@ -111,4 +119,12 @@ pub fn expect_account(tracked: Tracker, bytes: [u8]) {
   expect (found.count, found.errors_in_bursts) == (wanted.size, wanted.sum(burst => burst.errors))
   expect found.longest == (wanted.map(burst => burst.length()).max() else 0)
   expect found.scattered_errors == model.wrong_at.size - found.errors_in_bursts
+
+  if tracked.setup.line_rate is some(rate) and model.history.first_lock is some(lock) {
+    timed = Timed { start: lock.at, wrong_at: model.wrong_at, misaligned_at: model.misaligned_at }
+    judged = timed.judge(8 * bytes.size, rate.bits)
+    plain.expect_seconds(tracked.seconds(), judged, tracked.setup.max_listed)
+  } else {
+    plain.expect_seconds(tracked.seconds(), [], 0)
+  }
 }

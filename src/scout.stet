@@ -2,6 +2,7 @@
 //
 // A scout decides nothing. It guesses the alignment from a single word, and the tracker only takes
 // a stretch if it gets there with that same alignment.
+import ./bins { Bins }
 import ./bits { BitOrder }
 import ./bursts { Bursts }
 import ./by_bit { Counts, unpack }
@@ -23,6 +24,7 @@ pub type Stretch {
   pub readonly phase: Phase,
   pub readonly swept: Swept,
   pub readonly bursts: Bursts,
+  pub readonly bins: Bins,
   pub readonly seen: ProofOnly<List<Bool>> = proof_only([]),  // The bits that were swept.
 }
   claim @seen.size == 8 * @swept.size and Counts.of(@swept.errors) == by_bit.errors(@seen, @phase)
@@ -115,7 +117,8 @@ fn Scout.search(edit self, bytes: [u8]) {
       } else {
         swept = Swept { size: 0, errors: Errors {}, next: phase }
         found = Bursts.new(@setup.burst_rule, @setup.max_listed)
-        @state = :sweeping(Stretch { start: 8 * @at, phase, swept, bursts: found })
+        bins = Bins.new(@setup.line_rate)
+        @state = :sweeping(Stretch { start: 8 * @at, phase, swept, bursts: found, bins })
       }
 
       return
@@ -131,7 +134,8 @@ fn Scout.sweep(edit self, bytes: [u8]) {
   }
 
   if edit @state is :sweeping(stretch) {
-    more = @sweeper.sweep(bytes, stretch.swept.next, 8 * @at, edit stretch.bursts)
+    more =
+      @sweeper.sweep(bytes, stretch.swept.next, 8 * @at, edit stretch.bursts, edit stretch.bins)
     proof prbs.seen_from_later(stretch.phase, 8 * stretch.swept.size, 8 * more.size)
     spec (early, late) = (stretch.seen, unpack(bytes[..more.size], @setup.order))
     proof by_bit.errors_in_parts(early, late, stretch.phase)

@@ -6,6 +6,7 @@
 // predictable.
 import masks
 import cpu/simd512
+import ./bins { Bins }
 import ./bits { BitOrder }
 import ./bursts { Bursts, Rule }
 import ./compare { first_bits }
@@ -34,6 +35,11 @@ inline fn Window.wrong(self, word: Int) -> u64 { @bytes.load_le64(8 * word) ^ @s
 inline fn Window.wrong_from(self, at: Size) -> u64 {
   pair = [bits.reorder(@wrong(at / 64), @order), bits.reorder(@wrong(at / 64 + 1), @order)]
   bits.word_at(pair, at % 64) & first_bits(min(64 * @size - at, 64))
+}
+
+// Notes which second each of the window's `errors` is in.
+pub simd fn Window.bin_errors(self, errors: Size, edit bins: Bins) {
+  bins.add(@start, 64 * @size, errors, word => bits.reorder(@wrong(word), @order))
 }
 
 pub type Sieve {

@@ -3,6 +3,7 @@
 // Words here are eight bytes as they lie in the capture. The pattern is generated in that same
 // layout, so no received bit has to be moved.
 import cpu/simd512
+import ./bins { Bins }
 import ./bits { BitOrder }
 import ./bursts { Bursts }
 import ./by_bit { Counts, unpack }
@@ -73,6 +74,7 @@ pub fn Sweeper.sweep(
   phase: Phase,
   start: Size,
   edit bursts: Bursts,
+  edit bins: Bins,
 ) -> Swept {
   proved require phase.pattern == @pattern
   claim result.size == 0 or result.size < bytes.size
@@ -105,7 +107,7 @@ pub fn Sweeper.sweep(
     at += clean
     groups = min((bytes.size - at) / group_bytes - 1, window_groups)
     window = bytes[at..at + (groups + 1) * group_bytes]
-    (size, found) = @sweep_window(window, start + 8 * at, edit bursts)
+    (size, found) = @sweep_window(window, start + 8 * at, edit bursts, edit bins)
     proof goes_on(bytes, @order, phase, at, window, size)
     at += size
     errors = errors.plus(found)
@@ -199,6 +201,7 @@ fn Sweeper.sweep_window(
   bytes: [u8],
   start: Size,
   edit bursts: Bursts,
+  edit bins: Bins,
 ) -> (Size, Errors) {
   proved require bytes.size % group_bytes == 0, @next is not none
   spec phase = old @next else never
@@ -228,6 +231,7 @@ fn Sweeper.sweep_window(
     }
 
     @sieve.sift(window, errors.total(), edit bursts)
+    window.bin_errors(errors.total(), edit bins)
   }
 
   @sent.copy_items(counted, 0, @pattern.prbs.degree * row_words)

@@ -13,8 +13,8 @@ fn capture(pattern: Pattern, order: BitOrder, size: Size, wrong_at: [Int]) -> Li
 }
 
 fn sweep_from_origin(bytes: [u8], pattern: Pattern, order: BitOrder, edit found: Bursts) -> Swept {
-  var sweeper = Sweeper.new(pattern, order)
-  sweeper.sweep(bytes, pattern.origin(), 0, edit found)
+  var sweeper = Sweeper.new(pattern, order), bins = Bins.new(none)
+  sweeper.sweep(bytes, pattern.origin(), 0, edit found, edit bins)
 }
 
 test "a sweep counts as a bit-by-bit comparison does, and finds every burst" (

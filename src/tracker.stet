@@ -1,16 +1,20 @@
 // Follows the pattern through a capture, a window of bits at a time, and accounts for each bit.
+import ./bins { Bins }
 import ./bits { BitOrder }
 import ./bursts { Bursts }
 import ./by_bit { Counts, unpack }
 import ./compare { block_bits, block_words, soaring_errors }
 import ./diagnosis
 import ./history { Found, History }
+import ./line_rate { LineRate }
 import ./prbs { Pattern, Phase }
 import ./replay { Account }
 import ./scout { Stretch }
 import ./search
+import ./seconds { Seconds }
 import ./sweep { Sweeper, Swept }
 import ./tally { Tally }
+import ./timer { Timer }
 import ./verdict { Evidence, ending_bits }
 
 part proofs/tracker
@@ -33,6 +37,7 @@ pub data Setup {
   skip: Size = 0,  // Bits at the start that are left unaligned without a look.
   burst_rule: bursts.Rule = bursts.Rule {},
   max_listed: Size = 20,
+  line_rate: LineRate? = none,
 }
 
 pub type Tracker {
@@ -51,6 +56,7 @@ pub type Tracker {
   received: List<u64>,
   sent: List<u64>,
   sweeper: Sweeper,
+  timer: Timer? = none,  // With a line rate, it starts at the first lock.
   // The bits that it has been given. Those after the tally's will be given again.
   capture: ProofOnly<List<Bool>> = proof_only([]),
 }
@@ -237,6 +243,7 @@ pub fn Tracker.pass_over(edit self, stretch: Stretch) {
   proof replay.stays_aligned(given, @history.changes, stretch.start, stretch.end(), stretch.phase)
   @capture = proof_only(given)
   @bursts.append(stretch.bursts)
+  if edit @timer is some(timer) { timer.add_errors(stretch.bins) }
   @tally.add_compared(8 * stretch.swept.size, stretch.swept.errors)
   @phase = stretch.swept.next
   @calm_bits = calm_bits_after(stretch.swept, @calm_bits)
@@ -267,6 +274,7 @@ fn Tracker.leave_unaligned(edit self, size: Size) {
     and @phase is none
 
   proof replay.stays_unaligned(@capture, @history.changes, @tally.received, @tally.received + size)
+  if edit @timer is some(timer) { timer.add_misaligned(@tally.received, size) }
   @tally.add_unaligned(size)
 }
 
@@ -297,6 +305,9 @@ fn Tracker.hunt(edit self, size: Size, is_end: Bool) {
   @phase = phase
   @history.add_lock(found)
   @window_bits = min_window_bits
+  if @timer is none and @setup.line_rate is some(rate) {
+    @timer = Timer.new(rate, found.at, @setup.max_listed)
+  }
 }
 
 fn Tracker.follow(edit self, phase: Phase, size: Size, wanted: Size) {
@@ -321,6 +332,10 @@ fn Tracker.follow(edit self, phase: Phase, size: Size, wanted: Size) {
   finding = diagnosis.diagnose(@received[..@sent.size], @sent, size, phase.pattern.prbs)
   aligned = finding.aligned_bits
   @count(aligned)
+  if edit @timer is some(timer) {
+    timer.add_misaligned(@tally.received, finding.outcome.misaligned_bits())
+  }
+
   match finding.outcome {
     :steady => {}
     :slip(slip) => {
@@ -355,7 +370,9 @@ fn Tracker.sweep(edit self, bytes: [u8]) {
 
   phase = @phase else panic("only aligned bits are calm")
   start = @tally.received
-  swept = @sweeper.sweep(bytes, phase, start, edit @bursts)
+  var bins = Bins.new(@setup.line_rate)
+  swept = @sweeper.sweep(bytes, phase, start, edit @bursts, edit bins)
+  if edit @timer is some(timer) { timer.add_errors(bins) }
   proof by_bit.unpack_a_part(bytes, @setup.order, 0, swept.size)
   proof replay.stays_aligned(@capture, @history.changes, start, start + 8 * swept.size, phase)
   @tally.add_compared(8 * swept.size, swept.errors)
@@ -386,6 +403,12 @@ fn Tracker.count(edit self, size: Size) {
   proof by_bit.errors_in_words(@capture[from..to], received, @sent, phase)
   proof replay.stays_aligned(@capture, @history.changes, from, to, phase)
   if errors.total() > 0 { @bursts.scan(received, @sent, size, @tally.received) }
+  if edit @timer is some(timer) {
+    var bins = Bins.new(@setup.line_rate)
+    bins.add(@tally.received, size, errors.total(), word => received[word] ^ @sent[word])
+    timer.add_errors(bins)
+  }
+
   @tally.add_compared(size, errors)
   @phase = phase_within(@sent, phase, size)
 }
@@ -399,6 +422,12 @@ fn phase_within(sent: [u64], phase: Phase, at: Size) -> Phase {
   found = phase.pattern.phase_of(word) else panic("the generator only makes words of the pattern")
   proof prbs.word_within(phase, sent, at, word)
   found
+}
+
+// The account of the seconds so far. There are none without a line rate, or without the pattern.
+pub fn Tracker.seconds(self) -> Seconds {
+  timer = @timer else return Seconds.new(@setup.max_listed)
+  (copy timer).finish(@tally.received)
 }
 
 pub fn Tracker.evidence(self) -> Evidence {
