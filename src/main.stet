@@ -3,6 +3,7 @@ import io
 import ./bits { BitOrder }
 import ./bursts
 import ./capture
+import ./line_rate { LineRate }
 import ./prbs { Pattern, Prbs }
 import ./report
 import ./statistics { Confidence, Goal, Rate }
@@ -29,7 +30,8 @@ data Check {
   skip: Size = 0,  // leave this many bits at the start unaligned, and excuse them
   burst_gap: bursts.Gap = 16,  // this many good bits in a row end a burst
   burst_errors: bursts.MinErrors = 4,  // the fewest errors that make a burst
-  list: Size = 20,  // how many bursts to list, and how many changes of alignment
+  list: Size = 20,  // how many bursts, changes of alignment and runs of seconds to list
+  line_rate: LineRate?,  // the link's bits a second, to give results by the second
 }
 
 data Generate {
@@ -43,7 +45,8 @@ Check is cli.Cli {
   target as "-t --target RATE",
   confidence as "-c --confidence LEVEL",
   skip as "--skip BITS",
-  burst_gap as "--burst-gap BITS"
+  burst_gap as "--burst-gap BITS",
+  line_rate as "--line-rate N"
 }
 
 Generate is cli.Cli { bytes as "--bytes N", start as "--start BIT" }
@@ -102,7 +105,15 @@ fn check(path: Path?, pattern: Pattern, order: BitOrder, options: Check) -> u8 {
   }
 
   burst_rule = bursts.Rule { gap: options.burst_gap, min_errors: options.burst_errors }
-  setup = Setup { pattern, order, skip: options.skip, burst_rule, max_listed: options.list }
+  setup = Setup {
+    pattern,
+    order,
+    skip: options.skip,
+    burst_rule,
+    max_listed: options.list,
+    line_rate: options.line_rate,
+  }
+
   goal = Goal { target: options.target, confidence: options.confidence }
 
   tracked = capture.track(path, setup)

@@ -125,9 +125,14 @@ test "trouble that's soon over counts as errors, and has to meet the target" wit
 }
 
 // What `bert generate` writes.
-fn generated(start: Size, size: Size, order: BitOrder = :msb_first) -> List<u8> {
+fn generated(
+  start: Size,
+  size: Size,
+  order: BitOrder = :msb_first,
+  prbs: Prbs = :prbs31,
+) -> List<u8> {
   var words = List.filled(size / 8 + 1, u64(0))
-  Pattern { prbs: :prbs31 }.origin().moved_by(start).fill(edit words)
+  Pattern { prbs }.origin().moved_by(start).fill(edit words)
   copy bits.to_bytes(words, order)[..size]
 }
 
@@ -286,6 +291,7 @@ fn options_for(setup: Setup) -> Text {
   text.add(" --burst-gap {setup.burst_rule.gap} --burst-errors {setup.burst_rule.min_errors}")
   if setup.pattern.is_inverted { text.add(" --invert") }
   if setup.order is :lsb_first { text.add(" --lsb-first") }
+  if setup.line_rate is some(rate) { text.add(" --line-rate {rate}") }
   text
 }
 
@@ -368,5 +374,95 @@ test "a bad option or a missing file gives no verdict" with scenarios {
       result = run_check(options, clean(3000))
       expect result.exit_code == 2 and result.stdout == ""
     }
+  })
+}
+
+test "a line rate adds the seconds and the test time to the report" with scenarios {
+  with_tool(() => {
+    input = generated(710_470_922, 24)
+    expect run_command("check - -t 1e-9 --line-rate 2.048e6", input: input) == CommandResult {
+      exit_code: 3,
+      stdout: """
+        Pattern       prbs31, found at bit 0 (pattern position 710,470,922)
+        Received bits 192
+          correct     192
+          wrong         0
+            0 -> 1      0
+            1 -> 0      0
+          unaligned     0
+        Scattered     0 errors
+        Bursts        0
+        Slips         0
+        Losses        0
+        Seconds       1 at 2,048,000 bit/s
+          error-free  1
+          errored     0
+            severe    0
+          unavailable 0
+        Error rate    0 measured, at most 1.57e-2 with 95% confidence
+        Target        1e-9 with 95% confidence
+        Length        too short: with 0 errors, the target takes 2,995,732,274 aligned bits
+        Test time     the target takes 1,463 seconds, 1,463 more
+        Verdict       INCONCLUSIVE: the capture is too short for this target and confidence
+
+        """,
+    }
+  })
+}
+
+// PRBS11, with a number of bytes cleared at each of these places.
+fn zeroed(size: Size, places: [(Size, Size)]) -> List<u8> {
+  var bytes = generated(0, size, prbs: :prbs11)
+  for (at, count) in places { bytes[at..at + count].fill(0) }
+  bytes
+}
+
+test "fifteen minutes with a few errors, a dropout and a burst" with scenarios {
+  with_tool(() => {
+    write_file("capture", zeroed(7_200_000, [(404_000, 1), (804_000, 96_000), (3_204_000, 100)]))
+    text = run_command("check capture -p prbs11 -t 1e-5 --line-rate 64000").stdout
+    expect text.contains("""
+      Seconds       900 at 64,000 bit/s
+        error-free  885
+        errored       2
+          severe      1
+        unavailable  13
+                    second 50: errored, 4 errors
+                    seconds 100 to 112: unavailable, 0 errors
+                    second 400: severe, 410 errors
+      Error rate
+      """)
+    expect text.ends_with("takes 702 seconds\nVerdict       FAIL: the link lost alignment\n")
+  })
+}
+
+test "bits are timed from where the pattern is found, and none without it" with scenarios {
+  with_tool(() => {
+    input = List.filled(32, u8(0x55)) + generated(710_470_922, 24)
+    late = run_command("check - -t 0.2 --line-rate 10", input: input).stdout
+    expect late.contains("Seconds       20 at 10 bit/s\n  error-free  20\n  errored      0\n")
+
+    dead = run_check("-t 1e-3 --line-rate 10", List.filled(each(0, 4000), false)).stdout
+    expect dead.contains("Seconds       0 at 10 bit/s\n  error-free  0\n")
+    expect dead.contains("  unavailable 0\nTarget") and dead.contains("300 seconds, 300 more\n")
+  })
+}
+
+// 1e-3 takes 2,996 bits.
+test "the test time is rounded up, and says what's lacking" with scenarios {
+  with_tool(() => {
+    for (options, time) in [
+      ("--line-rate 2996", "1 second"),
+      ("--line-rate 2995", "2 seconds"),
+      ("--line-rate 1 --skip 4", "2,996 seconds"),
+      ("--line-rate 1 --skip 2004", "2,996 seconds, 2,000 more"),
+      ("--line-rate 1e13 --skip 5", "1 second, 1 more"),
+    ] {
+      text = run_check("-t 1e-3 {options}", clean(3000)).stdout
+      expect text.contains("aligned bits\nTest time     the target takes {time}\nVerdict")
+    }
+
+    text = run_check("-t 1e-300 --line-rate 8", clean(3000)).stdout
+    expect text.contains("over 9e18 aligned bits\nVerdict")
   })
 }

@@ -1,8 +1,10 @@
 // The text that `check` prints.
 import ./bursts { Bursts }
 import ./history { Event, Found, History }
+import ./line_rate { LineRate }
 import ./numbers
 import ./prbs { Pattern }
+import ./seconds { Run, Seconds }
 import ./statistics { Goal }
 import ./tally { Tally }
 import ./tracker { Tracker }
@@ -14,7 +16,8 @@ pub fn write(tracker: Tracker, goal: Goal, verdict: Verdict) -> Text {
   add_tally(edit out, tracker.tally)
   add_bursts(edit out, tracker.bursts)
   add_history(edit out, tracker.history)
-  add_confidence(edit out, tracker.evidence(), goal)
+  if tracker.setup.line_rate is some(rate) { add_seconds(edit out, tracker.seconds(), rate) }
+  add_confidence(edit out, tracker.evidence(), goal, tracker.setup.line_rate)
   add_row(edit out, "Verdict", "{verdict.grade.label}: {verdict.reason}")
   out
 }
@@ -38,15 +41,20 @@ fn add_pattern(edit out: Text, pattern: Pattern, first_lock: Found?) {
 fn position_of(found: Found) -> Text { "(pattern position {found.phase.position().with_commas()})" }
 
 fn add_tally(edit out: Text, tally: Tally) {
-  width = tally.received.with_commas().size
-  add_row(edit out, "Received bits", tally.received.with_commas())
-  for (label, count) in [
+  total = tally.received.with_commas()
+  add_row(edit out, "Received bits", total)
+  add_parts(edit out, total.size, [
     ("  correct", tally.correct),
     ("  wrong", tally.wrong.total()),
     ("    0 -> 1", tally.wrong.zero_to_one),
     ("    1 -> 0", tally.wrong.one_to_zero),
     ("  unaligned", tally.unaligned),
-  ] {
+  ])
+}
+
+// Right-aligns the parts of a total that's this wide.
+fn add_parts(edit out: Text, width: Size, parts: [(Str, Int)]) {
+  for (label, count) in parts {
     add_row(edit out, label, count.with_commas().pad_start(width))
   }
 }
@@ -93,13 +101,33 @@ fn describe(event: Event) -> Text {
   }
 }
 
+fn add_seconds(edit out: Text, seconds: Seconds, rate: LineRate) {
+  total = seconds.total().with_commas()
+  add_row(edit out, "Seconds", "{total} at {rate.bits.with_commas()} bit/s")
+  add_parts(edit out, total.size, [
+    ("  error-free", seconds.error_free),
+    ("  errored", seconds.errored),
+    ("    severe", seconds.severe),
+    ("  unavailable", seconds.unavailable),
+  ])
+
+  for run in seconds.listed { add_row(edit out, "", describe_run(run)) }
+  add_unlisted(edit out, seconds.unlisted)
+}
+
+fn describe_run(run: Run) -> Text {
+  (first, last) = (run.first.with_commas(), (run.first + run.count - 1).with_commas())
+  span = if run.count == 1 { "second {first}" } else { "seconds {first} to {last}" }
+  "{span}: {run.kind.name}, {counted(run.errors, "error")}"
+}
+
 fn add_unlisted(edit out: Text, count: Int) {
   if count > 0 {
     add_row(edit out, "", "({counted(count, "event")} not listed)")
   }
 }
 
-fn add_confidence(edit out: Text, evidence: Evidence, goal: Goal) {
+fn add_confidence(edit out: Text, evidence: Evidence, goal: Goal, line_rate: LineRate?) {
   confidence = "{numbers.percent(goal.confidence)} confidence"
   most_errors = goal.upper_limit(evidence.errors)
   if evidence.compared > 0 {
@@ -117,4 +145,16 @@ fn add_confidence(edit out: Text, evidence: Evidence, goal: Goal) {
   needed = bits_needed.map(bits => bits.with_commas()) else "over 9e18"
   errors = counted(evidence.errors, "error")
   add_row(edit out, "Length", "{length}: with {errors}, the target takes {needed} aligned bits")
+  if line_rate is some(rate) and bits_needed is some(bits) {
+    add_test_time(edit out, bits, evidence.compared, rate)
+  }
+}
+
+fn add_test_time(edit out: Text, needed: Int, compared: Size, rate: LineRate) {
+  var time = "the target takes {counted(needed.ceil_div(rate.bits), "second")}"
+  if compared < needed {
+    time.add(", {(needed - compared).ceil_div(rate.bits).with_commas()} more")
+  }
+
+  add_row(edit out, "Test time", time)
 }
