@@ -32,7 +32,11 @@ data Check {
   burst_errors: bursts.MinErrors = 4,  // the fewest errors that make a burst
   list: Size = 20,  // how many bursts, changes of alignment and runs of seconds to list
   line_rate: LineRate?,  // the link's bits a second, to give results by the second
+  max_errored: verdict.Limit?,  // the most errored seconds that are allowed
+  max_severe: verdict.Limit?,  // the most severely errored seconds that are allowed
 }
+  where line_rate is not none or (max_errored is none and max_severe is none),
+    "--max-errored and --max-severe need --line-rate"
 
 data Generate {
   bytes: Size,      // how many bytes to write
@@ -46,7 +50,9 @@ Check is cli.Cli {
   confidence as "-c --confidence LEVEL",
   skip as "--skip BITS",
   burst_gap as "--burst-gap BITS",
-  line_rate as "--line-rate N"
+  line_rate as "--line-rate N",
+  max_errored as "--max-errored N",
+  max_severe as "--max-severe N"
 }
 
 Generate is cli.Cli { bytes as "--bytes N", start as "--start BIT" }
@@ -115,9 +121,10 @@ fn check(path: Path?, pattern: Pattern, order: BitOrder, options: Check) -> u8 {
   }
 
   goal = Goal { target: options.target, confidence: options.confidence }
+  limits = verdict.Limits { errored: options.max_errored, severe: options.max_severe }
 
   tracked = capture.track(path, setup)
-  outcome = verdict.judge(tracked.evidence(), goal)
+  outcome = verdict.judge(tracked.evidence(), goal, limits)
   prove every contents: List<u8> {
     if outcome.grade == :passed and tracked.accounts_for(contents) { tracked.is_one_run(contents) }
   } by {

@@ -295,11 +295,11 @@ fn options_for(setup: Setup) -> Text {
   text
 }
 
-// The target is so loose that nothing else stands in the way of a pass.
+// With so loose a target and no line rate, nothing else stands in the way of a pass.
 test "only the last 64 bits decide whether a capture ends in trouble" (pattern: Pattern, seed: u32)
     with scenarios {
   var rng = random.new(seed)
-  setup = links.drawn_setup(pattern, edit rng)
+  setup = Setup { ..links.drawn_setup(pattern, edit rng), line_rate: none }
   size = setup.skip.ceil_div(8) + rng.between(1000, [1100, 20_000][rng.below(2)])
   var received = plain.unpack(links.clean_capture(setup, size, edit rng), setup.order)
   ending = received.size - 64
@@ -439,7 +439,8 @@ test "fifteen minutes with a few errors, a dropout and a burst" with scenarios {
 test "bits are timed from where the pattern is found, and none without it" with scenarios {
   with_tool(() => {
     input = List.filled(32, u8(0x55)) + generated(710_470_922, 24)
-    late = run_command("check - -t 0.2 --line-rate 10", input: input).stdout
+    late = run_command("check - -t 0.2 --line-rate 10 --max-errored 0", input: input).stdout
+    expect late.contains("takes 2 seconds\nVerdict       INCONCLUSIVE: the pattern starts late")
     expect late.contains("Seconds       20 at 10 bit/s\n  error-free  20\n  errored      0\n")
 
     dead = run_check("-t 1e-3 --line-rate 10", List.filled(each(0, 4000), false)).stdout
@@ -464,5 +465,162 @@ test "the test time is rounded up, and says what's lacking" with scenarios {
 
     text = run_check("-t 1e-300 --line-rate 8", clean(3000)).stdout
     expect text.contains("over 9e18 aligned bits\nVerdict")
+  })
+}
+
+// The exit code, and the report from its seconds on, without the rows about the error rate.
+fn timed_report(options: Str, input: [u8]) -> Text {
+  result = run_command("check - {options}", input: input)
+  rows = result.stdout.lines()
+  from = rows.find_where(row => row.starts_with("Seconds")) else panic("it has a line rate")
+  (rows[from..rows.size - 5] + rows.last_items(2)).join("\n") + "\nexit {result.exit_code}"
+}
+
+test "a link that's over a limit fails, for its severe seconds first" with scenarios {
+  start = generated(710_470_922, 24)
+  with_tool(() => {
+    short = start + from_hex("63661a7e7e24131217")
+    expect timed_report("-t 0.2 --line-rate 50 --max-severe 3 --max-errored 1", short) == """
+      Seconds       6 at 50 bit/s
+        error-free  4
+        errored     2
+          severe    2
+        unavailable 0
+                    seconds 3 to 4: severe, 12 errors
+      Test time     the target takes 2 seconds
+      Verdict       FAIL: too many errored seconds
+      exit 1
+      """
+
+    long = start + from_hex("63191a7e7e241312170017055e015e5f5c17594b795b2621")
+    expect timed_report("-t 0.2 --list 1 --line-rate 8 --max-severe 2 --max-errored 2", long) == """
+      Seconds       48 at 8 bit/s
+        error-free  42
+        errored      6
+          severe     6
+        unavailable  0
+                    seconds 24 to 26: severe, 16 errors
+                    (1 event not listed)
+      Test time     the target takes 18 seconds
+      Verdict       FAIL: too many severely errored seconds
+      exit 1
+      """
+  })
+}
+
+test "nine severe seconds at the end can pass, and ten make the link unavailable" with scenarios {
+  nine = generated(710_470_922, 24) + from_hex("1c671a7f7e24131316")
+  with_tool(() => {
+    expect timed_report("-t 0.2 --line-rate 8 --max-severe 9", nine) == """
+      Seconds       33 at 8 bit/s
+        error-free  24
+        errored      9
+          severe     9
+        unavailable  0
+                    seconds 24 to 32: severe, 9 errors
+      Test time     the target takes 10 seconds
+      Verdict       PASS: the error rate is below the target
+      exit 0
+      """
+
+    expect timed_report("-t 0.05 --line-rate 8 --max-severe 0", nine + from_hex("01")) == """
+      Seconds       34 at 8 bit/s
+        error-free  24
+        errored      0
+          severe     0
+        unavailable 10
+                    seconds 24 to 33: unavailable, 10 errors
+      Test time     the target takes 43 seconds, 9 more
+      Verdict       FAIL: the link was unavailable
+      exit 1
+      """
+  })
+}
+
+test "the edge of severe, in a whole second and in one that's partly skipped" with scenarios {
+  input = zeroed(10_000, [(2100, 1)])
+  too_many = "FAIL: too many severely errored seconds"
+  with_tool(() => {
+    for (options, total, listed, words) in [
+      ("--line-rate 3000", 27, "second 5: severe", too_many),
+      ("--line-rate 3001", 27, "second 5: errored", "PASS"),
+      ("--line-rate 6000 --skip 15000", 12, "second 2: severe", too_many),
+      ("--line-rate 6000 --skip 14999", 12, "second 2: errored", "PASS"),
+    ] {
+      text = timed_report("-p prbs11 -t 1e-3 --max-severe 0 {options}", input)
+      expect text.starts_with("Seconds       {total} at") and text.contains("{listed}, 3 errors\n")
+      expect text.contains("Verdict       {words}")
+    }
+  })
+}
+
+// A minute with a burst in each of seconds 10 to 19, a few errors in 25, and one more burst.
+fn minute_with_last_burst_in(last: Size) -> Text {
+  places =
+    List.filled_by(11, i => (Size(8000 * (if i < 10 { 10 + i } else { last }) + 4000), Size(100)))
+  timed_report("-p prbs11 -t 1e-2 --line-rate 64000", zeroed(480_000, places + [(204_000, 1)]))
+}
+
+test "ten seconds that aren't severe make the link available again, and nine don't" with scenarios {
+  with_tool(() => {
+    expect minute_with_last_burst_in(30) == """
+      Seconds       60 at 64,000 bit/s
+        error-free  48
+        errored      2
+          severe     1
+        unavailable 10
+                    seconds 10 to 19: unavailable, 4,010 errors
+                    second 25: errored, 6 errors
+                    second 30: severe, 410 errors
+      Test time     the target takes 8 seconds
+      Verdict       FAIL: the link was unavailable
+      exit 1
+      """
+
+    expect minute_with_last_burst_in(29) == """
+      Seconds       60 at 64,000 bit/s
+        error-free  40
+        errored      0
+          severe     0
+        unavailable 20
+                    seconds 10 to 29: unavailable, 4,405 errors
+      Test time     the target takes 8 seconds
+      Verdict       FAIL: the link was unavailable
+      exit 1
+      """
+  })
+}
+
+test "a bad line rate, or a limit without one, gives no report" with scenarios {
+  with_tool(() => {
+    for (options, named) in [
+      ("--line-rate 1200.5", "--line-rate"),
+      ("--line-rate 0", "--line-rate"),
+      ("--line-rate -8", "--line-rate"),
+      ("--line-rate 1.1e13", "--line-rate"),
+      ("--line-rate", "--line-rate"),
+      ("--max-severe 0", "--line-rate"),
+      ("--max-errored 0", "--line-rate"),
+      ("--line-rate 8 --max-errored -1", "--max-errored"),
+    ] {
+      result = run_command("check - {options}", input: generated(710_470_922, 24))
+      expect result.exit_code == 2 and result.stdout == "" and result.stderr.contains(named)
+    }
+  })
+}
+
+test "a line rate changes no other row, and can only add a failure" (pattern: Pattern, seed: u32)
+    with scenarios {
+  var rng = random.new(seed)
+  untimed = Setup { ..links.drawn_setup(pattern, edit rng), line_rate: none }
+  timed = Setup { ..untimed, line_rate: links.drawn_rate(edit rng) }
+  input = links.drawn_capture(untimed, [1, 20_000][rng.below(2)], edit rng)
+  with_tool(() => {
+    before = run_command("check - -t 1e-2 {options_for(untimed)}", input: input)
+    after = run_command("check - -t 1e-2 {options_for(timed)} --max-errored 3", input: input)
+    (rows, timed_rows) = (before.stdout.lines(), after.stdout.lines())
+    expect Set.of(timed_rows).has_all(Set.of(rows[..rows.size - 1]))
+    expect (after.exit_code, timed_rows.last()) == (before.exit_code, rows.last())
+      or (after.exit_code == 1 and before.exit_code != 1)
   })
 }

@@ -431,6 +431,7 @@ pub fn Tracker.seconds(self) -> Seconds {
 }
 
 pub fn Tracker.evidence(self) -> Evidence {
+  timed = @seconds()
   Evidence {
     compared: @tally.compared(),
     errors: @tally.wrong.total(),
@@ -439,5 +440,8 @@ pub fn Tracker.evidence(self) -> Evidence {
     slips: @history.slips,
     losses: @history.losses,
     ending_errors: @ending_errors,
+    errored_seconds: timed.errored,
+    severe_seconds: timed.severe,
+    unavailable_seconds: timed.unavailable,
   }
 }

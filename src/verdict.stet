@@ -12,15 +12,18 @@ pub table Grade | label: Str     | exit_code: u8 {
   inconclusive  | "INCONCLUSIVE" | 3
 }
 
-pub table Verdict | grade: Grade  | reason: Str {
-  meets_target    | :passed       | "the error rate is below the target"
-  no_pattern      | :failed       | "the pattern wasn't found (see --pattern, --invert, --lsb-first)"
-  lost_alignment  | :failed       | "the link lost alignment"
-  slipped         | :failed       | "the link added or dropped bits"
-  too_many_errors | :failed       | "the error rate is above the target"
-  late_start      | :inconclusive | "the pattern starts late (--skip excuses the bits before it)"
-  too_short       | :inconclusive | "the capture is too short for this target and confidence"
-  ends_in_trouble | :inconclusive | "the capture ends in trouble (the link may have died or slipped)"
+pub table Verdict  | grade: Grade  | reason: Str {
+  meets_target     | :passed       | "the error rate is below the target"
+  no_pattern       | :failed       | "the pattern wasn't found (see --pattern, --invert, --lsb-first)"
+  lost_alignment   | :failed       | "the link lost alignment"
+  slipped          | :failed       | "the link added or dropped bits"
+  too_many_errors  | :failed       | "the error rate is above the target"
+  unavailable      | :failed       | "the link was unavailable"
+  too_many_severe  | :failed       | "too many severely errored seconds"
+  too_many_errored | :failed       | "too many errored seconds"
+  late_start       | :inconclusive | "the pattern starts late (--skip excuses the bits before it)"
+  too_short        | :inconclusive | "the capture is too short for this target and confidence"
+  ends_in_trouble  | :inconclusive | "the capture ends in trouble (the link may have died or slipped)"
 }
 
 pub data Evidence {
@@ -31,7 +34,23 @@ pub data Evidence {
   slips: Size = 0,
   losses: Size = 0,
   ending_errors: Size = 0,  // How many of the errors are in the last `ending_bits`.
-} where ending_errors <= errors
+  errored_seconds: Size = 0,
+  severe_seconds: Size = 0,
+  unavailable_seconds: Size = 0,
+}
+  where ending_errors <= errors
+    and (errors + slips + losses > 0 or errored_seconds + severe_seconds + unavailable_seconds == 0)
+
+pub type Limit = Int where it >= 0, "has to be at least 0"
+
+// The most seconds of each kind that are allowed.
+pub data Limits { errored: Limit? = none, severe: Limit? = none }
+
+pub spec fn Limits.allow(self, evidence: Evidence) -> Bool {
+  evidence.unavailable_seconds == 0
+    and (if @severe is some(most) { evidence.severe_seconds <= most })
+    and (if @errored is some(most) { evidence.errored_seconds <= most })
+}
 
 pub fn Evidence.has_compared(self, bits: Int?) -> Bool {
   bits is some(needed) and @compared >= needed
@@ -41,7 +60,7 @@ pub fn Evidence.is_long_enough(self, goal: Goal) -> Bool {
   @has_compared(goal.bits_needed(@errors))
 }
 
-pub fn judge(evidence: Evidence, goal: Goal) -> Verdict {
+pub fn judge(evidence: Evidence, goal: Goal, limits: Limits = Limits {}) -> Verdict {
   // A capture that's too short never passes, even with no errors.
   claim if result.grade == :passed {
     goal.bits_needed(evidence.errors) is some(needed) and evidence.compared >= needed
@@ -61,6 +80,9 @@ pub fn judge(evidence: Evidence, goal: Goal) -> Verdict {
   // A slip or a loss is a failure, whatever the error rate and however short the capture.
   claim if evidence.slips + evidence.losses > 0 { result.grade == :failed }
 
+  // So is a link that was unavailable, or is over a limit.
+  claim if not limits.allow(evidence) { result.grade == :failed }
+
   // A sound link isn't failed, and passes once the capture is long enough.
   claim if evidence.errors + evidence.slips + evidence.losses == 0
       and evidence.unaligned <= evidence.excused {
@@ -73,6 +95,9 @@ pub fn judge(evidence: Evidence, goal: Goal) -> Verdict {
   if evidence.losses > 0 { return :lost_alignment }
   if evidence.slips > 0 { return :slipped }
   if goal.is_refuted_by(evidence.errors, evidence.compared) { return :too_many_errors }
+  if evidence.unavailable_seconds > 0 { return :unavailable }
+  if limits.severe is some(most) and evidence.severe_seconds > most { return :too_many_severe }
+  if limits.errored is some(most) and evidence.errored_seconds > most { return :too_many_errored }
   if not evidence.is_long_enough(goal) { return :too_short }
   if unexcused > 0 { return :late_start }
   if evidence.ending_errors >= troubled_ending_errors { return :ends_in_trouble }
@@ -80,9 +105,28 @@ pub fn judge(evidence: Evidence, goal: Goal) -> Verdict {
 }
 
 // The ending changes no verdict but a pass, and that only with 16 or more wrong bits.
-pub proof fn ending_only_withholds_a_pass(evidence: Evidence, goal: Goal) {
-  claim if judge(Evidence { ..evidence, ending_errors: 0 }, goal) returns otherwise {
+pub proof fn ending_only_withholds_a_pass(evidence: Evidence, goal: Goal, limits: Limits) {
+  claim if judge(Evidence { ..evidence, ending_errors: 0 }, goal, limits) returns otherwise {
     is_withheld = otherwise.grade == :passed and evidence.ending_errors >= 16
-    judge(evidence, goal) == if is_withheld { Verdict.ends_in_trouble } else { otherwise }
+    judge(evidence, goal, limits) == if is_withheld { Verdict.ends_in_trouble } else { otherwise }
+  }
+}
+
+// Seconds can only turn a verdict into a failure. They leave a failure as it is, and any verdict on
+// a link that was available and within its limits.
+pub proof fn seconds_only_add_failures(evidence: Evidence, goal: Goal, limits: Limits) {
+  spec untimed = Evidence {
+    ..evidence,
+    errored_seconds: 0,
+    severe_seconds: 0,
+    unavailable_seconds: 0,
+  }
+
+  claim if judge(untimed, goal, Limits {}) returns otherwise {
+    if otherwise.grade == :failed or limits.allow(evidence) {
+      judge(evidence, goal, limits) == otherwise
+    } else {
+      judge(evidence, goal, limits) is :unavailable | :too_many_severe | :too_many_errored
+    }
   }
 }

@@ -32,3 +32,30 @@ test "a link whose measured rate reaches the target never passes" (
     expect F64(errors) < goal.target * F64(compared)
   }
 }
+
+// The limits are 5 errored seconds and 2 severe ones.
+fn timed_verdict(evidence: Evidence, errored: Size, severe: Size, unavailable: Size) -> Verdict {
+  timed = Evidence {
+    ..evidence,
+    errored_seconds: errored,
+    severe_seconds: severe,
+    unavailable_seconds: unavailable,
+  }
+
+  judge(timed, Goal { target: 1e-6, confidence: 0.95 }, Limits { errored: 5, severe: 2 })
+}
+
+const sound = Evidence { compared: 90_000_000, errors: 20 }
+
+test timed_verdict {
+  sound, 5, 2, 0                                      => :meets_target
+  sound, 6, 2, 0                                      => :too_many_errored
+  sound, 6, 3, 0                                      => :too_many_severe
+  sound, 6, 3, 10                                     => :unavailable
+  Evidence { ..sound, slips: 1 }, 6, 3, 10            => :slipped
+  Evidence { ..sound, compared: 1000 }, 6, 3, 10      => :too_many_errors
+  Evidence { ..sound, compared: 20_000_000 }, 5, 2, 0 => :too_short
+  Evidence { ..sound, compared: 20_000_000 }, 6, 2, 0 => :too_many_errored
+  Evidence { ..sound, unaligned: 1 }, 6, 2, 0         => :too_many_errored
+  Evidence { ..sound, ending_errors: 16 }, 6, 2, 0    => :too_many_errored
+}
