@@ -9,6 +9,15 @@ import ./tracker { Setup, Tracker }
 // A segment is one core's job, and a piece is one read. A piece stays in a second-level cache.
 data Cuts { segment_bytes: Size = 16 << 20, piece_bytes: Size = 256 << 10 }
 
+// A scout keeps a bin for each of its segment's seconds that has an error, so a file isn't shared
+// out if there could be more than this many.
+const max_segment_seconds = 16_384
+
+fn Cuts.shares_out(self, size: Int, setup: Setup) -> Bool {
+  seconds = setup.line_rate.map(rate => rate.second_of(8 * @segment_bytes)) else 0
+  size > @segment_bytes and seconds <= max_segment_seconds
+}
+
 // The most that's read at once between stretches, which are seldom far apart.
 const gap_bytes = 64 << 10
 
@@ -45,7 +54,7 @@ pub fn track(path: Path?, setup: Setup, cuts: Cuts = Cuts {}) -> Tracker {
   if reader.size() is some(size) {
     opened = if path is some(named) { some(io.open(named)) } else { io.open_stdin() }
     if opened is some(file) {
-      if size > cuts.segment_bytes { return track_file(file, setup, cuts) }
+      if cuts.shares_out(size, setup) { return track_file(file, setup, cuts) }
 
       // A Reader says that a file is busy if it has become shorter.
       return track_in_order(file.reader(), setup) catch e {

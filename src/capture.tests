@@ -1,5 +1,6 @@
 import random
 import system { FakeDisk, FakeStdin, OpenFile }
+import ./line_rate { LineRate }
 import ./links
 import ./model
 import ./prbs { Pattern }
@@ -20,6 +21,13 @@ test "a file gets the plain model's account, however it's shared out" (
   }
 
   model.expect_account(track("capture", setup, cuts), bytes)
+}
+
+test "a large file is shared out, unless its line rate is under 8,192" {
+  setup = Setup { pattern: Pattern { prbs: :prbs31 } }
+  expect Cuts {}.shares_out(1 << 30, setup) and not Cuts {}.shares_out(16 << 20, setup)
+  expect Cuts {}.shares_out(1 << 30, Setup { ..setup, line_rate: LineRate { bits: 8192 } })
+  expect not Cuts {}.shares_out(1 << 30, Setup { ..setup, line_rate: LineRate { bits: 8191 } })
 }
 
 test "a file's last bits are counted, wherever its last segment ends" {
