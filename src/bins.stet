@@ -27,10 +27,18 @@ pub inline fn Bins.add(edit self, start: Size, size: Size, errors: Size, wrong: 
     left -= found
 
     // At a low rate, there can be many seconds before the next wrong bit.
-    var word = end / 64
-    while left > 0 and wrong(word) == 0 { word += 1 }
-    at = max(end, 64 * word)
+    if left > 0 { at = first_wrong_from(end, wrong) }
   }
+}
+
+inline fn first_wrong_from(from: Size, wrong: fn(Size) -> u64) -> Size {
+  var word = from / 64, found = wrong(from / 64) & ~first_bits(from % 64)
+  while found == 0 {
+    word += 1
+    found = wrong(word)
+  }
+
+  64 * word + found.leading_zeros()
 }
 
 inline fn count_between(from: Size, to: Size, wrong: fn(Size) -> u64) -> Size {
