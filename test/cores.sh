@@ -36,6 +36,14 @@ for cores in 1 2 7; do
   (export STET_CORES=$cores; check capture) | cmp - report
 done
 
+# So do its seconds, whether a dropout lasts many of them or one spans several cores' shares.
+for rate in 7 8192 30011 1e6 2e8; do
+  cat capture | check - --line-rate $rate > report
+  for cores in 1 2 7; do
+    (export STET_CORES=$cores; check capture --line-rate $rate) | cmp - report
+  done
+done
+
 # If a script has read a header from standard input, the capture is only what's left.
 tail -c +1002 capture | check - > report
 { dd bs=1001 count=1 of=header 2> /dev/null; check -; } < capture | cmp - report

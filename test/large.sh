@@ -2,11 +2,13 @@
 # Pipes captures of more than 2^32 bits through the built program, $PROGRAM.
 set -eu
 
-# Checks standard input at the given target, and expects the given exit code.
+# Checks standard input at the given target, and expects the given exit code. Options may follow.
 check() {
-  code=0
-  "$PROGRAM" check - --target "$1" > report || code=$?
-  [ "$code" = "$2" ] || { echo "expected exit code $2, but got $code"; cat report; exit 1; }
+  target=$1 wanted=$2 code=0
+  shift 2
+  "$PROGRAM" check - --target "$target" "$@" > report || code=$?
+  [ "$code" = "$wanted" ] ||
+    { echo "expected exit code $wanted, but got $code"; cat report; exit 1; }
 }
 
 expect_line() {
@@ -39,3 +41,20 @@ expect_line 'bits 4,800,000,000 to 4,800,000,063: 64 errors'
 expect_line 'Slips 1 (0 bits added, 1 dropped)'
 expect_line 'bit 6,400,000,000: lost'
 expect_line 'bit 7,200,000,000: found again (pattern position 610,065,413)'
+
+# A jump and a slip leave no wrong or unaligned bit, but their seconds are severe.
+{
+  pattern --bytes 2000000000
+  pattern --start 16000000032 --bytes 1000000000
+  pattern --start 24000000033 --bytes 1000000000
+} | check 1e-12 1 --line-rate 10.3125e9
+
+expect_line 'wrong 0'
+expect_line 'unaligned 0'
+expect_line 'Seconds 4 at 10,312,500,000 bit/s'
+expect_line 'error-free 2'
+expect_line 'errored 2'
+expect_line 'severe 2'
+expect_line 'seconds 1 to 2: severe, 0 errors'
+expect_line 'Test time the target takes 291 seconds, 288 more'
+expect_line 'Verdict FAIL: the link lost alignment'
