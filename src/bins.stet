@@ -10,14 +10,25 @@ pub type Bins {
   pub readonly filled: List<Bin> = [],  // One for each second with a wrong bit, in order.
 }
 
+pub spec fn Bins.errors(self) -> Int { @filled.sum(bin => bin.errors) }
+
+// Whether these are the `earlier` bins with this many errors more.
+pub spec fn Bins.adds(self, earlier: Bins, errors: Int) -> Bool {
+  @rate == earlier.rate and if @rate is not none { @errors() == earlier.errors() + errors }
+}
+
 pub fn Bins.new(rate: LineRate?) -> Bins { Bins { rate } }
 
 // Notes the `errors` in the `size` bits from position `start` of the capture. `wrong` gives the
 // wrong bits of a word of those, and isn't needed for the last second that they reach.
 pub inline fn Bins.add(edit self, start: Size, size: Size, errors: Size, wrong: fn(Size) -> u64) {
+  claim @adds(old self, errors)
+
   rate = @rate else return
-  var at: Size = 0, left = errors
+  var at: Size = 0, left: Size = errors
   while left > 0 {
+    invariant @adds(old self, errors - left)
+
     second = rate.second_of(start + at)
     end = rate.start_of(second + 1) - start
     if end >= size { return @put(second, left) }
@@ -50,6 +61,8 @@ inline fn count_between(from: Size, to: Size, wrong: fn(Size) -> u64) -> Size {
 }
 
 fn Bins.put(edit self, second: Size, errors: Size) {
+  claim @adds(old self, errors)
+
   if @filled.last()?.second == second {
     @filled[@filled.size - 1].errors += errors
   } else if errors > 0 {

@@ -110,6 +110,21 @@ fn check(path: Path?, pattern: Pattern, order: BitOrder, options: Check) -> u8 {
     }
   }
 
+  // So does a link that was unavailable, or has more severe or errored seconds than were allowed.
+  claim if succeeds and result != 1 {
+    every capture.track(_, _, _) returned tracked {
+      tracked.setup.line_rate == options.line_rate
+        and tracked.seconds().unavailable == 0
+        and (if options.max_severe is some(most) { tracked.seconds().severe <= most })
+        and (if options.max_errored is some(most) { tracked.seconds().errored <= most })
+    }
+  }
+
+  // If no errored second is allowed, so does a single wrong bit.
+  claim if succeeds and result != 1 and options.max_errored == 0 {
+    every capture.track(_, _, _) returned tracked { tracked.tally.wrong.total() == 0 }
+  }
+
   burst_rule = bursts.Rule { gap: options.burst_gap, min_errors: options.burst_errors }
   setup = Setup {
     pattern,

@@ -29,6 +29,7 @@ pub type Stretch {
 }
   claim @seen.size == 8 * @swept.size and Counts.of(@swept.errors) == by_bit.errors(@seen, @phase)
   claim @bursts.errors() == @swept.errors.total()
+  claim if @bins.rate is not none { @bins.errors() == @swept.errors.total() }
   claim @swept.next == @phase.after(8 * @swept.size)
 
 // The bit after its last.

@@ -21,12 +21,22 @@ pub type Seconds {
   pub readonly unlisted_errors: Size = 0,
   latest: Kind = :error_free,
 }
+  claim @severe <= @errored
+  // Wrong bits never leave every second error-free.
+  claim @errors() == 0 or not @is_flawless()
+
+// The wrong bits in all the runs, listed or not.
+pub spec fn Seconds.errors(self) -> Int { @listed.sum(run => run.errors) + @unlisted_errors }
+
+pub spec fn Seconds.is_flawless(self) -> Bool { @errored + @unavailable == 0 }
 
 pub fn Seconds.new(max_listed: Size) -> Seconds { Seconds { max_listed } }
 
 pub fn Seconds.total(self) -> Int { @error_free + @errored + @unavailable }
 
 fn Seconds.add(edit self, run: Run) {
+  claim @total() == (old self).total() + run.count and @errors() == (old self).errors() + run.errors
+
   match run.kind {
     :error_free => @error_free += run.count
     :errored | :severe => @errored += run.count
@@ -39,6 +49,9 @@ fn Seconds.add(edit self, run: Run) {
 }
 
 fn Seconds.list(edit self, run: Run) {
+  proved require not @is_flawless()
+  claim @errors() == (old self).errors() + run.errors
+
   is_new = run.kind != @latest
   if is_new and @listed.size < @max_listed {
     @listed.push(run)
@@ -58,6 +71,15 @@ pub type Availability {
   pending: List<Run> = [],  // The latest seconds, which change that if there come to be enough.
   pending_seconds: Size = 0,
 }
+  claim @pending_seconds == @pending.sum(run => run.count)
+
+pub spec fn Availability.total(self) -> Int { @settled.total() + @pending_seconds }
+
+pub spec fn Availability.errors(self) -> Int { @settled.errors() + @pending.sum(run => run.errors) }
+
+pub spec fn Availability.is_flawless(self) -> Bool {
+  @settled.is_flawless() and @is_available and every run in @pending { run.kind == :error_free }
+}
 
 pub fn Availability.new(max_listed: Size) -> Availability {
   Availability { settled: Seconds.new(max_listed) }
@@ -66,6 +88,8 @@ pub fn Availability.new(max_listed: Size) -> Availability {
 // Takes the next seconds, as they're judged on their own bits.
 pub fn Availability.add(edit self, run: Run) {
   require run.kind != :unavailable
+  claim @total() == (old self).total() + run.count and @errors() == (old self).errors() + run.errors
+  claim if (old self).is_flawless() and run.kind == :error_free { @is_flawless() }
 
   @pending.push(run)
   @pending_seconds += run.count
@@ -78,7 +102,14 @@ pub fn Availability.add(edit self, run: Run) {
 }
 
 fn Availability.settle(edit self) {
-  for run in @pending {
+  claim @settled.total() == (old self).total() and @settled.errors() == (old self).errors()
+  claim @pending.is_empty() and if (old self).is_flawless() { @is_flawless() }
+
+  for i, run in @pending {
+    invariant @settled.total() == (old @settled).total() + @pending[..i].sum(done => done.count)
+    invariant @settled.errors() == (old @settled).errors() + @pending[..i].sum(done => done.errors)
+    invariant if (old self).is_flawless() { @settled.is_flawless() }
+
     @settled.add(if @is_available { run } else { Run { ..run, kind: :unavailable } })
   }
 
@@ -88,6 +119,9 @@ fn Availability.settle(edit self) {
 
 // The seconds that are pending at the capture's end are too few to change anything.
 pub fn Availability.finish(take self) -> Seconds {
+  claim result.total() == (old self).total() and result.errors() == (old self).errors()
+  claim if (old self).is_flawless() { result.is_flawless() }
+
   @settle()
   take @settled
 }

@@ -39,6 +39,8 @@ inline fn Window.wrong_from(self, at: Size) -> u64 {
 
 // Notes which second each of the window's `errors` is in.
 pub simd fn Window.bin_errors(self, errors: Size, edit bins: Bins) {
+  claim bins.adds(old bins, errors)
+
   bins.add(@start, 64 * @size, errors, word => bits.reorder(@wrong(word), @order))
 }
 

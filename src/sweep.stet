@@ -79,6 +79,7 @@ pub fn Sweeper.sweep(
   proved require phase.pattern == @pattern
   claim result.size == 0 or result.size < bytes.size
   claim bursts.errors() == (old bursts).errors() + result.errors.total()
+  claim bins.adds(old bins, result.errors.total())
 
   // Its counts are a bit-by-bit comparison of just the bytes that it takes.
   claim Counts.of(result.errors) == by_bit.errors(unpack(bytes[..result.size], @order), phase)
@@ -101,6 +102,7 @@ pub fn Sweeper.sweep(
   while bytes.size - at >= min_bytes {
     invariant @next == phase.after(8 * at) and @pattern == old @pattern and @order == old @order
     invariant Counts.of(errors) == by_bit.errors(unpack(bytes[..at], @order), phase)
+    invariant bins.adds(old bins, errors.total())
 
     clean = @pass_clean_groups(bytes[at..])
     proof goes_on(bytes, @order, phase, at, bytes[at..], clean)
@@ -208,6 +210,7 @@ fn Sweeper.sweep_window(
   claim result.0 <= max(bytes.size - group_bytes, 0) and @next == phase.after(8 * result.0)
   claim Counts.of(result.1) == by_bit.errors(unpack(bytes[..result.0], @order), phase)
   claim bursts.errors() == (old bursts).errors() + result.1.total()
+  claim bins.adds(old bins, result.1.total())
 
   (words, usual) = (bytes.size / 8, bytes.size / 8 - group_words)
   var errors = @compare(bytes, 0, usual)

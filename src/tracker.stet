@@ -72,6 +72,14 @@ pub type Tracker {
   }
   // Each wrong bit is scattered or in a burst, unless it's in the cluster that's still open.
   claim @bursts.errors() == @tally.wrong.total()
+  // The timer has had every wrong bit, and has nothing else against a link that kept its alignment.
+  claim match @timer {
+    none => @setup.line_rate is none or (@history.first_lock is none and @tally.wrong.total() == 0)
+    some(timer) => @setup.line_rate == timer.rate
+      and @history.first_lock?.at == timer.start
+      and timer.errors() == @tally.wrong.total()
+      and (timer.is_flawless() or @tally.wrong.total() + @history.slips + @history.losses > 0)
+  }
   claim @sweeper.pattern == @setup.pattern and @sweeper.order == @setup.order
   claim if @phase is some(phase) { phase.pattern == @setup.pattern }
   claim every method { @setup == old @setup }
@@ -332,10 +340,7 @@ fn Tracker.follow(edit self, phase: Phase, size: Size, wanted: Size) {
   finding = diagnosis.diagnose(@received[..@sent.size], @sent, size, phase.pattern.prbs)
   aligned = finding.aligned_bits
   @count(aligned)
-  if edit @timer is some(timer) {
-    timer.add_misaligned(@tally.received, finding.outcome.misaligned_bits())
-  }
-
+  at = @tally.received
   match finding.outcome {
     :steady => {}
     :slip(slip) => {
@@ -351,6 +356,8 @@ fn Tracker.follow(edit self, phase: Phase, size: Size, wanted: Size) {
       @phase = none
     }
   }
+
+  if edit @timer is some(timer) { timer.add_misaligned(at, finding.outcome.misaligned_bits()) }
 }
 
 fn Tracker.count_calm(edit self, size: Size) {
@@ -426,6 +433,20 @@ fn phase_within(sent: [u64], phase: Phase, at: Size) -> Phase {
 
 // The account of the seconds so far. There are none without a line rate, or without the pattern.
 pub fn Tracker.seconds(self) -> Seconds {
+  // Each second from the first lock's to the last bit's is counted once.
+  claim result.error_free + result.errored + result.unavailable
+    == if @setup.line_rate is some(rate) and @history.first_lock is some(found) {
+      (@tally.received - 1) / rate.bits - found.at / rate.bits + 1
+    } else {
+      0
+    }
+
+  // The runs' errors, listed or not, add up to the wrong bits.
+  claim if @setup.line_rate is not none { result.errors() == @tally.wrong.total() }
+
+  // A link with no wrong bit, slip or loss has only error-free seconds.
+  claim if @tally.wrong.total() + @history.slips + @history.losses == 0 { result.is_flawless() }
+
   timer = @timer else return Seconds.new(@setup.max_listed)
   (copy timer).finish(@tally.received)
 }
