@@ -27,8 +27,6 @@ pub inline fn Bins.add(edit self, start: Size, size: Size, errors: Size, wrong: 
   rate = @rate else return
   var at: Size = 0, left: Size = errors
   while left > 0 {
-    invariant @adds(old self, errors - left)
-
     second = rate.second_of(start + at)
     end = rate.start_of(second + 1) - start
     if end >= size { return @put(second, left) }

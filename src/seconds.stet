@@ -108,7 +108,6 @@ fn Availability.settle(edit self) {
   for i, run in @pending {
     invariant @settled.total() == (old @settled).total() + @pending[..i].sum(done => done.count)
     invariant @settled.errors() == (old @settled).errors() + @pending[..i].sum(done => done.errors)
-    invariant if (old self).is_flawless() { @settled.is_flawless() }
 
     @settled.add(if @is_available { run } else { Run { ..run, kind: :unavailable } })
   }

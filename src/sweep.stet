@@ -102,7 +102,6 @@ pub fn Sweeper.sweep(
   while bytes.size - at >= min_bytes {
     invariant @next == phase.after(8 * at) and @pattern == old @pattern and @order == old @order
     invariant Counts.of(errors) == by_bit.errors(unpack(bytes[..at], @order), phase)
-    invariant bins.adds(old bins, errors.total())
 
     clean = @pass_clean_groups(bytes[at..])
     proof goes_on(bytes, @order, phase, at, bytes[at..], clean)

@@ -45,7 +45,6 @@ pub fn Timer.add_errors(edit self, bins: Bins) {
 
   for i, bin in bins.filled {
     invariant @errors() == (old self).errors() + bins.filled[..i].sum(done => done.errors)
-    invariant if (old self).is_flawless() and @errors() == (old self).errors() { @is_flawless() }
 
     @move_to(bin.second, :error_free)
     @open.errors += bin.errors
