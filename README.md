@@ -3,7 +3,7 @@
 A link bit error tester. Send a test pattern over a link, record what arrives, and `bert` finds the
 pattern in the recording and counts the wrong bits. It tells scattered noise from bursts, slips
 (added or dropped bits) and lost alignment, and says whether the capture is long enough to show that
-the link meets a target error rate.
+the link meets a target error rate. Given the line rate, it also gives results by the second.
 
 ## Try it
 
@@ -54,7 +54,10 @@ includes a file that gets shorter while it's being read, which gets no report.
 | `--skip` | 0 | Bits at the start to leave unaligned, and not hold against the link |
 | `--burst-gap` | 16 | This many good bits in a row end a burst |
 | `--burst-errors` | 4 | The fewest errors that make a burst. Fewer are scattered |
-| `--list` | 20 | How many bursts, and changes of alignment, to list. All are counted |
+| `--list` | 20 | How many bursts, changes of alignment and runs of seconds to list. All are counted |
+| `--line-rate` | | Bits a second, for results by the second: a whole number from 1 to 1e13, as `2048000` or `2.048e6` |
+| `--max-errored` | no limit | The most errored seconds that are allowed. It needs `--line-rate` |
+| `--max-severe` | no limit | The most severe seconds that are allowed. It needs `--line-rate` |
 
 ## Reading the report
 
@@ -70,6 +73,7 @@ Bits are numbered from 0. Pattern position 0 is the start of the sequence's long
   bit beyond `--skip`, and no trouble at the end. With no errors, 95% confidence takes about
   3 / target bits.
 - **FAIL** means a slip, a loss, no pattern, or a rate that's above the target with that confidence.
+  With a line rate, a link can also fail for its [seconds](#results-by-the-second).
 - **INCONCLUSIVE** means that the capture is too short to tell, the pattern starts late, or the
   capture ends in trouble.
 
@@ -114,6 +118,54 @@ position, since its errors are themselves a stretch of the pattern. For a stuck 
 The edges shorten the trouble too. So in PRBS31's sparse stretches, a dropout of up to about 5,600
 bits can be counted as a burst, and the link can then pass. One of 6,000 bits is always a loss.
 
+## Results by the second
+
+The totals are the same whether errors are spread evenly or come all at once. `--line-rate` tells
+those apart, in the manner of ITU-T G.821. Here are fifteen minutes of a 64 kbit/s link, with a few
+errors, a dropout and a burst:
+
+    zero() { dd if=/dev/zero of=c.bin bs=1 seek=$1 count=$2 conv=notrunc status=none; }
+    bert generate -p prbs11 --bytes 7200000 > c.bin
+    zero 404000 1; zero 804000 96000; zero 3204000 100
+    bert check c.bin -p prbs11 -t 1e-5 --line-rate 64000
+
+The report gains these rows:
+
+```text
+Seconds       900 at 64,000 bit/s
+  error-free  885
+  errored       2
+    severe      1
+  unavailable  13
+              second 50: errored, 4 errors
+              seconds 100 to 112: unavailable, 0 errors
+              second 400: severe, 410 errors
+...
+Test time     the target takes 702 seconds
+```
+
+At a rate of N, bit B of the capture is in second B / N, rounded down. Bits are timed from where the
+pattern is first found to the capture's end. Every second with a timed bit counts, and is judged on
+its timed bits alone. With no pattern there are 0 seconds.
+
+- A second is **severe** if at least 1 in 1,000 of its bits is wrong, or any is unaligned, or a slip
+  or loss is placed at one of them.
+- It's **errored** if it's severe or has a wrong bit. Otherwise it's **error-free**.
+- The link starts out available. It's **unavailable** from the first of ten severe seconds in a row,
+  and available again from the first of ten in a row that aren't severe. Fewer than ten at the
+  capture's end change nothing. An unavailable second counts only as unavailable.
+
+Each listed line is a whole run of neighboring seconds that are unavailable, severe, or errored but
+not severe, with its wrong bits. The earliest `--list` runs are listed.
+
+`Test time` gives the aligned bits that the target takes in seconds, and then those that are still
+lacking, as in `the target takes 291 seconds, 288 more`. Both are rounded up. The row is left out if
+the target takes over 9e18 bits.
+
+A link fails if it has any unavailable second, more severe ones than `--max-severe`, or more errored
+ones than `--max-errored`. The verdict gives the first of those. They come after every other
+failure, and before anything inconclusive.
+
 ## Speed
 
 A file of over 16 MB is checked on all cores, or on as many as `STET_CORES` says. These are for
@@ -136,6 +188,11 @@ machine. On a second one, four cores that only read the file reach 35 GB/s. Ther
 Memory doesn't grow with the capture. These files take about 4 MB, and one with trouble every 12 KB
 takes 9 MB. The 375 GB that a target of 1e-12 needs were piped through in 2.5 MB.
 
+A line rate of 1e6 or more adds up to about a quarter to the time, and usually too little to
+measure. Lower rates cost more if most seconds have errors: up to about twice the time at 64,000,
+and 11 MB at 8,192. Below that a file is checked on one core, to keep its memory down. At a rate of
+1, with 1e-2 of the bits wrong, it goes at 0.2 GB/s.
+
 ## What's proved and what's tested
 
 Proved, for every call that returns, and for a file or a pipe of any size:
@@ -155,14 +212,23 @@ Proved, for every call that returns, and for a file or a pipe of any size:
   never said to end in trouble, and the ending changes no verdict but a pass.
 - A slip or loss on record gives exit code 1. With none, no errors, no unaligned bit beyond `--skip`
   and enough bits, it's 0.
+- **Each timed second is counted once.** The error-free, errored and unavailable seconds add up to
+  those from the first lock to the capture's end. The runs' errors, listed or not, add up to the
+  wrong bits. A link with no wrong bit, slip or loss has only error-free seconds.
+- **An unavailable second on record, or a count that's over its limit, gives exit code 1.** So does
+  any wrong bit under `--max-errored 0`. For the same counts of bits, slips and losses, the seconds
+  change a verdict only to one of their three failures, and never replace another failure.
 
 Where the proofs stop:
 - They don't say that the alignments are the true ones. Finding the pattern, and noticing and
   placing slips and losses, are only tested. One that's missed still has its wrong bits counted,
   but the link can then pass.
 - Working out how many bits are needed, and whether the rate is above the target, are only tested.
+- So are which second an error, an unaligned bit, a slip or a loss is put in, how many timed bits a
+  second has, the rule of ten in a row, where runs begin and end, and that a line rate changes no
+  alignment or burst.
 - So are each pattern's polynomial, the pattern positions in the report, printing the report,
-  main's passing on of the options and the exit code, and what `generate` writes.
+  reading the line rate, main's passing on of the options and the exit code, and what `generate` writes.
 - Each way of reading is proved. Choosing one for standard input is only tested, and so is getting
   the same alignments and bursts from them all.
 - They assume that a file doesn't change while it's read, and that Stet's library hands over the
@@ -176,6 +242,8 @@ Tested:
   bit-by-bit replay of the reported alignments, however the input is cut into pieces.
 - A file, however it's shared out, and a pipe, however it trickles, get the same counts, bursts and
   events as a plain model that goes a block at a time.
+- At line rates from many seconds in a word to many reads in a second, they also get the seconds and
+  runs that going a bit at a time gives, and the rest of their counts and events don't change.
 - Planted slips, bursts and dropouts are reported as what they are, and where they are.
 - A burst or a jump from elsewhere in the pattern isn't a slip, whatever alignment it resembles.
 - Dropouts and jumps, also in each pattern's sparsest stretch and with right bits in their midst,
@@ -184,7 +252,8 @@ Tested:
   bits were flipped. Those bits are counted wherever the input is cut.
 - A file that's cut short is said to be, whatever its size and wherever it's cut.
 - The bits needed match 60-digit reference values, and are enough by the exact binomial odds.
-- The built program counts a capture of 8,000,000,000 bits exactly.
+- The built program counts a capture of 8,000,000,000 bits exactly, and times one of
+  32,000,000,000.
 
 Indexes and sums that aren't proved safe are checked at run time. It isn't proved that those checks
 never stop the program, or that it always ends.
