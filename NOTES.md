@@ -1,7 +1,12 @@
 # Notes
 
 ## Open questions
-None.
+- Should a capture with 750 bytes of padding or more be able to pass? The ticket for `--padded` gives
+  it the verdict that it would get with its padding cut off. But a link that sticks at zero until
+  the capture ends leaves the very same bytes, and rule 7, which the ticket doesn't name, says that
+  it never passes. So rule 7 is kept, and that pass is inconclusive instead. A sound link in blocks
+  of 512 bytes isn't affected, but one in blocks of 4,096 usually is. To let it pass, rule 7 would
+  need an exception, perhaps only up to a block size that the user gives.
 
 ## Rules that must always hold
 1. The error counts, in each direction, are exactly what comparing one bit at a time would give.
@@ -25,17 +30,19 @@ None.
 6. The same bits get the same report, whether they come from a file or trickle through a pipe, and
    however many cores check them.
 7. A link that stops carrying the pattern for 6,000 bits or more never passes, wherever in the
-   pattern that happens.
+   pattern that happens. That holds with `--padded` too, since padding may be a dead line.
 8. Apart from chance agreement at its edges, a dropout or a jump adds nothing to my error counts.
 9. Bursts with 256 error-free bits between them never add up to a loss, and scattered noise of up
    to 5% never causes one.
 10. Scattered errors and errors in bursts add up to the wrong bits.
 11. A capture with 16 or more of its last 64 bits wrong never passes. With fewer, its ending counts
-    only as errors do anywhere else.
+    only as errors do anywhere else. With `--padded`, those are the last 64 before the padding.
 12. With a line rate, every timed second is counted once, as error-free, errored or unavailable, just
     as going a bit at a time would give. The runs' errors, listed or not, add up to the wrong bits.
 13. A line rate changes no count, burst, slip or loss, and never lets a capture pass that wouldn't
     without it. A link that was unavailable, or is over a limit on its seconds, never passes.
+14. Padding never helps to make a capture long enough for its target.
+15. A capture whose last byte isn't zero gets the same counts and verdict with `--padded` as without.
 
 ## Other rules that a user would notice
 - The six PRBS patterns are all that's supported. A pattern of the user's own isn't.
@@ -51,7 +58,7 @@ None.
   So a long burst can be a loss if more than about 15% of the bits after it are wrong.
 - If under 64 bits at the start of a capture don't fit, they're compared, and aren't a late start.
 - A capture with no pattern is too short, and not a failure, if it has under 1,024 bits after
-  `--skip`.
+  `--skip` and before any padding. So with `--padded`, one that's all zeros is too short.
 - A slip shows once some 200 bits follow it, or more in PRBS31's sparse stretches. Closer to the
   next slip or to the end of the capture, it's merged with that slip or counted as errors. Before
   the pattern is first found, which takes 192 bits or longer amid errors, it's counted as errors or
@@ -64,7 +71,11 @@ None.
 - Trouble in the last 4,096 bits of a capture is a burst, since it hasn't lasted as long as a loss.
 - With several reasons to fail, the verdict gives the first of: no pattern, a loss, a slip, errors,
   unavailable seconds, too many severe seconds, too many errored seconds.
-  With several to be inconclusive, it gives the first of: too short, a late start, ends in trouble.
+  With several to be inconclusive, it gives the first of: too short, a late start, ends in trouble,
+  padding that's too long.
+- Padding is too long for a pass if it comes to 6,000 bits, together with any trouble that isn't
+  known to be over where it begins. That trouble may be a single wrong bit, and is measured from the
+  start of the last 64 bits that are known to carry the pattern. Only the verdict changes.
 - A file is checked up to the size that it had at the start. That it got shorter is only noticed if
   a read finds bytes missing, so not if it has grown past that place again.
 - Standard input that's partly read already, or open for writing too, is read as a pipe is. If
