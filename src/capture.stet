@@ -3,6 +3,7 @@ import cores
 import io
 import system
 import ./bits { BitOrder }
+import ./padding
 import ./scout { Scout, Stretch }
 import ./tracker { Setup, Tracker }
 
@@ -111,35 +112,11 @@ fn track_pipe(name: Str, setup: Setup) -> Tracker {
     if succeeds and pipe_holds(contents) { result.accounts_for(contents) }
   }
 
-  // The bytes that a feed leaves are kept just before the place where the next are read.
-  var tracked = Tracker.new(setup), buffer = List.filled(fresh_at + pipe_bytes, u8(0)), kept = 0
+  var stream = Stream.new(setup)
   loop {
-    invariant tracked.tally.received / 8 + kept == piped() and tracked.tally.received <= 8 * piped()
-    invariant every contents: List<u8> {
-      if pipe_holds(contents) {
-        tracked.has_read(contents)
-          and appears_at(contents, buffer[fresh_at - kept..fresh_at], tracked.tally.received / 8)
-      }
-    }
-
-    size = read_pipe(name, proof_only(tracked.tally.received / 8 + kept), edit buffer[fresh_at..])
-    spec (before, fed) = (tracked, buffer[fresh_at - kept..fresh_at + size])
-    prove every contents: List<u8> {
-      if pipe_holds(contents) { appears_at(contents, fed, before.tally.received / 8) }
-    }
-
-    kept += size - tracked.feed(buffer[fresh_at - kept..fresh_at + size], size == 0)
-    prove every contents: List<u8> {
-      if pipe_holds(contents) {
-        tracked.has_read(contents) and (size > 0 or tracked.accounts_for(contents))
-      }
-    } by {
-      tracker.reads_on(before, tracked, fed, contents)
-      if size == 0 { tracker.has_read_it_all(tracked, contents) }
-    }
-
-    if size == 0 { return tracked }
-    buffer.copy_items(fresh_at + size - kept, fresh_at - kept, kept)
+    size = read_pipe(name, proof_only(stream.size()), edit stream.buffer[fresh_at..])
+    if size == 0 { return stream.finish() }
+    stream.add(size)
   }
 }
 
@@ -149,6 +126,8 @@ fn track_in_order(take reader: io.Reader, setup: Setup) -> Tracker {
   claim every contents: List<u8> {
     if succeeds and io.holds(reader.name, contents) { result.accounts_for(contents) }
   }
+
+  if setup.is_padded { return track_padded(reader, setup) }
 
   spec name = reader.name
   var tracked = Tracker.new(setup)
@@ -178,6 +157,71 @@ fn track_in_order(take reader: io.Reader, setup: Setup) -> Tracker {
   }
 }
 
+// A Reader would have to keep all the zeros that may be padding, and a Stream only counts them.
+fn track_padded(take reader: io.Reader, setup: Setup) -> Tracker {
+  var stream = Stream.new(setup)
+  while reader.fill(1) > 0 {
+    size = min(reader.buffered().size, pipe_bytes)
+    stream.buffer[fresh_at..fresh_at + size].copy_from(reader.buffered()[..size])
+    stream.add(size)
+    reader.skip(size)
+  }
+
+  stream.finish()
+}
+
+// Feeds a tracker bytes that come in order. They're put in the buffer at `fresh_at`.
+type Stream {
+  tracker: Tracker,
+  buffer: List<u8>,
+  kept: Size = 0,   // The bytes that the last feed left, which are just before `fresh_at`.
+  zeros: Size = 0,  // The zero bytes after those, which are padding unless another byte follows.
+}
+
+// How many bytes it has taken.
+spec fn Stream.size(self) -> Int { @tracker.tally.received / 8 + @kept + @zeros }
+
+fn Stream.new(setup: Setup) -> Stream {
+  Stream { tracker: Tracker.new(setup), buffer: List.filled(fresh_at + pipe_bytes, 0) }
+}
+
+// Takes `size` fresh bytes, and holds back any that may be padding.
+fn Stream.add(edit self, size: Size) {
+  fresh = @buffer[fresh_at..fresh_at + size]
+  unpadded = if @tracker.setup.is_padded { padding.start(fresh) } else { size }
+  if unpadded > 0 {
+    while @zeros > 0 {
+      @keep_zeros(min(@zeros, fresh_at - @kept))
+      @feed(0)
+    }
+
+    @feed(unpadded)
+  }
+
+  @zeros += size - unpadded
+}
+
+// Moves some of the zeros that were held back to the end of the kept bytes.
+fn Stream.keep_zeros(edit self, count: Size) {
+  @buffer.copy_items(fresh_at - @kept, fresh_at - @kept - count, @kept)
+  @buffer[fresh_at - count..fresh_at].fill(0)
+  @kept += count
+  @zeros -= count
+}
+
+// Feeds the kept bytes, and the first `size` fresh ones.
+fn Stream.feed(edit self, size: Size) {
+  end = fresh_at + size
+  @kept += size - @tracker.feed(@buffer[fresh_at - @kept..end], false)
+  @buffer.copy_items(end - @kept, fresh_at - @kept, @kept)
+}
+
+fn Stream.finish(take self) -> Tracker {
+  _ = @tracker.feed(@buffer[fresh_at - @kept..fresh_at], true)
+  @tracker.set_padding(@zeros)
+  take @tracker
+}
+
 // The tracker reads only what lies between the scouts' stretches.
 fn track_file(file: io.File, setup: Setup, cuts: Cuts) -> Tracker {
   claim if succeeds { result.setup == setup and result.is_finished() }
@@ -185,7 +229,8 @@ fn track_file(file: io.File, setup: Setup, cuts: Cuts) -> Tracker {
     if succeeds and io.holds(file.name, contents) { result.accounts_for(contents) }
   }
 
-  size = file.size()
+  whole_size = file.size()
+  size = if setup.is_padded { find_padding(file, whole_size, cuts) } else { whole_size }
   (follower, _) = cores.fold_stream(
     0,
     (edit from) => {
@@ -214,7 +259,22 @@ fn track_file(file: io.File, setup: Setup, cuts: Cuts) -> Tracker {
     tracker.has_read_it_all(follower.tracker, contents)
   }
 
-  take follower.tracker
+  var tracked = take follower.tracker
+  tracked.set_padding(whole_size - size)
+  tracked
+}
+
+// Reads back from the end of a file of this size, to where its padding begins.
+fn find_padding(file: io.File, size: Size, cuts: Cuts) -> Size {
+  var end = size, buffer = List.filled(cuts.piece_bytes, u8(0))
+  while end > 0 {
+    from = max(end - buffer.size, 0)
+    read_all(file, from, edit buffer[..end - from])
+    end = from + padding.start(buffer[..end - from])
+    if end > from { break }
+  }
+
+  end
 }
 
 data Segment { from: Size, to: Size }

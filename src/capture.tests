@@ -72,6 +72,39 @@ test "a pipe gets the plain model's account, however it trickles" (pattern: Patt
   model.expect_account(track(none, setup), bytes)
 }
 
+test "only the zeros at the end are padding, however they're read" (pattern: Pattern, seed: u32) {
+  var rng = random.new(seed), at = 0
+  setup = Setup { ..links.drawn_setup(pattern, edit rng), is_padded: true }
+  bytes = links.padded_capture(setup, edit rng)
+  Fs.files["capture"] = bytes
+  cuts = Cuts {
+    segment_bytes: rng.between(1000, 20_000),
+    piece_bytes: rng.between(tracker.min_feed_bytes, 10_000),
+  }
+
+  model.expect_account(track("capture", setup, cuts), bytes)
+  model.expect_account(track("capture", setup), bytes)
+
+  while at < bytes.size {
+    end = min(at + rng.between(1, [10, 1100, 20_000][rng.below(3)]), bytes.size)
+    Stdin.after(Duration.from_ms(end), bytes[at..end])
+    at = end
+  }
+
+  model.expect_account(track(none, setup), bytes)
+}
+
+test "padding may begin or end at the edge of a segment or a read, or be all that there is" {
+  var rng = random.new(1)
+  setup = Setup { pattern: Pattern { prbs: :prbs7 }, is_padded: true }
+  (size, zeros) = (each(0, 1, 3999, 4000, 4001), each(0, 1, 1999, 2000, 2001, 6000))
+  bytes = links.clean_capture(setup, size, edit rng) + List.filled(zeros, u8(0))
+  Fs.files["capture"] = bytes
+  tracked = track("capture", setup, Cuts { segment_bytes: 2000, piece_bytes: 2000 })
+  expect (tracked.tally.received, tracked.padding_bits) == (8 * size, 8 * zeros)
+  model.expect_account(tracked, bytes)
+}
+
 test "a pipe that can't be read gives no account" {
   Stdin.read_into.answer_next(each(:failed(:other), :canceled, :timed_out, :malformed))
   expect track(none, Setup { pattern: Pattern { prbs: :prbs31 } }) fails io.Error { .. }
@@ -109,7 +142,7 @@ fn failure_of(path: Path?, setup: Setup, cuts: Cuts) -> Text {
 
 test "a file that's cut short is said to be, however it's read" (pattern: Pattern, seed: u32) {
   var rng = random.new(seed)
-  setup = links.drawn_setup(pattern, edit rng)
+  setup = Setup { ..links.drawn_setup(pattern, edit rng), is_padded: each(false, true) }
   bytes = links.drawn_capture(setup, 50_000, edit rng)
   Fs.files["capture"] = bytes
   cuts = each(Cuts {}, Cuts { segment_bytes: rng.between(10_000, 49_999) })

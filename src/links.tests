@@ -93,3 +93,25 @@ pub fn drawn_capture(setup: Setup, min_bytes: Size, edit rng: random.Rng) -> Lis
 
   copy bits.to_bytes(recording.words, setup.order)[..recording.size / 8]
 }
+
+// A clean or troubled capture, with runs of zero bytes in its midst and usually at its end.
+pub fn padded_capture(setup: Setup, edit rng: random.Rng) -> List<u8> {
+  size = rng.below([2, 1100, 40_000, 40_000][rng.below(4)])
+  var bytes = if rng.chance(0.5) {
+    clean_capture(setup, size, edit rng)
+  } else {
+    drawn_capture(setup, size, edit rng)
+  }
+
+  for _ in 0..rng.below(3) {
+    from = rng.below(bytes.size + 1)
+    to = min(from + drawn_zeros(edit rng), bytes.size)
+    bytes[from..to].fill(0)
+  }
+
+  bytes.grow_by(drawn_zeros(edit rng), 0)
+  if rng.chance(0.2) { bytes.push(1) }
+  bytes
+}
+
+fn drawn_zeros(edit rng: random.Rng) -> Size { rng.below([3, 1000, 30_000][rng.below(3)]) }

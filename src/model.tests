@@ -94,6 +94,10 @@ fn run(bytes: [u8], setup: Setup) -> Model {
   model
 }
 
+pub fn without_padding(bytes: [u8]) -> [u8] {
+  bytes[..(bytes.find_last_where(byte => byte != 0) else -1) + 1]
+}
+
 // A History has no `==`, since it has a field that only proofs can read.
 pub fn expect_same_history(a: History, b: History) {
   expect (a.first_lock, a.listed, a.unlisted) == (b.first_lock, b.listed, b.unlisted)
@@ -102,7 +106,10 @@ pub fn expect_same_history(a: History, b: History) {
 }
 
 // Expects a tracker that has been through these bytes to agree with the model in everything.
-pub fn expect_account(tracked: Tracker, bytes: [u8]) {
+pub fn expect_account(tracked: Tracker, recorded: [u8]) {
+  bytes = if tracked.setup.is_padded { without_padding(recorded) } else { recorded }
+  expect tracked.padding_bits == 8 * (recorded.size - bytes.size)
+
   model = run(bytes, tracked.setup)
   expect tracked.tally == model.tally
   expect_same_history(tracked.history, model.history)

@@ -38,6 +38,7 @@ pub data Setup {
   burst_rule: bursts.Rule = bursts.Rule {},
   max_listed: Size = 20,
   line_rate: LineRate? = none,
+  is_padded: Bool = false,  // Zero bytes at the end are the recorder's, and aren't fed.
 }
 
 pub type Tracker {
@@ -47,7 +48,8 @@ pub type Tracker {
   pub readonly history: History,
   // The wrong bits among the last `ending_bits`, once a capture has ended with no slip or loss.
   pub readonly ending_errors: Size = 0,
-  phase: Phase? = none,  // What the next bit should be, if that's known.
+  pub readonly padding_bits: Size = 0,  // They come after the tally's, and aren't in it.
+  phase: Phase? = none,                 // What the next bit should be, if that's known.
   // How many more bits are known to keep that alignment. A block begins there.
   calm_bits: Size = 0,
   is_sweeping: Bool = false,
@@ -226,6 +228,9 @@ fn count_ending(bytes: [u8], order: BitOrder, phase: Phase) -> Size {
   proof by_bit.errors_in_words(unpack(bytes, order), received, sent, phase)
   compare.count_errors(received, sent, ending_bits).total()
 }
+
+// Notes how many bytes of padding followed the last that were fed.
+pub fn Tracker.set_padding(edit self, size: Size) { @padding_bits = 8 * size }
 
 // Takes a scout's word for the bits that come next, if they're what it saw. If not, they'll have to
 // be fed.
