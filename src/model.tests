@@ -10,6 +10,7 @@ import ./prbs { Phase }
 import ./search
 import ./tally { Tally }
 import ./tracker { Setup, Tracker }
+import ./trouble
 
 type Model {
   setup: Setup,
@@ -18,6 +19,7 @@ type Model {
   phase: Phase? = none,
   wrong_at: List<Int> = [],
   misaligned_at: List<Int> = [],  // Slips, losses, and unaligned bits after the first lock.
+  open_trouble_bits: Size = 0,
 }
 
 fn Model.add_unaligned(edit self, size: Size) {
@@ -64,7 +66,10 @@ fn Model.follow(edit self, received: [u64], size: Size, phase: Phase) {
   @tally.add_compared(aligned, compare.count_errors(received, sent, aligned))
   if finding.outcome != :steady { @misaligned_at.push(@tally.received) }
   match finding.outcome {
-    :steady => @phase = phase.moved_by(aligned)
+    :steady => {
+      @phase = phase.moved_by(aligned)
+      if aligned == size { @open_trouble_bits = trouble.open_bits(received, sent, size) }
+    }
     :slip(slip) => {
       @history.add_slip(@tally.received, slip)
       @add_unaligned(slip.added_bits())
@@ -116,6 +121,7 @@ pub fn expect_account(tracked: Tracker, recorded: [u8]) {
 
   if model.history.slips + model.history.losses == 0 {
     expect tracked.ending_errors == model.wrong_at.count(at => at >= 8 * bytes.size - 64)
+    expect tracked.open_trouble_bits == model.open_trouble_bits
   }
 
   rule = tracked.setup.burst_rule

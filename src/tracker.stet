@@ -15,6 +15,7 @@ import ./seconds { Seconds }
 import ./sweep { Sweeper, Swept }
 import ./tally { Tally }
 import ./timer { Timer }
+import ./trouble
 import ./verdict { Evidence, ending_bits }
 
 part proofs/tracker
@@ -48,6 +49,8 @@ pub type Tracker {
   pub readonly history: History,
   // The wrong bits among the last `ending_bits`, once a capture has ended with no slip or loss.
   pub readonly ending_errors: Size = 0,
+  // The length of any trouble that isn't known to be over when the capture ends.
+  pub readonly open_trouble_bits: Size = 0,
   pub readonly padding_bits: Size = 0,  // They come after the tally's, and aren't in it.
   phase: Phase? = none,                 // What the next bit should be, if that's known.
   // How many more bits are known to keep that alignment. A block begins there.
@@ -347,7 +350,9 @@ fn Tracker.follow(edit self, phase: Phase, size: Size, wanted: Size) {
   @count(aligned)
   at = @tally.received
   match finding.outcome {
-    :steady => {}
+    :steady => if size < diagnosis.view_bits {
+      @open_trouble_bits = trouble.open_bits(@received, @sent, size)
+    }
     :slip(slip) => {
       proof replay.slips(@capture, @history.changes, @tally.received, slip, phase.after(aligned))
       proof prbs.seen_from_later(phase, aligned, slip.dropped_bits())
@@ -466,6 +471,8 @@ pub fn Tracker.evidence(self) -> Evidence {
     slips: @history.slips,
     losses: @history.losses,
     ending_errors: @ending_errors,
+    open_trouble_bits: @open_trouble_bits,
+    padding_bits: @padding_bits,
     errored_seconds: timed.errored,
     severe_seconds: timed.severe,
     unavailable_seconds: timed.unavailable,

@@ -75,3 +75,19 @@ pub inline fn Trouble.add_word(edit self, errors: Int) -> Standing {
 
   if @words_since_peak > max_unsure_words { :lost } else { :unsure }
 }
+
+// How long any trouble may have lasted that isn't known to be over after `size` bits. It goes back
+// to the start of the last clear word, since its first bits may be right by chance.
+pub fn open_bits(received: [u64], sent: [u64], size: Size) -> Size {
+  var trouble = Trouble.new(), from = 0, is_open = false
+  for at in 0..size by 64 {
+    wrong = (received[at / 64] ^ sent[at / 64]) & compare.first_bits(min(size - at, 64))
+    if size - at >= 64 and trouble.add_word(wrong.count_ones()) is :clear {
+      (from, is_open) = (at, false)
+    }
+
+    if wrong != 0 { is_open = true }
+  }
+
+  if is_open { size - from } else { 0 }
+}

@@ -6,6 +6,9 @@ import ./statistics { Goal }
 const troubled_ending_errors = 16
 pub const ending_bits = 64
 
+// A link that's dead for this long never passes, and padding looks just like a dead line.
+const dead_link_bits = 6000
+
 pub table Grade | label: Str     | exit_code: u8 {
   passed        | "PASS"         | 0
   failed        | "FAIL"         | 1
@@ -24,8 +27,10 @@ pub table Verdict  | grade: Grade  | reason: Str {
   late_start       | :inconclusive | "the pattern starts late (--skip excuses the bits before it)"
   too_short        | :inconclusive | "the capture is too short for this target and confidence"
   ends_in_trouble  | :inconclusive | "the capture ends in trouble (the link may have died or slipped)"
+  long_padding     | :inconclusive | "the padding is too long to tell from a dead link"
 }
 
+// Padding is in none of these counts but its own.
 pub data Evidence {
   compared: Size,
   errors: Size = 0,
@@ -33,12 +38,15 @@ pub data Evidence {
   excused: Size = 0,  // How many unaligned bits the user asked to skip.
   slips: Size = 0,
   losses: Size = 0,
-  ending_errors: Size = 0,  // How many of the errors are in the last `ending_bits`.
+  ending_errors: Size = 0,      // How many of the errors are in the last `ending_bits`.
+  open_trouble_bits: Size = 0,  // The length of any trouble that isn't known to be over by then.
+  padding_bits: Size = 0,
   errored_seconds: Size = 0,
   severe_seconds: Size = 0,
   unavailable_seconds: Size = 0,
 }
   where ending_errors <= errors
+    and (errors > 0 or open_trouble_bits == 0)
     and (errors + slips + losses > 0 or errored_seconds + severe_seconds + unavailable_seconds == 0)
 
 pub type Limit = Int where it >= 0, "has to be at least 0"
@@ -60,6 +68,10 @@ pub fn Evidence.is_long_enough(self, goal: Goal) -> Bool {
   @has_compared(goal.bits_needed(@errors))
 }
 
+fn Evidence.padding_may_hide_a_dead_link(self) -> Bool {
+  @padding_bits > 0 and @open_trouble_bits + @padding_bits >= dead_link_bits
+}
+
 pub fn judge(evidence: Evidence, goal: Goal, limits: Limits = Limits {}) -> Verdict {
   // A capture that's too short never passes, even with no errors.
   claim if result.grade == :passed {
@@ -77,16 +89,23 @@ pub fn judge(evidence: Evidence, goal: Goal, limits: Limits = Limits {}) -> Verd
   // Nor does one whose capture ends in trouble.
   claim if result.grade == :passed { evidence.ending_errors < 16 }
 
+  // Nor does one that may have been dead for its last 6,000 bits, with its padding among them.
+  claim if result.grade == :passed and evidence.padding_bits > 0 {
+    evidence.open_trouble_bits + evidence.padding_bits < 6000
+  }
+
   // A slip or a loss is a failure, whatever the error rate and however short the capture.
   claim if evidence.slips + evidence.losses > 0 { result.grade == :failed }
 
   // So is a link that was unavailable, or is over a limit.
   claim if not limits.allow(evidence) { result.grade == :failed }
 
-  // A sound link isn't failed, and passes once the capture is long enough.
+  // A sound link isn't failed, and passes once the capture is long enough, unless its padding may
+  // be a dead link.
   claim if evidence.errors + evidence.slips + evidence.losses == 0
       and evidence.unaligned <= evidence.excused {
-    result.grade == if evidence.is_long_enough(goal) { Grade.passed } else { Grade.inconclusive }
+    is_shown = evidence.is_long_enough(goal) and evidence.padding_bits < 6000
+    result.grade == if is_shown { Grade.passed } else { Grade.inconclusive }
   }
 
   // In less than a block, a little noise is enough to hide the pattern.
@@ -101,13 +120,29 @@ pub fn judge(evidence: Evidence, goal: Goal, limits: Limits = Limits {}) -> Verd
   if not evidence.is_long_enough(goal) { return :too_short }
   if unexcused > 0 { return :late_start }
   if evidence.ending_errors >= troubled_ending_errors { return :ends_in_trouble }
+  if evidence.padding_may_hide_a_dead_link() { return :long_padding }
   :meets_target
 }
 
-// The ending changes no verdict but a pass, and that only with 16 or more wrong bits.
+// Padding changes no verdict but a pass, and that only if the link may have been dead for 6,000
+// bits. So it never helps a capture, and isn't a late start.
+pub proof fn padding_only_withholds_a_pass(evidence: Evidence, goal: Goal, limits: Limits) {
+  spec cut = Evidence { ..evidence, open_trouble_bits: 0, padding_bits: 0 }
+
+  claim if judge(cut, goal, limits) returns otherwise {
+    is_withheld = otherwise.grade == :passed
+      and evidence.padding_bits > 0
+      and evidence.open_trouble_bits + evidence.padding_bits >= 6000
+    judge(evidence, goal, limits) == if is_withheld { Verdict.long_padding } else { otherwise }
+  }
+}
+
+// The ending changes no verdict but a pass, and that only with 16 or more wrong bits. It comes
+// first if the padding would withhold that pass too.
 pub proof fn ending_only_withholds_a_pass(evidence: Evidence, goal: Goal, limits: Limits) {
   claim if judge(Evidence { ..evidence, ending_errors: 0 }, goal, limits) returns otherwise {
-    is_withheld = otherwise.grade == :passed and evidence.ending_errors >= 16
+    is_withheld =
+      (otherwise.grade == :passed or otherwise == :long_padding) and evidence.ending_errors >= 16
     judge(evidence, goal, limits) == if is_withheld { Verdict.ends_in_trouble } else { otherwise }
   }
 }

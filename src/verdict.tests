@@ -59,3 +59,19 @@ test timed_verdict {
   Evidence { ..sound, unaligned: 1 }, 6, 2, 0         => :too_many_errored
   Evidence { ..sound, ending_errors: 16 }, 6, 2, 0    => :too_many_errored
 }
+
+fn padded_verdict(evidence: Evidence, open_trouble_bits: Size, padding_bits: Size) -> Verdict {
+  verdict_of(Evidence { ..evidence, open_trouble_bits, padding_bits })
+}
+
+test padded_verdict {
+  sound, 0, 5992                                     => :meets_target
+  sound, 0, 6000                                     => :long_padding
+  sound, 999, 5000                                   => :meets_target
+  sound, 1000, 5000                                  => :long_padding
+  sound, 6000, 0                                     => :meets_target
+  Evidence { ..sound, ending_errors: 16 }, 128, 6000 => :ends_in_trouble
+  Evidence { ..sound, slips: 1 }, 0, 6000            => :slipped
+  Evidence { compared: 2_995_732 }, 0, 8             => :too_short
+  Evidence { compared: 0 }, 0, 9_000_000             => :too_short
+}
