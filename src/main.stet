@@ -28,6 +28,7 @@ data Check {
   target: Rate = 1e-12,  // the error rate that the link has to stay below
   confidence: Confidence = 0.95,  // how sure a pass has to be
   skip: Size = 0,  // leave this many bits at the start unaligned, and excuse them
+  padded: Bool,  // zero bytes at the end are the recorder's padding, and aren't checked
   burst_gap: bursts.Gap = 16,  // this many good bits in a row end a burst
   burst_errors: bursts.MinErrors = 4,  // the fewest errors that make a burst
   list: Size = 20,  // how many bursts, changes of alignment and runs of seconds to list
@@ -133,6 +134,7 @@ fn check(path: Path?, pattern: Pattern, order: BitOrder, options: Check) -> u8 {
     burst_rule,
     max_listed: options.list,
     line_rate: options.line_rate,
+    is_padded: options.padded,
   }
 
   goal = Goal { target: options.target, confidence: options.confidence }

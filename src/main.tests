@@ -3,6 +3,7 @@ import codec
 import random
 import server/scenarios { CommandResult, run_command, write_file }
 import ./links
+import ./model
 import ./plain
 
 fn with_tool(scene: fn()) { scenarios.run(main, autostart: false, scene) }
@@ -622,5 +623,172 @@ test "a line rate changes no other row, and can only add a failure" (pattern: Pa
     expect Set.of(timed_rows).has_all(Set.of(rows[..rows.size - 1]))
     expect (after.exit_code, timed_rows.last()) == (before.exit_code, rows.last())
       or (after.exit_code == 1 and before.exit_code != 1)
+  })
+}
+
+fn zeros(size: Size) -> List<u8> { List.filled(size, u8(0)) }
+
+// Checks a capture with `--padded`, and expects the same from a file as from a pipe.
+fn run_padded(options: Str, input: [u8]) -> CommandResult {
+  write_file("capture", input)
+  result = run_command("check capture --padded {options}")
+  expect run_command("check - --padded {options}", input: input) == result
+  result
+}
+
+// The report's rows, with single spaces.
+fn rows_of(result: CommandResult) -> List<Text> {
+  result.stdout.lines().map(row => row.words().list().join(" "))
+}
+
+fn expect_rows(result: CommandResult, exit_code: Int, wanted: [Str]) {
+  rows = rows_of(result)
+  for row in wanted { expect rows.has(row) }
+  expect result.exit_code == exit_code
+}
+
+test "a perfect capture passes, though it's filled out to a whole block" with scenarios {
+  with_tool(() => {
+    expect run_padded("-t 1e-6", generated(0, 400_000) + zeros(384)) == CommandResult {
+      exit_code: 0,
+      stdout: """
+        Pattern       prbs31, found at bit 0 (pattern position 0)
+        Received bits 3,203,072
+          correct     3,200,000
+          wrong               0
+            0 -> 1            0
+            1 -> 0            0
+          unaligned       3,072
+            padding       3,072
+        Scattered     0 errors
+        Bursts        0
+        Slips         0
+        Losses        0
+        Error rate    0 measured, at most 9.37e-7 with 95% confidence
+        Target        1e-6 with 95% confidence
+        Length        long enough: with 0 errors, the target takes 2,995,733 aligned bits
+        Verdict       PASS: the error rate is below the target
+
+        """,
+    }
+  })
+}
+
+test "zeros are only padding with the option, which always adds its row" with scenarios {
+  start = generated(710_470_922, 24)
+  with_tool(() => {
+    padded = run_padded("-t 0.1", start + zeros(8))
+    expect_rows(padded, 0, ["Received bits 256", "correct 192", "unaligned 64", "padding 64"])
+    expect_rows(run_padded("-t 0.1", start), 0, ["correct 192", "unaligned 0", "padding 0"])
+
+    blamed = run_command("check - -t 0.1", input: start + zeros(8))
+    expect_rows(blamed, 3, ["correct 222", "unaligned 0", "bits 192 to 254: 34 errors"])
+    expect not blamed.stdout.contains("padding")
+    expect run_command("check --help").stdout.contains("--padded")
+  })
+}
+
+test "padding doesn't make a capture long enough, and isn't timed" with scenarios {
+  too_short = "Verdict INCONCLUSIVE: the capture is too short for this target and confidence"
+  with_tool(() => {
+    short = run_padded("-t 0.01", generated(710_470_922, 24) + zeros(104))
+    expect_rows(short, 3, ["Received bits 1,024", "correct 192", "padding 832", too_short])
+    expect_rows(run_padded("-t 0.5", zeros(2000)), 3, ["padding 16,000", too_short])
+
+    input = generated(2_090_554_744, 24, :lsb_first) + zeros(40)
+    timed = run_padded("-t 0.1 --lsb-first --line-rate 100 --max-errored 0", input)
+    expect_rows(timed, 0, ["padding 320", "Seconds 2 at 100 bit/s", "error-free 2"])
+  })
+}
+
+// 1e-3 takes 2,996 bits.
+test "a last zero byte is padding, even where the pattern has one" with scenarios {
+  input = generated(710_470_922 - 8 * 359, 375)
+  with_tool(() => {
+    expect_rows(run_command("check - -t 1e-3", input: input), 0, ["correct 3,000"])
+    expect_rows(run_padded("-t 1e-3", input), 3, ["correct 2,992", "padding 8"])
+  })
+}
+
+test "padding hides no troubled ending or late start, and isn't one" with scenarios {
+  start = generated(710_470_922, 24)
+  with_tool(() => {
+    expect_rows(run_padded("-t 0.5", start + zeros(7) + [1] + zeros(16)), 3, [
+      "padding 128",
+      "bits 192 to 255: 35 errors",
+      "Verdict {ends_in_trouble.trim()}",
+    ])
+
+    late = zeros(16) + start + zeros(24)
+    expect_rows(run_padded("-t 0.1 --skip 128", late), 0, ["unaligned 320", "padding 192"])
+    expect_rows(run_padded("-t 0.1", late), 3, [
+      "unaligned 313",
+      "padding 192",
+      "Verdict INCONCLUSIVE: the pattern starts late (--skip excuses the bits before it)",
+    ])
+  })
+}
+
+const long_padding = "Verdict INCONCLUSIVE: the padding is too long to tell from a dead link"
+
+test "749 bytes of padding can pass, and 750 may be a dead link" with scenarios {
+  start = generated(710_470_922, 24)
+  with_tool(() => {
+    expect_rows(run_padded("-t 0.1", start + zeros(749)), 0, ["padding 5,992"])
+    dead = run_padded("-t 0.1", start + zeros(750))
+    expect_rows(dead, 3, ["wrong 0", "padding 6,000", "Losses 0", long_padding])
+  })
+}
+
+// What's left once the padding is cut off would pass, since its last bits resemble the pattern.
+test "a link that's dead for its last 6,000 bits doesn't pass, if just some are padding"
+    with scenarios {
+  dead = each(8, 100, 450)
+  with_tool(() => {
+    start = generated(710_470_922 - 8 * (10_000 + dead), 10_000)
+    cut = start + zeros(dead) + generated(710_470_922, 6)
+    expect run_command("check - -t 0.1", input: cut).exit_code == 0
+    expect_rows(run_padded("-t 0.1", cut + zeros(744 - dead)), 3, [long_padding])
+    expect run_padded("-t 0.1", cut + zeros(720 - dead)).exit_code == 0
+  })
+}
+
+// PRBS31 is at its sparsest near these positions.
+test "nor does one with a stray bit, wherever in the pattern it dies" (seed: u32) with scenarios {
+  var rng = random.new(seed)
+  dies_at = [rng.between(100_000, 1 << 31), 262_144, 1 << 31][rng.below(3)] - rng.below(1000)
+  var input = generated(dies_at - 80_000, 10_000) + zeros(750)
+  input[10_000 + rng.below([100, 750][rng.below(2)])] = 1
+  with_tool(() => { expect run_padded("-t 0.5", input).exit_code != 0 })
+}
+
+fn count_in(rows: [Text], label: Str) -> Int {
+  row = rows.first_where(text => text.starts_with(label)) else panic("the report has that row")
+  row[label.size + 1..].replace(",", "").to_int() else panic("it's a count")
+}
+
+// Trouble at the end is under 5,600 bits, so 50 bytes are never too long, and 750 always are.
+test "a capture gets the report that it would with its padding cut off" (
+  pattern: Pattern,
+  seed: u32,
+) with scenarios {
+  var rng = random.new(seed)
+  setup = links.drawn_setup(pattern, edit rng)
+  drawn = links.padded_capture(setup, edit rng)
+  cut = model.without_padding(drawn)
+  size = [0, rng.below(50), rng.between(750, 10_000)][rng.below(3)]
+  options = "-t 0.1 {options_for(setup)}"
+  with_tool(() => {
+    unpadded = run_command("check - {options}", input: cut)
+    var wanted = rows_of(unpadded)
+    wanted[1] = "Received bits {(8 * (cut.size + size)).with_commas()}"
+    wanted[6] = "unaligned {(count_in(wanted, "unaligned") + 8 * size).with_commas()}"
+    wanted.insert(7, "padding {(8 * size).with_commas()}")
+    is_withheld = unpadded.exit_code == 0 and size >= 750
+    if is_withheld { wanted[wanted.size - 1] = long_padding }
+
+    result = run_padded(options, cut + zeros(size))
+    expect rows_of(result) == wanted
+    expect result.exit_code == if is_withheld { 3 } else { unpadded.exit_code }
   })
 }

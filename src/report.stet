@@ -6,14 +6,13 @@ import ./numbers
 import ./prbs { Pattern }
 import ./seconds { Run, Seconds }
 import ./statistics { Goal }
-import ./tally { Tally }
 import ./tracker { Tracker }
 import ./verdict { Evidence, Verdict }
 
 pub fn write(tracker: Tracker, goal: Goal, verdict: Verdict) -> Text {
   var out = ""
   add_pattern(edit out, tracker.setup.pattern, tracker.history.first_lock)
-  add_tally(edit out, tracker.tally)
+  add_tally(edit out, tracker)
   add_bursts(edit out, tracker.bursts)
   add_history(edit out, tracker.history)
   if tracker.setup.line_rate is some(rate) { add_seconds(edit out, tracker.seconds(), rate) }
@@ -40,7 +39,8 @@ fn add_pattern(edit out: Text, pattern: Pattern, first_lock: Found?) {
 
 fn position_of(found: Found) -> Text { "(pattern position {found.phase.position().with_commas()})" }
 
-fn add_tally(edit out: Text, tally: Tally) {
+fn add_tally(edit out: Text, tracker: Tracker) {
+  tally = tracker.whole_tally()
   total = tally.received.with_commas()
   add_row(edit out, "Received bits", total)
   add_parts(edit out, total.size, [
@@ -50,6 +50,10 @@ fn add_tally(edit out: Text, tally: Tally) {
     ("    1 -> 0", tally.wrong.one_to_zero),
     ("  unaligned", tally.unaligned),
   ])
+
+  if tracker.setup.is_padded {
+    add_parts(edit out, total.size, [("    padding", tracker.padding_bits)])
+  }
 }
 
 // Right-aligns the parts of a total that's this wide.

@@ -350,7 +350,8 @@ fn Tracker.follow(edit self, phase: Phase, size: Size, wanted: Size) {
   @count(aligned)
   at = @tally.received
   match finding.outcome {
-    :steady => if size < diagnosis.view_bits {
+    // Only at the capture's end does a diagnosis take all that it sees.
+    :steady => if aligned == size {
       @open_trouble_bits = trouble.open_bits(@received, @sent, size)
     }
     :slip(slip) => {
@@ -439,6 +440,16 @@ fn phase_within(sent: [u64], phase: Phase, at: Size) -> Phase {
   found = phase.pattern.phase_of(word) else panic("the generator only makes words of the pattern")
   proof prbs.word_within(phase, sent, at, word)
   found
+}
+
+// The account of the whole capture, in which its padding is unaligned.
+pub fn Tracker.whole_tally(self) -> Tally {
+  claim result.received == @tally.received + @padding_bits
+  claim result.correct == @tally.correct and result.wrong == @tally.wrong
+
+  var whole = @tally
+  whole.add_unaligned(@padding_bits)
+  whole
 }
 
 // The account of the seconds so far. There are none without a line rate, or without the pattern.
