@@ -74,8 +74,8 @@
   With several to be inconclusive, it gives the first of: too short, a late start, ends in trouble,
   padding that's too long.
 - Padding is too long for a pass if it comes to 6,000 bits, together with any trouble that isn't
-  known to be over where it begins. That trouble may be a single wrong bit, and is measured from the
-  start of the last 64 bits that are known to carry the pattern. Only the verdict changes.
+  known to be over where it begins. That trouble may be a single wrong bit, and is taken to start up to
+  about 128 bits early, or 512 amid noise, in case those agree by chance. Only the verdict changes.
 - A file is checked up to the size that it had at the start. That it got shorter is only noticed if
   a read finds bytes missing, so not if it has grown past that place again.
 - Standard input that's partly read already, or open for writing too, is read as a pipe is. If

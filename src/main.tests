@@ -762,6 +762,12 @@ test "nor does one with a stray bit, wherever in the pattern it dies" (seed: u32
   with_tool(() => { expect run_padded("-t 0.5", input).exit_code != 0 })
 }
 
+test "nor does one whose first dead bits look like light noise" with scenarios {
+  var input = generated(262_125 - 8 * 3123, 3123) + zeros(750)
+  input[3123 + each(35, 55, 73)] = 1
+  with_tool(() => expect_rows(run_padded("-t 0.5", input), 3, [long_padding]))
+}
+
 fn count_in(rows: [Text], label: Str) -> Int {
   row = rows.first_where(text => text.starts_with(label)) else panic("the report has that row")
   row[label.size + 1..].replace(",", "").to_int() else panic("it's a count")

@@ -76,17 +76,23 @@ pub inline fn Trouble.add_word(edit self, errors: Int) -> Standing {
   if @words_since_peak > max_unsure_words { :lost } else { :unsure }
 }
 
-// How long any trouble may have lasted that isn't known to be over after `size` bits. It goes back
-// to the start of the last clear word, since its first bits may be right by chance.
+// Where the pattern is sparse, the first six words of a dead line can be clear. One more leaves
+// room for a few right bits among them.
+const max_falsely_clear_words = 7
+
+// How long any trouble may have lasted that isn't known to be over after `size` bits, whose first
+// word is clear. A dead line has no clean word, so it goes back to the last that's clear and clean.
 pub fn open_bits(received: [u64], sent: [u64], size: Size) -> Size {
-  var trouble = Trouble.new(), from = 0, is_open = false
+  falsely_clear_bits = 64 * max_falsely_clear_words
+  var trouble = Trouble.new(), from = -falsely_clear_bits, is_open = false
   for at in 0..size by 64 {
     wrong = (received[at / 64] ^ sent[at / 64]) & compare.first_bits(min(size - at, 64))
-    if size - at >= 64 and trouble.add_word(wrong.count_ones()) is :clear {
-      (from, is_open) = (at, false)
+    is_clear = (size - at >= 64 and trouble.add_word(wrong.count_ones()) is :clear) or at == 0
+    if is_clear {
+      from = if wrong == 0 { at } else { max(from, at - falsely_clear_bits) }
     }
 
-    if wrong != 0 { is_open = true }
+    is_open = wrong != 0 or (is_open and not is_clear)
   }
 
   if is_open { size - from } else { 0 }

@@ -21,3 +21,10 @@ test open_bits_after {
   320, 640, 831    => 575
   320, 640, 832    => 0
 }
+
+test "amid light noise, open trouble goes back to a clean word, or as far as a dead line could" {
+  var received = [u64(1); 16]
+  expect open_bits(received, [u64(0); 16], 1024) == 512
+  received[12] = 0
+  expect open_bits(received, [u64(0); 16], 1024) == 256
+}
