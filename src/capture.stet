@@ -22,9 +22,10 @@ fn Cuts.shares_out(self, size: Int, setup: Setup) -> Bool {
 // The most that's read at once between stretches, which are seldom far apart.
 const gap_bytes = 64 << 10
 
-// As much as the runtime makes a pipe hold, and an aligned place to read it to.
+// As much as the runtime makes a pipe hold, and an aligned place to read it to. The room before
+// that is for what a feed leaves, and for zeros that turn out not to be padding.
 const pipe_bytes = 256 << 10
-const fresh_at = tracker.min_feed_bytes.round_up(4096)
+const fresh_at = 64 << 10
 
 // The file was cut short before it had all been read.
 pub data Shortened { name: Text }
