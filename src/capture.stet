@@ -51,6 +51,7 @@ pub fn track(path: Path?, setup: Setup, cuts: Cuts = Cuts {}) -> Tracker {
   }
 
   claim if succeeds { result.setup == setup and result.is_finished() }
+  claim if succeeds and not setup.is_padded { result.padding_bits == 0 }
 
   reader = io.reader_or_stdin(path)
   if reader.size() is some(size) {
@@ -104,8 +105,10 @@ fn read_pipe(name: Str, _at: ProofOnly<Int>, edit into: [u8]) -> Size {
 // while the bytes are checked.
 fn track_pipe(name: Str, setup: Setup) -> Tracker {
   claim if succeeds { result.setup == setup and result.is_finished() }
+  claim if succeeds and not setup.is_padded { result.padding_bits == 0 }
   claim if succeeds {
-    last Stdin.read_into returned :closed and result.tally.received == 8 * piped()
+    last Stdin.read_into returned :closed
+      and result.tally.received + result.padding_bits == 8 * piped()
   }
 
   claim before read_pipe(_, at, _) { at == piped() }
@@ -115,6 +118,13 @@ fn track_pipe(name: Str, setup: Setup) -> Tracker {
 
   var stream = Stream.new(setup)
   loop {
+    invariant stream.size() == piped() and stream.tracker.setup == setup
+    invariant every contents: List<u8> {
+      if pipe_holds(contents) {
+        stream.has_read(contents) and stream.holds_back_all(contents)
+      }
+    }
+
     size = read_pipe(name, proof_only(stream.size()), edit stream.buffer[fresh_at..])
     if size == 0 { return stream.finish() }
     stream.add(size)
@@ -124,6 +134,7 @@ fn track_pipe(name: Str, setup: Setup) -> Tracker {
 fn track_in_order(take reader: io.Reader, setup: Setup) -> Tracker {
   proved require reader.position() == 0 and reader.end == system.no_limit
   claim if succeeds { result.setup == setup and result.is_finished() }
+  claim if succeeds and not setup.is_padded { result.padding_bits == 0 }
   claim every contents: List<u8> {
     if succeeds and io.holds(reader.name, contents) { result.accounts_for(contents) }
   }
@@ -160,8 +171,23 @@ fn track_in_order(take reader: io.Reader, setup: Setup) -> Tracker {
 
 // A Reader would have to keep all the zeros that may be padding, and a Stream only counts them.
 fn track_padded(take reader: io.Reader, setup: Setup) -> Tracker {
+  proved require reader.position() == 0 and reader.end == system.no_limit
+  claim if succeeds { result.setup == setup and result.is_finished() }
+  claim every contents: List<u8> {
+    if succeeds and io.holds(reader.name, contents) { result.accounts_for(contents) }
+  }
+
+  spec name = reader.name
   var stream = Stream.new(setup)
   while reader.fill(1) > 0 {
+    invariant reader.name == name and reader.end == system.no_limit
+    invariant stream.size() == reader.position() and stream.tracker.setup == setup
+    invariant every contents: List<u8> {
+      if io.holds(name, contents) {
+        stream.has_read(contents) and stream.holds_back_all(contents)
+      }
+    }
+
     size = min(reader.buffered().size, pipe_bytes)
     stream.buffer[fresh_at..fresh_at + size].copy_from(reader.buffered()[..size])
     stream.add(size)
@@ -178,9 +204,24 @@ type Stream {
   kept: Size = 0,   // The bytes that the last feed left, which are just before `fresh_at`.
   zeros: Size = 0,  // The zero bytes after those, which are padding unless another byte follows.
 }
+  claim @buffer.size == fresh_at + pipe_bytes and @kept <= fresh_at
+  claim @zeros == 0 or @tracker.setup.is_padded
 
 // How many bytes it has taken.
 spec fn Stream.size(self) -> Int { @tracker.tally.received / 8 + @kept + @zeros }
+
+// Whether those are the first bytes of this capture.
+spec fn Stream.has_read(self, capture: [u8]) -> Bool {
+  @tracker.has_read(capture)
+    and appears_at(capture, @buffer[fresh_at - @kept..fresh_at], @tracker.tally.received / 8)
+    and @size() <= capture.size
+    and every at in @size() - @zeros..@size() { capture[at] == 0 }
+}
+
+// Whether it holds back all of them that may be padding.
+spec fn Stream.holds_back_all(self, capture: [u8]) -> Bool {
+  not @tracker.setup.is_padded or capture.get(@size() - @zeros - 1) != 0
+}
 
 fn Stream.new(setup: Setup) -> Stream {
   Stream { tracker: Tracker.new(setup), buffer: List.filled(fresh_at + pipe_bytes, 0) }
@@ -188,10 +229,26 @@ fn Stream.new(setup: Setup) -> Stream {
 
 // Takes `size` fresh bytes, and holds back any that may be padding.
 fn Stream.add(edit self, size: Size) {
+  require size <= pipe_bytes
+  claim @size() == (old self).size() + size and @tracker.setup == old @tracker.setup
+  claim every capture: List<u8> {
+    if (old self).has_read(capture)
+        and (old self).holds_back_all(capture)
+        and appears_at(capture, (old @buffer)[fresh_at..fresh_at + size], (old self).size()) {
+      @has_read(capture) and @holds_back_all(capture)
+    }
+  }
+
   fresh = @buffer[fresh_at..fresh_at + size]
   unpadded = if @tracker.setup.is_padded { padding.start(fresh) } else { size }
   if unpadded > 0 {
     while @zeros > 0 {
+      invariant @size() == (old self).size() and @tracker.setup == old @tracker.setup
+      invariant @buffer[fresh_at..] == (old @buffer)[fresh_at..]
+      invariant every capture: List<u8> {
+        if (old self).has_read(capture) { @has_read(capture) }
+      }
+
       @keep_zeros(min(@zeros, fresh_at - @kept))
       @feed(0)
     }
@@ -204,6 +261,11 @@ fn Stream.add(edit self, size: Size) {
 
 // Moves some of the zeros that were held back to the end of the kept bytes.
 fn Stream.keep_zeros(edit self, count: Size) {
+  claim @size() == (old self).size() and @buffer[fresh_at..] == (old @buffer)[fresh_at..]
+  claim every capture: List<u8> {
+    if (old self).has_read(capture) { @has_read(capture) }
+  }
+
   @buffer.copy_items(fresh_at - @kept, fresh_at - @kept - count, @kept)
   @buffer[fresh_at - count..fresh_at].fill(0)
   @kept += count
@@ -212,20 +274,62 @@ fn Stream.keep_zeros(edit self, count: Size) {
 
 // Feeds the kept bytes, and the first `size` fresh ones.
 fn Stream.feed(edit self, size: Size) {
+  proved require size <= pipe_bytes, size == 0 or @zeros == 0
+  claim @size() == (old self).size() + size and @tracker.setup == old @tracker.setup
+  claim @buffer[fresh_at..] == (old @buffer)[fresh_at..]
+  claim every capture: List<u8> {
+    if (old self).has_read(capture)
+        and appears_at(capture, (old @buffer)[fresh_at..fresh_at + size], (old self).size()) {
+      @has_read(capture)
+    }
+  }
+
   end = fresh_at + size
+  spec fed = @buffer[fresh_at - @kept..end]
   @kept += size - @tracker.feed(@buffer[fresh_at - @kept..end], false)
+  prove every capture: List<u8> {
+    if (old @tracker).has_read(capture)
+        and appears_at(capture, fed, old @tracker.tally.received / 8) {
+      @tracker.has_read(capture)
+    }
+  } by {
+    tracker.reads_on(old @tracker, @tracker, fed, capture)
+  }
+
   @buffer.copy_items(end - @kept, fresh_at - @kept, @kept)
 }
 
 fn Stream.finish(take self) -> Tracker {
+  claim result.setup == @tracker.setup and result.is_finished()
+  claim result.padding_bits == 8 * @zeros and result.tally.received == 8 * (@size() - @zeros)
+  claim every capture: List<u8> {
+    if @has_read(capture) and @holds_back_all(capture) and @size() == capture.size {
+      result.accounts_for(capture)
+    }
+  }
+
+  spec before = self
   _ = @tracker.feed(@buffer[fresh_at - @kept..fresh_at], true)
   @tracker.set_padding(@zeros)
+  prove every capture: List<u8> {
+    if before.has_read(capture)
+        and before.holds_back_all(capture)
+        and before.size() == capture.size {
+      @tracker.accounts_for(capture)
+    }
+  } by {
+    tracker.reads_on(before.tracker, @tracker, @buffer[fresh_at - @kept..fresh_at], capture)
+    if @tracker.setup.is_padded { padding.starts_at(capture, before.size() - before.zeros) }
+    tracker.has_read_it_all(@tracker, capture)
+  }
+
   take @tracker
 }
 
 // The tracker reads only what lies between the scouts' stretches.
 fn track_file(file: io.File, setup: Setup, cuts: Cuts) -> Tracker {
   claim if succeeds { result.setup == setup and result.is_finished() }
+  claim if succeeds and not setup.is_padded { result.padding_bits == 0 }
   claim every contents: List<u8> {
     if succeeds and io.holds(file.name, contents) { result.accounts_for(contents) }
   }
@@ -254,23 +358,44 @@ fn track_file(file: io.File, setup: Setup, cuts: Cuts) -> Tracker {
     if io.holds(file.name, contents) { follower.tracker.has_read(contents) }
   }
 
-  prove every contents: List<u8> {
-    if io.holds(file.name, contents) { follower.tracker.accounts_for(contents) }
-  } by {
-    tracker.has_read_it_all(follower.tracker, contents)
-  }
-
   var tracked = take follower.tracker
   tracked.set_padding(whole_size - size)
+  prove every contents: List<u8> {
+    if io.holds(file.name, contents) { tracked.accounts_for(contents) }
+  } by {
+    tracker.has_read_it_all(tracked, contents)
+  }
+
   tracked
 }
 
 // Reads back from the end of a file of this size, to where its padding begins.
 fn find_padding(file: io.File, size: Size, cuts: Cuts) -> Size {
+  claim every contents: List<u8> {
+    if succeeds and io.holds(file.name, contents) and size == contents.size {
+      result == padding.unpadded_size(contents)
+    }
+  }
+
   var end = size, buffer = List.filled(cuts.piece_bytes, u8(0))
   while end > 0 {
+    invariant every contents: List<u8> {
+      if io.holds(file.name, contents) and size == contents.size {
+        padding.unpadded_size(contents) <= end
+      }
+    }
+
     from = max(end - buffer.size, 0)
     read_all(file, from, edit buffer[..end - from])
+    spec piece = buffer[..end - from]
+    prove every contents: List<u8> {
+      if appears_at(contents, piece, from) and padding.unpadded_size(contents) <= end {
+        max(padding.unpadded_size(contents), from) == from + padding.unpadded_size(piece)
+      }
+    } by {
+      padding.starts_in_piece(contents, piece, from)
+    }
+
     end = from + padding.start(buffer[..end - from])
     if end > from { break }
   }

@@ -4,6 +4,7 @@ import ./bits { BitOrder }
 import ./bursts
 import ./capture
 import ./line_rate { LineRate }
+import ./padding
 import ./prbs { Pattern, Prbs }
 import ./report
 import ./statistics { Confidence, Goal, Rate }
@@ -59,8 +60,8 @@ Check is cli.Cli {
 Generate is cli.Cli { bytes as "--bytes N", start as "--start BIT" }
 
 fn check(path: Path?, pattern: Pattern, order: BitOrder, options: Check) -> u8 {
-  // Exit code 0 means that the whole file after `--skip` was compared with one unbroken run of the
-  // pattern, and is long enough for every bit in it that differs.
+  // Exit code 0 means that the whole file, after `--skip` and before any padding, was compared with
+  // one unbroken run of the pattern, and is long enough for every bit in it that differs.
   spec asked = Goal { target: options.target, confidence: options.confidence }
   claim never uses files except [files.read]
   claim every contents: List<u8> {
@@ -68,9 +69,10 @@ fn check(path: Path?, pattern: Pattern, order: BitOrder, options: Check) -> u8 {
       any capture.track(_, _, _) returned tracked {
         (tracked.setup.pattern, tracked.setup.order, tracked.setup.skip)
             == (pattern, order, options.skip)
+          and tracked.setup.is_padded == options.padded
           and tracked.is_one_run(contents)
           and asked.bits_needed(tracked.tally.wrong.total()) is some(needed)
-          and 8 * contents.size - options.skip >= needed
+          and 8 * tracked.setup.unpadded(contents).size - options.skip >= needed
       }
     }
   }
@@ -95,11 +97,23 @@ fn check(path: Path?, pattern: Pattern, order: BitOrder, options: Check) -> u8 {
     given != :ends_in_trouble or reported.errors_in_last(64) >= 16
   }
 
-  // A capture that's found to be flawless does pass, once it's long enough.
+  // A link that's stuck at zero for the last 6,000 bits can't pass them off as padding.
+  claim if succeeds and result == 0 {
+    every capture.track(_, _, _) returned tracked { tracked.padding_bits < 6000 }
+  }
+
+  claim every contents: List<u8> {
+    if succeeds and result == 0 and path is some(named) and io.holds(named.display(), contents) {
+      not options.padded or contents.size - padding.unpadded_size(contents) < 750
+    }
+  }
+
+  // Short of that, a capture that's found to be flawless does pass, once it's long enough.
   claim if succeeds and result != 0 {
     any capture.track(_, _, _) returned tracked {
       tracked.tally.wrong.total() + tracked.history.slips + tracked.history.losses > 0
         or tracked.tally.unaligned > options.skip
+        or (options.padded and tracked.padding_bits >= 6000)
         or not (asked.bits_needed(0) is some(needed) and tracked.tally.compared() >= needed)
     }
   }

@@ -7,6 +7,7 @@ import ./compare { block_bits, block_words, soaring_errors }
 import ./diagnosis
 import ./history { Found, History }
 import ./line_rate { LineRate }
+import ./padding
 import ./prbs { Pattern, Phase }
 import ./replay { Account }
 import ./scout { Stretch }
@@ -40,6 +41,11 @@ pub data Setup {
   max_listed: Size = 20,
   line_rate: LineRate? = none,
   is_padded: Bool = false,  // Zero bytes at the end are the recorder's, and aren't fed.
+}
+
+// The bytes of a capture that come before any padding.
+pub spec fn Setup.unpadded(self, capture: [u8]) -> [u8] {
+  capture[..if @is_padded { padding.unpadded_size(capture) } else { capture.size }]
 }
 
 pub type Tracker {
@@ -98,16 +104,19 @@ pub spec fn Tracker.has_read(self, capture: [u8]) -> Bool {
 }
 
 // Whether the tally is a bit-by-bit comparison of this whole capture, at the reported alignments.
+// Any padding is left out of that, and counted apart.
 pub spec fn Tracker.accounts_for(self, capture: [u8]) -> Bool {
-  @tally.received == 8 * capture.size
-    and @seen() == unpack(capture, @setup.order)
-    and Account.of(@tally) == replay.account(unpack(capture, @setup.order), @history.changes)
+  received = unpack(@setup.unpadded(capture), @setup.order)
+  @tally.received == received.size
+    and @tally.received + @padding_bits == 8 * capture.size
+    and @seen() == received
+    and Account.of(@tally) == replay.account(received, @history.changes)
 }
 
-// Whether every bit of this capture that isn't skipped was compared with one unbroken run of the
-// pattern, and the tally has all the errors that there are in it.
+// Whether every bit of this capture that isn't skipped or padding was compared with one unbroken
+// run of the pattern, and the tally has all the errors that there are in it.
 pub spec fn Tracker.is_one_run(self, capture: [u8]) -> Bool {
-  received = unpack(capture, @setup.order)
+  received = unpack(@setup.unpadded(capture), @setup.order)
   @history.first_lock is some(found)
     and found.phase.pattern == @setup.pattern
     and found.at == @setup.skip
@@ -132,6 +141,7 @@ inline fn words_for(size: Size) -> Size { size / 64 + 2 }
 
 pub fn Tracker.new(setup: Setup) -> Tracker {
   claim result.setup == setup and result.tally.received == 0 and result.is_finished()
+  claim result.padding_bits == 0
 
   Tracker {
     setup,

@@ -8,7 +8,7 @@ pub proof fn untroubled_is_one_run(tracker: Tracker, capture: [u8]) {
 
   claim tracker.is_one_run(capture)
 
-  received = unpack(capture, tracker.setup.order)
+  received = unpack(tracker.setup.unpadded(capture), tracker.setup.order)
   if history.first_lock is some(found) {
     replay.adds_unaligned(received, history.changes, 0, found.at)
     replay.stays_aligned(received, history.changes, found.at, received.size, found.phase)
@@ -59,7 +59,9 @@ pub proof fn reads_on(before: Tracker, after: Tracker, bytes: [u8], capture: [u8
 }
 
 pub proof fn has_read_it_all(tracker: Tracker, capture: [u8]) {
-  require tracker.has_read(capture), tracker.tally.received == 8 * capture.size
+  require tracker.has_read(capture),
+    tracker.tally.received == 8 * tracker.setup.unpadded(capture).size
+  require tracker.tally.received + tracker.padding_bits == 8 * capture.size
   claim tracker.accounts_for(capture)
 }
 
