@@ -40,9 +40,10 @@ Length        long enough: with 28 errors, the target takes 3,838,891 aligned bi
 Verdict       FAIL: the link added or dropped bits
 ```
 
-A capture is raw bytes, every bit of which counts, in a file or on standard input (`-`). The exit
-code is 0 for a pass, 1 for a fail, 3 if it's inconclusive, and 2 for a bad option or file. That
-includes a file that gets shorter while it's being read, which gets no report.
+A capture is raw bytes, in a file or on standard input (`-`). Every bit counts, unless it's
+[padding](#padding). The exit code is 0 for a pass, 1 for a fail, 3 if it's inconclusive, and 2 for
+a bad option or file. That includes a file that gets shorter while it's being read, which gets no
+report.
 
 | Option | Default | |
 |-|-|-|
@@ -52,6 +53,7 @@ includes a file that gets shorter while it's being read, which gets no report.
 | `-t`, `--target` | `1e-12` | The error rate that the link has to stay below |
 | `-c`, `--confidence` | `0.95` | How sure the verdict has to be |
 | `--skip` | 0 | Bits at the start to leave unaligned, and not hold against the link |
+| `--padded` | | The zero bytes at the end are the recorder's padding, and aren't checked |
 | `--burst-gap` | 16 | This many good bits in a row end a burst |
 | `--burst-errors` | 4 | The fewest errors that make a burst. Fewer are scattered |
 | `--list` | 20 | How many bursts, changes of alignment and runs of seconds to list. All are counted |
@@ -74,8 +76,8 @@ Bits are numbered from 0. Pattern position 0 is the start of the sequence's long
   3 / target bits.
 - **FAIL** means a slip, a loss, no pattern, or a rate that's above the target with that confidence.
   With a line rate, a link can also fail for its [seconds](#results-by-the-second).
-- **INCONCLUSIVE** means that the capture is too short to tell, the pattern starts late, or the
-  capture ends in trouble.
+- **INCONCLUSIVE** means that the capture is too short to tell, the pattern starts late, the capture
+  ends in trouble, or its padding is too long to tell from a dead link.
 
 **A capture ends in trouble** if 16 or more of its last 64 bits are wrong. The link may have died or
 slipped, and the capture can't show whether it came back. So it never passes, though any other
@@ -117,6 +119,35 @@ position, since its errors are themselves a stretch of the pattern. For a stuck 
 
 The edges shorten the trouble too. So in PRBS31's sparse stretches, a dropout of up to about 5,600
 bits can be counted as a burst, and the link can then pass. One of 6,000 bits is always a loss.
+
+## Padding
+
+Some recorders write whole blocks, and fill out the last one with zero bytes. `--padded` keeps those
+from being blamed on the link, so this passes:
+
+    { bert generate --bytes 400000; head -c 384 /dev/zero; } > c.bin
+    bert check c.bin -t 1e-6 --padded
+
+```text
+Received bits 3,203,072
+  correct     3,200,000
+  wrong               0
+    0 -> 1            0
+    1 -> 0            0
+  unaligned       3,072
+    padding       3,072
+```
+
+The padding is all the zero bytes at the capture's end, as they were recorded, whatever `--invert`
+or `--lsb-first` say, and even where the pattern has a zero byte. It's counted as received and
+unaligned. Otherwise the report is the one that the capture would get with its padding cut off. So
+padding isn't timed, isn't a late start, and doesn't help to make a capture long enough.
+
+**A capture with 750 bytes of padding or more never passes.** A link that sticks at zero leaves the
+same bytes, and one that's dead for 6,000 bits mustn't pass. What would have been a pass is then
+`INCONCLUSIVE: the padding is too long to tell from a dead link`. Errors just before the padding may
+be where the link died, so they count toward the 6,000 bits, with a margin of up to about 500. If
+you know that longer padding is the recorder's, cut it off by hand.
 
 ## Results by the second
 
@@ -193,6 +224,10 @@ measure. Lower rates cost more if most seconds have errors: up to about twice th
 and 11 MB at 8,192. Below that a file is checked on one core, to keep its memory down. At a rate of
 1, with 1e-2 of the bits wrong, it goes at 0.2 GB/s.
 
+`--padded` usually adds too little time to measure. It adds about a fifth for a file whose line rate
+keeps it on one core. There and in a pipe, it adds up to a third for a long run of zeros that turns
+out not to be padding. Those are counted and not kept, so memory still doesn't grow.
+
 ## What's proved and what's tested
 
 Proved, for every call that returns, and for a file or a pipe of any size:
@@ -201,6 +236,10 @@ Proved, for every call that returns, and for a file or a pipe of any size:
   and comparing with a shift register that's lined up as the first lock, the slips and the losses
   say. That covers reading and unpacking the bytes, generating the pattern, the vector code, the
   shortcut over stretches with no error, and sharing a file among the cores.
+- **With `--padded`, just the zero bytes at the end are padding.** They're counted as unaligned, and
+  never compared. In the rest of this list, a capture and its counts are what comes before them.
+  For the same counts, padding changes no verdict but a pass, and that only if it comes to 6,000
+  bits with the trouble on record before it. With 6,000 bits of padding, the exit code is never 0.
 - **Scattered errors and errors in bursts add up to the wrong bits.** In a calm stretch, the
   scattered ones are usually counted as those that are left once the bursts are found. So it isn't
   proved that an error is put in the right one of the two, or where a burst begins and ends.
@@ -209,9 +248,10 @@ Proved, for every call that returns, and for a file or a pipe of any size:
   that every bit after `--skip` was then compared with one unbroken run of the pattern, and that
   each one that differs was counted. The run that it's compared with is never a stuck line.
 - **A capture with 16 or more of its last 64 bits wrong never gets exit code 0.** One with fewer is
-  never said to end in trouble, and the ending changes no verdict but a pass.
-- A slip or loss on record gives exit code 1. With none, no errors, no unaligned bit beyond `--skip`
-  and enough bits, it's 0.
+  never said to end in trouble, and the ending changes no verdict but a pass or "the padding is too
+  long".
+- A slip or loss on record gives exit code 1. With none, no errors, no unaligned bit beyond
+  `--skip`, enough bits and under 6,000 of padding, it's 0.
 - **Each timed second is counted once.** The error-free, errored and unavailable seconds add up to
   those from the first lock to the capture's end. The runs' errors, listed or not, add up to the
   wrong bits. A link with no wrong bit, slip or loss has only error-free seconds.
@@ -227,6 +267,8 @@ Where the proofs stop:
 - So are which second an error, an unaligned bit, a slip or a loss is put in, how many timed bits a
   second has, the rule of ten in a row, where runs begin and end, and that a line rate changes no
   alignment or burst.
+- So are measuring the trouble just before any padding, and that a padded capture gets the same
+  alignments and bursts as it would with its padding cut off.
 - So are each pattern's polynomial, the pattern positions in the report, printing the report,
   reading the line rate, main's passing on of the options and the exit code, and what `generate` writes.
 - Each way of reading is proved. Choosing one for standard input is only tested, and so is getting
@@ -250,6 +292,9 @@ Tested:
   are one loss, with the edges that a bit-by-bit score gives and no errors from between them.
 - For any pattern and options, a file and a pipe end in trouble just if 16 or more of the last 64
   bits were flipped. Those bits are counted wherever the input is cut.
+- With `--padded`, a file and a pipe get the report of the capture with its padding cut off, as
+  described above. A link that's dead for its last 6,000 bits doesn't pass, even with a stray bit
+  among them in PRBS31's sparsest stretches.
 - A file that's cut short is said to be, whatever its size and wherever it's cut.
 - The bits needed match 60-digit reference values, and are enough by the exact binomial odds.
 - The built program counts a capture of 8,000,000,000 bits exactly, and times one of
