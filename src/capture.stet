@@ -243,7 +243,6 @@ fn Stream.add(edit self, size: Size) {
   unpadded = if @tracker.setup.is_padded { padding.start(fresh) } else { size }
   if unpadded > 0 {
     while @zeros > 0 {
-      invariant @size() == (old self).size() and @tracker.setup == old @tracker.setup
       invariant @buffer[fresh_at..] == (old @buffer)[fresh_at..]
       invariant every capture: List<u8> {
         if (old self).has_read(capture) { @has_read(capture) }
@@ -292,8 +291,6 @@ fn Stream.feed(edit self, size: Size) {
         and appears_at(capture, fed, old @tracker.tally.received / 8) {
       @tracker.has_read(capture)
     }
-  } by {
-    tracker.reads_on(old @tracker, @tracker, fed, capture)
   }
 
   @buffer.copy_items(end - @kept, fresh_at - @kept, @kept)
@@ -318,8 +315,6 @@ fn Stream.finish(take self) -> Tracker {
       @tracker.accounts_for(capture)
     }
   } by {
-    tracker.reads_on(before.tracker, @tracker, @buffer[fresh_at - @kept..fresh_at], capture)
-    if @tracker.setup.is_padded { padding.starts_at(capture, before.size() - before.zeros) }
     tracker.has_read_it_all(@tracker, capture)
   }
 
@@ -392,8 +387,6 @@ fn find_padding(file: io.File, size: Size, cuts: Cuts) -> Size {
       if appears_at(contents, piece, from) and padding.unpadded_size(contents) <= end {
         max(padding.unpadded_size(contents), from) == from + padding.unpadded_size(piece)
       }
-    } by {
-      padding.starts_in_piece(contents, piece, from)
     }
 
     end = from + padding.start(buffer[..end - from])

@@ -18,18 +18,8 @@ pub simd fn start(bytes: [u8]) -> Size {
   claim result == unpadded_size(bytes)
 
   var end: Size = bytes.size
-  while end >= row_bytes and are_zeros(bytes[end - row_bytes..end]) {
-    invariant unpadded_size(bytes) <= end
-
-    end -= row_bytes
-  }
-
-  while end > 0 and bytes[end - 1] == 0 {
-    invariant unpadded_size(bytes) <= end
-
-    end -= 1
-  }
-
+  while end >= row_bytes and are_zeros(bytes[end - row_bytes..end]) { end -= row_bytes }
+  while end > 0 and bytes[end - 1] == 0 { end -= 1 }
   end
 }
 
@@ -42,20 +32,4 @@ inline fn are_zeros(bytes: [u8]) -> Bool {
   var highest: u8 = 0
   for byte in bytes { highest = max(highest, byte) }
   highest == 0
-}
-
-// Where only zeros follow a piece of a capture, the padding begins in that piece or before it.
-pub proof fn starts_in_piece(capture: [u8], piece: [u8], at: Int) {
-  require appears_at(capture, piece, at), unpadded_size(capture) <= at + piece.size
-  claim max(unpadded_size(capture), at) == at + unpadded_size(piece)
-
-  last = unpadded_size(capture) - 1
-  if last >= at { prove piece[last - at] == capture[last] }
-  if unpadded_size(piece) > 0 { prove capture[at + unpadded_size(piece) - 1] != 0 }
-}
-
-pub proof fn starts_at(capture: [u8], from: Int) {
-  require 0 <= from <= capture.size, capture.get(from - 1) != 0
-  require every at in from..capture.size { capture[at] == 0 }
-  claim unpadded_size(capture) == from
 }
