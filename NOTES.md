@@ -36,7 +36,8 @@
    to 5% never causes one.
 10. Scattered errors and errors in bursts add up to the wrong bits.
 11. A capture with 16 or more of its last 64 bits wrong never passes. With fewer, its ending counts
-    only as errors do anywhere else. With `--padded`, those are the last 64 before the padding.
+    only as errors do anywhere else. With `--padded`, those are the last 64 before the padding,
+    and any errors among them also count toward rule 7.
 12. With a line rate, every timed second is counted once, as error-free, errored or unavailable, just
     as going a bit at a time would give. The runs' errors, listed or not, add up to the wrong bits.
 13. A line rate changes no count, burst, slip or loss, and never lets a capture pass that wouldn't
