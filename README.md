@@ -230,56 +230,60 @@ out not to be padding. Those are counted and not kept, so memory still doesn't g
 
 ## What's proved and what's tested
 
-Proved, for every call that returns, and for a file or a pipe of any size:
+These are proved for every check that runs to its end, on a file or a pipe of any size. With
+`--padded`, "the capture" means what comes before the padding.
 - **The counts are exact.** Each bit of the capture is counted once, and the total is exactly its
   bits. Correct, wrong in each direction and unaligned are what you'd get by going a bit at a time,
-  and comparing with a shift register that's lined up as the first lock, the slips and the losses
-  say. That covers reading and unpacking the bytes, generating the pattern, the vector code, the
-  shortcut over stretches with no error, and sharing a file among the cores.
-- **With `--padded`, just the zero bytes at the end are padding.** They're counted as unaligned, and
-  never compared. In the rest of this list, a capture and its counts are what comes before them.
-  For the same counts, padding changes no verdict but a pass, and that only if it comes to 6,000
-  bits with the trouble on record before it. With 6,000 bits of padding, the exit code is never 0.
-- **Scattered errors and errors in bursts add up to the wrong bits.** In a calm stretch, the
-  scattered ones are usually counted as those that are left once the bursts are found. So it isn't
-  proved that an error is put in the right one of the two, or where a burst begins and ends.
-- **A pass follows from the counts.** Exit code 0 needs enough aligned bits for the errors, no slip or
-  loss on record, and no more unaligned bits than were skipped. For a named file it's also proved
-  that every bit after `--skip` was then compared with one unbroken run of the pattern, and that
-  each one that differs was counted. The run that it's compared with is never a stuck line.
-- **A capture with 16 or more of its last 64 bits wrong never gets exit code 0.** One with fewer is
-  never said to end in trouble, and the ending changes no verdict but a pass or "the padding is too
-  long".
-- A slip or loss on record gives exit code 1. With none, no errors, no unaligned bit beyond
-  `--skip`, enough bits and under 6,000 of padding, it's 0.
-- **Each timed second is counted once.** The error-free, errored and unavailable seconds add up to
-  those from the first lock to the capture's end. The runs' errors, listed or not, add up to the
+  and comparing with a shift register that's lined up as the report says. That covers reading and
+  unpacking the bytes, generating the pattern, the vector code, the shortcut over stretches with no
+  error, and sharing a file among the cores.
+- **Scattered errors and errors in bursts add up to the wrong bits.**
+- **A pass follows from the counts.** It needs enough aligned bits for the errors, no reported slip
+  or loss, and no more unaligned bits than were skipped. If a named file passes, every bit after
+  `--skip` was compared with one unbroken run of the pattern, and each one that differs was counted.
+  That run is never a stuck line.
+- **A reported slip or loss fails the link.**
+- **A flawless capture passes,** if it's long enough and has under 750 bytes of padding. Flawless
+  means that it's found to have no wrong bit, slip or loss, and no unaligned bit beyond `--skip`.
+- **A capture with 16 or more of its last 64 bits wrong never passes.** One with fewer is never said
+  to end in trouble. That verdict only ever replaces a pass or "the padding is too long".
+- **With `--padded`, just the zero bytes at the end are padding.** They're counted as unaligned, are
+  never compared, and never help to make a capture long enough.
+- **A capture with 750 bytes of padding or more never passes.** Less padding stops a pass only if it
+  comes to 6,000 bits together with the trouble that was found just before it. For the same counts,
+  padding changes no other verdict.
+- **The seconds add up.** The error-free, errored and unavailable ones come to all those from where
+  the pattern is first found to the capture's end. The runs' errors, listed or not, add up to the
   wrong bits. A link with no wrong bit, slip or loss has only error-free seconds.
-- **An unavailable second on record, or a count that's over its limit, gives exit code 1.** So does
-  any wrong bit under `--max-errored 0`. For the same counts of bits, slips and losses, the seconds
-  change a verdict only to one of their three failures, and never replace another failure.
+- **A link fails if a second is counted as unavailable, or a count of seconds is over its limit.**
+  Under `--max-errored 0`, any wrong bit fails it. For the same counts of bits, slips and losses, the
+  seconds change a verdict only to one of their three failures, and never replace another failure.
 
-Where the proofs stop:
-- They don't say that the alignments are the true ones. Finding the pattern, and noticing and
-  placing slips and losses, are only tested. One that's missed still has its wrong bits counted,
-  but the link can then pass.
-- Working out how many bits are needed, and whether the rate is above the target, are only tested.
-- So are which second an error, an unaligned bit, a slip or a loss is put in, how many timed bits a
-  second has, the rule of ten in a row, where runs begin and end, and that a line rate changes no
-  alignment or burst.
-- So are measuring the trouble just before any padding, and that a padded capture gets the same
-  alignments and bursts as it would with its padding cut off.
-- So are each pattern's polynomial, the pattern positions in the report, printing the report,
-  reading the line rate, main's passing on of the options and the exit code, and what `generate` writes.
-- Each way of reading is proved. Choosing one for standard input is only tested, and so is getting
-  the same alignments and bursts from them all.
-- They assume that a file doesn't change while it's read, and that Stet's library hands over the
-  cores' results in order.
+These are only tested:
+- **That the alignments are the true ones:** finding the pattern, and noticing and placing slips and
+  losses. One that's missed still has its wrong bits counted, but the link can then pass. So it isn't
+  proved that 6,000 bits without the pattern stop a pass, unless they're padding.
+  [REVIEWS.md](REVIEWS.md) has two rare cases in which a loss or a slip is missed.
+- **How many bits are enough,** whether the rate is above the target, and that a link with a few
+  errors can pass.
+- **Which errors are scattered and which are in bursts,** and where a burst begins and ends.
+- **That each second goes in the right count,** which the limits on seconds rely on. That includes
+  which second any trouble is put in, how many timed bits a second has, the rule of ten in a row, and
+  where runs begin and end.
+- Measuring the trouble just before any padding.
+- That the alignments and bursts are the same from a file or a pipe, on any number of cores, with or
+  without a line rate, and with the padding left on or cut off.
+- Choosing whether to read standard input as a file or as a pipe. The counts are proved for both.
+- Each pattern's polynomial, the pattern positions in the report, printing the report, reading the
+  line rate, passing on the options and the exit code, and what `generate` writes.
+
+The proofs assume that a file doesn't change while it's read, and that Stet's library hands over the
+cores' results in order.
 
 src/by_bit.stet and src/replay.stet define the bit-by-bit comparison. The main claims are on
 `capture.track` and on `check` in src/main.stet, and the lemmas are in src/proofs/.
 
-Tested:
+What the tests show:
 - On generated links with noise, bursts, slips and dropouts, the counts and bursts match a
   bit-by-bit replay of the reported alignments, however the input is cut into pieces.
 - A file, however it's shared out, and a pipe, however it trickles, get the same counts, bursts and
