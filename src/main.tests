@@ -628,12 +628,16 @@ test "a line rate changes no other row, and can only add a failure" (pattern: Pa
 
 fn zeros(size: Size) -> List<u8> { List.filled(size, u8(0)) }
 
-// Checks a capture with `--padded`, and expects the same from a file as from a pipe.
-fn run_padded(options: Str, input: [u8]) -> CommandResult {
+// Checks a capture, and expects the same from a file as from a pipe.
+fn run_both_ways(options: Str, input: [u8]) -> CommandResult {
   write_file("capture", input)
-  result = run_command("check capture --padded {options}")
-  expect run_command("check - --padded {options}", input: input) == result
+  result = run_command("check capture {options}")
+  expect run_command("check - {options}", input: input) == result
   result
+}
+
+fn run_padded(options: Str, input: [u8]) -> CommandResult {
+  run_both_ways("--padded {options}", input)
 }
 
 // The report's rows, with single spaces.
@@ -688,8 +692,12 @@ test "zeros are only padding with the option, which always adds its row" with sc
   })
 }
 
+const too_short = "Verdict INCONCLUSIVE: the capture is too short for this target and confidence"
+
+const late_start =
+  "Verdict INCONCLUSIVE: the pattern starts late (--skip excuses the bits before it)"
+
 test "padding doesn't make a capture long enough, and isn't timed" with scenarios {
-  too_short = "Verdict INCONCLUSIVE: the capture is too short for this target and confidence"
   with_tool(() => {
     short = run_padded("-t 0.01", generated(710_470_922, 24) + zeros(104))
     expect_rows(short, 3, ["Received bits 1,024", "correct 192", "padding 832", too_short])
@@ -721,11 +729,7 @@ test "padding hides no troubled ending or late start, and isn't one" with scenar
 
     late = zeros(16) + start + zeros(24)
     expect_rows(run_padded("-t 0.1 --skip 128", late), 0, ["unaligned 320", "padding 192"])
-    expect_rows(run_padded("-t 0.1", late), 3, [
-      "unaligned 313",
-      "padding 192",
-      "Verdict INCONCLUSIVE: the pattern starts late (--skip excuses the bits before it)",
-    ])
+    expect_rows(run_padded("-t 0.1", late), 3, ["unaligned 313", "padding 192", late_start])
   })
 }
 
@@ -796,5 +800,39 @@ test "a capture gets the report that it would with its padding cut off" (
     result = run_padded(options, cut + zeros(size))
     expect rows_of(result) == wanted
     expect result.exit_code == if is_withheld { 3 } else { unpadded.exit_code }
+  })
+}
+
+fn found_at(bit: Int, position: Int, prbs: Prbs = :prbs31) -> Text {
+  "Pattern {prbs.name}, found at bit {bit.with_commas()} (pattern position {position.with_commas()})"
+}
+
+test "a perfect link has no errors if the recording began before the pattern" with scenarios {
+  with_tool(() => {
+    input = zeros(1000) + generated(3_000_000, 400_000)
+    start = found_at(7999, 2_999_999)
+    expect_rows(run_both_ways("", input), 3, [start, "wrong 0", "unaligned 7,999", too_short])
+    expect_rows(run_both_ways("-t 1e-6 --skip 7999", input), 0, [start, "wrong 0"])
+
+    sparse = run_both_ways("-t 1e-6", zeros(1000) + generated(391_000_000, 400_000))
+    expect_rows(sparse, 3, [found_at(7998, 390_999_998), "wrong 0", late_start])
+  })
+}
+
+test "what comes before a late start is unaligned and untimed" with scenarios {
+  with_tool(() => {
+    idle = zeros(32) + generated(2_090_554_744, 24, :lsb_first)
+    start = found_at(255, 2_090_554_743)
+    expect_rows(run_both_ways("--lsb-first", idle), 3, [start, "correct 193", "wrong 0", too_short])
+
+    clock = List.filled(32, u8(0x55)) + generated(1_291_922_681, 24, :lsb_first)
+    expect_rows(run_both_ways("--lsb-first -t 0.1 --line-rate 100 --max-errored 0", clock), 3, [
+      found_at(256, 1_291_922_681),
+      "wrong 0",
+      "unaligned 256",
+      "Seconds 3 at 100 bit/s",
+      "error-free 3",
+      late_start,
+    ])
   })
 }
