@@ -246,6 +246,41 @@ fn drawn_phase(pattern: Pattern, reach: Size, edit rng: random.Rng) -> Phase {
   pattern.origin().moved_by(sparsest_position(pattern.prbs) - rng.below(reach))
 }
 
+// The start may be early, but only by bits that happen to be right.
+test "whatever comes before a late start adds no errors" (
+  pattern: Pattern,
+  order: BitOrder,
+  seed: u32,
+) {
+  var rng = random.new(seed)
+  skip = [0, rng.below(3000)][rng.below(2)]
+  begins_at = skip + rng.between(1800, 10_000)
+  sent = bits_from(drawn_phase(pattern, begins_at + 2000, edit rng), begins_at.round_up(8) + 1000)
+  received = damaged(sent, 0, begins_at, each(Damage.all), edit rng)
+  var start = begins_at
+  while received[start - 1] == sent[start - 1] { start -= 1 }
+
+  tracker = track(received, Setup { pattern, order, skip }, rng.between(1, 3000))
+  expect tracker.tally.wrong.total() == 0 and tracker.history.listed == []
+  expect tracker.history.first_lock?.at == start and tracker.tally.unaligned == start
+}
+
+test "a late start is at the first 64 right bits in a row" (pattern: Pattern, seed: u32) {
+  var rng = random.new(seed)
+  begins_at = rng.between(64, 10_000)
+  sent = bits_from(drawn_phase(pattern, begins_at, edit rng), begins_at.round_up(8) + 4000)
+  var received = damaged(sent, 0, begins_at, :inverted, edit rng), at = begins_at
+  for _ in 0..rng.below(20) {
+    at += rng.between(1, 64)
+    received[at - 1] = not sent[at - 1]
+  }
+
+  // From here on, errors count.
+  received[at + 64] = not sent[at + 64]
+  tracker = track(received, Setup { pattern }, rng.between(1, 3000))
+  expect tracker.history.first_lock?.at == at and tracker.tally.wrong.total() == 1
+}
+
 // The capture is `before` up to bit `from`, and `after` from bit `to` on. That has to be one loss,
 // with each edge where the bits stop fitting, and with no errors but those inside the edges.
 fn expect_one_loss(
