@@ -44,6 +44,7 @@
     without it. A link that was unavailable, or is over a limit on its seconds, never passes.
 14. Padding never helps to make a capture long enough for its target.
 15. A capture whose last byte isn't zero gets the same counts and verdict with `--padded` as without.
+16. A stuck line or random bits before a pattern that's reported late add nothing to my error counts.
 
 ## Other rules that a user would notice
 - The six PRBS patterns are all that's supported. A pattern of the user's own isn't.
@@ -53,6 +54,8 @@
   have an error.
 - Once it's found, up to 4,096 earlier bits are compared too, as far back as they fit. The first
   time, that reaches over a burst to any 64 bits that match. After a loss, it doesn't.
+- If that leaves a late start, it's moved forward to the first bit that begins 64 right bits in a
+  row. Everything before that is unaligned and untimed. The edges of a loss aren't moved.
 - Trouble is over after 192 to 255 clean bits, or about 350 at 5% errors and 1,300 at 15%. Bursts
   with less between them are one stretch of trouble.
 - Trouble that isn't known to be over after about 5,500 bits is a loss, even if its last bits fit.

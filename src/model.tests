@@ -37,7 +37,15 @@ fn Model.hunt(edit self, received: [u64], size: Size, is_end: Bool) {
     return
   }
 
-  start = if @tally.received == @setup.skip and lock.start < 64 { 0 } else { lock.start }
+  var start = lock.start, sent = List.filled(received.size, u64(0))
+  lock.phase.moved_by(-lock.start).fill(edit sent)
+  (got, wanted) = (plain.bits_of(received), plain.bits_of(sent))
+  if @tally.received == @setup.skip and lock.start < 64 {
+    start = 0
+  } else if not after_loss {
+    while got[start..start + 64] != wanted[start..start + 64] { start += 1 }
+  }
+
   phase = lock.phase.moved_by(start - lock.start)
   @add_unaligned(start)
   @history.add_lock(Found { at: @tally.received, phase })

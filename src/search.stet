@@ -1,4 +1,5 @@
 // Finds the pattern in bits whose alignment isn't known.
+import ./bits
 import ./compare { block_words }
 import ./prbs { Pattern, Phase }
 
@@ -72,4 +73,22 @@ fn pattern_start(received: [u64], sent: [u64], after_loss: Bool) -> Size {
   64 * anchor - compare.fitting_length(anchor, back => {
     (received[anchor - 1 - back] ^ sent[anchor - 1 - back]).reverse_bits()
   })
+}
+
+// Where a capture's pattern starts, given its first lock and the words that it was found in.
+// `is_first_look` says that no bit before those was searched.
+pub fn Lock.as_first(self, received: [u64], is_first_look: Bool) -> Lock {
+  require @start < 64 * received.size
+  claim result.start < 64 * received.size and result.phase.pattern == @phase.pattern
+
+  // At the start of a capture, a few bits that don't fit are likelier errors than a late pattern.
+  if is_first_look and @start < 64 { return Lock { start: 0, phase: @phase.moved_by(-@start) } }
+
+  // What came before a late start may fit by chance, but never for 64 bits without an error.
+  for start in @start..64 * (received.size - 1) {
+    phase = @phase.pattern.phase_of(bits.word_at(received, start)) else continue
+    if phase == @phase.moved_by(start - @start) { return Lock { start, phase } }
+  }
+
+  panic("a lock's seed is 64 right bits")
 }

@@ -11,7 +11,7 @@ import ./padding
 import ./prbs { Pattern, Phase }
 import ./replay { Account }
 import ./scout { Stretch }
-import ./search
+import ./search { Lock }
 import ./seconds { Seconds }
 import ./sweep { Sweeper, Swept }
 import ./tally { Tally }
@@ -311,8 +311,8 @@ fn Tracker.hunt(edit self, size: Size, is_end: Bool) {
   claim old @tally.received <= @tally.received <= old @tally.received + size
   claim @capture == old @capture
 
-  after_loss = @history.losses > 0
-  lock = search.find_lock(@received[..size / 64], @setup.pattern, is_end, after_loss) else {
+  (received, after_loss) = (@received[..size / 64], @history.losses > 0)
+  var lock = search.find_lock(received, @setup.pattern, is_end, after_loss) else {
     // A later lock may still reach back into the end of this window.
     kept_words = block_words + search.look_back_words
     @leave_unaligned(if is_end { size } else { 64 * (size / 64 - kept_words) })
@@ -320,10 +320,11 @@ fn Tracker.hunt(edit self, size: Size, is_end: Bool) {
     return
   }
 
-  // At the start of a capture, a few bits that don't fit are likelier errors than a late pattern.
-  is_prompt = @tally.received == @setup.skip and lock.start < 64
-  start = if is_prompt { 0 } else { lock.start }
-  phase = lock.phase.moved_by(start - lock.start)
+  if not after_loss {
+    lock = lock.as_first(received, @tally.received == @setup.skip)
+  }
+
+  Lock { start, phase } = lock
   @leave_unaligned(start)
   found = Found { at: @tally.received, phase }
   proof replay.change_leaves_past(@seen(), @history.changes, :found_again(found))

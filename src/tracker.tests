@@ -78,8 +78,16 @@ test "a lock reaches back 4,096 bits, even into the search's last window" {
     sent[at] != (at < lead_in or (at < lead_in + 4096 and at % 64 == 40))
   })
 
-  tracker = track(received, Setup { pattern: prbs31 })
-  expect tracker.start() == (lead_in, 30_000) and tracker.tally.wrong.total() == 64
+  // A late start then moves forward again, and the end of a loss doesn't.
+  late = track(received, Setup { pattern: prbs31 })
+  expect late.start() == (lead_in + 4073, 34_073) and late.tally.wrong.total() == 0
+
+  before = plain.pattern_bits(prbs31, 30_000 - lead_in - 7680, 7680)
+  dropout = before[..1280] + before[1280..].map(bit => not bit)
+  tracker = track(dropout + received, Setup { pattern: prbs31 })
+  expect tracker.history.listed is [:lost(1280), :found_again(found)]
+    and (found.at, found.phase.position()) == (7680 + lead_in, 30_000)
+  expect tracker.tally.wrong.total() == 64
 }
 
 test "skipped bits are unaligned, even if they're right" {
