@@ -836,3 +836,27 @@ test "what comes before a late start is unaligned and untimed" with scenarios {
     ])
   })
 }
+
+test "a line that's dead at the start is a late start, though it resembles the pattern"
+    with scenarios {
+  with_tool(() => {
+    input = zeros(78) + generated(6_723_903, 400_000, prbs: :prbs23)
+    start = found_at(624, 6_723_903, :prbs23)
+    expect_rows(run_both_ways("-p prbs23 -t 1e-4", input), 3, [start, "wrong 0", late_start])
+
+    word = run_both_ways("-t 0.1", zeros(8) + generated(710_470_922, 24))
+    expect_rows(word, 3, [found_at(57, 710_470_915), "correct 199", "wrong 0", late_start])
+
+    idle = zeros(32) + generated(2_090_554_744, 24, :lsb_first)
+    skipped = run_both_ways("--lsb-first -t 0.1 --skip 192", idle)
+    expect_rows(skipped, 3, [found_at(255, 2_090_554_743), "correct 193", "wrong 0", late_start])
+  })
+}
+
+test "errors in the first 64 bits aren't a late start if the line isn't stuck" with scenarios {
+  with_tool(() => {
+    input = from_hex("1c620b3f7e6d2500") + generated(710_470_922, 24)
+    rows: [Str] = ["correct 251", "unaligned 0", "bits 16 to 56: 5 errors"]
+    expect_rows(run_both_ways("-t 0.1", input), 0, rows)
+  })
+}
