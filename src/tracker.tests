@@ -273,6 +273,30 @@ test "whatever comes before a late start adds no errors" (
   expect tracker.history.first_lock?.at == start and tracker.tally.unaligned == start
 }
 
+test "a line that's stuck at the start is late just if its first 64 bits are all the same" (
+  is_inverted: Bool,
+  level: Bool,
+  seed: u32,
+) {
+  var rng = random.new(seed)
+  pattern = Pattern { prbs: each(Prbs.all), is_inverted }
+  skip = [0, rng.below(3000)][rng.below(2)]
+  begins_at = skip + rng.between(1, [70, 200, 1800][rng.below(3)])
+  phase = drawn_phase(pattern, begins_at - skip, edit rng).moved_by(-skip)
+  sent = bits_from(phase, begins_at.round_up(8) + 1000)
+  received = List.filled(begins_at, level) + sent[begins_at..]
+
+  var start = skip
+  if received[skip..skip + 64].all(bit => bit == level) {
+    start = begins_at
+    while received[start - 1] == sent[start - 1] { start -= 1 }
+  }
+
+  tracker = track(received, Setup { pattern, skip }, rng.between(1, 3000))
+  expect tracker.history.first_lock?.at == start
+  expect tracker.tally.wrong == plain.errors(received[start..], sent[start..])
+}
+
 test "a late start is at the first 64 right bits in a row" (pattern: Pattern, seed: u32) {
   var rng = random.new(seed)
   begins_at = rng.between(64, 10_000)
