@@ -61,6 +61,7 @@
 - Trouble that isn't known to be over after about 5,500 bits is a loss, even if its last bits fit.
   So a long burst can be a loss if more than about 15% of the bits after it are wrong.
 - If under 64 bits at the start of a capture don't fit, they're compared, and aren't a late start.
+  But the start is always late if the first 64 bits after `--skip` are all the same.
 - A capture with no pattern is too short, and not a failure, if it has under 1,024 bits after
   `--skip` and before any padding. So with `--padded`, one that's all zeros is too short.
 - A slip shows once some 200 bits follow it, or more in PRBS31's sparse stretches. Closer to the

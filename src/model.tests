@@ -40,9 +40,9 @@ fn Model.hunt(edit self, received: [u64], size: Size, is_end: Bool) {
   var start = lock.start, sent = List.filled(received.size, u64(0))
   lock.phase.moved_by(-lock.start).fill(edit sent)
   (got, wanted) = (plain.bits_of(received), plain.bits_of(sent))
-  if @tally.received == @setup.skip and lock.start < 64 {
-    start = 0
-  } else if not after_loss {
+  is_prompt = @tally.received == @setup.skip and lock.start < 64
+  if is_prompt { start = 0 }
+  if not after_loss and (not is_prompt or got[..64].all(bit => bit == got[0])) {
     while got[start..start + 64] != wanted[start..start + 64] { start += 1 }
   }
 

@@ -82,7 +82,11 @@ pub fn Lock.as_first(self, received: [u64], is_first_look: Bool) -> Lock {
   claim result.start < 64 * received.size and result.phase.pattern == @phase.pattern
 
   // At the start of a capture, a few bits that don't fit are likelier errors than a late pattern.
-  if is_first_look and @start < 64 { return Lock { start: 0, phase: @phase.moved_by(-@start) } }
+  // But no pattern has 64 equal bits in a row, however well they fit.
+  is_stuck = received[0] == 0 or received[0] == u64.max_value()
+  if is_first_look and @start < 64 and not is_stuck {
+    return Lock { start: 0, phase: @phase.moved_by(-@start) }
+  }
 
   // What came before a late start may fit by chance, but never for 64 bits without an error.
   for start in @start..64 * (received.size - 1) {
