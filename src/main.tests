@@ -860,3 +860,31 @@ test "errors in the first 64 bits aren't a late start if the line isn't stuck" w
     expect_rows(run_both_ways("-t 0.1", input), 0, rows)
   })
 }
+
+// Here the two alignments differ in few bits.
+test "slips that cause few errors are still reported, and fail the link" with scenarios {
+  (options, input, slips) = each(
+    (
+      "-p prbs31",
+      generated(0, 32_747) + generated(261_964, 49) + generated(262_368, 10_000),
+      "Slips 2 (12 bits added, 12 dropped)",
+    ),
+    (
+      "-p prbs23",
+      generated(8_380_557, 1000, prbs: :prbs23)
+        + generated(8_388_558, 38, prbs: :prbs23)
+        + generated(8_388_861, 10_000, prbs: :prbs23),
+      "Slips 2 (1 bit added, 1 dropped)",
+    ),
+    (
+      "-p prbs31",
+      generated(706_715_999 - 8 * 12_800, 12_800) + generated(706_716_004, 41),
+      "Slips 1 (0 bits added, 5 dropped)",
+    ),
+  )
+
+  with_tool(() => {
+    rows: [Str] = [slips, "wrong 0", "Verdict FAIL: the link added or dropped bits"]
+    expect_rows(run_both_ways("{options} -t 1e-2", input), 1, rows)
+  })
+}
