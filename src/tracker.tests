@@ -379,6 +379,76 @@ fn is_within_a_slip(phase: Phase, other: Phase) -> Bool {
   false
 }
 
+// A place near which the pattern differs least from the pattern `shift` bits further on.
+fn phase_most_like(pattern: Pattern, shift: Int, edit rng: random.Rng) -> Phase {
+  origin = Pattern { prbs: pattern.prbs }.origin()
+  difference = phase_unlike(origin, origin.moved_by(shift)) else panic("two phases differ")
+  position = sparsest_position(pattern.prbs) + rng.between(-150, 50) - difference.position()
+  pattern.origin().moved_by(position)
+}
+
+fn Slip.shift(self) -> Int { @dropped_bits() - @added_bits() }
+
+fn Slip.undone(self) -> Slip {
+  match self {
+    :added(count) => :dropped(count)
+    :dropped(count) => :added(count)
+  }
+}
+
+// Most of them are as close as they may be, and one is where it's hardest to see.
+test "slips that are 256 bits from each other and the ends, or 320 in PRBS31, are all reported" (
+  is_inverted: Bool,
+  first: Slip,
+  seed: u32,
+) {
+  var rng = random.new(seed), slips: List<Slip> = [first]
+  pattern = Pattern { prbs: each(Prbs.all), is_inverted }
+  for i in 0..rng.below(4) {
+    size = rng.between(1, 16)
+    slips.push([slips[i].undone(), slips[i].undone(), :added(size), :dropped(size)][rng.below(4)])
+  }
+
+  least = if pattern.prbs is :prbs31 { 320 } else { 256 }
+  var gaps = List.filled_by(slips.size + 1, i => {
+    is_outer = i == 0 or i == slips.size
+    least + rng.below([1, 1, 100, if is_outer { 30_000 } else { 1000 }][rng.below(4)])
+  })
+
+  gaps[0] += (-gaps.sum() - slips.sum(slip => slip.added_bits())).floor_mod(8)
+  hardest = rng.below(slips.size)
+  before = gaps[..hardest + 1].sum() + slips[..hardest].sum(slip => slip.dropped_bits())
+  var phase = phase_most_like(pattern, slips[hardest].shift(), edit rng).moved_by(-before)
+  var received = bits_from(phase, gaps[0])
+  for i, slip in slips {
+    phase = phase.moved_by(gaps[i] + slip.dropped_bits())
+    received.append(noise(edit rng, slip.added_bits()) + bits_from(phase, gaps[i + 1]))
+  }
+
+  tracker = track(received, Setup { pattern }, rng.between(1, 10_000))
+  expect tracker.tally.wrong.total() == 0 and tracker.history.listed.size == slips.size
+  expect tracker.tally.unaligned == slips.sum(slip => slip.added_bits())
+  for i, event in tracker.history.listed {
+    expect event is :slipped(_, found) and found == slips[i]
+  }
+}
+
+// Their errors may be shared between two blocks, of which neither has many.
+test "so is one that's undone that soon, wherever the blocks begin" (slip: Slip, seed: u32) {
+  var rng = random.new(seed)
+  (prbs, gap) = each((Prbs.prbs23, 256), (Prbs.prbs31, 320))
+  at = block_bits * [1, 7, 8, 40][rng.below(4)] - rng.below(gap + 40)
+  phase = phase_most_like(Pattern { prbs }, slip.shift(), edit rng).moved_by(-at)
+  slipped = with_slip(bits_from(phase, at + 20_000), at, slip, edit rng)
+  var received = with_slip(slipped, at + slip.added_bits() + gap, slip.undone(), edit rng)
+  received.truncate(received.size.round_down(8))
+
+  tracker = track(received, Setup { pattern: phase.pattern }, rng.between(1, 10_000))
+  expect tracker.history.listed is [:slipped(_, first), :slipped(_, second)]
+    and (first, second) == (slip, slip.undone())
+  expect tracker.tally.wrong.total() == 0
+}
+
 test "a jump is one loss and adds no errors, however alike the two phases are" (
   is_inverted: Bool,
   order: BitOrder,
