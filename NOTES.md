@@ -45,6 +45,9 @@
 14. Padding never helps to make a capture long enough for its target.
 15. A capture whose last byte isn't zero gets the same counts and verdict with `--padded` as without.
 16. A stuck line or random bits before a pattern that's reported late add nothing to my error counts.
+17. On a link with no other errors, a slip is reported with its size and no wrong bits, and so fails
+    the link, if at least 256 bits (320 in PRBS31) separate it from every other slip and both ends
+    of the capture. That holds for every pattern and position.
 
 ## Other rules that a user would notice
 - The six PRBS patterns are all that's supported. A pattern of the user's own isn't.

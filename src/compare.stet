@@ -4,8 +4,12 @@ part proofs/compare
 pub const block_words = 16
 pub const block_bits = 64 * block_words
 
-// A block with this many errors gets a closer look. A slip causes at least 243 in the next block.
+// A block with this many errors gets a closer look. A slip causes that many within 307 bits in
+// PRBS31, and within 208 in the other patterns.
 pub const soaring_errors = 32
+
+// A seam has this many words from each of two blocks, so any 320 bits lie in a block or a seam.
+const seam_words = 5
 
 // Wrong bits, by what was sent and what arrived.
 pub data Errors { zero_to_one: Size = 0, one_to_zero: Size = 0 }
@@ -137,14 +141,26 @@ pub inline fn fitting_length(words: Size, wrong: fn(Size) -> u64) -> Size {
   length
 }
 
-// Counts the whole blocks at the start that have fewer than `limit` errors each.
+// The number of wrong bits in the seam between the block at word `at` and the one before it.
+inline fn seam_errors(received: [u64], sent: [u64], at: Size) -> Int {
+  require seam_words <= at, at + seam_words <= received.size <= sent.size
+
+  var errors = 0
+  for i in at - seam_words..at + seam_words { errors += (received[i] ^ sent[i]).count_ones() }
+  errors
+}
+
+// Counts the whole blocks at the start that have fewer than `limit` errors each, and fewer in each
+// seam between them.
 pub simd fn count_calm_blocks(received: [u64], sent: [u64], limit: Int) -> Size {
   require received.size <= sent.size
   claim result <= received.size / block_words
 
   blocks = received.size / block_words
   for block in 0..blocks {
-    if block_errors(received, sent, block * block_words) >= limit { return block }
+    at = block * block_words
+    if block_errors(received, sent, at) >= limit { return block }
+    if block > 0 and seam_errors(received, sent, at) >= limit { return block }
   }
 
   blocks

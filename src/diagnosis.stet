@@ -57,6 +57,12 @@ inline fn slip_cost(received: u64, sent: u64, prbs: Prbs) -> Int {
   if Pattern { prbs }.has(received ^ sent) { misfit_errors } else { cost(received, sent) }
 }
 
+// What a word adds to the lead of an alignment that it costs `other`. If it's exactly right there
+// and not at the current one, it counts in full, however few bits the two differ in.
+inline fn lead_gain(current: Int, other: Int) -> Int {
+  if other == 0 and current > 0 { misfit_errors } else { current - other }
+}
+
 inline fn shifted(word: u64, next: u64, count: Int) -> u64 {
   require 1 <= count <= max_slip_bits
 
@@ -84,8 +90,8 @@ pub simd fn diagnose(received: [u64], sent: [u64], size: Size, prbs: Prbs) -> Fi
     for k in 0..max_slip_bits {
       if_added = slip_cost(shifted(got, next_got, k + 1), wanted, prbs)
       if_dropped = slip_cost(got, shifted(wanted, next_wanted, k + 1), prbs)
-      added[k] = max(added[k] + current - if_added, 0)
-      dropped[k] = max(dropped[k] + current - if_dropped, 0)
+      added[k] = max(added[k] + lead_gain(current, if_added), 0)
+      dropped[k] = max(dropped[k] + lead_gain(current, if_dropped), 0)
       best = max(best, max(added[k], dropped[k]))
     }
 

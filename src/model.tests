@@ -2,7 +2,7 @@
 // real one goes, it has to give this account.
 import ./bits
 import ./bursts { Cluster }
-import ./compare { block_bits, block_words }
+import ./compare { block_bits }
 import ./diagnosis { Finding, view_bits }
 import ./history { Found, History }
 import ./plain { Timed }
@@ -55,8 +55,12 @@ fn Model.hunt(edit self, received: [u64], size: Size, is_end: Bool) {
 fn Model.follow(edit self, received: [u64], size: Size, phase: Phase) {
   var sent = List.filled(received.size, u64(0))
   phase.fill(edit sent)
-  is_calm = size >= 2 * block_bits
-    and [0, block_words].all(at => compare.block_errors(received, sent, at) < 32)
+
+  // These are the words of the next two blocks, and of the seam between them.
+  is_calm = size >= 2 * block_bits and [(0, 16), (16, 32), (11, 21)].all(((from, to)) => {
+    compare.count_errors(received[from..to], sent[from..to], 64 * (to - from)).total() < 32
+  })
+
   finding = if is_calm {
     Finding { aligned_bits: block_bits, outcome: :steady }
   } else {
