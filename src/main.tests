@@ -888,3 +888,13 @@ test "slips that cause few errors are still reported, and fail the link" with sc
     expect_rows(run_both_ways("{options} -t 1e-2", input), 1, rows)
   })
 }
+
+// The dead bits begin like the pattern, and the ones from elsewhere end like it.
+test "a link that's dead and then elsewhere in the pattern, for 6,200 bits, is lost"
+    with scenarios {
+  with_tool(() => {
+    input =
+      generated(32, 32_744) + zeros(375) + generated(276_229_228, 400) + generated(268_184, 40_000)
+    expect_rows(run_both_ways("-t 1e-2", input), 1, ["Verdict FAIL: the link lost alignment"])
+  })
+}
