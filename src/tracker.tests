@@ -553,6 +553,60 @@ test "6,000 bad bits are a loss, however long the noise before them has left in 
   expect track(received, Setup { pattern: prbs31 }).history.losses == 1
 }
 
+// Bits to stand for those at `phase`, which mix a stuck line, random bits and jumps, each of 128
+// bits or more. Most of the jumps are to places that are as like the right one as can be.
+fn mixed_trouble(phase: Phase, size: Size, edit rng: random.Rng) -> List<Bool> {
+  prbs = phase.pattern.prbs
+  (longest, jumps) = ([128, 300, 1000, 4000][rng.below(4)], [0.5, 0.9, 1.0][rng.below(3)])
+  var received = List<Bool>()
+  while received.size < size {
+    length = rng.between(128, longest)
+    if rng.chance(jumps) {
+      here = phase.moved_by(received.size)
+      before = [0, length / 2, length][rng.below(3)] + rng.between(-100, 100)
+      difference = Pattern { prbs }.origin().moved_by(sparsest_position(prbs) - before)
+      there = phase_unlike(here, difference) else continue
+      if not is_within_a_slip(here, there) { received.append(bits_from(there, length)) }
+    } else if rng.chance(0.3) {
+      received.append(noise(edit rng, length))
+    } else {
+      received.grow_by(length, rng.chance(0.5))
+    }
+  }
+
+  copy received[..size]
+}
+
+test "any 6,000 bits that mix a stuck line, random bits and jumps are a loss" (
+  is_inverted: Bool,
+  seed: u32,
+) {
+  var rng = random.new(seed)
+  pattern = Pattern { prbs: each(Prbs.all), is_inverted }
+  from = 8 * rng.between(24, [400, 2500][rng.below(2)])
+  phase = drawn_phase(pattern, 6000, edit rng).moved_by(-from)
+  rate = each(0.0, 0.01)
+  mixed = mixed_trouble(phase.moved_by(from), 6000, edit rng).map(bit => bit != rng.chance(rate))
+
+  // The pattern may come back, or the capture may end.
+  after = bits_from(phase.moved_by(from + 6000), [0, 3000][rng.below(2)])
+  tracker = track(bits_from(phase, from) + mixed + after, Setup { pattern }, rng.between(1, 3000))
+  expect tracker.history.losses > 0
+}
+
+test "such bits are open trouble if the capture ends first, so padding can't hide them" (
+  is_inverted: Bool,
+  seed: u32,
+) {
+  var rng = random.new(seed)
+  pattern = Pattern { prbs: each(Prbs.all), is_inverted }
+  (from, size) = (8 * rng.between(24, 2500), 8 * rng.between(16, 749))
+  phase = drawn_phase(pattern, size, edit rng).moved_by(-from)
+  received = bits_from(phase, from) + mixed_trouble(phase.moved_by(from), size, edit rng)
+  tracker = track(received, Setup { pattern }, rng.between(1, 3000))
+  expect tracker.history.losses > 0 or tracker.open_trouble_bits >= size
+}
+
 test "bursts never add up to a loss, even amid noise" (
   pattern: Pattern,
   damage: Damage,
