@@ -5,7 +5,7 @@
 import ./bits
 import ./compare { block_words }
 import ./prbs { Pattern, Prbs }
-import ./trouble { Agreement, Trouble }
+import ./trouble { Agreement, Trouble, WaryCount }
 
 pub const max_slip_bits = 16
 
@@ -78,7 +78,7 @@ pub simd fn diagnose(received: [u64], sent: [u64], size: Size, prbs: Prbs) -> Fi
   // Item k is the lead of a slip of k + 1 bits.
   var added = [0; max_slip_bits], dropped = [0; max_slip_bits]
   var settled = 0  // The latest word that fit, with no other alignment in the running.
-  var trouble = Trouble.new()
+  var trouble = Trouble.new(prbs)
   var clear = 0  // The latest word that's known to carry the pattern.
 
   // A lead can come by chance in the midst of a loss, so a slip waits until that's ruled out.
@@ -99,12 +99,12 @@ pub simd fn diagnose(received: [u64], sent: [u64], size: Size, prbs: Prbs) -> Fi
       slip = leader(added, dropped, best)
       at = slip_position(received, sent, 64 * settled, 64 * (i + 1), slip)
       finding = first_slip else Finding { aligned_bits: at, outcome: :slip(slip) }
-      if follows_slip(received, sent, at, 64 * (i + 1), slip) { return finding }
+      if follows_slip(received, sent, at, 64 * (i + 1), slip, prbs) { return finding }
       first_slip = finding
     }
 
     if best == 0 and current < misfit_errors { settled = i }
-    match trouble.add_word((got ^ wanted).count_ones()) {
+    match trouble.add_word(got ^ wanted) {
       :clear => {
         if first_slip is some(finding) { return finding }
 
@@ -148,11 +148,18 @@ fn slip_position(received: [u64], sent: [u64], from: Size, to: Size, slip: Slip)
 }
 
 // Whether some of these bits agree with the slip's alignment by more than chance.
-fn follows_slip(received: [u64], sent: [u64], from: Size, to: Size, slip: Slip) -> Bool {
-  var agreement = Agreement.new()
+fn follows_slip(
+  received: [u64],
+  sent: [u64],
+  from: Size,
+  to: Size,
+  slip: Slip,
+  prbs: Prbs,
+) -> Bool {
+  var agreement = Agreement.new(), count = WaryCount.new(prbs)
   for at in from..to - 63 by 64 {
     got = bits.word_at(received, at + slip.added_bits())
-    agreement.add_word((got ^ bits.word_at(sent, at + slip.dropped_bits())).count_ones())
+    agreement.add_word(count.next(got ^ bits.word_at(sent, at + slip.dropped_bits())))
     if agreement.is_beyond_chance() { return true }
   }
 

@@ -804,7 +804,8 @@ test "a capture gets the report that it would with its padding cut off" (
 }
 
 fn found_at(bit: Int, position: Int, prbs: Prbs = :prbs31) -> Text {
-  "Pattern {prbs.name}, found at bit {bit.with_commas()} (pattern position {position.with_commas()})"
+  place = "bit {bit.with_commas()} (pattern position {position.with_commas()})"
+  "Pattern {prbs.name}, found at {place}"
 }
 
 test "a perfect link has no errors if the recording began before the pattern" with scenarios {

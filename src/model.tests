@@ -80,7 +80,9 @@ fn Model.follow(edit self, received: [u64], size: Size, phase: Phase) {
   match finding.outcome {
     :steady => {
       @phase = phase.moved_by(aligned)
-      if aligned == size { @open_trouble_bits = trouble.open_bits(received, sent, size) }
+      if aligned == size {
+        @open_trouble_bits = trouble.open_bits(received, sent, size, phase.pattern.prbs)
+      }
     }
     :slip(slip) => {
       @history.add_slip(@tally.received, slip)

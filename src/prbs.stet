@@ -198,6 +198,11 @@ pub simd fn Phase.fill(self, edit words: [u64]) {
   }
 }
 
+// Has a 1 for each bit of a word that breaks the sequence's rule, given the bits before it there.
+pub inline fn Prbs.breaks(self, word: u64) -> u64 {
+  (word ^ (word >> @tap) ^ (word >> @degree)) <<% @degree
+}
+
 // Whether the pattern has these 64 bits anywhere.
 pub inline fn Pattern.has(self, bits: u64) -> Bool {
   claim if result {
@@ -205,10 +210,9 @@ pub inline fn Pattern.has(self, bits: u64) -> Bool {
   }
 
   word = bits ^ @inversion()
-  breaks = (word ^ (word >> @prbs.tap) ^ (word >> @prbs.degree)) <<% @prbs.degree
 
   // A dead line obeys the rule too, but it's no part of the sequence.
-  (breaks == 0) & (word != 0)
+  (@prbs.breaks(word) == 0) & (word != 0)
 }
 
 // Returns the place where the pattern has these 64 bits, or none if it never does.

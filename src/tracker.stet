@@ -363,7 +363,7 @@ fn Tracker.follow(edit self, phase: Phase, size: Size, wanted: Size) {
   match finding.outcome {
     // Only at the capture's end does a diagnosis take all that it sees.
     :steady => if aligned == size {
-      @open_trouble_bits = trouble.open_bits(@received, @sent, size)
+      @open_trouble_bits = trouble.open_bits(@received, @sent, size, phase.pattern.prbs)
     }
     :slip(slip) => {
       proof replay.slips(@capture, @history.changes, @tally.received, slip, phase.after(aligned))

@@ -152,9 +152,8 @@ test "a slip is found amid noise" (pattern: Pattern, slip: Slip, seed: u32) {
     and (found_at - at).abs() <= 128
 }
 
-test "a noisy link that keeps slipping is followed, and isn't lost" (pattern: Pattern, seed: u32) {
+fn expect_slips_followed(pattern: Pattern, rate: F64, spacing: Size, seed: u32) {
   var rng = random.new(seed)
-  (rate, spacing) = each((0.05, 500), (0.1, 800), (0.15, 1400))
   sent = plain.pattern_bits(pattern, 5000, 12 * (spacing + 16))
   received = List.filled_by(12 * spacing, at => {
     sent[at + at / spacing * 16] != (at >= 192 and rng.chance(rate))
@@ -162,6 +161,15 @@ test "a noisy link that keeps slipping is followed, and isn't lost" (pattern: Pa
 
   history = track(received, Setup { pattern }).history
   expect (history.slips, history.losses) == (11, 0)
+}
+
+test "a noisy link that keeps slipping is followed, and isn't lost" (pattern: Pattern, seed: u32) {
+  (rate, spacing) = each((0.05, 500), (0.1, 800), (0.15, 1400))
+  expect_slips_followed(pattern, rate, spacing, seed)
+}
+
+test "nor is one with a word whose noise obeys the sequence's rule" {
+  expect_slips_followed(prbs31, 0.1, 800, 2_457_754_293)
 }
 
 type Damage = garbled | inverted | stuck_low | stuck_high
@@ -553,14 +561,14 @@ test "6,000 bad bits are a loss, however long the noise before them has left in 
   expect track(received, Setup { pattern: prbs31 }).history.losses == 1
 }
 
-// Bits to stand for those at `phase`, which mix a stuck line, random bits and jumps, each of 128
-// bits or more. Most of the jumps are to places that are as like the right one as can be.
-fn mixed_trouble(phase: Phase, size: Size, edit rng: random.Rng) -> List<Bool> {
+// Bits to stand for those at `phase`, which mix a stuck line, random bits and jumps, each at least
+// `shortest` long. Most of the jumps are to places that are as like the right one as can be.
+fn mixed_trouble(phase: Phase, size: Size, shortest: Size, edit rng: random.Rng) -> List<Bool> {
   prbs = phase.pattern.prbs
-  (longest, jumps) = ([128, 300, 1000, 4000][rng.below(4)], [0.5, 0.9, 1.0][rng.below(3)])
+  (spread, jumps) = ([0, 200, 1000, 4000][rng.below(4)], [0.5, 0.9, 1.0][rng.below(3)])
   var received = List<Bool>()
   while received.size < size {
-    length = rng.between(128, longest)
+    length = shortest + rng.between(0, spread)
     if rng.chance(jumps) {
       here = phase.moved_by(received.size)
       before = [0, length / 2, length][rng.below(3)] + rng.between(-100, 100)
@@ -585,12 +593,15 @@ test "any 6,000 bits that mix a stuck line, random bits and jumps are a loss" (
   pattern = Pattern { prbs: each(Prbs.all), is_inverted }
   from = 8 * rng.between(24, [400, 2500][rng.below(2)])
   phase = drawn_phase(pattern, 6000, edit rng).moved_by(-from)
-  rate = each(0.0, 0.01)
-  mixed = mixed_trouble(phase.moved_by(from), 6000, edit rng).map(bit => bit != rng.chance(rate))
+
+  // Noise on top can make the shortest such jumps look just like more noise.
+  (rate, shortest) = each((0.0, 128), (0.01, 400))
+  mixed = mixed_trouble(phase.moved_by(from), 6000, shortest, edit rng)
+  noisy = mixed.map(bit => bit != rng.chance(rate))
 
   // The pattern may come back, or the capture may end.
   after = bits_from(phase.moved_by(from + 6000), [0, 3000][rng.below(2)])
-  tracker = track(bits_from(phase, from) + mixed + after, Setup { pattern }, rng.between(1, 3000))
+  tracker = track(bits_from(phase, from) + noisy + after, Setup { pattern }, rng.between(1, 3000))
   expect tracker.history.losses > 0
 }
 
@@ -602,7 +613,7 @@ test "such bits are open trouble if the capture ends first, so padding can't hid
   pattern = Pattern { prbs: each(Prbs.all), is_inverted }
   (from, size) = (8 * rng.between(24, 2500), 8 * rng.between(16, 749))
   phase = drawn_phase(pattern, size, edit rng).moved_by(-from)
-  received = bits_from(phase, from) + mixed_trouble(phase.moved_by(from), size, edit rng)
+  received = bits_from(phase, from) + mixed_trouble(phase.moved_by(from), size, 128, edit rng)
   tracker = track(received, Setup { pattern }, rng.between(1, 3000))
   expect tracker.history.losses > 0 or tracker.open_trouble_bits >= size
 }
