@@ -899,3 +899,14 @@ test "a link that's dead and then elsewhere in the pattern, for 6,200 bits, is l
     expect_rows(run_both_ways("-t 1e-2", input), 1, ["Verdict FAIL: the link lost alignment"])
   })
 }
+
+const no_pattern = "Verdict FAIL: the pattern wasn't found (see --pattern, --invert, --lsb-first)"
+
+test "an unplugged cable has no pattern, though its zeros are padding" with scenarios {
+  with_tool(() => {
+    expect_rows(run_padded("", zeros(1_000_000)), 1, ["padding 8,000,000", no_pattern])
+    expect_rows(run_padded("", zeros(750)), 1, ["unaligned 6,000", "padding 6,000", no_pattern])
+    expect_rows(run_padded("", zeros(749)), 3, ["padding 5,992", too_short])
+    expect_rows(run_padded("--skip 1", zeros(750)), 3, ["padding 6,000", too_short])
+  })
+}
