@@ -68,6 +68,11 @@ pub fn Evidence.is_long_enough(self, goal: Goal) -> Bool {
   @has_compared(goal.bits_needed(@errors))
 }
 
+// Whether no pattern was found, and 6,000 bits or more are both padding and not skipped.
+spec fn Evidence.is_unplugged(self) -> Bool {
+  @compared == 0 and @unaligned + @padding_bits - max(@unaligned, @excused) >= 6000
+}
+
 fn Evidence.padding_may_hide_a_dead_link(self) -> Bool {
   @padding_bits > 0 and @open_trouble_bits + @padding_bits >= dead_link_bits
 }
@@ -99,6 +104,10 @@ pub fn judge(evidence: Evidence, goal: Goal, limits: Limits = Limits {}) -> Verd
 
   // So is a link that was unavailable, or is over a limit.
   claim if not limits.allow(evidence) { result.grade == :failed }
+
+  // A link that never carried the pattern fails for that, if 6,000 bits of its padding lie beyond
+  // those that were skipped.
+  claim if evidence.is_unplugged() { result == :no_pattern }
 
   // A sound link isn't failed, and passes once the capture is long enough, unless its padding may
   // be a dead link.
