@@ -1,12 +1,7 @@
 # Notes
 
 ## Open questions
-- Should a capture with 750 bytes of padding or more be able to pass? The ticket for `--padded` gives
-  it the verdict that it would get with its padding cut off. But a link that sticks at zero until
-  the capture ends leaves the very same bytes, and rule 7, which the ticket doesn't name, says that
-  it never passes. So rule 7 is kept, and that pass is inconclusive instead. A sound link in blocks
-  of 512 bytes isn't affected, but one in blocks of 4,096 usually is. To let it pass, rule 7 would
-  need an exception, perhaps only up to a block size that the user gives.
+None.
 
 ## Rules that must always hold
 1. The error counts, in each direction, are exactly what comparing one bit at a time would give.
@@ -30,7 +25,8 @@
 6. The same bits get the same report, whether they come from a file or trickle through a pipe, and
    however many cores check them.
 7. A link that stops carrying the pattern for 6,000 bits or more never passes, wherever in the
-   pattern that happens. That holds with `--padded` too, since padding may be a dead line.
+   pattern that happens. That holds with `--padded` too, since padding may be a dead line. So
+   750 bytes of padding or more never pass, with no exception.
 8. Apart from chance agreement at its edges, a dropout or a jump adds nothing to my error counts.
 9. Bursts with 256 error-free bits between them never add up to a loss, and scattered noise of up
    to 5% never causes one.
@@ -66,7 +62,7 @@
 - If under 64 bits at the start of a capture don't fit, they're compared, and aren't a late start.
   But the start is always late if the first 64 bits after `--skip` are all the same.
 - A capture with no pattern is too short, and not a failure, if it has under 1,024 bits after
-  `--skip` and before any padding. So with `--padded`, one that's all zeros is too short.
+  `--skip` and before any padding, and under 6,000 bits of padding beyond `--skip`.
 - A slip shows once some 200 bits follow it, or more in PRBS31's sparse stretches. Closer to the
   next slip or to the end of the capture, it's merged with that slip or counted as errors. Before
   the pattern is first found, which takes 192 bits or longer amid errors, it's counted as errors or

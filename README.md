@@ -149,6 +149,9 @@ same bytes, and one that's dead for 6,000 bits mustn't pass. What would have bee
 be where the link died, so they count toward the 6,000 bits, with a margin of up to about 500. If
 you know that longer padding is the recorder's, cut it off by hand.
 
+If no pattern is found, and 6,000 bits of padding or more lie beyond `--skip`, the verdict is
+`FAIL: the pattern wasn't found`. That's what an unplugged cable gets.
+
 ## Results by the second
 
 The totals are the same whether errors are spread evenly or come all at once. `--line-rate` tells
@@ -250,8 +253,9 @@ These are proved for every check that runs to its end, on a file or a pipe of an
 - **With `--padded`, just the zero bytes at the end are padding.** They're counted as unaligned, are
   never compared, and never help to make a capture long enough.
 - **A capture with 750 bytes of padding or more never passes.** Less padding stops a pass only if it
-  comes to 6,000 bits together with the trouble that was found just before it. For the same counts,
-  padding changes no other verdict.
+  comes to 6,000 bits together with the trouble that was found just before it. If no bit was
+  compared, and 6,000 bits of padding lie beyond `--skip`, the verdict is that the pattern wasn't
+  found. For the same counts, padding changes no other verdict.
 - **The seconds add up.** The error-free, errored and unavailable ones come to all those from where
   the pattern is first found to the capture's end. The runs' errors, listed or not, add up to the
   wrong bits. A link with no wrong bit, slip or loss has only error-free seconds.

@@ -701,7 +701,7 @@ test "padding doesn't make a capture long enough, and isn't timed" with scenario
   with_tool(() => {
     short = run_padded("-t 0.01", generated(710_470_922, 24) + zeros(104))
     expect_rows(short, 3, ["Received bits 1,024", "correct 192", "padding 832", too_short])
-    expect_rows(run_padded("-t 0.5", zeros(2000)), 3, ["padding 16,000", too_short])
+    expect_rows(run_padded("-t 0.5", zeros(700)), 3, ["padding 5,600", too_short])
 
     input = generated(2_090_554_744, 24, :lsb_first) + zeros(40)
     timed = run_padded("-t 0.1 --lsb-first --line-rate 100 --max-errored 0", input)
@@ -796,10 +796,14 @@ test "a capture gets the report that it would with its padding cut off" (
     wanted.insert(7, "padding {(8 * size).with_commas()}")
     is_withheld = unpadded.exit_code == 0 and size >= 750
     if is_withheld { wanted[wanted.size - 1] = long_padding }
+    unskipped = 8 * (cut.size + size) - max(8 * cut.size, setup.skip)
+    is_unplugged = wanted[0].ends_with("not found") and unskipped >= 6000
+    if is_unplugged { wanted[wanted.size - 1] = no_pattern }
 
     result = run_padded(options, cut + zeros(size))
     expect rows_of(result) == wanted
-    expect result.exit_code == if is_withheld { 3 } else { unpadded.exit_code }
+    expect result.exit_code
+      == if is_unplugged { 1 } else if is_withheld { 3 } else { unpadded.exit_code }
   })
 }
 

@@ -112,6 +112,7 @@ pub fn judge(evidence: Evidence, goal: Goal, limits: Limits = Limits {}) -> Verd
   // A sound link isn't failed, and passes once the capture is long enough, unless its padding may
   // be a dead link.
   claim if evidence.errors + evidence.slips + evidence.losses == 0
+      and not evidence.is_unplugged()
       and evidence.unaligned <= evidence.excused {
     is_shown = evidence.is_long_enough(goal) and evidence.padding_bits < 6000
     result.grade == if is_shown { Grade.passed } else { Grade.inconclusive }
@@ -119,7 +120,11 @@ pub fn judge(evidence: Evidence, goal: Goal, limits: Limits = Limits {}) -> Verd
 
   // In less than a block, a little noise is enough to hide the pattern.
   unexcused = evidence.unaligned - evidence.excused
-  if evidence.compared == 0 and unexcused >= block_bits { return :no_pattern }
+  unskipped_padding = evidence.padding_bits + min(unexcused, 0)
+  if evidence.compared == 0 and (unexcused >= block_bits or unskipped_padding >= dead_link_bits) {
+    return :no_pattern
+  }
+
   if evidence.losses > 0 { return :lost_alignment }
   if evidence.slips > 0 { return :slipped }
   if goal.is_refuted_by(evidence.errors, evidence.compared) { return :too_many_errors }
@@ -133,12 +138,12 @@ pub fn judge(evidence: Evidence, goal: Goal, limits: Limits = Limits {}) -> Verd
   :meets_target
 }
 
-// Padding changes no verdict but a pass, and that only if the link may have been dead for 6,000
-// bits. So it never helps a capture, and isn't a late start.
+// Unless the link was unplugged, padding changes no verdict but a pass, and that only if the link
+// may have been dead for 6,000 bits. So it never helps a capture, and isn't a late start.
 pub proof fn padding_only_withholds_a_pass(evidence: Evidence, goal: Goal, limits: Limits) {
   spec cut = Evidence { ..evidence, open_trouble_bits: 0, padding_bits: 0 }
 
-  claim if judge(cut, goal, limits) returns otherwise {
+  claim if not evidence.is_unplugged() and judge(cut, goal, limits) returns otherwise {
     is_withheld = otherwise.grade == :passed
       and evidence.padding_bits > 0
       and evidence.open_trouble_bits + evidence.padding_bits >= 6000

@@ -73,5 +73,9 @@ test padded_verdict {
   Evidence { ..sound, ending_errors: 16 }, 128, 6000 => :ends_in_trouble
   Evidence { ..sound, slips: 1 }, 0, 6000            => :slipped
   Evidence { compared: 2_995_732 }, 0, 8             => :too_short
-  Evidence { compared: 0 }, 0, 9_000_000             => :too_short
+  Evidence { compared: 0 }, 0, 9_000_000             => :no_pattern
+  Evidence { compared: 0, unaligned: 1016 }, 0, 5992 => :too_short
+  Evidence { compared: 0, unaligned: 8, excused: 16 }, 0, 6008 => :no_pattern
+  Evidence { compared: 0, unaligned: 8, excused: 17 }, 0, 6008 => :too_short
+  Evidence { compared: 192 }, 0, 9_000_000           => :too_short
 }
