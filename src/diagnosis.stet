@@ -60,7 +60,9 @@ inline fn slip_cost(received: u64, sent: u64, prbs: Prbs) -> Int {
 // What a word adds to the lead of an alignment that it costs `other`. If it's exactly right there
 // and not at the current one, it counts in full, however few bits the two differ in.
 inline fn lead_gain(current: Int, other: Int) -> Int {
-  if other == 0 and current > 0 { misfit_errors } else { current - other }
+  // This is kept apart from the test of `other`, since it's the same for every alignment.
+  full = if current > 0 { misfit_errors } else { 0 }
+  if other == 0 { full } else { current - other }
 }
 
 inline fn shifted(word: u64, next: u64, count: Int) -> u64 {
@@ -84,14 +86,19 @@ pub simd fn diagnose(received: [u64], sent: [u64], size: Size, prbs: Prbs) -> Fi
   // A lead can come by chance in the midst of a loss, so a slip waits until that's ruled out.
   var first_slip: Finding? = none
   for i in 0..(min(size, view_bits) - max_slip_bits) / 64 {
+    // This shows that `+%` never wraps. With `+`, the leads keep a guard and aren't vectorized.
+    invariant every k in 0..max_slip_bits {
+      0 <= added[k] <= misfit_errors * i and 0 <= dropped[k] <= misfit_errors * i
+    }
+
     (got, next_got, wanted, next_wanted) = (received[i], received[i + 1], sent[i], sent[i + 1])
     current = cost(got, wanted)
     var best = 0
     for k in 0..max_slip_bits {
       if_added = slip_cost(shifted(got, next_got, k + 1), wanted, prbs)
       if_dropped = slip_cost(got, shifted(wanted, next_wanted, k + 1), prbs)
-      added[k] = max(added[k] + lead_gain(current, if_added), 0)
-      dropped[k] = max(dropped[k] + lead_gain(current, if_dropped), 0)
+      added[k] = max(added[k] +% lead_gain(current, if_added), 0)
+      dropped[k] = max(dropped[k] +% lead_gain(current, if_dropped), 0)
       best = max(best, max(added[k], dropped[k]))
     }
 
