@@ -1,7 +1,10 @@
 # Notes
 
 ## Open questions
-None.
+- Is it enough that rule 7 holds for trouble that can be told from noise? The ticket says "whatever
+  it carries instead". But any bits at all are a mix of short enough stuck lines and jumps, and rule 9
+  says that noise isn't a loss. So bits that are mostly right, in pieces of under 128 bits or with
+  noise on top, may count as errors. That takes jumps that are picked to resemble the pattern.
 
 ## Rules that must always hold
 1. The error counts, in each direction, are exactly what comparing one bit at a time would give.
@@ -10,12 +13,13 @@ None.
 4. Any slip or loss that's reported fails the link, whatever its error rate. A link that never
    carried the pattern doesn't pass, and nor does one whose pattern starts late, unless I excuse
    those bits by `--skip`. Trouble that's seen to be over soon counts as errors instead, and has to
-   meet the target. That's:
-   - a slip that's undone within about 130 bits, or sometimes up to about 170
-   - a dropout or a jump that's undone within 3,500 bits, or sometimes up to about 4,200
-   - a slip or a late start in the first 64 bits, or sometimes a slip in the first 192
-   - in PRBS31's sparse stretches, a dropout or a jump of up to about 5,600 bits, or a dead line of
-     about 1,650 at the start
+   meet the target. That's at most the following, and README.md has each pattern's figures:
+   - a slip within 190 bits of another, or 207 in PRBS23 and 306 in PRBS31
+   - a slip in the first 191 bits after `--skip`, or the last 206
+   - a dropout or a jump that's undone within 3,500 bits, or sometimes up to about 4,250. That's
+     4,400 in PRBS15, 4,750 in PRBS23, 5,300 in PRBS31, and 5,500 for several in a row
+   - a late start whose first 64 bits aren't all the same, of up to 63 bits, or sometimes about 140.
+     That's 250 in PRBS15, 630 in PRBS23 and 1,710 in PRBS31
 
    Trouble that the capture's end cuts short counts as errors too, and rule 11 applies to it.
 5. Apart from those, an added or dropped bit is reported as a slip and not as a flood of errors,
@@ -25,8 +29,9 @@ None.
 6. The same bits get the same report, whether they come from a file or trickle through a pipe, and
    however many cores check them.
 7. A link that stops carrying the pattern for 6,000 bits or more never passes, wherever in the
-   pattern that happens. That holds with `--padded` too, since padding may be a dead line. So
-   750 bytes of padding or more never pass, with no exception.
+   pattern that happens, and whatever it carries instead. Any 6,000 bits in a row that mix a stuck
+   line, random bits and jumps are a loss. It holds with `--padded` too, since padding may be a dead
+   line. So 750 bytes of padding or more never pass, with no exception.
 8. Apart from chance agreement at its edges, a dropout or a jump adds nothing to my error counts.
 9. Bursts with 256 error-free bits between them never add up to a loss, and scattered noise of up
    to 5% never causes one.
@@ -57,14 +62,15 @@ None.
   row. Everything before that is unaligned and untimed. The edges of a loss aren't moved.
 - Trouble is over after 192 to 255 clean bits, or about 350 at 5% errors and 1,300 at 15%. Bursts
   with less between them are one stretch of trouble.
+- Bits from a dead line or from elsewhere in the pattern don't end trouble, however few are wrong.
+  Trouble that lasts over about 5,200 bits with those counted is a loss.
 - Trouble that isn't known to be over after about 5,500 bits is a loss, even if its last bits fit.
   So a long burst can be a loss if more than about 15% of the bits after it are wrong.
 - If under 64 bits at the start of a capture don't fit, they're compared, and aren't a late start.
   But the start is always late if the first 64 bits after `--skip` are all the same.
 - A capture with no pattern is too short, and not a failure, if it has under 1,024 bits after
   `--skip` and before any padding, and under 6,000 bits of padding beyond `--skip`.
-- A slip shows once some 200 bits follow it, or more in PRBS31's sparse stretches. Closer to the
-  next slip or to the end of the capture, it's merged with that slip or counted as errors. Before
+- A slip that's too close to the next one to show is merged with it, or counted as errors. Before
   the pattern is first found, which takes 192 bits or longer amid errors, it's counted as errors or
   as a late start.
 - Amid noise, a slip can take longer to tell from chance: about 250 bits at 5% errors, and 700 at

@@ -45,6 +45,9 @@ A capture is raw bytes, in a file or on standard input (`-`). Every bit counts, 
 a bad option or file. That includes a file that gets shorter while it's being read, which gets no
 report.
 
+A terminal's hang-up or a socket's reset gives no report either, unless the capture is piped through
+`cat`, as in `cat /dev/ttyUSB0 | bert check -`.
+
 | Option | Default | |
 |-|-|-|
 | `-p`, `--pattern` | `prbs31` | `prbs7`, `prbs9`, `prbs11`, `prbs15`, `prbs23` or `prbs31` |
@@ -71,6 +74,9 @@ Bits are numbered from 0. Pattern position 0 is the start of the sequence's long
   line, noise, or a jump too far for a slip. It's reported where the trouble began, and bits are
   unaligned from there until the pattern is found again. A few dozen bits in its midst that resemble
   the pattern don't end it. Trouble of up to 3,500 bits that ends at the same alignment is a burst.
+- **A late start** is put at the first bit that begins 64 right bits in a row. Everything before
+  that is unaligned and untimed, so an idle line adds no errors. `--skip` at that bit excuses it. The
+  start is always late if the first 64 bits after `--skip` are all the same.
 - **PASS** needs enough aligned bits for the errors that were seen, no slip or loss, no unaligned
   bit beyond `--skip`, and no trouble at the end. With no errors, 95% confidence takes about
   3 / target bits.
@@ -85,8 +91,7 @@ verdict comes first. That trouble is still a burst, and its wrong bits still cou
 leaves under 16 of those bits wrong can still pass, such as a slip in the last few dozen bits, or a
 dead line in a sparse stretch of the pattern.
 
-Trouble that's seen to be over soon also counts only as errors, which have to meet the target. That
-includes a slip in about the first 64 bits, and one that's undone within about 130.
+Trouble that's seen to be over soon also [counts only as errors](#what-counts-only-as-errors).
 Dropping a whole number of the pattern's periods, such as 127 bytes of `prbs7`, leaves no trace.
 
 A burst that partly fits a nearby alignment may be reported as a slip, and a noisy link that keeps
@@ -94,7 +99,8 @@ slipping may be reported as lost. Both fail the link.
 
 The pattern needn't be found if every 64 bits have an error. One inverted lane of a 64-bit bus does
 that, though only 1.6% of the bits are wrong. The verdict is then "the pattern wasn't found", and
-its hint points to the options. If those are right, suspect a lane.
+its hint points to the options. Swapped bytes or words can give the same verdict. So if the options
+are right, suspect a lane, or the order of the bytes or words.
 
 The confidence assumes that errors are independent. Each wrong bit of a burst counts as one error,
 but a link that has bursts is less predictable than the figure suggests.
@@ -117,8 +123,32 @@ position, since its errors are themselves a stretch of the pattern. For a stuck 
 | `prbs15` | 97 bits, with 24 errors | 179 bits, with 44 errors |
 | The others | 49 bits, with 12 errors | 73 bits, with 18 errors |
 
-The edges shorten the trouble too. So in PRBS31's sparse stretches, a dropout of up to about 5,600
-bits can be counted as a burst, and the link can then pass. One of 6,000 bits is always a loss.
+Several jumps in a row can each resemble the pattern, so their edges can be further off.
+
+### What counts only as errors
+
+Short trouble may be counted as wrong bits, and the link then passes if they meet the target. These
+are the limits in bits, at each pattern's worst position, on a link with no other errors:
+
+| | `prbs7`, `prbs9`, `prbs11` | `prbs15` | `prbs23` | `prbs31` |
+|-|-|-|-|-|
+| A slip this close to another | 190 | 190 | 207 | 306 |
+| A slip this close to the start | 191 | 191 | 191 | 191 |
+| A slip this close to the end | 206 | 206 | 206 | 206 |
+| A dropout, or a jump that's undone | about 4,250 | about 4,400 | about 4,750 | about 5,300 |
+| A late start whose first 64 bits aren't all the same | about 140 | about 250 | about 630 | about 1,710 |
+
+The start is the first bit after `--skip`, and the end is the last before any padding. At most
+positions, every pattern's limit is about 4,200 bits for a dropout, and 64 for a late start.
+Trouble that the capture's end cuts short can be about 80 bits longer than a dropout.
+
+So on such a link, a slip is always reported, with its size and no wrong bit, if 256 bits (320 in
+`prbs31`) separate it from every other slip and both ends.
+
+A mix of a stuck line, random bits and jumps can be a burst for up to about 5,500 bits, or be
+compared for up to about 4,200 at the start. One of 6,000 bits is a loss, or a late start, in every
+pattern. The exception is a mix that can't be told from noise: most of its bits are right, and it
+changes more often than every 128 bits or has noise on top.
 
 ## Padding
 
@@ -266,8 +296,8 @@ These are proved for every check that runs to its end, on a file or a pipe of an
 These are only tested:
 - **That the alignments are the true ones:** finding the pattern, and noticing and placing slips and
   losses. One that's missed still has its wrong bits counted, but the link can then pass. So it isn't
-  proved that 6,000 bits without the pattern stop a pass, unless they're padding.
-  [REVIEWS.md](REVIEWS.md) has two rare cases in which a loss or a slip is missed.
+  proved that 6,000 bits without the pattern stop a pass, unless they're padding. Nor is it proved
+  that a slip is reported, or that what comes before a late start adds no errors.
 - **How many bits are enough,** whether the rate is above the target, and that a link with a few
   errors can pass.
 - **Which errors are scattered and which are in bursts,** and where a burst begins and ends.
@@ -295,6 +325,11 @@ What the tests show:
 - At line rates from many seconds in a word to many reads in a second, they also get the seconds and
   runs that going a bit at a time gives, and the rest of their counts and events don't change.
 - Planted slips, bursts and dropouts are reported as what they are, and where they are.
+- A late start is at the first 64 right bits, and a stuck line or random bits before it add no errors.
+- Slips that are 256 bits (320 in `prbs31`) from each other and the ends are all reported, with no
+  wrong bit, even where their alignments differ least.
+- 6,000 bits that mix a stuck line, random bits and jumps are a loss, even if each jump is to the
+  place that's most like the right one. Each piece has 128 bits or more, or 400 with 1% noise on top.
 - A burst or a jump from elsewhere in the pattern isn't a slip, whatever alignment it resembles.
 - Dropouts and jumps, also in each pattern's sparsest stretch and with right bits in their midst,
   are one loss, with the edges that a bit-by-bit score gives and no errors from between them.

@@ -1,5 +1,8 @@
 # Reviews
 
+The bugs below have since been fixed, or their limits written in README.md, and the questions are
+settled.
+
 ## 2027-01-08, of commit 899223e
 
 There are two bugs. Both are false passes, and both need one of PRBS31's sparse stretches. I found
