@@ -1,11 +1,5 @@
 # Notes
 
-## Open questions
-- Is it enough that rule 7 holds for trouble that can be told from noise? The ticket says "whatever
-  it carries instead". But any bits at all are a mix of short enough stuck lines and jumps, and rule 9
-  says that noise isn't a loss. So bits that are mostly right, in pieces of under 128 bits or with
-  noise on top, may count as errors. That takes jumps that are picked to resemble the pattern.
-
 ## Rules that must always hold
 1. The error counts, in each direction, are exactly what comparing one bit at a time would give.
 2. Every bit that I captured is counted once, as correct, wrong or unaligned.
@@ -29,9 +23,10 @@
 6. The same bits get the same report, whether they come from a file or trickle through a pipe, and
    however many cores check them.
 7. A link that stops carrying the pattern for 6,000 bits or more never passes, wherever in the
-   pattern that happens, and whatever it carries instead. Any 6,000 bits in a row that mix a stuck
-   line, random bits and jumps are a loss. It holds with `--padded` too, since padding may be a dead
-   line. So 750 bytes of padding or more never pass, with no exception.
+   pattern that happens. Any 6,000 bits in a row that mix a stuck line, random bits and jumps are a
+   loss. Only trouble that can't be told from noise may count as errors instead, within the limit
+   that README.md gives. It holds with `--padded` too, since padding may be a dead line. So 750
+   bytes of padding or more never pass, with no exception.
 8. Apart from chance agreement at its edges, a dropout or a jump adds nothing to my error counts.
 9. Bursts with 256 error-free bits between them never add up to a loss, and scattered noise of up
    to 5% never causes one.
