@@ -54,6 +54,185 @@ test "the report on a troubled link" with scenarios {
   })
 }
 
+// One lane of eight is stuck at 0.
+fn with_stuck_lane(bytes: [u8]) -> List<u8> { bytes.map(byte => byte & 0x7f) }
+
+test "the report on a dropped bit amid errors" with scenarios {
+  input = with_stuck_lane(generated(710_470_922, 24) + generated(710_470_922 + 193, 80))
+  with_tool(() => {
+    expect run_both_ways("-t 0.2", input) == CommandResult {
+      exit_code: 1,
+      stdout: """
+        Pattern       prbs31, found at bit 0 (pattern position 710,470,922)
+        Received bits 832
+          correct     795
+          wrong        37
+            0 -> 1      0
+            1 -> 0     37
+          unaligned     0
+        Scattered     14 errors
+        Bursts        4 (23 errors, longest 73 bits)
+                      bits 288 to 360: 8 errors
+                      bits 512 to 552: 4 errors
+                      bits 648 to 672: 4 errors
+                      bits 696 to 768: 7 errors
+        Slips         1 (0 bits added, 1 dropped)
+        Losses        0
+        Alignment     bit 190: 1 bit dropped
+        Error rate    4.45e-2 measured, at most 5.86e-2 with 95% confidence
+        Target        2e-1 with 95% confidence
+        Length        long enough: with 37 errors, the target takes 244 aligned bits
+        Verdict       FAIL: the link added or dropped bits
+
+        """,
+    }
+  })
+}
+
+test "the report on added bits in an inverted pattern" with scenarios {
+  sent = generated(850, 140, prbs: :prbs15) + generated(850 + 1120 - 3, 60, prbs: :prbs15)
+  var input = with_stuck_lane(sent.map(byte => ~byte))
+  input[140] = 0x77  // Its first three bits are the added ones.
+  with_tool(() => {
+    expect run_both_ways("-p prbs15 --invert -t 0.2 --burst-errors 20", input) == CommandResult {
+      exit_code: 1,
+      stdout: """
+        Pattern       prbs15 inverted, found at bit 0 (pattern position 850)
+        Received bits 1,600
+          correct     1,496
+          wrong         101
+            0 -> 1        0
+            1 -> 0      101
+          unaligned       3
+        Scattered     101 errors
+        Bursts        0
+        Slips         1 (3 bits added, 0 dropped)
+        Losses        0
+        Alignment     bit 1,120: 3 bits added
+        Error rate    6.33e-2 measured, at most 7.47e-2 with 95% confidence
+        Target        2e-1 with 95% confidence
+        Length        long enough: with 101 errors, the target takes 596 aligned bits
+        Verdict       FAIL: the link added or dropped bits
+
+        """,
+    }
+  })
+}
+
+test "a stuck lane's errors are scattered or in bursts, as the options say" with scenarios {
+  input = with_stuck_lane(generated(645, 128, prbs: :prbs11))
+  with_tool(() => {
+    expect run_both_ways("-p prbs11 -t 0.1 -c 0.99 --burst-gap 7", input) == CommandResult {
+      exit_code: 0,
+      stdout: """
+        Pattern       prbs11, found at bit 0 (pattern position 645)
+        Received bits 1,024
+          correct       964
+          wrong          60
+            0 -> 1        0
+            1 -> 0       60
+          unaligned       0
+        Scattered     60 errors
+        Bursts        0
+        Slips         0
+        Losses        0
+        Error rate    5.86e-2 measured, at most 7.88e-2 with 99% confidence
+        Target        1e-1 with 99% confidence
+        Length        long enough: with 60 errors, the target takes 807 aligned bits
+        Verdict       PASS: the error rate is below the target
+
+        """,
+    }
+
+    options = "-p prbs11 -t 0.01 --burst-gap 8 --burst-errors 3 --list 2"
+    expect run_both_ways(options, input) == CommandResult {
+      exit_code: 1,
+      stdout: """
+        Pattern       prbs11, found at bit 0 (pattern position 645)
+        Received bits 1,024
+          correct       964
+          wrong          60
+            0 -> 1        0
+            1 -> 0       60
+          unaligned       0
+        Scattered     36 errors
+        Bursts        6 (24 errors, longest 41 bits)
+                      bits 64 to 80: 3 errors
+                      bits 208 to 224: 3 errors
+                      (4 events not listed)
+        Slips         0
+        Losses        0
+        Error rate    5.86e-2 measured, at most 7.27e-2 with 95% confidence
+        Target        1e-2 with 95% confidence
+        Length        too short: with 60 errors, the target takes 7,439 aligned bits
+        Verdict       FAIL: the error rate is above the target
+
+        """,
+    }
+  })
+}
+
+test "the report on a capture of another pattern" with scenarios {
+  input = with_stuck_lane(generated(645, 128, prbs: :prbs11))
+  with_tool(() => {
+    expect run_both_ways("-p prbs9 -t 1e-300", input) == CommandResult {
+      exit_code: 1,
+      stdout: """
+        Pattern       prbs9, not found
+        Received bits 1,024
+          correct         0
+          wrong           0
+            0 -> 1        0
+            1 -> 0        0
+          unaligned   1,024
+        Scattered     0 errors
+        Bursts        0
+        Slips         0
+        Losses        0
+        Target        1e-300 with 95% confidence
+        Length        too short: with 0 errors, the target takes over 9e18 aligned bits
+        Verdict       FAIL: the pattern wasn't found (see --pattern, --invert, --lsb-first)
+
+        """,
+    }
+  })
+}
+
+test "the report on padding that's too long" with scenarios {
+  with_tool(() => {
+    expect run_padded("-t 0.1", generated(710_470_922, 24) + zeros(750)) == CommandResult {
+      exit_code: 3,
+      stdout: """
+        Pattern       prbs31, found at bit 0 (pattern position 710,470,922)
+        Received bits 6,192
+          correct       192
+          wrong           0
+            0 -> 1        0
+            1 -> 0        0
+          unaligned   6,000
+            padding   6,000
+        Scattered     0 errors
+        Bursts        0
+        Slips         0
+        Losses        0
+        Error rate    0 measured, at most 1.57e-2 with 95% confidence
+        Target        1e-1 with 95% confidence
+        Length        long enough: with 0 errors, the target takes 30 aligned bits
+        Verdict       INCONCLUSIVE: the padding is too long to tell from a dead link
+
+        """,
+    }
+  })
+}
+
+test "generate writes the pattern from the position that's asked for" with scenarios {
+  with_tool(() => {
+    result = run_command("generate --start {710_470_922} --bytes 24")
+    expect result.stdout.bytes == from_hex("13011301161316134d174d124b5a4b002310260277222c23")
+    expect result.exit_code == 0
+  })
+}
+
 // 1e-3 takes 2,996 bits at 95% and 4,606 at 99%.
 test "a clean capture passes only once it's long enough" with scenarios {
   with_tool(() => {
