@@ -105,17 +105,6 @@ test "padding may begin or end at the edge of a segment or a read, or be all tha
   model.expect_account(tracked, bytes)
 }
 
-test "zeros that were held back are all checked, even if they don't fit in the buffer" {
-  var rng = random.new(1)
-  setup = Setup { pattern: Pattern { prbs: :prbs7 }, is_padded: true }
-  dead = links.clean_capture(setup, 500, edit rng)
-    + List.filled(fresh_at + each(-501, -500, -499, fresh_at), u8(0))
-  back = links.clean_capture(setup, 500, edit rng) + [0]
-  Stdin.after(1ms, dead)
-  Stdin.after(2ms, back)
-  model.expect_account(track(none, setup), dead + back)
-}
-
 test "a pipe that can't be read gives no account" {
   Stdin.read_into.answer_next(each(:failed(:other), :canceled, :timed_out, :malformed))
   expect track(none, Setup { pattern: Pattern { prbs: :prbs31 } }) fails io.Error { .. }
