@@ -71,87 +71,120 @@ inline fn shifted(word: u64, next: u64, count: Int) -> u64 {
   (word <<% count) | (next >> (64 - count))
 }
 
+// The lead of each nearby alignment over the current one. Item k is for a slip of k + 1 bits.
+type Leads {
+  added: [Int; max_slip_bits] = [0; max_slip_bits],
+  dropped: [Int; max_slip_bits] = [0; max_slip_bits],
+}
+
+spec fn Leads.are_at_most(self, most: Int) -> Bool {
+  every k in 0..max_slip_bits { 0 <= @added[k] <= most and 0 <= @dropped[k] <= most }
+}
+
+// Takes word `i`, and returns the best lead.
+inline fn Leads.add_word(edit self, received: [u64], sent: [u64], i: Size, prbs: Prbs) -> Int {
+  // This shows that `+%` never wraps. With `+`, the leads keep a guard and aren't vectorized.
+  proved require @are_at_most(misfit_errors * i)
+  claim @are_at_most(misfit_errors * (i + 1))
+
+  (got, next_got, wanted, next_wanted) = (received[i], received[i + 1], sent[i], sent[i + 1])
+  current = cost(got, wanted)
+  var best = 0
+  for k in 0..max_slip_bits {
+    if_added = slip_cost(shifted(got, next_got, k + 1), wanted, prbs)
+    if_dropped = slip_cost(got, shifted(wanted, next_wanted, k + 1), prbs)
+    @added[k] = max(@added[k] +% lead_gain(current, if_added), 0)
+    @dropped[k] = max(@dropped[k] +% lead_gain(current, if_dropped), 0)
+    best = max(best, max(@added[k], @dropped[k]))
+  }
+
+  best
+}
+
+// The smallest slip that has this lead.
+fn Leads.leader(self, lead: Int) -> Slip {
+  for k in 0..max_slip_bits {
+    if @dropped[k] == lead { return :dropped(k + 1) }
+    if @added[k] == lead { return :added(k + 1) }
+  }
+
+  panic("the best lead is one of the leads")
+}
+
+type SlipWatch {
+  prbs: Prbs,
+  leads: Leads = Leads {},
+  best_lead: Int = 0,
+  settled: Size = 0,  // The latest word that's settled. A slip is placed after its first bit.
+  // A lead can come by chance in the midst of a loss, so the first slip waits until that's ruled
+  // out.
+  held: Finding? = none,
+}
+
+// Takes word `i`, and returns the slip that's held once the leading alignment is beyond chance.
+inline fn SlipWatch.add_word(edit self, received: [u64], sent: [u64], i: Size) -> Finding? {
+  proved require @leads.are_at_most(misfit_errors * i)
+
+  @best_lead = @leads.add_word(received, sent, i, @prbs)
+  if @best_lead == 0 and cost(received[i], sent[i]) < misfit_errors { @settled = i }
+  if @best_lead < slip_lead { return none }
+
+  slip = @leads.leader(@best_lead)
+  at = slip_position(received, sent, 64 * @settled, 64 * (i + 1), slip)
+  if @held is none { @held = Finding { aligned_bits: at, outcome: :slip(slip) } }
+  if follows_slip(received, sent, at, 64 * (i + 1), slip, @prbs) { @held } else { none }
+}
+
 // Looks at the first `size` bits, and takes fewer than `view_bits` for the end of the capture.
 pub simd fn diagnose(received: [u64], sent: [u64], size: Size, prbs: Prbs) -> Finding {
   require size >= 1, size / 64 + 2 <= received.size, received.size == sent.size
   claim 1 <= result.aligned_bits <= size
   claim if result.outcome is :slip(slip) { result.aligned_bits + slip.added_bits() <= size }
 
-  // Item k is the lead of a slip of k + 1 bits.
-  var added = [0; max_slip_bits], dropped = [0; max_slip_bits]
-  var settled = 0  // The latest word that fit, with no other alignment in the running.
-  var trouble = Trouble.new(prbs)
-  var clear = 0  // The latest word that's known to carry the pattern.
-
-  // A lead can come by chance in the midst of a loss, so a slip waits until that's ruled out.
-  var first_slip: Finding? = none
+  var slips = SlipWatch { prbs }, trouble = Trouble.new(prbs), last_clear = 0
   for i in 0..(min(size, view_bits) - max_slip_bits) / 64 {
-    // This shows that `+%` never wraps. With `+`, the leads keep a guard and aren't vectorized.
-    invariant every k in 0..max_slip_bits {
-      0 <= added[k] <= misfit_errors * i and 0 <= dropped[k] <= misfit_errors * i
-    }
+    invariant slips.leads.are_at_most(misfit_errors * i)
 
-    (got, next_got, wanted, next_wanted) = (received[i], received[i + 1], sent[i], sent[i + 1])
-    current = cost(got, wanted)
-    var best = 0
-    for k in 0..max_slip_bits {
-      if_added = slip_cost(shifted(got, next_got, k + 1), wanted, prbs)
-      if_dropped = slip_cost(got, shifted(wanted, next_wanted, k + 1), prbs)
-      added[k] = max(added[k] +% lead_gain(current, if_added), 0)
-      dropped[k] = max(dropped[k] +% lead_gain(current, if_dropped), 0)
-      best = max(best, max(added[k], dropped[k]))
-    }
-
-    if best >= slip_lead {
-      slip = leader(added, dropped, best)
-      at = slip_position(received, sent, 64 * settled, 64 * (i + 1), slip)
-      finding = first_slip else Finding { aligned_bits: at, outcome: :slip(slip) }
-      if follows_slip(received, sent, at, 64 * (i + 1), slip, prbs) { return finding }
-      first_slip = finding
-    }
-
-    if best == 0 and current < misfit_errors { settled = i }
-    match trouble.add_word(got ^ wanted) {
+    if slips.add_word(received, sent, i) is some(slip) { return slip }
+    match trouble.add_word(received[i] ^ sent[i]) {
       :clear => {
-        if first_slip is some(finding) { return finding }
+        if slips.held is some(slip) { return slip }
 
         // A slip may hide in this word's last bits, so it's left for the next look.
-        if best == 0 and i >= block_words {
+        if slips.best_lead == 0 and i >= block_words {
           return Finding { aligned_bits: 64 * i, outcome: :steady }
         }
 
-        clear = i
+        last_clear = i
       }
       :unsure => {}
       :lost => {
-        at = loss_position(received, sent, clear, i)
+        at = loss_position(received, sent, last_clear, i)
         return Finding { aligned_bits: at, outcome: :lost }
       }
     }
   }
 
   aligned_bits = if size < view_bits { size } else { 64 * decided_words }
-  first_slip else Finding { aligned_bits, outcome: :steady }
+  slips.held else Finding { aligned_bits, outcome: :steady }
 }
 
-// The smallest slip that has this lead.
-fn leader(added: [Int; max_slip_bits], dropped: [Int; max_slip_bits], lead: Int) -> Slip {
-  for k in 0..max_slip_bits {
-    if dropped[k] == lead { return :dropped(k + 1) }
-    if added[k] == lead { return :added(k + 1) }
-  }
-
-  panic("the best lead is one of the leads")
-}
-
-// The earliest place after `from` that leaves the fewest errors if the slip happened there.
+// The earliest place that leaves the fewest errors if the slip happened there. It's after `from`,
+// so that the tracker always moves on.
 fn slip_position(received: [u64], sent: [u64], from: Size, to: Size, slip: Slip) -> Size {
+  require from < to
+  claim from < result <= to
+
   (added, dropped) = (slip.added_bits(), slip.dropped_bits())
-  best_cut(from, to, at => {
+  var position = from + 1, saved = 0, most_saved = 0
+  for at in from + 1..to {
     is_wrong_before = bits.is_set(received, at) != bits.is_set(sent, at)
     is_wrong_after = bits.is_set(received, at + added) != bits.is_set(sent, at + dropped)
-    Int(is_wrong_after) - Int(is_wrong_before)
-  })
+    saved += Int(is_wrong_after) - Int(is_wrong_before)
+    if saved > most_saved { (position, most_saved) = (at + 1, saved) }
+  }
+
+  position
 }
 
 // Whether some of these bits agree with the slip's alignment by more than chance.
