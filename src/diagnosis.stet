@@ -2,6 +2,16 @@
 //
 // It goes through the words in order, and keeps the lead that each nearby alignment has built up
 // over the current one, in errors saved. That's the cumulative sum test for a change.
+//
+// These terms are used here, in trouble.stet and in the tracker:
+// - calm: a block has too few errors to need a diagnosis. It's counted once the next is calm.
+// - steady: a diagnosis found no slip or loss, so the bits keep their alignment, however many are
+//   wrong.
+// - settled: a word fits, and no other alignment has a lead. A slip is placed from the last one.
+// - foreign: a word's errors look like those of a dead line or a jump, however few they are.
+// - wary: a count of errors takes foreign words to be at least half wrong. A plain count doesn't.
+// - clear: by the wary count, the words up to this one agree with the pattern well enough to end
+//   any trouble. Unlike settling, that takes several words. A loss is placed from the last one.
 import ./bits
 import ./compare { block_words }
 import ./prbs { Pattern, Prbs }
@@ -53,6 +63,9 @@ inline fn cost(received: u64, sent: u64) -> Int {
 
 // Two places in a sequence differ by a third, which may be sparse. So errors that are themselves a
 // piece of the sequence come from elsewhere in it, and don't fit however few they are.
+//
+// Unlike `trouble.is_foreign`, this allows no stray bit. It judges each word alone, so a looser
+// test would take some noise for a jump, and cost a real slip its lead.
 inline fn slip_cost(received: u64, sent: u64, prbs: Prbs) -> Int {
   if Pattern { prbs }.has(received ^ sent) { misfit_errors } else { cost(received, sent) }
 }

@@ -55,7 +55,8 @@ pub type Tracker {
   pub readonly history: History,
   // The wrong bits among the last `ending_bits`, once a capture has ended with no slip or loss.
   pub readonly ending_errors: Size = 0,
-  // The length of any trouble that isn't known to be over when the capture ends.
+  // The length of any trouble that isn't known to be over when the capture ends. It only
+  // matters if padding follows.
   pub readonly open_trouble_bits: Size = 0,
   pub readonly padding_bits: Size = 0,  // They come after the tally's, and aren't in it.
   phase: Phase? = none,                 // What the next bit should be, if that's known.

@@ -27,6 +27,9 @@ inline fn word_fit(errors: Int) -> Int { compare.fit_score(64, errors) }
 // Whether a word with these wrong bits comes from a dead line or from elsewhere in the pattern. Its
 // errors then obey the sequence's rule, apart from any stray bit. Noise does that in at most 2
 // words of 10,000.
+//
+// It's looser than the test in `diagnosis.slip_cost`, since a stray bit mustn't hide a loss. In
+// return, a `WaryCount` doesn't trust one such word on its own.
 inline fn is_foreign(wrong: u64, prbs: Prbs) -> Bool {
   wrong.count_ones() > 4 * prbs.breaks(wrong).count_ones()
 }
@@ -86,13 +89,12 @@ type Spell {
   most_below_peak: Int = 0,
 }
 
-// Returns whether the word is clear.
-inline fn Spell.add_word(edit self, errors: Int) -> Bool {
+inline fn Spell.add_word(edit self, errors: Int) {
   @agreement.add_word(errors)
   if @agreement.ends_trouble() {
     // The next word is clear too if it's nearly clean, but no more credit than that is kept.
     self = Spell { agreement: Agreement { strict: 2 * strict_bar } }
-    return true
+    return
   }
 
   @words_since_peak += 1
@@ -102,8 +104,6 @@ inline fn Spell.add_word(edit self, errors: Int) -> Bool {
   } else if @below_peak > @most_below_peak {
     (@most_below_peak, @length) = (@below_peak, @words_since_peak)
   }
-
-  false
 }
 
 // The same words, with their errors counted plainly and warily. The first tells a burst from a
@@ -114,13 +114,14 @@ pub fn Trouble.new(prbs: Prbs) -> Trouble { Trouble { count: WaryCount.new(prbs)
 
 // Takes the next word's wrong bits.
 pub inline fn Trouble.add_word(edit self, wrong: u64) -> Standing {
-  _ = @plain.add_word(wrong.count_ones())
-  is_clear = @wary.add_word(@count.next(wrong))
+  @plain.add_word(wrong.count_ones())
+  @wary.add_word(@count.next(wrong))
   is_lost = @plain.length > max_burst_words
     or @plain.words_since_peak > max_unsure_words
     or @wary.length > max_wary_words
 
-  if is_lost { :lost } else if is_clear { :clear } else { :unsure }
+  // Foreign words can look clear by the plain count, so only the wary one is asked.
+  if is_lost { :lost } else if @wary.agreement.ends_trouble() { :clear } else { :unsure }
 }
 
 // Where the pattern is sparse, the first six words of a dead line can be clear. One more leaves
@@ -129,6 +130,9 @@ const max_falsely_clear_words = 7
 
 // How long any trouble may have lasted that isn't known to be over after `size` bits, whose first
 // word is clear. A dead line has no clean word, so it goes back to the last that's clear and clean.
+//
+// Only the verdict on padding needs this. A link may have died where that trouble began, so it's
+// added to the padding's length. Without padding, an ending is judged by its last 64 bits alone.
 pub fn open_bits(received: [u64], sent: [u64], size: Size, prbs: Prbs) -> Size {
   falsely_clear_bits = 64 * max_falsely_clear_words
   var trouble = Trouble.new(prbs), from = -falsely_clear_bits, is_open = false
