@@ -31,22 +31,30 @@ fn Model.add_unaligned(edit self, size: Size) {
 }
 
 fn Model.hunt(edit self, received: [u64], size: Size, is_end: Bool) {
-  after_loss = @history.losses > 0
-  lock = search.find_lock(received[..size / 64], @setup.pattern, is_end, after_loss) else {
+  seed = search.find_seed(received[..size / 64], @setup.pattern, is_end) else {
     @add_unaligned(if is_end { size } else { size - block_bits - 64 * search.look_back_words })
     return
   }
 
-  var start = lock.start, sent = List.filled(received.size, u64(0))
-  lock.phase.moved_by(-lock.start).fill(edit sent)
-  (got, wanted) = (plain.bits_of(received), plain.bits_of(sent))
-  is_prompt = @tally.received == @setup.skip and lock.start < 64
+  var sent = List.filled(seed.end, u64(0))
+  seed.phase.moved_by(-64 * seed.at).fill(edit sent)
+  (got, wanted) = (plain.bits_of(received[..seed.end]), plain.bits_of(sent))
+
+  // It goes back as far as the bits fit, from the last word after a loss, or else the first right
+  // one.
+  (after_loss, first) = (@history.losses > 0, max(seed.at - search.look_back_words, 0))
+  var anchor = if after_loss { seed.end - 1 } else { first }
+  while not after_loss and received[anchor] != sent[anchor] { anchor += 1 }
+  (from, to) = (64 * first, 64 * anchor)
+  var start = to - plain.fitting_length(got[from..to].reversed(), wanted[from..to].reversed())
+
+  is_prompt = @tally.received == @setup.skip and start < 64
   if is_prompt { start = 0 }
   if not after_loss and (not is_prompt or got[..64].all(bit => bit == got[0])) {
     while got[start..start + 64] != wanted[start..start + 64] { start += 1 }
   }
 
-  phase = lock.phase.moved_by(start - lock.start)
+  phase = seed.phase.moved_by(start - 64 * seed.at)
   @add_unaligned(start)
   @history.add_lock(Found { at: @tally.received, phase })
   @phase = phase

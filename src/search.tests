@@ -23,13 +23,14 @@ test "a lock reaches back over early errors and a burst" (pattern: Pattern, posi
   var words = words_from(pattern, position, 40)
   words[0] ^= 0x0000_0100_0010_0001
   for i in 3..8 { words[i] = ~words[i] }
+  expect fitting_start(wrong_bits(words, pattern.origin().moved_by(position)), 1) == 0
   expect find_lock(words, pattern) == Lock { start: 0, phase: pattern.origin().moved_by(position) }
 }
 
 test "a lock starts at the bit where the pattern does" (pattern: Pattern, start: u8) {
   var words = words_from(pattern, 1000, 40)
   for at in 0..Int(start) { words[at / 64] ^= u64(1) << (63 - at % 64) }
-  expect find_lock(words, pattern)
+  expect find_lock(words, pattern, each(:no_pattern, :loss))
     == Lock { start, phase: pattern.origin().moved_by(1000 + Int(start)) }
 }
 

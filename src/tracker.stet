@@ -312,17 +312,12 @@ fn Tracker.hunt(edit self, size: Size, is_end: Bool) {
   claim old @tally.received <= @tally.received <= old @tally.received + size
   claim @capture == old @capture
 
-  (received, after_loss) = (@received[..size / 64], @history.losses > 0)
-  var lock = search.find_lock(received, @setup.pattern, is_end, after_loss) else {
+  lock = search.find_lock(@received[..size / 64], @setup.pattern, @before_hunt(), is_end) else {
     // A later lock may still reach back into the end of this window.
     kept_words = block_words + search.look_back_words
     @leave_unaligned(if is_end { size } else { 64 * (size / 64 - kept_words) })
     @window_bits = min(2 * @window_bits, max_window_bits)
     return
-  }
-
-  if not after_loss {
-    lock = lock.as_first(received, @tally.received == @setup.skip)
   }
 
   Lock { start, phase } = lock
@@ -336,6 +331,11 @@ fn Tracker.hunt(edit self, size: Size, is_end: Bool) {
   if @timer is none and @setup.line_rate is some(rate) {
     @timer = Timer.new(rate, found.at, @setup.max_listed)
   }
+}
+
+fn Tracker.before_hunt(self) -> search.Before {
+  if @history.losses > 0 { return :loss }
+  if @tally.received == @setup.skip { :nothing } else { :no_pattern }
 }
 
 fn Tracker.follow(edit self, phase: Phase, size: Size, wanted: Size) {
