@@ -73,6 +73,19 @@ spec fn Evidence.is_unplugged(self) -> Bool {
   @compared == 0 and @unaligned + @padding_bits - max(@unaligned, @excused) >= 6000
 }
 
+// Whether the pattern is missing from enough bits to fail the link. Skipped bits don't count.
+fn Evidence.shows_no_pattern(self) -> Bool {
+  if @compared > 0 { return false }
+
+  // In less than a block, a little noise is enough to hide the pattern.
+  if @unaligned - @excused >= block_bits { return true }
+
+  // An unplugged cable's zeros are all taken for padding. A skip that's longer than the bits before
+  // the padding goes on into it.
+  skipped_padding = max(@excused - @unaligned, 0)
+  @padding_bits - skipped_padding >= dead_link_bits
+}
+
 fn Evidence.padding_may_hide_a_dead_link(self) -> Bool {
   @padding_bits > 0 and @open_trouble_bits + @padding_bits >= dead_link_bits
 }
@@ -118,13 +131,7 @@ pub fn judge(evidence: Evidence, goal: Goal, limits: Limits = Limits {}) -> Verd
     result.grade == if is_shown { Grade.passed } else { Grade.inconclusive }
   }
 
-  // In less than a block, a little noise is enough to hide the pattern.
-  unexcused = evidence.unaligned - evidence.excused
-  unskipped_padding = evidence.padding_bits + min(unexcused, 0)
-  if evidence.compared == 0 and (unexcused >= block_bits or unskipped_padding >= dead_link_bits) {
-    return :no_pattern
-  }
-
+  if evidence.shows_no_pattern() { return :no_pattern }
   if evidence.losses > 0 { return :lost_alignment }
   if evidence.slips > 0 { return :slipped }
   if goal.is_refuted_by(evidence.errors, evidence.compared) { return :too_many_errors }
@@ -132,7 +139,7 @@ pub fn judge(evidence: Evidence, goal: Goal, limits: Limits = Limits {}) -> Verd
   if limits.severe is some(most) and evidence.severe_seconds > most { return :too_many_severe }
   if limits.errored is some(most) and evidence.errored_seconds > most { return :too_many_errored }
   if not evidence.is_long_enough(goal) { return :too_short }
-  if unexcused > 0 { return :late_start }
+  if evidence.unaligned > evidence.excused { return :late_start }
   if evidence.ending_errors >= troubled_ending_errors { return :ends_in_trouble }
   if evidence.padding_may_hide_a_dead_link() { return :long_padding }
   :meets_target
