@@ -39,7 +39,7 @@ pub fn track(file: io.File, setup: Setup, cuts: Cuts) -> Tracker {
 
   whole_size = file.size()
   size = if setup.is_padded { find_padding(file, whole_size, cuts) } else { whole_size }
-  (follower, _) = cores.fold_stream(
+  (joiner, _) = cores.fold_stream(
     0,
     (edit from) => {
       if from == size { return none }
@@ -47,21 +47,21 @@ pub fn track(file: io.File, setup: Setup, cuts: Cuts) -> Tracker {
       Segment { from: replace(edit from, to), to }
     },
     :in_order,
-    Follower {
+    Joiner {
       tracker: Tracker.new(setup),
       buffer: List.filled(min(cuts.piece_bytes, gap_bytes), 0),
       size,
     },
     (take segment) => scout_segment(file, segment, setup, cuts),
-    (edit follower, take scouted) => follower.follow(file, scouted),
+    (edit joiner, take scouted) => joiner.add_segment(file, scouted),
   )
 
-  prove follower.tracker.tally.received == 8 * size
+  prove joiner.tracker.tally.received == 8 * size
   prove every contents: List<u8> {
-    if io.holds(file.name, contents) { follower.tracker.has_read(contents) }
+    if io.holds(file.name, contents) { joiner.tracker.has_read(contents) }
   }
 
-  var tracked = take follower.tracker
+  var tracked = take joiner.tracker
   tracked.set_padding(whole_size - size)
   prove every contents: List<u8> {
     if io.holds(file.name, contents) { tracked.accounts_for(contents) }
@@ -145,12 +145,13 @@ fn scout_segment(file: io.File, segment: Segment, setup: Setup, cuts: Cuts) -> S
   Scouted { stretches: explorer.finish(), to: segment.to }
 }
 
-type Follower { tracker: Tracker, buffer: List<u8>, size: Size }
+// Joins the scouts' stretches into one account of a file's first `size` bytes.
+type Joiner { tracker: Tracker, buffer: List<u8>, size: Size }
   claim @tracker.tally.received <= 8 * @size
   claim @tracker.tally.received < 8 * @size or @tracker.is_finished()
 
 // Takes the tracker through a segment, by way of its scout's stretches.
-fn Follower.follow(edit self, file: io.File, scouted: Scouted) {
+fn Joiner.add_segment(edit self, file: io.File, scouted: Scouted) {
   require scouted.to <= @size
   claim @size == old @size and if succeeds { @tracker.tally.received >= 8 * scouted.to }
   claim @tracker.setup == old @tracker.setup
@@ -180,7 +181,7 @@ fn Follower.follow(edit self, file: io.File, scouted: Scouted) {
 }
 
 // Feeds the tracker until it's at byte `stop` of the file, or past it.
-fn Follower.read_up_to(edit self, file: io.File, stop: Size) {
+fn Joiner.read_up_to(edit self, file: io.File, stop: Size) {
   claim @size == old @size and if succeeds { @tracker.tally.received >= 8 * stop }
   claim @tracker.setup == old @tracker.setup
   claim every contents: List<u8> {

@@ -46,17 +46,13 @@ pub simd fn Window.bin_errors(self, errors: Size, edit bins: Bins) {
 
 pub type Sieve {
   picked: List<u16>,
-  firsts: List<u64>,   // The wrong bits of each picked word, and later those that begin a chain.
-  seconds: List<u64>,  // The wrong bits of the word after it.
+  heads: List<u64>,  // The wrong bits of each picked word, and later those that begin a chain.
+  tails: List<u64>,  // The wrong bits of the word after it.
 }
 
 pub fn Sieve.new() -> Sieve {
   size = window_groups * group_words + lanes
-  Sieve {
-    picked: List.filled(size, 0),
-    firsts: List.filled(size, 0),
-    seconds: List.filled(size, 0),
-  }
+  Sieve { picked: List.filled(size, 0), heads: List.filled(size, 0), tails: List.filled(size, 0) }
 }
 
 // Notes the window's `errors`, each as part of a burst or as scattered.
@@ -84,23 +80,17 @@ pub simd fn Sieve.sift(edit self, window: Window, errors: Size, edit bursts: Bur
     return
   }
 
-  gather(window, @picked[..size], edit @firsts[..size], edit @seconds[..size])
+  gather(window, @picked[..size], edit @heads[..size], edit @tails[..size])
   padded = size.round_up(lanes)
-  @firsts[size..padded].fill(0)
-  keep_chains(
-    edit @firsts[..padded],
-    @seconds[..padded],
-    window.order,
-    bursts.rule.gap,
-    chain_length,
-  )
+  @heads[size..padded].fill(0)
+  keep_chains(edit @heads[..padded], @tails[..padded], window.order, bursts.rule.gap, chain_length)
 
   var at: Size = 0, noted = 0
-  if bursts.reaches(window.start) { noted += follow(window, edit at, edit bursts) }
+  if bursts.reaches(window.start) { noted += note_cluster(window, edit at, edit bursts) }
   for from in 0..size by lanes {
     invariant bursts.errors() == (old bursts).errors() + noted
 
-    row = @firsts[from..from + lanes]
+    row = @heads[from..from + lanes]
     var flags = u64(masks.bitmask_x32(k => row[k] != 0))
     while flags != 0 {
       invariant bursts.errors() == (old bursts).errors() + noted
@@ -114,7 +104,7 @@ pub simd fn Sieve.sift(edit self, window: Window, errors: Size, edit bursts: Bur
         chains = row[lane] & ~first_bits((at - word_start).clamp(0, 64))
         if chains == 0 { break }
         at = word_start + chains.leading_zeros()
-        noted += follow(window, edit at, edit bursts)
+        noted += note_cluster(window, edit at, edit bursts)
       }
     }
   }
@@ -123,7 +113,7 @@ pub simd fn Sieve.sift(edit self, window: Window, errors: Size, edit bursts: Bur
 }
 
 // Notes the cluster at bit `at` and moves past it. Returns how many errors that took in.
-inline fn follow(window: Window, edit at: Size, edit bursts: Bursts) -> Int {
+inline fn note_cluster(window: Window, edit at: Size, edit bursts: Bursts) -> Int {
   claim bursts.errors() == (old bursts).errors() + result
 
   var errors = 0
@@ -191,32 +181,32 @@ inline fn pick(counts: [Count], least: u8, edit picked: [u16]) -> Size {
   size
 }
 
-fn gather(window: Window, picked: [u16], edit firsts: [u64], edit seconds: [u64]) {
-  require firsts.size == picked.size, seconds.size == picked.size
+fn gather(window: Window, picked: [u16], edit heads: [u64], edit tails: [u64]) {
+  require heads.size == picked.size, tails.size == picked.size
   require window.size < window.sent.size, 8 * window.size + 8 <= window.bytes.size
 
   for i, word in picked {
     if word >= window.size { panic("only the window's words are picked") }
-    (firsts[i], seconds[i]) = (window.wrong(word), window.wrong(Int(word) + 1))
+    (heads[i], tails[i]) = (window.wrong(word), window.wrong(Int(word) + 1))
   }
 }
 
-// Leaves in `firsts` the errors that begin a chain of this length.
-inline fn keep_chains(edit firsts: [u64], seconds: [u64], order: BitOrder, gap: Int, length: Int) {
-  require firsts.size == seconds.size, firsts.size % lanes == 0
+// Leaves in `heads` the errors that begin a chain of this length.
+inline fn keep_chains(edit heads: [u64], tails: [u64], order: BitOrder, gap: Int, length: Int) {
+  require heads.size == tails.size, heads.size % lanes == 0
 
-  for from in 0..firsts.size by lanes {
-    var first = [u64(0); lanes], second = [u64(0); lanes]
+  for from in 0..heads.size by lanes {
+    var head = [u64(0); lanes], tail = [u64(0); lanes]
     if order is :msb_first {
-      for k in 0..lanes { first[k] = bits.reorder(firsts[from + k], :msb_first) }
-      for k in 0..lanes { second[k] = bits.reorder(seconds[from + k], :msb_first) }
+      for k in 0..lanes { head[k] = bits.reorder(heads[from + k], :msb_first) }
+      for k in 0..lanes { tail[k] = bits.reorder(tails[from + k], :msb_first) }
     } else {
-      for k in 0..lanes { first[k] = bits.reorder(firsts[from + k], :lsb_first) }
-      for k in 0..lanes { second[k] = bits.reorder(seconds[from + k], :lsb_first) }
+      for k in 0..lanes { head[k] = bits.reorder(heads[from + k], :lsb_first) }
+      for k in 0..lanes { tail[k] = bits.reorder(tails[from + k], :lsb_first) }
     }
 
     // Each round keeps the errors that have a kept one within the gap after them.
-    var high = copy first, low = copy second
+    var high = copy head, low = copy tail
     for _ in 1..length {
       var reach = 1
       while reach < gap {
@@ -226,10 +216,10 @@ inline fn keep_chains(edit firsts: [u64], seconds: [u64], order: BitOrder, gap: 
         reach += step
       }
 
-      for k in 0..lanes { high[k] = first[k] & ((high[k] <<% 1) | (low[k] >> 63)) }
-      for k in 0..lanes { low[k] = second[k] & (low[k] <<% 1) }
+      for k in 0..lanes { high[k] = head[k] & ((high[k] <<% 1) | (low[k] >> 63)) }
+      for k in 0..lanes { low[k] = tail[k] & (low[k] <<% 1) }
     }
 
-    for k in 0..lanes { firsts[from + k] = high[k] }
+    for k in 0..lanes { heads[from + k] = high[k] }
   }
 }
