@@ -1,4 +1,5 @@
 import random
+import ./samples { flip }
 
 test "each wrong bit goes in its own second's bin, however the bits are cut" (seed: u32) {
   var rng = random.new(seed), wrong_at = List<Int>()
@@ -11,7 +12,7 @@ test "each wrong bit goes in its own second's bin, however the bits are cut" (se
     var words = List.filled(size.ceil_div(64), u64(0)), errors = 0
     for at in 0..64 * words.size {
       if not rng.chance(chance) { continue }
-      words[at / 64] |= u64(1) << (63 - at % 64)
+      flip(edit words, at)
       if at < size {
         wrong_at.push(start + at)
         errors += 1

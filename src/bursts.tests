@@ -1,9 +1,10 @@
 import random
 import ./plain
+import ./samples { flip }
 
 fn words_with(positions: [Int]) -> List<u64> {
   var words = List.filled(64, u64(0))
-  for at in positions { words[at / 64] |= u64(1) << (63 - at % 64) }
+  for at in positions { flip(edit words, at) }
   words
 }
 

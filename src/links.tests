@@ -5,6 +5,7 @@ import ./bursts
 import ./compare
 import ./line_rate { LineRate }
 import ./prbs { Pattern, Phase }
+import ./samples { bytes_from, flip, words_from }
 import ./tracker { Setup }
 
 // Usually the default rule for bursts, and otherwise one from either side of a word's length.
@@ -42,25 +43,17 @@ fn Recording.add(edit self, words: [u64], size: Size) {
   @size += size
 }
 
-fn Recording.add_pattern(edit self, phase: Phase, size: Size) {
-  var words = List.filled(size / 64 + 1, u64(0))
-  phase.fill(edit words)
-  @add(words, size)
-}
-
 // Flips about one in `one_in` of the bits from `from` to `to`.
 fn Recording.scatter(edit self, from: Size, to: Size, one_in: Int, edit rng: random.Rng) {
   for _ in 0..(to - from + rng.below(one_in)) / one_in {
     at = from + rng.below(to - from)
-    @words[at / 64] ^= u64(1) << (63 - at % 64)
+    flip(edit @words, at)
   }
 }
 
 // The pattern from any position, with no error.
 pub fn clean_capture(setup: Setup, size: Size, edit rng: random.Rng) -> List<u8> {
-  var recording = Recording {}
-  recording.add_pattern(setup.pattern.origin().moved_by(rng.below(1 << 31)), 8 * size)
-  copy bits.to_bytes(recording.words, setup.order)[..size]
+  bytes_from(setup.pattern.origin().moved_by(rng.below(1 << 31)), size, setup.order)
 }
 
 // A capture of at least `min_bytes`. Some of its noise is right at the limit of a calm block.
@@ -68,7 +61,7 @@ pub fn drawn_capture(setup: Setup, min_bytes: Size, edit rng: random.Rng) -> Lis
   var recording = Recording {}, phase = setup.pattern.origin().moved_by(rng.below(1 << 31))
   while recording.size < 8 * min_bytes {
     (from, run) = (recording.size, rng.between(1, [3000, 60_000, 400_000][rng.below(3)]))
-    recording.add_pattern(phase, run)
+    recording.add(words_from(phase, run.ceil_div(64)), run)
     phase = phase.moved_by(run)
     one_in = [1_000_000_000, 100_000, 10_000, 1000, 100, 100, 60, 40][rng.below(8)]
     recording.scatter(from, from + run, one_in, edit rng)

@@ -5,6 +5,7 @@ import server/scenarios { CommandResult, run_command, write_file }
 import ./links
 import ./model
 import ./plain
+import ./samples { bytes_from }
 
 fn with_tool(scene: fn()) { scenarios.run(main, autostart: false, scene) }
 
@@ -311,9 +312,7 @@ fn generated(
   order: BitOrder = :msb_first,
   prbs: Prbs = :prbs31,
 ) -> List<u8> {
-  var words = List.filled(size / 8 + 1, u64(0))
-  Pattern { prbs }.origin().moved_by(start).fill(edit words)
-  copy bits.to_bytes(words, order)[..size]
+  bytes_from(Pattern { prbs }.origin().moved_by(start), size, order)
 }
 
 // In each dead line, some 64 bits are close to what PRBS31 has there.

@@ -7,6 +7,7 @@ import ./diagnosis { Finding, view_bits }
 import ./history { Found, History }
 import ./plain { Timed }
 import ./prbs { Phase }
+import ./samples { words_from }
 import ./search
 import ./tally { Tally }
 import ./tracker { Setup, Tracker }
@@ -36,12 +37,10 @@ fn Model.hunt(edit self, received: [u64], size: Size, is_end: Bool) {
     return
   }
 
-  var sent = List.filled(seed.end, u64(0))
-  seed.phase.moved_by(-64 * seed.at).fill(edit sent)
+  sent = words_from(seed.phase.moved_by(-64 * seed.at), seed.end)
   (got, wanted) = (plain.bits_of(received[..seed.end]), plain.bits_of(sent))
 
-  // It goes back as far as the bits fit, from the last word after a loss, or else the first right
-  // one.
+  // It goes back as far as the bits fit, from the first right word, or after a loss the last word.
   (after_loss, first) = (@history.losses > 0, max(seed.at - search.look_back_words, 0))
   var anchor = if after_loss { seed.end - 1 } else { first }
   while not after_loss and received[anchor] != sent[anchor] { anchor += 1 }
@@ -61,8 +60,7 @@ fn Model.hunt(edit self, received: [u64], size: Size, is_end: Bool) {
 }
 
 fn Model.follow(edit self, received: [u64], size: Size, phase: Phase) {
-  var sent = List.filled(received.size, u64(0))
-  phase.fill(edit sent)
+  sent = words_from(phase, received.size)
 
   // These are the words of the next two blocks, and of the seam between them.
   is_calm = size >= 2 * block_bits and [(0, 16), (16, 32), (11, 21)].all(((from, to)) => {

@@ -1,11 +1,6 @@
 import random
 import ./plain
-
-fn words_from(phase: Phase, count: Size) -> List<u64> {
-  var words = List.filled(count, u64(0))
-  phase.fill(edit words)
-  words
-}
+import ./samples { words_from }
 
 test "the sequences begin as the published ones do" {
   expect words_from(Pattern { prbs: :prbs7 }.origin(), 1) == [0xfe04_1851_e459_d4fa]

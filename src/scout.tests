@@ -1,17 +1,11 @@
 import ./bursts
 import ./model
 import ./prbs { Pattern }
+import ./samples { bytes_from }
 import ./tracker { Tracker }
 
 const prbs31 = Setup { pattern: Pattern { prbs: :prbs31 } }
-
-// 40,000 bytes of the pattern from `position`, with errors at these bits.
-fn capture(position: Int, wrong_at: [Int]) -> List<u8> {
-  var words = List.filled(5000, u64(0))
-  prbs31.pattern.origin().moved_by(position).fill(edit words)
-  for at in wrong_at { words[at / 64] ^= u64(1) << (63 - at % 64) }
-  bits.to_bytes(words, :msb_first)
-}
+const origin = prbs31.pattern.origin()
 
 fn stretches_of(bytes: [u8], setup: Setup) -> List<Stretch> {
   var scout = Scout.new(setup, 0)
@@ -37,18 +31,20 @@ fn count_taken(stretches: [Stretch], bytes: [u8], setup: Setup) -> Int {
 
 test "the tracker takes the stretches on both sides of a burst, and they leave it little to read" {
   start = 150_000 + 333 * each(0..13)
-  bytes = capture(12_345, List.filled_by(each(40, 1000), i => start + 2 * i) + [20_000, 300_000])
+  wrong_at = List.filled_by(each(40, 1000), i => start + 2 * i) + [20_000, 300_000]
+  bytes = bytes_from(origin.moved_by(12_345), 40_000, wrong_at: wrong_at)
   stretches = stretches_of(bytes, prbs31)
   expect count_taken(stretches, bytes, prbs31) == 2
   expect stretches.sum(stretch => stretch.swept.size) >= bytes.size - 4500
 }
 
 test "a stretch at another alignment is turned down" {
-  expect count_taken(stretches_of(capture(1, []), prbs31), capture(0, []), prbs31) == 0
+  stretches = stretches_of(bytes_from(origin.moved_by(1), 40_000), prbs31)
+  expect count_taken(stretches, bytes_from(origin, 40_000), prbs31) == 0
 }
 
 test "so is one that a burst runs into, or that's skipped in part" {
-  bytes = capture(0, [8190, 8191, 8256, 8257])
+  bytes = bytes_from(origin, 40_000, wrong_at: [8190, 8191, 8256, 8257])
   for (setup, taken) in [
     (Setup { ..prbs31, burst_rule: bursts.Rule { gap: 64 } }, 1),
     (Setup { ..prbs31, burst_rule: bursts.Rule { gap: 65 } }, 0),

@@ -3,14 +3,7 @@ import ./bursts
 import ./links
 import ./plain
 import ./prbs { Prbs }
-
-// The pattern from its origin, with errors at these positions.
-fn capture(pattern: Pattern, order: BitOrder, size: Size, wrong_at: [Int]) -> List<u8> {
-  var words = List.filled(size / 8 + 1, u64(0))
-  pattern.origin().fill(edit words)
-  for at in wrong_at { words[at / 64] ^= u64(1) << (63 - at % 64) }
-  copy bits.to_bytes(words, order)[..size]
-}
+import ./samples { bytes_from }
 
 fn sweep_from_origin(bytes: [u8], pattern: Pattern, order: BitOrder, edit found: Bursts) -> Swept {
   var sweeper = Sweeper.new(pattern, order), bins = Bins.new(none)
@@ -33,7 +26,7 @@ test "a sweep counts as a bit-by-bit comparison does, and finds every burst" (
     at += rng.between(1, [2, setup.burst_rule.gap + 1, spacing + 1][rng.below(3)])
   }
 
-  bytes = capture(pattern, setup.order, size, wrong_at)
+  bytes = bytes_from(pattern.origin(), size, setup.order, wrong_at)
   var found = Bursts.new(setup.burst_rule, 100_000)
   swept = sweep_from_origin(bytes, pattern, setup.order, edit found)
   found.close()
@@ -60,7 +53,8 @@ test "a sweep stops a group short of any 1,024 bits with 32 errors" (order: BitO
   wrong_at = earlier + List.filled_by(errors, i => last - 33 * i)
 
   var found = Bursts.new(bursts.Rule {}, 0)
-  swept = sweep_from_origin(capture(pattern, order, size, wrong_at), pattern, order, edit found)
+  bytes = bytes_from(pattern.origin(), size, order, wrong_at)
+  swept = sweep_from_origin(bytes, pattern, order, edit found)
   end = if errors == 32 { last / 8 } else { size }
   expect swept.size == max(end / group_bytes - 1, 0) * group_bytes
 }

@@ -6,6 +6,7 @@ import ./links
 import ./model
 import ./plain
 import ./prbs { Prbs }
+import ./samples { bits_from, bytes_from, words_from }
 
 const prbs31 = Pattern { prbs: :prbs31 }
 
@@ -240,12 +241,6 @@ test "a jump that's too far for a slip is a loss of alignment" {
   expect tracker.tally.unaligned == 0
 }
 
-fn bits_from(phase: Phase, size: Size) -> List<Bool> {
-  var words = List.filled(size / 64 + 1, u64(0))
-  phase.fill(edit words)
-  copy plain.bits_of(words)[..size]
-}
-
 // Where a pattern has the fewest ones, and so looks most like a dead line.
 table sparsest_position(prbs: Prbs) -> Int {
   :prbs23 => 6_723_400
@@ -373,10 +368,7 @@ test "a dropout is one loss and adds no errors, whatever it resembles" (
 
 // Two phases differ by a third one, so they're alike wherever that one is sparse.
 fn phase_unlike(phase: Phase, difference: Phase) -> Phase? {
-  var word = [u64(0)], flips = [u64(0)]
-  phase.fill(edit word)
-  difference.fill(edit flips)
-  phase.pattern.phase_of(word[0] ^ flips[0])
+  phase.pattern.phase_of(words_from(phase, 1)[0] ^ words_from(difference, 1)[0])
 }
 
 fn is_within_a_slip(phase: Phase, other: Phase) -> Bool {
@@ -763,7 +755,7 @@ test "so does a long one with calm stretches" (pattern: Pattern, seed: u32) {
 test "blocks keep their places through sweeps and stops" (seed: u32) {
   var rng = random.new(seed)
   setup = Setup { pattern: prbs31, skip: rng.below(3000) }
-  bytes = plain.pack(bits_from(prbs31.origin(), 200_000), setup.order)
+  bytes = bytes_from(prbs31.origin(), 25_000)
   var tracker = Tracker.new(setup), done = 0
   for _ in 0..4 {
     stop = rng.between(400, 5000)

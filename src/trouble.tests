@@ -1,4 +1,5 @@
 import ./prbs { Pattern }
+import ./samples { flip, words_from }
 
 // A word with 16 errors neither fits nor misfits, so it never settles the trouble before it.
 test "trouble that isn't known to be over is a loss after 5,504 bits" {
@@ -10,9 +11,7 @@ test "trouble that isn't known to be over is a loss after 5,504 bits" {
 
 // The errors of a dead line in PRBS31's sparsest stretch. There are only three.
 fn sparse_errors() -> u64 {
-  var word = [u64(0)]
-  Pattern { prbs: :prbs31 }.origin().moved_by(262_137).fill(edit word)
-  word[0]
+  words_from(Pattern { prbs: :prbs31 }.origin().moved_by(262_137), 1)[0]
 }
 
 test "after one foreign word, 5,120 bits of them are a loss, however few errors they have" {
@@ -26,7 +25,7 @@ test "after one foreign word, 5,120 bits of them are a loss, however few errors 
 // The bits from `from` to `to` are wrong.
 fn open_bits_after(from: Size, to: Size, size: Size) -> Size {
   var received = [u64(0); 16]
-  for at in from..to { received[at / 64] |= u64(1) << (63 - at % 64) }
+  for at in from..to { flip(edit received, at) }
   open_bits(received, [u64(0); 16], size, :prbs31)
 }
 
