@@ -2,11 +2,11 @@ import random
 import ./compare { Errors }
 import ./diagnosis { Slip }
 import ./history { Event }
-import ./links
+import ./links { Damage, damaged, drawn_phase, noise, sparsest_position, with_slip }
 import ./model
 import ./plain
 import ./prbs { Prbs }
-import ./samples { bits_from, bytes_from, words_from }
+import ./samples { bits_from, bytes_from }
 
 const prbs31 = Pattern { prbs: :prbs31 }
 
@@ -25,10 +25,6 @@ fn track_bytes(bytes: [u8], setup: Setup, piece: Size) -> Tracker {
   done += tracker.feed(bytes[done..], true)
   expect done == bytes.size and tracker.tally.received == 8 * bytes.size
   tracker
-}
-
-fn noise(edit rng: random.Rng, size: Size) -> List<Bool> {
-  List.filled_by(size, _ => rng.chance(0.5))
 }
 
 fn Tracker.start(self) -> (Int, Int)? {
@@ -105,11 +101,6 @@ test "a capture without the pattern is all unaligned" (size: u16) {
   expect (tracker.tally.correct, tracker.tally.wrong) == (0, Errors {})
 }
 
-// What a link does to the pattern, from position `at` of the capture.
-fn with_slip(sent: [Bool], at: Size, slip: Slip, edit rng: random.Rng) -> List<Bool> {
-  sent[..at] + noise(edit rng, slip.added_bits()) + sent[at + slip.dropped_bits()..]
-}
-
 // These start in PRBS31's sparsest stretch, where nearby alignments are hardest to tell apart.
 test "a slip causes no errors, wherever it falls" (pattern: Pattern, slip: Slip, seed: u32) {
   var rng = random.new(seed)
@@ -173,25 +164,6 @@ test "nor is one with a word whose noise obeys the sequence's rule" {
   expect_slips_followed(prbs31, 0.1, 800, 2_457_754_293)
 }
 
-type Damage = garbled | inverted | stuck_low | stuck_high
-
-fn damaged(
-  sent: [Bool],
-  from: Size,
-  size: Size,
-  damage: Damage,
-  edit rng: random.Rng,
-) -> List<Bool> {
-  middle = sent[from..from + size].map(bit => match damage {
-    :garbled => rng.chance(0.5)
-    :inverted => not bit
-    :stuck_low => false
-    :stuck_high => true
-  })
-
-  sent[..from] + middle + sent[from + size..]
-}
-
 test "a burst is counted as errors, and isn't a slip" (
   pattern: Pattern,
   damage: Damage,
@@ -239,22 +211,6 @@ test "a jump that's too far for a slip is a loss of alignment" {
     and found.at == at
     and found.phase.position() == 100_017 + at
   expect tracker.tally.unaligned == 0
-}
-
-// Where a pattern has the fewest ones, and so looks most like a dead line.
-table sparsest_position(prbs: Prbs) -> Int {
-  :prbs23 => 6_723_400
-  :prbs31 => 262_200
-  else    => 0
-}
-
-// Usually a place up to `reach` bits before the sparsest stretch, and otherwise any place at all.
-fn drawn_phase(pattern: Pattern, reach: Size, edit rng: random.Rng) -> Phase {
-  if rng.chance(0.25) {
-    return pattern.origin().moved_by(rng.below(pattern.prbs.period()))
-  }
-
-  pattern.origin().moved_by(sparsest_position(pattern.prbs) - rng.below(reach))
 }
 
 // The start may be early, but only by bits that happen to be right.
@@ -366,27 +322,6 @@ test "a dropout is one loss and adds no errors, whatever it resembles" (
   expect_one_loss(tracker, received, phase, from, to, phase)
 }
 
-// Two phases differ by a third one, so they're alike wherever that one is sparse.
-fn phase_unlike(phase: Phase, difference: Phase) -> Phase? {
-  phase.pattern.phase_of(words_from(phase, 1)[0] ^ words_from(difference, 1)[0])
-}
-
-fn is_within_a_slip(phase: Phase, other: Phase) -> Bool {
-  for slip in -16..=16 {
-    if phase.moved_by(slip) == other { return true }
-  }
-
-  false
-}
-
-// A place near which the pattern differs least from the pattern `shift` bits further on.
-fn phase_most_like(pattern: Pattern, shift: Int, edit rng: random.Rng) -> Phase {
-  origin = Pattern { prbs: pattern.prbs }.origin()
-  difference = phase_unlike(origin, origin.moved_by(shift)) else panic("two phases differ")
-  position = sparsest_position(pattern.prbs) + rng.between(-150, 50) - difference.position()
-  pattern.origin().moved_by(position)
-}
-
 fn Slip.shift(self) -> Int { @dropped_bits() - @added_bits() }
 
 fn Slip.undone(self) -> Slip {
@@ -418,7 +353,7 @@ test "slips that are 256 bits from each other and the ends, or 320 in PRBS31, ar
   gaps[0] += (-gaps.sum() - slips.sum(slip => slip.added_bits())).floor_mod(8)
   hardest = rng.below(slips.size)
   before = gaps[..hardest + 1].sum() + slips[..hardest].sum(slip => slip.dropped_bits())
-  var phase = phase_most_like(pattern, slips[hardest].shift(), edit rng).moved_by(-before)
+  var phase = links.phase_most_like(pattern, slips[hardest].shift(), edit rng).moved_by(-before)
   var received = bits_from(phase, gaps[0])
   for i, slip in slips {
     phase = phase.moved_by(gaps[i] + slip.dropped_bits())
@@ -438,7 +373,7 @@ test "so is one that's undone that soon, wherever the blocks begin" (slip: Slip,
   var rng = random.new(seed)
   (prbs, gap) = each((Prbs.prbs23, 256), (Prbs.prbs31, 320))
   at = block_bits * [1, 7, 8, 40][rng.below(4)] - rng.below(gap + 40)
-  phase = phase_most_like(Pattern { prbs }, slip.shift(), edit rng).moved_by(-at)
+  phase = links.phase_most_like(Pattern { prbs }, slip.shift(), edit rng).moved_by(-at)
   slipped = with_slip(bits_from(phase, at + 20_000), at, slip, edit rng)
   var received = with_slip(slipped, at + slip.added_bits() + gap, slip.undone(), edit rng)
   received.truncate(received.size.round_down(8))
@@ -460,22 +395,12 @@ test "a jump is one loss and adds no errors, however alike the two phases are" (
   to = from + [0, 32, 64][rng.below(3)]  // Words may be added at the jump.
   before = drawn_phase(pattern, 8000, edit rng)
   difference = drawn_phase(Pattern { prbs: pattern.prbs }, from + 5000, edit rng)
-  after = phase_unlike(before, difference) else return
-  if is_within_a_slip(before, after) { return }
+  after = links.phase_unlike(before, difference) else return
+  if links.is_within_a_slip(before, after) { return }
 
   received = bits_from(before, from) + noise(edit rng, to - from) + bits_from(after, 10_000)[to..]
   tracker = track(received, Setup { pattern, order }, rng.between(1, 3000))
   expect_one_loss(tracker, received, before, from, to, after)
-}
-
-// `size` bits from some other place in the pattern, to stand for those at `phase`. Usually part of
-// them is as close as can be to the pattern at a nearby alignment.
-fn bits_from_elsewhere(phase: Phase, size: Size, edit rng: random.Rng) -> List<Bool> {
-  loop {
-    difference = drawn_phase(Pattern { prbs: phase.pattern.prbs }, size, edit rng)
-    other = phase_unlike(phase.moved_by(rng.between(-16, 16)), difference) else continue
-    if not is_within_a_slip(phase, other) { return bits_from(other, size) }
-  }
 }
 
 test "a burst from elsewhere in the pattern isn't a slip, whatever alignment it resembles" (
@@ -489,7 +414,7 @@ test "a burst from elsewhere in the pattern isn't a slip, whatever alignment it 
     gap = rng.between(256, [256, 3000][rng.below(2)])
     received.append(bits_from(phase.moved_by(received.size), gap))
     size = rng.between(1, [600, 3500][rng.below(2)])
-    received.append(bits_from_elsewhere(phase.moved_by(received.size), size, edit rng))
+    received.append(links.bits_from_elsewhere(phase.moved_by(received.size), size, edit rng))
   }
 
   // The last burst may end the capture.
@@ -508,7 +433,7 @@ test "nor is a jump, however long the noise before it has left in doubt" (seed: 
   from = 64 * rng.between(16, 140)
   sent = bits_from(phase, from)
   noisy = List.filled_by(from, at => sent[at] != (at >= 1024 and at % 4 == 3 and at % 64 < 60))
-  received = noisy + bits_from_elsewhere(phase.moved_by(from), 6400, edit rng)
+  received = noisy + links.bits_from_elsewhere(phase.moved_by(from), 6400, edit rng)
   history = track(received, Setup { pattern: prbs31 }).history
   expect (history.slips, history.losses) == (0, 1)
 }
@@ -553,30 +478,6 @@ test "6,000 bad bits are a loss, however long the noise before them has left in 
   expect track(received, Setup { pattern: prbs31 }).history.losses == 1
 }
 
-// Bits to stand for those at `phase`, which mix a stuck line, random bits and jumps, each at least
-// `shortest` long. Most of the jumps are to places that are as like the right one as can be.
-fn mixed_trouble(phase: Phase, size: Size, shortest: Size, edit rng: random.Rng) -> List<Bool> {
-  prbs = phase.pattern.prbs
-  (spread, jumps) = ([0, 200, 1000, 4000][rng.below(4)], [0.5, 0.9, 1.0][rng.below(3)])
-  var received = List<Bool>()
-  while received.size < size {
-    length = shortest + rng.between(0, spread)
-    if rng.chance(jumps) {
-      here = phase.moved_by(received.size)
-      before = [0, length / 2, length][rng.below(3)] + rng.between(-100, 100)
-      difference = Pattern { prbs }.origin().moved_by(sparsest_position(prbs) - before)
-      there = phase_unlike(here, difference) else continue
-      if not is_within_a_slip(here, there) { received.append(bits_from(there, length)) }
-    } else if rng.chance(0.3) {
-      received.append(noise(edit rng, length))
-    } else {
-      received.grow_by(length, rng.chance(0.5))
-    }
-  }
-
-  copy received[..size]
-}
-
 test "any 6,000 bits that mix a stuck line, random bits and jumps are a loss" (
   is_inverted: Bool,
   seed: u32,
@@ -588,7 +489,7 @@ test "any 6,000 bits that mix a stuck line, random bits and jumps are a loss" (
 
   // Noise on top can make the shortest such jumps look just like more noise.
   (rate, shortest) = each((0.0, 128), (0.01, 400))
-  mixed = mixed_trouble(phase.moved_by(from), 6000, shortest, edit rng)
+  mixed = links.mixed_trouble(phase.moved_by(from), 6000, shortest, edit rng)
   noisy = mixed.map(bit => bit != rng.chance(rate))
 
   // The pattern may come back, or the capture may end.
@@ -605,7 +506,7 @@ test "such bits are open trouble if the capture ends first, so padding can't hid
   pattern = Pattern { prbs: each(Prbs.all), is_inverted }
   (from, size) = (8 * rng.between(24, 2500), 8 * rng.between(16, 749))
   phase = drawn_phase(pattern, size, edit rng).moved_by(-from)
-  received = bits_from(phase, from) + mixed_trouble(phase.moved_by(from), size, 128, edit rng)
+  received = bits_from(phase, from) + links.mixed_trouble(phase.moved_by(from), size, 128, edit rng)
   tracker = track(received, Setup { pattern }, rng.between(1, 3000))
   expect tracker.history.losses > 0 or tracker.open_trouble_bits >= size
 }
@@ -641,33 +542,6 @@ test "trouble in a capture's last 4,096 bits is a burst" (
   received = damaged(sent, sent.size - 4096, 4096, damage, edit rng)
   tracker = track(received, Setup { pattern }, rng.between(1, 3000))
   expect tracker.history.listed == [] and tracker.tally.wrong == plain.errors(received, sent)
-}
-
-// A link on which anything happens, at any distance from the last thing.
-fn troubled_capture(pattern: Pattern, edit rng: random.Rng) -> List<Bool> {
-  sent = plain.pattern_bits(pattern, 300, 70_000)
-  var received = List<Bool>(), at = 0
-  for _ in 0..rng.between(1, 10) {
-    size = rng.between(1, [20, 400, 6000][rng.below(3)])
-    match rng.below(8) {
-      0 => received.append(noise(edit rng, rng.between(1, 20)))
-      1 => at += rng.between(1, 20)
-      2 => {
-        received.append(damaged(sent[at..at + size], 0, size, Damage.all[rng.below(4)], edit rng))
-        at += size
-      }
-      else => {}
-    }
-
-    run = rng.between(1, [100, 3000, 6000][rng.below(3)])
-    if at + run + 6020 > sent.size { break }
-    rate = [0.0, 0.0, 0.001, 0.03, 0.2][rng.below(5)]
-    received.append(sent[at..at + run].map(bit => bit != rng.chance(rate)))
-    at += run
-  }
-
-  received.truncate(received.size / 8 * 8)
-  received
 }
 
 // For each bit of a capture, what the reported events say was sent, or none if it was unaligned.
@@ -706,7 +580,7 @@ test "whatever happens, the counts are a bit-by-bit comparison at the reported a
   seed: u32,
 ) {
   var rng = random.new(seed)
-  received = troubled_capture(pattern, edit rng)
+  received = links.troubled_capture(pattern, edit rng)
   tracker = track(received, Setup { pattern, order, max_listed: 100_000 }, rng.between(1, 3000))
   sent = replay(tracker.history, pattern, received.size)
 
@@ -729,7 +603,7 @@ test "whatever happens, the counts are a bit-by-bit comparison at the reported a
 
 test "the results don't depend on how the input is cut up" (pattern: Pattern, seed: u32) {
   var rng = random.new(seed)
-  received = troubled_capture(pattern, edit rng)
+  received = links.troubled_capture(pattern, edit rng)
   setup = Setup { pattern, max_listed: 100_000 }
   (whole, pieces) = (track(received, setup), track(received, setup, rng.between(1, 100)))
   expect (whole.tally, whole.bursts) == (pieces.tally, pieces.bursts)
@@ -739,7 +613,7 @@ test "the results don't depend on how the input is cut up" (pattern: Pattern, se
 test "a troubled capture gets the plain model's account" (pattern: Pattern, seed: u32) {
   var rng = random.new(seed)
   setup = Setup { pattern, max_listed: 100_000 }
-  bytes = plain.pack(troubled_capture(pattern, edit rng), setup.order)
+  bytes = plain.pack(links.troubled_capture(pattern, edit rng), setup.order)
   model.expect_account(track_bytes(bytes, setup, rng.between(1, 10_000)), bytes)
 }
 
