@@ -27,7 +27,7 @@ test "calm blocks end at the first that reaches the limit" {
   expect [3, 4, 5].map(limit => count_calm_blocks(received, sent, limit)) == [0, 2, 4]
 }
 
-test "they also end at a seam that reaches it" {
+test "calm blocks end at a seam that reaches the limit" {
   (before, after, calm) = each((27, 36, 2), (26, 36, 4), (27, 37, 4))
   var received = List.filled(70, u64(0))
   (received[before], received[after]) = (0b11, 0b11)

@@ -441,7 +441,8 @@ test "a link that's dead when the capture ends doesn't pass" with scenarios {
 
 fn from_hex(digits: Str) -> List<u8> { codec.from_hex(digits) else panic("it's hex") }
 
-test "it takes 16 wrong bits of the last 64, and every other verdict comes first" with scenarios {
+test "a troubled ending takes 16 of the last 64 bits, and other verdicts come first"
+    with scenarios {
   start = generated(710_470_922, 24)
   sixteen = start + from_hex("5c665e6c2e245337")
   fifteen = start + from_hex("646f3a7e7c241113")
@@ -596,7 +597,7 @@ fn zeroed(size: Size, places: [(Size, Size)]) -> List<u8> {
   bytes
 }
 
-test "fifteen minutes with a few errors, a dropout and a burst" with scenarios {
+test "the seconds of fifteen minutes with a few errors, a dropout and a burst" with scenarios {
   with_tool(() => {
     write_file("capture", zeroed(7_200_000, [(404_000, 1), (804_000, 96_000), (3_204_000, 100)]))
     text = run_command("check capture -p prbs11 -t 1e-5 --line-rate 64000").stdout
@@ -716,7 +717,7 @@ test "nine severe seconds at the end can pass, and ten make the link unavailable
   })
 }
 
-test "the edge of severe, in a whole second and in one that's partly skipped" with scenarios {
+test "a second is severe at 1 in 1,000, whether it's whole or partly skipped" with scenarios {
   input = zeroed(10_000, [(2100, 1)])
   too_many = "FAIL: too many severely errored seconds"
   with_tool(() => {
@@ -856,7 +857,7 @@ test "a perfect capture passes, though it's filled out to a whole block" with sc
   })
 }
 
-test "zeros are only padding with the option, which always adds its row" with scenarios {
+test "zeros are only padding with --padded, which always adds its row" with scenarios {
   start = generated(710_470_922, 24)
   with_tool(() => {
     padded = run_padded("-t 0.1", start + zeros(8))
@@ -936,7 +937,7 @@ test "a link that's dead for its last 6,000 bits doesn't pass, if just some are 
 }
 
 // PRBS31 is at its sparsest near these positions.
-test "nor does one with a stray bit, wherever in the pattern it dies" (seed: u32) with scenarios {
+test "padding hides no dead line with a stray bit, wherever it dies" (seed: u32) with scenarios {
   var rng = random.new(seed)
   dies_at = [rng.between(100_000, 1 << 31), 262_144, 1 << 31][rng.below(3)] - rng.below(1000)
   var input = generated(dies_at - 80_000, 10_000) + zeros(750)
@@ -944,7 +945,7 @@ test "nor does one with a stray bit, wherever in the pattern it dies" (seed: u32
   with_tool(() => { expect run_padded("-t 0.5", input).exit_code != 0 })
 }
 
-test "nor does one whose first dead bits look like light noise" with scenarios {
+test "padding hides no dead line whose first bits look like light noise" with scenarios {
   var input = generated(262_125 - 8 * 3123, 3123) + zeros(750)
   input[3123 + each(35, 55, 73)] = 1
   with_tool(() => expect_rows(run_padded("-t 0.5", input), 3, [long_padding]))

@@ -27,14 +27,14 @@ test "a jump of whole periods comes back to where it began" (pattern: Pattern, s
   expect phase.moved_by(periods * pattern.prbs.period()) == phase
 }
 
-test "a phase knows its position" {
+test "a phase knows its position, even at either end of the period" {
   pattern = Pattern { prbs: each(Prbs.all) }
   period = pattern.prbs.period()
   position = each(0, 1, 100, period / 3, period - 1)
   expect pattern.origin().moved_by(position).position() == position
 }
 
-test "so does any other" (pattern: Pattern, seed: u32) {
+test "a phase anywhere in the pattern knows its position" (pattern: Pattern, seed: u32) {
   var rng = random.new(seed)
   position = rng.below(pattern.prbs.period())
   expect pattern.origin().moved_by(position).position() == position

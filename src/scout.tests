@@ -43,7 +43,7 @@ test "a stretch at another alignment is turned down" {
   expect count_taken(stretches, bytes_from(origin, 40_000), prbs31) == 0
 }
 
-test "so is one that a burst runs into, or that's skipped in part" {
+test "a stretch is turned down if a burst runs into it, or it's skipped in part" {
   bytes = bytes_from(origin, 40_000, wrong_at: [8190, 8191, 8256, 8257])
   for (setup, taken) in [
     (Setup { ..prbs31, burst_rule: bursts.Rule { gap: 64 } }, 1),

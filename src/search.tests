@@ -8,7 +8,7 @@ test "a clean block is enough to find any position" (pattern: Pattern, position:
   expect find_lock(words_from(phase, 15), pattern) is none
 }
 
-test "three clean words will do at the end of a capture" (pattern: Pattern, position: u32) {
+test "three clean words give a lock at the end of a capture" (pattern: Pattern, position: u32) {
   phase = pattern.origin().moved_by(position)
   expect find_lock(words_from(phase, 3), pattern, is_end: true) == Lock { start: 0, phase }
   expect find_lock(words_from(phase, 2), pattern, is_end: true) is none

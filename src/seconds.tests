@@ -19,7 +19,7 @@ test "it takes ten severe seconds in a row to make the link unavailable" {
     == [(:severe, 0, 9), (:errored, 9, 1), (:severe, 10, 9)]
 }
 
-test "it takes ten others in a row to make it available again" {
+test "it takes ten seconds in a row that aren't severe to make the link available again" {
   expect listed_after([(:severe, 10), (:error_free, 9)]) == [(:unavailable, 0, 19)]
   expect listed_after([(:severe, 10), (:errored, 9), (:severe, 1), (:error_free, 10)])
     == [(:unavailable, 0, 20)]

@@ -160,7 +160,7 @@ test "a noisy link that keeps slipping is followed, and isn't lost" (pattern: Pa
   expect_slips_followed(pattern, rate, spacing, seed)
 }
 
-test "nor is one with a word whose noise obeys the sequence's rule" {
+test "a slipping link isn't lost for one word whose noise obeys the sequence's rule" {
   expect_slips_followed(prbs31, 0.1, 800, 2_457_754_293)
 }
 
@@ -369,7 +369,10 @@ test "slips that are 256 bits from each other and the ends, or 320 in PRBS31, ar
 }
 
 // Their errors may be shared between two blocks, of which neither has many.
-test "so is one that's undone that soon, wherever the blocks begin" (slip: Slip, seed: u32) {
+test "a slip that's undone after 256 bits, or 320 in PRBS31, is reported wherever blocks begin" (
+  slip: Slip,
+  seed: u32,
+) {
   var rng = random.new(seed)
   (prbs, gap) = each((Prbs.prbs23, 256), (Prbs.prbs31, 320))
   at = block_bits * [1, 7, 8, 40][rng.below(4)] - rng.below(gap + 40)
@@ -427,7 +430,7 @@ test "a burst from elsewhere in the pattern isn't a slip, whatever alignment it 
 }
 
 // With 15 errors in each word before the jump, a view can end before it's known to be a loss.
-test "nor is a jump, however long the noise before it has left in doubt" (seed: u32) {
+test "a jump isn't a slip, however long the noise before it has left in doubt" (seed: u32) {
   var rng = random.new(seed)
   phase = drawn_phase(prbs31, 8000, edit rng)
   from = 64 * rng.between(16, 140)
@@ -498,7 +501,7 @@ test "any 6,000 bits that mix a stuck line, random bits and jumps are a loss" (
   expect tracker.history.losses > 0
 }
 
-test "such bits are open trouble if the capture ends first, so padding can't hide them" (
+test "a mix of a stuck line, random bits and jumps that ends a capture is open trouble or a loss" (
   is_inverted: Bool,
   seed: u32,
 ) {
@@ -617,7 +620,7 @@ test "a troubled capture gets the plain model's account" (pattern: Pattern, seed
   model.expect_account(track_bytes(bytes, setup, rng.between(1, 10_000)), bytes)
 }
 
-test "so does a long one with calm stretches" (pattern: Pattern, seed: u32) {
+test "a long, mostly calm capture gets the plain model's account" (pattern: Pattern, seed: u32) {
   var rng = random.new(seed)
   setup = links.drawn_setup(pattern, edit rng)
   bytes = links.drawn_capture(setup, 60_000, edit rng)
