@@ -8,6 +8,8 @@ import ./plain
 import ./prbs { Prbs }
 import ./samples { bits_from, bytes_from }
 
+// ---- Helpers
+
 const prbs31 = Pattern { prbs: :prbs31 }
 
 fn track(received: [Bool], setup: Setup, piece: Size = 1 << 20) -> Tracker {
@@ -30,6 +32,81 @@ fn track_bytes(bytes: [u8], setup: Setup, piece: Size) -> Tracker {
 fn Tracker.start(self) -> (Int, Int)? {
   @history.first_lock.map(lock => (lock.at, lock.phase.position()))
 }
+
+fn Slip.shift(self) -> Int { @dropped_bits() - @added_bits() }
+
+fn Slip.undone(self) -> Slip {
+  match self {
+    :added(count) => :dropped(count)
+    :dropped(count) => :added(count)
+  }
+}
+
+fn expect_slips_followed(pattern: Pattern, rate: F64, spacing: Size, seed: u32) {
+  var rng = random.new(seed)
+  sent = plain.pattern_bits(pattern, 5000, 12 * (spacing + 16))
+  received = List.filled_by(12 * spacing, at => {
+    sent[at + at / spacing * 16] != (at >= 192 and rng.chance(rate))
+  })
+
+  history = track(received, Setup { pattern }).history
+  expect (history.slips, history.losses) == (11, 0)
+}
+
+// The capture is `before` up to bit `from`, and `after` from bit `to` on. That has to be one loss,
+// with each edge where the bits stop fitting, and with no errors but those inside the edges.
+fn expect_one_loss(
+  tracker: Tracker,
+  received: [Bool],
+  before: Phase,
+  from: Size,
+  to: Size,
+  after: Phase,
+) {
+  (early, late) = (bits_from(before, received.size), bits_from(after, received.size))
+  lost_at = from + plain.fitting_length(received[from..], early[from..])
+  end = max(to, lost_at)
+  found_at =
+    end - plain.fitting_length(received[lost_at..end].reversed(), late[lost_at..end].reversed())
+
+  expect tracker.history.listed
+    == [:lost(lost_at), :found_again(Found { at: found_at, phase: after.moved_by(found_at) })]
+  expect tracker.tally.unaligned == found_at - lost_at
+  expect tracker.tally.wrong
+    == plain.errors(received[..lost_at] + received[found_at..], early[..lost_at] + late[found_at..])
+}
+
+// For each bit of a capture, what the reported events say was sent, or none if it was unaligned.
+fn replay(history: History, pattern: Pattern, size: Size) -> List<Bool?> {
+  var sent = List<Bool?>(), position: Int? = none
+  first = history.first_lock else return List.filled(size, none)
+  for event in [Event.found_again(first)] + history.listed + [Event.lost(size)] {
+    at = match event {
+      :found_again(found) => found.at
+      :slipped(at, _) | :lost(at) => at
+    }
+
+    count = at - sent.size
+    if position is some(from) {
+      for bit in plain.pattern_bits(pattern, from, count) { sent.push(bit) }
+    } else {
+      sent.grow_by(count, none)
+    }
+
+    match event {
+      :found_again(found) => position = found.phase.position()
+      :lost(_) => position = none
+      :slipped(_, slip) => {
+        sent.grow_by(slip.added_bits(), none)
+        position = (position else panic("only an aligned link slips")) + count + slip.dropped_bits()
+      }
+    }
+  }
+
+  sent
+}
+
+// ---- Counts
 
 test "scattered errors are counted as a bit-by-bit comparison would" (
   pattern: Pattern,
@@ -56,6 +133,87 @@ test "the first and last bits of a capture are compared too" {
   received[received.size - 1] = not received[received.size - 1]
   tally = track(received, Setup { pattern: prbs31 }).tally
   expect (tally.wrong.total(), tally.unaligned) == (2, 0)
+}
+
+test "whatever happens, the counts are a bit-by-bit comparison at the reported alignments" (
+  pattern: Pattern,
+  order: BitOrder,
+  seed: u32,
+) {
+  var rng = random.new(seed)
+  received = links.troubled_capture(pattern, edit rng)
+  tracker = track(received, Setup { pattern, order, max_listed: 100_000 }, rng.between(1, 3000))
+  sent = replay(tracker.history, pattern, received.size)
+
+  var correct = 0, wrong = Errors {}, unaligned = 0, wrong_at = List<Int>()
+  for at, bit in received {
+    match sent[at] {
+      none => unaligned += 1
+      some(wanted) if wanted == bit => correct += 1
+      some(_) => {
+        if bit { wrong.zero_to_one += 1 } else { wrong.one_to_zero += 1 }
+        wrong_at.push(at)
+      }
+    }
+  }
+
+  tally = tracker.tally
+  expect (tally.correct, tally.wrong, tally.unaligned) == (correct, wrong, unaligned)
+  expect tracker.bursts.listed == plain.clusters(wrong_at, 16).filter(group => group.errors >= 4)
+}
+
+test "the results don't depend on how the input is cut up" (pattern: Pattern, seed: u32) {
+  var rng = random.new(seed)
+  received = links.troubled_capture(pattern, edit rng)
+  setup = Setup { pattern, max_listed: 100_000 }
+  (whole, pieces) = (track(received, setup), track(received, setup, rng.between(1, 100)))
+  expect (whole.tally, whole.bursts) == (pieces.tally, pieces.bursts)
+  model.expect_same_history(whole.history, pieces.history)
+}
+
+test "a troubled capture gets the plain model's account" (pattern: Pattern, seed: u32) {
+  var rng = random.new(seed)
+  setup = Setup { pattern, max_listed: 100_000 }
+  bytes = plain.pack(links.troubled_capture(pattern, edit rng), setup.order)
+  model.expect_account(track_bytes(bytes, setup, rng.between(1, 10_000)), bytes)
+}
+
+test "a long, mostly calm capture gets the plain model's account" (pattern: Pattern, seed: u32) {
+  var rng = random.new(seed)
+  setup = links.drawn_setup(pattern, edit rng)
+  bytes = links.drawn_capture(setup, 60_000, edit rng)
+  piece = rng.between(1, [5000, 100_000][rng.below(2)])
+  model.expect_account(track_bytes(bytes, setup, piece), bytes)
+}
+
+// Where blocks begin only changes a report in borderline cases, which drawn captures seldom reach.
+test "blocks keep their places through sweeps and stops" (seed: u32) {
+  var rng = random.new(seed)
+  setup = Setup { pattern: prbs31, skip: rng.below(3000) }
+  bytes = bytes_from(prbs31.origin(), 25_000)
+  var tracker = Tracker.new(setup), done = 0
+  for _ in 0..4 {
+    stop = rng.between(400, 5000)
+    expect tracker.feed(bytes[done..], false, stop) == stop
+    done += stop
+    expect (tracker.tally.received + tracker.calm_bits - setup.skip) % block_bits == 0
+  }
+}
+
+// ---- The start
+
+test "a capture without the pattern is all unaligned" (size: u16) {
+  var rng = random.new(size)
+  tracker = track(noise(edit rng, size), Setup { pattern: prbs31 }, 700)
+  expect tracker.history.first_lock is none
+  expect (tracker.tally.correct, tracker.tally.wrong) == (0, Errors {})
+}
+
+test "skipped bits are unaligned, even if they're right" {
+  received = plain.pattern_bits(prbs31, 0, 24_000)
+  skip = each(1, 13, 9000)
+  expect track(received, Setup { pattern: prbs31, skip }).start() == (skip, skip)
+  expect track(received, Setup { pattern: prbs31, skip: 30_000 }).tally.unaligned == 24_000
 }
 
 test "bits before the pattern starts are unaligned" {
@@ -85,132 +243,6 @@ test "a lock reaches back 4,096 bits, even into the search's last window" {
   expect tracker.history.listed is [:lost(1280), :found_again(found)]
     and (found.at, found.phase.position()) == (7680 + lead_in, 30_000)
   expect tracker.tally.wrong.total() == 64
-}
-
-test "skipped bits are unaligned, even if they're right" {
-  received = plain.pattern_bits(prbs31, 0, 24_000)
-  skip = each(1, 13, 9000)
-  expect track(received, Setup { pattern: prbs31, skip }).start() == (skip, skip)
-  expect track(received, Setup { pattern: prbs31, skip: 30_000 }).tally.unaligned == 24_000
-}
-
-test "a capture without the pattern is all unaligned" (size: u16) {
-  var rng = random.new(size)
-  tracker = track(noise(edit rng, size), Setup { pattern: prbs31 }, 700)
-  expect tracker.history.first_lock is none
-  expect (tracker.tally.correct, tracker.tally.wrong) == (0, Errors {})
-}
-
-// These start in PRBS31's sparsest stretch, where nearby alignments are hardest to tell apart.
-test "a slip causes no errors, wherever it falls" (pattern: Pattern, slip: Slip, seed: u32) {
-  var rng = random.new(seed)
-  at = rng.between(192, [1024, 10_000][rng.below(2)])
-  sent = plain.pattern_bits(pattern, 0, at + rng.between(600, 10_000))
-  tracker = track(with_slip(sent, at, slip, edit rng), Setup { pattern }, rng.between(1, 3000))
-  expect tracker.history.listed is [:slipped(found_at, found)]
-    and found == slip
-    and at - 64 <= found_at <= at
-  expect (tracker.tally.wrong.total(), tracker.tally.unaligned) == (0, slip.added_bits())
-}
-
-test "a bit that's added and soon dropped again makes two slips" {
-  var rng = random.new(1)
-  sent = plain.pattern_bits(prbs31, 100_000, 8000)
-  at = 2000 + 37 * each(0..30)
-  received = with_slip(with_slip(sent, at, :added(1), edit rng), at + 256, :dropped(1), edit rng)
-  tracker = track(received, Setup { pattern: prbs31 })
-  expect tracker.history.listed is [:slipped(_, :added(1)), :slipped(_, :dropped(1))]
-  expect tracker.tally.wrong.total() == 0
-}
-
-test "a link that slips every 300 bits is followed from its first bit" (pattern: Pattern) {
-  var received = List<Bool>()
-  for at, bit in plain.pattern_bits(pattern, 100_000, 12_040) {
-    if at % 301 != 300 { received.push(bit) }
-  }
-
-  tracker = track(received, Setup { pattern })
-  expect (tracker.history.slips, tracker.history.bits_dropped) == (39, 39)
-  expect tracker.tally.correct == 12_000
-}
-
-test "a slip is found amid noise" (pattern: Pattern, slip: Slip, seed: u32) {
-  var rng = random.new(seed)
-  at = rng.between(3000, 5000)
-  clean = with_slip(plain.pattern_bits(pattern, 0, 8000), at, slip, edit rng)
-  tracker = track(clean.map(bit => bit != rng.chance(0.02)), Setup { pattern })
-  expect tracker.history.listed is [:slipped(found_at, found)]
-    and found == slip
-    and (found_at - at).abs() <= 128
-}
-
-fn expect_slips_followed(pattern: Pattern, rate: F64, spacing: Size, seed: u32) {
-  var rng = random.new(seed)
-  sent = plain.pattern_bits(pattern, 5000, 12 * (spacing + 16))
-  received = List.filled_by(12 * spacing, at => {
-    sent[at + at / spacing * 16] != (at >= 192 and rng.chance(rate))
-  })
-
-  history = track(received, Setup { pattern }).history
-  expect (history.slips, history.losses) == (11, 0)
-}
-
-test "a noisy link that keeps slipping is followed, and isn't lost" (pattern: Pattern, seed: u32) {
-  (rate, spacing) = each((0.05, 500), (0.1, 800), (0.15, 1400))
-  expect_slips_followed(pattern, rate, spacing, seed)
-}
-
-test "a slipping link isn't lost for one word whose noise obeys the sequence's rule" {
-  expect_slips_followed(prbs31, 0.1, 800, 2_457_754_293)
-}
-
-test "a burst is counted as errors, and isn't a slip" (
-  pattern: Pattern,
-  damage: Damage,
-  seed: u32,
-) {
-  var rng = random.new(seed)
-  sent = plain.pattern_bits(pattern, 0, 8 * rng.between(1000, 2000))
-  size = rng.between(1, 4000)
-  received = damaged(sent, rng.between(192, sent.size - size), size, damage, edit rng)
-  tracker = track(received, Setup { pattern }, rng.between(1, 3000))
-  expect tracker.history.listed == [] and tracker.tally.unaligned == 0
-  expect tracker.tally.wrong == plain.errors(received, sent)
-}
-
-test "a long dropout is unaligned, and the pattern is found again" (damage: Damage, seed: u32) {
-  var rng = random.new(seed)
-  (from, size) = (rng.between(1024, 5000), rng.between(4500, 20_000))
-  sent = plain.pattern_bits(Pattern { prbs: :prbs23 }, 10_000, from + size + 2000)
-  received = damaged(sent, from, size, damage, edit rng)
-  tracker = track(received, Setup { pattern: Pattern { prbs: :prbs23 } }, rng.between(1, 3000))
-  expect tracker.history.listed is [:lost(lost_at), :found_again(found)]
-    and from <= lost_at < from + 128
-    and from + size - 128 < found.at <= from + size
-    and found.phase.position() == 10_000 + found.at
-    and tracker.tally.unaligned == found.at - lost_at
-}
-
-// The second word begins a block with few enough errors to lock on to.
-test "one right word late in a dropout isn't where the pattern is found again" {
-  sent = plain.pattern_bits(prbs31, 100_000, 12_000)
-  var received = List.filled_by(sent.size, at => sent[at] != (1024 <= at < 9200))
-  word = each(7168, 9024)
-  for at in word..word + 64 { received[at] = sent[at] }
-
-  tracker = track(received, Setup { pattern: prbs31 })
-  expect tracker.history.listed is [:lost(1024), :found_again(found)] and found.at == 9200
-  expect tracker.tally.wrong.total() == 0
-}
-
-test "a jump that's too far for a slip is a loss of alignment" {
-  sent = plain.pattern_bits(prbs31, 100_000, 16_000)
-  tracker = track(sent[..3000] + sent[3017..], Setup { pattern: prbs31 })
-  expect tracker.history.listed is [:lost(at), :found_again(found)]
-    and 3000 <= at < 3032
-    and found.at == at
-    and found.phase.position() == 100_017 + at
-  expect tracker.tally.unaligned == 0
 }
 
 // The start may be early, but only by bits that happen to be right.
@@ -272,63 +304,39 @@ test "a late start is at the first 64 right bits in a row" (pattern: Pattern, se
   expect tracker.history.first_lock?.at == at and tracker.tally.wrong.total() == 1
 }
 
-// The capture is `before` up to bit `from`, and `after` from bit `to` on. That has to be one loss,
-// with each edge where the bits stop fitting, and with no errors but those inside the edges.
-fn expect_one_loss(
-  tracker: Tracker,
-  received: [Bool],
-  before: Phase,
-  from: Size,
-  to: Size,
-  after: Phase,
-) {
-  (early, late) = (bits_from(before, received.size), bits_from(after, received.size))
-  lost_at = from + plain.fitting_length(received[from..], early[from..])
-  end = max(to, lost_at)
-  found_at =
-    end - plain.fitting_length(received[lost_at..end].reversed(), late[lost_at..end].reversed())
+// ---- Slips
 
-  expect tracker.history.listed
-    == [:lost(lost_at), :found_again(Found { at: found_at, phase: after.moved_by(found_at) })]
-  expect tracker.tally.unaligned == found_at - lost_at
-  expect tracker.tally.wrong
-    == plain.errors(received[..lost_at] + received[found_at..], early[..lost_at] + late[found_at..])
-}
-
-test "a dropout is one loss and adds no errors, whatever it resembles" (
-  is_inverted: Bool,
-  order: BitOrder,
-  damage: Damage,
-  seed: u32,
-) {
+// These start in PRBS31's sparsest stretch, where nearby alignments are hardest to tell apart.
+test "a slip causes no errors, wherever it falls" (pattern: Pattern, slip: Slip, seed: u32) {
   var rng = random.new(seed)
-  pattern = Pattern { prbs: each(Prbs.all), is_inverted }
-  from = rng.between(192, 3000)
-  to = from + rng.between(if pattern.prbs is :prbs31 { 6000 } else { 5000 }, 9000)
-  phase = drawn_phase(pattern, to, edit rng)
-  sent = bits_from(phase, (to + 2000).round_up(8))
-  var received = damaged(sent, from, to - from, damage, edit rng)
-
-  // A few dozen bits here and there are right, or nearly so.
-  for back in 0..to - from - 1000 by 1000 {
-    if rng.chance(0.5) { continue }
-    (start, is_exact) = (to - back - rng.between(96, 600), rng.chance(0.5))
-    for at in start..start + rng.between(24, 96) {
-      received[at] = sent[at] != (not is_exact and at % 32 == 0)
-    }
-  }
-
-  tracker = track(received, Setup { pattern, order }, rng.between(1, 3000))
-  expect_one_loss(tracker, received, phase, from, to, phase)
+  at = rng.between(192, [1024, 10_000][rng.below(2)])
+  sent = plain.pattern_bits(pattern, 0, at + rng.between(600, 10_000))
+  tracker = track(with_slip(sent, at, slip, edit rng), Setup { pattern }, rng.between(1, 3000))
+  expect tracker.history.listed is [:slipped(found_at, found)]
+    and found == slip
+    and at - 64 <= found_at <= at
+  expect (tracker.tally.wrong.total(), tracker.tally.unaligned) == (0, slip.added_bits())
 }
 
-fn Slip.shift(self) -> Int { @dropped_bits() - @added_bits() }
+test "a bit that's added and soon dropped again makes two slips" {
+  var rng = random.new(1)
+  sent = plain.pattern_bits(prbs31, 100_000, 8000)
+  at = 2000 + 37 * each(0..30)
+  received = with_slip(with_slip(sent, at, :added(1), edit rng), at + 256, :dropped(1), edit rng)
+  tracker = track(received, Setup { pattern: prbs31 })
+  expect tracker.history.listed is [:slipped(_, :added(1)), :slipped(_, :dropped(1))]
+  expect tracker.tally.wrong.total() == 0
+}
 
-fn Slip.undone(self) -> Slip {
-  match self {
-    :added(count) => :dropped(count)
-    :dropped(count) => :added(count)
+test "a link that slips every 300 bits is followed from its first bit" (pattern: Pattern) {
+  var received = List<Bool>()
+  for at, bit in plain.pattern_bits(pattern, 100_000, 12_040) {
+    if at % 301 != 300 { received.push(bit) }
   }
+
+  tracker = track(received, Setup { pattern })
+  expect (tracker.history.slips, tracker.history.bits_dropped) == (39, 39)
+  expect tracker.tally.correct == 12_000
 }
 
 // Most of them are as close as they may be, and one is where it's hardest to see.
@@ -387,23 +395,39 @@ test "a slip that's undone after 256 bits, or 320 in PRBS31, is reported whereve
   expect tracker.tally.wrong.total() == 0
 }
 
-test "a jump is one loss and adds no errors, however alike the two phases are" (
-  is_inverted: Bool,
-  order: BitOrder,
+test "a slip is found amid noise" (pattern: Pattern, slip: Slip, seed: u32) {
+  var rng = random.new(seed)
+  at = rng.between(3000, 5000)
+  clean = with_slip(plain.pattern_bits(pattern, 0, 8000), at, slip, edit rng)
+  tracker = track(clean.map(bit => bit != rng.chance(0.02)), Setup { pattern })
+  expect tracker.history.listed is [:slipped(found_at, found)]
+    and found == slip
+    and (found_at - at).abs() <= 128
+}
+
+test "a noisy link that keeps slipping is followed, and isn't lost" (pattern: Pattern, seed: u32) {
+  (rate, spacing) = each((0.05, 500), (0.1, 800), (0.15, 1400))
+  expect_slips_followed(pattern, rate, spacing, seed)
+}
+
+test "a slipping link isn't lost for one word whose noise obeys the sequence's rule" {
+  expect_slips_followed(prbs31, 0.1, 800, 2_457_754_293)
+}
+
+// ---- Bursts
+
+test "a burst is counted as errors, and isn't a slip" (
+  pattern: Pattern,
+  damage: Damage,
   seed: u32,
 ) {
   var rng = random.new(seed)
-  pattern = Pattern { prbs: each(Prbs.all), is_inverted }
-  from = rng.between(192, 3000)
-  to = from + [0, 32, 64][rng.below(3)]  // Words may be added at the jump.
-  before = drawn_phase(pattern, 8000, edit rng)
-  difference = drawn_phase(Pattern { prbs: pattern.prbs }, from + 5000, edit rng)
-  after = links.phase_unlike(before, difference) else return
-  if links.is_within_a_slip(before, after) { return }
-
-  received = bits_from(before, from) + noise(edit rng, to - from) + bits_from(after, 10_000)[to..]
-  tracker = track(received, Setup { pattern, order }, rng.between(1, 3000))
-  expect_one_loss(tracker, received, before, from, to, after)
+  sent = plain.pattern_bits(pattern, 0, 8 * rng.between(1000, 2000))
+  size = rng.between(1, 4000)
+  received = damaged(sent, rng.between(192, sent.size - size), size, damage, edit rng)
+  tracker = track(received, Setup { pattern }, rng.between(1, 3000))
+  expect tracker.history.listed == [] and tracker.tally.unaligned == 0
+  expect tracker.tally.wrong == plain.errors(received, sent)
 }
 
 test "a burst from elsewhere in the pattern isn't a slip, whatever alignment it resembles" (
@@ -429,6 +453,122 @@ test "a burst from elsewhere in the pattern isn't a slip, whatever alignment it 
   expect tracker.tally.wrong == plain.errors(received, bits_from(phase, received.size))
 }
 
+test "bursts never add up to a loss, even amid noise" (
+  pattern: Pattern,
+  damage: Damage,
+  seed: u32,
+) {
+  var rng = random.new(seed)
+  sent = bits_from(drawn_phase(pattern, 16_000, edit rng), 20_000)
+  (rate, gap) = [(0.0, 256), (0.05, 1024), (0.15, 3000)][rng.below(3)]
+  var received = List.filled_by(sent.size, at => sent[at] != (at >= 192 and rng.chance(rate)))
+  var from = rng.between(192, 3000)
+  while from + 3500 <= sent.size {
+    size = [3500, rng.between(1, 3500)][rng.below(2)]
+    received = damaged(received, from, size, damage, edit rng)
+    from += size + gap
+  }
+
+  tracker = track(received, Setup { pattern }, rng.between(1, 3000))
+  expect tracker.history.listed == [] and tracker.tally.unaligned == 0
+  expect tracker.tally.wrong == plain.errors(received, sent)
+}
+
+test "trouble in a capture's last 4,096 bits is a burst" (
+  pattern: Pattern,
+  damage: Damage,
+  seed: u32,
+) {
+  var rng = random.new(seed)
+  sent = bits_from(drawn_phase(pattern, 8000, edit rng), 8 * rng.between(600, 1500))
+  received = damaged(sent, sent.size - 4096, 4096, damage, edit rng)
+  tracker = track(received, Setup { pattern }, rng.between(1, 3000))
+  expect tracker.history.listed == [] and tracker.tally.wrong == plain.errors(received, sent)
+}
+
+// ---- Losses
+
+test "a long dropout is unaligned, and the pattern is found again" (damage: Damage, seed: u32) {
+  var rng = random.new(seed)
+  (from, size) = (rng.between(1024, 5000), rng.between(4500, 20_000))
+  sent = plain.pattern_bits(Pattern { prbs: :prbs23 }, 10_000, from + size + 2000)
+  received = damaged(sent, from, size, damage, edit rng)
+  tracker = track(received, Setup { pattern: Pattern { prbs: :prbs23 } }, rng.between(1, 3000))
+  expect tracker.history.listed is [:lost(lost_at), :found_again(found)]
+    and from <= lost_at < from + 128
+    and from + size - 128 < found.at <= from + size
+    and found.phase.position() == 10_000 + found.at
+    and tracker.tally.unaligned == found.at - lost_at
+}
+
+// The second word begins a block with few enough errors to lock on to.
+test "one right word late in a dropout isn't where the pattern is found again" {
+  sent = plain.pattern_bits(prbs31, 100_000, 12_000)
+  var received = List.filled_by(sent.size, at => sent[at] != (1024 <= at < 9200))
+  word = each(7168, 9024)
+  for at in word..word + 64 { received[at] = sent[at] }
+
+  tracker = track(received, Setup { pattern: prbs31 })
+  expect tracker.history.listed is [:lost(1024), :found_again(found)] and found.at == 9200
+  expect tracker.tally.wrong.total() == 0
+}
+
+test "a dropout is one loss and adds no errors, whatever it resembles" (
+  is_inverted: Bool,
+  order: BitOrder,
+  damage: Damage,
+  seed: u32,
+) {
+  var rng = random.new(seed)
+  pattern = Pattern { prbs: each(Prbs.all), is_inverted }
+  from = rng.between(192, 3000)
+  to = from + rng.between(if pattern.prbs is :prbs31 { 6000 } else { 5000 }, 9000)
+  phase = drawn_phase(pattern, to, edit rng)
+  sent = bits_from(phase, (to + 2000).round_up(8))
+  var received = damaged(sent, from, to - from, damage, edit rng)
+
+  // A few dozen bits here and there are right, or nearly so.
+  for back in 0..to - from - 1000 by 1000 {
+    if rng.chance(0.5) { continue }
+    (start, is_exact) = (to - back - rng.between(96, 600), rng.chance(0.5))
+    for at in start..start + rng.between(24, 96) {
+      received[at] = sent[at] != (not is_exact and at % 32 == 0)
+    }
+  }
+
+  tracker = track(received, Setup { pattern, order }, rng.between(1, 3000))
+  expect_one_loss(tracker, received, phase, from, to, phase)
+}
+
+test "a jump that's too far for a slip is a loss of alignment" {
+  sent = plain.pattern_bits(prbs31, 100_000, 16_000)
+  tracker = track(sent[..3000] + sent[3017..], Setup { pattern: prbs31 })
+  expect tracker.history.listed is [:lost(at), :found_again(found)]
+    and 3000 <= at < 3032
+    and found.at == at
+    and found.phase.position() == 100_017 + at
+  expect tracker.tally.unaligned == 0
+}
+
+test "a jump is one loss and adds no errors, however alike the two phases are" (
+  is_inverted: Bool,
+  order: BitOrder,
+  seed: u32,
+) {
+  var rng = random.new(seed)
+  pattern = Pattern { prbs: each(Prbs.all), is_inverted }
+  from = rng.between(192, 3000)
+  to = from + [0, 32, 64][rng.below(3)]  // Words may be added at the jump.
+  before = drawn_phase(pattern, 8000, edit rng)
+  difference = drawn_phase(Pattern { prbs: pattern.prbs }, from + 5000, edit rng)
+  after = links.phase_unlike(before, difference) else return
+  if links.is_within_a_slip(before, after) { return }
+
+  received = bits_from(before, from) + noise(edit rng, to - from) + bits_from(after, 10_000)[to..]
+  tracker = track(received, Setup { pattern, order }, rng.between(1, 3000))
+  expect_one_loss(tracker, received, before, from, to, after)
+}
+
 // With 15 errors in each word before the jump, a view can end before it's known to be a loss.
 test "a jump isn't a slip, however long the noise before it has left in doubt" (seed: u32) {
   var rng = random.new(seed)
@@ -440,6 +580,8 @@ test "a jump isn't a slip, however long the noise before it has left in doubt" (
   history = track(received, Setup { pattern: prbs31 }).history
   expect (history.slips, history.losses) == (0, 1)
 }
+
+// ---- 6,000 bits without the pattern
 
 // The edges of this one can be taken for the pattern for longer than any others.
 test "6,000 dead bits are a loss, wherever they meet PRBS31's sparsest stretch" {
@@ -512,132 +654,4 @@ test "a mix of a stuck line, random bits and jumps that ends a capture is open t
   received = bits_from(phase, from) + links.mixed_trouble(phase.moved_by(from), size, 128, edit rng)
   tracker = track(received, Setup { pattern }, rng.between(1, 3000))
   expect tracker.history.losses > 0 or tracker.open_trouble_bits >= size
-}
-
-test "bursts never add up to a loss, even amid noise" (
-  pattern: Pattern,
-  damage: Damage,
-  seed: u32,
-) {
-  var rng = random.new(seed)
-  sent = bits_from(drawn_phase(pattern, 16_000, edit rng), 20_000)
-  (rate, gap) = [(0.0, 256), (0.05, 1024), (0.15, 3000)][rng.below(3)]
-  var received = List.filled_by(sent.size, at => sent[at] != (at >= 192 and rng.chance(rate)))
-  var from = rng.between(192, 3000)
-  while from + 3500 <= sent.size {
-    size = [3500, rng.between(1, 3500)][rng.below(2)]
-    received = damaged(received, from, size, damage, edit rng)
-    from += size + gap
-  }
-
-  tracker = track(received, Setup { pattern }, rng.between(1, 3000))
-  expect tracker.history.listed == [] and tracker.tally.unaligned == 0
-  expect tracker.tally.wrong == plain.errors(received, sent)
-}
-
-test "trouble in a capture's last 4,096 bits is a burst" (
-  pattern: Pattern,
-  damage: Damage,
-  seed: u32,
-) {
-  var rng = random.new(seed)
-  sent = bits_from(drawn_phase(pattern, 8000, edit rng), 8 * rng.between(600, 1500))
-  received = damaged(sent, sent.size - 4096, 4096, damage, edit rng)
-  tracker = track(received, Setup { pattern }, rng.between(1, 3000))
-  expect tracker.history.listed == [] and tracker.tally.wrong == plain.errors(received, sent)
-}
-
-// For each bit of a capture, what the reported events say was sent, or none if it was unaligned.
-fn replay(history: History, pattern: Pattern, size: Size) -> List<Bool?> {
-  var sent = List<Bool?>(), position: Int? = none
-  first = history.first_lock else return List.filled(size, none)
-  for event in [Event.found_again(first)] + history.listed + [Event.lost(size)] {
-    at = match event {
-      :found_again(found) => found.at
-      :slipped(at, _) | :lost(at) => at
-    }
-
-    count = at - sent.size
-    if position is some(from) {
-      for bit in plain.pattern_bits(pattern, from, count) { sent.push(bit) }
-    } else {
-      sent.grow_by(count, none)
-    }
-
-    match event {
-      :found_again(found) => position = found.phase.position()
-      :lost(_) => position = none
-      :slipped(_, slip) => {
-        sent.grow_by(slip.added_bits(), none)
-        position = (position else panic("only an aligned link slips")) + count + slip.dropped_bits()
-      }
-    }
-  }
-
-  sent
-}
-
-test "whatever happens, the counts are a bit-by-bit comparison at the reported alignments" (
-  pattern: Pattern,
-  order: BitOrder,
-  seed: u32,
-) {
-  var rng = random.new(seed)
-  received = links.troubled_capture(pattern, edit rng)
-  tracker = track(received, Setup { pattern, order, max_listed: 100_000 }, rng.between(1, 3000))
-  sent = replay(tracker.history, pattern, received.size)
-
-  var correct = 0, wrong = Errors {}, unaligned = 0, wrong_at = List<Int>()
-  for at, bit in received {
-    match sent[at] {
-      none => unaligned += 1
-      some(wanted) if wanted == bit => correct += 1
-      some(_) => {
-        if bit { wrong.zero_to_one += 1 } else { wrong.one_to_zero += 1 }
-        wrong_at.push(at)
-      }
-    }
-  }
-
-  tally = tracker.tally
-  expect (tally.correct, tally.wrong, tally.unaligned) == (correct, wrong, unaligned)
-  expect tracker.bursts.listed == plain.clusters(wrong_at, 16).filter(group => group.errors >= 4)
-}
-
-test "the results don't depend on how the input is cut up" (pattern: Pattern, seed: u32) {
-  var rng = random.new(seed)
-  received = links.troubled_capture(pattern, edit rng)
-  setup = Setup { pattern, max_listed: 100_000 }
-  (whole, pieces) = (track(received, setup), track(received, setup, rng.between(1, 100)))
-  expect (whole.tally, whole.bursts) == (pieces.tally, pieces.bursts)
-  model.expect_same_history(whole.history, pieces.history)
-}
-
-test "a troubled capture gets the plain model's account" (pattern: Pattern, seed: u32) {
-  var rng = random.new(seed)
-  setup = Setup { pattern, max_listed: 100_000 }
-  bytes = plain.pack(links.troubled_capture(pattern, edit rng), setup.order)
-  model.expect_account(track_bytes(bytes, setup, rng.between(1, 10_000)), bytes)
-}
-
-test "a long, mostly calm capture gets the plain model's account" (pattern: Pattern, seed: u32) {
-  var rng = random.new(seed)
-  setup = links.drawn_setup(pattern, edit rng)
-  bytes = links.drawn_capture(setup, 60_000, edit rng)
-  piece = rng.between(1, [5000, 100_000][rng.below(2)])
-  model.expect_account(track_bytes(bytes, setup, piece), bytes)
-}
-
-// Where blocks begin only changes a report in borderline cases, which drawn captures seldom reach.
-test "blocks keep their places through sweeps and stops" (seed: u32) {
-  var rng = random.new(seed)
-  setup = Setup { pattern: prbs31, skip: rng.below(3000) }
-  bytes = bytes_from(prbs31.origin(), 25_000)
-  var tracker = Tracker.new(setup), done = 0
-  for _ in 0..4 {
-    stop = rng.between(400, 5000)
-    expect tracker.feed(bytes[done..], false, stop) == stop
-    done += stop
-    expect (tracker.tally.received + tracker.calm_bits - setup.skip) % block_bits == 0
-  }
 }
