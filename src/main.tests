@@ -7,13 +7,9 @@ import ./model
 import ./plain
 import ./samples { bytes_from }
 
-fn with_tool(scene: fn()) { scenarios.run(main, autostart: false, scene) }
+// ---- Captures
 
 fn clean(size: Size) -> List<Bool> { plain.pattern_bits(Pattern { prbs: :prbs31 }, 0, size) }
-
-fn run_check(options: Str, received: [Bool]) -> CommandResult {
-  run_command("check - {options}", input: plain.pack(received, :msb_first))
-}
 
 // It has a stray error, a burst, an added bit, two dropped bits and a dropout.
 fn troubled() -> List<Bool> {
@@ -22,6 +18,111 @@ fn troubled() -> List<Bool> {
   for at in 12_000..17_000 { sent[at] = not sent[at] }
   sent[..6000] + [not sent[6000]] + sent[6000..9000] + sent[9002..]
 }
+
+// What `bert generate` writes.
+fn generated(
+  start: Size,
+  size: Size,
+  order: BitOrder = :msb_first,
+  prbs: Prbs = :prbs31,
+) -> List<u8> {
+  bytes_from(Pattern { prbs }.origin().moved_by(start), size, order)
+}
+
+fn zeros(size: Size) -> List<u8> { List.filled(size, u8(0)) }
+
+// PRBS11, with a number of bytes cleared at each of these places.
+fn zeroed(size: Size, places: [(Size, Size)]) -> List<u8> {
+  var bytes = generated(0, size, prbs: :prbs11)
+  for (at, count) in places { bytes[at..at + count].fill(0) }
+  bytes
+}
+
+fn from_hex(digits: Str) -> List<u8> { codec.from_hex(digits) else panic("it's hex") }
+
+// One lane of eight is stuck at 0.
+fn with_stuck_lane(bytes: [u8]) -> List<u8> { bytes.map(byte => byte & 0x7f) }
+
+// ---- Running the command
+
+fn with_tool(scene: fn()) { scenarios.run(main, autostart: false, scene) }
+
+// Checks a capture, and expects the same from a file as from a pipe.
+fn run_both_ways(options: Str, input: [u8]) -> CommandResult {
+  write_file("capture", input)
+  result = run_command("check capture {options}")
+  expect run_command("check - {options}", input: input) == result
+  result
+}
+
+fn run_check(options: Str, received: [Bool]) -> CommandResult {
+  run_command("check - {options}", input: plain.pack(received, :msb_first))
+}
+
+fn run_padded(options: Str, input: [u8]) -> CommandResult {
+  run_both_ways("--padded {options}", input)
+}
+
+fn options_for(setup: Setup) -> Text {
+  var text = "-p {setup.pattern.prbs.name} --skip {setup.skip} --list {setup.max_listed}"
+  text.add(" --burst-gap {setup.burst_rule.gap} --burst-errors {setup.burst_rule.min_errors}")
+  if setup.pattern.is_inverted { text.add(" --invert") }
+  if setup.order is :lsb_first { text.add(" --lsb-first") }
+  if setup.line_rate is some(rate) { text.add(" --line-rate {rate}") }
+  text
+}
+
+// ---- Reading a report
+
+const no_pattern = "Verdict FAIL: the pattern wasn't found (see --pattern, --invert, --lsb-first)"
+
+const too_short = "Verdict INCONCLUSIVE: the capture is too short for this target and confidence"
+
+const late_start =
+  "Verdict INCONCLUSIVE: the pattern starts late (--skip excuses the bits before it)"
+
+const ends_in_trouble =
+  "INCONCLUSIVE: the capture ends in trouble (the link may have died or slipped)\n"
+
+const long_padding = "Verdict INCONCLUSIVE: the padding is too long to tell from a dead link"
+
+fn found_at(bit: Int, position: Int, prbs: Prbs = :prbs31) -> Text {
+  place = "bit {bit.with_commas()} (pattern position {position.with_commas()})"
+  "Pattern {prbs.name}, found at {place}"
+}
+
+// The report's rows, with single spaces.
+fn rows_of(result: CommandResult) -> List<Text> {
+  result.stdout.lines().map(row => row.words().list().join(" "))
+}
+
+fn expect_rows(result: CommandResult, exit_code: Int, wanted: [Str]) {
+  rows = rows_of(result)
+  for row in wanted { expect rows.has(row) }
+  expect result.exit_code == exit_code
+}
+
+fn count_in(rows: [Text], label: Str) -> Int {
+  row = rows.first_where(text => text.starts_with(label)) else panic("the report has that row")
+  row[label.size + 1..].replace(",", "").to_int() else panic("it's a count")
+}
+
+// The exit code, and the report from its seconds on, without the rows about the error rate.
+fn timed_report(options: Str, input: [u8]) -> Text {
+  result = run_command("check - {options}", input: input)
+  rows = result.stdout.lines()
+  from = rows.find_where(row => row.starts_with("Seconds")) else panic("it has a line rate")
+  (rows[from..rows.size - 5] + rows.last_items(2)).join("\n") + "\nexit {result.exit_code}"
+}
+
+// A minute with a burst in each of seconds 10 to 19, a few errors in 25, and one more burst.
+fn minute_with_last_burst_in(last: Size) -> Text {
+  places =
+    List.filled_by(11, i => (Size(8000 * (if i < 10 { 10 + i } else { last }) + 4000), Size(100)))
+  timed_report("-p prbs11 -t 1e-2 --line-rate 64000", zeroed(480_000, places + [(204_000, 1)]))
+}
+
+// ---- The report and the options
 
 test "the report on a troubled link" with scenarios {
   with_tool(() => {
@@ -55,8 +156,265 @@ test "the report on a troubled link" with scenarios {
   })
 }
 
-// One lane of eight is stuck at 0.
-fn with_stuck_lane(bytes: [u8]) -> List<u8> { bytes.map(byte => byte & 0x7f) }
+test "the report says what it leaves out, and gives no impossible figure" with scenarios {
+  with_tool(() => {
+    unlisted = run_check("-p prbs15 --list 0", troubled()).stdout
+    expect unlisted.contains("longest 21 bits)\n              (1 event not listed)\nSlips")
+
+    inverted = run_check("--invert -t 1e-300", clean(3000).map(bit => not bit)).stdout
+    expect inverted.starts_with("Pattern       prbs31 inverted, found at bit 0 ")
+    expect inverted.contains("the target takes over 9e18 aligned bits\n")
+
+    // Nearly every bit is wrong, so the Poisson limit is above 1.
+    sent = clean(4288)
+    flipped = List.filled_by(sent.size, at => sent[at] != (at >= 192))
+    expect run_check("-c 0.999999", flipped).stdout.contains("at most 1 with")
+  })
+}
+
+test "the options for polarity, bit order, bursts and lists take effect" with scenarios {
+  with_tool(() => {
+    sent = plain.pattern_bits(Pattern { prbs: :prbs9, is_inverted: true }, 0, 4000)
+    write_file("capture", plain.pack(sent, :lsb_first))
+    expect run_command("check capture -p prbs9 --invert --lsb-first -t 1e-3").exit_code == 0
+
+    text = run_check("-p prbs15 --burst-gap 3 --burst-errors 3 --list 1", troubled()).stdout
+    expect text.contains("Scattered     3 errors\n")
+    expect text.contains("bits 3,000 to 3,003: 3 errors\n")
+    expect text.contains("1 bit added\n              (3 events not listed)\n")
+  })
+}
+
+test "a stuck lane's errors are scattered or in bursts, as the options say" with scenarios {
+  input = with_stuck_lane(generated(645, 128, prbs: :prbs11))
+  with_tool(() => {
+    expect run_both_ways("-p prbs11 -t 0.1 -c 0.99 --burst-gap 7", input) == CommandResult {
+      exit_code: 0,
+      stdout: """
+        Pattern       prbs11, found at bit 0 (pattern position 645)
+        Received bits 1,024
+          correct       964
+          wrong          60
+            0 -> 1        0
+            1 -> 0       60
+          unaligned       0
+        Scattered     60 errors
+        Bursts        0
+        Slips         0
+        Losses        0
+        Error rate    5.86e-2 measured, at most 7.88e-2 with 99% confidence
+        Target        1e-1 with 99% confidence
+        Length        long enough: with 60 errors, the target takes 807 aligned bits
+        Verdict       PASS: the error rate is below the target
+
+        """,
+    }
+
+    options = "-p prbs11 -t 0.01 --burst-gap 8 --burst-errors 3 --list 2"
+    expect run_both_ways(options, input) == CommandResult {
+      exit_code: 1,
+      stdout: """
+        Pattern       prbs11, found at bit 0 (pattern position 645)
+        Received bits 1,024
+          correct       964
+          wrong          60
+            0 -> 1        0
+            1 -> 0       60
+          unaligned       0
+        Scattered     36 errors
+        Bursts        6 (24 errors, longest 41 bits)
+                      bits 64 to 80: 3 errors
+                      bits 208 to 224: 3 errors
+                      (4 events not listed)
+        Slips         0
+        Losses        0
+        Error rate    5.86e-2 measured, at most 7.27e-2 with 95% confidence
+        Target        1e-2 with 95% confidence
+        Length        too short: with 60 errors, the target takes 7,439 aligned bits
+        Verdict       FAIL: the error rate is above the target
+
+        """,
+    }
+  })
+}
+
+test "a bad option or a missing file gives no verdict" with scenarios {
+  with_tool(() => {
+    expect run_command("check x")
+      == CommandResult { exit_code: 2, stderr: "bert: \"x\": no such file or folder\n" }
+    for options in [
+      "-t 0", "-t 2", "-t nan", "-c 1", "-c 95", "--burst-gap 0", "--skip -1", "-p prbs8",
+    ] {
+      result = run_check(options, clean(3000))
+      expect result.exit_code == 2 and result.stdout == ""
+    }
+  })
+}
+
+test "generate writes the pattern from the position that's asked for" with scenarios {
+  with_tool(() => {
+    result = run_command("generate --start {710_470_922} --bytes 24")
+    expect result.stdout.bytes == from_hex("13011301161316134d174d124b5a4b002310260277222c23")
+    expect result.exit_code == 0
+  })
+}
+
+// ---- Passing and failing
+
+// 1e-3 takes 2,996 bits at 95% and 4,606 at 99%.
+test "a clean capture passes only once it's long enough" with scenarios {
+  with_tool(() => {
+    passed = run_check("-t 1e-3", clean(3000))
+    expect passed.exit_code == 0 and passed.stdout.contains("long enough")
+    expect passed.stdout.ends_with("PASS: the error rate is below the target\n")
+
+    for result in [
+      run_check("-t 1e-3", clean(2992)),
+      run_check("-t 1e-3 -c 0.99", clean(4600)),
+      run_check("-t 1e-3 --skip 5", clean(3000)),
+      run_check("-t 1e-300", clean(3000)),
+      run_check("-t 0.5", clean(184)),
+      run_check("", []),
+    ] {
+      expect result.exit_code == 3
+      expect result.stdout.contains("INCONCLUSIVE: the capture is too short")
+    }
+  })
+}
+
+test "a dead, noisy, slipping or dropping link fails, however long the capture" with scenarios {
+  with_tool(() => {
+    sent = clean(40_000)
+    for (received, reason) in [
+      (
+        List.filled(40_000, false),
+        "the pattern wasn't found (see --pattern, --invert, --lsb-first)",
+      ),
+      (
+        List.filled_by(40_000, i => sent[i] != (i % 300 == 0)),
+        "the error rate is above the target",
+      ),
+      (
+        List.filled_by(40_000, i => sent[i] != (i % 64 == 5)),  // One lane is inverted.
+        "the pattern wasn't found (see --pattern, --invert, --lsb-first)",
+      ),
+      (sent[..20_000] + sent[20_001..], "the link added or dropped bits"),
+      (sent[..30_000] + List.filled(10_000, true), "the link lost alignment"),
+    ] {
+      result = run_check("-t 1e-3", received)
+      expect result.exit_code == 1 and result.stdout.ends_with("FAIL: {reason}\n")
+    }
+  })
+}
+
+test "the report on a capture of another pattern" with scenarios {
+  input = with_stuck_lane(generated(645, 128, prbs: :prbs11))
+  with_tool(() => {
+    expect run_both_ways("-p prbs9 -t 1e-300", input) == CommandResult {
+      exit_code: 1,
+      stdout: """
+        Pattern       prbs9, not found
+        Received bits 1,024
+          correct         0
+          wrong           0
+            0 -> 1        0
+            1 -> 0        0
+          unaligned   1,024
+        Scattered     0 errors
+        Bursts        0
+        Slips         0
+        Losses        0
+        Target        1e-300 with 95% confidence
+        Length        too short: with 0 errors, the target takes over 9e18 aligned bits
+        Verdict       FAIL: the pattern wasn't found (see --pattern, --invert, --lsb-first)
+
+        """,
+    }
+  })
+}
+
+test "trouble that's soon over counts as errors, and has to meet the target" with scenarios {
+  sent = clean(40_000)
+  received = each(
+    sent[..20_000] + sent[20_001..20_121] + sent[20_120..],  // A slip is undone.
+    sent[..20_000] + sent[20_032..23_532] + sent[23_500..],  // So is a jump.
+    sent[..60] + sent[61..],
+    List.filled(60, false) + sent[60..],
+  )
+
+  with_tool(() => {
+    expect run_check("-t 0.1", received).exit_code == 0
+    expect run_check("-t 1e-6", received).stdout.ends_with("the error rate is above the target\n")
+  })
+}
+
+// ---- Late starts
+
+test "a late start has to be excused" with scenarios {
+  with_tool(() => {
+    received = List.filled(2000, false) + clean(8000)
+    late = run_check("-t 1e-3", received)
+    expect late.exit_code == 3 and late.stdout.contains("the pattern starts late")
+    expect late.stdout.contains("found at bit 1,997 (pattern position 2,147,483,644)")
+    expect run_check("-t 1e-3 --skip 2000", received).exit_code == 0
+  })
+}
+
+test "a perfect link has no errors if the recording began before the pattern" with scenarios {
+  with_tool(() => {
+    input = zeros(1000) + generated(3_000_000, 400_000)
+    start = found_at(7999, 2_999_999)
+    expect_rows(run_both_ways("", input), 3, [start, "wrong 0", "unaligned 7,999", too_short])
+    expect_rows(run_both_ways("-t 1e-6 --skip 7999", input), 0, [start, "wrong 0"])
+
+    sparse = run_both_ways("-t 1e-6", zeros(1000) + generated(391_000_000, 400_000))
+    expect_rows(sparse, 3, [found_at(7998, 390_999_998), "wrong 0", late_start])
+  })
+}
+
+test "what comes before a late start is unaligned and untimed" with scenarios {
+  with_tool(() => {
+    idle = zeros(32) + generated(2_090_554_744, 24, :lsb_first)
+    start = found_at(255, 2_090_554_743)
+    expect_rows(run_both_ways("--lsb-first", idle), 3, [start, "correct 193", "wrong 0", too_short])
+
+    clock = List.filled(32, u8(0x55)) + generated(1_291_922_681, 24, :lsb_first)
+    expect_rows(run_both_ways("--lsb-first -t 0.1 --line-rate 100 --max-errored 0", clock), 3, [
+      found_at(256, 1_291_922_681),
+      "wrong 0",
+      "unaligned 256",
+      "Seconds 3 at 100 bit/s",
+      "error-free 3",
+      late_start,
+    ])
+  })
+}
+
+test "a line that's dead at the start is a late start, though it resembles the pattern"
+    with scenarios {
+  with_tool(() => {
+    input = zeros(78) + generated(6_723_903, 400_000, prbs: :prbs23)
+    start = found_at(624, 6_723_903, :prbs23)
+    expect_rows(run_both_ways("-p prbs23 -t 1e-4", input), 3, [start, "wrong 0", late_start])
+
+    word = run_both_ways("-t 0.1", zeros(8) + generated(710_470_922, 24))
+    expect_rows(word, 3, [found_at(57, 710_470_915), "correct 199", "wrong 0", late_start])
+
+    idle = zeros(32) + generated(2_090_554_744, 24, :lsb_first)
+    skipped = run_both_ways("--lsb-first -t 0.1 --skip 192", idle)
+    expect_rows(skipped, 3, [found_at(255, 2_090_554_743), "correct 193", "wrong 0", late_start])
+  })
+}
+
+test "errors in the first 64 bits aren't a late start if the line isn't stuck" with scenarios {
+  with_tool(() => {
+    input = from_hex("1c620b3f7e6d2500") + generated(710_470_922, 24)
+    rows: [Str] = ["correct 251", "unaligned 0", "bits 16 to 56: 5 errors"]
+    expect_rows(run_both_ways("-t 0.1", input), 0, rows)
+  })
+}
+
+// ---- Slips
 
 test "the report on a dropped bit amid errors" with scenarios {
   input = with_stuck_lane(generated(710_470_922, 24) + generated(710_470_922 + 193, 80))
@@ -120,200 +478,48 @@ test "the report on added bits in an inverted pattern" with scenarios {
   })
 }
 
-test "a stuck lane's errors are scattered or in bursts, as the options say" with scenarios {
-  input = with_stuck_lane(generated(645, 128, prbs: :prbs11))
+// Here the two alignments differ in few bits.
+test "slips that cause few errors are still reported, and fail the link" with scenarios {
+  (options, input, slips) = each(
+    (
+      "-p prbs31",
+      generated(0, 32_747) + generated(261_964, 49) + generated(262_368, 10_000),
+      "Slips 2 (12 bits added, 12 dropped)",
+    ),
+    (
+      "-p prbs23",
+      generated(8_380_557, 1000, prbs: :prbs23)
+        + generated(8_388_558, 38, prbs: :prbs23)
+        + generated(8_388_861, 10_000, prbs: :prbs23),
+      "Slips 2 (1 bit added, 1 dropped)",
+    ),
+    (
+      "-p prbs31",
+      generated(706_715_999 - 8 * 12_800, 12_800) + generated(706_716_004, 41),
+      "Slips 1 (0 bits added, 5 dropped)",
+    ),
+  )
+
   with_tool(() => {
-    expect run_both_ways("-p prbs11 -t 0.1 -c 0.99 --burst-gap 7", input) == CommandResult {
-      exit_code: 0,
-      stdout: """
-        Pattern       prbs11, found at bit 0 (pattern position 645)
-        Received bits 1,024
-          correct       964
-          wrong          60
-            0 -> 1        0
-            1 -> 0       60
-          unaligned       0
-        Scattered     60 errors
-        Bursts        0
-        Slips         0
-        Losses        0
-        Error rate    5.86e-2 measured, at most 7.88e-2 with 99% confidence
-        Target        1e-1 with 99% confidence
-        Length        long enough: with 60 errors, the target takes 807 aligned bits
-        Verdict       PASS: the error rate is below the target
-
-        """,
-    }
-
-    options = "-p prbs11 -t 0.01 --burst-gap 8 --burst-errors 3 --list 2"
-    expect run_both_ways(options, input) == CommandResult {
-      exit_code: 1,
-      stdout: """
-        Pattern       prbs11, found at bit 0 (pattern position 645)
-        Received bits 1,024
-          correct       964
-          wrong          60
-            0 -> 1        0
-            1 -> 0       60
-          unaligned       0
-        Scattered     36 errors
-        Bursts        6 (24 errors, longest 41 bits)
-                      bits 64 to 80: 3 errors
-                      bits 208 to 224: 3 errors
-                      (4 events not listed)
-        Slips         0
-        Losses        0
-        Error rate    5.86e-2 measured, at most 7.27e-2 with 95% confidence
-        Target        1e-2 with 95% confidence
-        Length        too short: with 60 errors, the target takes 7,439 aligned bits
-        Verdict       FAIL: the error rate is above the target
-
-        """,
-    }
+    rows: [Str] = [slips, "wrong 0", "Verdict FAIL: the link added or dropped bits"]
+    expect_rows(run_both_ways("{options} -t 1e-2", input), 1, rows)
   })
 }
 
-test "the report on a capture of another pattern" with scenarios {
-  input = with_stuck_lane(generated(645, 128, prbs: :prbs11))
+// For a few hundred bits, the stale ones are close to what the pattern has 3 bits further on.
+test "a recorder that repeats a stale buffer has a burst, and no slip" with scenarios {
   with_tool(() => {
-    expect run_both_ways("-p prbs9 -t 1e-300", input) == CommandResult {
-      exit_code: 1,
-      stdout: """
-        Pattern       prbs9, not found
-        Received bits 1,024
-          correct         0
-          wrong           0
-            0 -> 1        0
-            1 -> 0        0
-          unaligned   1,024
-        Scattered     0 errors
-        Bursts        0
-        Slips         0
-        Losses        0
-        Target        1e-300 with 95% confidence
-        Length        too short: with 0 errors, the target takes over 9e18 aligned bits
-        Verdict       FAIL: the pattern wasn't found (see --pattern, --invert, --lsb-first)
-
-        """,
-    }
-  })
-}
-
-test "the report on padding that's too long" with scenarios {
-  with_tool(() => {
-    expect run_padded("-t 0.1", generated(710_470_922, 24) + zeros(750)) == CommandResult {
-      exit_code: 3,
-      stdout: """
-        Pattern       prbs31, found at bit 0 (pattern position 710,470,922)
-        Received bits 6,192
-          correct       192
-          wrong           0
-            0 -> 1        0
-            1 -> 0        0
-          unaligned   6,000
-            padding   6,000
-        Scattered     0 errors
-        Bursts        0
-        Slips         0
-        Losses        0
-        Error rate    0 measured, at most 1.57e-2 with 95% confidence
-        Target        1e-1 with 95% confidence
-        Length        long enough: with 0 errors, the target takes 30 aligned bits
-        Verdict       INCONCLUSIVE: the padding is too long to tell from a dead link
-
-        """,
-    }
-  })
-}
-
-test "generate writes the pattern from the position that's asked for" with scenarios {
-  with_tool(() => {
-    result = run_command("generate --start {710_470_922} --bytes 24")
-    expect result.stdout.bytes == from_hex("13011301161316134d174d124b5a4b002310260277222c23")
+    input = generated(1_275_798_028, 128)
+      + generated(1_275_799_052 - 4096, 256)
+      + generated(1_275_801_100, 2000)
+    result = run_command("check - -t 0.1", input: input)
+    expect result.stdout.contains("Slips         0\nLosses        0\n")
+    expect result.stdout.contains("bits 1,024 to 3,071: 1,041 errors\n")
     expect result.exit_code == 0
   })
 }
 
-// 1e-3 takes 2,996 bits at 95% and 4,606 at 99%.
-test "a clean capture passes only once it's long enough" with scenarios {
-  with_tool(() => {
-    passed = run_check("-t 1e-3", clean(3000))
-    expect passed.exit_code == 0 and passed.stdout.contains("long enough")
-    expect passed.stdout.ends_with("PASS: the error rate is below the target\n")
-
-    for result in [
-      run_check("-t 1e-3", clean(2992)),
-      run_check("-t 1e-3 -c 0.99", clean(4600)),
-      run_check("-t 1e-3 --skip 5", clean(3000)),
-      run_check("-t 1e-300", clean(3000)),
-      run_check("-t 0.5", clean(184)),
-      run_check("", []),
-    ] {
-      expect result.exit_code == 3
-      expect result.stdout.contains("INCONCLUSIVE: the capture is too short")
-    }
-  })
-}
-
-test "a late start has to be excused" with scenarios {
-  with_tool(() => {
-    received = List.filled(2000, false) + clean(8000)
-    late = run_check("-t 1e-3", received)
-    expect late.exit_code == 3 and late.stdout.contains("the pattern starts late")
-    expect late.stdout.contains("found at bit 1,997 (pattern position 2,147,483,644)")
-    expect run_check("-t 1e-3 --skip 2000", received).exit_code == 0
-  })
-}
-
-test "a dead, noisy, slipping or dropping link fails, however long the capture" with scenarios {
-  with_tool(() => {
-    sent = clean(40_000)
-    for (received, reason) in [
-      (
-        List.filled(40_000, false),
-        "the pattern wasn't found (see --pattern, --invert, --lsb-first)",
-      ),
-      (
-        List.filled_by(40_000, i => sent[i] != (i % 300 == 0)),
-        "the error rate is above the target",
-      ),
-      (
-        List.filled_by(40_000, i => sent[i] != (i % 64 == 5)),  // One lane is inverted.
-        "the pattern wasn't found (see --pattern, --invert, --lsb-first)",
-      ),
-      (sent[..20_000] + sent[20_001..], "the link added or dropped bits"),
-      (sent[..30_000] + List.filled(10_000, true), "the link lost alignment"),
-    ] {
-      result = run_check("-t 1e-3", received)
-      expect result.exit_code == 1 and result.stdout.ends_with("FAIL: {reason}\n")
-    }
-  })
-}
-
-test "trouble that's soon over counts as errors, and has to meet the target" with scenarios {
-  sent = clean(40_000)
-  received = each(
-    sent[..20_000] + sent[20_001..20_121] + sent[20_120..],  // A slip is undone.
-    sent[..20_000] + sent[20_032..23_532] + sent[23_500..],  // So is a jump.
-    sent[..60] + sent[61..],
-    List.filled(60, false) + sent[60..],
-  )
-
-  with_tool(() => {
-    expect run_check("-t 0.1", received).exit_code == 0
-    expect run_check("-t 1e-6", received).stdout.ends_with("the error rate is above the target\n")
-  })
-}
-
-// What `bert generate` writes.
-fn generated(
-  start: Size,
-  size: Size,
-  order: BitOrder = :msb_first,
-  prbs: Prbs = :prbs31,
-) -> List<u8> {
-  bytes_from(Pattern { prbs }.origin().moved_by(start), size, order)
-}
+// ---- Losses
 
 // In each dead line, some 64 bits are close to what PRBS31 has there.
 test "a link that dies is lost at that bit, with no errors" with scenarios {
@@ -381,6 +587,18 @@ test "a link that dies and comes back is unaligned in between" with scenarios {
   })
 }
 
+// The dead bits begin like the pattern, and the ones from elsewhere end like it.
+test "a link that's dead and then elsewhere in the pattern, for 6,200 bits, is lost"
+    with scenarios {
+  with_tool(() => {
+    input =
+      generated(32, 32_744) + zeros(375) + generated(276_229_228, 400) + generated(268_184, 40_000)
+    expect_rows(run_both_ways("-t 1e-2", input), 1, ["Verdict FAIL: the link lost alignment"])
+  })
+}
+
+// ---- Endings
+
 test "a link that dies just before the capture ends has a burst" with scenarios {
   with_tool(() => {
     input = generated(710_470_922, 24) + List.filled(100, u8(0))
@@ -409,9 +627,6 @@ test "a link that dies just before the capture ends has a burst" with scenarios 
   })
 }
 
-const ends_in_trouble =
-  "INCONCLUSIVE: the capture ends in trouble (the link may have died or slipped)\n"
-
 test "a link that's dead when the capture ends doesn't pass" with scenarios {
   with_tool(() => {
     input = generated(710_470_922, 24) + List.filled(16, u8(0))
@@ -439,8 +654,6 @@ test "a link that's dead when the capture ends doesn't pass" with scenarios {
   })
 }
 
-fn from_hex(digits: Str) -> List<u8> { codec.from_hex(digits) else panic("it's hex") }
-
 test "a troubled ending takes 16 of the last 64 bits, and other verdicts come first"
     with scenarios {
   start = generated(710_470_922, 24)
@@ -464,15 +677,6 @@ test "a troubled ending takes 16 of the last 64 bits, and other verdicts come fi
       expect result.stdout.contains("Verdict       {words}") and result.exit_code == exit_code
     }
   })
-}
-
-fn options_for(setup: Setup) -> Text {
-  var text = "-p {setup.pattern.prbs.name} --skip {setup.skip} --list {setup.max_listed}"
-  text.add(" --burst-gap {setup.burst_rule.gap} --burst-errors {setup.burst_rule.min_errors}")
-  if setup.pattern.is_inverted { text.add(" --invert") }
-  if setup.order is :lsb_first { text.add(" --lsb-first") }
-  if setup.line_rate is some(rate) { text.add(" --line-rate {rate}") }
-  text
 }
 
 // With so loose a target and no line rate, nothing else stands in the way of a pass.
@@ -502,60 +706,189 @@ test "only the last 64 bits decide whether a capture ends in trouble" (pattern: 
   })
 }
 
-// For a few hundred bits, the stale ones are close to what the pattern has 3 bits further on.
-test "a recorder that repeats a stale buffer has a burst, and no slip" with scenarios {
+// ---- Padding
+
+test "a perfect capture passes, though it's filled out to a whole block" with scenarios {
   with_tool(() => {
-    input = generated(1_275_798_028, 128)
-      + generated(1_275_799_052 - 4096, 256)
-      + generated(1_275_801_100, 2000)
-    result = run_command("check - -t 0.1", input: input)
-    expect result.stdout.contains("Slips         0\nLosses        0\n")
-    expect result.stdout.contains("bits 1,024 to 3,071: 1,041 errors\n")
-    expect result.exit_code == 0
-  })
-}
+    expect run_padded("-t 1e-6", generated(0, 400_000) + zeros(384)) == CommandResult {
+      exit_code: 0,
+      stdout: """
+        Pattern       prbs31, found at bit 0 (pattern position 0)
+        Received bits 3,203,072
+          correct     3,200,000
+          wrong               0
+            0 -> 1            0
+            1 -> 0            0
+          unaligned       3,072
+            padding       3,072
+        Scattered     0 errors
+        Bursts        0
+        Slips         0
+        Losses        0
+        Error rate    0 measured, at most 9.37e-7 with 95% confidence
+        Target        1e-6 with 95% confidence
+        Length        long enough: with 0 errors, the target takes 2,995,733 aligned bits
+        Verdict       PASS: the error rate is below the target
 
-test "the options for polarity, bit order, bursts and lists take effect" with scenarios {
-  with_tool(() => {
-    sent = plain.pattern_bits(Pattern { prbs: :prbs9, is_inverted: true }, 0, 4000)
-    write_file("capture", plain.pack(sent, :lsb_first))
-    expect run_command("check capture -p prbs9 --invert --lsb-first -t 1e-3").exit_code == 0
-
-    text = run_check("-p prbs15 --burst-gap 3 --burst-errors 3 --list 1", troubled()).stdout
-    expect text.contains("Scattered     3 errors\n")
-    expect text.contains("bits 3,000 to 3,003: 3 errors\n")
-    expect text.contains("1 bit added\n              (3 events not listed)\n")
-  })
-}
-
-test "the report says what it leaves out, and gives no impossible figure" with scenarios {
-  with_tool(() => {
-    unlisted = run_check("-p prbs15 --list 0", troubled()).stdout
-    expect unlisted.contains("longest 21 bits)\n              (1 event not listed)\nSlips")
-
-    inverted = run_check("--invert -t 1e-300", clean(3000).map(bit => not bit)).stdout
-    expect inverted.starts_with("Pattern       prbs31 inverted, found at bit 0 ")
-    expect inverted.contains("the target takes over 9e18 aligned bits\n")
-
-    // Nearly every bit is wrong, so the Poisson limit is above 1.
-    sent = clean(4288)
-    flipped = List.filled_by(sent.size, at => sent[at] != (at >= 192))
-    expect run_check("-c 0.999999", flipped).stdout.contains("at most 1 with")
-  })
-}
-
-test "a bad option or a missing file gives no verdict" with scenarios {
-  with_tool(() => {
-    expect run_command("check x")
-      == CommandResult { exit_code: 2, stderr: "bert: \"x\": no such file or folder\n" }
-    for options in [
-      "-t 0", "-t 2", "-t nan", "-c 1", "-c 95", "--burst-gap 0", "--skip -1", "-p prbs8",
-    ] {
-      result = run_check(options, clean(3000))
-      expect result.exit_code == 2 and result.stdout == ""
+        """,
     }
   })
 }
+
+test "zeros are only padding with --padded, which always adds its row" with scenarios {
+  start = generated(710_470_922, 24)
+  with_tool(() => {
+    padded = run_padded("-t 0.1", start + zeros(8))
+    expect_rows(padded, 0, ["Received bits 256", "correct 192", "unaligned 64", "padding 64"])
+    expect_rows(run_padded("-t 0.1", start), 0, ["correct 192", "unaligned 0", "padding 0"])
+
+    blamed = run_command("check - -t 0.1", input: start + zeros(8))
+    expect_rows(blamed, 3, ["correct 222", "unaligned 0", "bits 192 to 254: 34 errors"])
+    expect not blamed.stdout.contains("padding")
+    expect run_command("check --help").stdout.contains("--padded")
+  })
+}
+
+// 1e-3 takes 2,996 bits.
+test "a last zero byte is padding, even where the pattern has one" with scenarios {
+  input = generated(710_470_922 - 8 * 359, 375)
+  with_tool(() => {
+    expect_rows(run_command("check - -t 1e-3", input: input), 0, ["correct 3,000"])
+    expect_rows(run_padded("-t 1e-3", input), 3, ["correct 2,992", "padding 8"])
+  })
+}
+
+test "padding doesn't make a capture long enough, and isn't timed" with scenarios {
+  with_tool(() => {
+    short = run_padded("-t 0.01", generated(710_470_922, 24) + zeros(104))
+    expect_rows(short, 3, ["Received bits 1,024", "correct 192", "padding 832", too_short])
+    expect_rows(run_padded("-t 0.5", zeros(700)), 3, ["padding 5,600", too_short])
+
+    input = generated(2_090_554_744, 24, :lsb_first) + zeros(40)
+    timed = run_padded("-t 0.1 --lsb-first --line-rate 100 --max-errored 0", input)
+    expect_rows(timed, 0, ["padding 320", "Seconds 2 at 100 bit/s", "error-free 2"])
+  })
+}
+
+test "padding hides no troubled ending or late start, and isn't one" with scenarios {
+  start = generated(710_470_922, 24)
+  with_tool(() => {
+    expect_rows(run_padded("-t 0.5", start + zeros(7) + [1] + zeros(16)), 3, [
+      "padding 128",
+      "bits 192 to 255: 35 errors",
+      "Verdict {ends_in_trouble.trim()}",
+    ])
+
+    late = zeros(16) + start + zeros(24)
+    expect_rows(run_padded("-t 0.1 --skip 128", late), 0, ["unaligned 320", "padding 192"])
+    expect_rows(run_padded("-t 0.1", late), 3, ["unaligned 313", "padding 192", late_start])
+  })
+}
+
+// Trouble at the end is under 5,600 bits, so 50 bytes are never too long, and 750 always are.
+test "a capture gets the report that it would with its padding cut off" (
+  pattern: Pattern,
+  seed: u32,
+) with scenarios {
+  var rng = random.new(seed)
+  setup = links.drawn_setup(pattern, edit rng)
+  drawn = links.padded_capture(setup, edit rng)
+  cut = model.without_padding(drawn)
+  size = [0, rng.below(50), rng.between(750, 10_000)][rng.below(3)]
+  options = "-t 0.1 {options_for(setup)}"
+  with_tool(() => {
+    unpadded = run_command("check - {options}", input: cut)
+    var wanted = rows_of(unpadded)
+    wanted[1] = "Received bits {(8 * (cut.size + size)).with_commas()}"
+    wanted[6] = "unaligned {(count_in(wanted, "unaligned") + 8 * size).with_commas()}"
+    wanted.insert(7, "padding {(8 * size).with_commas()}")
+    is_withheld = unpadded.exit_code == 0 and size >= 750
+    if is_withheld { wanted[wanted.size - 1] = long_padding }
+    unskipped = 8 * (cut.size + size) - max(8 * cut.size, setup.skip)
+    is_unplugged = wanted[0].ends_with("not found") and unskipped >= 6000
+    if is_unplugged { wanted[wanted.size - 1] = no_pattern }
+
+    result = run_padded(options, cut + zeros(size))
+    expect rows_of(result) == wanted
+    expect result.exit_code
+      == if is_unplugged { 1 } else if is_withheld { 3 } else { unpadded.exit_code }
+  })
+}
+
+test "749 bytes of padding can pass, and 750 may be a dead link" with scenarios {
+  start = generated(710_470_922, 24)
+  with_tool(() => {
+    expect_rows(run_padded("-t 0.1", start + zeros(749)), 0, ["padding 5,992"])
+    dead = run_padded("-t 0.1", start + zeros(750))
+    expect_rows(dead, 3, ["wrong 0", "padding 6,000", "Losses 0", long_padding])
+  })
+}
+
+test "the report on padding that's too long" with scenarios {
+  with_tool(() => {
+    expect run_padded("-t 0.1", generated(710_470_922, 24) + zeros(750)) == CommandResult {
+      exit_code: 3,
+      stdout: """
+        Pattern       prbs31, found at bit 0 (pattern position 710,470,922)
+        Received bits 6,192
+          correct       192
+          wrong           0
+            0 -> 1        0
+            1 -> 0        0
+          unaligned   6,000
+            padding   6,000
+        Scattered     0 errors
+        Bursts        0
+        Slips         0
+        Losses        0
+        Error rate    0 measured, at most 1.57e-2 with 95% confidence
+        Target        1e-1 with 95% confidence
+        Length        long enough: with 0 errors, the target takes 30 aligned bits
+        Verdict       INCONCLUSIVE: the padding is too long to tell from a dead link
+
+        """,
+    }
+  })
+}
+
+// What's left once the padding is cut off would pass, since its last bits resemble the pattern.
+test "a link that's dead for its last 6,000 bits doesn't pass, if just some are padding"
+    with scenarios {
+  dead = each(8, 100, 450)
+  with_tool(() => {
+    start = generated(710_470_922 - 8 * (10_000 + dead), 10_000)
+    cut = start + zeros(dead) + generated(710_470_922, 6)
+    expect run_command("check - -t 0.1", input: cut).exit_code == 0
+    expect_rows(run_padded("-t 0.1", cut + zeros(744 - dead)), 3, [long_padding])
+    expect run_padded("-t 0.1", cut + zeros(720 - dead)).exit_code == 0
+  })
+}
+
+// PRBS31 is at its sparsest near these positions.
+test "padding hides no dead line with a stray bit, wherever it dies" (seed: u32) with scenarios {
+  var rng = random.new(seed)
+  dies_at = [rng.between(100_000, 1 << 31), 262_144, 1 << 31][rng.below(3)] - rng.below(1000)
+  var input = generated(dies_at - 80_000, 10_000) + zeros(750)
+  input[10_000 + rng.below([100, 750][rng.below(2)])] = 1
+  with_tool(() => { expect run_padded("-t 0.5", input).exit_code != 0 })
+}
+
+test "padding hides no dead line whose first bits look like light noise" with scenarios {
+  var input = generated(262_125 - 8 * 3123, 3123) + zeros(750)
+  input[3123 + each(35, 55, 73)] = 1
+  with_tool(() => expect_rows(run_padded("-t 0.5", input), 3, [long_padding]))
+}
+
+test "an unplugged cable has no pattern, though its zeros are padding" with scenarios {
+  with_tool(() => {
+    expect_rows(run_padded("", zeros(1_000_000)), 1, ["padding 8,000,000", no_pattern])
+    expect_rows(run_padded("", zeros(750)), 1, ["unaligned 6,000", "padding 6,000", no_pattern])
+    expect_rows(run_padded("", zeros(749)), 3, ["padding 5,992", too_short])
+    expect_rows(run_padded("--skip 1", zeros(750)), 3, ["padding 6,000", too_short])
+  })
+}
+
+// ---- Seconds
 
 test "a line rate adds the seconds and the test time to the report" with scenarios {
   with_tool(() => {
@@ -588,13 +921,6 @@ test "a line rate adds the seconds and the test time to the report" with scenari
         """,
     }
   })
-}
-
-// PRBS11, with a number of bytes cleared at each of these places.
-fn zeroed(size: Size, places: [(Size, Size)]) -> List<u8> {
-  var bytes = generated(0, size, prbs: :prbs11)
-  for (at, count) in places { bytes[at..at + count].fill(0) }
-  bytes
 }
 
 test "the seconds of fifteen minutes with a few errors, a dropout and a burst" with scenarios {
@@ -648,14 +974,6 @@ test "the test time is rounded up, and says what's lacking" with scenarios {
   })
 }
 
-// The exit code, and the report from its seconds on, without the rows about the error rate.
-fn timed_report(options: Str, input: [u8]) -> Text {
-  result = run_command("check - {options}", input: input)
-  rows = result.stdout.lines()
-  from = rows.find_where(row => row.starts_with("Seconds")) else panic("it has a line rate")
-  (rows[from..rows.size - 5] + rows.last_items(2)).join("\n") + "\nexit {result.exit_code}"
-}
-
 test "a link that's over a limit fails, for its severe seconds first" with scenarios {
   start = generated(710_470_922, 24)
   with_tool(() => {
@@ -688,6 +1006,23 @@ test "a link that's over a limit fails, for its severe seconds first" with scena
   })
 }
 
+test "a second is severe at 1 in 1,000, whether it's whole or partly skipped" with scenarios {
+  input = zeroed(10_000, [(2100, 1)])
+  too_many = "FAIL: too many severely errored seconds"
+  with_tool(() => {
+    for (options, total, listed, words) in [
+      ("--line-rate 3000", 27, "second 5: severe", too_many),
+      ("--line-rate 3001", 27, "second 5: errored", "PASS"),
+      ("--line-rate 6000 --skip 15000", 12, "second 2: severe", too_many),
+      ("--line-rate 6000 --skip 14999", 12, "second 2: errored", "PASS"),
+    ] {
+      text = timed_report("-p prbs11 -t 1e-3 --max-severe 0 {options}", input)
+      expect text.starts_with("Seconds       {total} at") and text.contains("{listed}, 3 errors\n")
+      expect text.contains("Verdict       {words}")
+    }
+  })
+}
+
 test "nine severe seconds at the end can pass, and ten make the link unavailable" with scenarios {
   nine = generated(710_470_922, 24) + from_hex("1c671a7f7e24131316")
   with_tool(() => {
@@ -715,30 +1050,6 @@ test "nine severe seconds at the end can pass, and ten make the link unavailable
       exit 1
       """
   })
-}
-
-test "a second is severe at 1 in 1,000, whether it's whole or partly skipped" with scenarios {
-  input = zeroed(10_000, [(2100, 1)])
-  too_many = "FAIL: too many severely errored seconds"
-  with_tool(() => {
-    for (options, total, listed, words) in [
-      ("--line-rate 3000", 27, "second 5: severe", too_many),
-      ("--line-rate 3001", 27, "second 5: errored", "PASS"),
-      ("--line-rate 6000 --skip 15000", 12, "second 2: severe", too_many),
-      ("--line-rate 6000 --skip 14999", 12, "second 2: errored", "PASS"),
-    ] {
-      text = timed_report("-p prbs11 -t 1e-3 --max-severe 0 {options}", input)
-      expect text.starts_with("Seconds       {total} at") and text.contains("{listed}, 3 errors\n")
-      expect text.contains("Verdict       {words}")
-    }
-  })
-}
-
-// A minute with a burst in each of seconds 10 to 19, a few errors in 25, and one more burst.
-fn minute_with_last_burst_in(last: Size) -> Text {
-  places =
-    List.filled_by(11, i => (Size(8000 * (if i < 10 { 10 + i } else { last }) + 4000), Size(100)))
-  timed_report("-p prbs11 -t 1e-2 --line-rate 64000", zeroed(480_000, places + [(204_000, 1)]))
 }
 
 test "ten seconds that aren't severe make the link available again, and nine don't" with scenarios {
@@ -802,294 +1113,5 @@ test "a line rate changes no other row, and can only add a failure" (pattern: Pa
     expect Set.of(timed_rows).has_all(Set.of(rows[..rows.size - 1]))
     expect (after.exit_code, timed_rows.last()) == (before.exit_code, rows.last())
       or (after.exit_code == 1 and before.exit_code != 1)
-  })
-}
-
-fn zeros(size: Size) -> List<u8> { List.filled(size, u8(0)) }
-
-// Checks a capture, and expects the same from a file as from a pipe.
-fn run_both_ways(options: Str, input: [u8]) -> CommandResult {
-  write_file("capture", input)
-  result = run_command("check capture {options}")
-  expect run_command("check - {options}", input: input) == result
-  result
-}
-
-fn run_padded(options: Str, input: [u8]) -> CommandResult {
-  run_both_ways("--padded {options}", input)
-}
-
-// The report's rows, with single spaces.
-fn rows_of(result: CommandResult) -> List<Text> {
-  result.stdout.lines().map(row => row.words().list().join(" "))
-}
-
-fn expect_rows(result: CommandResult, exit_code: Int, wanted: [Str]) {
-  rows = rows_of(result)
-  for row in wanted { expect rows.has(row) }
-  expect result.exit_code == exit_code
-}
-
-test "a perfect capture passes, though it's filled out to a whole block" with scenarios {
-  with_tool(() => {
-    expect run_padded("-t 1e-6", generated(0, 400_000) + zeros(384)) == CommandResult {
-      exit_code: 0,
-      stdout: """
-        Pattern       prbs31, found at bit 0 (pattern position 0)
-        Received bits 3,203,072
-          correct     3,200,000
-          wrong               0
-            0 -> 1            0
-            1 -> 0            0
-          unaligned       3,072
-            padding       3,072
-        Scattered     0 errors
-        Bursts        0
-        Slips         0
-        Losses        0
-        Error rate    0 measured, at most 9.37e-7 with 95% confidence
-        Target        1e-6 with 95% confidence
-        Length        long enough: with 0 errors, the target takes 2,995,733 aligned bits
-        Verdict       PASS: the error rate is below the target
-
-        """,
-    }
-  })
-}
-
-test "zeros are only padding with --padded, which always adds its row" with scenarios {
-  start = generated(710_470_922, 24)
-  with_tool(() => {
-    padded = run_padded("-t 0.1", start + zeros(8))
-    expect_rows(padded, 0, ["Received bits 256", "correct 192", "unaligned 64", "padding 64"])
-    expect_rows(run_padded("-t 0.1", start), 0, ["correct 192", "unaligned 0", "padding 0"])
-
-    blamed = run_command("check - -t 0.1", input: start + zeros(8))
-    expect_rows(blamed, 3, ["correct 222", "unaligned 0", "bits 192 to 254: 34 errors"])
-    expect not blamed.stdout.contains("padding")
-    expect run_command("check --help").stdout.contains("--padded")
-  })
-}
-
-const too_short = "Verdict INCONCLUSIVE: the capture is too short for this target and confidence"
-
-const late_start =
-  "Verdict INCONCLUSIVE: the pattern starts late (--skip excuses the bits before it)"
-
-test "padding doesn't make a capture long enough, and isn't timed" with scenarios {
-  with_tool(() => {
-    short = run_padded("-t 0.01", generated(710_470_922, 24) + zeros(104))
-    expect_rows(short, 3, ["Received bits 1,024", "correct 192", "padding 832", too_short])
-    expect_rows(run_padded("-t 0.5", zeros(700)), 3, ["padding 5,600", too_short])
-
-    input = generated(2_090_554_744, 24, :lsb_first) + zeros(40)
-    timed = run_padded("-t 0.1 --lsb-first --line-rate 100 --max-errored 0", input)
-    expect_rows(timed, 0, ["padding 320", "Seconds 2 at 100 bit/s", "error-free 2"])
-  })
-}
-
-// 1e-3 takes 2,996 bits.
-test "a last zero byte is padding, even where the pattern has one" with scenarios {
-  input = generated(710_470_922 - 8 * 359, 375)
-  with_tool(() => {
-    expect_rows(run_command("check - -t 1e-3", input: input), 0, ["correct 3,000"])
-    expect_rows(run_padded("-t 1e-3", input), 3, ["correct 2,992", "padding 8"])
-  })
-}
-
-test "padding hides no troubled ending or late start, and isn't one" with scenarios {
-  start = generated(710_470_922, 24)
-  with_tool(() => {
-    expect_rows(run_padded("-t 0.5", start + zeros(7) + [1] + zeros(16)), 3, [
-      "padding 128",
-      "bits 192 to 255: 35 errors",
-      "Verdict {ends_in_trouble.trim()}",
-    ])
-
-    late = zeros(16) + start + zeros(24)
-    expect_rows(run_padded("-t 0.1 --skip 128", late), 0, ["unaligned 320", "padding 192"])
-    expect_rows(run_padded("-t 0.1", late), 3, ["unaligned 313", "padding 192", late_start])
-  })
-}
-
-const long_padding = "Verdict INCONCLUSIVE: the padding is too long to tell from a dead link"
-
-test "749 bytes of padding can pass, and 750 may be a dead link" with scenarios {
-  start = generated(710_470_922, 24)
-  with_tool(() => {
-    expect_rows(run_padded("-t 0.1", start + zeros(749)), 0, ["padding 5,992"])
-    dead = run_padded("-t 0.1", start + zeros(750))
-    expect_rows(dead, 3, ["wrong 0", "padding 6,000", "Losses 0", long_padding])
-  })
-}
-
-// What's left once the padding is cut off would pass, since its last bits resemble the pattern.
-test "a link that's dead for its last 6,000 bits doesn't pass, if just some are padding"
-    with scenarios {
-  dead = each(8, 100, 450)
-  with_tool(() => {
-    start = generated(710_470_922 - 8 * (10_000 + dead), 10_000)
-    cut = start + zeros(dead) + generated(710_470_922, 6)
-    expect run_command("check - -t 0.1", input: cut).exit_code == 0
-    expect_rows(run_padded("-t 0.1", cut + zeros(744 - dead)), 3, [long_padding])
-    expect run_padded("-t 0.1", cut + zeros(720 - dead)).exit_code == 0
-  })
-}
-
-// PRBS31 is at its sparsest near these positions.
-test "padding hides no dead line with a stray bit, wherever it dies" (seed: u32) with scenarios {
-  var rng = random.new(seed)
-  dies_at = [rng.between(100_000, 1 << 31), 262_144, 1 << 31][rng.below(3)] - rng.below(1000)
-  var input = generated(dies_at - 80_000, 10_000) + zeros(750)
-  input[10_000 + rng.below([100, 750][rng.below(2)])] = 1
-  with_tool(() => { expect run_padded("-t 0.5", input).exit_code != 0 })
-}
-
-test "padding hides no dead line whose first bits look like light noise" with scenarios {
-  var input = generated(262_125 - 8 * 3123, 3123) + zeros(750)
-  input[3123 + each(35, 55, 73)] = 1
-  with_tool(() => expect_rows(run_padded("-t 0.5", input), 3, [long_padding]))
-}
-
-fn count_in(rows: [Text], label: Str) -> Int {
-  row = rows.first_where(text => text.starts_with(label)) else panic("the report has that row")
-  row[label.size + 1..].replace(",", "").to_int() else panic("it's a count")
-}
-
-// Trouble at the end is under 5,600 bits, so 50 bytes are never too long, and 750 always are.
-test "a capture gets the report that it would with its padding cut off" (
-  pattern: Pattern,
-  seed: u32,
-) with scenarios {
-  var rng = random.new(seed)
-  setup = links.drawn_setup(pattern, edit rng)
-  drawn = links.padded_capture(setup, edit rng)
-  cut = model.without_padding(drawn)
-  size = [0, rng.below(50), rng.between(750, 10_000)][rng.below(3)]
-  options = "-t 0.1 {options_for(setup)}"
-  with_tool(() => {
-    unpadded = run_command("check - {options}", input: cut)
-    var wanted = rows_of(unpadded)
-    wanted[1] = "Received bits {(8 * (cut.size + size)).with_commas()}"
-    wanted[6] = "unaligned {(count_in(wanted, "unaligned") + 8 * size).with_commas()}"
-    wanted.insert(7, "padding {(8 * size).with_commas()}")
-    is_withheld = unpadded.exit_code == 0 and size >= 750
-    if is_withheld { wanted[wanted.size - 1] = long_padding }
-    unskipped = 8 * (cut.size + size) - max(8 * cut.size, setup.skip)
-    is_unplugged = wanted[0].ends_with("not found") and unskipped >= 6000
-    if is_unplugged { wanted[wanted.size - 1] = no_pattern }
-
-    result = run_padded(options, cut + zeros(size))
-    expect rows_of(result) == wanted
-    expect result.exit_code
-      == if is_unplugged { 1 } else if is_withheld { 3 } else { unpadded.exit_code }
-  })
-}
-
-fn found_at(bit: Int, position: Int, prbs: Prbs = :prbs31) -> Text {
-  place = "bit {bit.with_commas()} (pattern position {position.with_commas()})"
-  "Pattern {prbs.name}, found at {place}"
-}
-
-test "a perfect link has no errors if the recording began before the pattern" with scenarios {
-  with_tool(() => {
-    input = zeros(1000) + generated(3_000_000, 400_000)
-    start = found_at(7999, 2_999_999)
-    expect_rows(run_both_ways("", input), 3, [start, "wrong 0", "unaligned 7,999", too_short])
-    expect_rows(run_both_ways("-t 1e-6 --skip 7999", input), 0, [start, "wrong 0"])
-
-    sparse = run_both_ways("-t 1e-6", zeros(1000) + generated(391_000_000, 400_000))
-    expect_rows(sparse, 3, [found_at(7998, 390_999_998), "wrong 0", late_start])
-  })
-}
-
-test "what comes before a late start is unaligned and untimed" with scenarios {
-  with_tool(() => {
-    idle = zeros(32) + generated(2_090_554_744, 24, :lsb_first)
-    start = found_at(255, 2_090_554_743)
-    expect_rows(run_both_ways("--lsb-first", idle), 3, [start, "correct 193", "wrong 0", too_short])
-
-    clock = List.filled(32, u8(0x55)) + generated(1_291_922_681, 24, :lsb_first)
-    expect_rows(run_both_ways("--lsb-first -t 0.1 --line-rate 100 --max-errored 0", clock), 3, [
-      found_at(256, 1_291_922_681),
-      "wrong 0",
-      "unaligned 256",
-      "Seconds 3 at 100 bit/s",
-      "error-free 3",
-      late_start,
-    ])
-  })
-}
-
-test "a line that's dead at the start is a late start, though it resembles the pattern"
-    with scenarios {
-  with_tool(() => {
-    input = zeros(78) + generated(6_723_903, 400_000, prbs: :prbs23)
-    start = found_at(624, 6_723_903, :prbs23)
-    expect_rows(run_both_ways("-p prbs23 -t 1e-4", input), 3, [start, "wrong 0", late_start])
-
-    word = run_both_ways("-t 0.1", zeros(8) + generated(710_470_922, 24))
-    expect_rows(word, 3, [found_at(57, 710_470_915), "correct 199", "wrong 0", late_start])
-
-    idle = zeros(32) + generated(2_090_554_744, 24, :lsb_first)
-    skipped = run_both_ways("--lsb-first -t 0.1 --skip 192", idle)
-    expect_rows(skipped, 3, [found_at(255, 2_090_554_743), "correct 193", "wrong 0", late_start])
-  })
-}
-
-test "errors in the first 64 bits aren't a late start if the line isn't stuck" with scenarios {
-  with_tool(() => {
-    input = from_hex("1c620b3f7e6d2500") + generated(710_470_922, 24)
-    rows: [Str] = ["correct 251", "unaligned 0", "bits 16 to 56: 5 errors"]
-    expect_rows(run_both_ways("-t 0.1", input), 0, rows)
-  })
-}
-
-// Here the two alignments differ in few bits.
-test "slips that cause few errors are still reported, and fail the link" with scenarios {
-  (options, input, slips) = each(
-    (
-      "-p prbs31",
-      generated(0, 32_747) + generated(261_964, 49) + generated(262_368, 10_000),
-      "Slips 2 (12 bits added, 12 dropped)",
-    ),
-    (
-      "-p prbs23",
-      generated(8_380_557, 1000, prbs: :prbs23)
-        + generated(8_388_558, 38, prbs: :prbs23)
-        + generated(8_388_861, 10_000, prbs: :prbs23),
-      "Slips 2 (1 bit added, 1 dropped)",
-    ),
-    (
-      "-p prbs31",
-      generated(706_715_999 - 8 * 12_800, 12_800) + generated(706_716_004, 41),
-      "Slips 1 (0 bits added, 5 dropped)",
-    ),
-  )
-
-  with_tool(() => {
-    rows: [Str] = [slips, "wrong 0", "Verdict FAIL: the link added or dropped bits"]
-    expect_rows(run_both_ways("{options} -t 1e-2", input), 1, rows)
-  })
-}
-
-// The dead bits begin like the pattern, and the ones from elsewhere end like it.
-test "a link that's dead and then elsewhere in the pattern, for 6,200 bits, is lost"
-    with scenarios {
-  with_tool(() => {
-    input =
-      generated(32, 32_744) + zeros(375) + generated(276_229_228, 400) + generated(268_184, 40_000)
-    expect_rows(run_both_ways("-t 1e-2", input), 1, ["Verdict FAIL: the link lost alignment"])
-  })
-}
-
-const no_pattern = "Verdict FAIL: the pattern wasn't found (see --pattern, --invert, --lsb-first)"
-
-test "an unplugged cable has no pattern, though its zeros are padding" with scenarios {
-  with_tool(() => {
-    expect_rows(run_padded("", zeros(1_000_000)), 1, ["padding 8,000,000", no_pattern])
-    expect_rows(run_padded("", zeros(750)), 1, ["unaligned 6,000", "padding 6,000", no_pattern])
-    expect_rows(run_padded("", zeros(749)), 3, ["padding 5,992", too_short])
-    expect_rows(run_padded("--skip 1", zeros(750)), 3, ["padding 6,000", too_short])
   })
 }
