@@ -29,6 +29,13 @@ fn generated(
   bytes_from(Pattern { prbs }.origin().moved_by(start), size, order)
 }
 
+// The owner's cases are written as text, so they start where PRBS31's next 24 bytes are all ASCII.
+const ascii_start = 710_470_922
+const lsb_ascii_start = 2_090_554_744  // It's such a place with `--lsb-first`.
+
+// The 192 clean bits that it takes to find the pattern.
+fn shortest_run() -> List<u8> { generated(ascii_start, 24) }
+
 fn zeros(size: Size) -> List<u8> { List.filled(size, u8(0)) }
 
 // PRBS11, with a number of bytes cleared at each of these places.
@@ -253,7 +260,7 @@ test "a bad option or a missing file gives no verdict" with scenarios {
 
 test "generate writes the pattern from the position that's asked for" with scenarios {
   with_tool(() => {
-    result = run_command("generate --start {710_470_922} --bytes 24")
+    result = run_command("generate --start {ascii_start} --bytes 24")
     expect result.stdout.bytes == from_hex("13011301161316134d174d124b5a4b002310260277222c23")
     expect result.exit_code == 0
   })
@@ -374,8 +381,8 @@ test "a perfect link has no errors if the recording began before the pattern" wi
 
 test "what comes before a late start is unaligned and untimed" with scenarios {
   with_tool(() => {
-    idle = zeros(32) + generated(2_090_554_744, 24, :lsb_first)
-    start = found_at(255, 2_090_554_743)
+    idle = zeros(32) + generated(lsb_ascii_start, 24, :lsb_first)
+    start = found_at(255, lsb_ascii_start - 1)
     expect_rows(run_both_ways("--lsb-first", idle), 3, [start, "correct 193", "wrong 0", too_short])
 
     clock = List.filled(32, u8(0x55)) + generated(1_291_922_681, 24, :lsb_first)
@@ -397,18 +404,23 @@ test "a line that's dead at the start is a late start, though it resembles the p
     start = found_at(624, 6_723_903, :prbs23)
     expect_rows(run_both_ways("-p prbs23 -t 1e-4", input), 3, [start, "wrong 0", late_start])
 
-    word = run_both_ways("-t 0.1", zeros(8) + generated(710_470_922, 24))
-    expect_rows(word, 3, [found_at(57, 710_470_915), "correct 199", "wrong 0", late_start])
+    word = run_both_ways("-t 0.1", zeros(8) + shortest_run())
+    expect_rows(word, 3, [found_at(57, ascii_start - 7), "correct 199", "wrong 0", late_start])
 
-    idle = zeros(32) + generated(2_090_554_744, 24, :lsb_first)
+    idle = zeros(32) + generated(lsb_ascii_start, 24, :lsb_first)
     skipped = run_both_ways("--lsb-first -t 0.1 --skip 192", idle)
-    expect_rows(skipped, 3, [found_at(255, 2_090_554_743), "correct 193", "wrong 0", late_start])
+    expect_rows(skipped, 3, [
+      found_at(255, lsb_ascii_start - 1),
+      "correct 193",
+      "wrong 0",
+      late_start,
+    ])
   })
 }
 
 test "errors in the first 64 bits aren't a late start if the line isn't stuck" with scenarios {
   with_tool(() => {
-    input = from_hex("1c620b3f7e6d2500") + generated(710_470_922, 24)
+    input = from_hex("1c620b3f7e6d2500") + shortest_run()
     rows: [Str] = ["correct 251", "unaligned 0", "bits 16 to 56: 5 errors"]
     expect_rows(run_both_ways("-t 0.1", input), 0, rows)
   })
@@ -417,7 +429,7 @@ test "errors in the first 64 bits aren't a late start if the line isn't stuck" w
 // ---- Slips
 
 test "the report on a dropped bit amid errors" with scenarios {
-  input = with_stuck_lane(generated(710_470_922, 24) + generated(710_470_922 + 193, 80))
+  input = with_stuck_lane(shortest_run() + generated(ascii_start + 193, 80))
   with_tool(() => {
     expect run_both_ways("-t 0.2", input) == CommandResult {
       exit_code: 1,
@@ -524,10 +536,10 @@ test "a recorder that repeats a stale buffer has a burst, and no slip" with scen
 // In each dead line, some 64 bits are close to what PRBS31 has there.
 test "a link that dies is lost at that bit, with no errors" with scenarios {
   (start, order, filler, size) = each(
-    (710_470_922, BitOrder.msb_first, u8(0), 1000),
-    (2_090_554_744, BitOrder.lsb_first, u8(0), 1000),
+    (ascii_start, BitOrder.msb_first, u8(0), 1000),
+    (lsb_ascii_start, BitOrder.lsb_first, u8(0), 1000),
     (1_291_922_681, BitOrder.lsb_first, u8(0), 760),
-    (710_470_922, BitOrder.msb_first, u8(0x55), 1000),
+    (ascii_start, BitOrder.msb_first, u8(0x55), 1000),
   )
 
   with_tool(() => {
@@ -560,7 +572,7 @@ test "a link that dies is lost at that bit, with no errors" with scenarios {
 
 test "a link that dies and comes back is unaligned in between" with scenarios {
   with_tool(() => {
-    input = generated(710_470_922, 24) + List.filled(1000, u8(0)) + generated(117_704_176, 24)
+    input = shortest_run() + List.filled(1000, u8(0)) + generated(117_704_176, 24)
     expect run_command("check - -t 0.1", input: input) == CommandResult {
       exit_code: 1,
       stdout: """
@@ -601,7 +613,7 @@ test "a link that's dead and then elsewhere in the pattern, for 6,200 bits, is l
 
 test "a link that dies just before the capture ends has a burst" with scenarios {
   with_tool(() => {
-    input = generated(710_470_922, 24) + List.filled(100, u8(0))
+    input = shortest_run() + List.filled(100, u8(0))
     expect run_command("check - -t 0.1", input: input) == CommandResult {
       exit_code: 1,
       stdout: """
@@ -629,7 +641,7 @@ test "a link that dies just before the capture ends has a burst" with scenarios 
 
 test "a link that's dead when the capture ends doesn't pass" with scenarios {
   with_tool(() => {
-    input = generated(710_470_922, 24) + List.filled(16, u8(0))
+    input = shortest_run() + List.filled(16, u8(0))
     expect run_command("check - -t 0.3", input: input) == CommandResult {
       exit_code: 3,
       stdout: """
@@ -656,11 +668,11 @@ test "a link that's dead when the capture ends doesn't pass" with scenarios {
 
 test "a troubled ending takes 16 of the last 64 bits, and other verdicts come first"
     with scenarios {
-  start = generated(710_470_922, 24)
+  start = shortest_run()
   sixteen = start + from_hex("5c665e6c2e245337")
   fifteen = start + from_hex("646f3a7e7c241113")
   two_too_early = start + from_hex("1d1e035e7e26133017")
-  lsb_first = generated(2_090_554_744, 24, :lsb_first) + from_hex("2957261a1e0d117b7a")
+  lsb_first = generated(lsb_ascii_start, 24, :lsb_first) + from_hex("2957261a1e0d117b7a")
   late = List.filled(32, u8(0x55)) + sixteen
   with_tool(() => {
     for (input, options, burst, exit_code, words) in [
@@ -736,7 +748,7 @@ test "a perfect capture passes, though it's filled out to a whole block" with sc
 }
 
 test "zeros are only padding with --padded, which always adds its row" with scenarios {
-  start = generated(710_470_922, 24)
+  start = shortest_run()
   with_tool(() => {
     padded = run_padded("-t 0.1", start + zeros(8))
     expect_rows(padded, 0, ["Received bits 256", "correct 192", "unaligned 64", "padding 64"])
@@ -749,9 +761,9 @@ test "zeros are only padding with --padded, which always adds its row" with scen
   })
 }
 
-// 1e-3 takes 2,996 bits.
+// 1e-3 takes 2,996 bits, and the pattern has a zero byte 15 after `ascii_start`.
 test "a last zero byte is padding, even where the pattern has one" with scenarios {
-  input = generated(710_470_922 - 8 * 359, 375)
+  input = generated(ascii_start - 8 * 359, 375)
   with_tool(() => {
     expect_rows(run_command("check - -t 1e-3", input: input), 0, ["correct 3,000"])
     expect_rows(run_padded("-t 1e-3", input), 3, ["correct 2,992", "padding 8"])
@@ -760,18 +772,18 @@ test "a last zero byte is padding, even where the pattern has one" with scenario
 
 test "padding doesn't make a capture long enough, and isn't timed" with scenarios {
   with_tool(() => {
-    short = run_padded("-t 0.01", generated(710_470_922, 24) + zeros(104))
+    short = run_padded("-t 0.01", shortest_run() + zeros(104))
     expect_rows(short, 3, ["Received bits 1,024", "correct 192", "padding 832", too_short])
     expect_rows(run_padded("-t 0.5", zeros(700)), 3, ["padding 5,600", too_short])
 
-    input = generated(2_090_554_744, 24, :lsb_first) + zeros(40)
+    input = generated(lsb_ascii_start, 24, :lsb_first) + zeros(40)
     timed = run_padded("-t 0.1 --lsb-first --line-rate 100 --max-errored 0", input)
     expect_rows(timed, 0, ["padding 320", "Seconds 2 at 100 bit/s", "error-free 2"])
   })
 }
 
 test "padding hides no troubled ending or late start, and isn't one" with scenarios {
-  start = generated(710_470_922, 24)
+  start = shortest_run()
   with_tool(() => {
     expect_rows(run_padded("-t 0.5", start + zeros(7) + [1] + zeros(16)), 3, [
       "padding 128",
@@ -816,7 +828,7 @@ test "a capture gets the report that it would with its padding cut off" (
 }
 
 test "749 bytes of padding can pass, and 750 may be a dead link" with scenarios {
-  start = generated(710_470_922, 24)
+  start = shortest_run()
   with_tool(() => {
     expect_rows(run_padded("-t 0.1", start + zeros(749)), 0, ["padding 5,992"])
     dead = run_padded("-t 0.1", start + zeros(750))
@@ -826,7 +838,7 @@ test "749 bytes of padding can pass, and 750 may be a dead link" with scenarios 
 
 test "the report on padding that's too long" with scenarios {
   with_tool(() => {
-    expect run_padded("-t 0.1", generated(710_470_922, 24) + zeros(750)) == CommandResult {
+    expect run_padded("-t 0.1", shortest_run() + zeros(750)) == CommandResult {
       exit_code: 3,
       stdout: """
         Pattern       prbs31, found at bit 0 (pattern position 710,470,922)
@@ -856,8 +868,8 @@ test "a link that's dead for its last 6,000 bits doesn't pass, if just some are 
     with scenarios {
   dead = each(8, 100, 450)
   with_tool(() => {
-    start = generated(710_470_922 - 8 * (10_000 + dead), 10_000)
-    cut = start + zeros(dead) + generated(710_470_922, 6)
+    start = generated(ascii_start - 8 * (10_000 + dead), 10_000)
+    cut = start + zeros(dead) + generated(ascii_start, 6)
     expect run_command("check - -t 0.1", input: cut).exit_code == 0
     expect_rows(run_padded("-t 0.1", cut + zeros(744 - dead)), 3, [long_padding])
     expect run_padded("-t 0.1", cut + zeros(720 - dead)).exit_code == 0
@@ -892,7 +904,7 @@ test "an unplugged cable has no pattern, though its zeros are padding" with scen
 
 test "a line rate adds the seconds and the test time to the report" with scenarios {
   with_tool(() => {
-    input = generated(710_470_922, 24)
+    input = shortest_run()
     expect run_command("check - -t 1e-9 --line-rate 2.048e6", input: input) == CommandResult {
       exit_code: 3,
       stdout: """
@@ -944,7 +956,7 @@ test "the seconds of fifteen minutes with a few errors, a dropout and a burst" w
 
 test "bits are timed from where the pattern is found, and none without it" with scenarios {
   with_tool(() => {
-    input = List.filled(32, u8(0x55)) + generated(710_470_922, 24)
+    input = List.filled(32, u8(0x55)) + shortest_run()
     late = run_command("check - -t 0.2 --line-rate 10 --max-errored 0", input: input).stdout
     expect late.contains("takes 2 seconds\nVerdict       INCONCLUSIVE: the pattern starts late")
     expect late.contains("Seconds       20 at 10 bit/s\n  error-free  20\n  errored      0\n")
@@ -975,7 +987,7 @@ test "the test time is rounded up, and says what's lacking" with scenarios {
 }
 
 test "a link that's over a limit fails, for its severe seconds first" with scenarios {
-  start = generated(710_470_922, 24)
+  start = shortest_run()
   with_tool(() => {
     short = start + from_hex("63661a7e7e24131217")
     expect timed_report("-t 0.2 --line-rate 50 --max-severe 3 --max-errored 1", short) == """
@@ -1024,7 +1036,7 @@ test "a second is severe at 1 in 1,000, whether it's whole or partly skipped" wi
 }
 
 test "nine severe seconds at the end can pass, and ten make the link unavailable" with scenarios {
-  nine = generated(710_470_922, 24) + from_hex("1c671a7f7e24131316")
+  nine = shortest_run() + from_hex("1c671a7f7e24131316")
   with_tool(() => {
     expect timed_report("-t 0.2 --line-rate 8 --max-severe 9", nine) == """
       Seconds       33 at 8 bit/s
@@ -1094,7 +1106,7 @@ test "a bad line rate, or a limit without one, gives no report" with scenarios {
       ("--max-errored 0", "--line-rate"),
       ("--line-rate 8 --max-errored -1", "--max-errored"),
     ] {
-      result = run_command("check - {options}", input: generated(710_470_922, 24))
+      result = run_command("check - {options}", input: shortest_run())
       expect result.exit_code == 2 and result.stdout == "" and result.stderr.contains(named)
     }
   })
