@@ -63,7 +63,7 @@ fn run_both_ways(options: Str, input: [u8]) -> CommandResult {
 }
 
 fn run_check(options: Str, received: [Bool]) -> CommandResult {
-  run_command("check - {options}", input: plain.pack(received, :msb_first))
+  run_both_ways(options, plain.pack(received, :msb_first))
 }
 
 fn run_padded(options: Str, input: [u8]) -> CommandResult {
@@ -81,17 +81,20 @@ fn options_for(setup: Setup) -> Text {
 
 // ---- Reading a report
 
+const passes = "Verdict PASS: the error rate is below the target"
 const no_pattern = "Verdict FAIL: the pattern wasn't found (see --pattern, --invert, --lsb-first)"
-
+const lost_alignment = "Verdict FAIL: the link lost alignment"
+const slipped = "Verdict FAIL: the link added or dropped bits"
+const too_many_errors = "Verdict FAIL: the error rate is above the target"
+const too_many_severe = "Verdict FAIL: too many severely errored seconds"
 const too_short = "Verdict INCONCLUSIVE: the capture is too short for this target and confidence"
+const long_padding = "Verdict INCONCLUSIVE: the padding is too long to tell from a dead link"
 
 const late_start =
   "Verdict INCONCLUSIVE: the pattern starts late (--skip excuses the bits before it)"
 
 const ends_in_trouble =
-  "INCONCLUSIVE: the capture ends in trouble (the link may have died or slipped)\n"
-
-const long_padding = "Verdict INCONCLUSIVE: the padding is too long to tell from a dead link"
+  "Verdict INCONCLUSIVE: the capture ends in trouble (the link may have died or slipped)"
 
 fn found_at(bit: Int, position: Int, prbs: Prbs = :prbs31) -> Text {
   place = "bit {bit.with_commas()} (pattern position {position.with_commas()})"
@@ -103,10 +106,13 @@ fn rows_of(result: CommandResult) -> List<Text> {
   result.stdout.lines().map(row => row.words().list().join(" "))
 }
 
+// Each item of `wanted` is a whole row, or several that are neighbors. The verdict comes last.
 fn expect_rows(result: CommandResult, exit_code: Int, wanted: [Str]) {
   rows = rows_of(result)
-  for row in wanted { expect rows.has(row) }
-  expect result.exit_code == exit_code
+  text = "\n" + rows.join("\n") + "\n"
+  for row in wanted { expect text.contains("\n{row}\n") }
+  expect rows.find_where(row => row.starts_with("Verdict")) == rows.size - 1
+  expect result.stdout.ends_with("\n") and result.exit_code == exit_code
 }
 
 fn count_in(rows: [Text], label: Str) -> Int {
@@ -116,7 +122,7 @@ fn count_in(rows: [Text], label: Str) -> Int {
 
 // The exit code, and the report from its seconds on, without the rows about the error rate.
 fn timed_report(options: Str, input: [u8]) -> Text {
-  result = run_command("check - {options}", input: input)
+  result = run_both_ways(options, input)
   rows = result.stdout.lines()
   from = rows.find_where(row => row.starts_with("Seconds")) else panic("it has a line rate")
   (rows[from..rows.size - 5] + rows.last_items(2)).join("\n") + "\nexit {result.exit_code}"
@@ -133,8 +139,7 @@ fn minute_with_last_burst_in(last: Size) -> Text {
 
 test "the report on a troubled link" with scenarios {
   with_tool(() => {
-    write_file("capture", plain.pack(troubled(), :msb_first))
-    expect run_command("check capture -p prbs15 -t 1e-3") == CommandResult {
+    expect run_check("-p prbs15 -t 1e-3", troubled()) == CommandResult {
       exit_code: 1,
       stdout: """
         Pattern       prbs15, found at bit 0 (pattern position 1,234)
@@ -182,13 +187,14 @@ test "the report says what it leaves out, and gives no impossible figure" with s
 test "the options for polarity, bit order, bursts and lists take effect" with scenarios {
   with_tool(() => {
     sent = plain.pattern_bits(Pattern { prbs: :prbs9, is_inverted: true }, 0, 4000)
-    write_file("capture", plain.pack(sent, :lsb_first))
-    expect run_command("check capture -p prbs9 --invert --lsb-first -t 1e-3").exit_code == 0
+    input = plain.pack(sent, :lsb_first)
+    expect_rows(run_both_ways("-p prbs9 --invert --lsb-first -t 1e-3", input), 0, [passes])
 
-    text = run_check("-p prbs15 --burst-gap 3 --burst-errors 3 --list 1", troubled()).stdout
-    expect text.contains("Scattered     3 errors\n")
-    expect text.contains("bits 3,000 to 3,003: 3 errors\n")
-    expect text.contains("1 bit added\n              (3 events not listed)\n")
+    expect_rows(run_check("-p prbs15 --burst-gap 3 --burst-errors 3 --list 1", troubled()), 1, [
+      "Scattered 3 errors",
+      "bits 3,000 to 3,003: 3 errors",
+      "Alignment bit 5,999: 1 bit added\n(3 events not listed)",
+    ])
   })
 }
 
@@ -272,8 +278,8 @@ test "generate writes the pattern from the position that's asked for" with scena
 test "a clean capture passes only once it's long enough" with scenarios {
   with_tool(() => {
     passed = run_check("-t 1e-3", clean(3000))
-    expect passed.exit_code == 0 and passed.stdout.contains("long enough")
-    expect passed.stdout.ends_with("PASS: the error rate is below the target\n")
+    expect_rows(passed, 0, [passes])
+    expect passed.stdout.contains("long enough")
 
     for result in [
       run_check("-t 1e-3", clean(2992)),
@@ -283,8 +289,7 @@ test "a clean capture passes only once it's long enough" with scenarios {
       run_check("-t 0.5", clean(184)),
       run_check("", []),
     ] {
-      expect result.exit_code == 3
-      expect result.stdout.contains("INCONCLUSIVE: the capture is too short")
+      expect_rows(result, 3, [too_short])
     }
   })
 }
@@ -292,24 +297,14 @@ test "a clean capture passes only once it's long enough" with scenarios {
 test "a dead, noisy, slipping or dropping link fails, however long the capture" with scenarios {
   with_tool(() => {
     sent = clean(40_000)
-    for (received, reason) in [
-      (
-        List.filled(40_000, false),
-        "the pattern wasn't found (see --pattern, --invert, --lsb-first)",
-      ),
-      (
-        List.filled_by(40_000, i => sent[i] != (i % 300 == 0)),
-        "the error rate is above the target",
-      ),
-      (
-        List.filled_by(40_000, i => sent[i] != (i % 64 == 5)),  // One lane is inverted.
-        "the pattern wasn't found (see --pattern, --invert, --lsb-first)",
-      ),
-      (sent[..20_000] + sent[20_001..], "the link added or dropped bits"),
-      (sent[..30_000] + List.filled(10_000, true), "the link lost alignment"),
+    for (received, failure) in [
+      (List.filled(40_000, false), no_pattern),
+      (List.filled_by(40_000, i => sent[i] != (i % 300 == 0)), too_many_errors),
+      (List.filled_by(40_000, i => sent[i] != (i % 64 == 5)), no_pattern),  // One lane is inverted.
+      (sent[..20_000] + sent[20_001..], slipped),
+      (sent[..30_000] + List.filled(10_000, true), lost_alignment),
     ] {
-      result = run_check("-t 1e-3", received)
-      expect result.exit_code == 1 and result.stdout.ends_with("FAIL: {reason}\n")
+      expect_rows(run_check("-t 1e-3", received), 1, [failure])
     }
   })
 }
@@ -350,8 +345,8 @@ test "trouble that's soon over counts as errors, and has to meet the target" wit
   )
 
   with_tool(() => {
-    expect run_check("-t 0.1", received).exit_code == 0
-    expect run_check("-t 1e-6", received).stdout.ends_with("the error rate is above the target\n")
+    expect_rows(run_check("-t 0.1", received), 0, [passes])
+    expect_rows(run_check("-t 1e-6", received), 1, [too_many_errors])
   })
 }
 
@@ -360,10 +355,8 @@ test "trouble that's soon over counts as errors, and has to meet the target" wit
 test "a late start has to be excused" with scenarios {
   with_tool(() => {
     received = List.filled(2000, false) + clean(8000)
-    late = run_check("-t 1e-3", received)
-    expect late.exit_code == 3 and late.stdout.contains("the pattern starts late")
-    expect late.stdout.contains("found at bit 1,997 (pattern position 2,147,483,644)")
-    expect run_check("-t 1e-3 --skip 2000", received).exit_code == 0
+    expect_rows(run_check("-t 1e-3", received), 3, [found_at(1997, 2_147_483_644), late_start])
+    expect_rows(run_check("-t 1e-3 --skip 2000", received), 0, [passes])
   })
 }
 
@@ -513,7 +506,7 @@ test "slips that cause few errors are still reported, and fail the link" with sc
   )
 
   with_tool(() => {
-    rows: [Str] = [slips, "wrong 0", "Verdict FAIL: the link added or dropped bits"]
+    rows: [Str] = [slips, "wrong 0", slipped]
     expect_rows(run_both_ways("{options} -t 1e-2", input), 1, rows)
   })
 }
@@ -524,10 +517,8 @@ test "a recorder that repeats a stale buffer has a burst, and no slip" with scen
     input = generated(1_275_798_028, 128)
       + generated(1_275_799_052 - 4096, 256)
       + generated(1_275_801_100, 2000)
-    result = run_command("check - -t 0.1", input: input)
-    expect result.stdout.contains("Slips         0\nLosses        0\n")
-    expect result.stdout.contains("bits 1,024 to 3,071: 1,041 errors\n")
-    expect result.exit_code == 0
+    rows: [Str] = ["bits 1,024 to 3,071: 1,041 errors", "Slips 0\nLosses 0"]
+    expect_rows(run_both_ways("-t 0.1", input), 0, rows)
   })
 }
 
@@ -545,7 +536,7 @@ test "a link that dies is lost at that bit, with no errors" with scenarios {
   with_tool(() => {
     input = generated(start, 24, order) + List.filled(size, filler)
     flag = if order is :lsb_first { " --lsb-first" } else { "" }
-    expect run_command("check - -t 0.1{flag}", input: input) == CommandResult {
+    expect run_both_ways("-t 0.1{flag}", input) == CommandResult {
       exit_code: 1,
       stdout: """
         Pattern       prbs31, found at bit 0 (pattern position {start.with_commas()})
@@ -572,8 +563,8 @@ test "a link that dies is lost at that bit, with no errors" with scenarios {
 
 test "a link that dies and comes back is unaligned in between" with scenarios {
   with_tool(() => {
-    input = shortest_run() + List.filled(1000, u8(0)) + generated(117_704_176, 24)
-    expect run_command("check - -t 0.1", input: input) == CommandResult {
+    input = shortest_run() + zeros(1000) + generated(117_704_176, 24)
+    expect run_both_ways("-t 0.1", input) == CommandResult {
       exit_code: 1,
       stdout: """
         Pattern       prbs31, found at bit 0 (pattern position 710,470,922)
@@ -605,7 +596,7 @@ test "a link that's dead and then elsewhere in the pattern, for 6,200 bits, is l
   with_tool(() => {
     input =
       generated(32, 32_744) + zeros(375) + generated(276_229_228, 400) + generated(268_184, 40_000)
-    expect_rows(run_both_ways("-t 1e-2", input), 1, ["Verdict FAIL: the link lost alignment"])
+    expect_rows(run_both_ways("-t 1e-2", input), 1, [lost_alignment])
   })
 }
 
@@ -613,8 +604,8 @@ test "a link that's dead and then elsewhere in the pattern, for 6,200 bits, is l
 
 test "a link that dies just before the capture ends has a burst" with scenarios {
   with_tool(() => {
-    input = shortest_run() + List.filled(100, u8(0))
-    expect run_command("check - -t 0.1", input: input) == CommandResult {
+    input = shortest_run() + zeros(100)
+    expect run_both_ways("-t 0.1", input) == CommandResult {
       exit_code: 1,
       stdout: """
         Pattern       prbs31, found at bit 0 (pattern position 710,470,922)
@@ -641,8 +632,8 @@ test "a link that dies just before the capture ends has a burst" with scenarios 
 
 test "a link that's dead when the capture ends doesn't pass" with scenarios {
   with_tool(() => {
-    input = shortest_run() + List.filled(16, u8(0))
-    expect run_command("check - -t 0.3", input: input) == CommandResult {
+    input = shortest_run() + zeros(16)
+    expect run_both_ways("-t 0.3", input) == CommandResult {
       exit_code: 3,
       stdout: """
         Pattern       prbs31, found at bit 0 (pattern position 710,470,922)
@@ -660,7 +651,8 @@ test "a link that's dead when the capture ends doesn't pass" with scenarios {
         Error rate    1.91e-1 measured, at most 2.36e-1 with 95% confidence
         Target        3e-1 with 95% confidence
         Length        long enough: with 61 errors, the target takes 252 aligned bits
-        Verdict       {ends_in_trouble}
+        Verdict       INCONCLUSIVE: the capture ends in trouble (the link may have died or slipped)
+
         """,
     }
   })
@@ -675,18 +667,17 @@ test "a troubled ending takes 16 of the last 64 bits, and other verdicts come fi
   lsb_first = generated(lsb_ascii_start, 24, :lsb_first) + from_hex("2957261a1e0d117b7a")
   late = List.filled(32, u8(0x55)) + sixteen
   with_tool(() => {
-    for (input, options, burst, exit_code, words) in [
-      (sixteen, "-t 0.2", "192 to 255: 16", 3, "INCONCLUSIVE: the capture ends in trouble"),
-      (fifteen, "-t 0.2", "192 to 255: 15", 0, "PASS"),
-      (two_too_early, "-t 0.2", "192 to 254: 17", 0, "PASS"),
-      (lsb_first, "-t 0.2 --lsb-first", "200 to 263: 16", 3, "INCONCLUSIVE: the capture ends in"),
-      (sixteen, "-t 0.07", "192 to 255: 16", 3, "INCONCLUSIVE: the capture is too short"),
-      (late, "-t 0.2", "448 to 511: 16", 3, "INCONCLUSIVE: the pattern starts late"),
-      (sixteen, "-t 0.01", "192 to 255: 16", 1, "FAIL: the error rate is above the target"),
+    for (input, options, burst, exit_code, outcome) in [
+      (sixteen, "-t 0.2", "192 to 255: 16", 3, ends_in_trouble),
+      (fifteen, "-t 0.2", "192 to 255: 15", 0, passes),
+      (two_too_early, "-t 0.2", "192 to 254: 17", 0, passes),
+      (lsb_first, "-t 0.2 --lsb-first", "200 to 263: 16", 3, ends_in_trouble),
+      (sixteen, "-t 0.07", "192 to 255: 16", 3, too_short),
+      (late, "-t 0.2", "448 to 511: 16", 3, late_start),
+      (sixteen, "-t 0.01", "192 to 255: 16", 1, too_many_errors),
     ] {
-      result = run_command("check - {options}", input: input)
-      expect result.stdout.contains("bits {burst} errors\nSlips         0\nLosses        0\n")
-      expect result.stdout.contains("Verdict       {words}") and result.exit_code == exit_code
+      result = run_both_ways(options, input)
+      expect_rows(result, exit_code, ["bits {burst} errors\nSlips 0\nLosses 0", outcome])
     }
   })
 }
@@ -710,11 +701,9 @@ test "only the last 64 bits decide whether a capture ends in trouble" (pattern: 
 
   input = plain.pack(received, setup.order)
   with_tool(() => {
-    write_file("capture", input)
-    result = run_command("check capture -t 0.5 {options_for(setup)}")
-    expect result.exit_code == if wrong >= 16 { 3 } else { 0 }
-    expect result.stdout.ends_with(ends_in_trouble) == (wrong >= 16)
-    expect run_command("check - -t 0.5 {options_for(setup)}", input: input) == result
+    result = run_both_ways("-t 0.5 {options_for(setup)}", input)
+    (exit_code, outcome) = if wrong >= 16 { (3, ends_in_trouble) } else { (0, passes) }
+    expect_rows(result, exit_code, [outcome])
   })
 }
 
@@ -754,7 +743,7 @@ test "zeros are only padding with --padded, which always adds its row" with scen
     expect_rows(padded, 0, ["Received bits 256", "correct 192", "unaligned 64", "padding 64"])
     expect_rows(run_padded("-t 0.1", start), 0, ["correct 192", "unaligned 0", "padding 0"])
 
-    blamed = run_command("check - -t 0.1", input: start + zeros(8))
+    blamed = run_both_ways("-t 0.1", start + zeros(8))
     expect_rows(blamed, 3, ["correct 222", "unaligned 0", "bits 192 to 254: 34 errors"])
     expect not blamed.stdout.contains("padding")
     expect run_command("check --help").stdout.contains("--padded")
@@ -765,7 +754,7 @@ test "zeros are only padding with --padded, which always adds its row" with scen
 test "a last zero byte is padding, even where the pattern has one" with scenarios {
   input = generated(ascii_start - 8 * 359, 375)
   with_tool(() => {
-    expect_rows(run_command("check - -t 1e-3", input: input), 0, ["correct 3,000"])
+    expect_rows(run_both_ways("-t 1e-3", input), 0, ["correct 3,000"])
     expect_rows(run_padded("-t 1e-3", input), 3, ["correct 2,992", "padding 8"])
   })
 }
@@ -788,7 +777,7 @@ test "padding hides no troubled ending or late start, and isn't one" with scenar
     expect_rows(run_padded("-t 0.5", start + zeros(7) + [1] + zeros(16)), 3, [
       "padding 128",
       "bits 192 to 255: 35 errors",
-      "Verdict {ends_in_trouble.trim()}",
+      ends_in_trouble,
     ])
 
     late = zeros(16) + start + zeros(24)
@@ -809,7 +798,7 @@ test "a capture gets the report that it would with its padding cut off" (
   size = [0, rng.below(50), rng.between(750, 10_000)][rng.below(3)]
   options = "-t 0.1 {options_for(setup)}"
   with_tool(() => {
-    unpadded = run_command("check - {options}", input: cut)
+    unpadded = run_both_ways(options, cut)
     var wanted = rows_of(unpadded)
     wanted[1] = "Received bits {(8 * (cut.size + size)).with_commas()}"
     wanted[6] = "unaligned {(count_in(wanted, "unaligned") + 8 * size).with_commas()}"
@@ -870,7 +859,7 @@ test "a link that's dead for its last 6,000 bits doesn't pass, if just some are 
   with_tool(() => {
     start = generated(ascii_start - 8 * (10_000 + dead), 10_000)
     cut = start + zeros(dead) + generated(ascii_start, 6)
-    expect run_command("check - -t 0.1", input: cut).exit_code == 0
+    expect run_both_ways("-t 0.1", cut).exit_code == 0
     expect_rows(run_padded("-t 0.1", cut + zeros(744 - dead)), 3, [long_padding])
     expect run_padded("-t 0.1", cut + zeros(720 - dead)).exit_code == 0
   })
@@ -905,7 +894,7 @@ test "an unplugged cable has no pattern, though its zeros are padding" with scen
 test "a line rate adds the seconds and the test time to the report" with scenarios {
   with_tool(() => {
     input = shortest_run()
-    expect run_command("check - -t 1e-9 --line-rate 2.048e6", input: input) == CommandResult {
+    expect run_both_ways("-t 1e-9 --line-rate 2.048e6", input) == CommandResult {
       exit_code: 3,
       stdout: """
         Pattern       prbs31, found at bit 0 (pattern position 710,470,922)
@@ -937,9 +926,9 @@ test "a line rate adds the seconds and the test time to the report" with scenari
 
 test "the seconds of fifteen minutes with a few errors, a dropout and a burst" with scenarios {
   with_tool(() => {
-    write_file("capture", zeroed(7_200_000, [(404_000, 1), (804_000, 96_000), (3_204_000, 100)]))
-    text = run_command("check capture -p prbs11 -t 1e-5 --line-rate 64000").stdout
-    expect text.contains("""
+    input = zeroed(7_200_000, [(404_000, 1), (804_000, 96_000), (3_204_000, 100)])
+    result = run_both_ways("-p prbs11 -t 1e-5 --line-rate 64000", input)
+    expect result.stdout.contains("""
       Seconds       900 at 64,000 bit/s
         error-free  885
         errored       2
@@ -950,16 +939,17 @@ test "the seconds of fifteen minutes with a few errors, a dropout and a burst" w
                     second 400: severe, 410 errors
       Error rate
       """)
-    expect text.ends_with("takes 702 seconds\nVerdict       FAIL: the link lost alignment\n")
+    expect_rows(result, 1, ["Test time the target takes 702 seconds\n{lost_alignment}"])
   })
 }
 
 test "bits are timed from where the pattern is found, and none without it" with scenarios {
   with_tool(() => {
     input = List.filled(32, u8(0x55)) + shortest_run()
-    late = run_command("check - -t 0.2 --line-rate 10 --max-errored 0", input: input).stdout
-    expect late.contains("takes 2 seconds\nVerdict       INCONCLUSIVE: the pattern starts late")
-    expect late.contains("Seconds       20 at 10 bit/s\n  error-free  20\n  errored      0\n")
+    expect_rows(run_both_ways("-t 0.2 --line-rate 10 --max-errored 0", input), 3, [
+      "Seconds 20 at 10 bit/s\nerror-free 20\nerrored 0",
+      "Test time the target takes 2 seconds\n{late_start}",
+    ])
 
     dead = run_check("-t 1e-3 --line-rate 10", List.filled(each(0, 4000), false)).stdout
     expect dead.contains("Seconds       0 at 10 bit/s\n  error-free  0\n")
@@ -1020,17 +1010,16 @@ test "a link that's over a limit fails, for its severe seconds first" with scena
 
 test "a second is severe at 1 in 1,000, whether it's whole or partly skipped" with scenarios {
   input = zeroed(10_000, [(2100, 1)])
-  too_many = "FAIL: too many severely errored seconds"
   with_tool(() => {
-    for (options, total, listed, words) in [
-      ("--line-rate 3000", 27, "second 5: severe", too_many),
-      ("--line-rate 3001", 27, "second 5: errored", "PASS"),
-      ("--line-rate 6000 --skip 15000", 12, "second 2: severe", too_many),
-      ("--line-rate 6000 --skip 14999", 12, "second 2: errored", "PASS"),
+    for (options, total, listed, outcome) in [
+      ("--line-rate 3000", 27, "second 5: severe", too_many_severe),
+      ("--line-rate 3001", 27, "second 5: errored", passes),
+      ("--line-rate 6000 --skip 15000", 12, "second 2: severe", too_many_severe),
+      ("--line-rate 6000 --skip 14999", 12, "second 2: errored", passes),
     ] {
-      text = timed_report("-p prbs11 -t 1e-3 --max-severe 0 {options}", input)
-      expect text.starts_with("Seconds       {total} at") and text.contains("{listed}, 3 errors\n")
-      expect text.contains("Verdict       {words}")
+      result = run_both_ways("-p prbs11 -t 1e-3 --max-severe 0 {options}", input)
+      expect_rows(result, if outcome == passes { 0 } else { 1 }, ["{listed}, 3 errors", outcome])
+      expect result.stdout.contains("Seconds       {total} at")
     }
   })
 }
@@ -1106,7 +1095,7 @@ test "a bad line rate, or a limit without one, gives no report" with scenarios {
       ("--max-errored 0", "--line-rate"),
       ("--line-rate 8 --max-errored -1", "--max-errored"),
     ] {
-      result = run_command("check - {options}", input: shortest_run())
+      result = run_both_ways(options, shortest_run())
       expect result.exit_code == 2 and result.stdout == "" and result.stderr.contains(named)
     }
   })
@@ -1119,8 +1108,8 @@ test "a line rate changes no other row, and can only add a failure" (pattern: Pa
   timed = Setup { ..untimed, line_rate: links.drawn_rate(edit rng) }
   input = links.drawn_capture(untimed, [1, 20_000][rng.below(2)], edit rng)
   with_tool(() => {
-    before = run_command("check - -t 1e-2 {options_for(untimed)}", input: input)
-    after = run_command("check - -t 1e-2 {options_for(timed)} --max-errored 3", input: input)
+    before = run_both_ways("-t 1e-2 {options_for(untimed)}", input)
+    after = run_both_ways("-t 1e-2 {options_for(timed)} --max-errored 3", input)
     (rows, timed_rows) = (before.stdout.lines(), after.stdout.lines())
     expect Set.of(timed_rows).has_all(Set.of(rows[..rows.size - 1]))
     expect (after.exit_code, timed_rows.last()) == (before.exit_code, rows.last())
