@@ -1,25 +1,7 @@
 #!/bin/sh
 # Gives the built program, $PROGRAM, long captures whose trouble resembles the pattern.
 set -eu
-
-fail() {
-  echo "expected $1 in:"
-  cat report
-  exit 1
-}
-
-expect_lines() {
-  for line in "$@"; do
-    tr -s ' ' < report | sed 's/^ //' | grep -qxF -- "$line" || fail "the line '$line'"
-  done
-}
-
-# Prints the report, and then the exit code.
-run() {
-  code=0
-  "$PROGRAM" check "$@" || code=$?
-  echo "exit $code"
-}
+. "$(dirname "$0")/helpers.sh"
 
 # Checks standard input with these options, and expects the same report from a file of it.
 check() {
@@ -27,9 +9,7 @@ check() {
   run capture "$@" | cmp - report
 }
 
-prbs31() { "$PROGRAM" generate --start "$1" --bytes "$2"; }
-prbs23() { "$PROGRAM" generate -p prbs23 --start "$1" --bytes "$2"; }
-zeros() { head -c "$1" /dev/zero; }
+prbs23() { pattern -p prbs23 --start "$1" --bytes "$2"; }
 
 slipped='Verdict FAIL: the link added or dropped bits'
 

@@ -1,43 +1,31 @@
 #!/bin/sh
 # Gives the built program, $PROGRAM, long captures that have trouble near their ends.
 set -eu
+. "$(dirname "$0")/helpers.sh"
 
-fail() {
-  echo "expected $1 in:"
-  cat report
-  exit 1
-}
-
-expect_line() { tr -s ' ' < report | sed 's/^ //' | grep -q -- "^$1" || fail "the line '$1'"; }
-
-# Checks standard input at target $1, and expects exit code $2, verdict $3 and a burst of $4 errors.
+# Checks standard input at target $1, and expects exit code $2, verdict $3, and one burst that has $4
+# errors in $5 bits.
 check() {
-  code=0
-  "$PROGRAM" check - -t "$1" > report || code=$?
-  [ "$code" = "$2" ] || fail "exit code $2, and not $code,"
-  for line in "Verdict $3" "Bursts 1 ($4 errors" 'Slips 0' 'Losses 0' 'unaligned 0'; do
-    expect_line "$line"
-  done
+  run - -t "$1" > report
+  expect_lines "exit $2" "Verdict $3" "Bursts 1 ($4 errors, longest $5 bits)" 'Slips 0' \
+    'Losses 0' 'unaligned 0'
 }
-
-pattern() { "$PROGRAM" generate --start "$1" --bytes "$2"; }
 
 trouble='INCONCLUSIVE: the capture ends in trouble (the link may have died or slipped)'
 
 # The line is dead for the last 4,000 bits.
-{ pattern 1000000000 1000000000; head -c 500 /dev/zero; } | check 1e-6 3 "$trouble" 2,001
+{ prbs31 1000000000 1000000000; zeros 500; } | check 1e-6 3 "$trouble" 2,001 3,999
 
 # It drops a 32-bit word, or a bit, shortly before the end.
-{ pattern 1000000000 1000000; pattern 1008000032 400; } | check 1e-3 3 "$trouble" 1,647
-{ pattern 1000000000 1000000; pattern 1008000001 16; } | check 1e-4 3 "$trouble" 67
+{ prbs31 1000000000 1000000; prbs31 1008000032 400; } | check 1e-3 3 "$trouble" 1,647 3,200
+{ prbs31 1000000000 1000000; prbs31 1008000001 16; } | check 1e-4 3 "$trouble" 67 124
 
 # It comes back for the last 64 bits.
-{ pattern 1000000000 1000000; head -c 400 /dev/zero; pattern 1008003200 8; } |
-  check 1e-3 0 PASS 1,568
+{ prbs31 1000000000 1000000; zeros 400; prbs31 1008003200 8; } |
+  check 1e-3 0 'PASS: the error rate is below the target' 1,568 3,198
 
 # In a file, the last 64 bits lie across two cores' shares.
-{ pattern 8731568512 33553936; head -c 500 /dev/zero; } | tee capture |
-  check 1e-4 3 "$trouble" 2,001
+{ prbs31 8731568512 33553936; zeros 500; } | tee capture | check 1e-4 3 "$trouble" 2,001 3,999
 for cores in 1 2 7; do
-  STET_CORES=$cores "$PROGRAM" check capture -t 1e-4 | cmp - report
+  (export STET_CORES=$cores; run capture -t 1e-4) | cmp - report
 done

@@ -1,28 +1,11 @@
 #!/bin/sh
 # Gives the built program, $PROGRAM, large captures with padding, in each way that it can read them.
 set -eu
+. "$(dirname "$0")/helpers.sh"
 
-fail() {
-  echo "expected $1 in:"
-  cat report
-  exit 1
-}
-
-expect_lines() {
-  for line in "$@"; do
-    tr -s ' ' < report | sed 's/^ //' | grep -qxF -- "$line" || fail "the line '$line'"
-  done
-}
-
-# Prints the report, and then the exit code.
-run() {
-  code=0
-  "$PROGRAM" check --padded "$@" || code=$?
-  echo "exit $code"
-}
-
-# Checks the capture with these options, and expects the same report however it's read.
+# Checks the capture with --padded and these options, and expects the same report however it's read.
 check() {
+  set -- --padded "$@"
   run capture "$@" > report
   (export STET_CORES=1; run capture "$@") | cmp - report
   run - "$@" < capture | cmp - report
@@ -31,9 +14,6 @@ check() {
   run fifo "$@" | cmp - report
   wait
 }
-
-pattern() { "$PROGRAM" generate "$@"; }
-zeros() { head -c "$1" /dev/zero; }
 
 mkfifo fifo
 
@@ -53,5 +33,5 @@ expect_lines 'correct 3,200,000' 'padding 320,000,000' 'Losses 0' 'exit 3' \
 pattern --bytes 400000 >> capture
 check -t 1e-6 --line-rate 1e6
 expect_lines 'padding 0' 'Losses 1' 'exit 1'
-grep -v -e padding -e exit report > unpadded
-"$PROGRAM" check capture -t 1e-6 --line-rate 1e6 | cmp - unpadded
+grep -v padding report > unpadded
+run capture -t 1e-6 --line-rate 1e6 | cmp - unpadded

@@ -1,6 +1,7 @@
 #!/bin/sh
 # Cuts a file short while the built program, $PROGRAM, is checking it.
 set -eu
+. "$(dirname "$0")/helpers.sh"
 
 [ -r /proc/self/io ] || { echo "it needs /proc/PID/io" > "$SKIP_FILE"; exit 0; }
 
