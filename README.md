@@ -1,18 +1,41 @@
 # bert
 
-A link bit error tester. Send a test pattern over a link, record what arrives, and `bert` finds the
-pattern in the recording and counts the wrong bits. It tells scattered noise from bursts, slips
-(added or dropped bits) and lost alignment, and says whether the capture is long enough to show that
-the link meets a target error rate. Given the line rate, it also gives results by the second.
+`bert` is a bit error tester for cables and other digital links. You send a test pattern over the
+link and record what arrives. `bert` then finds the pattern in that recording, which is called a
+capture, and counts the wrong bits.
+
+It tells scattered noise from bursts, slips (added or dropped bits) and lost alignment, and says
+whether the capture is long enough to show that the link meets a target error rate. Given the line
+rate, it also gives results by the second.
 
 ## Try it
 
-Build it with `stet release -o out/bert`, and put `out` on your PATH. Then check a perfect link:
+Build it with `stet release -o out/bert`, and put `out` on your PATH. Then write the pattern to a
+file, and check it as if it had come over a perfect link:
 
     bert generate --bytes 400000 > capture.bin
     bert check capture.bin --target 1e-6
 
-This one goes dead for 64 bits, and later drops a bit:
+```text
+Pattern       prbs31, found at bit 0 (pattern position 0)
+Received bits 3,200,000
+  correct     3,200,000
+  wrong               0
+    0 -> 1            0
+    1 -> 0            0
+  unaligned           0
+Scattered     0 errors
+Bursts        0
+Slips         0
+Losses        0
+Error rate    0 measured, at most 9.37e-7 with 95% confidence
+Target        1e-6 with 95% confidence
+Length        long enough: with 0 errors, the target takes 2,995,733 aligned bits
+Verdict       PASS: the error rate is below the target
+```
+
+To test a real link, send that file over it, and check what arrives. The next example stands in for
+a link that goes dead for 64 bits, and later drops a bit:
 
     { bert generate --bytes 500000
       head -c 8 /dev/zero
@@ -40,15 +63,16 @@ Length        long enough: with 28 errors, the target takes 3,838,891 aligned bi
 Verdict       FAIL: the link added or dropped bits
 ```
 
+## Checking a capture
+
+`bert check CAPTURE` prints a report on a capture, and ends it with a verdict.
+
 A capture is raw bytes, in a file or on standard input (`-`). Every bit counts, unless it's
 [padding](#padding). The exit code is 0 for a pass, 1 for a fail, 3 if it's inconclusive, and 2 for
 a bad option or file. That includes a file that gets shorter while it's being read, which gets no
 report.
 
-A terminal's hang-up or a socket's reset gives no report either, unless the capture is piped through
-`cat`, as in `cat /dev/ttyUSB0 | bert check -`.
-
-| Option | Default | |
+| Option | Default | Meaning |
 |-|-|-|
 | `-p`, `--pattern` | `prbs31` | `prbs7`, `prbs9`, `prbs11`, `prbs15`, `prbs23` or `prbs31` |
 | `--invert` | | The pattern was sent inverted, as ITU-T O.150 has it for PRBS 15, 23 and 31 |
@@ -64,10 +88,27 @@ A terminal's hang-up or a socket's reset gives no report either, unless the capt
 | `--max-errored` | no limit | The most errored seconds that are allowed. It needs `--line-rate` |
 | `--max-severe` | no limit | The most severe seconds that are allowed. It needs `--line-rate` |
 
+## Generating the pattern
+
+`bert generate --bytes N` writes the pattern to standard output, as raw bytes. Give `check` the same
+`--pattern`, `--invert` and `--lsb-first`. It finds the starting position by itself.
+
+| Option | Default | Meaning |
+|-|-|-|
+| `--bytes` | required | How many bytes to write |
+| `--start` | 0 | The pattern position of the first bit. The pattern repeats, so this may be past its end |
+| `-p`, `--pattern` | `prbs31` | Which of the six patterns to write |
+| `--invert` | | Invert every bit |
+| `--lsb-first` | | Put the earliest bit of each byte in its lowest place, and not its highest |
+
 ## Reading the report
 
 Bits are numbered from 0. Pattern position 0 is the start of the sequence's longest run of ones.
 
+- **Each received bit** is correct, wrong or unaligned. An unaligned bit wasn't lined up with the
+  pattern, so it wasn't compared.
+- **A burst** is a group of errors that are close together, as `--burst-gap` and `--burst-errors`
+  define it. The other errors are scattered.
 - **A slip** is 1 to 16 bits added or dropped. Added bits are unaligned, and the rest are compared
   at the new alignment.
 - **A loss** is more than about 4,096 bits that don't carry the pattern at its alignment: a stuck
@@ -87,68 +128,13 @@ Bits are numbered from 0. Pattern position 0 is the start of the sequence's long
 
 **A capture ends in trouble** if 16 or more of its last 64 bits are wrong. The link may have died or
 slipped, and the capture can't show whether it came back. So it never passes, though any other
-verdict comes first. That trouble is still a burst, and its wrong bits still count. Trouble that
-leaves under 16 of those bits wrong can still pass, such as a slip in the last few dozen bits, or a
-dead line in a sparse stretch of the pattern.
+verdict comes first. That trouble is still a burst, and its wrong bits still count.
 
-Trouble that's seen to be over soon also [counts only as errors](#what-counts-only-as-errors).
-Dropping a whole number of the pattern's periods, such as 127 bytes of `prbs7`, leaves no trace.
-
-A burst that partly fits a nearby alignment may be reported as a slip, and a noisy link that keeps
-slipping may be reported as lost. Both fail the link.
-
-The pattern needn't be found if every 64 bits have an error. One inverted lane of a 64-bit bus does
-that, though only 1.6% of the bits are wrong. The verdict is then "the pattern wasn't found", and
-its hint points to the options. Swapped bytes or words can give the same verdict. So if the options
-are right, suspect a lane, or the order of the bytes or words.
+Trouble that's seen to be over soon counts only as errors. [Limits](#limits) has the figures, and
+the rare cases in which a verdict can mislead.
 
 The confidence assumes that errors are independent. Each wrong bit of a burst counts as one error,
 but a link that has bursts is less predictable than the figure suggests.
-
-### The edges of a loss
-
-A capture can't show whether bits agree with the pattern by chance. So each edge of a loss is put
-where the bits stop fitting, and a stretch fits if under a quarter of it is wrong. That's usually
-within a few bits of the truth. What lies between the true edge and the reported one is compared,
-and its wrong bits are counted as errors.
-
-It costs most where the pattern is sparse, since a dead line looks like it there. PRBS31 has many
-such stretches, and the worst is around position 262,000. A jump can meet the same cost at any
-position, since its errors are themselves a stretch of the pattern. For a stuck line or a jump:
-
-| Pattern | Lost late by up to | Found again early by up to |
-|-|-|-|
-| `prbs31` | 847 bits, with 211 errors | 1,646 bits, with 411 errors |
-| `prbs23` | 353 bits, with 88 errors | 561 bits, with 140 errors |
-| `prbs15` | 97 bits, with 24 errors | 179 bits, with 44 errors |
-| The others | 49 bits, with 12 errors | 73 bits, with 18 errors |
-
-Several jumps in a row can each resemble the pattern, so their edges can be further off.
-
-### What counts only as errors
-
-Short trouble may be counted as wrong bits, and the link then passes if they meet the target. These
-are the limits in bits, at each pattern's worst position, on a link with no other errors:
-
-| | `prbs7`, `prbs9`, `prbs11` | `prbs15` | `prbs23` | `prbs31` |
-|-|-|-|-|-|
-| A slip this close to another | 190 | 190 | 207 | 306 |
-| A slip this close to the start | 191 | 191 | 191 | 191 |
-| A slip this close to the end | 206 | 206 | 206 | 206 |
-| A dropout, or a jump that's undone | about 4,250 | about 4,400 | about 4,750 | about 5,300 |
-| A late start whose first 64 bits aren't all the same | about 140 | about 250 | about 630 | about 1,710 |
-
-The start is the first bit after `--skip`, and the end is the last before any padding. At most
-positions, every pattern's limit is about 4,200 bits for a dropout, and 64 for a late start.
-Trouble that the capture's end cuts short can be about 80 bits longer than a dropout.
-
-So on such a link, a slip is always reported, with its size and no wrong bit, if 256 bits (320 in
-`prbs31`) separate it from every other slip and both ends.
-
-A mix of a stuck line, random bits and jumps can be a burst for up to about 5,500 bits, or be
-compared for up to about 4,200 at the start. One of 6,000 bits is a loss, or a late start, in every
-pattern. The exception is a mix that can't be told from noise: most of its bits are right, and it
-changes more often than every 128 bits or has noise on top.
 
 ## Padding
 
@@ -159,6 +145,7 @@ from being blamed on the link, so this passes:
     bert check c.bin -t 1e-6 --padded
 
 ```text
+Pattern       prbs31, found at bit 0 (pattern position 0)
 Received bits 3,203,072
   correct     3,200,000
   wrong               0
@@ -166,6 +153,14 @@ Received bits 3,203,072
     1 -> 0            0
   unaligned       3,072
     padding       3,072
+Scattered     0 errors
+Bursts        0
+Slips         0
+Losses        0
+Error rate    0 measured, at most 9.37e-7 with 95% confidence
+Target        1e-6 with 95% confidence
+Length        long enough: with 0 errors, the target takes 2,995,733 aligned bits
+Verdict       PASS: the error rate is below the target
 ```
 
 The padding is all the zero bytes at the capture's end, as they were recorded, whatever `--invert`
@@ -177,7 +172,11 @@ padding isn't timed, isn't a late start, and doesn't help to make a capture long
 same bytes, and one that's dead for 6,000 bits mustn't pass. What would have been a pass is then
 `INCONCLUSIVE: the padding is too long to tell from a dead link`. Errors just before the padding may
 be where the link died, so they count toward the 6,000 bits, with a margin of up to about 500. If
-you know that longer padding is the recorder's, cut it off by hand.
+you know that longer padding is the recorder's, cut it off by hand. Blocks of 4,096 bytes will
+usually need that.
+
+Shorter padding is taken on trust. So a link that died in its last 749 bytes can pass with
+`--padded`, even under `--max-errored 0`.
 
 If no pattern is found, and 6,000 bits of padding or more lie beyond `--skip`, the verdict is
 `FAIL: the pattern wasn't found`. That's what an unplugged cable gets.
@@ -185,17 +184,30 @@ If no pattern is found, and 6,000 bits of padding or more lie beyond `--skip`, t
 ## Results by the second
 
 The totals are the same whether errors are spread evenly or come all at once. `--line-rate` tells
-those apart, in the manner of ITU-T G.821. Here are fifteen minutes of a 64 kbit/s link, with a few
-errors, a dropout and a burst:
+those apart, in the manner of ITU-T G.821. It adds the rows `Seconds` and `Test time` to the report.
+Here are fifteen minutes of a 64 kbit/s link, with a few errors, a dropout and a burst:
 
     zero() { dd if=/dev/zero of=c.bin bs=1 seek=$1 count=$2 conv=notrunc status=none; }
     bert generate -p prbs11 --bytes 7200000 > c.bin
     zero 404000 1; zero 804000 96000; zero 3204000 100
     bert check c.bin -p prbs11 -t 1e-5 --line-rate 64000
 
-The report gains these rows:
-
 ```text
+Pattern       prbs11, found at bit 0 (pattern position 0)
+Received bits 57,600,000
+  correct     56,831,587
+  wrong              414
+    0 -> 1             0
+    1 -> 0           414
+  unaligned      767,999
+Scattered     0 errors
+Bursts        2 (414 errors, longest 798 bits)
+              bits 3,232,000 to 3,232,004: 4 errors
+              bits 25,632,001 to 25,632,798: 410 errors
+Slips         0
+Losses        1
+Alignment     bit 6,432,000: lost
+              bit 7,199,999: found again (pattern position 700)
 Seconds       900 at 64,000 bit/s
   error-free  885
   errored       2
@@ -204,8 +216,11 @@ Seconds       900 at 64,000 bit/s
               second 50: errored, 4 errors
               seconds 100 to 112: unavailable, 0 errors
               second 400: severe, 410 errors
-...
+Error rate    7.29e-6 measured, at most 7.91e-6 with 95% confidence
+Target        1e-5 with 95% confidence
+Length        long enough: with 414 errors, the target takes 44,906,703 aligned bits
 Test time     the target takes 702 seconds
+Verdict       FAIL: the link lost alignment
 ```
 
 At a rate of N, bit B of the capture is in second B / N, rounded down. Bits are timed from where the
@@ -315,7 +330,7 @@ The proofs assume that a file doesn't change while it's read, and that Stet's li
 cores' results in order.
 
 src/by_bit.stet and src/replay.stet define the bit-by-bit comparison. The main claims are on
-`capture.track` and on `check` in src/main.stet, and the lemmas are in src/proofs/.
+`capture.track`, `stream.track` and `check` in src/main.stet, and the lemmas are in src/proofs/.
 
 What the tests show:
 - On generated links with noise, bursts, slips and dropouts, the counts and bursts match a
@@ -345,3 +360,71 @@ What the tests show:
 
 Indexes and sums that aren't proved safe are checked at run time. It isn't proved that those checks
 never stop the program, or that it always ends.
+
+## Limits
+
+### What counts only as errors
+
+Short trouble may be counted as wrong bits, and the link then passes if they meet the target. These
+are the limits in bits, at each pattern's worst position, on a link with no other errors:
+
+| | `prbs7`, `prbs9`, `prbs11` | `prbs15` | `prbs23` | `prbs31` |
+|-|-|-|-|-|
+| A slip this close to another | 190 | 190 | 207 | 306 |
+| A slip this close to the start | 191 | 191 | 191 | 191 |
+| A slip this close to the end | 206 | 206 | 206 | 206 |
+| A dropout, or a jump that's undone | about 4,250 | about 4,400 | about 4,750 | about 5,300 |
+| A late start whose first 64 bits aren't all the same | about 140 | about 250 | about 630 | about 1,710 |
+
+The start is the first bit after `--skip`, and the end is the last before any padding. At most
+positions, every pattern's limit is about 4,200 bits for a dropout, and 64 for a late start.
+Trouble that the capture's end cuts short can be about 80 bits longer than a dropout.
+
+So on such a link, a slip is always reported, with its size and no wrong bit, if 256 bits (320 in
+`prbs31`) separate it from every other slip and both ends.
+
+A mix of a stuck line, random bits and jumps can be a burst for up to about 5,500 bits, or be
+compared for up to about 4,200 at the start. One of 6,000 bits is a loss, or a late start, in every
+pattern. The exception is a mix that can't be told from noise: most of its bits are right, and it
+changes more often than every 128 bits or has noise on top.
+
+Trouble that leaves under 16 of a capture's last 64 bits wrong can still pass. That may be a slip in
+the last few dozen bits, or a dead line that ends in a sparse stretch of the pattern, even if it has
+been dead for 4,000 bits.
+
+Dropping a whole number of the pattern's periods, such as 127 bytes of `prbs7`, leaves no trace.
+
+### A failure for the wrong reason
+
+A burst that partly fits a nearby alignment may be reported as a slip, and a noisy link that keeps
+slipping may be reported as lost. Both fail the link.
+
+The pattern needn't be found if every 64 bits have an error. One inverted lane of a 64-bit bus does
+that, though only 1.6% of the bits are wrong. The verdict is then "the pattern wasn't found", and
+its hint points to the options. A stuck lane, or swapped bytes or words, can give the same verdict.
+So if the options are right, suspect a lane, or the order of the bytes or words.
+
+### The edges of a loss
+
+A capture can't show whether bits agree with the pattern by chance. So each edge of a loss is put
+where the bits stop fitting, and a stretch fits if under a quarter of it is wrong. That's usually
+within a few bits of the truth. What lies between the true edge and the reported one is compared,
+and its wrong bits are counted as errors.
+
+It costs most where the pattern is sparse, since a dead line looks like it there. PRBS31 has many
+such stretches, and the worst is around position 262,000. A jump can meet the same cost at any
+position, since its errors are themselves a stretch of the pattern. For a stuck line or a jump:
+
+| Pattern | Lost late by up to | Found again early by up to |
+|-|-|-|
+| `prbs31` | 847 bits, with 211 errors | 1,646 bits, with 411 errors |
+| `prbs23` | 353 bits, with 88 errors | 561 bits, with 140 errors |
+| `prbs15` | 97 bits, with 24 errors | 179 bits, with 44 errors |
+| The others | 49 bits, with 12 errors | 73 bits, with 18 errors |
+
+Several jumps in a row can each resemble the pattern, so their edges can be further off.
+
+### A live capture that's cut off
+
+A terminal's hang-up or a socket's reset gives exit code 2 and no report, unless the capture is
+piped through `cat`, as in `cat /dev/ttyUSB0 | bert check -`.
