@@ -2,67 +2,58 @@
 
 ## Rules that must always hold
 1. The error counts, in each direction, are exactly what comparing one bit at a time would give.
+   Scattered errors and errors in bursts add up to the wrong bits.
 2. Every bit that I captured is counted once, as correct, wrong or unaligned.
 3. A capture that's too short for the confidence that I asked for never passes, even with no errors.
-4. Any slip or loss that's reported fails the link, whatever its error rate. A link that never
-   carried the pattern doesn't pass, and nor does one whose pattern starts late, unless I excuse
-   those bits by `--skip`. Trouble that's seen to be over soon counts as errors instead, and has to
-   meet the target. That's at most the following, and README.md has each pattern's figures:
-   - a slip within 190 bits of another, or 207 in PRBS23 and 306 in PRBS31
-   - a slip in the first 191 bits after `--skip`, or the last 206
-   - a dropout or a jump that's undone within 3,500 bits, or sometimes up to about 4,250. That's
-     4,400 in PRBS15, 4,750 in PRBS23, 5,300 in PRBS31, and 5,500 for several in a row
-   - a late start whose first 64 bits aren't all the same, of up to 63 bits, or sometimes about 140.
-     That's 250 in PRBS15, 630 in PRBS23 and 1,710 in PRBS31
+4. Any slip or loss that's reported fails the link, whatever its error rate. Trouble that's seen to
+   be over soon counts as errors instead, and has to meet the target. It's never longer than
+   README.md says under "What counts only as errors". Trouble that the capture's end cuts short
+   counts as errors too, but a capture with 16 or more of its last 64 bits wrong never passes.
+5. Beyond those limits, an added or dropped bit is reported as a slip and not as a flood of errors,
+   though a noisy link that keeps slipping may be reported as lost. On a link with no other errors,
+   it's reported with its size and no wrong bits, in every pattern and position, if at least 256
+   bits (320 in PRBS31) separate it from every other slip and both ends of the capture.
 
-   Trouble that the capture's end cuts short counts as errors too, and rule 11 applies to it.
-5. Apart from those, an added or dropped bit is reported as a slip and not as a flood of errors,
-   though a noisy link that keeps slipping may be reported as lost. Noise or a burst isn't reported
-   as a slip, unless it partly fits a nearby alignment. Swapped bytes may, and so may bits that are
-   each held for two, or a stale buffer with noise on top. A false fail is better than a false pass.
+   Noise or a burst isn't reported as a slip, unless it partly fits a nearby alignment. Swapped
+   bytes may, and so may bits that are each held for two, or a stale buffer with noise on top. A
+   false fail is better than a false pass.
 6. The same bits get the same report, whether they come from a file or trickle through a pipe, and
    however many cores check them.
 7. A link that stops carrying the pattern for 6,000 bits or more never passes, wherever in the
    pattern that happens. Any 6,000 bits in a row that mix a stuck line, random bits and jumps are a
    loss. Only trouble that can't be told from noise may count as errors instead, within the limit
-   that README.md gives. It holds with `--padded` too, since padding may be a dead line. So 750
-   bytes of padding or more never pass, with no exception.
-8. Apart from chance agreement at its edges, a dropout or a jump adds nothing to my error counts.
+   that README.md gives.
+8. Apart from chance agreement at its edges, a dropout or a jump that's a loss adds nothing to my
+   error counts.
 9. Bursts with 256 error-free bits between them never add up to a loss, and scattered noise of up
    to 5% never causes one.
-10. Scattered errors and errors in bursts add up to the wrong bits.
-11. A capture with 16 or more of its last 64 bits wrong never passes. With fewer, its ending counts
-    only as errors do anywhere else. With `--padded`, those are the last 64 before the padding,
-    and any errors among them also count toward rule 7.
+10. A link that never carried the pattern doesn't pass, and nor does one whose pattern starts late,
+    unless I excuse those bits by `--skip` or they're within rule 4's limits. A stuck line or random
+    bits before a pattern that's reported late add nothing to my error counts.
+11. Padding never helps to make a capture long enough, and a capture whose last byte isn't zero gets
+    the same counts and verdict with `--padded` as without. Padding may be a dead line, so rule 7
+    holds with it, and 750 bytes of it or more never pass, with no exception. Rule 4's last 64 bits
+    are those before the padding, and any errors among them also count toward rule 7.
 12. With a line rate, every timed second is counted once, as error-free, errored or unavailable, just
     as going a bit at a time would give. The runs' errors, listed or not, add up to the wrong bits.
 13. A line rate changes no count, burst, slip or loss, and never lets a capture pass that wouldn't
     without it. A link that was unavailable, or is over a limit on its seconds, never passes.
-14. Padding never helps to make a capture long enough for its target.
-15. A capture whose last byte isn't zero gets the same counts and verdict with `--padded` as without.
-16. A stuck line or random bits before a pattern that's reported late add nothing to my error counts.
-17. On a link with no other errors, a slip is reported with its size and no wrong bits, and so fails
-    the link, if at least 256 bits (320 in PRBS31) separate it from every other slip and both ends
-    of the capture. That holds for every pattern and position.
 
 ## Other rules that a user would notice
-- The six PRBS patterns are all that's supported. A pattern of the user's own isn't.
 - The pattern is found from 192 bits with no error, or from 64 with no error that start 1,024 with
   at most 120. Those have to start a multiple of 64 bits from where the search began. So it may be
   found late if more than about 3% of the bits are wrong, and it needn't be found at all if every 64
   have an error.
 - Once it's found, up to 4,096 earlier bits are compared too, as far back as they fit. The first
   time, that reaches over a burst to any 64 bits that match. After a loss, it doesn't.
-- If that leaves a late start, it's moved forward to the first bit that begins 64 right bits in a
-  row. Everything before that is unaligned and untimed. The edges of a loss aren't moved.
+- If under 64 bits at the start of a capture don't fit, they're compared, and aren't a late start,
+  unless the first 64 are all the same.
 - Trouble is over after 192 to 255 clean bits, or about 350 at 5% errors and 1,300 at 15%. Bursts
-  with less between them are one stretch of trouble.
+  with less between them are one stretch of trouble, so a chain of them can be a loss or a slip.
 - Bits from a dead line or from elsewhere in the pattern don't end trouble, however few are wrong.
   Trouble that lasts over about 5,200 bits with those counted is a loss.
 - Trouble that isn't known to be over after about 5,500 bits is a loss, even if its last bits fit.
   So a long burst can be a loss if more than about 15% of the bits after it are wrong.
-- If under 64 bits at the start of a capture don't fit, they're compared, and aren't a late start.
-  But the start is always late if the first 64 bits after `--skip` are all the same.
 - A capture with no pattern is too short, and not a failure, if it has under 1,024 bits after
   `--skip` and before any padding, and under 6,000 bits of padding beyond `--skip`.
 - A slip that's too close to the next one to show is merged with it, or counted as errors. Before
@@ -78,9 +69,9 @@
   unavailable seconds, too many severe seconds, too many errored seconds.
   With several to be inconclusive, it gives the first of: too short, a late start, ends in trouble,
   padding that's too long.
-- Padding is too long for a pass if it comes to 6,000 bits, together with any trouble that isn't
-  known to be over where it begins. That trouble may be a single wrong bit, and is taken to start up to
-  about 128 bits early, or 512 amid noise, in case those agree by chance. Only the verdict changes.
+- The trouble that counts toward padding's 6,000 bits is any that isn't known to be over where the
+  padding begins. It may be a single wrong bit, and is taken to start up to about 128 bits early, or
+  512 amid noise, in case those agree by chance.
 - A file is checked up to the size that it had at the start. That it got shorter is only noticed if
   a read finds bytes missing, so not if it has grown past that place again.
 - Standard input that's partly read already, or open for writing too, is read as a pipe is. If
