@@ -231,18 +231,3 @@ fn loss_position(received: [u64], sent: [u64], from: Size, to: Size) -> Size {
 
   64 * from + max(length, 1)
 }
-
-// The earliest cut that gives the bits before it the highest total gain. It keeps at least one bit,
-// so that the tracker always moves on.
-inline fn best_cut(from: Size, to: Size, gain: fn(Size) -> Int) -> Size {
-  require from < to
-  claim from < result <= to
-
-  var cut = from + 1, total = 0, best_total = 0
-  for at in from + 1..to {
-    total += gain(at)
-    if total > best_total { (cut, best_total) = (at + 1, total) }
-  }
-
-  cut
-}
