@@ -23,8 +23,7 @@
    pattern that happens. Any 6,000 bits in a row that mix a stuck line, random bits and jumps are a
    loss. Only trouble that can't be told from noise may count as errors instead, within the limit
    that README.md gives.
-8. Apart from chance agreement at its edges, a dropout or a jump that's a loss adds nothing to my
-   error counts.
+8. Apart from chance agreement at its edges, a dropout or a jump adds nothing to my error counts.
 9. Bursts with 256 error-free bits between them never add up to a loss, and scattered noise of up
    to 5% never causes one.
 10. A link that never carried the pattern doesn't pass, and nor does one whose pattern starts late,
@@ -34,8 +33,9 @@
     the same counts and verdict with `--padded` as without. Padding may be a dead line, so rule 7
     holds with it, and 750 bytes of it or more never pass, with no exception. Rule 4's last 64 bits
     are those before the padding, and any errors among them also count toward rule 7.
-12. With a line rate, every timed second is counted once, as error-free, errored or unavailable, just
-    as going a bit at a time would give. The runs' errors, listed or not, add up to the wrong bits.
+12. With a line rate, every timed second is counted once, as error-free, errored or unavailable,
+    just as going a bit at a time would give. The runs' errors, listed or not, add up to the wrong
+    bits.
 13. A line rate changes no count, burst, slip or loss, and never lets a capture pass that wouldn't
     without it. A link that was unavailable, or is over a limit on its seconds, never passes.
 

@@ -308,23 +308,24 @@ These are proved for every check that runs to its end, on a file or a pipe of an
   Under `--max-errored 0`, any wrong bit fails it. For the same counts of bits, slips and losses, the
   seconds change a verdict only to one of their three failures, and never replace another failure.
 
-These are only tested:
-- **That the alignments are the true ones:** finding the pattern, and noticing and placing slips and
-  losses. One that's missed still has its wrong bits counted, but the link can then pass. So it isn't
-  proved that 6,000 bits without the pattern stop a pass, unless they're padding. Nor is it proved
-  that a slip is reported, or that what comes before a late start adds no errors.
-- **How many bits are enough,** whether the rate is above the target, and that a link with a few
-  errors can pass.
-- **Which errors are scattered and which are in bursts,** and where a burst begins and ends.
-- **That each second goes in the right count,** which the limits on seconds rely on. That includes
-  which second any trouble is put in, how many timed bits a second has, the rule of ten in a row, and
-  where runs begin and end.
-- Measuring the trouble just before any padding.
-- That the alignments and bursts are the same from a file or a pipe, on any number of cores, with or
+These things are only tested:
+- **The alignments are the true ones.** That covers finding the pattern, and noticing and placing
+  slips and losses. One that's missed still has its wrong bits counted, but the link can then pass.
+  So it isn't proved that 6,000 bits without the pattern stop a pass, unless they're padding. Nor is
+  it proved that a slip is reported, or that what comes before a late start adds no errors.
+- **The statistics are right.** They say how many bits are enough and whether the rate is above the
+  target, and they let a link with a few errors pass.
+- **Errors are rightly called scattered or in bursts,** and each burst has the right edges.
+- **Each second goes in the right count,** which the limits on seconds rely on. That includes which
+  second any trouble is put in, how many timed bits a second has, the rule of ten in a row, and where
+  runs begin and end.
+- The trouble just before any padding is measured rightly.
+- The alignments and bursts are the same from a file or a pipe, on any number of cores, with or
   without a line rate, and with the padding left on or cut off.
-- Choosing whether to read standard input as a file or as a pipe. The counts are proved for both.
-- Each pattern's polynomial, the pattern positions in the report, printing the report, reading the
-  line rate, passing on the options and the exit code, and what `generate` writes.
+- Standard input is rightly taken for a file or a pipe. The counts are proved for both.
+- Each pattern has the right polynomial, and `generate` writes it.
+- The options are read and passed on, the report is printed with the right pattern positions, and
+  the exit code is passed back.
 
 The proofs assume that a file doesn't change while it's read, and that Stet's library hands over the
 cores' results in order.
@@ -332,7 +333,7 @@ cores' results in order.
 src/by_bit.stet and src/replay.stet define the bit-by-bit comparison. The main claims are on
 `capture.track`, `stream.track` and `check` in src/main.stet, and the lemmas are in src/proofs/.
 
-What the tests show:
+The tests show the following:
 - On generated links with noise, bursts, slips and dropouts, the counts and bursts match a
   bit-by-bit replay of the reported alignments, however the input is cut into pieces.
 - A file, however it's shared out, and a pipe, however it trickles, get the same counts, bursts and

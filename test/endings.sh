@@ -3,8 +3,8 @@
 set -eu
 . "$(dirname "$0")/helpers.sh"
 
-# Checks standard input at target $1, and expects exit code $2, verdict $3, and one burst that has $4
-# errors in $5 bits.
+# Checks standard input at target $1, and expects exit code $2, verdict $3, and one burst that has
+# $4 errors in $5 bits.
 check() {
   run - -t "$1" > report
   expect_lines "exit $2" "Verdict $3" "Bursts 1 ($4 errors, longest $5 bits)" 'Slips 0' \
