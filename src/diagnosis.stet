@@ -156,6 +156,7 @@ pub simd fn diagnose(received: [u64], sent: [u64], size: Size, prbs: Prbs) -> Fi
 
   var slips = SlipWatch { prbs }, trouble = Trouble.new(prbs), last_clear = 0
   for i in 0..(min(size, view_bits) - max_slip_bits) / 64 {
+    // No word adds more than a misfit to a lead, so none can overflow.
     invariant slips.leads.are_at_most(misfit_errors * i)
 
     if slips.add_word(received, sent, i) is some(slip) { return slip }
